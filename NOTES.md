@@ -1,0 +1,44 @@
+# Notes
+
+## Open questions
+The brief leaves these open. Each says what the app does today.
+
+- **Who is "eligible"?** Anyone on the rota, apart from the change's author and whoever has handed it back. There are no areas of expertise, since an author who picked an area that one person knows would be choosing the reviewer.
+- **What does each size weigh?** Small is 1 point, medium 3 and large 8.
+- **Does handing back cancel your share?** No. The credit for the work moves to the next reviewer, and the shares stay. Otherwise someone could hand back every large change and still look even.
+- **May teammates see the chart?** No, since it says who is next, and an author could time a change by it. Each sees their own figures. These aren't secrets: someone patient could work them out from the history.
+- **How far does "an author can't choose" go?** No call names a reviewer. But an author could enter a decoy first, and a lead who writes changes also runs the rota and the absences. The app doesn't stop those. It keeps every change, even a withdrawn one, with who was in line for it.
+
+## Rules that always hold
+
+### Who may do what
+- A visitor sees only the sign-in form. Nobody joins without an invitation.
+- A teammate sees every change and its history, who is away when, and their own share. They enter changes in their own name, and withdraw their own.
+- Only a change's reviewer finishes it.
+- Only its reviewer, or a lead who didn't write it, hands a review back, and always with a reason.
+- Only a lead records absences, sees the chart, invites or disables people, says who is on the rota, and sets the team's time zone. A lead may withdraw anyone's change.
+- An admin is a lead who also gives out roles.
+- Only the leads and the person who is away can read an absence's note.
+
+### Dealing
+- A change's weight is divided equally among the teammates who are present and eligible, and none of it is lost.
+- A change goes to whichever of them is furthest below their share.
+- A tie goes to whoever has waited longest for a review.
+- Nobody gathers share for a day when they're away, or is dealt a review while they're away.
+- Nobody gathers share from their own change.
+- An author never reviews their own change, and can't name its reviewer.
+- Two changes that arrive together are dealt one after the other, and the second sees the result of the first.
+- Each person's totals are the sums of their shares, and of the reviews that they hold or have finished.
+- A finished or withdrawn change stays that way, and history is never rewritten.
+
+## Other rules that you'd notice
+- A review counts as taken from the moment that it's dealt. One that's handed back, moved on or withdrawn stops counting, both as work and as the end of a wait.
+- Someone who has never had a review has waited longest. Among several, it's whoever was invited first.
+- A newcomer is on the rota once they accept their invitation, and starts even. The first admin starts off the rota.
+- A change can't be edited, since swapping two titles would swap their reviewers. Withdraw it and enter it again. Withdrawing takes back its shares too, so it goes to the same person if nothing else has happened.
+- If nobody can take a change, it waits, and is dealt as soon as someone can, oldest first. Its weight is divided when it's first dealt.
+- An absence is whole days in the team's time zone, including its first and last. One person's absences can't overlap.
+- When someone's absence begins, or their account is disabled, their open reviews are dealt again. Someone who is only taken off the rota keeps theirs.
+- An absence may be recorded late. The share that its person gathered on those days goes to the others who shared each change, or is dropped if there were none. They keep the credit for what they finished.
+- Shortening or removing an absence never gives anyone share for changes that were already dealt.
+- Shares are exact for up to 22 people. With more, the few billionths of a point that don't divide go to one of them.
