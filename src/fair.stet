@@ -1,0 +1,44 @@
+// The arithmetic of fairness: how a weight is divided, and whose turn it is. Nothing here knows
+// about the store, the clock or the caller.
+import ../share/sizes { ChangeSize }
+
+// Work is counted in whole units, so that a tie is exact and nothing is lost to rounding. Every
+// number up to 22 divides this one.
+const units_per_point = 232_792_560
+
+pub fn weight(size: ChangeSize) -> Size { size.points * units_per_point }
+
+pub fn to_points(units: Int) -> F64 { F64(units) / F64(units_per_point) }
+
+// Divides `units` into `count` parts. The first gets whatever doesn't divide.
+pub fn divide(units: Size, count: Size) -> List<Size> {
+  require count > 0
+  claim result.size == count
+  claim result.sum() == units
+  claim every i in 1..count { result[i] == units / count }
+  claim units / count <= result[0] < units / count + count
+
+  var parts: List<Size> = [units / count + units % count]
+  for done in 1..count {
+    invariant parts.sum() == done * (units / count) + units % count
+
+    parts.push(units / count)
+  }
+
+  parts
+}
+
+// Someone who could take a review. `shortfall` is how far below their share they are, in units.
+// Turns are numbered from 1 as they're dealt, and `last_turn` is 0 for someone who has had none.
+pub data Candidate { id: Text, shortfall: Int, last_turn: Int }
+
+// Puts the candidates in the order that they're due. Any who are still tied keep their order.
+pub fn line_up(candidates: [Candidate]) -> List<Candidate> {
+  claim is_permutation(result, candidates)
+  claim every other in candidates { result[0].shortfall >= other.shortfall }
+  claim every other in candidates {
+    if other.shortfall == result[0].shortfall { result[0].last_turn <= other.last_turn }
+  }
+
+  candidates.sorted_by(it => (-it.shortfall, it.last_turn))
+}
