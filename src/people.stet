@@ -11,6 +11,7 @@ import server/password_reset
 import ./access
 import ./account { UserName }
 import ./account_mail
+import ./dealing
 import ./roles
 import ./roles { Role }
 import ./state { database, State }
@@ -105,9 +106,11 @@ export mutation set_disabled(
   }
 
   db.teammates.put(id, Teammate { ..access.teammate(db, staff, id), has_left: is_disabled })
+  dealing.settle(edit db, tx.now)
 }
 
 // A lead may do this for anyone, including themselves.
-export mutation set_on_rota(staff: Staff, edit db: State, id: Text, is_on_rota: Bool) {
+export mutation set_on_rota(staff: Staff, edit db: State, edit tx: Tx, id: Text, is_on_rota: Bool) {
   db.teammates.put(id, Teammate { ..access.teammate(db, staff, id), is_on_rota })
+  dealing.settle(edit db, tx.now)
 }

@@ -3,6 +3,7 @@ import server/backend { Password, Session }
 import server/backend_password_reset
 import server/saved_state { Draft }
 import ./account_mail
+import ./dealing
 import ./state { database }
 
 // This succeeds whether or not the address has an account, so it can't be used to look for members.
@@ -16,5 +17,6 @@ export mutation send_link(edit session: Session, email: Text) by anyone {
 export mutation set_password(edit session: Session, code: Text, password: Password) by anyone {
   backend_password_reset.finish(session, code, password, database, (Draft { state: db, tx }, _) => {
     _ = db.teammates.update(tx.user_id, teammate => { teammate.has_accepted = true })
+    dealing.settle(edit db, tx.now)
   })
 }

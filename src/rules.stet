@@ -1,5 +1,7 @@
 // What every transaction has to obey, whichever mutation or job made it. state.stet applies these.
 import server/saved_state { Tx }
+import ./dealing
+import ./fair
 import ./roles
 import ./state { State }
 
@@ -11,4 +13,73 @@ pub fn leads_run_the_rota(before: State, after: State, tx: Tx) -> Bool {
       and teammate.is_on_rota == (was?.is_on_rota else false)
       and teammate.has_left == (was?.has_left else false)
   })
+}
+
+// A change is entered in its author's own name, and is never edited or removed.
+pub fn entries_are_fixed(before: State, after: State, tx: Tx) -> Bool {
+  after.changes.all_changes(before.changes, (_, was, now) => {
+    change = now else return false
+    earlier = was else return change.author_id == tx.user_id
+    change.author_id == earlier.author_id
+      and change.title == earlier.title
+      and change.link == earlier.link
+      and change.size == earlier.size
+  })
+}
+
+pub fn reviewers_are_eligible(before: State, after: State, _tx: Tx) -> Bool {
+  after.changes.all_changes(before.changes, (_, was, now) => {
+    change = now else return true
+    turn = change.turn else return true
+    was?.turn == turn or dealing.can_take(after, turn.reviewer_id, change)
+  })
+}
+
+pub fn sharers_are_eligible(before: State, after: State, _tx: Tx) -> Bool {
+  after.shares.all_changes(before.shares, ((change_id, person_id), was, _) => {
+    was is not none
+      or (after.changes.get(change_id) is some(change)
+        and dealing.can_take(after, person_id, change))
+  })
+}
+
+// This doesn't go through `can_take`, so that one mistake there couldn't hide it.
+pub fn nobody_reviews_their_own(before: State, after: State) -> Bool {
+  after.changes.all_new_values(
+    before.changes,
+    it => it.reviewer_id() == it.author_id,
+    is_own => not is_own,
+  )
+}
+
+// A change has no shares, or else they make up its weight, and none of them is its author's.
+pub fn weights_are_whole(before: State, after: State) -> Bool {
+  after.shares.all_changes(before.shares, ((change_id, _), _, _) => {
+    change = after.changes.get(change_id) else return false
+    shares = after.shares.all().under(change_id).values()
+    (shares.is_empty() or shares.sum(it => it.units) == fair.weight(change.size))
+      and not after.shares.has((change_id, change.author_id))
+  })
+}
+
+pub fn shares_add_up(before: State, after: State) -> Bool {
+  after.shares.totals_match(
+    before.shares,
+    key: share => share.person_id,
+    amount: share => share.units,
+    totals: after.share_totals,
+    totals_before: before.share_totals,
+    total: total => total,
+  )
+}
+
+pub fn work_adds_up(before: State, after: State) -> Bool {
+  after.changes.totals_match(
+    before.changes,
+    key: change => change.reviewer_id() else "",
+    amount: change => if change.turn is none { 0 } else { fair.weight(change.size) },
+    totals: after.taken_totals,
+    totals_before: before.taken_totals,
+    total: total => total,
+  )
 }

@@ -1,17 +1,37 @@
 // What the server saves. Rows are held in memory, and each transaction is synced to a log on disk
 // before the reply is sent.
+import time { Date }
 import server/members
 import server/saved_state
 import server/store
+import ./change { Change, Event, Happening, Share }
 import ./roles { Role }
 import ./rules
 import ./teammate { Teammate }
 
 pub type State {
   pub teammates: store.Table<Text, Teammate> = store.Table(),  // by account id
+  pub changes: store.Table<Int, Change, store.InMemory, ChangeIndexes> = store.Table(),
+  pub shares: store.Table<(Int, Text), Share> = store.Table(),  // by change and person
+  pub history: store.Table<(Int, Int), Event> = store.Table(),  // by change and position
+  pub share_totals: store.Table<Text, Int> = store.Table(),     // in units, by person
+  pub taken_totals: store.Table<Text, Int> = store.Table(),     // in units, by person
+  pub turns_dealt: Int = 0,
 }
 
 pub State is store.Tables
+
+pub data ChangeIndexes {
+  waiting: store.Index<Int>,
+  turns: store.Index<(Text, Int)>,  // by reviewer and turn number
+}
+
+pub ChangeIndexes is store.Indexes<Int, Change> {
+  fn add_keys(edit self, id: Int, change: Change) {
+    if change.status is :waiting { @waiting.add(id) }
+    if change.turn is some(turn) { @turns.add((turn.reviewer_id, turn.number)) }
+  }
+}
 
 pub const database = saved_state.Database<State>.new()
 
@@ -32,12 +52,64 @@ pub State is saved_state.Stored {
   // This runs after every transaction, and nothing is saved if a rule is broken. Each `proved
   // require` has `stet prove` show that no mutation or job can break that rule.
   fn rules(before: State, after: State, edit tx: saved_state.Tx) {
-    State { teammates: _ } = after  // A new table won't compile until it's listed here.
+    // A new table won't compile until it's listed here.
+    State {
+      teammates: _,
+      changes: _,
+      shares: _,
+      history: _,
+      share_totals: _,
+      taken_totals: _,
+      turns_dealt: _,
+    } = after
 
     rota =
       tx.keeps_rule("only a lead changes the rota", rules.leads_run_the_rota(before, after, tx))
     proved require rota
+
+    entries = tx.keeps_rule(
+      "a change stays as its author entered it",
+      rules.entries_are_fixed(before, after, tx),
+    )
+    proved require entries
+
+    tx.guard_rule(
+      "a review goes to someone who is present and eligible",
+      rules.reviewers_are_eligible(before, after, tx),
+    )
+
+    tx.guard_rule(
+      "share goes to those who are present and eligible",
+      rules.sharers_are_eligible(before, after, tx),
+    )
+
+    history = tx.keeps_rule(
+      "history is never rewritten",
+      after.history.all_old_rows(before.history, _ => false),
+    )
+    proved require history
+  }
+
+  // These are tested on all the saved rows too, when a new release starts.
+  fn invariants(before: State, after: State, edit checks: saved_state.Checks) {
+    checks.guard_rule(
+      "nobody reviews their own change",
+      rules.nobody_reviews_their_own(before, after),
+    )
+
+    checks.guard_rule(
+      "a change's shares add up to its weight",
+      rules.weights_are_whole(before, after),
+    )
+    checks.guard_rule("each total of shares is right", rules.shares_add_up(before, after))
+    checks.guard_rule("each total of work taken is right", rules.work_adds_up(before, after))
   }
 }
 
 pub fn State.name_of(self, id: Str) -> Text { @teammates.get(id)?.name else "" }
+
+pub fn State.day_at(self, moment: Moment) -> Date { time.date(moment) }
+
+pub fn State.record(edit self, change_id: Int, at: Moment, take what: Happening) {
+  @history.insert((change_id, @history.count_under(change_id)), Event { at, what })
+}

@@ -1,13 +1,28 @@
 // These tests break each rule on purpose. The mutations never do, so nothing else would notice if a
 // rule were weakened or removed.
+import ./change { Turn }
+import ./dealing
+import ./ledger
 
+// Change 1 is Ann's, and is with Bo. Change 2 is hers too, and is waiting. Lea is off the rota.
 fn sample_state() -> State {
   var db = State {}
   for id in ["ann", "bo", "cy", "lea"] {
-    db.teammates.insert(id, Teammate { name: id, invited_at: Moment.epoch(), is_on_rota: true })
+    db.teammates.insert(id, Teammate {
+      name: id,
+      invited_at: Moment.epoch(),
+      is_on_rota: id != "lea",
+    })
   }
 
+  db.changes.insert(1, change_by("ann"))
+  dealing.settle(edit db, Moment.epoch())
+  db.changes.insert(2, change_by("ann"))
   db
+}
+
+fn change_by(author_id: Str) -> Change {
+  Change { author_id, title: "Fix", link: none, size: :small, entered_at: Moment.epoch() }
 }
 
 // Returns the name of the rule that this edit breaks, if any. Lea is the lead.
@@ -35,4 +50,55 @@ test "only a lead changes the rota" {
   expect broken_by("bo", db => db.teammates.remove("bo")) == rule
   expect broken_by("bo", db => rename(edit db, "bo")) is none
   expect broken_by("ann", db => rename(edit db, "bo")) == rule
+}
+
+fn rewrite(edit db: State, id: Int, make_edit: fn(Change) -> Change) {
+  ledger.save(edit db, id, make_edit(db.changes.get(id) else panic("it's in the sample")))
+}
+
+test "a change stays as its author entered it" {
+  rule = "a change stays as its author entered it"
+  expect broken_by("cy", db => db.changes.insert(3, change_by("cy"))) is none
+  expect broken_by("lea", db => db.changes.insert(3, change_by("cy"))) == rule
+  expect broken_by("ann", db => db.changes.remove(2)) == rule
+  expect broken_by("ann", db => rewrite(edit db, 2, it => Change { ..it, size: :large })) == rule
+  expect broken_by("ann", db => rewrite(edit db, 1, it => Change { ..it, title: "Other" })) == rule
+}
+
+fn force_reviewer(edit db: State, reviewer_id: Str) {
+  turn = Turn { number: 2, reviewer_id, dealt_at: Moment.epoch(), day: time.date(Moment.epoch()) }
+  rewrite(edit db, 2, it => Change { ..it, status: :in_review, turn })
+}
+
+test "a review goes to someone who is present and eligible" {
+  expect broken_by("lea", db => force_reviewer(edit db, "cy")) is none
+  expect broken_by("lea", db => force_reviewer(edit db, each("ann", "lea", "stranger")))
+    == "a review goes to someone who is present and eligible"
+}
+
+test "nobody reviews their own change" {
+  var after = sample_state()
+  force_reviewer(edit after, "ann")
+  expect not rules.nobody_reviews_their_own(State {}, after)
+}
+
+fn force_shares(edit db: State, change_id: Int, sharers: [Text]) {
+  ledger.share_out(edit db, change_id, change_by("ann"), sharers, time.date(Moment.epoch()))
+}
+
+test "share goes to those who are present and eligible" {
+  expect broken_by("lea", db => force_shares(edit db, 2, ["bo", "cy"])) is none
+  expect broken_by("lea", db => force_shares(edit db, 2, ["bo", each("ann", "lea")]))
+    == "share goes to those who are present and eligible"
+}
+
+test "the books have to balance" {
+  expect broken_by("lea", db => db.shares.remove((1, "cy")))
+    == "a change's shares add up to its weight"
+  expect broken_by("lea", db => db.share_totals.put("cy", 0)) == "each total of shares is right"
+  expect broken_by("lea", db => db.taken_totals.put("cy", 1)) == "each total of work taken is right"
+}
+
+test "history is never rewritten" {
+  expect broken_by("lea", db => db.history.remove((1, 0))) == "history is never rewritten"
 }

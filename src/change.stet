@@ -1,0 +1,37 @@
+// A change that needs review, the shares that it's divided into, and its history.
+import time { Date }
+import ../share/sizes { ChangeSize }
+import ./fair { Candidate }
+
+pub type Title = Text
+  where not it.is_blank() and it.char_count() <= 200, "Enter a title of up to 200 characters."
+
+pub type Link = Text
+  where (it.starts_with("https://") or it.starts_with("http://")) and it.size <= 2_000,
+    "Enter a link that starts with https://, or leave this blank."
+
+pub type Status = waiting | in_review | finished | withdrawn
+
+// Turns are numbered across all changes, since two can be dealt in the same millisecond.
+pub data Turn { number: Int, reviewer_id: Text, dealt_at: Moment, day: Date }
+
+// `turn` is the one that counts as work taken. Earlier ones are only in the history.
+pub data Change {
+  author_id: Text,
+  title: Title,
+  link: Link?,
+  size: ChangeSize,
+  entered_at: Moment,
+  status: Status = :waiting,
+  turn: Turn? = none,
+} where (turn is not none) == (status is :in_review | :finished)
+
+pub fn Change.reviewer_id(self) -> Text? { @turn?.reviewer_id }
+
+// One person's part of one change's weight, and the day that they gathered it.
+pub data Share { person_id: Text, units: Int, day: Date }
+
+pub data Event { at: Moment, what: Happening }
+
+pub type Happening =
+  | dealt(line: List<Candidate>)  // The first in line got it.

@@ -1,0 +1,38 @@
+// Each person's share and the work that they've taken. These functions keep the totals in step with
+// the rows that they add up.
+import time { Date }
+import ./change { Change, Share }
+import ./fair
+import ./state { State }
+
+pub fn share_of(db: State, id: Str) -> Int { db.share_totals.get(id) else 0 }
+pub fn taken_by(db: State, id: Str) -> Int { db.taken_totals.get(id) else 0 }
+
+// The number of the latest turn that still counts for this person, or 0 if there's none.
+pub fn last_turn(db: State, id: Str) -> Int {
+  latest = db.changes.all_by(it => it.turns).under(id).reversed().limit(1).values()
+  latest.first()?.turn?.number else 0
+}
+
+// Divides the weight of a change that has no shares yet.
+pub fn share_out(edit db: State, change_id: Int, change: Change, sharers: [Text], day: Date) {
+  if sharers.is_empty() { return }
+  parts = fair.divide(fair.weight(change.size), sharers.size)
+  for i, id in sharers {
+    db.shares.insert((change_id, id), Share { person_id: id, units: parts[i], day })
+    db.share_totals.put(id, share_of(db, id) + parts[i])
+  }
+}
+
+// Saves a change, and moves the credit for it if its reviewer is different.
+pub fn save(edit db: State, change_id: Int, change: Change) {
+  if db.changes.get(change_id) is some(saved) and saved.reviewer_id() is some(id) {
+    db.taken_totals.put(id, taken_by(db, id) - fair.weight(saved.size))
+  }
+
+  if change.reviewer_id() is some(id) {
+    db.taken_totals.put(id, taken_by(db, id) + fair.weight(change.size))
+  }
+
+  db.changes.put(change_id, change)
+}
