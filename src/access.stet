@@ -2,6 +2,8 @@
 // user themselves. What's only for leads takes a `Staff`, which nobody else can get.
 import calls
 import server/backend { Staff, User }
+import ./change { Change }
+import ./roles
 import ./state { State }
 import ./teammate { Teammate }
 
@@ -11,4 +13,45 @@ pub fn own_teammate(db: State, user: User) -> Teammate {
 
 pub fn teammate(db: State, _lead: Staff, id: Str) -> Teammate {
   db.teammates.get(id) else fail calls.not_found("That person isn't on the team.")
+}
+
+pub type Action = finish | hand_back | withdraw
+type Part = author | reviewer | onlooker
+
+// Returns why `user` may not do this, or none if they may. The page is sent the same answers, so it
+// offers only what the server would allow.
+pub fn refusal(user: User, change: Change, action: Action) -> Str? {
+  if change.status is :finished { return "This review has already been finished." }
+  if change.status is :withdrawn { return "This change has been withdrawn." }
+  if change.status is :waiting and action is not :withdraw {
+    return "This change is waiting for a reviewer."
+  }
+
+  refusal_by_part(action, part_in(user, change), is_lead: roles.is_lead(user.role))
+}
+
+fn part_in(user: User, change: Change) -> Part {
+  if change.author_id == user.id { return :author }
+  if change.reviewer_id() == user.id { :reviewer } else { :onlooker }
+}
+
+// The first row that matches wins.
+table refusal_by_part(action: Action, part: Part, is_lead: Bool) -> Str? {
+  :hand_back              | :author   | _    => "An author can't change who reviews their change."
+  :finish or :hand_back   | :reviewer | _    => none
+  :withdraw               | :author   | _    => none
+  :hand_back or :withdraw | _         | true => none
+  :finish or :hand_back   | _         | _    => "This review isn't with you."
+  :withdraw               | _         | _    => "Only its author or a lead can withdraw a change."
+}
+
+// Every teammate may read every change.
+pub fn change_to_read(db: State, _user: User, id: Int) -> Change {
+  db.changes.get(id) else fail calls.not_found("There's no such change.")
+}
+
+pub fn change_for(db: State, user: User, id: Int, action: Action) -> Change {
+  change = change_to_read(db, user, id)
+  if refusal(user, change, action) is some(reason) { fail calls.forbidden(reason) }
+  change
 }

@@ -12,7 +12,9 @@ test "each route keeps users apart" with scenarios {
   access_test.run(play, set_up_users, [
     :shared("/_calls/account/join"),
     :shared("/_calls/reset/*"),
-    :shared("/_calls/reviews/enter"),
+    :shared("/_calls/reviews/*"),
+    // It shows the changes that others have written, and their names.
+    :shared("/_calls/desk/mine"),
   ])
 }
 

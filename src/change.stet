@@ -10,6 +10,9 @@ pub type Link = Text
   where (it.starts_with("https://") or it.starts_with("http://")) and it.size <= 2_000,
     "Enter a link that starts with https://, or leave this blank."
 
+pub type Reason = Text
+  where not it.is_blank() and it.char_count() <= 500, "Give a reason, in up to 500 characters."
+
 pub type Status = waiting | in_review | finished | withdrawn
 
 // Turns are numbered across all changes, since two can be dealt in the same millisecond.
@@ -24,9 +27,12 @@ pub data Change {
   entered_at: Moment,
   status: Status = :waiting,
   turn: Turn? = none,
+  handed_back_by: List<Text> = [],
 } where (turn is not none) == (status is :in_review | :finished)
 
 pub fn Change.reviewer_id(self) -> Text? { @turn?.reviewer_id }
+
+pub fn Change.is_open(self) -> Bool { @status is :waiting | :in_review }
 
 // One person's part of one change's weight, and the day that they gathered it.
 pub data Share { person_id: Text, units: Int, day: Date }
@@ -35,3 +41,9 @@ pub data Event { at: Moment, what: Happening }
 
 pub type Happening =
   | dealt(line: List<Candidate>)  // The first in line got it.
+  | handed_back(HandBack)
+  | finished
+  | withdrawn(by_id: Text)
+
+// `by_id` is the reviewer, or a lead who acted for them.
+pub data HandBack { reviewer_id: Text, by_id: Text, reason: Reason }

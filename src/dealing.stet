@@ -9,12 +9,15 @@ import ./state { State }
 // Deals every waiting change that someone can take, oldest first.
 pub fn settle(edit db: State, now: Moment) {
   today = db.day_at(now)
-  for id in db.changes.all_by(it => it.waiting).keys() { deal(edit db, id, now, today) }
+  for id in db.changes.all_by(it => it.open).keys() { deal(edit db, id, now, today) }
 }
 
 // Whether this person is present and eligible.
 pub fn can_take(db: State, id: Str, change: Change) -> Bool {
-  db.teammates.get(id) is some(teammate) and teammate.takes_reviews() and id != change.author_id
+  db.teammates.get(id) is some(teammate)
+    and teammate.takes_reviews()
+    and id != change.author_id
+    and not change.handed_back_by.has(id)
 }
 
 // Everyone who can take the change, in the order that they're due.

@@ -24,6 +24,14 @@ pub fn share_out(edit db: State, change_id: Int, change: Change, sharers: [Text]
   }
 }
 
+pub fn take_back_shares(edit db: State, change_id: Int) {
+  for key in db.shares.all().under(change_id).keys() {
+    share = db.shares.get(key) else continue
+    db.shares.remove(key)
+    db.share_totals.put(share.person_id, share_of(db, share.person_id) - share.units)
+  }
+}
+
 // Saves a change, and moves the credit for it if its reviewer is different.
 pub fn save(edit db: State, change_id: Int, change: Change) {
   if db.changes.get(change_id) is some(saved) and saved.reviewer_id() is some(id) {

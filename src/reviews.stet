@@ -1,12 +1,20 @@
 // What authors and reviewers do to a change.
-import server/backend { Tx }
+import calls { Seen }
+import server/backend { Tx, User }
 import ../share/sizes { ChangeSize }
-import ./change { Change, Link, Title }
+import ./access
+import ./change { Change, HandBack, Link, Reason, Title }
 import ./dealing
+import ./ledger
 import ./state { State }
+import ./summary { Ticket }
 
 // `reviewer` is a name, or none if the change has to wait.
-pub data Entered { id: Int, reviewer: Text? }
+pub data Dealt { id: Int, reviewer: Text? }
+
+fn Dealt.new(db: State, id: Int) -> Dealt {
+  Dealt { id, reviewer: db.changes.get(id)?.turn.map(turn => db.name_of(turn.reviewer_id)) }
+}
 
 // This takes nothing that names a reviewer. Transactions run one at a time, so of two changes that
 // arrive together, the second is dealt from the totals that the first has left.
@@ -16,9 +24,44 @@ export mutation enter(
   title: Title,
   link: Link?,
   size: ChangeSize,
-) -> Entered {
+) -> Dealt {
   id = db.changes.size() + 1
   db.changes.insert(id, Change { author_id: tx.user_id, title, link, size, entered_at: tx.now })
   dealing.settle(edit db, tx.now)
-  Entered { id, reviewer: db.changes.get(id)?.turn.map(turn => db.name_of(turn.reviewer_id)) }
+  Dealt(db, id)
+}
+
+// A change can't be edited, so there's nothing about it that the reviewer could have missed.
+export mutation finish(user: User, edit db: State, edit tx: Tx, id: Int) {
+  change = access.change_for(db, user, id, :finish)
+  ledger.save(edit db, id, Change { ..change, status: :finished })
+  db.record(id, tx.now, :finished)
+}
+
+// `seen` keeps a lead from taking the review away from someone other than whom they meant.
+export mutation hand_back(
+  user: User,
+  edit db: State,
+  edit tx: Tx,
+  seen: Seen<Ticket>,
+  reason: Reason,
+) -> Dealt {
+  id = seen.value.id
+  var change = access.change_for(db, user, id, :hand_back)
+  seen.check_unchanged(Ticket(id, change), message: "This review has just been dealt again.")
+  reviewer_id = change.reviewer_id() else panic("a change with no reviewer is refused")
+  change.handed_back_by.push(reviewer_id)
+  ledger.save(edit db, id, Change { ..change, status: :waiting, turn: none })
+  db.record(id, tx.now, :handed_back(HandBack { reviewer_id, by_id: user.id, reason }))
+  dealing.settle(edit db, tx.now)
+  Dealt(db, id)
+}
+
+// This leaves the books as if the change had never been entered, so an author can't get another
+// reviewer by withdrawing it and trying again.
+export mutation withdraw(user: User, edit db: State, edit tx: Tx, id: Int) {
+  change = access.change_for(db, user, id, :withdraw)
+  ledger.take_back_shares(edit db, id)
+  ledger.save(edit db, id, Change { ..change, status: :withdrawn, turn: none })
+  db.record(id, tx.now, :withdrawn(user.id))
 }

@@ -27,6 +27,29 @@ pub fn entries_are_fixed(before: State, after: State, tx: Tx) -> Bool {
   })
 }
 
+// Its reviewer may finish it, and its author or a lead may withdraw it.
+pub fn closing_is_allowed(before: State, after: State, tx: Tx) -> Bool {
+  after.changes.all_changes(before.changes, (_, was, now) => {
+    change = now else return false
+    earlier = was else return change.is_open()
+    earlier.is_open() and match change.status {
+      :finished => earlier.reviewer_id() == tx.user_id and change.turn == earlier.turn
+      :withdrawn => earlier.author_id == tx.user_id or roles.is_lead(tx.role)
+      :waiting | :in_review => true
+    }
+  })
+}
+
+pub fn handing_back_is_allowed(before: State, after: State, tx: Tx) -> Bool {
+  after.changes.all_changes(before.changes, (_, was, now) => {
+    change = now else return false
+    earlier = was else return change.handed_back_by.is_empty()
+    change.handed_back_by == earlier.handed_back_by
+      or (earlier.author_id != tx.user_id
+        and (earlier.reviewer_id() == tx.user_id or roles.is_lead(tx.role)))
+  })
+}
+
 pub fn reviewers_are_eligible(before: State, after: State, _tx: Tx) -> Bool {
   after.changes.all_changes(before.changes, (_, was, now) => {
     change = now else return true

@@ -22,13 +22,13 @@ pub type State {
 pub State is store.Tables
 
 pub data ChangeIndexes {
-  waiting: store.Index<Int>,
+  open: store.Index<Int>,
   turns: store.Index<(Text, Int)>,  // by reviewer and turn number
 }
 
 pub ChangeIndexes is store.Indexes<Int, Change> {
   fn add_keys(edit self, id: Int, change: Change) {
-    if change.status is :waiting { @waiting.add(id) }
+    if change.is_open() { @open.add(id) }
     if change.turn is some(turn) { @turns.add((turn.reviewer_id, turn.number)) }
   }
 }
@@ -82,6 +82,18 @@ pub State is saved_state.Stored {
       "share goes to those who are present and eligible",
       rules.sharers_are_eligible(before, after, tx),
     )
+
+    endings = tx.keeps_rule(
+      "a change is only closed once, by someone who may",
+      rules.closing_is_allowed(before, after, tx),
+    )
+    proved require endings
+
+    hand_backs = tx.keeps_rule(
+      "only its reviewer or a lead hands a review back, and never its author",
+      rules.handing_back_is_allowed(before, after, tx),
+    )
+    proved require hand_backs
 
     history = tx.keeps_rule(
       "history is never rewritten",

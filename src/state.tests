@@ -102,3 +102,35 @@ test "the books have to balance" {
 test "history is never rewritten" {
   expect broken_by("lea", db => db.history.remove((1, 0))) == "history is never rewritten"
 }
+
+fn finish(edit db: State) {
+  rewrite(edit db, 1, it => Change { ..it, status: :finished })
+}
+
+fn withdraw(edit db: State) {
+  rewrite(edit db, 2, it => Change { ..it, status: :withdrawn })
+}
+
+test "a change is only closed once, by someone who may" {
+  rule = "a change is only closed once, by someone who may"
+  expect broken_by("bo", finish) is none
+  expect broken_by(each("ann", "cy", "lea"), finish) == rule
+  expect broken_by("ann", withdraw) is none and broken_by("lea", withdraw) is none
+  expect broken_by("bo", withdraw) == rule
+
+  var closed = sample_state()
+  finish(edit closed)
+  var reopened = copy closed
+  rewrite(edit reopened, 1, it => Change { ..it, status: :in_review })
+  expect not rules.closing_is_allowed(closed, reopened, saved_state.fake_tx("bo", Moment.epoch()))
+}
+
+fn hand_back(edit db: State) {
+  rewrite(edit db, 1, it => Change { ..it, status: :waiting, turn: none, handed_back_by: ["bo"] })
+}
+
+test "only its reviewer or a lead hands a review back" {
+  expect broken_by("bo", hand_back) is none and broken_by("lea", hand_back) is none
+  expect broken_by(each("ann", "cy"), hand_back)
+    == "only its reviewer or a lead hands a review back, and never its author"
+}

@@ -1,9 +1,12 @@
 // The team that most scenes start with.
+import calls { ExportCall, Seen }
 import server/scenarios { TestClient }
 import ../share/sizes { ChangeSize }
 import ./account { signed_in }
+import ./desk
 import ./people { invited }
-import ./reviews
+import ./reviews { Dealt }
+import ./summary { Ticket }
 
 // Ann, Bo and Cy are on the rota, and were invited in that order. The lead isn't on it.
 pub data Team {
@@ -24,4 +27,19 @@ pub fn new_team() -> Team {
 // Enters a change, and returns its reviewer's name, or "nobody".
 pub fn enter(author: TestClient, size: ChangeSize, title: Str = "A change") -> Text {
   author.send(Server.reviews.enter(title, none, size)).reviewer else "nobody"
+}
+
+pub fn hand_back_turn(id: Int, turn: Int) -> ExportCall<Dealt> {
+  Server.reviews.hand_back(Seen.of(Ticket { id, turn }), "I don't know this code")
+}
+
+// The share and the work taken of Ann, Bo and Cy, in points.
+pub fn figures(team: Team) -> List<(F64, F64)> {
+  desks = [team.ann, team.bo, team.cy].map(person => person.send(Server.desk.mine()))
+  desks.map(it => (it.share, it.taken))
+}
+
+// The numbers of the changes that this person has to review.
+pub fn reviewing(person: TestClient) -> List<Int> {
+  person.send(Server.desk.mine()).to_review.map(it => it.id)
 }

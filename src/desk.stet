@@ -1,0 +1,33 @@
+// One person's own work: what they have to review, what they're waiting for, and how they stand.
+import server/backend { User }
+import ./access
+import ./fair
+import ./ledger
+import ./state { State }
+import ./summary { Summary }
+
+// `share` and `taken` are in points.
+pub data Desk {
+  share: F64,
+  taken: F64,
+  is_on_rota: Bool,
+  to_review: List<Summary>,
+  authored: List<Summary>,
+}
+
+export query mine(user: User, db: State) -> Desk {
+  var desk = Desk {
+    share: fair.to_points(ledger.share_of(db, user.id)),
+    taken: fair.to_points(ledger.taken_by(db, user.id)),
+    is_on_rota: access.own_teammate(db, user).is_on_rota,
+    to_review: [],
+    authored: [],
+  }
+
+  for (id, change) in db.changes.all_by(it => it.open).to_list() {
+    if change.reviewer_id() == user.id { desk.to_review.push(Summary(db, user, id, change)) }
+    if change.author_id == user.id { desk.authored.push(Summary(db, user, id, change)) }
+  }
+
+  desk
+}

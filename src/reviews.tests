@@ -1,0 +1,108 @@
+import tasks
+import server/scenarios
+import ./main { play }
+import ./people
+import ./team { enter, figures, hand_back_turn, new_team, reviewing }
+
+with scenarios
+
+test "a weight is shared by everyone but its author, and stays with whoever finishes it" {
+  play(() => {
+    team = new_team()
+    expect enter(team.ann, :medium) == "bo"
+    team.bo.send(Server.reviews.finish(1))
+    expect figures(team) == [(0.0, 0.0), (1.5, 3.0), (1.5, 0.0)]
+    expect reviewing(team.bo) == []
+  })
+}
+
+test "only the reviewer finishes a review, and only once" {
+  play(() => {
+    team = new_team()
+    _ = enter(team.ann, :small)
+    for other in [team.ann, team.cy, team.lead] {
+      expect other.send(Server.reviews.finish(1)) fails e
+        and e.message == "This review isn't with you."
+    }
+
+    team.bo.send(Server.reviews.finish(1))
+    done = "This review has already been finished."
+    expect team.bo.send(Server.reviews.finish(1)) fails e and e.message == done
+    expect team.bo.send(hand_back_turn(1, 1)) fails e and e.message == done
+    expect team.ann.send(Server.reviews.withdraw(1)) fails e and e.message == done
+  })
+}
+
+test "handing back moves the work to the next in line, and leaves the shares" {
+  play(() => {
+    team = new_team()
+    _ = enter(team.ann, :large)
+    expect team.bo.send(hand_back_turn(1, 1)).reviewer == "cy"
+    expect figures(team) == [(0.0, 0.0), (4.0, 0.0), (4.0, 8.0)]
+  })
+}
+
+test "a change that everyone has handed back waits for someone new" {
+  play(() => {
+    team = new_team()
+    _ = enter(team.ann, :large)
+    _ = team.bo.send(hand_back_turn(1, 1))
+    expect team.cy.send(hand_back_turn(1, 2)).reviewer is none
+    expect reviewing(people.invited("di").0) == [1]
+  })
+}
+
+test "an author can't have the reviewer changed, even if they're a lead" {
+  play(() => {
+    team = new_team()
+    author = if each(true, false) { team.lead } else { team.cy }
+    expect enter(author, :small) == "ann"
+    expect author.send(hand_back_turn(1, 1)) fails e
+      and e.message == "An author can't change who reviews their change."
+    expect team.bo.send(hand_back_turn(1, 1)) fails e and e.kind is :forbidden
+  })
+}
+
+test "a lead can hand a review back for someone, but not from a screen that's behind" {
+  play(() => {
+    team = new_team()
+    _ = enter(team.ann, :small)
+    expect team.lead.send(hand_back_turn(1, 1)).reviewer == "cy"
+    expect team.lead.send(hand_back_turn(1, 1)) fails e and e.code == "changed_elsewhere"
+    expect reviewing(team.cy) == [1]
+  })
+}
+
+test "withdrawing undoes a deal, so entering the change again gives the same reviewer" {
+  play(() => {
+    team = new_team()
+    expect enter(team.ann, :large) == "bo"
+    expect team.bo.send(Server.reviews.withdraw(1)) fails e and e.kind is :forbidden
+    team.ann.send(Server.reviews.withdraw(1))
+    expect figures(team) == [(0.0, 0.0), (0.0, 0.0), (0.0, 0.0)]
+    expect enter(team.ann, each(ChangeSize.all)) == "bo"
+  })
+}
+
+test "of a finish and a withdrawal at the same moment, just one succeeds" {
+  play(() => {
+    team = new_team()
+    _ = enter(team.ann, :large)
+    racing = [(copy team.bo, Server.reviews.finish(1)), (copy team.ann, Server.reviews.withdraw(1))]
+    replies = simulate(only: [], () => tasks.map_index(2, i => racing[i].0.post_call(racing[i].1)))
+    expect replies.count(reply => reply.status() == 200) == 1
+    expect figures(team)[1] == if replies[0].status() == 200 { (4.0, 8.0) } else { (0.0, 0.0) }
+  })
+}
+
+test "a review is handed back once, even if the server crashes or its disk fails" {
+  set_time_limit(5m)
+  play(() => {
+    team = new_team()
+    _ = enter(team.ann, :large)
+    same_call = team.bo.with_header("idempotency-key", "first")
+    _ = simulate(() => same_call.post_call(hand_back_turn(1, 1)))
+    expect same_call.send(hand_back_turn(1, 1)).reviewer == "cy"
+    expect figures(team) == [(0.0, 0.0), (4.0, 0.0), (4.0, 8.0)]
+  })
+}
