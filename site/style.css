@@ -22,3 +22,14 @@ fieldset[name=code] { display: contents }
 .account-menu { max-width: 100%; height: auto; padding: .25rem .5rem }
 .account-menu > .wide-only { overflow: hidden; text-overflow: ellipsis }
 .person { display: inline-flex; gap: .5rem; align-items: center; min-width: 0 }
+.roomy { gap: 2rem }
+.row.actions { flex: 0 1 auto; gap: .25rem; margin-inline-start: auto }
+
+.with-aside { display: grid; gap: 2rem; grid-template-columns: minmax(0, 1fr); align-items: start }
+@media (width >= 72rem) { .with-aside { grid-template-columns: minmax(0, 1fr) 21rem } }
+
+/* A heavier change has a heavier color. */
+.badge.size { min-width: 4rem; justify-content: center }
+.size-small { color: var(--primary-text); background: color-mix(in oklab, var(--primary) 8%, transparent) }
+.size-medium { color: var(--foreground); background: color-mix(in oklab, var(--primary) 30%, transparent) }
+.size-large { color: var(--primary-foreground); background: var(--primary) }

@@ -1,7 +1,88 @@
-// The first screen.
+// The first screen has what this person has to review, and the form to ask for a review.
+import widgets/relative_time { RelativeTime }
+import ../../src/desk { Desk }
+import ../../src/summary { Summary }
+import ./change_actions { ChangeActions }
+import ./change_parts { SizeBadge }
+import ./entry_form { EntryForm }
 import ./layout { Shell }
+import ./wording
 
 view DeskScreen() at "/" in Shell {
-  <title>"My desk"</title>
+  live mine = await Server.desk.mine()
+  live count = @mine.to_review.size
+
+  <title>
+    {if @count == 0 { "My desk" } else { "({@count}) My desk" }}
+  </title>
   <h1>"My desk"</h1>
+  if not @mine.is_on_rota {
+    <p class="alert">"You're off the rota, so you gather no share and aren't dealt reviews."</p>
+  }
+  <div class="with-aside">
+    <div class="stack roomy">
+      <Figures mine={@mine}/>
+      <div id="to-review" class="stack">
+        <h2>"Yours to review"</h2>
+        <ChangeList changes={@mine.to_review} is_own={false} empty="You have nothing to review."/>
+      </div>
+      <div id="authored" class="stack">
+        <h2>"Your open changes"</h2>
+        <ChangeList
+          changes={@mine.authored}
+          is_own={true}
+          empty="You aren't waiting for any reviews."
+        />
+      </div>
+    </div>
+    <EntryForm/>
+  </div>
+}
+
+view Figures(mine: Desk) {
+  <dl class="stats">
+    <div>
+      <dt>"Your fair share"</dt><dd>{wording.points(mine.share)}</dd><dd>"points gathered"</dd>
+    </div>
+    <div>
+      <dt>"Work you took"</dt><dd>{wording.points(mine.taken)}</dd><dd>"open or finished"</dd>
+    </div>
+    <div>
+      <dt>"Your standing"</dt>
+      <dd>{wording.standing(mine.share - mine.taken)}</dd>
+      <dd>"against your share"</dd>
+    </div>
+  </dl>
+}
+
+view ChangeList(changes: [Summary], is_own: Bool, empty: Str) {
+  if changes.is_empty() {
+    <p class="empty">{empty}</p>
+  } else {
+    <ul class="list">
+      for change in changes { <ChangeRow change={change} is_own={is_own}/> }
+    </ul>
+  }
+}
+
+view ChangeRow(change: Summary, is_own: Bool) {
+  <li class="change" tabindex="-1">
+    <SizeBadge size={change.size}/>
+    <div class="about">
+      <strong class="title">{change.title}</strong>
+      <small>
+        "#{change.id} · "
+        if not is_own {
+          "by {change.author}"
+        } else if change.reviewer is some(reviewer) {
+          "with {reviewer}"
+        } else {
+          <span class="warning">"waiting until someone can take it"</span>
+        }
+        " · "
+        <RelativeTime at={change.entered_at} is_past={true}/>
+      </small>
+    </div>
+    <ChangeActions change={change}/>
+  </li>
 }

@@ -1,0 +1,90 @@
+// The buttons that act on a change. The server says which of them this person may press.
+import calls
+import icons { Icon }
+import widgets/dialog
+import widgets/toasts
+import ../../src/reviews
+import ../../src/summary { Summary }
+import ./change_parts { CodeLink }
+
+pub view ChangeActions(change: Summary) {
+  <div class="row actions">
+    <CodeLink change={change}/>
+    if change.allowed.has(:withdraw) { <WithdrawButton change={change}/> }
+    if change.allowed.has(:hand_back) { <HandBackButton change={change}/> }
+    if change.allowed.has(:finish) {
+      <button aria-label="Finish {change.title}" on.click={await finish(change.id)}>
+        <Icon name={icons.check}/>"Finish"
+      </button>
+    }
+  </div>
+}
+
+fn finish(id: Int) {
+  await Server.reviews.finish(id)
+  toasts.show("You've finished #{id}.", kind: :success)
+}
+
+pub fn announce(dealt: reviews.Dealt) {
+  if dealt.reviewer is some(name) {
+    toasts.show("#{dealt.id} goes to {name}.", kind: :success)
+  } else {
+    toasts.show(
+      "Nobody can take #{dealt.id} yet. It will be dealt when someone can.",
+      kind: :warning,
+    )
+  }
+}
+
+view WithdrawButton(change: Summary) {
+  <button
+    class="ghost"
+    aria-label="Withdraw {change.title}"
+    on.click={
+      question = "Withdraw “{change.title}”?"
+      detail = "It stays in the history, but stops counting toward anyone's share or work."
+      if await dialog.confirm(question, detail: detail, accept: "Withdraw", is_destructive: true) {
+        await Server.reviews.withdraw(change.id)
+      }
+    }
+  >
+    "Withdraw"
+  </button>
+}
+
+view HandBackButton(change: Summary) {
+  live decision = calls.deciding_on(change.ticket)
+  var is_asking = false
+
+  <button class="ghost" aria-label="Hand back {change.title}" on.click={@is_asking = true}>
+    <Icon name={icons.undo_2}/>"Hand back"
+  </button>
+  if @is_asking {
+    <dialog.Dialog aria-label="Hand back a review" on.close={@is_asking = false}>
+      <form
+        on.submit={
+          announce(await Server.reviews.hand_back(@decision.seen, form))
+          @is_asking = false
+        }
+      >
+        <h2>"Hand back “{change.title}”"</h2>
+        <p class="muted">
+          "It goes to the next in line, and stops counting as {change.reviewer else ""}'s work."
+        </p>
+        <label>
+          "Reason"
+          <textarea
+            name="reason"
+            required
+            autofocus
+            placeholder="The whole team can read this."
+          ></textarea>
+        </label>
+        <footer>
+          <button type="button" on.click={@is_asking = false}>"Cancel"</button>
+          <button class="primary">"Hand it back"</button>
+        </footer>
+      </form>
+    </dialog.Dialog>
+  }
+}

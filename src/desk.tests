@@ -1,0 +1,98 @@
+import test_tabs { BrowserTab, css }
+import server/scenarios { becomes_true, wait }
+import ./main { play }
+import ./team { enter, figures, hand_back_turn, new_team, reviewing }
+
+with scenarios, test_tabs
+
+fn shown_figures(tab: BrowserTab) -> List<Text> { tab.texts(css(".stats dt + dd")) }
+
+test "an author asks for a review, and it appears on the reviewer's desk" {
+  play(() => {
+    team = new_team()
+    (ann, bo) = (team.ann.open_tab("/"), team.bo.open_tab("/"))
+    expect bo.is_visible("You have nothing to review.")
+    ann.type("What's the change?", "Cache the index")
+    ann.type("Link (optional)", "https://git.example/pull/7")
+    ann.click(css("input[value=medium]"))
+    ann.click("Find a reviewer")
+    expect ann.is_visible("#1 goes to bo.") and ann.value("What's the change?") == ""
+    expect ann.texts(css("#authored small")) == ["#1 · with bo · now"]
+
+    expect becomes_true(5s, () => bo.texts(css("#to-review .title")) == ["Cache the index"])
+    expect bo.attribute("Open the code of Cache the index", "href") == "https://git.example/pull/7"
+    expect bo.title() == "(1) My desk"
+    expect shown_figures(ann) == ["0", "0", "Even"]
+    expect shown_figures(bo) == ["1.5", "3", "1.5 above"]
+    expect shown_figures(team.cy.open_tab("/")) == ["1.5", "0", "1.5 below"]
+  })
+}
+
+test "a link that could run a script is refused, and what was typed stays" {
+  play(() => {
+    tab = new_team().ann.open_tab("/")
+    tab.type("What's the change?", "Sneaky")
+    tab.type("Link (optional)", "javascript:alert(1)")
+    tab.click(css("input[value=small]"))
+    tab.click("Find a reviewer")
+    expect tab.is_visible("Enter a link that starts with https://, or leave this blank.")
+    expect tab.value("What's the change?") == "Sneaky"
+  })
+}
+
+test "a change is entered once, whatever the network does" {
+  play(() => {
+    team = new_team()
+    tab = team.ann.open_tab("/")
+    tab.type("What's the change?", "Cache the index")
+    tab.click(css("input[value=large]"))
+    tab.set_network(each(:lost_request(1), :lost_reply(1), :repeat(5s)))
+    tab.click("Find a reviewer")
+    wait(45s)
+    expect figures(team) == [(0.0, 0.0), (4.0, 8.0), (4.0, 0.0)]
+  })
+}
+
+test "one reviewer hands a review back with a reason, and the next finishes it" {
+  play(() => {
+    team = new_team()
+    _ = enter(team.ann, :small, title: "Fix")
+    bo = team.bo.open_tab("/")
+    bo.click("Hand back Fix")
+    bo.type("Reason", " ")
+    bo.click("Hand it back")
+    expect bo.is_visible("Give a reason, in up to 500 characters.")
+    bo.type("Reason", "I paired on it")
+    bo.click("Hand it back")
+    expect bo.is_visible("#1 goes to cy.") and bo.is_visible("You have nothing to review.")
+
+    cy = team.cy.open_tab("/")
+    cy.click("Finish Fix")
+    expect cy.is_visible("You've finished #1.") and shown_figures(cy) == ["0.5", "1", "0.5 above"]
+  })
+}
+
+test "all that an author can do to their change is withdraw it" {
+  play(() => {
+    team = new_team()
+    _ = enter(team.ann, :small, title: "Fix")
+    tab = team.ann.open_tab("/")
+    expect tab.texts(css("#authored button")) == ["Withdraw"]
+    tab.click("Withdraw Fix")
+    tab.click(css("dialog .danger"))
+    expect tab.is_visible("You aren't waiting for any reviews.") and reviewing(team.bo) == []
+  })
+}
+
+test "a reviewer whose Finish arrives too late is told why" {
+  play(() => {
+    team = new_team()
+    _ = enter(team.ann, :small, title: "Fix")
+    tab = team.bo.open_tab("/")
+    tab.set_network(:late_request(2s))
+    tab.click("Finish Fix")
+    _ = team.lead.send(hand_back_turn(1, 1))
+    expect becomes_true(10s, () => tab.is_visible("This review isn't with you."))
+    expect reviewing(team.cy) == [1]
+  })
+}
