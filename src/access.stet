@@ -2,6 +2,7 @@
 // user themselves. What's only for leads takes a `Staff`, which nobody else can get.
 import calls
 import server/backend { Staff, User }
+import ./absences { Absence, Details }
 import ./change { Change }
 import ./roles
 import ./state { State }
@@ -13,6 +14,12 @@ pub fn own_teammate(db: State, user: User) -> Teammate {
 
 pub fn teammate(db: State, _lead: Staff, id: Str) -> Teammate {
   db.teammates.get(id) else fail calls.not_found("That person isn't on the team.")
+}
+
+pub fn absence(db: State, _lead: Staff, person_id: Str, id: Str) -> Absence {
+  period =
+    db.absences.get((person_id, id)) else fail calls.not_found("That absence has been removed.")
+  Absence { id, person_id, details: Details { first: period.first, last: period.last } }
 }
 
 pub type Action = finish | hand_back | withdraw

@@ -42,6 +42,8 @@ pub data Event { at: Moment, what: Happening }
 pub type Happening =
   | dealt(line: List<Candidate>)  // The first in line got it.
   | handed_back(HandBack)
+  | reviewer_away(reviewer_id: Text)
+  | reviewer_left(reviewer_id: Text)
   | finished
   | withdrawn(by_id: Text)
 

@@ -1,8 +1,11 @@
 // The server's routes.
 import server/backend
 import server/http
+import server/jobs
+import ./absences
 import ./account
 import ./account_mail
+import ./dealing
 import ./desk
 import ./people
 import ./reset
@@ -18,6 +21,7 @@ pub fn config() -> http.Config {
 
 // A file's add_routes serves its queries and mutations.
 pub fn add(edit router: backend.Router) {
+  absences.add_routes(edit router)
   account.add_routes(edit router)
   desk.add_routes(edit router)
   people.add_routes(edit router)
@@ -26,6 +30,9 @@ pub fn add(edit router: backend.Router) {
   backend.add_sign_out(edit router, database)
   router.background(() => account_mail.send_codes(database))
   router.background(() => account_mail.send_links(database))
+  router.background(
+    () => jobs.when_due(database, db => db.alarms.times(it => it.due), dealing.settle_at_alarm)
+  )
 }
 
 // Says who sent each request.

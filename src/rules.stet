@@ -1,5 +1,6 @@
 // What every transaction has to obey, whichever mutation or job made it. state.stet applies these.
 import server/saved_state { Tx }
+import ./calendar
 import ./dealing
 import ./fair
 import ./roles
@@ -13,6 +14,12 @@ pub fn leads_run_the_rota(before: State, after: State, tx: Tx) -> Bool {
       and teammate.is_on_rota == (was?.is_on_rota else false)
       and teammate.has_left == (was?.has_left else false)
   })
+}
+
+pub fn leads_keep_the_calendar(before: State, after: State, tx: Tx) -> Bool {
+  roles.is_lead(tx.role)
+    or (after.zone == before.zone
+      and after.absences.all_changes(before.absences, (_, _, _) => false))
 }
 
 // A change is entered in its author's own name, and is never edited or removed.
@@ -50,19 +57,20 @@ pub fn handing_back_is_allowed(before: State, after: State, tx: Tx) -> Bool {
   })
 }
 
-pub fn reviewers_are_eligible(before: State, after: State, _tx: Tx) -> Bool {
+pub fn reviewers_are_eligible(before: State, after: State, tx: Tx) -> Bool {
   after.changes.all_changes(before.changes, (_, was, now) => {
     change = now else return true
     turn = change.turn else return true
-    was?.turn == turn or dealing.can_take(after, turn.reviewer_id, change)
+    was?.turn == turn
+      or dealing.can_take(after, turn.reviewer_id, change, calendar.day_at(after.zone, tx.now))
   })
 }
 
-pub fn sharers_are_eligible(before: State, after: State, _tx: Tx) -> Bool {
+pub fn sharers_are_eligible(before: State, after: State, tx: Tx) -> Bool {
   after.shares.all_changes(before.shares, ((change_id, person_id), was, _) => {
     was is not none
       or (after.changes.get(change_id) is some(change)
-        and dealing.can_take(after, person_id, change))
+        and dealing.can_take(after, person_id, change, calendar.day_at(after.zone, tx.now)))
   })
 }
 

@@ -1,9 +1,9 @@
 // What the server saves. Rows are held in memory, and each transaction is synced to a log on disk
 // before the reply is sent.
-import time { Date }
 import server/members
 import server/saved_state
 import server/store
+import ../share/period { Period }
 import ./change { Change, Event, Happening, Share }
 import ./roles { Role }
 import ./rules
@@ -17,6 +17,10 @@ pub type State {
   pub share_totals: store.Table<Text, Int> = store.Table(),     // in units, by person
   pub taken_totals: store.Table<Text, Int> = store.Table(),     // in units, by person
   pub turns_dealt: Int = 0,
+  pub absences: store.Table<(Text, Text), Period> = store.Table(),  // by person and id
+  pub zone: Text = "UTC",
+  // This has one row, which wakes the server when the team's next day begins.
+  pub alarms: store.Table<Text, Moment, store.InMemory, AlarmIndexes> = store.Table(),
 }
 
 pub State is store.Tables
@@ -31,6 +35,12 @@ pub ChangeIndexes is store.Indexes<Int, Change> {
     if change.is_open() { @open.add(id) }
     if change.turn is some(turn) { @turns.add((turn.reviewer_id, turn.number)) }
   }
+}
+
+pub data AlarmIndexes { due: store.Due }
+
+pub AlarmIndexes is store.Indexes<Text, Moment> {
+  fn add_keys(edit self, _name: Text, moment: Moment) { @due.add(moment) }
 }
 
 pub const database = saved_state.Database<State>.new()
@@ -61,11 +71,20 @@ pub State is saved_state.Stored {
       share_totals: _,
       taken_totals: _,
       turns_dealt: _,
+      absences: _,
+      zone: _,
+      alarms: _,
     } = after
 
     rota =
       tx.keeps_rule("only a lead changes the rota", rules.leads_run_the_rota(before, after, tx))
     proved require rota
+
+    calendar = tx.keeps_rule(
+      "only a lead changes the calendar",
+      rules.leads_keep_the_calendar(before, after, tx),
+    )
+    proved require calendar
 
     entries = tx.keeps_rule(
       "a change stays as its author entered it",
@@ -119,8 +138,6 @@ pub State is saved_state.Stored {
 }
 
 pub fn State.name_of(self, id: Str) -> Text { @teammates.get(id)?.name else "" }
-
-pub fn State.day_at(self, moment: Moment) -> Date { time.date(moment) }
 
 pub fn State.record(edit self, change_id: Int, at: Moment, take what: Happening) {
   @history.insert((change_id, @history.count_under(change_id)), Event { at, what })

@@ -1,13 +1,15 @@
 // These tests break each rule on purpose. The mutations never do, so nothing else would notice if a
 // rule were weakened or removed.
+import time
 import ./change { Turn }
 import ./dealing
 import ./ledger
 
-// Change 1 is Ann's, and is with Bo. Change 2 is hers too, and is waiting. Lea is off the rota.
+// Change 1 is Ann's, and is with Bo. Change 2 is hers too, and is waiting. Di is away, and
+// Lea is off the rota.
 fn sample_state() -> State {
   var db = State {}
-  for id in ["ann", "bo", "cy", "lea"] {
+  for id in ["ann", "bo", "cy", "di", "lea"] {
     db.teammates.insert(id, Teammate {
       name: id,
       invited_at: Moment.epoch(),
@@ -15,10 +17,15 @@ fn sample_state() -> State {
     })
   }
 
+  db.absences.insert(("di", "leave"), just_today())
   db.changes.insert(1, change_by("ann"))
   dealing.settle(edit db, Moment.epoch())
   db.changes.insert(2, change_by("ann"))
   db
+}
+
+fn just_today() -> Period {
+  Period { first: time.date(Moment.epoch()), last: time.date(Moment.epoch()) }
 }
 
 fn change_by(author_id: Str) -> Change {
@@ -72,7 +79,7 @@ fn force_reviewer(edit db: State, reviewer_id: Str) {
 
 test "a review goes to someone who is present and eligible" {
   expect broken_by("lea", db => force_reviewer(edit db, "cy")) is none
-  expect broken_by("lea", db => force_reviewer(edit db, each("ann", "lea", "stranger")))
+  expect broken_by("lea", db => force_reviewer(edit db, each("ann", "di", "lea", "stranger")))
     == "a review goes to someone who is present and eligible"
 }
 
@@ -88,7 +95,7 @@ fn force_shares(edit db: State, change_id: Int, sharers: [Text]) {
 
 test "share goes to those who are present and eligible" {
   expect broken_by("lea", db => force_shares(edit db, 2, ["bo", "cy"])) is none
-  expect broken_by("lea", db => force_shares(edit db, 2, ["bo", each("ann", "lea")]))
+  expect broken_by("lea", db => force_shares(edit db, 2, ["bo", each("ann", "di", "lea")]))
     == "share goes to those who are present and eligible"
 }
 
@@ -133,4 +140,12 @@ test "only its reviewer or a lead hands a review back" {
   expect broken_by("bo", hand_back) is none and broken_by("lea", hand_back) is none
   expect broken_by(each("ann", "cy"), hand_back)
     == "only its reviewer or a lead hands a review back, and never its author"
+}
+
+test "only a lead changes the calendar" {
+  rule = "only a lead changes the calendar"
+  expect broken_by("lea", db => db.absences.put(("ann", "leave"), just_today())) is none
+  expect broken_by("ann", db => db.absences.put(("ann", "leave"), just_today())) == rule
+  expect broken_by("di", db => db.absences.remove(("di", "leave"))) == rule
+  expect broken_by("ann", db => { db.zone = "Asia/Tokyo" }) == rule
 }

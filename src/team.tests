@@ -1,7 +1,9 @@
 // The team that most scenes start with.
 import calls { ExportCall, Seen }
+import time { Date }
 import server/scenarios { TestClient }
 import ../share/sizes { ChangeSize }
+import ./absences { Absence, Details }
 import ./account { signed_in }
 import ./desk
 import ./people { invited }
@@ -42,4 +44,15 @@ pub fn figures(team: Team) -> List<(F64, F64)> {
 // The numbers of the changes that this person has to review.
 pub fn reviewing(person: TestClient) -> List<Int> {
   person.send(Server.desk.mine()).to_review.map(it => it.id)
+}
+
+// A scene starts on Monday, March 1, 2027, just after 09:00 UTC.
+pub fn march(day: Int) -> Date { Date.of(2027, 3, day) else panic("that isn't in March") }
+
+pub fn in_march(first: Int, last: Int) -> Details {
+  Details { first: march(first), last: march(last) }
+}
+
+pub fn away(team: Team, person_id: Str, first: Int, last: Int) -> Absence {
+  team.lead.send(Server.absences.record(person_id, in_march(first, last)))
 }

@@ -1,0 +1,72 @@
+// How the lead records who is away, and where the team's days begin.
+import calls { Edit, Seen }
+import time { Date }
+import tzdata
+import server/backend { Staff, Tx }
+import ../share/period { Period }
+import ./access
+import ./calendar
+import ./dealing
+import ./state { State }
+
+pub data Details { first: Date, last: Date }
+  where first <= last, "The last day can't be before the first."
+
+pub data Absence { key id: Text, person_id: Text, details: Details }
+
+export mutation record(
+  lead: Staff,
+  edit db: State,
+  edit tx: Tx,
+  person_id: Text,
+  details: Details,
+) -> Absence {
+  _ = access.teammate(db, lead, person_id)
+  absence = Absence { id: tx.new_id(), person_id, details }
+  add(edit db, absence)
+  dealing.settle(edit db, tx.now)
+  absence
+}
+
+export mutation update(
+  lead: Staff,
+  edit db: State,
+  edit tx: Tx,
+  person_id: Text,
+  id: Text,
+  edited: Edit<Details>,
+) -> Details {
+  saved = access.absence(db, lead, person_id, id)
+  details = edited.over(saved.details)
+  erase(edit db, saved)
+  add(edit db, Absence { id, person_id, details })
+  dealing.settle(edit db, tx.now)
+  details
+}
+
+export mutation remove(lead: Staff, edit db: State, edit tx: Tx, seen: Seen<Absence>) {
+  saved = access.absence(db, lead, seen.value.person_id, seen.value.id)
+  seen.check_unchanged(saved)
+  erase(edit db, saved)
+  dealing.settle(edit db, tx.now)
+}
+
+fn add(edit db: State, absence: Absence) {
+  Absence { id, person_id, details } = absence
+  period = Period { first: details.first, last: details.last }
+  if calendar.absences_of(db, person_id).any(other => other.overlaps(period)) {
+    fail calls.invalid("They're already recorded as away on some of those days.")
+  }
+
+  db.absences.put((person_id, id), period)
+}
+
+fn erase(edit db: State, absence: Absence) { db.absences.remove((absence.person_id, absence.id)) }
+
+export query zones(_: Staff) -> List<Text> { tzdata.names() }
+
+export mutation set_zone(_: Staff, edit db: State, edit tx: Tx, zone: Text) {
+  if tzdata.load(zone) is none { fail calls.invalid("That isn't a time zone.", field: "zone") }
+  db.zone = zone
+  dealing.settle(edit db, tx.now)
+}

@@ -1,0 +1,102 @@
+import server/scenarios { kill, start, wait }
+import ./main { play }
+import ./people
+import ./reviews
+import ./team { away, enter, figures, in_march, new_team, reviewing }
+
+with scenarios
+
+test "someone who is away gathers no share, and comes back to no backlog" {
+  play(() => {
+    team = new_team()
+    _ = away(team, team.bo_id, 1, 2)
+    for _ in 0..5 { expect enter(team.ann, :large) == "cy" }
+    expect figures(team) == [(0.0, 0.0), (0.0, 0.0), (40.0, 40.0)]
+    wait(48h)
+    expect List.filled_by(4, _ => enter(team.ann, :small)) == ["bo", "cy", "bo", "cy"]
+  })
+}
+
+test "an absence runs from the start of its first day to the end of its last, in the team's zone" {
+  play(() => {
+    team = new_team()
+    _ = away(team, team.bo_id, 2, 2)
+    team.lead.send(Server.people.set_on_rota(team.cy_id, false))
+    team.lead.send(Server.absences.set_zone("Asia/Tokyo"))  // It's 18:00 there.
+    expect enter(team.ann, :small) == "bo"
+    for (delay, held) in [(5h + 58m, 1), (4m, 0), (23h + 56m, 0), (4m, 1)] {
+      wait(delay)
+      expect reviewing(team.bo).size == held
+    }
+  })
+}
+
+test "open reviews move on when an absence begins, even if the server was down at midnight" {
+  play(() => {
+    team = new_team()
+    _ = away(team, team.bo_id, 2, 9)
+    for _ in 0..3 { _ = enter(team.ann, :small) }
+    team.bo.send(Server.reviews.finish(1))
+    kill()
+    wait(24h)
+    start([])
+    wait(1m)
+    expect reviewing(team.bo) == [] and reviewing(team.cy) == [2, 3]
+    expect figures(team) == [(0.0, 0.0), (1.5, 1.0), (1.5, 2.0)]
+  })
+}
+
+test "someone keeps their reviews when they leave the rota, but not when they're disabled" {
+  play(() => {
+    team = new_team()
+    _ = enter(team.ann, :small)
+    team.lead.send(Server.people.set_on_rota(team.bo_id, false))
+    expect reviewing(team.bo) == [1]
+    team.lead.send(Server.people.set_disabled(team.bo_id, true))
+    expect reviewing(team.cy) == [1]
+  })
+}
+
+test "a change waits while everyone is away, and is shared by those who come back together" {
+  play(() => {
+    team = new_team()
+    for id in [team.bo_id, team.cy_id] { _ = away(team, id, 1, 1) }
+    for _ in 0..2 { expect enter(team.ann, :medium) == "nobody" }
+    expect figures(team) == [(0.0, 0.0), (0.0, 0.0), (0.0, 0.0)]
+    wait(24h)
+    expect reviewing(team.bo) == [1] and reviewing(team.cy) == [2]
+    expect figures(team) == [(0.0, 0.0), (3.0, 3.0), (3.0, 3.0)]
+  })
+}
+
+test "only a lead records, edits or removes an absence" {
+  play(() => {
+    team = new_team()
+    absence = away(team, team.bo_id, 8, 9)
+    longer = Edit.of(absence.details, in_march(8, 30))
+    expect team.bo.send(Server.absences.record(team.bo_id, in_march(1, 2))) fails e
+      and e.kind is :forbidden
+    expect team.bo.send(Server.absences.update(team.bo_id, absence.id, longer)) fails e
+      and e.kind is :forbidden
+    expect team.bo.send(Server.absences.remove(Seen.of(absence))) fails e and e.kind is :forbidden
+    expect team.bo.send(Server.absences.set_zone("Asia/Tokyo")) fails e and e.kind is :forbidden
+  })
+}
+
+test "a lead's mistakes are refused, and so is a removal from a screen that's behind" {
+  play(() => {
+    team = new_team()
+    absence = away(team, team.bo_id, 8, 10)
+    expect team.lead.send(
+      Server.absences.record(team.bo_id, each(in_march(10, 12), in_march(1, 8)))
+    ) fails e and e.message == "They're already recorded as away on some of those days."
+    expect team.lead.send(Server.absences.set_zone("Mars")) fails e
+      and e.message == "That isn't a time zone."
+
+    _ = team.lead.send(
+      Server.absences.update(team.bo_id, absence.id, Edit.of(absence.details, in_march(8, 12)))
+    )
+    expect team.lead.send(Server.absences.remove(Seen.of(absence))) fails e
+      and e.code == "changed_elsewhere"
+  })
+}

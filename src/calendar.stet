@@ -1,0 +1,22 @@
+// What day it is for the team, and who is away on it.
+import time { Date }
+import tzdata
+import zone { Zone }
+import ../share/period { Period }
+import ./state { State }
+
+fn load_zone(name: Str) -> Zone { tzdata.load(name) else panic("only a known zone is saved") }
+
+pub fn day_at(zone_name: Str, moment: Moment) -> Date { load_zone(zone_name).to_local(moment).date }
+
+pub fn end_of(zone_name: Str, day: Date) -> Moment {
+  load_zone(zone_name).start_of_day(day.plus_days(1) else panic("the year 9999 is over"))
+}
+
+pub fn absences_of(db: State, person_id: Str) -> List<Period> {
+  db.absences.all().under(person_id).values()
+}
+
+pub fn is_away(db: State, person_id: Str, day: Date) -> Bool {
+  absences_of(db, person_id).any(period => period.covers(day))
+}
