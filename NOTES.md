@@ -40,5 +40,5 @@ The brief leaves these open. Each says what the app does today.
 - An absence is whole days in the team's time zone, including its first and last. One person's absences can't overlap.
 - When someone's absence begins, or their account is disabled, their open reviews are dealt again. Someone who is only taken off the rota keeps theirs.
 - An absence may be recorded late. The share that its person gathered on those days goes to the others who shared each change, or is dropped if there were none. They keep the credit for what they finished.
-- Shortening or removing an absence never gives anyone share for changes that were already dealt.
+- Shortening or removing an absence puts back any share that recording it took away. It gives none for changes that were dealt while it stood.
 - Shares are exact for up to 22 people. With more, the few billionths of a point that don't divide go to one of them.

@@ -7,10 +7,13 @@ import ../share/period { Period }
 import ./access
 import ./calendar
 import ./dealing
+import ./ledger
 import ./state { State }
 
 pub data Details { first: Date, last: Date }
   where first <= last, "The last day can't be before the first."
+
+fn Details.period(self) -> Period { Period { first: @first, last: @last } }
 
 pub data Absence { key id: Text, person_id: Text, details: Details }
 
@@ -52,16 +55,24 @@ export mutation remove(lead: Staff, edit db: State, edit tx: Tx, seen: Seen<Abse
 }
 
 fn add(edit db: State, absence: Absence) {
-  Absence { id, person_id, details } = absence
-  period = Period { first: details.first, last: details.last }
-  if calendar.absences_of(db, person_id).any(other => other.overlaps(period)) {
+  period = absence.details.period()
+  if calendar.absences_of(db, absence.person_id).any(other => other.overlaps(period)) {
     fail calls.invalid("They're already recorded as away on some of those days.")
   }
 
-  db.absences.put((person_id, id), period)
+  db.absences.put((absence.person_id, absence.id), period)
+  correct_shares(edit db, period)
 }
 
-fn erase(edit db: State, absence: Absence) { db.absences.remove((absence.person_id, absence.id)) }
+fn erase(edit db: State, absence: Absence) {
+  db.absences.remove((absence.person_id, absence.id))
+  correct_shares(edit db, absence.details.period())
+}
+
+// Illness is often recorded afterward, and sometimes against the wrong person or days.
+fn correct_shares(edit db: State, period: Period) {
+  for change_id in ledger.divided_during(db, period) { ledger.reshare(edit db, change_id) }
+}
 
 export query zones(_: Staff) -> List<Text> { tzdata.names() }
 

@@ -1,4 +1,5 @@
 import server/scenarios { kill, start, wait }
+import ../share/sizes { ChangeSize }
 import ./main { play }
 import ./people
 import ./reviews
@@ -66,6 +67,37 @@ test "a change waits while everyone is away, and is shared by those who come bac
     wait(24h)
     expect reviewing(team.bo) == [1] and reviewing(team.cy) == [2]
     expect figures(team) == [(0.0, 0.0), (3.0, 3.0), (3.0, 3.0)]
+  })
+}
+
+test "an absence that's recorded late passes on the share for just those days, and can be undone" {
+  play(() => {
+    team = new_team()
+    for size in [ChangeSize.small, :large, :medium] {
+      _ = enter(team.ann, size)
+      wait(24h)
+    }
+
+    as_dealt = [(0.0, 0.0), (6.0, 4.0), (6.0, 8.0)]
+    expect figures(team) == as_dealt
+    absence = away(team, team.bo_id, 2, 2)
+    expect figures(team) == [(0.0, 0.0), (2.0, 4.0), (10.0, 8.0)]
+
+    moved = Edit.of(absence.details, in_march(3, 3))
+    details = team.lead.send(Server.absences.update(team.bo_id, absence.id, moved))
+    expect figures(team) == [(0.0, 0.0), (4.5, 4.0), (7.5, 8.0)]
+    team.lead.send(Server.absences.remove(Seen.of(Absence { ..absence, details })))
+    expect figures(team) == as_dealt
+  })
+}
+
+test "removing an absence gives no share for changes that were dealt without that person" {
+  play(() => {
+    team = new_team()
+    absence = away(team, team.bo_id, 1, 5)
+    _ = enter(team.ann, :large)
+    team.lead.send(Server.absences.remove(Seen.of(absence)))
+    expect figures(team) == [(0.0, 0.0), (0.0, 0.0), (8.0, 8.0)]
   })
 }
 

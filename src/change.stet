@@ -34,6 +34,9 @@ pub fn Change.reviewer_id(self) -> Text? { @turn?.reviewer_id }
 
 pub fn Change.is_open(self) -> Bool { @status is :waiting | :in_review }
 
+// The day that a change's weight was divided, and who was thought to be present and eligible then.
+pub data Division { day: Date, sharer_ids: List<Text> }
+
 // One person's part of one change's weight, and the day that they gathered it.
 pub data Share { person_id: Text, units: Int, day: Date }
 

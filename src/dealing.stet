@@ -3,7 +3,7 @@
 import time { Date }
 import server/saved_state { Tx }
 import ./calendar
-import ./change { Change, Turn }
+import ./change { Change, Division, Turn }
 import ./fair { Candidate }
 import ./ledger
 import ./state { State }
@@ -61,7 +61,10 @@ fn deal(edit db: State, id: Int, now: Moment, today: Date) {
   change = db.changes.get(id) else return
   if change.status is not :waiting { return }
   if db.shares.count_under(id) == 0 {
-    ledger.share_out(edit db, id, change, line_for(db, change, today).map(it => it.id), today)
+    sharer_ids = line_for(db, change, today).map(it => it.id)
+    if sharer_ids.is_empty() { return }
+    db.divisions.put(id, Division { day: today, sharer_ids })
+    ledger.reshare(edit db, id)
   }
 
   assign(edit db, id, change, now, today)

@@ -1,6 +1,8 @@
 // Each person's share and the work that they've taken. These functions keep the totals in step with
 // the rows that they add up.
 import time { Date }
+import ../share/period { Period }
+import ./calendar
 import ./change { Change, Share }
 import ./fair
 import ./state { State }
@@ -14,17 +16,31 @@ pub fn last_turn(db: State, id: Str) -> Int {
   latest.first()?.turn?.number else 0
 }
 
-// Divides the weight of a change that has no shares yet.
-pub fn share_out(edit db: State, change_id: Int, change: Change, sharers: [Text], day: Date) {
-  if sharers.is_empty() { return }
-  parts = fair.divide(fair.weight(change.size), sharers.size)
-  for i, id in sharers {
+// Works out a change's shares afresh from its division. That leaves out anyone who has since been
+// recorded as away on its day.
+pub fn reshare(edit db: State, change_id: Int) {
+  take_back_shares(edit db, change_id)
+  division = db.divisions.get(change_id) else return
+  change = db.changes.get(change_id) else panic("a change is never removed")
+  present = division.sharer_ids.filter(id => not calendar.is_away(db, id, division.day))
+  share_out(edit db, change_id, fair.weight(change.size), present, division.day)
+}
+
+// The changes whose weights were divided on these days.
+pub fn divided_during(db: State, period: Period) -> List<Int> {
+  db.divisions.all_by(it => it.day).from(period.first).through(period.last).keys()
+}
+
+fn share_out(edit db: State, change_id: Int, weight: Size, sharer_ids: [Text], day: Date) {
+  if sharer_ids.is_empty() { return }
+  parts = fair.divide(weight, sharer_ids.size)
+  for i, id in sharer_ids {
     db.shares.insert((change_id, id), Share { person_id: id, units: parts[i], day })
     db.share_totals.put(id, share_of(db, id) + parts[i])
   }
 }
 
-pub fn take_back_shares(edit db: State, change_id: Int) {
+fn take_back_shares(edit db: State, change_id: Int) {
   for key in db.shares.all().under(change_id).keys() {
     share = db.shares.get(key) else continue
     db.shares.remove(key)

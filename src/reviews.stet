@@ -61,7 +61,8 @@ export mutation hand_back(
 // reviewer by withdrawing it and trying again.
 export mutation withdraw(user: User, edit db: State, edit tx: Tx, id: Int) {
   change = access.change_for(db, user, id, :withdraw)
-  ledger.take_back_shares(edit db, id)
+  db.divisions.remove(id)
+  ledger.reshare(edit db, id)
   ledger.save(edit db, id, Change { ..change, status: :withdrawn, turn: none })
   db.record(id, tx.now, :withdrawn(user.id))
 }

@@ -3,6 +3,7 @@ import server/saved_state { Tx }
 import ./calendar
 import ./dealing
 import ./fair
+import ./ledger
 import ./roles
 import ./state { State }
 
@@ -67,10 +68,30 @@ pub fn reviewers_are_eligible(before: State, after: State, tx: Tx) -> Bool {
 }
 
 pub fn sharers_are_eligible(before: State, after: State, tx: Tx) -> Bool {
-  after.shares.all_changes(before.shares, ((change_id, person_id), was, _) => {
-    was is not none
-      or (after.changes.get(change_id) is some(change)
-        and dealing.can_take(after, person_id, change, calendar.day_at(after.zone, tx.now)))
+  divides_fairly = after.divisions.all_changes(before.divisions, (change_id, _, now) => {
+    division = now else return true
+    change = after.changes.get(change_id) else return false
+    division.day == calendar.day_at(after.zone, tx.now)
+      and division.sharer_ids.all(id => dealing.can_take(after, id, change, division.day))
+  })
+
+  divides_fairly and after.shares.all_changes(before.shares, ((change_id, _), _, now) => {
+    share = now else return true
+    division = after.divisions.get(change_id) else return false
+    share.day == division.day and division.sharer_ids.has(share.person_id)
+  })
+}
+
+// This could be broken by a new share, or by an absence that's recorded late.
+pub fn no_share_while_away(before: State, after: State) -> Bool {
+  shares_fit = after.shares.all_changes(before.shares, (_, _, now) => {
+    share = now else return true
+    not calendar.is_away(after, share.person_id, share.day)
+  })
+
+  shares_fit and after.absences.all_changes(before.absences, ((person_id, _), _, now) => {
+    period = now else return true
+    ledger.divided_during(after, period).all(id => not after.shares.has((id, person_id)))
   })
 }
 

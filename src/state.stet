@@ -1,10 +1,11 @@
 // What the server saves. Rows are held in memory, and each transaction is synced to a log on disk
 // before the reply is sent.
+import time { Date }
 import server/members
 import server/saved_state
 import server/store
 import ../share/period { Period }
-import ./change { Change, Event, Happening, Share }
+import ./change { Change, Division, Event, Happening, Share }
 import ./roles { Role }
 import ./rules
 import ./teammate { Teammate }
@@ -12,6 +13,7 @@ import ./teammate { Teammate }
 pub type State {
   pub teammates: store.Table<Text, Teammate> = store.Table(),  // by account id
   pub changes: store.Table<Int, Change, store.InMemory, ChangeIndexes> = store.Table(),
+  pub divisions: store.Table<Int, Division, store.InMemory, DivisionIndexes> = store.Table(),
   pub shares: store.Table<(Int, Text), Share> = store.Table(),  // by change and person
   pub history: store.Table<(Int, Int), Event> = store.Table(),  // by change and position
   pub share_totals: store.Table<Text, Int> = store.Table(),     // in units, by person
@@ -35,6 +37,12 @@ pub ChangeIndexes is store.Indexes<Int, Change> {
     if change.is_open() { @open.add(id) }
     if change.turn is some(turn) { @turns.add((turn.reviewer_id, turn.number)) }
   }
+}
+
+pub data DivisionIndexes { day: store.Index<Date> }
+
+pub DivisionIndexes is store.Indexes<Int, Division> {
+  fn add_keys(edit self, _change_id: Int, division: Division) { @day.add(division.day) }
 }
 
 pub data AlarmIndexes { due: store.Due }
@@ -66,6 +74,7 @@ pub State is saved_state.Stored {
     State {
       teammates: _,
       changes: _,
+      divisions: _,
       shares: _,
       history: _,
       share_totals: _,
@@ -131,6 +140,10 @@ pub State is saved_state.Stored {
     checks.guard_rule(
       "a change's shares add up to its weight",
       rules.weights_are_whole(before, after),
+    )
+    checks.guard_rule(
+      "nobody has share for a day when they were away",
+      rules.no_share_while_away(before, after),
     )
     checks.guard_rule("each total of shares is right", rules.shares_add_up(before, after))
     checks.guard_rule("each total of work taken is right", rules.work_adds_up(before, after))

@@ -1,6 +1,5 @@
 // These tests break each rule on purpose. The mutations never do, so nothing else would notice if a
 // rule were weakened or removed.
-import time
 import ./change { Turn }
 import ./dealing
 import ./ledger
@@ -90,7 +89,8 @@ test "nobody reviews their own change" {
 }
 
 fn force_shares(edit db: State, change_id: Int, sharers: [Text]) {
-  ledger.share_out(edit db, change_id, change_by("ann"), sharers, time.date(Moment.epoch()))
+  db.divisions.put(change_id, Division { day: time.date(Moment.epoch()), sharer_ids: sharers })
+  ledger.reshare(edit db, change_id)
 }
 
 test "share goes to those who are present and eligible" {
@@ -148,4 +148,9 @@ test "only a lead changes the calendar" {
   expect broken_by("ann", db => db.absences.put(("ann", "leave"), just_today())) == rule
   expect broken_by("di", db => db.absences.remove(("di", "leave"))) == rule
   expect broken_by("ann", db => { db.zone = "Asia/Tokyo" }) == rule
+}
+
+test "nobody has share for a day when they were away" {
+  expect broken_by("lea", db => db.absences.put(("cy", "ill"), just_today()))
+    == "nobody has share for a day when they were away"
 }
