@@ -2,15 +2,17 @@
 import calls { Edit, Seen }
 import time { Date }
 import tzdata
-import server/backend { Staff, Tx }
+import server/backend { Staff, Tx, User }
+import server/private_rows { Private }
 import ../share/period { Period }
 import ./access
 import ./calendar
 import ./dealing
 import ./ledger
 import ./state { State }
+import ./teammate { Note }
 
-pub data Details { first: Date, last: Date }
+pub data Details { first: Date, last: Date, note: Note = "" }
   where first <= last, "The last day can't be before the first."
 
 fn Details.period(self) -> Period { Period { first: @first, last: @last } }
@@ -39,7 +41,7 @@ export mutation update(
   id: Text,
   edited: Edit<Details>,
 ) -> Details {
-  saved = access.absence(db, lead, person_id, id)
+  saved = access.absence(db, User.of_staff(lead), person_id, id)
   details = edited.over(saved.details)
   erase(edit db, saved)
   add(edit db, Absence { id, person_id, details })
@@ -48,7 +50,7 @@ export mutation update(
 }
 
 export mutation remove(lead: Staff, edit db: State, edit tx: Tx, seen: Seen<Absence>) {
-  saved = access.absence(db, lead, seen.value.person_id, seen.value.id)
+  saved = access.absence(db, User.of_staff(lead), seen.value.person_id, seen.value.id)
   seen.check_unchanged(saved)
   erase(edit db, saved)
   dealing.settle(edit db, tx.now)
@@ -61,11 +63,13 @@ fn add(edit db: State, absence: Absence) {
   }
 
   db.absences.put((absence.person_id, absence.id), period)
+  db.absence_notes.put(absence.id, Private(absence.person_id, absence.details.note))
   correct_shares(edit db, period)
 }
 
 fn erase(edit db: State, absence: Absence) {
   db.absences.remove((absence.person_id, absence.id))
+  db.absence_notes.remove(absence.id)
   correct_shares(edit db, absence.details.period())
 }
 

@@ -2,11 +2,12 @@
 // user themselves. What's only for leads takes a `Staff`, which nobody else can get.
 import calls
 import server/backend { Staff, User }
+import server/private_rows { Private }
 import ./absences { Absence, Details }
 import ./change { Change }
 import ./roles
 import ./state { State }
-import ./teammate { Teammate }
+import ./teammate { Note, Teammate }
 
 pub fn own_teammate(db: State, user: User) -> Teammate {
   db.teammates.get(user.id) else panic("every account is saved with its teammate")
@@ -16,10 +17,27 @@ pub fn teammate(db: State, _lead: Staff, id: Str) -> Teammate {
   db.teammates.get(id) else fail calls.not_found("That person isn't on the team.")
 }
 
-pub fn absence(db: State, _lead: Staff, person_id: Str, id: Str) -> Absence {
+// Its note is blank unless `user` may read it.
+pub fn absence(db: State, user: User, person_id: Str, id: Str) -> Absence {
   period =
     db.absences.get((person_id, id)) else fail calls.not_found("That absence has been removed.")
-  Absence { id, person_id, details: Details { first: period.first, last: period.last } }
+  var details = Details { first: period.first, last: period.last }
+  if db.absence_notes.get(id) is some(stored) and read_note(user, stored) is some(note) {
+    details.note = note
+  }
+
+  Absence { id, person_id, details }
+}
+
+pub fn read_note(user: User, stored: Private<Note>) -> read Note? {
+  from stored
+
+  claim if result is not none {
+    stored.owner == user.id or user.role >= roles.Role.lead.rank()
+  }
+
+  if stored.owner != user.id and not roles.is_lead(user.role) { return none }
+  stored.read(private_rows.read_as(stored.owner))
 }
 
 pub type Action = finish | hand_back | withdraw

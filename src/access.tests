@@ -1,9 +1,11 @@
 import server/access_test { Customer }
 import server/scenarios { anonymous }
 import server/two_worlds
+import ./absences { Details }
 import ./account { joined, signed_in }
 import ./main { play }
 import ./people { invited }
+import ./team { in_march, new_team }
 
 // This fails if a user can see or change what's another's, or use what's only for leads. It finds
 // each export by itself, so what the team is meant to share is listed here.
@@ -13,14 +15,14 @@ test "each route keeps users apart" with scenarios {
     :shared("/_calls/account/join"),
     :shared("/_calls/reset/*"),
     :shared("/_calls/reviews/*"),
+    :shared("/_calls/whereabouts/everyone"),
     // It shows the changes that others have written, and their names.
     :shared("/_calls/desk/mine"),
   ])
 }
 
 // The test above lets a `:shared` route send anything. This one plays a scene twice, changing only
-// a secret, and fails if any route then sends an outsider something different. Copy it for each
-// thing that your app hides, such as a private title or a bid.
+// a secret, and fails if any route then sends an outsider something different.
 test "only a lead can tell what a member's email address is" with scenarios {
   set_time_limit(5m)
   two_worlds.run(play, worlds => {
@@ -30,6 +32,21 @@ test "only a lead can tell what a member's email address is" with scenarios {
       outsiders: [bo, anonymous()],
       () => admin.post_call(Server.people.invite("Ann", "ann@example.com", :member)),
       () => admin.post_call(Server.people.invite("Ann", "amy@example.com", :member)),
+    )
+  })
+}
+
+test "a teammate can't tell why someone else is away" with scenarios {
+  set_time_limit(5m)
+  two_worlds.run(play, worlds => {
+    team = new_team()
+    (ill, skiing) =
+      (Details { ..in_march(1, 5), note: "Surgery" }, Details { ..in_march(1, 5), note: "Skiing" })
+    _ = worlds.secretly_either(
+      owner: team.lead,
+      outsiders: [team.ann, anonymous()],
+      () => team.lead.post_call(Server.absences.record(team.bo_id, ill)),
+      () => team.lead.post_call(Server.absences.record(team.bo_id, skiing)),
     )
   })
 }

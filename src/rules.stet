@@ -18,9 +18,10 @@ pub fn leads_run_the_rota(before: State, after: State, tx: Tx) -> Bool {
 }
 
 pub fn leads_keep_the_calendar(before: State, after: State, tx: Tx) -> Bool {
-  roles.is_lead(tx.role)
-    or (after.zone == before.zone
-      and after.absences.all_changes(before.absences, (_, _, _) => false))
+  is_unchanged = after.zone == before.zone
+    and after.absences.all_changes(before.absences, (_, _, _) => false)
+    and after.absence_notes.all_changes(before.absence_notes, (_, _, _) => false)
+  is_unchanged or roles.is_lead(tx.role)
 }
 
 // A change is entered in its author's own name, and is never edited or removed.

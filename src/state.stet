@@ -2,13 +2,14 @@
 // before the reply is sent.
 import time { Date }
 import server/members
+import server/private_rows { Private }
 import server/saved_state
 import server/store
 import ../share/period { Period }
 import ./change { Change, Division, Event, Happening, Share }
 import ./roles { Role }
 import ./rules
-import ./teammate { Teammate }
+import ./teammate { Note, Teammate }
 
 pub type State {
   pub teammates: store.Table<Text, Teammate> = store.Table(),  // by account id
@@ -19,7 +20,8 @@ pub type State {
   pub share_totals: store.Table<Text, Int> = store.Table(),     // in units, by person
   pub taken_totals: store.Table<Text, Int> = store.Table(),     // in units, by person
   pub turns_dealt: Int = 0,
-  pub absences: store.Table<(Text, Text), Period> = store.Table(),  // by person and id
+  pub absences: store.Table<(Text, Text), Period> = store.Table(),      // by person and id
+  pub absence_notes: store.Table<Text, Private<Note>> = store.Table(),  // by absence id
   pub zone: Text = "UTC",
   // This has one row, which wakes the server when the team's next day begins.
   pub alarms: store.Table<Text, Moment, store.InMemory, AlarmIndexes> = store.Table(),
@@ -81,6 +83,7 @@ pub State is saved_state.Stored {
       taken_totals: _,
       turns_dealt: _,
       absences: _,
+      absence_notes: _,
       zone: _,
       alarms: _,
     } = after

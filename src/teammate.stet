@@ -4,6 +4,9 @@
 pub type UserName = Text
   where not it.is_blank() and it.char_count() <= 100, "Enter a name of up to 100 characters."
 
+// Why someone is away.
+pub type Note = Text where it.char_count() <= 200, "Keep the note to 200 characters."
+
 pub data Teammate {
   name: UserName,
   invited_at: Moment,
