@@ -2,6 +2,7 @@
 
 /* The build works out the page's colors from this one. `stet doc PAGE-PARTS.look` has the other settings, and the classes. */
 @palette { color: #4f46c8 }
+:root { --away: light-dark(#eda93c, #c98a26) }
 
 .sign-in { width: 100%; max-width: 24rem; margin-inline: auto }
 .signed-out { visibility: hidden }
@@ -22,6 +23,7 @@ fieldset[name=code] { display: contents }
 .account-menu { max-width: 100%; height: auto; padding: .25rem .5rem }
 .account-menu > .wide-only { overflow: hidden; text-overflow: ellipsis }
 .person { display: inline-flex; gap: .5rem; align-items: center; min-width: 0 }
+.pair { display: grid; gap: 1rem; grid-template-columns: repeat(auto-fit, minmax(9rem, 1fr)) }
 .roomy { gap: 2rem }
 .row.actions { flex: 0 1 auto; gap: .25rem; margin-inline-start: auto }
 

@@ -1,6 +1,8 @@
 // One person's own work: what they have to review, what they're waiting for, and how they stand.
-import server/backend { User }
+import time { Date }
+import server/backend { Now, User }
 import ./access
+import ./calendar
 import ./fair
 import ./ledger
 import ./state { State }
@@ -11,15 +13,18 @@ pub data Desk {
   share: F64,
   taken: F64,
   is_on_rota: Bool,
+  away_through: Date?,
   to_review: List<Summary>,
   authored: List<Summary>,
 }
 
-export query mine(user: User, db: State) -> Desk {
+export query mine(user: User, db: State, now: Now) -> Desk {
+  today = calendar.day_at(db.zone, now)
   var desk = Desk {
     share: fair.to_points(ledger.share_of(db, user.id)),
     taken: fair.to_points(ledger.taken_by(db, user.id)),
     is_on_rota: access.own_teammate(db, user).is_on_rota,
+    away_through: calendar.absences_of(db, user.id).first_where(it => it.covers(today))?.last,
     to_review: [],
     authored: [],
   }

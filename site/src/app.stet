@@ -3,6 +3,7 @@
 import calls { CallError }
 import site
 import ./layout { Porch }
+import ./absences_screen
 import ./account_screen
 import ./desk_screen
 import ./people_screen

@@ -6,6 +6,7 @@ import widgets/toasts
 import ../../src/reviews
 import ../../src/summary { Summary }
 import ./change_parts { CodeLink }
+import ./layout { DialogButtons }
 
 pub view ChangeActions(change: Summary) {
   <div class="row actions">
@@ -80,10 +81,7 @@ view HandBackButton(change: Summary) {
             placeholder="The whole team can read this."
           ></textarea>
         </label>
-        <footer>
-          <button type="button" on.click={@is_asking = false}>"Cancel"</button>
-          <button class="primary">"Hand it back"</button>
-        </footer>
+        <DialogButtons label="Hand it back" on.cancel={@is_asking = false}/>
       </form>
     </dialog.Dialog>
   }

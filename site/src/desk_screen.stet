@@ -1,4 +1,5 @@
 // The first screen has what this person has to review, and the form to ask for a review.
+import locale
 import widgets/relative_time { RelativeTime }
 import ../../src/desk { Desk }
 import ../../src/summary { Summary }
@@ -16,7 +17,11 @@ view DeskScreen() at "/" in Shell {
     {if @count == 0 { "My desk" } else { "({@count}) My desk" }}
   </title>
   <h1>"My desk"</h1>
-  if not @mine.is_on_rota {
+  if @mine.away_through is some(last) {
+    <p class="alert warning">
+      "You're away through {locale.date(last)}. Nothing is piling up for you."
+    </p>
+  } else if not @mine.is_on_rota {
     <p class="alert">"You're off the rota, so you gather no share and aren't dealt reviews."</p>
   }
   <div class="with-aside">

@@ -42,6 +42,9 @@ pub view Shell(children: view()) in Layout {
       <a class="brand" href="/"><Icon name={icons.scale}/>"Fair Review Turns"</a>
       <nav>
         <NavLink section="" href="/"><Icon name={icons.inbox}/>"My desk"</NavLink>
+        <NavLink section="absences" href="/absences">
+          <Icon name={icons.calendar_days}/>"Absences"
+        </NavLink>
         if @me.is_lead {
           <NavLink section="people" href="/people"><Icon name={icons.users}/>"People"</NavLink>
         }
@@ -75,3 +78,10 @@ view AccountMenu(name: Str) {
 // An input and its label. If what's typed is refused, Stet puts the reason after the label, inside
 // the div.
 pub view Field(label: Str, ...input) {<div><label>{label} <input .../></label></div>}
+
+pub view DialogButtons(label: Str, on.cancel) {
+  <footer>
+    <button type="button" on.click={on.cancel()}>"Cancel"</button>
+    <button class="primary">{label}</button>
+  </footer>
+}

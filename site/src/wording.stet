@@ -1,4 +1,7 @@
 // How figures are put into words, so that every screen says them the same way.
+import locale
+import time { Date }
+import ../../share/period { Period }
 
 pub fn points(amount: F64) -> Text {
   text = amount.to_fixed(1)
@@ -10,6 +13,16 @@ pub fn standing(shortfall: F64) -> Text {
   gap = points(shortfall.abs())
   if gap == "0" { return "Even" }
   if shortfall > 0.0 { "{gap} below" } else { "{gap} above" }
+}
+
+// The year is left out if it's this one.
+pub fn day(date: Date, today: Date) -> Text {
+  locale.date(date, if date.year == today.year { :month_and_day } else { :medium })
+}
+
+pub fn days(period: Period, today: Date) -> Text {
+  first = day(period.first, today)
+  if period.first == period.last { first } else { "{first} – {day(period.last, today)}" }
 }
 
 expect [points(8.0), points(10.0), points(2.6667)] == ["8", "10", "2.7"]
