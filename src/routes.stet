@@ -5,6 +5,7 @@ import server/jobs
 import ./absences
 import ./account
 import ./account_mail
+import ./archive
 import ./dealing
 import ./desk
 import ./people
@@ -24,6 +25,7 @@ pub fn config() -> http.Config {
 pub fn add(edit router: backend.Router) {
   absences.add_routes(edit router)
   account.add_routes(edit router)
+  archive.add_routes(edit router)
   desk.add_routes(edit router)
   people.add_routes(edit router)
   reset.add_routes(edit router)

@@ -5,6 +5,7 @@ import site
 import ./layout { Porch }
 import ./absences_screen
 import ./account_screen
+import ./changes_screen
 import ./desk_screen
 import ./people_screen
 import ./reset_screens

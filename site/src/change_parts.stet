@@ -1,10 +1,29 @@
 // The pieces that show a change, on whichever screen it appears.
 import icons { Icon }
 import ../../share/sizes { ChangeSize }
+import ../../src/change { Status }
 import ../../src/summary { Summary }
 
 pub view SizeBadge(size: ChangeSize) {
   <span class="badge size size-{size.name}">{size.label}</span>
+}
+
+pub table status_label(status: Status) -> Str {
+  :waiting   => "Waiting"
+  :in_review => "In review"
+  :finished  => "Finished"
+  :withdrawn => "Withdrawn"
+}
+
+pub view StatusMark(status: Status) {
+  <span
+    class="status"
+    class.warning={status is :waiting}
+    class.primary={status is :in_review}
+    class.success={status is :finished}
+  >
+    {status_label(status)}
+  </span>
 }
 
 pub view CodeLink(change: Summary) {

@@ -42,6 +42,9 @@ pub view Shell(children: view()) in Layout {
       <a class="brand" href="/"><Icon name={icons.scale}/>"Fair Review Turns"</a>
       <nav>
         <NavLink section="" href="/"><Icon name={icons.inbox}/>"My desk"</NavLink>
+        <NavLink section="changes" href="/changes">
+          <Icon name={icons.git_pull_request}/>"Changes"
+        </NavLink>
         <NavLink section="absences" href="/absences">
           <Icon name={icons.calendar_days}/>"Absences"
         </NavLink>
