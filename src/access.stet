@@ -40,6 +40,9 @@ pub fn read_note(user: User, stored: Private<Note>) -> read Note? {
   stored.read(private_rows.read_as(stored.owner))
 }
 
+// Other people's standings say who is next, which would help an author to pick their moment.
+pub fn may_see_standings(user: User) -> Bool { roles.is_lead(user.role) }
+
 pub type Action = finish | hand_back | withdraw
 type Part = author | reviewer | onlooker
 

@@ -16,6 +16,7 @@ test "each route keeps users apart" with scenarios {
     :shared("/_calls/reset/*"),
     :shared("/_calls/reviews/*"),
     :shared("/_calls/archive/search"),
+    :shared("/_calls/story/of_change"),
     :shared("/_calls/whereabouts/everyone"),
     // It shows the changes that others have written, and their names.
     :shared("/_calls/desk/mine"),

@@ -12,6 +12,7 @@ import ./people
 import ./reset
 import ./reviews
 import ./state { database }
+import ./story
 import ./whereabouts
 
 // To keep one user from filling the server, add `calls_per_tenant` (`stet doc OVERLOAD`).
@@ -30,6 +31,7 @@ pub fn add(edit router: backend.Router) {
   people.add_routes(edit router)
   reset.add_routes(edit router)
   reviews.add_routes(edit router)
+  story.add_routes(edit router)
   whereabouts.add_routes(edit router)
   backend.add_sign_out(edit router, database)
   router.background(() => account_mail.send_codes(database))

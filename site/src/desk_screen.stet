@@ -74,7 +74,7 @@ view ChangeRow(change: Summary, is_own: Bool) {
   <li class="change" tabindex="-1">
     <SizeBadge size={change.size}/>
     <div class="about">
-      <strong class="title">{change.title}</strong>
+      <a class="title" href="/changes/{change.id}">{change.title}</a>
       <small>
         "#{change.id} · "
         if not is_own {

@@ -1,0 +1,80 @@
+// One change: what has happened to it, and who shared its weight.
+import avatar { Avatar }
+import locale
+import ../../src/story { Figure, Step, Story }
+import ./change_actions { ChangeActions }
+import ./change_parts { SizeBadge, StatusMark }
+import ./layout { Shell }
+import ./wording
+
+view StoryScreen(id: Int) at "/changes/{id}" in Shell {
+  live told = await Server.story.of_change(id)
+  live change = @told.summary
+
+  <title>"#{id} {@change.title}"</title>
+  <header>
+    <hgroup>
+      <h1>"{@change.title} "<span class="muted">"#{id}"</span></h1>
+      <p class="row">
+        <SizeBadge size={@change.size}/>
+        <StatusMark status={@change.status}/>
+        if @change.reviewer is some(reviewer) { <span>"Reviewer: {reviewer}"</span> }
+      </p>
+    </hgroup>
+    <ChangeActions change={@change}/>
+  </header>
+  <div class="with-aside">
+    <div class="stack">
+      if @change.status is :waiting {
+        <p class="alert warning">
+          "Everyone else is away, is off the rota or has handed this back. It will be dealt as soon as someone can take it."
+        </p>
+      }
+      <ol class="steps" aria-label="History">
+        for i, step in @told.steps key i { <StepItem step={step}/> }
+      </ol>
+    </div>
+    <Shares told={@told}/>
+  </div>
+}
+
+view StepItem(step: Step) {
+  <li class="step">
+    <div class="row">
+      <strong>{step.headline}</strong>
+      <small class="muted">{locale.date_time(step.at)}</small>
+    </div>
+    if not step.detail.is_empty() { <p>{step.detail}</p> }
+    if step.line.size > 1 { <Line line={step.line}/> }
+  </li>
+}
+
+view Line(line: [Figure]) {
+  <ol class="line" aria-label="Who was in line">
+    for i, place in line key i {
+      <li class="badge" class.primary={i == 0}>"{place.name}: {wording.standing(place.points)}"</li>
+    }
+  </ol>
+}
+
+view Shares(told: Story) {
+  <div class="card stack">
+    <h2>"Who shares its {told.summary.size.points.with_noun("point", "points")}"</h2>
+    if told.shares.is_empty() {
+      <p class="muted">"Nobody has any share from this change."</p>
+    } else {
+      <ul class="list shares">
+        for i, share in told.shares key i {
+          <li>
+            <Avatar name={share.name}/>
+            <div>{share.name}</div>
+            <b class="number">{share.points.to_fixed(2)}</b>
+          </li>
+        }
+      </ul>
+    }
+    if not told.excused.is_empty() {
+      <small class="muted">"Later recorded as away that day: {locale.list(told.excused)}."</small>
+    }
+  </div>
+}

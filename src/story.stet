@@ -1,0 +1,73 @@
+// All that has happened to one change, in words, so that anyone can see that it was dealt fairly.
+import server/backend { User }
+import ./access
+import ./change { Event, HandBack, Happening }
+import ./fair { Candidate }
+import ./state { State }
+import ./summary { Summary }
+
+pub data Figure { name: Text, points: F64 }
+
+// For a deal, `line` has everyone who could have got it, and how far below their share they were.
+pub data Step { at: Moment, headline: Text, detail: Text = "", line: List<Figure> = [] }
+
+// `excused` names those who lost their share to an absence that was recorded afterward.
+pub data Story { summary: Summary, steps: List<Step>, shares: List<Figure>, excused: List<Text> }
+
+export query of_change(user: User, db: State, id: Int) -> Story {
+  summary = Summary(db, user, id, access.change_to_read(db, user, id))
+  var steps: List<Step> = [
+    Step { at: summary.entered_at, headline: "{summary.author} asked for a review" },
+  ]
+  for event in db.history.all().under(id).values() { steps.push(step(db, user, event)) }
+
+  shares = db.shares.all().under(id).values().map(it => figure(db, it.person_id, it.units))
+  sharer_ids = db.divisions.get(id)?.sharer_ids else []
+  excused = sharer_ids.filter(it => not db.shares.has((id, it))).map(it => db.name_of(it))
+  Story { summary, steps, shares: shares.sorted_by(it => it.name.lower_ascii()), excused }
+}
+
+fn figure(db: State, person_id: Str, units: Int) -> Figure {
+  Figure { name: db.name_of(person_id), points: fair.to_points(units) }
+}
+
+fn step(db: State, user: User, event: Event) -> Step {
+  var told = Step { at: event.at, headline: headline(db, event.what) }
+  if event.what is :handed_back(hand_back) { told.detail = "“{hand_back.reason}”" }
+  if event.what is :dealt(line) {
+    told.detail = why_first(line)
+    if access.may_see_standings(user) {
+      told.line = line.map(it => figure(db, it.id, it.shortfall))
+    }
+  }
+
+  told
+}
+
+fn headline(db: State, what: Happening) -> Text {
+  match what {
+    :dealt(line) => "Dealt to {db.name_of(line[0].id)}"
+    :handed_back(hand_back) => who_handed_back(db, hand_back)
+    :reviewer_away(id) => "Moved on, because {db.name_of(id)} was away"
+    :reviewer_left(id) => "Moved on, because {db.name_of(id)} had left"
+    :finished => "The review was finished"
+    :withdrawn(id) => "{db.name_of(id)} withdrew it"
+  }
+}
+
+fn who_handed_back(db: State, hand_back: HandBack) -> Text {
+  sentence = "{db.name_of(hand_back.by_id)} handed it back"
+  if hand_back.by_id == hand_back.reviewer_id { return sentence }
+  "{sentence} for {db.name_of(hand_back.reviewer_id)}"
+}
+
+fn why_first(line: [Candidate]) -> Text {
+  [first, second, ..] = line else return "Nobody else was present and eligible."
+  if first.shortfall > second.shortfall {
+    "Furthest below their share, of the {line.size} who could take it."
+  } else if first.last_turn < second.last_turn {
+    "Tied for furthest below their share, and had waited longest for a review."
+  } else {
+    "Tied with others who had never had a review, and has been on the team longest."
+  }
+}

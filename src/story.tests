@@ -1,0 +1,51 @@
+import test_tabs { css }
+import server/scenarios { TestClient }
+import ./main { play }
+import ./team { away, enter, hand_back_turn, new_team }
+
+with scenarios, test_tabs
+
+test "a change's screen says what happened to it, why, and who shares it" {
+  play(() => {
+    team = new_team()
+    _ = enter(team.ann, :medium, title: "Cache")
+    _ = team.lead.send(hand_back_turn(1, 1))
+    tab = team.cy.open_tab("/")
+    tab.click("Cache")
+    tab.click("Finish Cache")
+    expect tab.texts(css(".step strong, .step p")) == [
+      "ann asked for a review",
+      "Dealt to bo",
+      "Tied with others who had never had a review, and has been on the team longest.",
+      "Admin handed it back for bo",
+      "“I don't know this code”",
+      "Dealt to cy",
+      "Nobody else was present and eligible.",
+      "The review was finished",
+    ]
+    expect tab.texts(css(".shares div, .shares b")) == ["bo", "1.50", "cy", "1.50"]
+
+    _ = away(team, team.bo_id, 1, 1)
+    tab.reload()
+    expect tab.texts(css(".shares div, .shares b")) == ["cy", "3.00"]
+    expect tab.is_visible("Later recorded as away that day: bo.")
+    tab.visit("/changes/2")
+    expect tab.is_visible("There's no such change.")
+  })
+}
+
+fn first_deal(reader: TestClient, id: Int) -> Step {
+  reader.send(Server.story.of_change(id)).steps[1]
+}
+
+test "everyone is told why a reviewer was chosen, but only a lead is sent the standings" {
+  play(() => {
+    team = new_team()
+    for _ in 0..3 { _ = enter(team.ann, :large) }
+    expect first_deal(team.ann, 2).detail
+      == "Furthest below their share, of the 2 who could take it."
+    expect first_deal(team.ann, 3).detail.contains("had waited longest")
+    expect first_deal(team.ann, 2).line.is_empty()
+    expect team.lead.open_tab("/changes/2").texts(css(".line li")) == ["cy: 8 below", "bo: Even"]
+  })
+}
