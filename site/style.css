@@ -2,7 +2,11 @@
 
 /* The build works out the page's colors from this one. `stet doc PAGE-PARTS.look` has the other settings, and the classes. */
 @palette { color: #4f46c8 }
-:root { --away: light-dark(#eda93c, #c98a26) }
+:root {
+  --share: light-dark(#4fbfae, #3aa595);
+  --taken: light-dark(#4f46c8, #9a94f5);
+  --away: light-dark(#eda93c, #c98a26);
+}
 
 .sign-in { width: 100%; max-width: 24rem; margin-inline: auto }
 .signed-out { visibility: hidden }
@@ -35,3 +39,9 @@ fieldset[name=code] { display: contents }
 .size-small { color: var(--primary-text); background: color-mix(in oklab, var(--primary) 8%, transparent) }
 .size-medium { color: var(--foreground); background: color-mix(in oklab, var(--primary) 30%, transparent) }
 .size-large { color: var(--primary-foreground); background: var(--primary) }
+
+/* The charts and their keys. */
+.fill-share { background: var(--share) }
+.fill-taken { background: var(--taken) }
+.key { display: inline-flex; gap: .375rem; align-items: center; font-size: .85rem }
+.key > i { width: .75rem; height: .75rem; border-radius: 3px }

@@ -9,8 +9,10 @@ fn load_zone(name: Str) -> Zone { tzdata.load(name) else panic("only a known zon
 
 pub fn day_at(zone_name: Str, moment: Moment) -> Date { load_zone(zone_name).to_local(moment).date }
 
+pub fn start_of(zone_name: Str, day: Date) -> Moment { load_zone(zone_name).start_of_day(day) }
+
 pub fn end_of(zone_name: Str, day: Date) -> Moment {
-  load_zone(zone_name).start_of_day(day.plus_days(1) else panic("the year 9999 is over"))
+  start_of(zone_name, day.plus_days(1) else panic("the year 9999 is over"))
 }
 
 pub fn absences_of(db: State, person_id: Str) -> List<Period> {

@@ -52,8 +52,7 @@ fn line_for(db: State, change: Change, today: Date) -> List<Candidate> {
 }
 
 fn candidate(db: State, id: Str) -> Candidate {
-  shortfall = ledger.share_of(db, id) - ledger.taken_by(db, id)
-  Candidate { id, shortfall, last_turn: ledger.last_turn(db, id) }
+  Candidate { id, shortfall: ledger.shortfall(db, id), last_turn: ledger.last_turn(db, id) }
 }
 
 // Divides a change's weight, unless that was done when it was dealt before, and then assigns it.

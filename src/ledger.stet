@@ -9,6 +9,7 @@ import ./state { State }
 
 pub fn share_of(db: State, id: Str) -> Int { db.share_totals.get(id) else 0 }
 pub fn taken_by(db: State, id: Str) -> Int { db.taken_totals.get(id) else 0 }
+pub fn shortfall(db: State, id: Str) -> Int { share_of(db, id) - taken_by(db, id) }
 
 // The number of the latest turn that still counts for this person, or 0 if there's none.
 pub fn last_turn(db: State, id: Str) -> Int {

@@ -8,6 +8,7 @@ import ./account_mail
 import ./archive
 import ./dealing
 import ./desk
+import ./fairness
 import ./people
 import ./reset
 import ./reviews
@@ -28,6 +29,7 @@ pub fn add(edit router: backend.Router) {
   account.add_routes(edit router)
   archive.add_routes(edit router)
   desk.add_routes(edit router)
+  fairness.add_routes(edit router)
   people.add_routes(edit router)
   reset.add_routes(edit router)
   reviews.add_routes(edit router)

@@ -16,9 +16,10 @@ pub type State {
   pub changes: store.Table<Int, Change, store.InMemory, ChangeIndexes> = store.Table(),
   pub divisions: store.Table<Int, Division, store.InMemory, DivisionIndexes> = store.Table(),
   pub shares: store.Table<(Int, Text), Share> = store.Table(),  // by change and person
-  pub history: store.Table<(Int, Int), Event> = store.Table(),  // by change and position
-  pub share_totals: store.Table<Text, Int> = store.Table(),     // in units, by person
-  pub taken_totals: store.Table<Text, Int> = store.Table(),     // in units, by person
+  // By change and position.
+  pub history: store.Table<(Int, Int), Event, store.InMemory, EventIndexes> = store.Table(),
+  pub share_totals: store.Table<Text, Int> = store.Table(),  // in units, by person
+  pub taken_totals: store.Table<Text, Int> = store.Table(),  // in units, by person
   pub turns_dealt: Int = 0,
   pub absences: store.Table<(Text, Text), Period> = store.Table(),      // by person and id
   pub absence_notes: store.Table<Text, Private<Note>> = store.Table(),  // by absence id
@@ -45,6 +46,14 @@ pub data DivisionIndexes { day: store.Index<Date> }
 
 pub DivisionIndexes is store.Indexes<Int, Division> {
   fn add_keys(edit self, _change_id: Int, division: Division) { @day.add(division.day) }
+}
+
+pub data EventIndexes { hand_backs: store.Index<Moment> }
+
+pub EventIndexes is store.Indexes<(Int, Int), Event> {
+  fn add_keys(edit self, _key: (Int, Int), event: Event) {
+    if event.what is :handed_back(_) { @hand_backs.add(event.at) }
+  }
 }
 
 pub data AlarmIndexes { due: store.Due }

@@ -7,6 +7,7 @@ import ./absences_screen
 import ./account_screen
 import ./changes_screen
 import ./desk_screen
+import ./fairness_screen
 import ./people_screen
 import ./reset_screens
 import ./sign_in { SignInForm }

@@ -49,6 +49,9 @@ pub view Shell(children: view()) in Layout {
           <Icon name={icons.calendar_days}/>"Absences"
         </NavLink>
         if @me.is_lead {
+          <NavLink section="fairness" href="/fairness">
+            <Icon name={icons.chart_bar}/>"Fairness"
+          </NavLink>
           <NavLink section="people" href="/people"><Icon name={icons.users}/>"People"</NavLink>
         }
       </nav>

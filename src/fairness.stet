@@ -1,0 +1,117 @@
+// The lead's report of each person's share against the work that they took.
+import fields
+import time { Date }
+import server/backend { Now, Staff }
+import ../share/period { Period }
+import ../share/spans { Span }
+import ./calendar
+import ./fair
+import ./ledger
+import ./state { State }
+import ./teammate { Teammate }
+
+pub type Presence = here | away | off_rota | left
+
+// `shortfall` is for all time, since dealing goes by that. The other figures are for the report's
+// period. Amounts are in points.
+pub data Reviewer {
+  key id: Text,
+  name: Text,
+  presence: Presence,
+  share: F64,
+  taken: F64,
+  shortfall: F64,
+  open: Int,
+  finished: Int,
+  handed_back: Int,
+}
+
+pub Reviewer is fields.Fields
+
+pub data Report { period: Period, reviewers: List<Reviewer> }
+
+export query report(_: Staff, db: State, now: Now, span: Span) -> Report {
+  period = period_of(db, span, calendar.day_at(db.zone, now))
+  activities = activities_since(db, period.first)
+  var reviewers = List<Reviewer>()
+  for (id, teammate) in db.teammates.all().to_list() {
+    if not teammate.takes_reviews() and not activities.has(id) { continue }
+    reviewers.push(Reviewer(db, id, teammate, activities.get(id) else Activity {}, period))
+  }
+
+  Report { period, reviewers: reviewers.sorted_by(it => it.name.lower_ascii()) }
+}
+
+// It ends today, and begins no earlier than the team's first change.
+fn period_of(db: State, span: Span, today: Date) -> Period {
+  first_day = db.divisions.all_by(it => it.day).limit(1).values().first()?.day else today
+  span_start = if span.days is some(days) { today.plus_days(1 - days) } else { none }
+  Period { first: min(max(first_day, span_start else first_day), today), last: today }
+}
+
+data Amount { day: Date, units: Int }
+
+data Activity {
+  shares: List<Amount> = [],
+  work: List<Amount> = [],
+  finished: Int = 0,
+  handed_back: Int = 0,
+}
+
+// By person. A review counts on the day that it was dealt to them.
+fn activities_since(db: State, first: Date) -> Map<Text, Activity> {
+  var activities = Map<Text, Activity>()
+  for row in db.shares.all() {
+    share = row.value()
+    if share.day < first { continue }
+    edit activity = activities.get_or_insert(share.person_id, Activity {})
+    activity.shares.push(Amount { day: share.day, units: share.units })
+  }
+
+  for row in db.changes.all() {
+    change = row.value()
+    turn = change.turn else continue
+    if turn.day < first { continue }
+    edit activity = activities.get_or_insert(turn.reviewer_id, Activity {})
+    activity.work.push(Amount { day: turn.day, units: fair.weight(change.size) })
+    if change.status is :finished { activity.finished += 1 }
+  }
+
+  for id in hand_backs_since(db, first) {
+    activities.get_or_insert(id, Activity {}).handed_back += 1
+  }
+
+  activities
+}
+
+// The reviewer of each turn that was handed back.
+fn hand_backs_since(db: State, first: Date) -> List<Text> {
+  events = db.history.all_by(it => it.hand_backs).from(calendar.start_of(db.zone, first)).values()
+  events.filter_map(event => if event.what is :handed_back(it) { it.reviewer_id } else { none })
+}
+
+fn Reviewer.new(
+  db: State,
+  id: Str,
+  teammate: Teammate,
+  activity: Activity,
+  period: Period,
+) -> Reviewer {
+  Reviewer {
+    id,
+    name: teammate.name,
+    presence: presence(teammate, is_away: calendar.is_away(db, id, period.last)),
+    share: fair.to_points(activity.shares.sum(it => it.units)),
+    taken: fair.to_points(activity.work.sum(it => it.units)),
+    shortfall: fair.to_points(ledger.shortfall(db, id)),
+    open: activity.work.size - activity.finished,
+    finished: activity.finished,
+    handed_back: activity.handed_back,
+  }
+}
+
+fn presence(teammate: Teammate, is_away: Bool) -> Presence {
+  if teammate.has_left { return :left }
+  if is_away { return :away }
+  if teammate.is_on_rota { :here } else { :off_rota }
+}

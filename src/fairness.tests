@@ -1,0 +1,59 @@
+import test_tabs { BrowserTab, css }
+import server/scenarios { wait }
+import ./account { signed_in }
+import ./main { play }
+import ./reviews
+import ./team { Team, away, enter, hand_back_turn, new_team }
+
+with scenarios, test_tabs
+
+// On March 1, Bo finishes a large review. On March 2, Cy hands a medium one on to Ann. Bo is away
+// from March 5, and on March 8 Cy is dealt a small one.
+fn team_after_a_week() -> Team {
+  team = new_team()
+  _ = enter(team.ann, :large)
+  team.bo.send(Server.reviews.finish(1))
+  wait(24h)
+  _ = enter(team.bo, :medium)
+  _ = team.cy.send(hand_back_turn(2, 2))
+  _ = away(team, team.bo_id, 5, 20)
+  wait(144h)
+  _ = enter(team.ann, :small)
+  team
+}
+
+fn chart(tab: BrowserTab) -> Text {
+  tab.texts(css(".chart .name, .chart .badge, .figure")).join(" ")
+}
+
+test "the chart and the table give each person's share and work, for the chosen days" {
+  set_time_limit(2m)
+  play(() => {
+    tab = team_after_a_week().lead.open_tab("/fairness")
+    expect tab.is_visible("Mar 1 – Mar 8") and chart(tab) == "ann 1.5 3 bo Away 4 8 cy 6.5 1"
+    expect tab.texts(css("tbody :is(th, td)")).chunks(7).map(row => row.join("|"))
+      == ["cy|6.5|1|1|0|1|5.5 below", "ann|1.5|3|1|0|0|1.5 above", "bo|4.0|8|0|1|0|4 above"]
+
+    widths = tab.bounding_boxes(css(".bar")).map(it => it.width)
+    expect widths.map(it => (8.0 * it / widths[3]).to_fixed(1)).join(" ")
+      == "1.5 3.0 4.0 8.0 6.5 1.0"
+
+    tab.click("Last 7 days")
+    expect tab.is_visible("Mar 2 – Mar 8") and chart(tab) == "ann 1.5 3 bo Away 0 0 cy 2.5 1"
+    expect tab.is_visible("5.5 below")
+  })
+}
+
+test "a new lead is pointed to the invitations" {
+  play(() => {
+    expect signed_in("admin").open_tab("/fairness").is_visible("Invite your team")
+  })
+}
+
+test "only a lead sees the chart" {
+  play(() => {
+    ann = new_team().ann
+    expect not ann.open_tab("/").is_visible("Fairness")
+    expect ann.send(Server.fairness.report(:all_time)) fails e and e.kind is :forbidden
+  })
+}
