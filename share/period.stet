@@ -12,6 +12,7 @@ pub fn Period.overlaps(self, other: Period) -> Bool {
   @first <= other.last and other.first <= @last
 }
 
+pub fn Period.day_count(self) -> Int { time.days_between(@first, @last) + 1 }
 pub fn Period.days(self) -> List<Date> { @first.through(@last) }
 
 // The days that are in both periods, if there are any.

@@ -43,5 +43,6 @@ fieldset[name=code] { display: contents }
 /* The charts and their keys. */
 .fill-share { background: var(--share) }
 .fill-taken { background: var(--taken) }
+.fill-away { background: var(--away); opacity: .4 }
 .key { display: inline-flex; gap: .375rem; align-items: center; font-size: .85rem }
 .key > i { width: .75rem; height: .75rem; border-radius: 3px }

@@ -9,6 +9,7 @@ import ./fair
 import ./ledger
 import ./state { State }
 import ./teammate { Teammate }
+import ./trend { Amount }
 
 pub type Presence = here | away | off_rota | left
 
@@ -24,6 +25,9 @@ pub data Reviewer {
   open: Int,
   finished: Int,
   handed_back: Int,
+  share_trend: List<F64>,
+  taken_trend: List<F64>,
+  absences: List<Period>,
 }
 
 pub Reviewer is fields.Fields
@@ -48,8 +52,6 @@ fn period_of(db: State, span: Span, today: Date) -> Period {
   span_start = if span.days is some(days) { today.plus_days(1 - days) } else { none }
   Period { first: min(max(first_day, span_start else first_day), today), last: today }
 }
-
-data Amount { day: Date, units: Int }
 
 data Activity {
   shares: List<Amount> = [],
@@ -107,6 +109,9 @@ fn Reviewer.new(
     open: activity.work.size - activity.finished,
     finished: activity.finished,
     handed_back: activity.handed_back,
+    share_trend: trend.running_totals(activity.shares, period),
+    taken_trend: trend.running_totals(activity.work, period),
+    absences: calendar.absences_of(db, id).filter_map(it => it.within(period)),
   }
 }
 

@@ -44,6 +44,25 @@ test "the chart and the table give each person's share and work, for the chosen 
   })
 }
 
+test "each person's lines follow their running totals, and an absence is shaded" {
+  set_time_limit(2m)
+  play(() => {
+    tab = team_after_a_week().lead.open_tab("/fairness")
+
+    // Bo's 8 points of work are the top of the scale, and his share of 4 is halfway up.
+    expect heights(tab, css("figure:nth-child(2) .share-line")) == "100 50 50 50 50 50 50 50 50"
+    expect heights(tab, css("figure:nth-child(3) .taken-line"))
+      == "100 100 100 100 100 100 100 100 87.5"
+    shade = css("figure:nth-child(2) rect")
+    expect tab.attribute(shade, "x") == "50" and tab.attribute(shade, "width") == "50"
+  })
+}
+
+fn heights(tab: BrowserTab, line: Str) -> Text {
+  points = tab.attribute(line, "points") else ""
+  points.split(' ').list().map(point => (point.cut(',').1 else "").replace(".0", "")).join(" ")
+}
+
 test "a new lead is pointed to the invitations" {
   play(() => {
     expect signed_in("admin").open_tab("/fairness").is_visible("Invite your team")

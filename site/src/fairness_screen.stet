@@ -5,6 +5,7 @@ import ../../share/spans { Span }
 import ../../src/fairness { Reviewer }
 import ./layout { Shell }
 import ./share_chart { ShareChart }
+import ./trend_charts { TrendCharts }
 import ./wording
 
 view FairnessScreen(edit span: Span = :all_time) at "/fairness" in Shell {
@@ -35,6 +36,13 @@ view FairnessScreen(edit span: Span = :all_time) at "/fairness" in Shell {
           <span class="key"><i class="fill-taken"></i>"Work taken"</span>
         </div>
         <ShareChart reviewers={@report.reviewers}/>
+      </div>
+      <div class="stack">
+        <div class="row">
+          <h2>"How it built up"</h2>
+          <span class="key end"><i class="fill-away"></i>"Away"</span>
+        </div>
+        <TrendCharts report={@report}/>
       </div>
       <div class="stack">
         <h2>"In figures"</h2>
