@@ -90,3 +90,11 @@ test "people can change their own name" with scenarios, test_tabs {
     expect ann.send(Server.account.me()).name == "Ann Lee"
   })
 }
+
+test "a visitor is told what the app is, and how to get in" with scenarios, test_tabs {
+  play(() => {
+    tab = open_tab("/changes")
+    expect tab.is_visible("Fair Review Turns")
+    expect tab.is_visible("New here? Ask your lead for an invitation.")
+  })
+}

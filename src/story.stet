@@ -64,7 +64,8 @@ fn who_handed_back(db: State, hand_back: HandBack) -> Text {
 fn why_first(line: [Candidate]) -> Text {
   [first, second, ..] = line else return "Nobody else was present and eligible."
   if first.shortfall > second.shortfall {
-    "Furthest below their share, of the {line.size} who could take it."
+    place = if first.shortfall > 0 { "Furthest below" } else { "Least above" }
+    "{place} their share, of the {line.size} who could take it."
   } else if first.last_turn < second.last_turn {
     "Tied for furthest below their share, and had waited longest for a review."
   } else {

@@ -55,7 +55,7 @@ view Lane(colleague: Colleague, shown: Period, today: Date) {
         class="absence-bar"
         role="img"
         aria-label={label}
-        title={label}
+        data-tip={label}
         style.grid-column-start="{time.days_between(shown.first, visible.first) + 1}"
         style.grid-column-end="{time.days_between(shown.first, visible.last) + 2}"
       ></span>

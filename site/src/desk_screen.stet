@@ -16,7 +16,10 @@ view DeskScreen() at "/" in Shell {
   <title>
     {if @count == 0 { "My desk" } else { "({@count}) My desk" }}
   </title>
-  <h1>"My desk"</h1>
+  <header>
+    <h1>"My desk"</h1>
+    <button class="to-form" on.click={Window.focus("new-title")}>"Ask for a review"</button>
+  </header>
   if @mine.away_through is some(last) {
     <p class="alert warning">
       "You're away through {locale.date(last)}. Nothing is piling up for you."

@@ -13,7 +13,7 @@ pub view EntryForm() {
     }
   >
     <h2>"Ask for a review"</h2>
-    <Field label="What's the change?" name="title" required autocomplete="off"/>
+    <Field label="What's the change?" id="new-title" name="title" required autocomplete="off"/>
     <Field
       label="Link (optional)"
       name="link"

@@ -5,6 +5,7 @@ import router
 import widgets/dialog
 import widgets/menus
 import widgets/toasts
+import widgets/tooltips
 import ../../src/account
 import ./sign_in { SignInAgain }
 
@@ -21,7 +22,9 @@ pub view Layout(children: view()) {
 }
 
 // Goes around the screens that a visitor can see.
-pub view Porch(children: view()) in Layout {
+pub view PorchLayout(children: view()) in Layout { <Porch>children()</Porch> }
+
+pub view Porch(children: view()) {
   <main class="flow narrow porch">
     <hgroup>
       <p class="wordmark"><Icon name={icons.scale}/>"Fair Review Turns"</p>
@@ -61,6 +64,7 @@ pub view Shell(children: view()) in Layout {
   </div>
   <dialog.ConfirmDialog/>
   <toasts.ToastList/>
+  <tooltips.Tooltips/>
 }
 
 view NavLink(section: Str, children: view(), ...a) {

@@ -15,7 +15,6 @@ view PeopleScreen() at "/people" in Shell {
   live me = await Server.account.me()
   live columns = [
     data_table.column("name", "Name"),
-    data_table.column("email", "Email"),
     data_table.column("role", "Role"),
     data_table.column("is_on_rota", "On the rota"),
     data_table.actions_column("Actions"),
@@ -58,7 +57,7 @@ view PeopleScreen() at "/people" in Shell {
 view NameCell(person: Person) {
   <span class="person">
     <Avatar name={person.name}/>
-    <span>{person.name}</span>
+    <span>{person.name}<br/><small class="muted">{person.email}</small></span>
     if person.is_disabled {
       <span class="badge">"Disabled"</span>
     } else if person.is_invited {

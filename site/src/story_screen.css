@@ -14,6 +14,7 @@ hgroup > .row { margin-top: .5rem; gap: .5rem 1rem }
 }
 .step::after { inset-inline-start: 0; width: 2px; height: 100%; background: var(--border) }
 .step:last-child::before { background: var(--primary) }
+.step > .row { align-items: baseline }
 .step p { margin: 0; white-space: pre-line }
 .line { display: flex; flex-wrap: wrap; gap: .375rem; margin-top: .25rem }
 .line > li { margin: 0 }
