@@ -42,3 +42,4 @@ The brief leaves these open. Each says what the app does today.
 - An absence may be recorded late. The share that its person gathered on those days goes to the others who shared each change, or is dropped if there were none. They keep the credit for what they finished.
 - Shortening or removing an absence puts back any share that recording it took away. It gives none for changes that were dealt while it stood.
 - Shares are exact for up to 22 people. With more, the few billionths of a point that don't divide go to one of them.
+- A reviewer is mailed when they're dealt a change or it's withdrawn, and an author when its review is finished.

@@ -7,20 +7,11 @@ import ./main { play }
 import ./people { invited }
 import ./team { in_march, new_team }
 
-// This fails if a user can see or change what's another's, or use what's only for leads. It finds
-// each export by itself, so what the team is meant to share is listed here.
-test "each route keeps users apart" with scenarios {
+// This finds each export by itself, and fails if a visitor, a lower role or someone who has left
+// can use what isn't theirs to. Everyone is on one team and works on the same changes.
+test "each route refuses those whom it isn't for" with scenarios {
   set_time_limit(5m)
-  access_test.run(play, set_up_users, [
-    :shared("/_calls/account/join"),
-    :shared("/_calls/reset/*"),
-    :shared("/_calls/reviews/*"),
-    :shared("/_calls/archive/search"),
-    :shared("/_calls/story/of_change"),
-    :shared("/_calls/whereabouts/everyone"),
-    // It shows the changes that others have written, and their names.
-    :shared("/_calls/desk/mine"),
-  ])
+  access_test.run(play, set_up_users, [:shared("/*")])
 }
 
 // The test above lets a `:shared` route send anything. This one plays a scene twice, changing only
@@ -59,17 +50,25 @@ const only_for_admins = """
   /_calls/people/set_disabled /_calls/people/set_on_rota
   """
 
+const only_for_the_team = """
+  /_calls/* except /_calls/account/join /_calls/account/sign_in /_calls/reset/* /_calls/sign_out
+  """
+
 // This is called for each of two users, on one server. If the test can't make an export work, it
 // prints a line to add here, and a release waits for that.
 fn set_up_users(name: Str) -> Customer {
   (user, signed_out, admin) = (joined(name), joined("old-{name}"), signed_in("admin"))
   expect signed_out.post("/_calls/sign_out", "").status() == 204
   ((lead, _), (leaver, leaver_id)) = (invited("lead-{name}", :lead), invited("left-{name}", :lead))
+  admin.send(Server.people.set_disabled(leaver_id, true))
   Customer {
     people: [user],
     staff: [copy admin, copy lead],  // They may see every user's data.
     staff_only: ["/_calls/people/*", "/_calls/absences/*", "/_calls/fairness/*"],
-    refused: [(signed_out, "/_calls/account/me"), (lead, only_for_admins)],
-    leavers: [(leaver, admin.new_call(Server.people.set_disabled(leaver_id, true)))],
+    refused: [
+      (signed_out, only_for_the_team),
+      (leaver, only_for_the_team),
+      (lead, only_for_admins),
+    ],
   }
 }

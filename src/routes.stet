@@ -11,6 +11,7 @@ import ./desk
 import ./fairness
 import ./people
 import ./reset
+import ./review_mail
 import ./reviews
 import ./state { database }
 import ./story
@@ -38,6 +39,7 @@ pub fn add(edit router: backend.Router) {
   backend.add_sign_out(edit router, database)
   router.background(() => account_mail.send_codes(database))
   router.background(() => account_mail.send_links(database))
+  router.background(() => review_mail.send_notices())
   router.background(
     () => jobs.when_due(database, db => db.alarms.times(it => it.due), dealing.settle_at_alarm)
   )

@@ -7,6 +7,7 @@ import server/saved_state
 import server/store
 import ../share/period { Period }
 import ./change { Change, Division, Event, Happening, Share }
+import ./review_mail
 import ./roles { Role }
 import ./rules
 import ./teammate { Note, Teammate }
@@ -77,6 +78,10 @@ pub State is saved_state.Stored {
   keeps_members = true
   keeps_jobs = true
   staff_role = Role.lead.rank()  // The lowest rank for an export that takes `Staff`.
+
+  fn add_to_change(before: State, edit after: State, edit tx: saved_state.Tx) {
+    review_mail.queue_notices(before, after, edit tx)
+  }
 
   // This runs after every transaction, and nothing is saved if a rule is broken. Each `proved
   // require` has `stet prove` show that no mutation or job can break that rule.

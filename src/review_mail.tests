@@ -1,0 +1,41 @@
+import server/scenarios { Checkpoint, checkpoint, wait }
+import ./main { play }
+import ./reviews
+import ./team { enter, hand_back_turn, new_team }
+
+with scenarios
+
+// The first line of each mail to this person.
+fn mail_to(name: Str, since: Checkpoint) -> List<Text> {
+  since.outgoing_calls("MAIL {name}@example.com").map(it => Text(it.body.lines()[0]))
+}
+
+test "each reviewer is mailed when it's their turn, and the author when it's done" {
+  play(() => {
+    (team, since) = (new_team(), checkpoint())
+    _ = enter(team.ann, :small)
+    wait(1m)
+    _ = team.bo.send(hand_back_turn(1, 1))
+    wait(1m)
+    team.cy.send(Server.reviews.finish(1))
+    wait(1m)
+    for name in ["bo", "cy"] {
+      expect mail_to(name, since) == ["It's your turn to review this change."]
+    }
+
+    expect mail_to("ann", since) == ["The review of your change is finished."]
+    expect since.outgoing_calls("MAIL").all(it => it.body.contains("https://app.example/changes/1"))
+  })
+}
+
+test "a reviewer is told that they can stop" {
+  play(() => {
+    team = new_team()
+    _ = enter(team.ann, :small)
+    wait(1m)
+    since = checkpoint()
+    team.ann.send(Server.reviews.withdraw(1))
+    wait(1m)
+    expect mail_to("bo", since) == ["This change has been withdrawn, so you needn't review it."]
+  })
+}
