@@ -2,10 +2,11 @@ import server/access_test { Customer }
 import server/scenarios { anonymous }
 import server/two_worlds
 import ./absences { Details }
-import ./account { joined, signed_in }
+import ./account { signed_in }
 import ./main { play }
 import ./people { invited }
-import ./team { in_march, new_team }
+import ./reviews
+import ./team { enter, in_march, new_team, reviewing }
 
 // This finds each export by itself, and fails if a visitor, a lower role or someone who has left
 // can use what isn't theirs to. Everyone is on one team and works on the same changes.
@@ -57,10 +58,19 @@ const only_for_the_team = """
 // This is called for each of two users, on one server. If the test can't make an export work, it
 // prints a line to add here, and a release waits for that.
 fn set_up_users(name: Str) -> Customer {
-  (user, signed_out, admin) = (joined(name), joined("old-{name}"), signed_in("admin"))
+  admin = signed_in("admin")
+  ((user, user_id), (signed_out, signed_out_id)) = (invited(name), invited("old-{name}"))
   expect signed_out.post("/_calls/sign_out", "").status() == 204
-  ((lead, _), (leaver, leaver_id)) = (invited("lead-{name}", :lead), invited("left-{name}", :lead))
+  ((lead, lead_id), (leaver, leaver_id)) =
+    (invited("lead-{name}", :lead), invited("left-{name}", :lead))
   admin.send(Server.people.set_disabled(leaver_id, true))
+
+  // The test can't find a review to finish by itself, so this deals the user one.
+  for id in [signed_out_id, lead_id] { admin.send(Server.people.set_on_rota(id, false)) }
+  _ = enter(admin, :large)
+  user.send(Server.reviews.finish(reviewing(user)[0]))
+  admin.send(Server.people.set_on_rota(user_id, false))
+
   Customer {
     people: [user],
     staff: [copy admin, copy lead],  // They may see every user's data.
