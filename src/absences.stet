@@ -80,8 +80,17 @@ fn correct_shares(edit db: State, period: Period) {
 
 export query zones(_: Staff) -> List<Text> { tzdata.names() }
 
-export mutation set_zone(_: Staff, edit db: State, edit tx: Tx, zone: Text) {
-  if tzdata.load(zone) is none { fail calls.invalid("That isn't a time zone.", field: "zone") }
+pub data ZoneChoice { zone: Text? }
+
+export mutation set_zone(
+  _: Staff,
+  edit db: State,
+  edit tx: Tx,
+  edited: Edit<ZoneChoice>,
+) -> ZoneChoice {
+  zone = edited.over(ZoneChoice { zone: db.zone }).zone else ""
+  if tzdata.load(zone) is none { fail calls.invalid("That isn't a time zone.") }
   db.zone = zone
   dealing.settle(edit db, tx.now)
+  ZoneChoice { zone }
 }

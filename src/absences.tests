@@ -7,6 +7,10 @@ import ./team { away, enter, figures, in_march, new_team, reviewing }
 
 with scenarios
 
+fn move_to(zone: Str) -> calls.ExportCall<ZoneChoice> {
+  Server.absences.set_zone(Edit.of(ZoneChoice { zone: "UTC" }, ZoneChoice { zone }))
+}
+
 test "someone who is away gathers no share, and comes back to no backlog" {
   play(() => {
     team = new_team()
@@ -23,7 +27,7 @@ test "an absence runs from the start of its first day to the end of its last, in
     team = new_team()
     _ = away(team, team.bo_id, 2, 2)
     team.lead.send(Server.people.set_on_rota(team.cy_id, false))
-    team.lead.send(Server.absences.set_zone("Asia/Tokyo"))  // It's 18:00 there.
+    _ = team.lead.send(move_to("Asia/Tokyo"))  // It's 18:00 there.
     expect enter(team.ann, :small) == "bo"
     for (delay, held) in [(5h + 58m, 1), (4m, 0), (23h + 56m, 0), (4m, 1)] {
       wait(delay)
@@ -111,7 +115,7 @@ test "only a lead records, edits or removes an absence" {
     expect team.bo.send(Server.absences.update(team.bo_id, absence.id, longer)) fails e
       and e.kind is :forbidden
     expect team.bo.send(Server.absences.remove(Seen.of(absence))) fails e and e.kind is :forbidden
-    expect team.bo.send(Server.absences.set_zone("Asia/Tokyo")) fails e and e.kind is :forbidden
+    expect team.bo.send(move_to("Asia/Tokyo")) fails e and e.kind is :forbidden
   })
 }
 
@@ -122,8 +126,7 @@ test "a lead's mistakes are refused, and so is a removal from a screen that's be
     expect team.lead.send(
       Server.absences.record(team.bo_id, each(in_march(10, 12), in_march(1, 8)))
     ) fails e and e.message == "They're already recorded as away on some of those days."
-    expect team.lead.send(Server.absences.set_zone("Mars")) fails e
-      and e.message == "That isn't a time zone."
+    expect team.lead.send(move_to("Mars")) fails e and e.message == "That isn't a time zone."
 
     _ = team.lead.send(
       Server.absences.update(team.bo_id, absence.id, Edit.of(absence.details, in_march(8, 12)))

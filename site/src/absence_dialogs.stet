@@ -3,7 +3,7 @@ import editing { Draft }
 import text_search
 import widgets/combobox
 import widgets/dialog
-import ../../src/absences { Details }
+import ../../src/absences { Details, ZoneChoice }
 import ../../src/whereabouts { Colleague, ListedAbsence }
 import ./layout { DialogButtons, Field }
 
@@ -69,12 +69,15 @@ view AbsenceFields(edit details: Draft<Details>) {
 }
 
 pub view ZoneDialog(zone: Str, on.close) {
+  var draft = Draft.of(ZoneChoice { zone })
   var search = ""
   live zones = Server.absences.zones()
   live matches = @zones.map(all => matching_zones(all, @search))
 
   <dialog.Dialog aria-label="The team's time zone" on.close={on.close()}>
     <form
+      edits={edit @draft}
+      key={1}
       on.submit={
         await Server.absences.set_zone(form)
         on.close()
@@ -82,11 +85,11 @@ pub view ZoneDialog(zone: Str, on.close) {
     >
       <h2>"The team's time zone"</h2>
       <p class="muted">"Absences begin and end at midnight there. Type a city to find it."</p>
-      <combobox.SearchableSelect
-        name="zone"
+      <combobox.SelectField
+        value={edit @draft.zone}
         aria-label="Time zone"
         options={@matches}
-        initial={zone_option(zone)}
+        saved={zone_option(zone)}
         on.search={@search = value}
         required
       />

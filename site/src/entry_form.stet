@@ -8,6 +8,7 @@ pub view EntryForm() {
   <form
     class="card"
     on.submit={
+      // allow(unchecked-edit): This only adds a change, and its radio buttons hold nothing saved.
       announce(await Server.reviews.enter(form))
       form.reset()
     }
