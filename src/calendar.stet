@@ -20,5 +20,12 @@ pub fn absences_of(db: State, person_id: Str) -> List<Period> {
 }
 
 pub fn is_away(db: State, person_id: Str, day: Date) -> Bool {
-  absences_of(db, person_id).any(period => period.covers(day))
+  claim result == any key: (Text, Text) {
+    key.0 == person_id
+      and db.absences.row(key) is some(away)
+      and away.first <= day
+      and day <= away.last
+  }
+
+  db.absences.all().under(person_id).to_list().any(((_, period)) => period.covers(day))
 }

@@ -3,7 +3,7 @@
 import time { Date }
 import server/saved_state { Tx }
 import ./calendar
-import ./change { Change, Division, Turn }
+import ./change { Change, Division, Happening, Turn }
 import ./fair { Candidate }
 import ./ledger
 import ./state { State }
@@ -28,15 +28,22 @@ fn release_if_gone(edit db: State, id: Int, now: Moment, today: Date) {
   if not has_left and not calendar.is_away(db, reviewer_id, today) { return }
 
   ledger.save(edit db, id, Change { ..change, status: :waiting, turn: none })
-  db.record(
-    id,
-    now,
-    if has_left { :reviewer_left(reviewer_id) } else { :reviewer_away(reviewer_id) },
-  )
+  cause: Happening = if has_left {
+    :reviewer_left(reviewer_id)
+  } else {
+    :reviewer_away(reviewer_id)
+  }
+
+  db.record(id, now, cause)
 }
 
 // Whether this person is present and eligible.
 pub fn can_take(db: State, id: Str, change: Change, today: Date) -> Bool {
+  spec is_active =
+    db.teammates.row(id) is some(it) and it.is_on_rota and it.has_accepted and not it.has_left
+  spec is_barred = id == change.author_id or change.handed_back_by.has(id)
+  claim result == (is_active and not is_barred and not calendar.is_away(db, id, today))
+
   db.teammates.get(id) is some(teammate)
     and teammate.takes_reviews()
     and id != change.author_id
@@ -44,11 +51,21 @@ pub fn can_take(db: State, id: Str, change: Change, today: Date) -> Bool {
     and not calendar.is_away(db, id, today)
 }
 
-// Everyone who can take the change, in the order that they're due.
-fn line_for(db: State, change: Change, today: Date) -> List<Candidate> {
+// Everyone who can take the change, in the order that they were invited.
+fn able_to_take(db: State, change: Change, today: Date) -> List<Text> {
+  claim every id: Text { result.has(id) == can_take(db, id, change, today) }
+
   able = db.teammates.all().keys().filter(id => can_take(db, id, change, today))
-  by_seniority = able.sorted_by(id => db.teammates.get(id)?.invited_at else Moment.epoch())
-  fair.line_up(by_seniority.map(id => candidate(db, id)))
+  able.sorted_by(id => db.teammates.get(id)?.invited_at else Moment.epoch())
+}
+
+// These people, in the order that they're due.
+fn line_of(db: State, ids: [Text]) -> List<Candidate> {
+  claim result.size == ids.size
+  claim every it in result { ids.has(it.id) }
+  claim every other in ids { is_due_before(db, result[0].id, other) }
+
+  fair.line_up(ids.map(id => candidate(db, id)))
 }
 
 fn candidate(db: State, id: Str) -> Candidate {
@@ -60,7 +77,7 @@ fn deal(edit db: State, id: Int, now: Moment, today: Date) {
   change = db.changes.get(id) else return
   if change.status is not :waiting { return }
   if db.shares.count_under(id) == 0 {
-    sharer_ids = line_for(db, change, today).map(it => it.id)
+    sharer_ids = able_to_take(db, change, today)
     if sharer_ids.is_empty() { return }
     db.divisions.put(id, Division { day: today, sharer_ids })
     ledger.reshare(edit db, id)
@@ -70,10 +87,27 @@ fn deal(edit db: State, id: Int, now: Moment, today: Date) {
 }
 
 fn assign(edit db: State, id: Int, change: Change, now: Moment, today: Date) {
-  line = line_for(db, change, today)
+  // If anyone can take it, it goes to someone who can, and nobody who can was due before them.
+  claim every other: Text {
+    if can_take(old db, other, change, today) {
+      db.changes.row(id)?.turn is some(turn)
+        and can_take(old db, turn.reviewer_id, change, today)
+        and is_due_before(old db, turn.reviewer_id, other)
+    }
+  }
+
+  line = line_of(db, able_to_take(db, change, today))
   first = line.first() else return
   db.turns_dealt += 1
   turn = Turn { number: db.turns_dealt, reviewer_id: first.id, dealt_at: now, day: today }
   ledger.save(edit db, id, Change { ..change, status: :in_review, turn })
   db.record(id, now, :dealt(line))
+}
+
+// Whether `id` is further below their share than `other`, or is tied and has waited as long.
+spec fn is_due_before(db: State, id: Str, other: Str) -> Bool {
+  below = (db.share_totals.row(id) else 0) - (db.taken_totals.row(id) else 0)
+  other_below = (db.share_totals.row(other) else 0) - (db.taken_totals.row(other) else 0)
+  below > other_below
+    or (below == other_below and ledger.last_turn(db, id) <= ledger.last_turn(db, other))
 }

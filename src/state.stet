@@ -149,10 +149,11 @@ pub State is saved_state.Stored {
 
   // These are tested on all the saved rows too, when a new release starts.
   fn invariants(before: State, after: State, edit checks: saved_state.Checks) {
-    checks.guard_rule(
+    not_own = checks.keeps_rule(
       "nobody reviews their own change",
       rules.nobody_reviews_their_own(before, after),
     )
+    proved require not_own
 
     checks.guard_rule(
       "a change's shares add up to its weight",
@@ -163,6 +164,7 @@ pub State is saved_state.Stored {
       rules.no_share_while_away(before, after),
     )
     checks.guard_rule("each total of shares is right", rules.shares_add_up(before, after))
+
     checks.guard_rule("each total of work taken is right", rules.work_adds_up(before, after))
   }
 }
