@@ -33,9 +33,10 @@ The brief leaves these open. Each says what the app does today.
 
 ## Other rules that you'd notice
 - A review counts as taken from the moment that it's dealt. One that's handed back, moved on or withdrawn stops counting, both as work and as the end of a wait.
-- Someone who has never had a review has waited longest. Among several, it's whoever was invited first.
+- Someone who has never had a review has waited longest. Among several, it's whoever was invited first, going by their latest invitation.
 - A newcomer is on the rota once they accept their invitation, and starts even. The first admin starts off the rota.
 - A change can't be edited, since swapping two titles would swap their reviewers. Withdraw it and enter it again. Withdrawing takes back its shares too, so it goes to the same person if nothing else has happened.
+- A link can't be entered again while a change with exactly that link is open.
 - If nobody can take a change, it waits, and is dealt as soon as someone can, oldest first. Its weight is divided when it's first dealt.
 - An absence is whole days in the team's time zone, including its first and last. One person's absences can't overlap.
 - When someone's absence begins, or their account is disabled, their open reviews are dealt again. Someone who is only taken off the rota keeps theirs.

@@ -25,10 +25,20 @@ export mutation enter(
   link: Link?,
   size: ChangeSize,
 ) -> Dealt {
+  if link is some(address) { refuse_duplicate(db, address) }
   id = db.changes.size() + 1
   db.changes.insert(id, Change { author_id: tx.user_id, title, link, size, entered_at: tx.now })
   dealing.settle(edit db, tx.now)
   Dealt(db, id)
+}
+
+// Otherwise an author could enter a change twice, and keep the reviewer that they like better.
+fn refuse_duplicate(db: State, link: Str) {
+  for (id, change) in db.changes.all_by(it => it.open).to_list() {
+    if change.link == link {
+      fail calls.invalid("That's already open, as #{id}.", field: "link")
+    }
+  }
 }
 
 // A change can't be edited, so there's nothing about it that the reviewer could have missed.

@@ -84,6 +84,17 @@ test "withdrawing undoes a deal, so entering the change again gives the same rev
   })
 }
 
+test "a link can't be entered again until its review is over" {
+  play(() => {
+    team = new_team()
+    entering = Server.reviews.enter("Fix", "https://git.example/pull/7", :small)
+    _ = team.ann.send(entering)
+    expect team.ann.send(entering) fails e and e.message == "That's already open, as #1."
+    team.bo.send(Server.reviews.finish(1))
+    expect team.ann.send(entering).id == 2
+  })
+}
+
 test "of a finish and a withdrawal at the same moment, just one succeeds" {
   play(() => {
     team = new_team()
