@@ -7,7 +7,7 @@ import ./team { away, enter, figures, in_march, new_team, reviewing }
 
 with scenarios
 
-fn move_to(zone: Str) -> calls.ExportCall<ZoneChoice> {
+pub fn move_to(zone: Str) -> calls.ExportCall<ZoneChoice> {
   Server.absences.set_zone(Edit.of(ZoneChoice { zone: "UTC" }, ZoneChoice { zone }))
 }
 

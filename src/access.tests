@@ -1,7 +1,7 @@
 import server/access_test { Customer }
-import server/scenarios { anonymous }
+import server/scenarios { TestClient, anonymous }
 import server/two_worlds
-import ./absences { Details }
+import ./absences { Details, move_to }
 import ./account { signed_in }
 import ./main { play }
 import ./people { invited }
@@ -27,6 +27,7 @@ test "only a lead can tell what a member's email address is" with scenarios {
       () => admin.post_call(Server.people.invite("Ann", "ann@example.com", :member)),
       () => admin.post_call(Server.people.invite("Ann", "amy@example.com", :member)),
     )
+    try_setting_zone(bo)
   })
 }
 
@@ -42,7 +43,13 @@ test "a teammate can't tell why someone else is away" with scenarios {
       () => team.lead.post_call(Server.absences.record(team.bo_id, ill)),
       () => team.lead.post_call(Server.absences.record(team.bo_id, skiing)),
     )
+    try_setting_zone(team.ann)
   })
+}
+
+// Those tests can't make up this call's arguments by themselves.
+fn try_setting_zone(outsider: TestClient) {
+  for caller in [outsider, anonymous()] { _ = caller.post_call(move_to("Asia/Tokyo")) }
 }
 
 // List what a lower role may use after `except`, so that a route that's added later is refused too.

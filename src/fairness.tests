@@ -26,12 +26,16 @@ fn chart(tab: BrowserTab) -> Text {
   tab.texts(css(".chart .name, .chart .badge, .figure")).join(" ")
 }
 
+fn table_rows(tab: BrowserTab) -> List<Text> {
+  tab.texts(css("tbody :is(th, td)")).chunks(7).map(row => row.join("|"))
+}
+
 test "the chart and the table give each person's share and work, for the chosen days" {
   set_time_limit(2m)
   play(() => {
     tab = team_after_a_week().lead.open_tab("/fairness")
     expect tab.is_visible("Mar 1 – Mar 8") and chart(tab) == "ann 1.5 3 bo Away 4 8 cy 6.5 1"
-    expect tab.texts(css("tbody :is(th, td)")).chunks(7).map(row => row.join("|"))
+    expect table_rows(tab)
       == ["cy|6.5|1|1|0|1|5.5 below", "ann|1.5|3|1|0|0|1.5 above", "bo|4.0|8|0|1|0|4 above"]
 
     widths = tab.bounding_boxes(css(".bar")).map(it => it.width)
@@ -40,7 +44,7 @@ test "the chart and the table give each person's share and work, for the chosen 
 
     tab.click("Last 7 days")
     expect tab.is_visible("Mar 2 – Mar 8") and chart(tab) == "ann 1.5 3 bo Away 0 0 cy 2.5 1"
-    expect tab.is_visible("5.5 below")
+    expect table_rows(tab)[0] == "cy|2.5|1|1|0|1|5.5 below"
   })
 }
 

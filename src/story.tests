@@ -2,6 +2,7 @@ import test_tabs { css }
 import server/scenarios { TestClient }
 import ./main { play }
 import ./team { away, enter, hand_back_turn, new_team }
+import ./people
 
 with scenarios, test_tabs
 
@@ -47,5 +48,15 @@ test "everyone is told why a reviewer was chosen, but only a lead is sent the st
     expect first_deal(team.ann, 3).detail.contains("had waited longest")
     expect first_deal(team.ann, 2).line.is_empty()
     expect team.lead.open_tab("/changes/2").texts(css(".line li")) == ["cy: 8 below", "bo: Even"]
+  })
+}
+
+test "nobody is said to be below their share when they're above it" {
+  play(() => {
+    team = new_team()
+    for _ in 0..2 { _ = enter(team.lead, :large) }
+    team.lead.send(Server.people.set_on_rota(team.cy_id, false))
+    for _ in 0..2 { _ = enter(team.lead, :small) }
+    expect first_deal(team.ann, 4).detail == "Least above their share, of the 2 who could take it."
   })
 }
