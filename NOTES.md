@@ -7,6 +7,7 @@ The brief leaves these open. Each says what the app does today.
 - **What does each size weigh?** Small is 1 point, medium 3 and large 8.
 - **Does handing back cancel your share?** No. The credit for the work moves to the next reviewer, and the shares stay. Otherwise someone could hand back every large change and still look even.
 - **May teammates see the chart?** No, since it says who is next, and an author could time a change by it. Each sees their own figures. These aren't secrets: someone patient could work them out from the history.
+- **Is a one-day absence enough to move someone's open reviews?** Yes, so that no author waits for a person who is away. They lose the credit for any that they had begun, as they do if a change is withdrawn.
 - **How far does "an author can't choose" go?** No call names a reviewer. But an author could enter a decoy first, and a lead who writes changes also runs the rota and the absences. The app doesn't stop those. It keeps every change, even a withdrawn one, with who was in line for it.
 
 ## Rules that always hold
