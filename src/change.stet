@@ -30,9 +30,17 @@ pub data Change {
   handed_back_by: List<Text> = [],
 } where (turn is not none) == (status is :in_review | :finished)
 
-pub fn Change.reviewer_id(self) -> Text? { @turn?.reviewer_id }
+pub fn Change.reviewer_id(self) -> Text? {
+  claim if @turn is some(turn) { result == turn.reviewer_id } else { result is none }
 
-pub fn Change.is_open(self) -> Bool { @status is :waiting | :in_review }
+  @turn?.reviewer_id
+}
+
+pub fn Change.is_open(self) -> Bool {
+  claim result == (@status != :finished and @status != :withdrawn)
+
+  @status is :waiting | :in_review
+}
 
 // The day that a change's weight was divided, and who was thought to be present and eligible then.
 pub data Division { day: Date, sharer_ids: List<Text> }

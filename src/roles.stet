@@ -16,7 +16,12 @@ pub fn with_rank(rank: Int) -> Role {
 }
 
 // An admin can do all that a lead can.
-pub fn is_lead(rank: Int) -> Bool { rank >= Role.lead.rank() }
+pub fn is_lead(rank: Int) -> Bool {
+  // The rules and the code both call this, so only a claim of its own would notice a mistake in it.
+  claim result == (rank > 0)
+
+  rank >= Role.lead.rank()
+}
 
 pub fn check_at_least(rank: Int, least: Role) {
   if rank < least.rank() { fail calls.forbidden("You aren't allowed to do that.") }
