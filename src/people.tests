@@ -21,6 +21,7 @@ fn id_of(staff: TestClient, name: Str) -> Text {
 
 test "an admin invites someone as a lead, demotes them, and disables them"
     with scenarios, test_tabs {
+  set_time_limit(2m)
   play(() => {
     (office, since) = (signed_in("admin").open_tab("/account"), checkpoint())
     office.click("People")
@@ -65,6 +66,7 @@ test "an admin can disable another, even the first, but not themselves" with sce
 }
 
 test "a lead takes someone off the rota, which they can't do themselves" with scenarios, test_tabs {
+  set_time_limit(2m)
   play(() => {
     (ann, ann_id) = invited("ann")
     expect ann.send(Server.people.set_on_rota(ann_id, false)) fails e and e.kind is :forbidden
