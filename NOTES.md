@@ -38,10 +38,11 @@ The brief leaves these open. Each says what the app does today.
 - A newcomer is on the rota once they accept their invitation, and starts even. The first admin starts off the rota.
 - A change can't be edited, since swapping two titles would swap their reviewers. Withdraw it and enter it again. Withdrawing takes back its shares too, so it goes to the same person if nothing else has happened.
 - A link can't be entered again while a change with exactly that link is open.
-- If nobody can take a change, it waits, and is dealt as soon as someone can, oldest first. Its weight is divided when it's first dealt.
+- If nobody can take a change, it waits, and is dealt as soon as someone can, oldest first.
+- A change's weight is divided when it's first dealt, and dealing it again leaves the shares alone. But if absences have taken all of its shares by then, it's divided afresh, among those who can take it that day.
 - An absence is whole days in the team's time zone, including its first and last. One person's absences can't overlap.
 - When someone's absence begins, or their account is disabled, their open reviews are dealt again. Someone who is only taken off the rota keeps theirs.
 - An absence may be recorded late. The share that its person gathered on those days goes to the others who shared each change, or is dropped if there were none. They keep the credit for what they finished.
-- Shortening or removing an absence puts back any share that recording it took away. It gives none for changes that were dealt while it stood.
+- Shortening or removing an absence puts back any share that recording it took away, unless that change has been divided afresh since. It gives none for changes that were dealt while it stood.
 - Shares are exact for up to 22 people. With more, the few billionths of a point that don't divide go to one of them.
 - A reviewer is mailed when they're dealt a change or it's withdrawn, and an author when its review is finished.

@@ -105,6 +105,37 @@ test "removing an absence gives no share for changes that were dealt without tha
   })
 }
 
+test "a change that has lost all its shares is divided afresh when it's dealt again, for good" {
+  play(() => {
+    team = new_team()
+    cys_absence = away(team, team.cy_id, 1, 1)
+    expect enter(team.ann, :large) == "bo"
+    expect figures(team) == [(0.0, 0.0), (8.0, 8.0), (0.0, 0.0)]
+    bos_absence = away(team, team.bo_id, 1, 1)
+    expect figures(team) == [(0.0, 0.0), (0.0, 0.0), (0.0, 0.0)]
+
+    for absence in [cys_absence, bos_absence] {
+      team.lead.send(Server.absences.remove(Seen.of(absence)))
+      expect figures(team) == [(0.0, 0.0), (0.0, 0.0), (8.0, 8.0)]
+      expect reviewing(team.bo) == [] and reviewing(team.cy) == [1]
+    }
+  })
+}
+
+test "a change that has lost all its shares, and isn't dealt again, can get them back" {
+  play(() => {
+    team = new_team()
+    _ = away(team, team.cy_id, 1, 1)
+    expect enter(team.ann, :large) == "bo"
+    if each(true, false) { team.bo.send(Server.reviews.finish(1)) }
+    wait(24h)
+    yesterday = away(team, team.bo_id, 1, 1)
+    expect figures(team) == [(0.0, 0.0), (0.0, 8.0), (0.0, 0.0)]
+    team.lead.send(Server.absences.remove(Seen.of(yesterday)))
+    expect figures(team) == [(0.0, 0.0), (8.0, 8.0), (0.0, 0.0)]
+  })
+}
+
 test "only a lead records, edits or removes an absence" {
   play(() => {
     team = new_team()
