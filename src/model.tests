@@ -1,18 +1,42 @@
 // Compares the server with a slow, plain rota that's written from NOTES.md, over many random steps.
-// The model keeps no totals, and counts in sixths of a point. People are 0 to 2, and the lead is 3.
-import calls { Seen }
+// The model keeps no totals, and knows each person by their place in `names`.
+import calls { Edit, ExportCall, Seen }
 import random
-import server/scenarios { TestClient, wait }
+import server/scenarios { TestClient, anonymous, checkpoint, kill, start, wait }
 import ../share/sizes { ChangeSize }
-import ./absences { Absence }
+import ./absences { Absence, Details, ZoneChoice }
+import ./account { mailed_code, signed_in }
+import ./desk
+import ./fairness
 import ./main { play }
-import ./people
+import ./people { id_of }
+import ./reset
 import ./reviews
-import ./team { Team, away, enter, figures, hand_back_turn, new_team, reviewing }
+import ./team { enter, hand_back_turn, march }
 
+const names: List<Text> = ["admin", "ann", "bo", "cy", "di", "ed"]
+const everyone: List<Int> = [0, 1, 2, 3, 4, 5]
+
+const hours_ahead: List<(Text, Int)> = [
+  ("UTC", 0), ("Asia/Tokyo", 9), ("Pacific/Kiritimati", 14), ("Pacific/Honolulu", -10),
+]
+
+fn is_lead(person: Int) -> Bool { person <= 1 }
+
+type Account = uninvited | invited(code: Text) | active | disabled
+
+data Person {
+  account: Account = :uninvited,
+  is_on_rota: Bool = true,
+  invitation: Int = 0,
+  invited_hour: Int = 0,
+  id: Text = "",
+}
+
+// Sixtieths of a point divide exactly among up to six people.
 data Entry {
   author: Int,
-  sixths: Int,
+  sixtieths: Int,
   is_open: Bool = true,
   reviewer: Int? = none,
   turn: Int = 0,
@@ -23,18 +47,25 @@ data Entry {
 
 data Leave { person: Int, first: Int, last: Int, saved: Absence }
 
+// Hours and days count from the start of March 1.
 data Model {
+  people: List<Person>,
   entries: List<Entry> = [],
   leaves: List<Leave> = [],
-  on_rota: List<Bool> = [true, true, true],
-  today: Int = 1,
+  utc_hour: Int = 9,
+  zone: Int = 0,
   turns: Int = 0,
+  invitations: Int = 0,
 }
 
-const everyone: List<Int> = [0, 1, 2]
+fn Model.today(self) -> Int { (@utc_hour + hours_ahead[@zone].1).floor_div(24) }
 
 fn Model.is_away(self, person: Int, day: Int) -> Bool {
   @leaves.any(it => it.person == person and it.first <= day <= it.last)
+}
+
+fn Model.is_here(self, person: Int) -> Bool {
+  @people[person].account is :active and not @is_away(person, @today())
 }
 
 fn Model.sharers(self, entry: Entry) -> List<Int> {
@@ -42,16 +73,22 @@ fn Model.sharers(self, entry: Entry) -> List<Int> {
 }
 
 fn Model.share(self, person: Int) -> Int {
-  @entries.filter(it => @sharers(it).has(person)).sum(it => it.sixths / @sharers(it).size)
+  @entries.filter(it => @sharers(it).has(person)).sum(it => it.sixtieths / @sharers(it).size)
 }
 
 fn Model.reviews(self, person: Int) -> List<Entry> { @entries.filter(it => it.reviewer == person) }
-fn Model.taken(self, person: Int) -> Int { @reviews(person).sum(it => it.sixths) }
+fn Model.taken(self, person: Int) -> Int { @reviews(person).sum(it => it.sixtieths) }
 fn Model.last_turn(self, person: Int) -> Int { @reviews(person).map(it => it.turn).max() else 0 }
+
+// The numbers of the changes that this person has to review.
+fn Model.held_by(self, person: Int) -> List<Int> {
+  ids = List.filled_by(@entries.size, i => i + 1)
+  ids.filter(id => @entries[id - 1].is_open and @entries[id - 1].reviewer == person)
+}
 
 fn Model.deal_all(edit self) {
   for i in 0..@entries.size {
-    if @entries[i].is_open and @entries[i].reviewer is some(person) and @is_away(person, @today) {
+    if @entries[i].is_open and @entries[i].reviewer is some(person) and not @is_here(person) {
       @entries[i].reviewer = none
     }
   }
@@ -63,99 +100,261 @@ fn Model.deal_all(edit self) {
 
 fn Model.deal(edit self, i: Int) {
   entry = copy @entries[i]
-  present = everyone.filter(it => @on_rota[it] and not @is_away(it, @today))
+  present = everyone.filter(it => @people[it].is_on_rota and @is_here(it))
   able = present.filter(it => it != entry.author and not entry.declined.has(it))
   if able.is_empty() { return }
   if @sharers(entry).is_empty() {
-    @entries[i] = Entry { ..entry, sharers: able, shared_on: @today }
+    @entries[i] = Entry { ..entry, sharers: able, shared_on: @today() }
   }
 
-  @entries[i].reviewer = able.min_by(it => (@taken(it) - @share(it), @last_turn(it), it))
+  @entries[i].reviewer =
+    able.min_by(it => (@taken(it) - @share(it), @last_turn(it), @people[it].invitation))
   @turns += 1
   @entries[i].turn = @turns
 }
 
-fn client(team: Team, person: Int) -> TestClient { [team.ann, team.bo, team.cy, team.lead][person] }
+// Each of its steps is taken on the server and in the model.
+data Trial { model: Model, clients: List<TestClient>, dice: random.Rng }
 
-// Each of these steps is taken on the server and in the model.
+// It starts with the admin, who is off the rota, and Ann and Bo.
+fn Trial.new(seed: Int) -> Trial {
+  var trial = Trial {
+    model: Model { people: everyone.map(_ => Person {}) },
+    clients: everyone.map(it => if it == 0 { signed_in("admin") } else { anonymous() }),
+    dice: random.new(seed),
+  }
 
-fn enter_change(team: Team, edit model: Model, edit dice: random.Rng) {
-  (author, size) = (dice.below(4), dice.below(3))
-  _ = enter(client(team, author), ChangeSize.all[size])
-  model.entries.push(Entry { author, sixths: [6, 18, 48][size] })
+  admin_id = id_of(trial.admin(), "admin")
+  trial.model.people[0] = Person { account: :active, is_on_rota: false, id: admin_id }
+  for person in [1, 2] {
+    code = trial.invite(person)
+    trial.accept(person, code)
+  }
+
+  wait(30m)  // Time then passes by whole hours, so no step falls on midnight itself.
+  trial
 }
 
-fn act_on_change(team: Team, edit model: Model, edit dice: random.Rng) {
-  id = model.entries.size - dice.below(4)
-  if id < 1 or not model.entries[id - 1].is_open { return }
-  edit entry = model.entries[id - 1]
-  match (copy entry.reviewer, dice.below(5)) {
-    (some(reviewer), 0 | 1) => {
-      client(team, reviewer).send(Server.reviews.finish(id))
+fn Trial.admin(self) -> TestClient { @clients[0] }
+
+fn Trial.pick(edit self, fits: fn(Account) -> Bool) -> Int {
+  found = everyone.filter(it => fits(@model.people[it].account))
+  found[@dice.below(found.size)]
+}
+
+// Sends a call, and expects it to be accepted or else refused with this status.
+fn Trial.attempt<T: Owned>(
+  self,
+  caller: Int,
+  call: ExportCall<T>,
+  is_valid: Bool,
+  refusal: Int,
+) -> Bool {
+  expect @clients[caller].post_call(call).status() == if is_valid { 200 } else { refusal }
+  is_valid
+}
+
+fn Trial.enter_change(edit self) {
+  (author, size) = (@pick(it => it is :active), @dice.below(3))
+  _ = enter(@clients[author], ChangeSize.all[size])
+  @model.entries.push(Entry { author, sixtieths: [60, 180, 480][size] })
+}
+
+// Its reviewer, or anyone at all, tries to finish a recent change, hand it back or withdraw it.
+fn Trial.act_on_change(edit self) {
+  id = @model.entries.size - @dice.below(4)
+  if id < 1 { return }
+  var entry = copy @model.entries[id - 1]
+  anyone = @pick(it => it is :active)
+  caller = if entry.is_open and @dice.below(2) == 0 { entry.reviewer else anyone } else { anyone }
+  is_reviewer = entry.is_open and entry.reviewer == caller
+  match @dice.below(5) {
+    0 | 1 => if @attempt(caller, Server.reviews.finish(id), is_reviewer, 403) {
       entry.is_open = false
     }
-    (some(reviewer), 2 | 3) => {
-      _ = client(team, reviewer).send(hand_back_turn(id, entry.turn))
-      entry.declined.push(reviewer)
-      entry.reviewer = none
+    2 | 3 => {
+      stands_in =
+        entry.is_open and entry.reviewer is not none and is_lead(caller) and caller != entry.author
+      if @attempt(caller, hand_back_turn(id, entry.turn), is_reviewer or stands_in, 403) {
+        entry.declined.push(entry.reviewer.take() else panic("it has a reviewer"))
+      }
     }
     else => {
-      client(team, entry.author).send(Server.reviews.withdraw(id))
-      entry = Entry { author: entry.author, sixths: 0, is_open: false }
+      may_withdraw = entry.is_open and (caller == entry.author or is_lead(caller))
+      if @attempt(caller, Server.reviews.withdraw(id), may_withdraw, 403) {
+        entry = Entry { author: entry.author, sixtieths: 0, is_open: false }
+      }
+    }
+  }
+
+  @model.entries[id - 1] = entry
+}
+
+fn details(first: Int, last: Int) -> Details {
+  dates = [first, last].map(day => march(1).plus_days(day) else panic("it's in 2027"))
+  Details { first: dates[0], last: dates[1] }
+}
+
+// Up to three days, which may be over already or still to come.
+fn Trial.pick_days(edit self) -> (Int, Int) {
+  first = @model.today() - 3 + @dice.below(6)
+  (first, first + @dice.below(3))
+}
+
+fn are_free(leaves: [Leave], person: Int, first: Int, last: Int) -> Bool {
+  leaves.all(it => it.person != person or it.last < first or last < it.first)
+}
+
+fn Trial.record_leave(edit self) {
+  person = @pick(it => it is not :uninvited)
+  (first, last) = @pick_days()
+  recording = Server.absences.record(@model.people[person].id, details(first, last))
+  if are_free(@model.leaves, person, first, last) {
+    @model.leaves.push(Leave { person, first, last, saved: @admin().send(recording) })
+  } else {
+    expect @admin().send(recording) fails e and e.kind is :invalid
+  }
+}
+
+// Removes a recent absence, or tries to give it other days.
+fn Trial.change_leave(edit self) {
+  i = @model.leaves.size - 1 - @dice.below(3)
+  if i < 0 { return }
+  var leave = @model.leaves.remove(i)
+  if @dice.below(3) == 0 {
+    return @admin().send(Server.absences.remove(Seen.of(leave.saved)))
+  }
+
+  (first, last) = @pick_days()
+  edited = Edit.of(leave.saved.details, details(first, last))
+  updating = Server.absences.update(leave.saved.person_id, leave.saved.id, edited)
+  if are_free(@model.leaves, leave.person, first, last) {
+    (leave.first, leave.last, leave.saved.details) = (first, last, @admin().send(updating))
+  } else {
+    expect @admin().send(updating) fails e and e.kind is :invalid
+  }
+
+  @model.leaves.push(leave)
+}
+
+fn Trial.change_rota(edit self) {
+  (chosen, is_on_rota) = (@pick(it => it is not :uninvited), @dice.below(3) > 0)
+  @admin().send(Server.people.set_on_rota(@model.people[chosen].id, is_on_rota))
+  @model.people[chosen].is_on_rota = is_on_rota
+}
+
+fn Trial.change_account(edit self) {
+  person = 1 + @dice.below(5)
+  id = copy @model.people[person].id
+  match (copy @model.people[person].account, @dice.below(4)) {
+    (:uninvited, _) | (:invited(_), 0) => _ = @invite(person)
+    (:invited(_), 1) => {
+      @admin().send(Server.people.withdraw(id))
+      @model.people[person] = Person {}
+      @model.leaves.retain(it => it.person != person)
+    }
+    (:invited(code), _) => @accept(person, code)
+    (:active, _) => {
+      @admin().send(Server.people.set_disabled(id, true))
+      @model.people[person].account = :disabled
+    }
+    (:disabled, _) => {
+      @admin().send(Server.people.set_disabled(id, false))
+      @sign_in(person)
     }
   }
 }
 
-// Records an absence, or removes one that's in its way.
-fn change_leave(team: Team, edit model: Model, edit dice: random.Rng) {
-  (person, first) = (dice.below(3), max(1, model.today - 2 + dice.below(5)))
-  last = first + dice.below(3)
-  if model.leaves.find_where(it => it.person == person and it.first <= last and first <= it.last)
-      is some(i) {
-    team.lead.send(Server.absences.remove(Seen.of(model.leaves.remove(i).saved)))
+// Returns the code that they're mailed.
+fn Trial.invite(edit self, person: Int) -> Text {
+  (name, since) = (copy names[person], checkpoint())
+  @admin().send(
+    Server.people.invite(name, "{name}@example.com", if is_lead(person) { :lead } else { :member })
+  )
+  (code, id) = (mailed_code(name, since), id_of(@admin(), name))
+  @model.invitations += 1
+  @model.people[person] = Person {
+    ..@model.people[person],
+    account: :invited(code),
+    invitation: @model.invitations,
+    invited_hour: @model.utc_hour,
+    id,
+  }
+
+  code
+}
+
+// An invitation lasts a week.
+fn Trial.accept(edit self, person: Int, code: Str) {
+  accepting = Server.reset.set_password(code, "a-password")
+  if @model.utc_hour - @model.people[person].invited_hour < 7 * 24 {
+    anonymous().send(accepting)
+    @sign_in(person)
   } else {
-    saved = away(team, [team.ann_id, team.bo_id, team.cy_id][person], first, last)
-    model.leaves.push(Leave { person, first, last, saved })
+    expect anonymous().send(accepting) fails e and e.code == "bad-link"
   }
 }
 
-fn change_rota(team: Team, edit model: Model) {
-  model.on_rota[2] = not model.on_rota[2]
-  team.lead.send(Server.people.set_on_rota(team.cy_id, model.on_rota[2]))
+fn Trial.sign_in(edit self, person: Int) {
+  @clients[person] = signed_in(names[person])
+  @model.people[person].account = :active
 }
 
-fn pass_a_day(edit model: Model) {
-  wait(24h)
-  model.today += 1
+// This can move the team's date either way.
+fn Trial.change_zone(edit self) {
+  zone = @dice.below(hours_ahead.size)
+  choices = [@model.zone, zone].map(it => ZoneChoice { zone: hours_ahead[it].0 })
+  _ = @admin().send(Server.absences.set_zone(Edit.of(choices[0], choices[1])))
+  @model.zone = zone
 }
 
-fn expect_agreement(team: Team, model: Model) {
-  expect figures(team)
-    == everyone.map(it => (F64(model.share(it)) / 6.0, F64(model.taken(it)) / 6.0))
-  ids = List.filled_by(model.entries.size, i => i + 1)
+// Sometimes the server is down meanwhile.
+fn Trial.pass_time(edit self) {
+  (hours, is_down) = (1 + @dice.below(30), @dice.below(5) == 0)
+  if is_down { kill() }
+  wait(1h * hours - 1m)
+  if is_down { start([]) }
+  wait(1m)
+  @model.utc_hour += hours
+}
+
+fn Trial.take_step(edit self) {
+  match @dice.below(22) {
+    0..=4 => @enter_change()
+    5..=10 => @act_on_change()
+    11 | 12 => @record_leave()
+    13 | 14 => @change_leave()
+    15..=17 => @change_account()
+    18 => @change_rota()
+    19 => @change_zone()
+    else => @pass_time()
+  }
+
+  @model.deal_all()
+}
+
+// The lead's report also has those who can't sign in to see their own desks.
+fn Trial.expect_agreement(self) {
+  report = @admin().send(Server.fairness.report(:all_time))
   for person in everyone {
-    held =
-      ids.filter(id => model.entries[id - 1].is_open and model.entries[id - 1].reviewer == person)
-    expect reviewing(client(team, person)) == held
+    points = (F64(@model.share(person)) / 60.0, F64(@model.taken(person)) / 60.0)
+    held = @model.held_by(person)
+    row = report.reviewers.first_where(it => it.id == @model.people[person].id)
+    expect (row?.share else 0.0, row?.taken else 0.0) == points and (row?.open else 0) == held.size
+    if @model.people[person].account is :active {
+      own = @clients[person].send(Server.desk.mine())
+      expect (own.share, own.taken) == points and own.to_review.map(it => it.id) == held
+    }
   }
 }
 
 test "the server deals as the plain model does" with scenarios {
-  set_time_limit(5m)
+  set_time_limit(10m)
   play(() => {
-    team = new_team()
-    var model = Model {}, dice = random.new(each(1..=12))
-    for _ in 0..120 {
-      match dice.below(12) {
-        0..=3 => enter_change(team, edit model, edit dice)
-        4..=7 => act_on_change(team, edit model, edit dice)
-        8 | 9 => change_leave(team, edit model, edit dice)
-        10 => change_rota(team, edit model)
-        else => pass_a_day(edit model)
-      }
-
-      model.deal_all()
-      expect_agreement(team, model)
+    var trial = Trial(each(1..=16))
+    for _ in 0..200 {
+      trial.take_step()
+      trial.expect_agreement()
     }
   })
 }
