@@ -1,6 +1,7 @@
 // What every transaction has to obey, whichever mutation or job made it. state.stet applies these.
 import server/saved_state { Tx }
 import ./calendar
+import ./change { Share }
 import ./dealing
 import ./fair
 import ./ledger
@@ -80,6 +81,67 @@ pub fn sharers_are_eligible(before: State, after: State, tx: Tx) -> Bool {
     share = now else return true
     division = after.divisions.get(change_id) else return false
     share.day == division.day and division.sharer_ids.has(share.person_id)
+  })
+}
+
+pub fn nobody_is_left_out(before: State, after: State) -> Bool {
+  after.divisions.all_changes(before.divisions, (change_id, _, now) => {
+    division = now else return true
+    change = after.changes.get(change_id) else return false
+    after.teammates.all().keys().all(id => {
+      division.sharer_ids.has(id) or not dealing.can_take(after, id, change, division.day)
+    })
+  })
+}
+
+// A change has shares once it's dealt. They only go when it's withdrawn, and it's only divided
+// afresh if it's dealt again after absences have taken them all.
+pub fn weights_are_divided_when_dealt(before: State, after: State) -> Bool {
+  dealt_have_shares = after.changes.all_changes(before.changes, (id, was, now) => {
+    now?.turn is none or now?.turn == was?.turn or after.shares.count_under(id) > 0
+  })
+
+  dealt_have_shares and after.divisions.all_changes(before.divisions, (id, was, now) => {
+    change = after.changes.get(id) else return false
+    if now is none { return change.status is :withdrawn }
+    is_dealt = change.turn is not none and change.turn != before.changes.get(id)?.turn
+    earlier = was else return is_dealt
+    is_dealt and earlier.sharer_ids.all(it => calendar.is_away(after, it, earlier.day))
+  })
+}
+
+// This could be broken by an edit to a change, its division, its shares, or an absence on its day.
+pub fn shares_are_equal(before: State, after: State) -> Bool {
+  var change_ids = Set<Int>()
+  _ = after.changes.all_changes(before.changes, (id, _, _) => include(edit change_ids, [id]))
+  _ = after.divisions.all_changes(before.divisions, (id, _, _) => include(edit change_ids, [id]))
+  _ = after.shares.all_changes(before.shares, ((id, _), _, _) => include(edit change_ids, [id]))
+  _ = after.absences.all_changes(before.absences, (_, was, now) => {
+    periods = [was, now].filter_map(it => it)
+    include(edit change_ids, periods.flat_map(it => ledger.divided_during(after, it)))
+  })
+
+  change_ids.all(id => is_divided_equally(after, id))
+}
+
+// Returns true, so that `all_changes` goes on to the next row.
+fn include(edit ids: Set<Int>, more: [Int]) -> Bool {
+  for id in more { ids.add(id) }
+  true
+}
+
+// This doesn't go through `fair.divide` or the ledger, whose work it checks.
+fn is_divided_equally(db: State, change_id: Int) -> Bool {
+  change = db.changes.get(change_id) else return false
+  count = db.shares.count_under(change_id)
+  division = db.divisions.get(change_id) else return change.turn is none and count == 0
+  present = division.sharer_ids.filter(id => not calendar.is_away(db, id, division.day))
+  if change.status is :withdrawn or present.size != count { return false }
+
+  weight = fair.weight(change.size)
+  Set.of(present).size == count and present.all(id => {
+    units = weight / count + if id == present[0] { weight % count } else { 0 }
+    db.shares.get((change_id, id)) == Share { person_id: id, units, day: division.day }
   })
 }
 

@@ -128,6 +128,16 @@ pub State is saved_state.Stored {
       rules.sharers_are_eligible(before, after, tx),
     )
 
+    tx.guard_rule(
+      "everyone who is present and eligible gets a share",
+      rules.nobody_is_left_out(before, after),
+    )
+
+    tx.guard_rule(
+      "a weight is divided when its change is dealt",
+      rules.weights_are_divided_when_dealt(before, after),
+    )
+
     endings = tx.keeps_rule(
       "a change is only closed once, by someone who may",
       rules.closing_is_allowed(before, after, tx),
@@ -163,6 +173,7 @@ pub State is saved_state.Stored {
       "nobody has share for a day when they were away",
       rules.no_share_while_away(before, after),
     )
+    checks.guard_rule("a weight is divided equally", rules.shares_are_equal(before, after))
     checks.guard_rule("each total of shares is right", rules.shares_add_up(before, after))
 
     checks.guard_rule("each total of work taken is right", rules.work_adds_up(before, after))

@@ -33,7 +33,10 @@ fn change_by(author_id: Str) -> Change {
 
 // Returns the name of the rule that this edit breaks, if any. Lea is the lead.
 fn broken_by(user_id: Str, make_edit: fn(edit State)) -> Text? {
-  before = sample_state()
+  broken_from(sample_state(), user_id, make_edit)
+}
+
+fn broken_from(before: State, user_id: Str, make_edit: fn(edit State)) -> Text? {
   role: Role = if user_id == "lea" { :lead } else { :member }
   var after = copy before, tx = saved_state.fake_tx(user_id, Moment.epoch(), role.rank())
   make_edit(edit after)
@@ -77,7 +80,7 @@ fn force_reviewer(edit db: State, reviewer_id: Str) {
 }
 
 test "a review goes to someone who is present and eligible" {
-  expect broken_by("lea", db => force_reviewer(edit db, "cy")) is none
+  expect broken_by("lea", db => force_deal(edit db, ["bo", "cy"], "cy")) is none
   expect broken_by("lea", db => force_reviewer(edit db, each("ann", "di", "lea", "stranger")))
     == "a review goes to someone who is present and eligible"
 }
@@ -94,9 +97,80 @@ fn force_shares(edit db: State, change_id: Int, sharers: [Text]) {
 }
 
 test "share goes to those who are present and eligible" {
-  expect broken_by("lea", db => force_shares(edit db, 2, ["bo", "cy"])) is none
+  expect broken_by("lea", db => force_deal(edit db, ["cy", "bo"], "cy")) is none
   expect broken_by("lea", db => force_shares(edit db, 2, ["bo", each("ann", "di", "lea")]))
     == "share goes to those who are present and eligible"
+}
+
+fn force_deal(edit db: State, sharers: [Text], reviewer_id: Str) {
+  force_shares(edit db, 2, sharers)
+  force_reviewer(edit db, reviewer_id)
+}
+
+test "everyone who is present and eligible gets a share" {
+  expect broken_by("lea", db => force_deal(edit db, [each("bo", "cy")], "cy"))
+    == "everyone who is present and eligible gets a share"
+}
+
+fn drop_shares(edit db: State, change_id: Int) {
+  db.divisions.remove(change_id)
+  ledger.reshare(edit db, change_id)
+}
+
+test "a weight is divided when its change is dealt, and not before or after" {
+  rule = "a weight is divided when its change is dealt"
+  expect broken_by("lea", db => force_reviewer(edit db, "cy")) == rule
+  expect broken_by("lea", db => force_shares(edit db, 2, ["bo", "cy"])) == rule
+  expect broken_by("lea", db => drop_shares(edit db, 1)) == rule
+  expect broken_by("lea", db => {
+    set_on_rota(edit db, "lea", true)
+    hand_back(edit db)
+    drop_shares(edit db, 1)
+    dealing.settle(edit db, Moment.epoch())
+  }) == rule
+}
+
+fn add_share(edit db: State, id: Str, units: Int) {
+  _ = db.shares.update((1, id), it => { it.units += units })
+  db.share_totals.put(id, ledger.share_of(db, id) + units)
+}
+
+test "a weight is divided equally, even if the sums would be right otherwise" {
+  rule = "a weight is divided equally"
+  expect broken_by("lea", db => {
+    add_share(edit db, "bo", 1)
+    add_share(edit db, "cy", -1)
+  }) == rule
+
+  expect broken_by("lea", db => {
+    division = db.divisions.get(1) else panic("it's in the sample")
+    force_shares(edit db, 1, if each(true, false) { ["bo"] } else { [] })
+    db.divisions.put(1, division)
+  }) == rule
+}
+
+test "a withdrawn change can't keep its shares" {
+  expect broken_by("ann", db => {
+    rewrite(edit db, 1, it => Change { ..it, status: :withdrawn, turn: none })
+  }) == "a weight is divided equally"
+}
+
+test "an absence can't be removed without putting back the share that it took" {
+  var before = sample_state()
+  before.absences.put(("cy", "ill"), just_today())
+  ledger.reshare(edit before, 1)
+  expect broken_from(before, "lea", db => db.absences.remove(("cy", "ill")))
+    == "a weight is divided equally"
+}
+
+test "the rules accept a weight that doesn't divide exactly" {
+  expect broken_by("lea", db => {
+    newcomer = Teammate { name: "New", invited_at: Moment.epoch(), is_on_rota: true }
+    for i in 0..21 { db.teammates.insert("new {i}", newcomer) }
+    dealing.settle(edit db, Moment.epoch())
+    expect db.shares.all().under(2).map(it => it.value().units).sorted()
+      == List.filled(22, 10_121_415) + [10_121_430]
+  }) is none
 }
 
 test "the books have to balance" {
