@@ -24,17 +24,23 @@ pub fn settle_at_alarm(edit db: State, edit tx: Tx, _name: Str) { settle(edit db
 fn release_if_gone(edit db: State, id: Int, now: Moment, today: Date) {
   change = db.changes.get(id) else return
   reviewer_id = change.reviewer_id() else return
-  has_left = db.teammates.get(reviewer_id)?.has_left == true
-  if not has_left and not calendar.is_away(db, reviewer_id, today) { return }
+  if not is_gone(db, reviewer_id, today) { return }
 
   ledger.save(edit db, id, Change { ..change, status: :waiting, turn: none })
-  cause: Happening = if has_left {
+  cause: Happening = if db.teammates.get(reviewer_id)?.has_left == true {
     :reviewer_left(reviewer_id)
   } else {
     :reviewer_away(reviewer_id)
   }
 
   db.record(id, now, cause)
+}
+
+pub fn is_gone(db: State, id: Str, today: Date) -> Bool {
+  spec has_left = db.teammates.row(id) is some(it) and it.has_left
+  claim result == (has_left or calendar.is_away(db, id, today))
+
+  db.teammates.get(id)?.has_left == true or calendar.is_away(db, id, today)
 }
 
 // Whether this person is present and eligible.

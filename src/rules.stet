@@ -15,6 +15,8 @@ pub fn leads_run_the_rota(before: State, after: State, tx: Tx) -> Bool {
     id == tx.user_id
       and teammate.is_on_rota == (was?.is_on_rota else false)
       and teammate.has_left == (was?.has_left else false)
+      and teammate.invited_at == (was?.invited_at else tx.now)
+      and (teammate.has_accepted or was?.has_accepted == false)
   })
 }
 
@@ -50,13 +52,29 @@ pub fn closing_is_allowed(before: State, after: State, tx: Tx) -> Bool {
   })
 }
 
+// Only its reviewer is ruled out by that, since ruling out others would choose the next one.
 pub fn handing_back_is_allowed(before: State, after: State, tx: Tx) -> Bool {
   after.changes.all_changes(before.changes, (_, was, now) => {
     change = now else return false
     earlier = was else return change.handed_back_by.is_empty()
-    change.handed_back_by == earlier.handed_back_by
-      or (earlier.author_id != tx.user_id
-        and (earlier.reviewer_id() == tx.user_id or roles.is_lead(tx.role)))
+    if change.handed_back_by == earlier.handed_back_by { return true }
+    turn = earlier.turn else return false
+    earlier.author_id != tx.user_id
+      and (turn.reviewer_id == tx.user_id or roles.is_lead(tx.role))
+      and change.handed_back_by == earlier.handed_back_by + [turn.reviewer_id]
+      and change.reviewer_id() != turn.reviewer_id
+  })
+}
+
+// A review stays where it is, unless it's withdrawn or handed back, or its reviewer is gone.
+pub fn reviews_move_for_a_cause(before: State, after: State, tx: Tx) -> Bool {
+  after.changes.all_changes(before.changes, (_, was, now) => {
+    (some(earlier), some(change)) = (was, now) else return true
+    turn = earlier.turn else return true
+    change.turn == turn
+      or change.status is :withdrawn
+      or change.handed_back_by != earlier.handed_back_by
+      or dealing.is_gone(after, turn.reviewer_id, calendar.day_at(after.zone, tx.now))
   })
 }
 

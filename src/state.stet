@@ -11,6 +11,7 @@ import ./review_mail
 import ./roles { Role }
 import ./rules
 import ./teammate { Note, Teammate }
+import ./turn_order
 
 pub type State {
   pub teammates: store.Table<Text, Teammate> = store.Table(),  // by account id
@@ -149,6 +150,13 @@ pub State is saved_state.Stored {
       rules.handing_back_is_allowed(before, after, tx),
     )
     proved require hand_backs
+
+    tx.guard_rule(
+      "a review only moves if it's handed back, or its reviewer is gone",
+      rules.reviews_move_for_a_cause(before, after, tx),
+    )
+
+    tx.guard_rule("a review goes to whoever is due", turn_order.was_followed(before, after, tx))
 
     history = tx.keeps_rule(
       "history is never rewritten",

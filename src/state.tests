@@ -59,6 +59,11 @@ test "only a lead changes the rota" {
   expect broken_by("bo", db => db.teammates.remove("bo")) == rule
   expect broken_by("bo", db => rename(edit db, "bo")) is none
   expect broken_by("ann", db => rename(edit db, "bo")) == rule
+  expect broken_by("bo", db => {
+    _ = db.teammates.update("bo", it => {
+      if each(true, false) { it.has_accepted = false } else { it.invited_at += 1h }
+    })
+  }) == rule
 }
 
 fn rewrite(edit db: State, id: Int, make_edit: fn(Change) -> Change) {
@@ -74,9 +79,16 @@ test "a change stays as its author entered it" {
   expect broken_by("ann", db => rewrite(edit db, 1, it => Change { ..it, title: "Other" })) == rule
 }
 
-fn force_reviewer(edit db: State, reviewer_id: Str) {
-  turn = Turn { number: 2, reviewer_id, dealt_at: Moment.epoch(), day: time.date(Moment.epoch()) }
-  rewrite(edit db, 2, it => Change { ..it, status: :in_review, turn })
+fn force_reviewer(edit db: State, reviewer_id: Str, change_id: Int = 2) {
+  db.turns_dealt += 1
+  turn = Turn {
+    number: db.turns_dealt,
+    reviewer_id,
+    dealt_at: Moment.epoch(),
+    day: time.date(Moment.epoch()),
+  }
+
+  rewrite(edit db, change_id, it => Change { ..it, status: :in_review, turn })
 }
 
 test "a review goes to someone who is present and eligible" {
@@ -214,6 +226,62 @@ test "only its reviewer or a lead hands a review back" {
   expect broken_by("bo", hand_back) is none and broken_by("lea", hand_back) is none
   expect broken_by(each("ann", "cy"), hand_back)
     == "only its reviewer or a lead hands a review back, and never its author"
+}
+
+test "handing back rules out its reviewer, and nobody else" {
+  rule = "only its reviewer or a lead hands a review back, and never its author"
+  expect broken_by("bo", db => {
+    hand_back(edit db)
+    rewrite(edit db, 1, it => Change { ..it, handed_back_by: ["bo", "cy"] })
+  }) == rule
+
+  expect broken_by("bo", db => rewrite(edit db, 1, it => Change { ..it, handed_back_by: ["bo"] }))
+    == rule
+}
+
+test "nobody can take a review from a reviewer who is here, and hasn't handed it back" {
+  rule = "a review only moves if it's handed back, or its reviewer is gone"
+  caller = each("ann", "bo", "lea", "")
+  expect broken_by(caller, db => force_reviewer(edit db, "cy", change_id: 1)) == rule
+  expect broken_by(caller, db => {
+    rewrite(edit db, 1, it => Change { ..it, status: :waiting, turn: none })
+  }) == rule
+}
+
+test "each review goes to whoever is due, even when several are dealt at once" {
+  // Cy is behind. Then they're tied and Bo has waited longer, and then Cy is behind again.
+  reviewers = [each("bo", "cy"), each("bo", "cy"), each("bo", "cy")]
+  broken = broken_by("ann", db => {
+    for i, reviewer_id in reviewers {
+      db.changes.put(i + 2, change_by("ann"))
+      force_shares(edit db, i + 2, ["bo", "cy"])
+      force_reviewer(edit db, reviewer_id, change_id: i + 2)
+    }
+  })
+
+  expect broken
+    == if reviewers == ["cy", "bo", "cy"] { none } else { "a review goes to whoever is due" }
+}
+
+test "a tie that goes to whoever has waited less is refused, even if they were invited first" {
+  var before = sample_state()
+  force_deal(edit before, ["bo", "cy"], "cy")
+  force_reviewer(edit before, "bo", change_id: 1)
+  reviewer_id = each("bo", "cy")
+  broken = broken_from(before, "ann", db => {
+    db.changes.insert(3, change_by("ann"))
+    force_shares(edit db, 3, ["bo", "cy"])
+    force_reviewer(edit db, reviewer_id, change_id: 3)
+  })
+
+  expect broken == if reviewer_id == "cy" { none } else { "a review goes to whoever is due" }
+}
+
+test "turns are numbered one after another, since ties go by those numbers" {
+  expect broken_by("lea", db => {
+    db.turns_dealt += each(-1, 1)
+    if each(true, false) { force_deal(edit db, ["bo", "cy"], "cy") }
+  }) == "a review goes to whoever is due"
 }
 
 test "only a lead changes the calendar" {

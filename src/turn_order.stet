@@ -1,0 +1,65 @@
+// Checks that each review that a transaction dealt went to whoever was due. One transaction can deal
+// several, so this works back through them from the totals that it left. It doesn't use the line
+// that dealing.stet made, or the code that made it.
+import time { Date }
+import server/saved_state { Tx }
+import ./calendar
+import ./change { Change, Turn }
+import ./dealing
+import ./fair
+import ./state { State }
+
+data Deal { change_id: Int, change: Change, turn: Turn }
+
+pub fn was_followed(before: State, after: State, tx: Tx) -> Bool {
+  deals = deals_between(before, after)
+  if after.turns_dealt != before.turns_dealt + deals.size { return false }
+  if deals.is_empty() { return true }
+
+  today = calendar.day_at(after.zone, tx.now)
+  var shortfalls = Map.of(after.teammates.all().keys(), id => {
+    (id, (after.share_totals.get(id) else 0) - (after.taken_totals.get(id) else 0))
+  })
+
+  for i, deal in reverse deals {
+    shortfalls.get_or_insert(deal.turn.reviewer_id, 0) += fair.weight(deal.change.size)
+    number = before.turns_dealt + i + 1
+    reviewer_id = who_was_due(after, shortfalls, deal, today) else return false
+    if deal.turn != Turn { number, reviewer_id, dealt_at: tx.now, day: today } { return false }
+
+    if after.divisions.get(deal.change_id) == before.divisions.get(deal.change_id) { continue }
+    for share in after.shares.all().under(deal.change_id).values() {
+      shortfalls.get_or_insert(share.person_id, 0) -= share.units
+    }
+  }
+
+  true
+}
+
+fn deals_between(before: State, after: State) -> List<Deal> {
+  var deals = List<Deal>()
+  _ = after.changes.all_changes(before.changes, (change_id, was, now) => {
+    if now is some(change) and change.turn is some(turn) and was?.turn != turn {
+      deals.push(Deal { change_id, change, turn })
+    }
+
+    true
+  })
+
+  deals.sorted_by(it => it.turn.number)
+}
+
+fn who_was_due(db: State, shortfalls: Map<Text, Int>, deal: Deal, today: Date) -> Text? {
+  able = db.teammates.all().to_list().filter(((id, _)) => dealing.can_take(db, id, deal.change, today))
+  places = able.map(((id, teammate)) => {
+    (-shortfalls[id], turn_before(db, id, deal.turn.number), teammate.invited_at, id)
+  })
+
+  places.min().map(it => it.3)
+}
+
+// The number of this person's latest turn before that one, or 0 if they had none.
+fn turn_before(db: State, id: Str, number: Int) -> Int {
+  var earlier = db.changes.all_by(it => it.turns).under(id).before((id, number)).reversed()
+  earlier.next().map(row => row.walk_key().1) else 0
+}
