@@ -1,7 +1,8 @@
 // What every transaction has to obey, whichever mutation or job made it. state.stet applies these.
+import time { Date }
 import server/saved_state { Tx }
 import ./calendar
-import ./change { Share }
+import ./change { Change, Share }
 import ./dealing
 import ./fair
 import ./ledger
@@ -76,6 +77,42 @@ pub fn reviews_move_for_a_cause(before: State, after: State, tx: Tx) -> Bool {
       or change.handed_back_by != earlier.handed_back_by
       or dealing.is_gone(after, turn.reviewer_id, calendar.day_at(after.zone, tx.now))
   })
+}
+
+// This catches a mutation that forgets `dealing.settle`. Between midnight and the alarm's job, a
+// change may be unsettled through nobody's fault, and other transactions may leave it so.
+pub fn open_changes_are_settled(before: State, after: State, tx: Tx) -> Bool {
+  edits_are_settled = after.changes.all_changes(before.changes, (_, _, now) => {
+    change = now else return true
+    not change.is_open() or is_settled(after, change, calendar.day_at(after.zone, tx.now))
+  })
+
+  if not edits_are_settled { return false }
+  has_same_alarm = after.alarms.get("midnight") == before.alarms.get("midnight")
+  has_same_team = after.zone == before.zone
+    and after.teammates.all_changes(before.teammates, (_, _, _) => false)
+    and after.absences.all_changes(before.absences, (_, _, _) => false)
+  if has_same_alarm and has_same_team { return true }
+
+  (day_before, today) = (calendar.day_at(before.zone, tx.now), calendar.day_at(after.zone, tx.now))
+  after.changes.all_by(it => it.open).to_list().all(((_, change)) => {
+    is_settled(after, change, today)
+      or (has_same_alarm and not is_settled(before, change, day_before))
+  })
+}
+
+fn is_settled(db: State, change: Change, today: Date) -> Bool {
+  if not change.is_open() { return true }
+  if change.turn is some(turn) { return not dealing.is_gone(db, turn.reviewer_id, today) }
+  not db.teammates.all().keys().any(id => dealing.can_take(db, id, change, today))
+}
+
+pub fn alarm_is_set(before: State, after: State, tx: Tx) -> Bool {
+  alarm = after.alarms.get("midnight")
+  is_undisturbed = alarm == before.alarms.get("midnight")
+    and after.zone == before.zone
+    and after.changes.all_changes(before.changes, (_, was, _) => was is not none)
+  is_undisturbed or alarm == calendar.end_of(after.zone, calendar.day_at(after.zone, tx.now))
 }
 
 pub fn reviewers_are_eligible(before: State, after: State, tx: Tx) -> Bool {

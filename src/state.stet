@@ -158,6 +158,13 @@ pub State is saved_state.Stored {
 
     tx.guard_rule("a review goes to whoever is due", turn_order.was_followed(before, after, tx))
 
+    tx.guard_rule(
+      "no review is left with someone who is gone, or waits while someone can take it",
+      rules.open_changes_are_settled(before, after, tx),
+    )
+
+    tx.guard_rule("the alarm is set for the team's midnight", rules.alarm_is_set(before, after, tx))
+
     history = tx.keeps_rule(
       "history is never rewritten",
       after.history.all_old_rows(before.history, _ => false),

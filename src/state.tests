@@ -44,6 +44,14 @@ fn broken_from(before: State, user_id: Str, make_edit: fn(edit State)) -> Text? 
   tx.broken_rule.map(rule => "{rule.text()}")
 }
 
+// The same, for an edit that ends as the mutations do.
+fn broken_once_settled(user_id: Str, make_edit: fn(edit State)) -> Text? {
+  broken_by(user_id, db => {
+    make_edit(edit db)
+    dealing.settle(edit db, Moment.epoch())
+  })
+}
+
 fn set_on_rota(edit db: State, id: Str, is_on_rota: Bool) {
   _ = db.teammates.update(id, it => { it.is_on_rota = is_on_rota })
 }
@@ -72,7 +80,7 @@ fn rewrite(edit db: State, id: Int, make_edit: fn(Change) -> Change) {
 
 test "a change stays as its author entered it" {
   rule = "a change stays as its author entered it"
-  expect broken_by("cy", db => db.changes.insert(3, change_by("cy"))) is none
+  expect broken_once_settled("cy", db => db.changes.insert(3, change_by("cy"))) is none
   expect broken_by("lea", db => db.changes.insert(3, change_by("cy"))) == rule
   expect broken_by("ann", db => db.changes.remove(2)) == rule
   expect broken_by("ann", db => rewrite(edit db, 2, it => Change { ..it, size: :large })) == rule
@@ -223,7 +231,7 @@ fn hand_back(edit db: State) {
 }
 
 test "only its reviewer or a lead hands a review back" {
-  expect broken_by("bo", hand_back) is none and broken_by("lea", hand_back) is none
+  expect broken_once_settled(each("bo", "lea"), hand_back) is none
   expect broken_by(each("ann", "cy"), hand_back)
     == "only its reviewer or a lead hands a review back, and never its author"
 }
@@ -295,4 +303,56 @@ test "only a lead changes the calendar" {
 test "nobody has share for a day when they were away" {
   expect broken_by("lea", db => db.absences.put(("cy", "ill"), just_today()))
     == "nobody has share for a day when they were away"
+}
+
+type Upheaval = entry | hand_back | absence | departure
+
+test "nothing that calls for a new deal can be saved without one" {
+  upheaval = each(Upheaval.all)
+  expect broken_once_settled("lea", db => cause(edit db, upheaval)) is none
+  expect broken_by("lea", db => cause(edit db, upheaval)) == unsettled
+}
+
+const unsettled = "no review is left with someone who is gone, or waits while someone can take it"
+
+fn cause(edit db: State, upheaval: Upheaval) {
+  match upheaval {
+    :entry => db.changes.insert(3, change_by("lea"))
+    :hand_back => hand_back(edit db)
+    :absence => {
+      db.absences.put(("bo", "ill"), just_today())
+      ledger.reshare(edit db, 1)
+    }
+    :departure => _ = db.teammates.update("bo", it => { it.has_left = true })
+  }
+}
+
+test "a change can't be left waiting when someone joins the rota or comes back" {
+  var before = sample_state()
+  for id in ["bo", "cy"] { set_on_rota(edit before, id, false) }
+  expect broken_from(before, "lea", db => set_on_rota(edit db, "lea", true)) == unsettled
+  expect broken_from(before, "lea", db => db.absences.remove(("di", "leave"))) == unsettled
+  expect broken_from(before, "lea", db => { db.zone = "Pacific/Honolulu" }) == unsettled
+}
+
+test "work goes on just after midnight, but the alarm's job has to move the reviews on" {
+  var before = sample_state()
+  before.absences.put(("bo", "leave"), just_today())
+  ledger.reshare(edit before, 1)
+  before.alarms.put("midnight", Moment.epoch())
+  expect broken_from(before, "ann", db => rename(edit db, "ann")) is none
+  expect broken_from(before, "ann", withdraw) is none
+  expect broken_from(before, "bo", finish) is none
+  expect broken_from(before, "", db => dealing.settle(edit db, Moment.epoch())) is none
+  expect broken_from(before, "", db => db.alarms.put("midnight", Moment.epoch() + 24h)) == unsettled
+}
+
+test "the alarm is set for the team's midnight" {
+  rule = "the alarm is set for the team's midnight"
+  var before = sample_state()
+  dealing.settle(edit before, Moment.epoch())
+  expect broken_from(before, "", db => db.alarms.remove("midnight")) == rule
+  expect broken_from(before, "", db => db.alarms.put("midnight", Moment.epoch() + 25h)) == rule
+  expect broken_from(before, "lea", db => { db.zone = "Asia/Tokyo" }) == rule
+  expect broken_from(State {}, "ann", db => db.changes.insert(1, change_by("ann"))) == rule
 }

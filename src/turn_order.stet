@@ -1,6 +1,6 @@
-// Checks that each review that a transaction dealt went to whoever was due. One transaction can deal
-// several, so this works back through them from the totals that it left. It doesn't use the line
-// that dealing.stet made, or the code that made it.
+// Checks that each review that a transaction dealt went to whoever was due. One transaction can
+// deal several, so this works back through them from the totals that it left. It doesn't use the
+// line that dealing.stet made, or the code that made it.
 import time { Date }
 import server/saved_state { Tx }
 import ./calendar
@@ -50,7 +50,8 @@ fn deals_between(before: State, after: State) -> List<Deal> {
 }
 
 fn who_was_due(db: State, shortfalls: Map<Text, Int>, deal: Deal, today: Date) -> Text? {
-  able = db.teammates.all().to_list().filter(((id, _)) => dealing.can_take(db, id, deal.change, today))
+  able =
+    db.teammates.all().to_list().filter(((id, _)) => dealing.can_take(db, id, deal.change, today))
   places = able.map(((id, teammate)) => {
     (-shortfalls[id], turn_before(db, id, deal.turn.number), teammate.invited_at, id)
   })
