@@ -6,7 +6,11 @@ import ../share/sizes { ChangeSize }
 // number up to 22 divides this one.
 const units_per_point = 232_792_560
 
-pub fn weight(size: ChangeSize) -> Size { size.points * units_per_point }
+pub fn weight(size: ChangeSize) -> Size {
+  claim result == units_per_point * match size { :small => 1; :medium => 3; :large => 8 }
+
+  size.points * units_per_point
+}
 
 pub fn to_points(units: Int) -> F64 { F64(units) / F64(units_per_point) }
 

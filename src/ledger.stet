@@ -13,8 +13,18 @@ pub fn shortfall(db: State, id: Str) -> Int { share_of(db, id) - taken_by(db, id
 
 // The number of the latest turn that still counts for this person, or 0 if there's none.
 pub fn last_turn(db: State, id: Str) -> Int {
+  claim every change_id: Int { if turn_of(db, change_id, id) is some(number) { number <= result } }
+  claim (any change_id: Int { turn_of(db, change_id, id) == result })
+    or (result == 0 and every change_id: Int { turn_of(db, change_id, id) is none })
+
   latest = db.changes.all_by(it => it.turns).under(id).reversed().limit(1).values()
   latest.first()?.turn?.number else 0
+}
+
+// The number of a change's turn, if that's this person's.
+spec fn turn_of(db: State, change_id: Int, id: Str) -> Int? {
+  turn = try db.changes.row(change_id)?.turn
+  if turn.reviewer_id == id { turn.number } else { none }
 }
 
 // Works out a change's shares afresh from its division. That leaves out anyone who has since been
@@ -29,7 +39,13 @@ pub fn reshare(edit db: State, change_id: Int) {
 
 // The changes whose weights were divided on these days.
 pub fn divided_during(db: State, period: Period) -> List<Int> {
-  db.divisions.all_by(it => it.day).from(period.first).through(period.last).keys()
+  claim every id in result { db.divisions.row(id) is some(it) and period.covers(it.day) }
+  claim every id: Int {
+    if db.divisions.row(id) is some(it) and period.covers(it.day) { result.has(id) }
+  }
+
+  (first, last) = (Int(period.first.day_number()), Int(period.last.day_number()))
+  db.divisions.all_by(it => it.day).from(first).through(last).keys()
 }
 
 fn share_out(edit db: State, change_id: Int, weight: Size, sharer_ids: [Text], day: Date) {

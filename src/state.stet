@@ -44,10 +44,13 @@ pub ChangeIndexes is store.Indexes<Int, Change> {
   }
 }
 
-pub data DivisionIndexes { day: store.Index<Date> }
+// This has each day's number, since a proof can't tell which dates are in a range of an index.
+pub data DivisionIndexes { day: store.Index<Int> }
 
 pub DivisionIndexes is store.Indexes<Int, Division> {
-  fn add_keys(edit self, _change_id: Int, division: Division) { @day.add(division.day) }
+  fn add_keys(edit self, _change_id: Int, division: Division) {
+    @day.add(division.day.day_number())
+  }
 }
 
 pub data EventIndexes { hand_backs: store.Index<Moment> }
