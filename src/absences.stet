@@ -7,8 +7,10 @@ import server/private_rows { Private }
 import ../share/period { Period }
 import ./access
 import ./calendar
+import ./change { Division }
 import ./dealing
 import ./ledger
+import ./promises { Absences, books_are_right, is_absent, sharers, is_shared_fairly, share_error }
 import ./state { State }
 import ./teammate { Note }
 
@@ -43,7 +45,7 @@ export mutation update(
 ) -> Details {
   saved = access.absence(db, User.of_staff(lead), person_id, id)
   details = edited.over(saved.details)
-  erase(edit db, saved)
+  erase(edit db, person_id, id)
   add(edit db, Absence { id, person_id, details })
   dealing.settle(edit db, tx.now)
   details
@@ -52,30 +54,63 @@ export mutation update(
 export mutation remove(lead: Staff, edit db: State, edit tx: Tx, seen: Seen<Absence>) {
   saved = access.absence(db, User.of_staff(lead), seen.value.person_id, seen.value.id)
   seen.check_unchanged(saved)
-  erase(edit db, saved)
+  erase(edit db, saved.person_id, saved.id)
   dealing.settle(edit db, tx.now)
 }
 
 fn add(edit db: State, absence: Absence) {
+  claim if succeeds and books_are_right(old db) { books_are_right(db) }
+
   period = absence.details.period()
   if calendar.absences_of(db, absence.person_id).any(other => other.overlaps(period)) {
     fail calls.invalid("They're already recorded as away on some of those days.")
   }
 
-  db.absences.put((absence.person_id, absence.id), period)
+  db.absences.insert((absence.person_id, absence.id), period)
   db.absence_notes.put(absence.id, Private(absence.person_id, absence.details.note))
+  proof other_days_keep_their_sharers(old db.absences, db.absences, period)
   correct_shares(edit db, period)
 }
 
-fn erase(edit db: State, absence: Absence) {
-  db.absences.remove((absence.person_id, absence.id))
-  db.absence_notes.remove(absence.id)
-  correct_shares(edit db, absence.details.period())
+pub fn erase(edit db: State, person_id: Str, id: Str) {
+  claim if books_are_right(old db) { books_are_right(db) }
+
+  period = db.absences.get((person_id, id)) else return
+  db.absences.remove((person_id, id))
+  db.absence_notes.remove(id)
+  proof other_days_keep_their_sharers(old db.absences, db.absences, period)
+  correct_shares(edit db, period)
 }
 
 // Illness is often recorded afterward, and sometimes against the wrong person or days.
 fn correct_shares(edit db: State, period: Period) {
+  claim identical(db, State { ..old db, shares: db.shares, share_totals: db.share_totals })
+  claim every id: Text { share_error(db, id) == share_error(old db, id) }
+  claim every id: Int {
+    if is_shared_fairly(old db, id)
+        or (db.divisions.row(id) is some(it) and period.covers(it.day)) {
+      is_shared_fairly(db, id)
+    }
+  }
+
   for change_id in ledger.divided_during(db, period) { ledger.reshare(edit db, change_id) }
+}
+
+proof fn other_days_keep_their_sharers(was: Absences, now: Absences, period: Period) {
+  require every key: (Text, Text) {
+    now.row(key) == was.row(key)
+      or ((now.row(key) else period) == period and (was.row(key) else period) == period)
+  }
+
+  claim every division: Division {
+    period.covers(division.day) or identical(sharers(now, division), sharers(was, division))
+  }
+
+  prove every day: Date {
+    every id: Text {
+      period.covers(day) or is_absent(now, id, day) == is_absent(was, id, day)
+    }
+  }
 }
 
 export query zones(_: Staff) -> List<Text> { tzdata.names() }

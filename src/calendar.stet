@@ -3,6 +3,7 @@ import time { Date }
 import tzdata
 import zone { Zone }
 import ../share/period { Period }
+import ./promises
 import ./state { State }
 
 fn load_zone(name: Str) -> Zone { tzdata.load(name) else panic("only a known zone is saved") }
@@ -20,12 +21,7 @@ pub fn absences_of(db: State, person_id: Str) -> List<Period> {
 }
 
 pub fn is_away(db: State, person_id: Str, day: Date) -> Bool {
-  claim result == any key: (Text, Text) {
-    key.0 == person_id
-      and db.absences.row(key) is some(away)
-      and away.first <= day
-      and day <= away.last
-  }
+  claim result == promises.is_absent(db.absences, person_id, day)
 
   db.absences.all().under(person_id).to_list().any(((_, period)) => period.covers(day))
 }

@@ -6,15 +6,51 @@ import ./calendar
 import ./change { Change, Division, Happening, Turn }
 import ./fair { Candidate }
 import ./ledger
+import ./promises {
+  is_able, is_out, is_overlooked, is_shared_fairly, is_stranded, share_error, work_error,
+}
 import ./state { State }
 
 // Brings every open change up to date with who is here, oldest first. This also runs at midnight,
 // when absences begin and end.
 pub fn settle(edit db: State, now: Moment) {
+  spec day = calendar.day_at(old db.zone, now)
+  claim has_only_dealt(old db, db, day)
+  claim every id: Int {
+    not is_stranded(db, id, day) and not is_overlooked(db, id, day)
+  }
+
+  claim db.alarms.row("midnight") == calendar.end_of(db.zone, day)
+
   today = calendar.day_at(db.zone, now)
   open = db.changes.all_by(it => it.open).keys()
-  for id in open { release_if_gone(edit db, id, now, today) }
-  for id in open { deal(edit db, id, now, today) }
+  prove every id: Int {
+    if db.changes.row(id) is some(it) and it.is_open() { open.has(id) }
+  }
+
+  for done, id in open {
+    invariant has_only_dealt(old db, db, today)
+    invariant every other: Int {
+      if is_stranded(db, other, today) { open[done..].has(other) }
+    }
+
+    invariant every other: Int {
+      if is_overlooked(db, other, today) { open.has(other) }
+    }
+
+    release_if_gone(edit db, id, now, today)
+  }
+
+  for done, id in open {
+    invariant has_only_dealt(old db, db, today)
+    invariant every other: Int { not is_stranded(db, other, today) }
+    invariant every other: Int {
+      if is_overlooked(db, other, today) { open[done..].has(other) }
+    }
+
+    deal(edit db, id, now, today)
+  }
+
   db.alarms.put("midnight", calendar.end_of(db.zone, today))
 }
 
@@ -22,6 +58,11 @@ pub fn settle_at_alarm(edit db: State, edit tx: Tx, _name: Str) { settle(edit db
 
 // Nobody should come back to a pile of reviews, or have an author wait until they do.
 fn release_if_gone(edit db: State, id: Int, now: Moment, today: Date) {
+  proved require db.changes.row(id) is some(it) and it.is_open()
+  claim has_only_dealt(old db, db, today)
+  claim db.changes.differs_only_at(old db.changes, id)
+  claim not is_stranded(db, id, today)
+
   change = db.changes.get(id) else return
   reviewer_id = change.reviewer_id() else return
   if not is_gone(db, reviewer_id, today) { return }
@@ -37,18 +78,14 @@ fn release_if_gone(edit db: State, id: Int, now: Moment, today: Date) {
 }
 
 pub fn is_gone(db: State, id: Str, today: Date) -> Bool {
-  spec has_left = db.teammates.row(id) is some(it) and it.has_left
-  claim result == (has_left or calendar.is_away(db, id, today))
+  claim result == is_out(db, id, today)
 
   db.teammates.get(id)?.has_left == true or calendar.is_away(db, id, today)
 }
 
 // Whether this person is present and eligible.
 pub fn can_take(db: State, id: Str, change: Change, today: Date) -> Bool {
-  spec is_active =
-    db.teammates.row(id) is some(it) and it.is_on_rota and it.has_accepted and not it.has_left
-  spec is_barred = id == change.author_id or change.handed_back_by.has(id)
-  claim result == (is_active and not is_barred and not calendar.is_away(db, id, today))
+  claim result == is_able(db, id, change, today)
 
   db.teammates.get(id) is some(teammate)
     and teammate.takes_reviews()
@@ -59,7 +96,7 @@ pub fn can_take(db: State, id: Str, change: Change, today: Date) -> Bool {
 
 // Everyone who can take the change, in the order that they were invited.
 fn able_to_take(db: State, change: Change, today: Date) -> List<Text> {
-  claim every id: Text { result.has(id) == can_take(db, id, change, today) }
+  claim every id: Text { result.has(id) == is_able(db, id, change, today) }
 
   able = db.teammates.all().keys().filter(id => can_take(db, id, change, today))
   able.sorted_by(id => db.teammates.get(id)?.invited_at else Moment.epoch())
@@ -80,6 +117,11 @@ fn candidate(db: State, id: Str) -> Candidate {
 
 // Divides a change's weight, unless that was done when it was dealt before, and then assigns it.
 fn deal(edit db: State, id: Int, now: Moment, today: Date) {
+  claim has_only_dealt(old db, db, today)
+  claim db.changes.differs_only_at(old db.changes, id)
+  claim not is_overlooked(db, id, today)
+  claim if is_stranded(db, id, today) { is_stranded(old db, id, today) }
+
   change = db.changes.get(id) else return
   if change.status is not :waiting { return }
   if db.shares.count_under(id) == 0 {
@@ -95,9 +137,9 @@ fn deal(edit db: State, id: Int, now: Moment, today: Date) {
 fn assign(edit db: State, id: Int, change: Change, now: Moment, today: Date) {
   // If anyone can take it, it goes to someone who can, and nobody who can was due before them.
   claim every other: Text {
-    if can_take(old db, other, change, today) {
+    if is_able(old db, other, change, today) {
       db.changes.row(id)?.turn is some(turn)
-        and can_take(old db, turn.reviewer_id, change, today)
+        and is_able(old db, turn.reviewer_id, change, today)
         and is_due_before(old db, turn.reviewer_id, other)
     }
   }
@@ -116,4 +158,53 @@ spec fn is_due_before(db: State, id: Str, other: Str) -> Bool {
   other_below = (db.share_totals.row(other) else 0) - (db.taken_totals.row(other) else 0)
   below > other_below
     or (below == other_below and ledger.last_turn(db, id) <= ledger.last_turn(db, other))
+}
+
+// All that dealing may do to the tables. The proofs of `State.rules` rest on this.
+spec fn has_only_dealt(was: State, db: State, today: Date) -> Bool {
+  identical(db.teammates, was.teammates)
+    and identical(db.absences, was.absences)
+    and identical(db.absence_notes, was.absence_notes)
+    and db.zone == was.zone
+    and db.changes.has_same_origin(was.changes)
+    and db.divisions.has_same_origin(was.divisions)
+    and db.history.has_same_origin(was.history)
+    and (every id: Int {
+      has_moved_fairly(was, was.changes.row(id), db.changes.row(id), today)
+    })
+    and (every id: Int { was_divided_fairly(was, db, id, today) })
+    and (every id: Int {
+      if is_shared_fairly(was, id) { is_shared_fairly(db, id) }
+    })
+    and (every id: Text { share_error(db, id) == share_error(was, id) })
+    and (every id: Text { work_error(db, id) == work_error(was, id) })
+    and (every key: (Int, Int) {
+      was.history.row(key) is none or identical(db.history.row(key), was.history.row(key))
+    })
+}
+
+// Whether a change is untouched, or has only left someone who is out, or gone to someone who is
+// able.
+spec fn has_moved_fairly(team: State, was: Change?, now: Change?, today: Date) -> Bool {
+  if identical(now, was) { return true }
+  (some(earlier), some(change)) = (was, now) else return false
+  earlier.is_open()
+    and change.is_open()
+    and change.author_id == earlier.author_id
+    and change.title == earlier.title
+    and change.link == earlier.link
+    and change.size == earlier.size
+    and change.handed_back_by == earlier.handed_back_by
+    and (if earlier.turn is some(turn) { is_out(team, turn.reviewer_id, today) })
+    and (if change.turn is some(turn) { is_able(team, turn.reviewer_id, change, today) })
+}
+
+// Whether a division is untouched, or is among just those who can take the change today.
+spec fn was_divided_fairly(was: State, db: State, change_id: Int, today: Date) -> Bool {
+  if identical(db.divisions.row(change_id), was.divisions.row(change_id)) { return true }
+  (some(division), some(change)) =
+    (db.divisions.row(change_id), was.changes.row(change_id)) else return false
+  division.day == today and every id: Text {
+    division.sharer_ids.has(id) == is_able(was, id, change, today)
+  }
 }

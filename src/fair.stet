@@ -7,7 +7,12 @@ import ../share/sizes { ChangeSize }
 const units_per_point = 232_792_560
 
 pub fn weight(size: ChangeSize) -> Size {
-  claim result == units_per_point * match size { :small => 1; :medium => 3; :large => 8 }
+  claim result
+    == units_per_point * match size {
+      :small => 1
+      :medium => 3
+      :large => 8
+    }
 
   size.points * units_per_point
 }

@@ -5,6 +5,7 @@ import ../share/period { Period }
 import ./calendar
 import ./change { Change, Share }
 import ./fair
+import ./promises { has_no_shares, is_share, equal_part, is_shared_fairly, share_error, work_error }
 import ./state { State }
 
 pub fn share_of(db: State, id: Str) -> Int { db.share_totals.get(id) else 0 }
@@ -13,7 +14,10 @@ pub fn shortfall(db: State, id: Str) -> Int { share_of(db, id) - taken_by(db, id
 
 // The number of the latest turn that still counts for this person, or 0 if there's none.
 pub fn last_turn(db: State, id: Str) -> Int {
-  claim every change_id: Int { if turn_of(db, change_id, id) is some(number) { number <= result } }
+  claim every change_id: Int {
+    if turn_of(db, change_id, id) is some(number) { number <= result }
+  }
+
   claim (any change_id: Int { turn_of(db, change_id, id) == result })
     or (result == 0 and every change_id: Int { turn_of(db, change_id, id) is none })
 
@@ -30,6 +34,9 @@ spec fn turn_of(db: State, change_id: Int, id: Str) -> Int? {
 // Works out a change's shares afresh from its division. That leaves out anyone who has since been
 // recorded as away on its day.
 pub fn reshare(edit db: State, change_id: Int) {
+  claim is_shared_fairly(db, change_id)
+  claim has_only_reshared(old db, db, change_id)
+
   take_back_shares(edit db, change_id)
   division = db.divisions.get(change_id) else return
   change = db.changes.get(change_id) else panic("a change is never removed")
@@ -49,6 +56,13 @@ pub fn divided_during(db: State, period: Period) -> List<Int> {
 }
 
 fn share_out(edit db: State, change_id: Int, weight: Size, sharer_ids: [Text], day: Date) {
+  proved require has_no_shares(db, change_id)
+  claim every id: Text {
+    is_share(db.shares.row((change_id, id)), id, equal_part(weight, sharer_ids, id), day)
+  }
+
+  claim has_only_reshared(old db, db, change_id)
+
   if sharer_ids.is_empty() { return }
   parts = fair.divide(weight, sharer_ids.size)
   for i, id in sharer_ids {
@@ -58,6 +72,9 @@ fn share_out(edit db: State, change_id: Int, weight: Size, sharer_ids: [Text], d
 }
 
 fn take_back_shares(edit db: State, change_id: Int) {
+  claim has_no_shares(db, change_id)
+  claim has_only_reshared(old db, db, change_id)
+
   for key in db.shares.all().under(change_id).keys() {
     share = db.shares.get(key) else continue
     db.shares.remove(key)
@@ -65,8 +82,24 @@ fn take_back_shares(edit db: State, change_id: Int) {
   }
 }
 
+// Whether only this change's shares are different, and the totals have followed them.
+spec fn has_only_reshared(was: State, db: State, change_id: Int) -> Bool {
+  identical(db, State { ..was, shares: db.shares, share_totals: db.share_totals })
+    and (every other: Int {
+      every id: Text {
+        other == change_id or db.shares.row((other, id)) == was.shares.row((other, id))
+      }
+    })
+    and (every id: Text { share_error(db, id) == share_error(was, id) })
+}
+
 // Saves a change, and moves the credit for it if its reviewer is different.
 pub fn save(edit db: State, change_id: Int, change: Change) {
+  claim identical(db, State { ..old db, changes: db.changes, taken_totals: db.taken_totals })
+  claim db.changes.differs_only_at(old db.changes, change_id)
+    and identical(db.changes.row(change_id), some(change))
+  claim every id: Text { work_error(db, id) == work_error(old db, id) }
+
   if db.changes.get(change_id) is some(saved) and saved.reviewer_id() is some(id) {
     db.taken_totals.put(id, taken_by(db, id) - fair.weight(saved.size))
   }

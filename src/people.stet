@@ -8,6 +8,7 @@ import fields
 import server/backend { After, Staff, Tx }
 import server/members
 import server/password_reset
+import ./absences
 import ./access
 import ./account { UserName }
 import ./account_mail
@@ -84,10 +85,7 @@ Invitation is backend.Change {
 export mutation withdraw(staff: Staff, edit db: State, edit tx: Tx, id: Text) {
   members.withdraw_invitation(edit tx, id, members.as_staff(staff), database)
   db.teammates.remove(id)
-  for key in db.absences.all().under(id).keys() {
-    db.absences.remove(key)
-    db.absence_notes.remove(key.1)
-  }
+  for key in db.absences.all().under(id).keys() { absences.erase(edit db, id, key.1) }
 }
 
 export mutation set_role(staff: Staff, edit _db: State, edit tx: Tx, id: Text, role: Role) {

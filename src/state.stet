@@ -7,6 +7,7 @@ import server/saved_state
 import server/store
 import ../share/period { Period }
 import ./change { Change, Division, Event, Happening, Share }
+import ./promises
 import ./review_mail
 import ./roles { Role }
 import ./rules
@@ -122,20 +123,22 @@ pub State is saved_state.Stored {
     )
     proved require entries
 
-    tx.guard_rule(
+    eligible_reviewers = tx.keeps_rule(
       "a review goes to someone who is present and eligible",
       rules.reviewers_are_eligible(before, after, tx),
     )
+    proved require eligible_reviewers
 
     tx.guard_rule(
       "share goes to those who are present and eligible",
       rules.sharers_are_eligible(before, after, tx),
     )
 
-    tx.guard_rule(
+    nobody_left_out = tx.keeps_rule(
       "everyone who is present and eligible gets a share",
       rules.nobody_is_left_out(before, after),
     )
+    proved require nobody_left_out
 
     tx.guard_rule(
       "a weight is divided when its change is dealt",
@@ -154,10 +157,11 @@ pub State is saved_state.Stored {
     )
     proved require hand_backs
 
-    tx.guard_rule(
+    moves = tx.keeps_rule(
       "a review only moves if it's handed back, or its reviewer is gone",
       rules.reviews_move_for_a_cause(before, after, tx),
     )
+    proved require moves
 
     tx.guard_rule("a review goes to whoever is due", turn_order.was_followed(before, after, tx))
 
@@ -166,13 +170,21 @@ pub State is saved_state.Stored {
       rules.open_changes_are_settled(before, after, tx),
     )
 
-    tx.guard_rule("the alarm is set for the team's midnight", rules.alarm_is_set(before, after, tx))
+    alarm = tx.keeps_rule(
+      "the alarm is set for the team's midnight",
+      rules.alarm_is_set(before, after, tx),
+    )
+    proved require alarm
 
     history = tx.keeps_rule(
       "history is never rewritten",
       after.history.all_old_rows(before.history, _ => false),
     )
     proved require history
+
+    if not tx.skips_proof {
+      proved require if promises.books_are_right(before) { promises.books_are_right(after) }
+    }
   }
 
   // These are tested on all the saved rows too, when a new release starts.

@@ -1,0 +1,121 @@
+// What the proofs mean by present, eligible, settled and fairly shared. None of this runs, and it's
+// written apart from the code that it judges.
+import time { Date }
+import server/store
+import ../share/period { Period }
+import ./change { Change, Division, Share }
+import ./fair
+import ./state { State }
+
+// ## Who can take a review
+
+pub type Absences = store.Table<(Text, Text), Period>
+
+pub spec fn is_absent(absences: Absences, id: Str, day: Date) -> Bool {
+  opaque
+
+  any key: (Text, Text) {
+    key.0 == id and absences.row(key) is some(away) and away.first <= day and day <= away.last
+  }
+}
+
+// Whether this person is present and eligible.
+pub spec fn is_able(db: State, id: Str, change: Change, day: Date) -> Bool {
+  is_active =
+    db.teammates.row(id) is some(it) and it.is_on_rota and it.has_accepted and not it.has_left
+  is_barred = id == change.author_id or change.handed_back_by.has(id)
+  is_active and not is_barred and not is_absent(db.absences, id, day)
+}
+
+// Whether this person has left, or is away.
+pub spec fn is_out(db: State, id: Str, day: Date) -> Bool {
+  (db.teammates.row(id) is some(it) and it.has_left) or is_absent(db.absences, id, day)
+}
+
+// Whether an open review is with someone who is out.
+pub spec fn is_stranded(db: State, change_id: Int, day: Date) -> Bool {
+  change = db.changes.row(change_id) else return false
+  change.status is :in_review and change.turn is some(turn) and is_out(db, turn.reviewer_id, day)
+}
+
+// Whether a change waits, though someone could take it.
+pub spec fn is_overlooked(db: State, change_id: Int, day: Date) -> Bool {
+  change = db.changes.row(change_id) else return false
+  change.status is :waiting and any id: Text { is_able(db, id, change, day) }
+}
+
+// ## The books
+
+// `State.rules` has it proved that every transaction keeps this true.
+pub spec fn books_are_right(db: State) -> Bool {
+  (every change_id: Int {
+    is_shared_fairly(db, change_id) and spares_its_author(db, change_id)
+  }) and every id: Text { share_error(db, id) == 0 and work_error(db, id) == 0 }
+}
+
+pub proof fn new_books_are_right() { claim books_are_right(State {}) }
+
+// The brief's main promise, in terms of the rows alone.
+pub proof fn no_share_while_away_or_from_own_change(
+  db: State,
+  change_id: Int,
+  id: Text,
+  share: Share,
+) {
+  require books_are_right(db), db.shares.row((change_id, id)) == share
+  claim share.person_id == id
+  claim db.changes.row(change_id) is some(change) and change.author_id != id
+  claim every absence_id: Text {
+    if db.absences.row((id, absence_id)) is some(away) {
+      share.day < away.first or away.last < share.day
+    }
+  }
+}
+
+// Whether each of a change's sharers has an equal part of its weight, and nobody else has any.
+pub spec fn is_shared_fairly(db: State, change_id: Int) -> Bool {
+  division = db.divisions.row(change_id) else return has_no_shares(db, change_id)
+  change = db.changes.row(change_id) else return false
+  every id: Text {
+    units = equal_part(fair.weight(change.size), sharers(db.absences, division), id)
+    is_share(db.shares.row((change_id, id)), id, units, division.day)
+  }
+}
+
+pub spec fn has_no_shares(db: State, change_id: Int) -> Bool {
+  every id: Text { db.shares.row((change_id, id)) is none }
+}
+
+// This leaves out anyone whose absence was recorded after the division.
+pub spec fn sharers(absences: Absences, division: Division) -> [Text] {
+  division.sharer_ids.filter(id => not is_absent(absences, id, division.day))
+}
+
+// The first of them also gets whatever doesn't divide.
+pub spec fn equal_part(weight: Int, sharer_ids: [Text], id: Str) -> Int? {
+  if not sharer_ids.has(id) { return none }
+  weight / sharer_ids.size + if id == sharer_ids[0] { weight % sharer_ids.size } else { 0 }
+}
+
+// Whether `row` has just these values, or is none if `units` is.
+pub spec fn is_share(row: Share?, id: Str, units: Int?, day: Date) -> Bool {
+  share = row else return units is none
+  share.person_id == id and units == share.units and share.day == day
+}
+
+spec fn spares_its_author(db: State, change_id: Int) -> Bool {
+  division = db.divisions.row(change_id) else return true
+  db.changes.row(change_id) is some(change) and not division.sharer_ids.has(change.author_id)
+}
+
+// How far this person's saved total is from the sum of their shares.
+pub spec fn share_error(db: State, id: Str) -> Int {
+  (db.share_totals.row(id) else 0)
+    - db.shares.sum(it => if it.person_id == id { it.units } else { 0 })
+}
+
+// The same, for the reviews that they hold or have finished.
+pub spec fn work_error(db: State, id: Str) -> Int {
+  (db.taken_totals.row(id) else 0)
+    - db.changes.sum(it => if it.turn?.reviewer_id == id { fair.weight(it.size) } else { 0 })
+}
