@@ -74,6 +74,7 @@ fn add(edit db: State, absence: Absence) {
 
 pub fn erase(edit db: State, person_id: Str, id: Str) {
   claim if books_are_right(old db) { books_are_right(db) }
+  claim db.absences.differs_only_at(old db.absences, (person_id, id))
 
   period = db.absences.get((person_id, id)) else return
   db.absences.remove((person_id, id))
@@ -85,6 +86,7 @@ pub fn erase(edit db: State, person_id: Str, id: Str) {
 // Illness is often recorded afterward, and sometimes against the wrong person or days.
 fn correct_shares(edit db: State, period: Period) {
   claim identical(db, State { ..old db, shares: db.shares, share_totals: db.share_totals })
+  claim db.shares.has_same_origin(old db.shares)
   claim every id: Text { share_error(db, id) == share_error(old db, id) }
   claim every id: Int {
     if is_shared_fairly(old db, id)

@@ -124,6 +124,7 @@ fn deal(edit db: State, id: Int, now: Moment, today: Date) {
 
   change = db.changes.get(id) else return
   if change.status is not :waiting { return }
+  proof promises.sharers_have_shares(db, id)
   if db.shares.count_under(id) == 0 {
     sharer_ids = able_to_take(db, change, today)
     if sharer_ids.is_empty() { return }
@@ -162,25 +163,40 @@ spec fn is_due_before(db: State, id: Str, other: Str) -> Bool {
 
 // All that dealing may do to the tables. The proofs of `State.rules` rest on this.
 spec fn has_only_dealt(was: State, db: State, today: Date) -> Bool {
-  identical(db.teammates, was.teammates)
+  has_same_team = identical(db.teammates, was.teammates)
     and identical(db.absences, was.absences)
     and identical(db.absence_notes, was.absence_notes)
     and db.zone == was.zone
-    and db.changes.has_same_origin(was.changes)
+  is_same_transaction = db.changes.has_same_origin(was.changes)
     and db.divisions.has_same_origin(was.divisions)
+    and db.shares.has_same_origin(was.shares)
     and db.history.has_same_origin(was.history)
-    and (every id: Int {
-      has_moved_fairly(was, was.changes.row(id), db.changes.row(id), today)
-    })
-    and (every id: Int { was_divided_fairly(was, db, id, today) })
-    and (every id: Int {
-      if is_shared_fairly(was, id) { is_shared_fairly(db, id) }
-    })
-    and (every id: Text { share_error(db, id) == share_error(was, id) })
-    and (every id: Text { work_error(db, id) == work_error(was, id) })
-    and (every key: (Int, Int) {
-      was.history.row(key) is none or identical(db.history.row(key), was.history.row(key))
-    })
+  moves_are_fair = every id: Int {
+    has_moved_fairly(was, was.changes.row(id), db.changes.row(id), today)
+  }
+
+  divisions_are_fair = every id: Int { was_divided_fairly(was, db, id, today) }
+  shares_follow = every id: Int {
+    if is_shared_fairly(was, id) {
+      is_shared_fairly(db, id) and was_divided_when_dealt(was, db, id)
+    }
+  }
+
+  totals_follow = every id: Text {
+    share_error(db, id) == share_error(was, id) and work_error(db, id) == work_error(was, id)
+  }
+
+  history_is_kept = every key: (Int, Int) {
+    was.history.row(key) is none or identical(db.history.row(key), was.history.row(key))
+  }
+
+  has_same_team
+    and is_same_transaction
+    and moves_are_fair
+    and divisions_are_fair
+    and shares_follow
+    and totals_follow
+    and history_is_kept
 }
 
 // Whether a change is untouched, or has only left someone who is out, or gone to someone who is
@@ -206,5 +222,16 @@ spec fn was_divided_fairly(was: State, db: State, change_id: Int, today: Date) -
     (db.divisions.row(change_id), was.changes.row(change_id)) else return false
   division.day == today and every id: Text {
     division.sharer_ids.has(id) == is_able(was, id, change, today)
+  }
+}
+
+// A change that's dealt ends up with sharers. It's only divided then, and only if it had none.
+spec fn was_divided_when_dealt(was: State, db: State, change_id: Int) -> Bool {
+  is_untouched = identical(db.divisions.row(change_id), was.divisions.row(change_id))
+  if db.changes.row(change_id)?.turn is some(turn) and was.changes.row(change_id)?.turn != turn {
+    promises.has_sharers(was.absences, db.divisions.row(change_id))
+      and (is_untouched or not promises.has_sharers(was.absences, was.divisions.row(change_id)))
+  } else {
+    is_untouched
   }
 }

@@ -85,6 +85,7 @@ fn take_back_shares(edit db: State, change_id: Int) {
 // Whether only this change's shares are different, and the totals have followed them.
 spec fn has_only_reshared(was: State, db: State, change_id: Int) -> Bool {
   identical(db, State { ..was, shares: db.shares, share_totals: db.share_totals })
+    and db.shares.has_same_origin(was.shares)
     and (every other: Int {
       every id: Text {
         other == change_id or db.shares.row((other, id)) == was.shares.row((other, id))

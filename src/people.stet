@@ -86,6 +86,7 @@ export mutation withdraw(staff: Staff, edit db: State, edit tx: Tx, id: Text) {
   members.withdraw_invitation(edit tx, id, members.as_staff(staff), database)
   db.teammates.remove(id)
   for key in db.absences.all().under(id).keys() { absences.erase(edit db, id, key.1) }
+  dealing.settle(edit db, tx.now)
 }
 
 export mutation set_role(staff: Staff, edit _db: State, edit tx: Tx, id: Text, role: Role) {

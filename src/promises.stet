@@ -91,6 +91,29 @@ pub spec fn sharers(absences: Absences, division: Division) -> [Text] {
   division.sharer_ids.filter(id => not is_absent(absences, id, division.day))
 }
 
+pub spec fn has_sharers(absences: Absences, division: Division?) -> Bool {
+  division is some(it) and any id in it.sharer_ids { not is_absent(absences, id, it.day) }
+}
+
+pub proof fn sharers_have_shares(db: State, change_id: Int) {
+  claim if is_shared_fairly(db, change_id) {
+    has_sharers(db.absences, db.divisions.row(change_id))
+      == (db.shares.count_in(:under(change_id)) > 0)
+  }
+
+  prove (db.shares.count_in(:under(change_id)) == 0) == has_no_shares(db, change_id)
+
+  if is_shared_fairly(db, change_id) and db.divisions.row(change_id) is some(division) {
+    prove every id: Text {
+      (db.shares.row((change_id, id)) is not none) == sharers(db.absences, division).has(id)
+    }
+
+    prove every id in division.sharer_ids {
+      is_absent(db.absences, id, division.day) or db.shares.row((change_id, id)) is not none
+    }
+  }
+}
+
 // The first of them also gets whatever doesn't divide.
 pub spec fn equal_part(weight: Int, sharer_ids: [Text], id: Str) -> Int? {
   if not sharer_ids.has(id) { return none }

@@ -2,10 +2,11 @@
 import time { Date }
 import server/saved_state { Tx }
 import ./calendar
-import ./change { Change, Share }
+import ./change { Change, Division, Share }
 import ./dealing
 import ./fair
 import ./ledger
+import ./promises
 import ./roles
 import ./state { State }
 
@@ -102,6 +103,12 @@ pub fn open_changes_are_settled(before: State, after: State, tx: Tx) -> Bool {
 }
 
 fn is_settled(db: State, change: Change, today: Date) -> Bool {
+  claim result == match change.status {
+    :waiting => every id: Text { not promises.is_able(db, id, change, today) }
+    :in_review => change.turn is some(turn) and not promises.is_out(db, turn.reviewer_id, today)
+    :finished | :withdrawn => true
+  }
+
   if not change.is_open() { return true }
   if change.turn is some(turn) { return not dealing.is_gone(db, turn.reviewer_id, today) }
   not db.teammates.all().keys().any(id => dealing.can_take(db, id, change, today))
@@ -125,17 +132,11 @@ pub fn reviewers_are_eligible(before: State, after: State, tx: Tx) -> Bool {
 }
 
 pub fn sharers_are_eligible(before: State, after: State, tx: Tx) -> Bool {
-  divides_fairly = after.divisions.all_changes(before.divisions, (change_id, _, now) => {
+  after.divisions.all_changes(before.divisions, (change_id, _, now) => {
     division = now else return true
     change = after.changes.get(change_id) else return false
     division.day == calendar.day_at(after.zone, tx.now)
       and division.sharer_ids.all(id => dealing.can_take(after, id, change, division.day))
-  })
-
-  divides_fairly and after.shares.all_changes(before.shares, ((change_id, _), _, now) => {
-    share = now else return true
-    division = after.divisions.get(change_id) else return false
-    share.day == division.day and division.sharer_ids.has(share.person_id)
   })
 }
 
@@ -153,16 +154,21 @@ pub fn nobody_is_left_out(before: State, after: State) -> Bool {
 // afresh if it's dealt again after absences have taken them all.
 pub fn weights_are_divided_when_dealt(before: State, after: State) -> Bool {
   dealt_have_shares = after.changes.all_changes(before.changes, (id, was, now) => {
-    now?.turn is none or now?.turn == was?.turn or after.shares.count_under(id) > 0
+    now?.turn is none or now?.turn == was?.turn or has_sharers(after, after.divisions.get(id))
   })
 
   dealt_have_shares and after.divisions.all_changes(before.divisions, (id, was, now) => {
     change = after.changes.get(id) else return false
     if now is none { return change.status is :withdrawn }
     is_dealt = change.turn is not none and change.turn != before.changes.get(id)?.turn
-    earlier = was else return is_dealt
-    is_dealt and earlier.sharer_ids.all(it => calendar.is_away(after, it, earlier.day))
+    is_dealt and not has_sharers(after, was)
   })
+}
+
+fn has_sharers(db: State, division: Division?) -> Bool {
+  claim result == promises.has_sharers(db.absences, division)
+
+  division is some(it) and it.sharer_ids.any(id => not calendar.is_away(db, id, it.day))
 }
 
 // This could be broken by an edit to a change, its division, its shares, or an absence on its day.

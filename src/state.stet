@@ -129,10 +129,11 @@ pub State is saved_state.Stored {
     )
     proved require eligible_reviewers
 
-    tx.guard_rule(
+    eligible_sharers = tx.keeps_rule(
       "share goes to those who are present and eligible",
       rules.sharers_are_eligible(before, after, tx),
     )
+    proved require eligible_sharers
 
     nobody_left_out = tx.keeps_rule(
       "everyone who is present and eligible gets a share",
@@ -140,10 +141,8 @@ pub State is saved_state.Stored {
     )
     proved require nobody_left_out
 
-    tx.guard_rule(
-      "a weight is divided when its change is dealt",
-      rules.weights_are_divided_when_dealt(before, after),
-    )
+    divided_when_dealt = rules.weights_are_divided_when_dealt(before, after)
+    tx.guard_rule("a weight is divided when its change is dealt", divided_when_dealt)
 
     endings = tx.keeps_rule(
       "a change is only closed once, by someone who may",
@@ -165,10 +164,11 @@ pub State is saved_state.Stored {
 
     tx.guard_rule("a review goes to whoever is due", turn_order.was_followed(before, after, tx))
 
-    tx.guard_rule(
+    settled = tx.keeps_rule(
       "no review is left with someone who is gone, or waits while someone can take it",
       rules.open_changes_are_settled(before, after, tx),
     )
+    proved require settled
 
     alarm = tx.keeps_rule(
       "the alarm is set for the team's midnight",
@@ -184,6 +184,7 @@ pub State is saved_state.Stored {
 
     if not tx.skips_proof {
       proved require if promises.books_are_right(before) { promises.books_are_right(after) }
+      proved require if promises.books_are_right(before) { divided_when_dealt }
     }
   }
 
