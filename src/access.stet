@@ -79,7 +79,20 @@ pub fn change_to_read(db: State, _user: User, id: Int) -> Change {
 }
 
 pub fn change_for(db: State, user: User, id: Int, action: Action) -> Change {
+  // The rules on saved data would be kept by refusing everyone, so this says who gets through too.
+  claim succeeds == (db.changes.row(id) is some(it) and is_allowed(user, it, action))
+
   change = change_to_read(db, user, id)
   if refusal(user, change, action) is some(reason) { fail calls.forbidden(reason) }
   change
+}
+
+spec fn is_allowed(user: User, change: Change, action: Action) -> Bool {
+  (is_author, is_lead) = (change.author_id == user.id, user.role > 0)
+  is_reviewer = change.turn?.reviewer_id == user.id
+  match action {
+    :finish => change.status is :in_review and is_reviewer and not is_author
+    :hand_back => change.status is :in_review and (is_reviewer or is_lead) and not is_author
+    :withdraw => change.is_open() and (is_author or is_lead)
+  }
 }

@@ -7,7 +7,8 @@ import ./change { Change, Division, Happening, Turn }
 import ./fair { Candidate }
 import ./ledger
 import ./promises {
-  is_able, is_out, is_overlooked, is_shared_fairly, is_stranded, share_error, work_error,
+  is_able, is_due_before, is_out, is_overlooked, is_shared_fairly, is_stranded, share_error,
+  work_error,
 }
 import ./state { State }
 
@@ -151,14 +152,6 @@ fn assign(edit db: State, id: Int, change: Change, now: Moment, today: Date) {
   turn = Turn { number: db.turns_dealt, reviewer_id: first.id, dealt_at: now, day: today }
   ledger.save(edit db, id, Change { ..change, status: :in_review, turn })
   db.record(id, now, :dealt(line))
-}
-
-// Whether `id` is further below their share than `other`, or is tied and has waited as long.
-spec fn is_due_before(db: State, id: Str, other: Str) -> Bool {
-  below = (db.share_totals.row(id) else 0) - (db.taken_totals.row(id) else 0)
-  other_below = (db.share_totals.row(other) else 0) - (db.taken_totals.row(other) else 0)
-  below > other_below
-    or (below == other_below and ledger.last_turn(db, id) <= ledger.last_turn(db, other))
 }
 
 // All that dealing may do to the tables. The proofs of `State.rules` rest on this.

@@ -96,6 +96,16 @@ spec fn has_only_reshared(was: State, db: State, change_id: Int) -> Bool {
 
 // Saves a change, and moves the credit for it if its reviewer is different.
 pub fn save(edit db: State, change_id: Int, change: Change) {
+  // Whoever calls this, a new turn goes to someone who was due before everyone else who can take
+  // it.
+  proved require if change.turn is some(turn) and db.changes.row(change_id)?.turn != turn {
+    every other: Text {
+      if promises.is_able(db, other, change, turn.day) {
+        promises.is_due_before(db, turn.reviewer_id, other)
+      }
+    }
+  }
+
   claim identical(db, State { ..old db, changes: db.changes, taken_totals: db.taken_totals })
   claim db.changes.differs_only_at(old db.changes, change_id)
     and identical(db.changes.row(change_id), some(change))

@@ -5,6 +5,7 @@ import server/store
 import ../share/period { Period }
 import ./change { Change, Division, Share }
 import ./fair
+import ./ledger
 import ./state { State }
 
 // ## Who can take a review
@@ -25,6 +26,14 @@ pub spec fn is_able(db: State, id: Str, change: Change, day: Date) -> Bool {
     db.teammates.row(id) is some(it) and it.is_on_rota and it.has_accepted and not it.has_left
   is_barred = id == change.author_id or change.handed_back_by.has(id)
   is_active and not is_barred and not is_absent(db.absences, id, day)
+}
+
+// Whether `id` is further below their share than `other`, or is tied and has waited as long.
+pub spec fn is_due_before(db: State, id: Str, other: Str) -> Bool {
+  below = (db.share_totals.row(id) else 0) - (db.taken_totals.row(id) else 0)
+  other_below = (db.share_totals.row(other) else 0) - (db.taken_totals.row(other) else 0)
+  below > other_below
+    or (below == other_below and ledger.last_turn(db, id) <= ledger.last_turn(db, other))
 }
 
 // Whether this person has left, or is away.
