@@ -10,7 +10,9 @@ import ./calendar
 import ./change { Division }
 import ./dealing
 import ./ledger
-import ./promises { Absences, books_are_right, is_absent, sharers, is_shared_fairly, share_error }
+import ./promises {
+  Absences, is_absent, sharers, is_shared_fairly, share_error, shares_are_fair, totals_are_right,
+}
 import ./state { State }
 import ./teammate { Note }
 
@@ -59,7 +61,8 @@ export mutation remove(lead: Staff, edit db: State, edit tx: Tx, seen: Seen<Abse
 }
 
 fn add(edit db: State, absence: Absence) {
-  claim if succeeds and books_are_right(old db) { books_are_right(db) }
+  claim if shares_are_fair(old db) { shares_are_fair(db) }
+  claim if totals_are_right(old db) { totals_are_right(db) }
 
   period = absence.details.period()
   if calendar.absences_of(db, absence.person_id).any(other => other.overlaps(period)) {
@@ -73,8 +76,8 @@ fn add(edit db: State, absence: Absence) {
 }
 
 pub fn erase(edit db: State, person_id: Str, id: Str) {
-  claim if books_are_right(old db) { books_are_right(db) }
-  claim db.absences.differs_only_at(old db.absences, (person_id, id))
+  claim if shares_are_fair(old db) { shares_are_fair(db) }
+  claim if totals_are_right(old db) { totals_are_right(db) }
 
   period = db.absences.get((person_id, id)) else return
   db.absences.remove((person_id, id))

@@ -55,14 +55,20 @@ pub spec fn is_overlooked(db: State, change_id: Int, day: Date) -> Bool {
 
 // ## The books
 
-// `State.rules` has it proved that every transaction keeps this true.
-pub spec fn books_are_right(db: State) -> Bool {
-  (every change_id: Int {
+// `State.rules` has it proved that every transaction keeps these two true.
+pub spec fn shares_are_fair(db: State) -> Bool {
+  every change_id: Int {
     is_shared_fairly(db, change_id) and spares_its_author(db, change_id)
-  }) and every id: Text { share_error(db, id) == 0 and work_error(db, id) == 0 }
+  }
 }
 
-pub proof fn new_books_are_right() { claim books_are_right(State {}) }
+pub spec fn totals_are_right(db: State) -> Bool {
+  (every id: Text { share_error(db, id) == 0 }) and every id: Text { work_error(db, id) == 0 }
+}
+
+pub proof fn new_books_are_right() {
+  claim shares_are_fair(State {}) and totals_are_right(State {})
+}
 
 // The brief's main promise, in terms of the rows alone.
 pub proof fn no_share_while_away_or_from_own_change(
@@ -71,7 +77,7 @@ pub proof fn no_share_while_away_or_from_own_change(
   id: Text,
   share: Share,
 ) {
-  require books_are_right(db), db.shares.row((change_id, id)) == share
+  require shares_are_fair(db), db.shares.row((change_id, id)) == share
   claim share.person_id == id
   claim db.changes.row(change_id) is some(change) and change.author_id != id
   claim every absence_id: Text {
@@ -135,7 +141,7 @@ pub spec fn is_share(row: Share?, id: Str, units: Int?, day: Date) -> Bool {
   share.person_id == id and units == share.units and share.day == day
 }
 
-spec fn spares_its_author(db: State, change_id: Int) -> Bool {
+pub spec fn spares_its_author(db: State, change_id: Int) -> Bool {
   division = db.divisions.row(change_id) else return true
   db.changes.row(change_id) is some(change) and not division.sharer_ids.has(change.author_id)
 }

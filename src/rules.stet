@@ -173,16 +173,32 @@ fn has_sharers(db: State, division: Division?) -> Bool {
 
 // This could be broken by an edit to a change, its division, its shares, or an absence on its day.
 pub fn shares_are_equal(before: State, after: State) -> Bool {
-  var change_ids = Set<Int>()
-  _ = after.changes.all_changes(before.changes, (id, _, _) => include(edit change_ids, [id]))
-  _ = after.divisions.all_changes(before.divisions, (id, _, _) => include(edit change_ids, [id]))
-  _ = after.shares.all_changes(before.shares, ((id, _), _, _) => include(edit change_ids, [id]))
+  // A release starts from an empty `before`.
+  claim if result and before.changes.size() == 0 { promises.shares_are_fair(after) }
+
+  if before.changes.size() == 0 { return all_are_divided_equally(after) }
+  changes_touched(before, after).all(id => is_divided_equally(after, id))
+}
+
+fn all_are_divided_equally(db: State) -> Bool {
+  claim if result { promises.shares_are_fair(db) }
+
+  db.changes.all().keys().all(id => is_divided_equally(db, id))
+    and db.divisions.all().keys().all(id => db.changes.has(id))
+    and db.shares.all().keys().all(key => db.changes.has(key.0))
+}
+
+fn changes_touched(before: State, after: State) -> Set<Int> {
+  var ids = Set<Int>()
+  _ = after.changes.all_changes(before.changes, (id, _, _) => include(edit ids, [id]))
+  _ = after.divisions.all_changes(before.divisions, (id, _, _) => include(edit ids, [id]))
+  _ = after.shares.all_changes(before.shares, ((id, _), _, _) => include(edit ids, [id]))
   _ = after.absences.all_changes(before.absences, (_, was, now) => {
     periods = [was, now].filter_map(it => it)
-    include(edit change_ids, periods.flat_map(it => ledger.divided_during(after, it)))
+    include(edit ids, periods.flat_map(it => ledger.divided_during(after, it)))
   })
 
-  change_ids.all(id => is_divided_equally(after, id))
+  ids
 }
 
 // Returns true, so that `all_changes` goes on to the next row.
@@ -193,15 +209,20 @@ fn include(edit ids: Set<Int>, more: [Int]) -> Bool {
 
 // This doesn't go through `fair.divide` or the ledger, whose work it checks.
 fn is_divided_equally(db: State, change_id: Int) -> Bool {
+  claim if result {
+    promises.is_shared_fairly(db, change_id) and promises.spares_its_author(db, change_id)
+  }
+
   change = db.changes.get(change_id) else return false
-  count = db.shares.count_under(change_id)
-  division = db.divisions.get(change_id) else return change.turn is none and count == 0
+  holders = db.shares.keys_in(:under(change_id))
+  division = db.divisions.get(change_id) else return change.turn is none and holders.is_empty()
+  if change.status is :withdrawn or division.sharer_ids.has(change.author_id) { return false }
   present = division.sharer_ids.filter(id => not calendar.is_away(db, id, division.day))
-  if change.status is :withdrawn or present.size != count { return false }
+  if holders.size != present.size or not holders.all(key => present.has(key.1)) { return false }
 
   weight = fair.weight(change.size)
-  Set.of(present).size == count and present.all(id => {
-    units = weight / count + if id == present[0] { weight % count } else { 0 }
+  present.all(id => {
+    units = weight / present.size + if id == present[0] { weight % present.size } else { 0 }
     db.shares.get((change_id, id)) == Share { person_id: id, units, day: division.day }
   })
 }

@@ -7,7 +7,7 @@ import server/saved_state
 import server/store
 import ../share/period { Period }
 import ./change { Change, Division, Event, Happening, Share }
-import ./promises
+import ./promises { shares_are_fair, totals_are_right }
 import ./review_mail
 import ./roles { Role }
 import ./rules
@@ -182,9 +182,11 @@ pub State is saved_state.Stored {
     )
     proved require history
 
+    // These rest on the rows that a transaction starts from, which `invariants` has tested.
     if not tx.skips_proof {
-      proved require if promises.books_are_right(before) { promises.books_are_right(after) }
-      proved require if promises.books_are_right(before) { divided_when_dealt }
+      proved require if shares_are_fair(before) { shares_are_fair(after) }
+      proved require if shares_are_fair(before) { divided_when_dealt }
+      proved require if totals_are_right(before) { totals_are_right(after) }
     }
   }
 
@@ -204,9 +206,15 @@ pub State is saved_state.Stored {
       "nobody has share for a day when they were away",
       rules.no_share_while_away(before, after),
     )
-    checks.guard_rule("a weight is divided equally", rules.shares_are_equal(before, after))
-    checks.guard_rule("each total of shares is right", rules.shares_add_up(before, after))
+    are_equal = rules.shares_are_equal(before, after)
+    checks.guard_rule("a weight is divided equally", are_equal)
 
+    // So a release only starts on shares that the proofs in `rules` can rely on.
+    if checks.have_passed() and are_equal {
+      proved require if shares_are_fair(before) { shares_are_fair(after) }
+    }
+
+    checks.guard_rule("each total of shares is right", rules.shares_add_up(before, after))
     checks.guard_rule("each total of work taken is right", rules.work_adds_up(before, after))
   }
 }

@@ -356,3 +356,16 @@ test "the alarm is set for the team's midnight" {
   expect broken_from(before, "lea", db => { db.zone = "Asia/Tokyo" }) == rule
   expect broken_from(State {}, "ann", db => db.changes.insert(1, change_by("ann"))) == rule
 }
+
+test "a release doesn't start on shares that are unequal, or that belong to no change" {
+  var rows = sample_state()
+  expect rules.shares_are_equal(State {}, rows)
+  if each(true, false) {
+    add_share(edit rows, "bo", 1)
+    add_share(edit rows, "cy", -1)
+  } else {
+    rows.shares.put((9, "bo"), Share { person_id: "bo", units: 1, day: just_today().first })
+  }
+
+  expect not rules.shares_are_equal(State {}, rows)
+}
