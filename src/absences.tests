@@ -1,3 +1,4 @@
+import tasks
 import server/scenarios { kill, start, wait }
 import ../share/sizes { ChangeSize }
 import ./main { play }
@@ -133,6 +134,17 @@ test "a change that has lost all its shares, and isn't dealt again, can get them
     expect figures(team) == [(0.0, 0.0), (0.0, 8.0), (0.0, 0.0)]
     team.lead.send(Server.absences.remove(Seen.of(yesterday)))
     expect figures(team) == [(0.0, 0.0), (8.0, 8.0), (0.0, 0.0)]
+  })
+}
+
+test "an absence that arrives with a change leaves its person nothing, whichever is first" {
+  play(() => {
+    team = new_team()
+    _ = simulate(only: [], () => tasks.map_index(2, i => {
+      if i == 0 { _ = enter(team.ann, :large) } else { _ = away(team, team.bo_id, 1, 1) }
+    }))
+
+    expect figures(team) == [(0.0, 0.0), (0.0, 0.0), (8.0, 8.0)] and reviewing(team.cy) == [1]
   })
 }
 
