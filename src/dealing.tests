@@ -1,5 +1,6 @@
 import tasks
-import server/scenarios { anonymous, kill, start }
+import server/scenarios { anonymous, kill, start, wait }
+import ./account { signed_in }
 import ./main { play }
 import ./people { invited }
 import ./reviews
@@ -25,6 +26,16 @@ test "a tie goes by the wait, and not by who was invited first" {
     expect enter(team.ann, :medium) == "cy"
     for _ in 0..2 { expect enter(team.ann, :small) == "bo" }
     expect enter(team.ann, :small) == "cy"
+  })
+}
+
+test "among those who have never had a review, a tie goes by each one's latest invitation" {
+  play(() => {
+    lead = signed_in("admin")
+    lead.send(Server.people.invite("ann", "ann@example.com", :member))
+    wait(1m)
+    for name in ["bo", "ann"] { _ = invited(name) }
+    expect enter(lead, :small) == "bo"
   })
 }
 

@@ -5,6 +5,8 @@ import ./main { play }
 import ./people
 import ./reset
 import ./roles { Role }
+import ./team { away, new_team }
+import ./whereabouts
 
 // Returns someone whom the admin has invited, and their account's id.
 pub fn invited(name: Str, role: Role = :member) -> (TestClient, Text) {
@@ -77,5 +79,17 @@ test "a lead takes someone off the rota, which they can't do themselves" with sc
     tab.click("ann is on the rota")
     tab.reload()
     expect not tab.is_checked("ann is on the rota")
+  })
+}
+
+test "withdrawing an invitation removes that person's absences, and nobody else's" with scenarios {
+  play(() => {
+    team = new_team()
+    team.lead.send(Server.people.invite("di", "di@example.com", :member))
+    di_id = id_of(team.lead, "di")
+    for day in [1, 8] { _ = away(team, di_id, day, day) }
+    kept = away(team, team.bo_id, 1, 1)
+    team.lead.send(Server.people.withdraw(di_id))
+    expect team.lead.send(Server.whereabouts.everyone()).absences.map(it => it.absence) == [kept]
   })
 }
