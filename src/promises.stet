@@ -58,7 +58,7 @@ pub spec fn is_overlooked(db: State, change_id: Int, day: Date) -> Bool {
 // `State.rules` has it proved that every transaction keeps these two true.
 pub spec fn shares_are_fair(db: State) -> Bool {
   every change_id: Int {
-    is_shared_fairly(db, change_id) and spares_its_author(db, change_id)
+    is_shared_fairly(db, change_id) and division_fits(db, change_id)
   }
 }
 
@@ -141,9 +141,12 @@ pub spec fn is_share(row: Share?, id: Str, units: Int?, day: Date) -> Bool {
   share.person_id == id and units == share.units and share.day == day
 }
 
-pub spec fn spares_its_author(db: State, change_id: Int) -> Bool {
-  division = db.divisions.row(change_id) else return true
-  db.changes.row(change_id) is some(change) and not division.sharer_ids.has(change.author_id)
+// A change that has a reviewer has a division, a withdrawn one has none, and its author isn't in
+// it.
+pub spec fn division_fits(db: State, change_id: Int) -> Bool {
+  division = db.divisions.row(change_id) else return db.changes.row(change_id)?.turn is none
+  change = db.changes.row(change_id) else return false
+  change.status is not :withdrawn and not division.sharer_ids.has(change.author_id)
 }
 
 // How far this person's saved total is from the sum of their shares.

@@ -210,7 +210,7 @@ fn include(edit ids: Set<Int>, more: [Int]) -> Bool {
 // This doesn't go through `fair.divide` or the ledger, whose work it checks.
 fn is_divided_equally(db: State, change_id: Int) -> Bool {
   claim if result {
-    promises.is_shared_fairly(db, change_id) and promises.spares_its_author(db, change_id)
+    promises.is_shared_fairly(db, change_id) and promises.division_fits(db, change_id)
   }
 
   change = db.changes.get(change_id) else return false
