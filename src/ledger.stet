@@ -57,6 +57,7 @@ pub fn divided_during(db: State, period: Period) -> List<Int> {
 
 fn share_out(edit db: State, change_id: Int, weight: Size, sharer_ids: [Text], day: Date) {
   proved require has_no_shares(db, change_id)
+  claim sharer_ids.all_distinct(id => id)  // `insert` panics otherwise.
   claim every id: Text {
     is_share(db.shares.row((change_id, id)), id, equal_part(weight, sharer_ids, id), day)
   }

@@ -88,11 +88,13 @@ pub proof fn no_share_while_away_or_from_own_change(
 }
 
 // Whether each of a change's sharers has an equal part of its weight, and nobody else has any.
+// Nobody is counted twice, which would lose a part.
 pub spec fn is_shared_fairly(db: State, change_id: Int) -> Bool {
   division = db.divisions.row(change_id) else return has_no_shares(db, change_id)
   change = db.changes.row(change_id) else return false
-  every id: Text {
-    units = equal_part(fair.weight(change.size), sharers(db.absences, division), id)
+  sharer_ids = sharers(db.absences, division)
+  sharer_ids.all_distinct(id => id) and every id: Text {
+    units = equal_part(fair.weight(change.size), sharer_ids, id)
     is_share(db.shares.row((change_id, id)), id, units, division.day)
   }
 }

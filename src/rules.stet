@@ -218,7 +218,8 @@ fn is_divided_equally(db: State, change_id: Int) -> Bool {
   division = db.divisions.get(change_id) else return change.turn is none and holders.is_empty()
   if change.status is :withdrawn or division.sharer_ids.has(change.author_id) { return false }
   present = division.sharer_ids.filter(id => not calendar.is_away(db, id, division.day))
-  if holders.size != present.size or not holders.all(key => present.has(key.1)) { return false }
+  is_counted_twice = present.any(id => present.count(other => other == id) > 1)
+  if is_counted_twice or not holders.all(key => present.has(key.1)) { return false }
 
   weight = fair.weight(change.size)
   present.all(id => {
