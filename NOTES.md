@@ -22,11 +22,13 @@ The brief leaves these open. Each says what the app does today.
 - Only the leads and the person who is away can read an absence's note.
 
 ### Dealing
-- A change's weight is divided equally among the teammates who are present and eligible, and none of it is lost.
+- A change's weight is divided equally among all the teammates who are present and eligible. None of it is lost, unless every one of them is later recorded as away that day.
 - A change goes to whichever of them is furthest below their share.
 - A tie goes to whoever has waited longest for a review.
 - Nobody gathers share for a day when they're away, or is dealt a review while they're away.
 - Nobody gathers share from their own change.
+- A review stays with its reviewer unless it's handed back or withdrawn, or they're away or have left.
+- Nobody who is away or has left holds an open review, and no change waits while someone can take it. When a new day begins, that's put right at once, or as soon as the server is running again.
 - An author never reviews their own change, and can't name its reviewer.
 - Two changes that arrive together are dealt one after the other, and the second sees the result of the first.
 - Each person's totals are the sums of their shares, and of the reviews that they hold or have finished.

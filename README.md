@@ -12,25 +12,36 @@ To check it, run `stet prove --thorough` and `stet test --thorough --scripts`. A
 
 ## What's proved, and what isn't
 
-**Proved for every mutation and job** (src/state.stet and src/rules.stet):
-- Nobody reviews their own change.
+**Proved for every mutation and job,** including any that's added later (src/state.stet, src/rules.stet and src/promises.stet). These are also checked on every save.
+- Nobody has share from their own change, or for a day when they're recorded as away, however late that was recorded.
+- A weight is divided when its change is dealt, among everyone who is present and eligible, and nobody else. It's only divided again if absences have taken all of its shares.
+- A change's shares are equal parts of its weight, apart from a tiny remainder that goes to one person. They leave out only those who have since been recorded as away that day. A withdrawn change has none.
+- Each person's totals are the sums of their shares, and of the reviews that they hold or have finished.
+- A review is only dealt to someone who is present and eligible, and never to its author.
+- A review stays with its reviewer unless it's handed back or withdrawn, or they're away or have left.
+- No transaction puts an open review with someone who is away or has left, or makes a change wait that someone could take. That includes edits to the rota, the absences and the time zone. Midnight can still do so, but an alarm is set for it, and whatever moves the alarm on has put every such change right.
 - A change is entered in its author's name, and keeps its author, title, link and size.
 - Only its reviewer finishes it, only its author or a lead withdraws it, and it then stays that way.
-- A hand-back is only ever recorded by the reviewer, or by a lead who isn't the author.
+- Only the reviewer, or a lead who isn't the author, hands a review back, and that rules out nobody but the reviewer.
 - Only a lead says who is on the rota, marks someone as having left, or changes an absence or the time zone.
 - Nothing in a change's history is edited or removed.
 
-**Proved of the functions that decide** (src/dealing.stet, src/fair.stet and src/access.stet):
-- When a change is assigned, and anyone is present and eligible, it goes to one of them, and none of the others is further below their share. On a tie, none of the others has an earlier last turn. Finding each person's last turn, working out today's date, and assigning each waiting change when it's due are only tested.
-- A weight is divided into equal parts that add up to it, apart from a tiny remainder that goes to one. That everyone present and eligible gets a part is only tested.
-- One function alone opens an absence's note, and only for a lead or the person who is away. That no reply leaks a copy is only tested.
+**Proved of the functions that decide** (src/dealing.stet, src/ledger.stet, src/access.stet and src/privacy.stet):
+- Whenever the ledger saves a new reviewer, nobody else who is present and eligible is further below their share, or is tied and has waited longer. A wait is counted from the latest review that the person holds or has finished.
+- The check on finishing, handing back and withdrawing lets through just those whom NOTES.md allows.
+- One function alone opens an absence's note, and only for a lead or the person who is away. Its text makes no difference to what anyone else gets from the five queries that a teammate may call. A new query has to be added to that proof by hand.
 
-**Checked on every save, and not proved:** nobody has share from their own change or for a day when they were away, share and reviews go only to those who are present and eligible, a change's shares add up to its weight if it has any, and each person's totals match their rows.
+**Where the proofs stop:**
+- They take the calendar's word for today's date and for when it ends, and trust Stet's store, accounts and jobs. The dates, the alarm going off, and a disabled account being marked as having left are only tested.
+- Those about shares and totals say that right books stay right. A new server's are proved right, and a new release checks the rows that it starts on. That check is proved to be enough for the shares. For the totals it's the store's own.
+- They don't say that a valid request is accepted in the end. That's tested.
 
-**Only tested:** everything else. That includes simultaneous requests, crashes and lost replies, reviews moving on at midnight, who may see the chart, the mail, and all that the page shows. src/model.tests compares the server with a plain model over random histories.
+**Checked on every save, and not proved:** that every review which a transaction dealt went to whoever was due at that point, even if it bypassed the ledger (src/turn_order.stet). That covers the numbering of turns, and the last tie-break, by invitation.
+
+**Only tested:** everything else. That includes simultaneous requests, crashes and lost replies, that each event and each hand-back's reason gets into the history, that no mutation's reply gives away a note, who may see the chart or an email address, the mail, and all that the page shows. src/model.tests compares the server with a plain model over random histories, in which up to six people join, leave, go away and change time zone. src/state.tests breaks each rule on purpose, to see that it's refused.
 
 ## Finding your way
-Start with src/fair.stet and src/dealing.stet. src/ledger.stet keeps the books, src/access.stet says who may do what, and src/routes.stet lists the files that the page calls. The page starts in site/src/app.stet.
+Start with src/fair.stet and src/dealing.stet. src/ledger.stet keeps the books, src/access.stet says who may do what, src/rules.stet has what every save must obey, and src/routes.stet lists the files that the page calls. The page starts in site/src/app.stet.
 
 The page uses Stet's look, data table, dialogs, menus, tabs, toasts, tooltips and combobox. The charts and the absence timeline are drawn by hand, since the kit has no part for charts. It leaves out widgets/shortcuts, since a visit is usually one click or one short form.
 
