@@ -96,6 +96,22 @@ test "an absence that's recorded late passes on the share for just those days, a
   })
 }
 
+test "reviews that were dealt during an illness move on, even if it's only recorded afterward" {
+  play(() => {
+    team = new_team()
+    for count in [2, 4, 2] {
+      wait(24h)
+      for _ in 0..count { _ = enter(team.ann, :large) }
+    }
+
+    // It's March 4, and Bo was dealt #3 and #5 yesterday.
+    expect reviewing(team.bo) == [1, 3, 5, 7]
+    _ = away(team, team.bo_id, 3, 3)
+    expect reviewing(team.bo) == [1, 7]
+    expect figures(team) == [(0.0, 0.0), (16.0, 16.0), (48.0, 48.0)]
+  })
+}
+
 test "removing an absence gives no share for changes that were dealt without that person" {
   play(() => {
     team = new_team()
