@@ -65,23 +65,24 @@ fn release_if_gone(edit db: State, id: Int, now: Moment, today: Date) {
   claim not is_stranded(db, id, today)
 
   change = db.changes.get(id) else return
-  reviewer_id = change.reviewer_id() else return
-  if not is_gone(db, reviewer_id, today) { return }
+  turn = change.turn else return
+  if not has_lapsed(db, turn, today) { return }
 
   ledger.save(edit db, id, Change { ..change, status: :waiting, turn: none })
-  cause: Happening = if db.teammates.get(reviewer_id)?.has_left == true {
-    :reviewer_left(reviewer_id)
+  cause: Happening = if db.teammates.get(turn.reviewer_id)?.has_left == true {
+    :reviewer_left(turn.reviewer_id)
   } else {
-    :reviewer_away(reviewer_id)
+    :reviewer_away(turn.reviewer_id)
   }
 
   db.record(id, now, cause)
 }
 
-pub fn is_gone(db: State, id: Str, today: Date) -> Bool {
-  claim result == is_out(db, id, today)
+pub fn has_lapsed(db: State, turn: Turn, today: Date) -> Bool {
+  claim result == is_out(db, turn, today)
 
-  db.teammates.get(id)?.has_left == true or calendar.is_away(db, id, today)
+  db.teammates.get(turn.reviewer_id)?.has_left == true
+    or calendar.is_away(db, turn.reviewer_id, today)
 }
 
 // Whether this person is present and eligible.
@@ -204,7 +205,7 @@ spec fn has_moved_fairly(team: State, was: Change?, now: Change?, today: Date) -
     and change.link == earlier.link
     and change.size == earlier.size
     and change.handed_back_by == earlier.handed_back_by
-    and (if earlier.turn is some(turn) { is_out(team, turn.reviewer_id, today) })
+    and (if earlier.turn is some(turn) { is_out(team, turn, today) })
     and (if change.turn is some(turn) { is_able(team, turn.reviewer_id, change, today) })
 }
 

@@ -40,6 +40,7 @@ data Entry {
   is_open: Bool = true,
   reviewer: Int? = none,
   turn: Int = 0,
+  dealt_on: Int = 0,
   declined: List<Int> = [],
   sharers: List<Int> = [],
   shared_on: Int = 0,
@@ -88,9 +89,9 @@ fn Model.held_by(self, person: Int) -> List<Int> {
 
 fn Model.deal_all(edit self) {
   for i in 0..@entries.size {
-    if @entries[i].is_open and @entries[i].reviewer is some(person) and not @is_here(person) {
-      @entries[i].reviewer = none
-    }
+    person = @entries[i].reviewer else continue
+    may_keep = @is_here(person) and not @is_away(person, @entries[i].dealt_on)
+    if @entries[i].is_open and not may_keep { @entries[i].reviewer = none }
   }
 
   for i in 0..@entries.size {
@@ -111,6 +112,7 @@ fn Model.deal(edit self, i: Int) {
     able.min_by(it => (@taken(it) - @share(it), @last_turn(it), @people[it].invitation))
   @turns += 1
   @entries[i].turn = @turns
+  @entries[i].dealt_on = @today()
 }
 
 // Each of its steps is taken on the server and in the model.

@@ -3,7 +3,7 @@
 import time { Date }
 import server/store
 import ../share/period { Period }
-import ./change { Change, Division, Share }
+import ./change { Change, Division, Share, Turn }
 import ./fair
 import ./ledger
 import ./state { State }
@@ -36,15 +36,17 @@ pub spec fn is_due_before(db: State, id: Str, other: Str) -> Bool {
     or (below == other_below and ledger.last_turn(db, id) <= ledger.last_turn(db, other))
 }
 
-// Whether this person has left, or is away.
-pub spec fn is_out(db: State, id: Str, day: Date) -> Bool {
-  (db.teammates.row(id) is some(it) and it.has_left) or is_absent(db.absences, id, day)
+// Whether a turn's reviewer has left, is away, or was away when it was dealt.
+pub spec fn is_out(db: State, turn: Turn, day: Date) -> Bool {
+  (db.teammates.row(turn.reviewer_id) is some(it) and it.has_left)
+    or is_absent(db.absences, turn.reviewer_id, day)
+    or is_absent(db.absences, turn.reviewer_id, turn.day)
 }
 
 // Whether an open review is with someone who is out.
 pub spec fn is_stranded(db: State, change_id: Int, day: Date) -> Bool {
   change = db.changes.row(change_id) else return false
-  change.status is :in_review and change.turn is some(turn) and is_out(db, turn.reviewer_id, day)
+  change.status is :in_review and change.turn is some(turn) and is_out(db, turn, day)
 }
 
 // Whether a change waits, though someone could take it.

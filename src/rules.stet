@@ -68,7 +68,7 @@ pub fn handing_back_is_allowed(before: State, after: State, tx: Tx) -> Bool {
   })
 }
 
-// A review stays where it is, unless it's withdrawn or handed back, or its reviewer is gone.
+// A review stays where it is, unless it's withdrawn or handed back, or its turn has lapsed.
 pub fn reviews_move_for_a_cause(before: State, after: State, tx: Tx) -> Bool {
   after.changes.all_changes(before.changes, (_, was, now) => {
     (some(earlier), some(change)) = (was, now) else return true
@@ -76,7 +76,7 @@ pub fn reviews_move_for_a_cause(before: State, after: State, tx: Tx) -> Bool {
     change.turn == turn
       or change.status is :withdrawn
       or change.handed_back_by != earlier.handed_back_by
-      or dealing.is_gone(after, turn.reviewer_id, calendar.day_at(after.zone, tx.now))
+      or dealing.has_lapsed(after, turn, calendar.day_at(after.zone, tx.now))
   })
 }
 
@@ -105,12 +105,12 @@ pub fn open_changes_are_settled(before: State, after: State, tx: Tx) -> Bool {
 fn is_settled(db: State, change: Change, today: Date) -> Bool {
   claim result == match change.status {
     :waiting => every id: Text { not promises.is_able(db, id, change, today) }
-    :in_review => change.turn is some(turn) and not promises.is_out(db, turn.reviewer_id, today)
+    :in_review => change.turn is some(turn) and not promises.is_out(db, turn, today)
     :finished | :withdrawn => true
   }
 
   if not change.is_open() { return true }
-  if change.turn is some(turn) { return not dealing.is_gone(db, turn.reviewer_id, today) }
+  if change.turn is some(turn) { return not dealing.has_lapsed(db, turn, today) }
   not db.teammates.all().keys().any(id => dealing.can_take(db, id, change, today))
 }
 
