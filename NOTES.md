@@ -27,8 +27,8 @@ The brief leaves these open. Each says what the app does today.
 - A tie goes to whoever has waited longest for a review.
 - Nobody gathers share for a day when they're away, or is dealt a review while they're away.
 - Nobody gathers share from their own change.
-- A review stays with its reviewer unless it's handed back or withdrawn, or they're away or have left.
-- Nobody who is away or has left holds an open review, and no change waits while someone can take it. When a new day begins, that's put right at once, or as soon as the server is running again.
+- A review stays with its reviewer unless it's handed back or withdrawn, or they're away, were away when it was dealt, or have left.
+- Nobody who is away or has left holds an open review, nobody holds one that was dealt while they were away, and no change waits while someone can take it. When a new day begins, that's put right at once, or as soon as the server is running again.
 - An author never reviews their own change, and can't name its reviewer.
 - Two changes that arrive together are dealt one after the other, and the second sees the result of the first.
 - Each person's totals are the sums of their shares, and of the reviews that they hold or have finished.
@@ -44,7 +44,7 @@ The brief leaves these open. Each says what the app does today.
 - A change's weight is divided when it's first dealt, and dealing it again leaves the shares alone. But if absences have taken all of its shares by then, it's divided afresh, among those who can take it that day.
 - An absence is whole days in the team's time zone, including its first and last. One person's absences can't overlap.
 - When someone's absence begins, or their account is disabled, their open reviews are dealt again. Someone who is only taken off the rota keeps theirs.
-- An absence may be recorded late. The share that its person gathered on those days goes to the others who shared each change, or is dropped if there were none. They keep the credit for what they finished.
-- Shortening or removing an absence puts back any share that recording it took away, unless that change has been divided afresh since. It gives none for changes that were dealt while it stood.
+- An absence may be recorded late. The share that its person gathered on those days goes to the others who shared each change, or is dropped if there were none. Open reviews that they were dealt on those days are dealt again, even if they're back, and return to them only in their turn. They keep the credit for what they finished.
+- Shortening or removing an absence puts back any share that recording it took away, unless that change has been divided afresh since. It gives none for changes that were dealt while it stood, and brings back no review that someone else now has.
 - Shares are exact for up to 22 people. With more, the few billionths of a point that don't divide go to one of them.
 - A reviewer is mailed when they're dealt a change or it's withdrawn, and an author when its review is finished.

@@ -18,8 +18,8 @@ To check it, run `stet prove --thorough` and `stet test --thorough --scripts`. A
 - A change's shares are equal parts of its weight, apart from a tiny remainder that goes to one person. They leave out only those who have since been recorded as away that day. A withdrawn change has none.
 - Each person's totals are the sums of their shares, and of the reviews that they hold or have finished.
 - A review is only dealt to someone who is present and eligible, and never to its author.
-- A review stays with its reviewer unless it's handed back or withdrawn, or they're away or have left.
-- No transaction puts an open review with someone who is away or has left, or makes a change wait that someone could take. That includes edits to the rota, the absences and the time zone. Midnight can still do so, but an alarm is set for it, and whatever moves the alarm on has put every such change right.
+- A review stays with its reviewer unless it's handed back or withdrawn, or they're away, were away when it was dealt, or have left.
+- No transaction puts an open review with someone who is away, was away when it was dealt, or has left, or makes a change wait that someone could take. That includes edits to the rota, the absences and the time zone. Midnight can still do so, but an alarm is set for it, and whatever moves the alarm on has put every such change right.
 - A change is entered in its author's name, and keeps its author, title, link and size.
 - Only its reviewer finishes it, only its author or a lead withdraws it, and it then stays that way.
 - Only the reviewer, or a lead who isn't the author, hands a review back, and that rules out nobody but the reviewer.

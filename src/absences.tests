@@ -4,7 +4,7 @@ import ../share/sizes { ChangeSize }
 import ./main { play }
 import ./people
 import ./reviews
-import ./team { away, enter, figures, in_march, new_team, reviewing }
+import ./team { away, enter, figures, hand_back_turn, in_march, new_team, reviewing }
 
 with scenarios
 
@@ -144,12 +144,32 @@ test "a change that has lost all its shares, and isn't dealt again, can get them
     team = new_team()
     _ = away(team, team.cy_id, 1, 1)
     expect enter(team.ann, :large) == "bo"
-    if each(true, false) { team.bo.send(Server.reviews.finish(1)) }
+    (bo_took, cy_took) = if each(true, false) {
+      team.bo.send(Server.reviews.finish(1))
+      (8.0, 0.0)
+    } else {
+      _ = team.bo.send(hand_back_turn(1, 1))
+      (0.0, 8.0)
+    }
+
     wait(24h)
     yesterday = away(team, team.bo_id, 1, 1)
-    expect figures(team) == [(0.0, 0.0), (0.0, 8.0), (0.0, 0.0)]
+    expect figures(team) == [(0.0, 0.0), (0.0, bo_took), (0.0, cy_took)]
     team.lead.send(Server.absences.remove(Seen.of(yesterday)))
-    expect figures(team) == [(0.0, 0.0), (8.0, 8.0), (0.0, 0.0)]
+    expect figures(team) == [(0.0, 0.0), (8.0, bo_took), (0.0, cy_took)]
+  })
+}
+
+test "a review that was dealt during an absence returns to the same person only in their turn" {
+  play(() => {
+    team = new_team()
+    _ = away(team, team.cy_id, 1, 1)
+    for _ in 0..2 { expect enter(team.ann, :large) == "bo" }
+    wait(24h)
+    yesterday = away(team, team.bo_id, 1, 1)
+    if each(true, false) { team.lead.send(Server.absences.remove(Seen.of(yesterday))) }
+    expect reviewing(team.bo) == [1] and reviewing(team.cy) == [2]
+    expect figures(team) == [(0.0, 0.0), (8.0, 8.0), (8.0, 8.0)]
   })
 }
 

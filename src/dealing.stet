@@ -78,11 +78,13 @@ fn release_if_gone(edit db: State, id: Int, now: Moment, today: Date) {
   db.record(id, now, cause)
 }
 
+// An illness may only be recorded once it's over, so the day of the deal counts as well as today.
 pub fn has_lapsed(db: State, turn: Turn, today: Date) -> Bool {
   claim result == is_out(db, turn, today)
 
   db.teammates.get(turn.reviewer_id)?.has_left == true
     or calendar.is_away(db, turn.reviewer_id, today)
+    or calendar.is_away(db, turn.reviewer_id, turn.day)
 }
 
 // Whether this person is present and eligible.

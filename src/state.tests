@@ -335,6 +335,20 @@ test "a change can't be left waiting when someone joins the rota or comes back" 
   expect broken_from(before, "lea", db => { db.zone = "Pacific/Honolulu" }) == unsettled
 }
 
+test "a review can't be left with someone who was away when it was dealt" {
+  var before = sample_state()
+  dealing.settle(edit before, Moment.epoch() - 24h)
+  yesterday = time.date(Moment.epoch() - 24h)
+  is_settled = each(true, false)
+  broken = broken_from(before, "lea", db => {
+    db.absences.put(("cy", "ill"), Period { first: yesterday, last: yesterday })
+    ledger.reshare(edit db, 2)
+    if is_settled { dealing.settle(edit db, Moment.epoch()) }
+  })
+
+  expect broken == if is_settled { none } else { unsettled }
+}
+
 test "work goes on just after midnight, but the alarm's job has to move the reviews on" {
   var before = sample_state()
   before.absences.put(("bo", "leave"), just_today())

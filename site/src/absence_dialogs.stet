@@ -64,7 +64,7 @@ view AbsenceFields(edit details: Draft<Details>) {
     data-never-store=""
   />
   <p class="muted">
-    "Their open reviews are dealt to others when it begins. If it has already begun, the share that they gathered on those days is passed on too."
+    "Their open reviews are dealt to others when it begins. If it has begun or is over, the share and the open reviews that they got on those days are passed on."
   </p>
 }
 
