@@ -1,7 +1,9 @@
 import test_tabs { BrowserTab, css }
 import server/scenarios { wait }
+import ./absences { move_to }
 import ./account { signed_in }
 import ./main { play }
+import ./people
 import ./reviews
 import ./team { Team, away, enter, hand_back_turn, new_team }
 
@@ -65,6 +67,33 @@ test "each person's lines follow their running totals, and an absence is shaded"
 fn heights(tab: BrowserTab, line: Str) -> Text {
   points = tab.attribute(line, "points") else ""
   points.split(' ').list().map(point => (point.cut(',').1 else "").replace(".0", "")).join(" ")
+}
+
+fn bos_and_cys_rows(team: Team) -> List<Reviewer> {
+  report = team.lead.send(Server.fairness.report(each(Span.all)))
+  report.reviewers.filter(it => it.name != "ann")
+}
+
+test "a hand-back is counted, even if the team's first changes have been withdrawn" {
+  play(() => {
+    team = new_team()
+    _ = enter(team.ann, :large)
+    _ = team.bo.send(hand_back_turn(1, 1))
+    team.ann.send(Server.reviews.withdraw(1))
+    wait(24h)
+    expect bos_and_cys_rows(team).map(it => it.handed_back) == [1, 0]
+  })
+}
+
+test "a review is counted, even if setting the time zone has put it before the first share" {
+  play(() => {
+    team = new_team()
+    _ = enter(team.ann, :large)
+    _ = team.lead.send(move_to("Pacific/Honolulu"))  // It's still February there.
+    team.lead.send(Server.people.set_disabled(team.bo_id, true))
+    wait(24h)
+    expect bos_and_cys_rows(team).map(it => (it.share, it.taken)) == [(4.0, 0.0), (4.0, 8.0)]
+  })
 }
 
 test "a new lead is pointed to the invitations" {
