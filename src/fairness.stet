@@ -48,9 +48,23 @@ export query report(_: Staff, db: State, now: Now, span: Span) -> Report {
 
 // It ends today, and begins no earlier than the team's first change.
 fn period_of(db: State, span: Span, today: Date) -> Period {
+  // No share or review is cut off, unless it's older than the span.
+  claim every id: Int {
+    if db.divisions.row(id) is some(it) { not is_cut_off(it.day, result, span) }
+  }
+
+  claim every id: Int {
+    if db.changes.row(id)?.turn is some(it) { not is_cut_off(it.day, result, span) }
+  }
+
   first_day = db.divisions.all_by(it => it.day).limit(1).values().first()?.day else today
   span_start = if span.days is some(days) { today.plus_days(1 - days) } else { none }
   Period { first: min(max(first_day, span_start else first_day), today), last: today }
+}
+
+spec fn is_cut_off(day: Date, period: Period, span: Span) -> Bool {
+  is_too_old = span.days is some(days) and period.last.plus_days(1 - days) is some(it) and day < it
+  day < period.first and not is_too_old
 }
 
 data Activity {

@@ -30,6 +30,7 @@ data Person {
   is_on_rota: Bool = true,
   invitation: Int = 0,
   invited_hour: Int = 0,
+  hand_backs: Int = 0,
   id: Text = "",
 }
 
@@ -178,7 +179,9 @@ fn Trial.act_on_change(edit self) {
       stands_in =
         entry.is_open and entry.reviewer is not none and is_lead(caller) and caller != entry.author
       if @attempt(caller, hand_back_turn(id, entry.turn), is_reviewer or stands_in, 403) {
-        entry.declined.push(entry.reviewer.take() else panic("it has a reviewer"))
+        reviewer = entry.reviewer.take() else panic("it has a reviewer")
+        entry.declined.push(reviewer)
+        @model.people[reviewer].hand_backs += 1
       }
     }
     else => {
@@ -343,6 +346,9 @@ fn Trial.expect_agreement(self) {
     held = @model.held_by(person)
     row = report.reviewers.first_where(it => it.id == @model.people[person].id)
     expect (row?.share else 0.0, row?.taken else 0.0) == points and (row?.open else 0) == held.size
+    expect (row?.finished else 0) == @model.reviews(person).count(it => not it.is_open)
+    expect (row?.handed_back else 0) == @model.people[person].hand_backs
+    expect (row?.share_trend.last() else 0.0, row?.taken_trend.last() else 0.0) == points
     if @model.people[person].account is :active {
       own = @clients[person].send(Server.desk.mine())
       expect (own.share, own.taken) == points and own.to_review.map(it => it.id) == held
