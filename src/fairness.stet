@@ -46,7 +46,7 @@ export query report(_: Staff, db: State, now: Now, span: Span) -> Report {
   Report { period, reviewers: reviewers.sorted_by(it => it.name.lower_ascii()) }
 }
 
-// It ends today, and begins no earlier than the team's first change.
+// It ends today, and leaves out the days before there was anything to count.
 fn period_of(db: State, span: Span, today: Date) -> Period {
   // No share or review is cut off, unless it's older than the span.
   claim every id: Int {
@@ -57,7 +57,7 @@ fn period_of(db: State, span: Span, today: Date) -> Period {
     if db.changes.row(id)?.turn is some(it) { not is_cut_off(it.day, result, span) }
   }
 
-  first_day = db.divisions.all_by(it => it.day).limit(1).values().first()?.day else today
+  first_day = first_active_day(db, today)
   span_start = if span.days is some(days) { today.plus_days(1 - days) } else { none }
   Period { first: min(max(first_day, span_start else first_day), today), last: today }
 }
@@ -65,6 +65,26 @@ fn period_of(db: State, span: Span, today: Date) -> Period {
 spec fn is_cut_off(day: Date, period: Period, span: Span) -> Bool {
   is_too_old = span.days is some(days) and period.last.plus_days(1 - days) is some(it) and day < it
   day < period.first and not is_too_old
+}
+
+// A share needn't come first, since withdrawing a change keeps its hand-backs, and a new time zone
+// can move the date back.
+fn first_active_day(db: State, today: Date) -> Date {
+  claim every id: Int {
+    if db.divisions.row(id) is some(it) { result <= it.day }
+  }
+
+  claim every id: Int {
+    if db.changes.row(id)?.turn is some(it) { result <= it.day }
+  }
+
+  var first = db.divisions.all_by(it => it.day).limit(1).values().first()?.day else today
+  for (_, change) in db.changes.all().to_list() { first = min(first, change.turn?.day else today) }
+  for event in db.history.all_by(it => it.hand_backs).limit(1).values() {
+    first = min(first, calendar.day_at(db.zone, event.at))
+  }
+
+  first
 }
 
 data Activity {
