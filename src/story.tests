@@ -3,6 +3,7 @@ import server/scenarios { TestClient }
 import ./main { play }
 import ./team { away, enter, hand_back_turn, new_team }
 import ./people
+import ./reviews
 
 with scenarios, test_tabs
 
@@ -58,5 +59,14 @@ test "nobody is said to be below their share when they're above it" {
     team.lead.send(Server.people.set_on_rota(team.cy_id, false))
     for _ in 0..2 { _ = enter(team.lead, :small) }
     expect first_deal(team.ann, 4).detail == "Least above their share, of the 2 who could take it."
+  })
+}
+
+test "a link that isn't safe to open can still be read" {
+  play(() => {
+    team = new_team()
+    link = "https://acme@git.example/pull/7"
+    _ = team.ann.send(Server.reviews.enter("Fix", link, :small))
+    expect team.bo.open_tab("/").is_visible(link)
   })
 }
