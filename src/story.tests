@@ -1,5 +1,6 @@
 import test_tabs { css }
 import server/scenarios { TestClient }
+import ./account { signed_in }
 import ./main { play }
 import ./team { away, enter, hand_back_turn, new_team }
 import ./people
@@ -68,5 +69,16 @@ test "a link that isn't safe to open can still be read" {
     link = "https://acme@git.example/pull/7"
     _ = team.ann.send(Server.reviews.enter("Fix", link, :small))
     expect team.bo.open_tab("/").is_visible(link)
+  })
+}
+
+test "each link that's accepted is shown, either to open or else to read" {
+  play(() => {
+    admin = signed_in("admin")
+    host = each("git.example", "", " git.example", "a:b@git.example", "git.example:99999", "[::1")
+    link = "https://{host}{each("", "/a b", `/a\b`)}"
+    _ = admin.send(Server.reviews.enter("Fix", link, :small))
+    tab = admin.open_tab("/changes/1")
+    expect tab.is_visible("Open the code of Fix") != tab.is_visible(link)
   })
 }
