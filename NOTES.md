@@ -40,6 +40,7 @@ The brief leaves these open. Each says what the app does today.
 - A newcomer is on the rota once they accept their invitation, and starts even. The first admin starts off the rota.
 - A change can't be edited, since swapping two titles would swap their reviewers. Withdraw it and enter it again. Withdrawing takes back its shares too, so it goes to the same person if nothing else has happened.
 - A link can't be entered again while a change with exactly that link is open.
+- A link that isn't safe to open, such as one with a user name in it, is shown as plain text.
 - If nobody can take a change, it waits, and is dealt as soon as someone can, oldest first.
 - A change's weight is divided when it's first dealt, and dealing it again leaves the shares alone. But if absences have taken all of its shares by then, it's divided afresh, among those who can take it that day.
 - An absence is whole days in the team's time zone, including its first and last. One person's absences can't overlap.

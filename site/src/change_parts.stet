@@ -27,7 +27,8 @@ pub view StatusMark(status: Status) {
 }
 
 pub view CodeLink(change: Summary) {
-  if change.link is some(link) and safe_href(link) is some(href) {
+  link = change.link else return
+  if safe_href(link) is some(href) {
     <a
       class="button ghost"
       href={href}
@@ -37,5 +38,7 @@ pub view CodeLink(change: Summary) {
     >
       <Icon name={icons.external_link}/>"Code"
     </a>
+  } else {
+    <small class="muted plain-link">{link}</small>
   }
 }
