@@ -1,4 +1,4 @@
-import server/scenarios { Checkpoint, checkpoint, wait }
+import server/scenarios { Checkpoint, checkpoint, set_peer, wait }
 import ./main { play }
 import ./reviews
 import ./team { enter, hand_back_turn, new_team }
@@ -37,5 +37,20 @@ test "a reviewer is told that they can stop" {
     team.ann.send(Server.reviews.withdraw(1))
     wait(1m)
     expect mail_to("bo", since) == ["This change has been withdrawn, so you needn't review it."]
+  })
+}
+
+test "a mail that's held up doesn't ask for a review that has been finished" {
+  play(() => {
+    team = new_team()
+    set_peer("smtp", :down)
+    _ = enter(team.ann, :small)
+    wait(1m)
+    team.bo.send(Server.reviews.finish(1))
+    since = checkpoint()
+    set_peer("smtp", :ok)
+    wait(30m)
+    expect mail_to("bo", since) == []
+    expect mail_to("ann", since) == ["The review of your change is finished."]
   })
 }
