@@ -1,7 +1,8 @@
 import server/scenarios { Checkpoint, checkpoint, set_peer, wait }
 import ./main { play }
+import ./people
 import ./reviews
-import ./team { enter, hand_back_turn, new_team }
+import ./team { away, enter, hand_back_turn, new_team, reviewing }
 
 with scenarios
 
@@ -52,5 +53,31 @@ test "a mail that's held up doesn't ask for a review that has been finished" {
     wait(30m)
     expect mail_to("bo", since) == []
     expect mail_to("ann", since) == ["The review of your change is finished."]
+  })
+}
+
+type Meanwhile = nothing | finish | hand_back | withdraw | absence | off_rota
+
+test "a mail that's held up says that it's your turn just if the review is still on your desk" {
+  play(() => {
+    team = new_team()
+    set_peer("smtp", :down)
+    _ = enter(team.ann, :small)
+    wait(1m)
+    match each(Meanwhile.all) {
+      :nothing => {}
+      :finish => team.bo.send(Server.reviews.finish(1))
+      :hand_back => _ = team.lead.send(hand_back_turn(1, 1))
+      :withdraw => team.ann.send(Server.reviews.withdraw(1))
+      :absence => _ = away(team, team.bo_id, 1, 1)
+      :off_rota => team.lead.send(Server.people.set_on_rota(team.bo_id, false))
+    }
+
+    since = checkpoint()
+    set_peer("smtp", :ok)
+    wait(30m)
+    for (name, person) in [("bo", team.bo), ("cy", team.cy)] {
+      expect mail_to(name, since).count(it => it.contains("your turn")) == reviewing(person).size
+    }
   })
 }
