@@ -48,4 +48,4 @@ The brief leaves these open. Each says what the app does today.
 - An absence may be recorded late. The share that its person gathered on those days goes to the others who shared each change, or is dropped if there were none. Open reviews that they were dealt on those days are dealt again, even if they're back, and return to them only in their turn. They keep the credit for what they finished.
 - Shortening or removing an absence puts back any share that recording it took away, unless that change has been divided afresh since. It gives none for changes that were dealt while it stood, and brings back no review that someone else now has.
 - Shares are exact for up to 22 people. With more, the few billionths of a point that don't divide go to one of them.
-- A reviewer is mailed when they're dealt a change or it's withdrawn, and an author when its review is finished.
+- A reviewer is mailed when they're dealt a change or it's withdrawn, and an author when its review is finished. "Your turn" isn't sent if the review has left their desk by then.

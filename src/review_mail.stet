@@ -55,8 +55,8 @@ fn send(job: jobs.Job<Notice>) {
   Notice { change_id, person_id, news } = job.value
   change = database.state().changes.get(change_id) else panic("a change is never removed")
   member = database.members().get(person_id) else return
-  has_moved_on = news is :dealt and change.reviewer_id() != person_id
-  if member.disabled or has_moved_on { return }
+  is_on_their_desk = change.is_open() and change.reviewer_id() == person_id
+  if member.disabled or (news is :dealt and not is_on_their_desk) { return }
 
   mailer = mail_settings.mailer()
   address =
