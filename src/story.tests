@@ -63,6 +63,17 @@ test "nobody is said to be below their share when they're above it" {
   })
 }
 
+test "the winner of a tie isn't said to be below their share when they're above it" {
+  play(() => {
+    team = new_team()
+    for _ in 0..2 { _ = enter(team.lead, :large) }
+    _ = enter(team.cy, :small)
+    expect first_deal(team.lead, 3).line.all(it => it.points < 0.0)
+    expect first_deal(team.ann, 3).detail
+      == "Tied for first in line, and had waited longest for a review."
+  })
+}
+
 test "a link that isn't safe to open can still be read" {
   play(() => {
     team = new_team()
