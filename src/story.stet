@@ -67,8 +67,8 @@ fn why_first(line: [Candidate]) -> Text {
     place = if first.shortfall > 0 { "Furthest below" } else { "Least above" }
     "{place} their share, of the {line.size} who could take it."
   } else if first.last_turn < second.last_turn {
-    "Tied for furthest below their share, and had waited longest for a review."
+    "Tied for first in line, and had waited longest for a review."
   } else {
-    "Tied with others who had never had a review, and has been on the team longest."
+    "Tied with others who had no open or finished review, and was invited first."
   }
 }

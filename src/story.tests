@@ -19,7 +19,7 @@ test "a change's screen says what happened to it, why, and who shares it" {
     expect tab.texts(css(".step strong, .step p")) == [
       "ann asked for a review",
       "Dealt to bo",
-      "Tied with others who had never had a review, and has been on the team longest.",
+      "Tied with others who had no open or finished review, and was invited first.",
       "Admin handed it back for bo",
       "“I don't know this code”",
       "Dealt to cy",
