@@ -88,7 +88,7 @@ test "the lead finds the team's time zone by its city" {
   })
 }
 
-test "someone who looks in while they're away is told that nothing is piling up" {
+test "someone who looks in while they're away is told when that ends" {
   play(() => {
     team = new_team()
     _ = away(team, team.bo_id, 1, 5)

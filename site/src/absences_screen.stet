@@ -22,7 +22,7 @@ view AbsencesScreen() at "/absences" in Shell {
   <header>
     <hgroup>
       <h1>"Absences"</h1>
-      <p>"Nobody gathers share while away, so there's nothing to catch up on afterward."</p>
+      <p>"Nobody gathers share or is dealt reviews while they're away."</p>
     </hgroup>
     if @me.is_lead {
       <button class="primary" on.click={@is_recording = true}>

@@ -22,7 +22,7 @@ view DeskScreen() at "/" in Shell {
   </header>
   if @mine.away_through is some(last) {
     <p class="alert warning">
-      "You're away through {locale.date(last)}. Nothing is piling up for you."
+      "You're away through {locale.date(last)}. Until then you gather no share and aren't dealt reviews."
     </p>
   } else if not @mine.is_on_rota {
     <p class="alert">"You're off the rota, so you gather no share and aren't dealt reviews."</p>
