@@ -1,3 +1,4 @@
+import calls
 import test_tabs { BrowserTab, css }
 import server/scenarios { wait }
 import ./absences { move_to }
@@ -67,6 +68,16 @@ test "each person's lines follow their running totals, and an absence is shaded"
 fn heights(tab: BrowserTab, line: Str) -> Text {
   points = tab.attribute(line, "points") else ""
   points.split(' ').list().map(point => (point.cut(',').1 else "").replace(".0", "")).join(" ")
+}
+
+test "a long name doesn't stretch its chart out of step with the others" {
+  set_time_limit(2m)
+  play(() => {
+    team = new_team()
+    _ = team.bo.send(Server.account.rename(calls.Edit.of("bo", "w".repeat(each(40, 100)))))
+    widths = team.lead.open_tab("/fairness").bounding_boxes(css("figure svg")).map(it => it.width)
+    expect widths.size == 3 and widths.all(it => (it - widths[0]).abs() < 1.0)
+  })
 }
 
 fn bos_and_cys_rows(team: Team) -> List<Reviewer> {
