@@ -93,3 +93,19 @@ test "withdrawing an invitation removes that person's absences, and nobody else'
     expect team.lead.send(Server.whereabouts.everyone()).absences.map(it => it.absence) == [kept]
   })
 }
+
+// The rules let a lead remove or reset any teammate's row, so only the accounts refuse these.
+test "someone who has accepted can't be invited again, or have their invitation withdrawn"
+    with scenarios {
+  play(() => {
+    team = new_team()
+    if each(true, false) { team.lead.send(Server.people.set_disabled(team.bo_id, true)) }
+    before = team.lead.send(Server.people.list())
+    inviting = Server.people.invite("bo", each("bo@example.com", "BO@example.com"), :member)
+    for call in [inviting, Server.people.withdraw(team.bo_id)] {
+      expect team.lead.post_call(call).status() == 409
+    }
+
+    expect team.lead.send(Server.people.list()) == before
+  })
+}

@@ -383,3 +383,18 @@ test "a release doesn't start on shares that are unequal, or that belong to no c
 
   expect not rules.shares_are_equal(State {}, rows)
 }
+
+test "a release doesn't start on a total that's wrong, missing or nobody's" {
+  var rows = sample_state()
+  expect rules.shares_add_up(State {}, rows) and rules.work_adds_up(State {}, rows)
+  if each(true, false) {
+    id = each("bo", "lea", "stranger", "")
+    rows.share_totals.put(id, 1)
+    rows.taken_totals.put(id, 1)
+  } else {
+    rows.share_totals.remove("bo")
+    rows.taken_totals.remove("bo")
+  }
+
+  expect not rules.shares_add_up(State {}, rows) and not rules.work_adds_up(State {}, rows)
+}

@@ -28,6 +28,7 @@ pub view StatusMark(status: Status) {
 
 pub view CodeLink(change: Summary) {
   link = change.link else return
+
   if safe_href(link) is some(href) {
     <a
       class="button ghost"
