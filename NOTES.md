@@ -1,14 +1,26 @@
 # Notes
 
 ## Open questions
-The brief leaves these open. Each says what the app does today.
+
+### Where the app falls short of the brief
+Please decide these before a release. Every proof permits them, each cure has a cost, and src/open_questions.tests shows them happening.
+
+- **Should an author be able to withdraw a change once it's dealt?** They can, and that lets them choose their reviewer: they enter it until it reaches the person they want, and withdraw the other copies. Leaving out the link, or adding a slash, gets past the check for duplicates. The copies stay in the history, but cost nothing. If only the reviewer or another lead could withdraw it, each decoy would need someone else's help, and so would each honest slip. No rule can stop an author from picking their moment.
+- **Should a lead be able to steer their own change?** They can take others off the rota for a moment, or record an absence for its reviewer and then remove it. The history doesn't say who did either. It could, or such edits could need a second lead, which a small team may not have.
+- **Should someone make up the reviews that moved on when their leave began?** They do, since they lose the credit and keep the share. With two reviewers, one who leaves even, holding two large reviews, comes back to the next 32 small ones in a row. If the same amount of share moved with each review, they'd come back as they left. But shares would no longer be equal, and it would pay to sit on reviews before leave.
+- **Should the first person back get everything that has waited?** They do. If ten changes wait while all the reviewers are away, whoever returns first is dealt all ten, even if the rest are back a day later. Dealing a few each day would spread them, and keep their authors waiting longer.
+
+### What the brief leaves open
+Each says what the app does today.
 
 - **Who is "eligible"?** Anyone on the rota, apart from the change's author and whoever has handed it back. There are no areas of expertise, since an author who picked an area that one person knows would be choosing the reviewer.
 - **What does each size weigh?** Small is 1 point, medium 3 and large 8.
 - **Does handing back cancel your share?** No. The credit for the work moves to the next reviewer, and the shares stay. Otherwise someone could hand back every large change and still look even.
 - **May teammates see the chart?** No, since it says who is next, and an author could time a change by it. Each sees their own figures. These aren't secrets: someone patient could work them out from the history.
-- **Is a one-day absence enough to move someone's open reviews?** Yes, so that no author waits for a person who is away. They lose the credit for any that they had begun, as they do if a change is withdrawn.
-- **How far does "an author can't choose" go?** No call names a reviewer. But an author could enter a decoy first, and a lead who writes changes also runs the rota and the absences. The app doesn't stop those. It keeps every change, even a withdrawn one, with who was in line for it.
+- **Is a one-day absence enough to move someone's open reviews?** Yes, so that no author waits for a person who is away. They lose the credit for any that they had begun, as they do if a change is withdrawn. Nobody is mailed when an absence or a lead's hand-back takes a review from them.
+- **What if everyone hands a change back?** It waits for someone new, however long that takes, and nobody is mailed. The only way to offer it to them again is to withdraw it and enter it afresh. A lead could be allowed to reopen it to everyone.
+- **May two people have the same name?** Yes, and anyone can rename themselves. Only the People screen tells them apart, so a lead could record an absence for the wrong one. Names could be made unique.
+- **Is there a limit on how much one teammate may enter?** No, since everyone is invited. With 10,000 of the largest changes open, each entry takes a tenth of a second, and a search that's made to be slow takes 16 seconds of a core. Other callers are still served.
 
 ## Rules that always hold
 
@@ -36,7 +48,7 @@ The brief leaves these open. Each says what the app does today.
 
 ## Other rules that you'd notice
 - A review counts as taken from the moment that it's dealt. One that's handed back, moved on or withdrawn stops counting, both as work and as the end of a wait.
-- Someone who has never had a review has waited longest. Among several, it's whoever was invited first, going by their latest invitation.
+- Someone who has no open or finished review has waited longest. Among several, it's whoever was invited first, going by their latest invitation.
 - A newcomer is on the rota once they accept their invitation, and starts even. The first admin starts off the rota.
 - A change can't be edited, since swapping two titles would swap their reviewers. Withdraw it and enter it again. Withdrawing takes back its shares too, so it goes to the same person if nothing else has happened.
 - A link can't be entered again while a change with exactly that link is open.
@@ -47,5 +59,6 @@ The brief leaves these open. Each says what the app does today.
 - When someone's absence begins, or their account is disabled, their open reviews are dealt again. Someone who is only taken off the rota keeps theirs.
 - An absence may be recorded late. The share that its person gathered on those days goes to the others who shared each change, or is dropped if there were none. Open reviews that they were dealt on those days are dealt again, even if they're back, and return to them only in their turn. They keep the credit for what they finished.
 - Shortening or removing an absence puts back any share that recording it took away, unless that change has been divided afresh since. It gives none for changes that were dealt while it stood, and brings back no review that someone else now has.
+- The lead's report counts a review on the day that it was dealt, so a short span leaves out older ones, even if they're still open.
 - Shares are exact for up to 22 people. With more, the few billionths of a point that don't divide go to one of them.
 - A reviewer is mailed when they're dealt a change or it's withdrawn, and an author when its review is finished. "Your turn" isn't sent if the review has left their desk by then.

@@ -1,6 +1,6 @@
 # Fair Review Turns
 
-A code review rota for one team. An author enters a change as small, medium or large. Its weight is divided among the teammates who are present and eligible, and it goes to whoever is furthest below their share. Nobody gathers share while away, so nobody comes back to a backlog. Reviewers finish a review or hand it back, and a lead records absences and sees how evenly the work has fallen. NOTES.md has the rules, and the questions that the brief left open.
+A code review rota for one team. An author enters a change as small, medium or large. Its weight is divided among the teammates who are present and eligible, and it goes to whoever is furthest below their share. Nobody gathers share while away, so nobody has to make up for the changes that were dealt without them. Reviewers finish a review or hand it back, and a lead records absences and sees how evenly the work has fallen. NOTES.md has the rules, and the open questions. Four of those are ways in which an author can still steer a review, or someone can still come back to a backlog.
 
 ## Starting it
 
@@ -26,17 +26,20 @@ To check it, run `stet prove --thorough` and `stet test --thorough --scripts`. A
 - Only a lead says who is on the rota, marks someone as having left, or changes an absence or the time zone.
 - Nothing in a change's history is edited or removed.
 
-**Proved of the functions that decide** (src/dealing.stet, src/ledger.stet, src/access.stet and src/privacy.stet):
-- Whenever the ledger saves a new reviewer, nobody else who is present and eligible is further below their share, or is tied and has waited longer. A wait is counted from the latest review that the person holds or has finished.
+**Proved of the functions that decide** (src/dealing.stet, src/ledger.stet, src/access.stet, src/fairness.stet and src/privacy.stet):
+- Whenever the ledger saves a new reviewer, nobody else who is present and eligible is further below their share, or is tied and has waited longer. That goes by the day on the turn, which is only checked to be today. A wait is counted from the latest review that the person holds or has finished.
 - The check on finishing, handing back and withdrawing lets through just those whom NOTES.md allows.
+- The days that the lead's report covers cut off no share or review in the chosen span. Adding them up, and counting hand-backs, are only tested.
 - One function alone opens an absence's note, and only for a lead or the person who is away. Its text makes no difference to what anyone else gets from the five queries that a teammate may call. A new query has to be added to that proof by hand.
 
 **Where the proofs stop:**
 - They take the calendar's word for today's date and for when it ends, and trust Stet's store, accounts and jobs. The dates, the alarm going off, and a disabled account being marked as having left are only tested.
 - Those about shares and totals say that right books stay right. A new server's are proved right, and a new release checks the rows that it starts on. That check is proved to be enough for the shares. For the totals it's the store's own.
-- They don't say that a valid request is accepted in the end. That's tested.
+- They don't say that a valid request is accepted in the end, or that an absence is saved as the lead entered it. Those are tested.
+- They let a lead remove any teammate's row. It's only tested that this is refused for someone who has joined.
+- They judge one transaction at a time. They don't say that an author can't steer a review by several, or that someone's standing is the same after their leave as before it.
 
-**Checked on every save, and not proved:** that every review which a transaction dealt went to whoever was due at that point, even if it bypassed the ledger (src/turn_order.stet). That covers the numbering of turns, and the last tie-break, by invitation.
+**Checked on every save, and not proved:** that every review which a transaction dealt went to whoever was due at that point, even if it bypassed the ledger (src/turn_order.stet). That covers the numbers and days of turns, and the last tie-break, by invitation.
 
 **Only tested:** everything else. That includes simultaneous requests, crashes and lost replies, that each event and each hand-back's reason gets into the history, that no mutation's reply gives away a note, who may see the chart or an email address, the mail, and all that the page shows. src/model.tests compares the server with a plain model over random histories, in which up to six people join, leave, go away and change time zone. src/state.tests breaks each rule on purpose, to see that it's refused.
 

@@ -32,7 +32,7 @@ export mutation enter(
   Dealt(db, id)
 }
 
-// Otherwise an author could enter a change twice, and keep the reviewer that they like better.
+// This catches a change that's entered twice by mistake. It's easy to get around on purpose.
 fn refuse_duplicate(db: State, link: Str) {
   for (id, change) in db.changes.all_by(it => it.open).to_list() {
     if change.link == link {
@@ -67,8 +67,8 @@ export mutation hand_back(
   Dealt(db, id)
 }
 
-// This leaves the books as if the change had never been entered, so an author can't get another
-// reviewer by withdrawing it and trying again.
+// This takes back the change's shares and its credit, so entering it again at once gives the same
+// reviewer. Any deal in between can change that (see the open questions in NOTES.md).
 export mutation withdraw(user: User, edit db: State, edit tx: Tx, id: Int) {
   change = access.change_for(db, user, id, :withdraw)
   db.divisions.remove(id)

@@ -1,0 +1,62 @@
+// Each of these shows a harm that every claim permits, and that NOTES.md asks the owner about. They
+// record what the app does today, and not what it should do, so change them with the answer.
+import calls { Seen }
+import server/scenarios { wait }
+import ./absences
+import ./main { play }
+import ./people
+import ./reviews
+import ./team { away, enter, figures, new_team, reviewing }
+
+with scenarios
+
+test "an author gets the reviewer they want, by entering a change twice and withdrawing one" {
+  play(() => {
+    team = new_team()
+    link = "https://git.example/pull/7"
+    second_link: Text? = each(none, some("{link}/"))
+    expect team.ann.send(Server.reviews.enter("Fix", link, :large)).reviewer == "bo"
+    expect team.ann.send(Server.reviews.enter("Fix", second_link, :large)).reviewer == "cy"
+    team.ann.send(Server.reviews.withdraw(1))
+    expect figures(team) == [(0.0, 0.0), (4.0, 0.0), (4.0, 8.0)]
+  })
+}
+
+test "a lead gets the reviewer they want, by a brief change to the rota or the absences" {
+  play(() => {
+    team = new_team()
+    if each(true, false) {
+      team.lead.send(Server.people.set_on_rota(team.ann_id, false))
+      _ = enter(team.lead, :large)
+      team.lead.send(Server.people.set_on_rota(team.ann_id, true))
+    } else {
+      expect enter(team.lead, :large) == "ann"
+      team.lead.send(Server.absences.remove(Seen.of(away(team, team.ann_id, 1, 1))))
+    }
+
+    expect reviewing(team.bo) == [1]
+  })
+}
+
+test "someone who was even when their leave began has to make up the reviews that moved on" {
+  play(() => {
+    team = new_team()
+    for _ in 0..4 { _ = enter(team.ann, :large) }
+    expect figures(team)[1] == (16.0, 16.0)
+    _ = away(team, team.bo_id, 2, 5)
+    wait(120h)
+    for _ in 0..32 { expect enter(team.ann, :small) == "bo" }
+    expect enter(team.ann, :small) == "cy"
+  })
+}
+
+test "the first person back gets every change that has waited, and keeps them" {
+  play(() => {
+    team = new_team()
+    _ = away(team, team.bo_id, 1, 4)
+    _ = away(team, team.cy_id, 1, 5)
+    for _ in 0..10 { _ = enter(team.ann, :large) }
+    wait(120h)
+    expect reviewing(team.bo).size == 10 and reviewing(team.cy) == []
+  })
+}
