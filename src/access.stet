@@ -93,6 +93,7 @@ spec fn is_allowed(user: User, change: Change, action: Action) -> Bool {
   match action {
     :finish => change.status is :in_review and is_reviewer and not is_author
     :hand_back => change.status is :in_review and (is_reviewer or is_lead) and not is_author
-    :withdraw => change.is_open() and (is_author or is_lead)
+    :withdraw if change.status is :waiting => is_author or is_lead
+    :withdraw => change.status is :in_review and (is_reviewer or is_lead) and not is_author
   }
 }

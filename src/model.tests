@@ -185,7 +185,13 @@ fn Trial.act_on_change(edit self) {
       }
     }
     else => {
-      may_withdraw = entry.is_open and (caller == entry.author or is_lead(caller))
+      may_withdraw = entry.is_open
+        and if caller == entry.author {
+          entry.reviewer is none
+        } else {
+          is_reviewer or is_lead(caller)
+        }
+
       if @attempt(caller, Server.reviews.withdraw(id), may_withdraw, 403) {
         entry = Entry { author: entry.author, sixtieths: 0, is_open: false }
       }

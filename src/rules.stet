@@ -41,16 +41,25 @@ pub fn entries_are_fixed(before: State, after: State, tx: Tx) -> Bool {
   })
 }
 
-// Its reviewer may finish it, and its author or a lead may withdraw it.
+// Its reviewer may finish it. They or a lead may withdraw it, and so may its author while it waits.
 pub fn closing_is_allowed(before: State, after: State, tx: Tx) -> Bool {
   after.changes.all_changes(before.changes, (_, was, now) => {
     change = now else return false
     earlier = was else return change.is_open()
     earlier.is_open() and match change.status {
       :finished => earlier.reviewer_id() == tx.user_id and change.turn == earlier.turn
-      :withdrawn => earlier.author_id == tx.user_id or roles.is_lead(tx.role)
+      :withdrawn =>
+        (earlier.reviewer_id() else earlier.author_id) == tx.user_id or roles.is_lead(tx.role)
       :waiting | :in_review => true
     }
+  })
+}
+
+// Whatever their role, an author who could do that could keep just the reviewer that they wanted.
+pub fn authors_keep_their_reviewers(before: State, after: State, tx: Tx) -> Bool {
+  after.changes.all_changes(before.changes, (_, was, now) => {
+    (some(earlier), some(change)) = (was, now) else return true
+    earlier.author_id != tx.user_id or earlier.turn is none or change.status is not :withdrawn
   })
 }
 

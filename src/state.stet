@@ -150,6 +150,12 @@ pub State is saved_state.Stored {
     )
     proved require endings
 
+    own_withdrawals = tx.keeps_rule(
+      "nobody withdraws their own change while it has a reviewer",
+      rules.authors_keep_their_reviewers(before, after, tx),
+    )
+    proved require own_withdrawals
+
     hand_backs = tx.keeps_rule(
       "only its reviewer or a lead hands a review back, and never its author",
       rules.handing_back_is_allowed(before, after, tx),
