@@ -5,7 +5,6 @@
 ### Where the app falls short of the brief
 Please decide these before a release. Every proof permits them, each cure has a cost, and src/open_questions.tests shows them happening.
 
-- **Should an author be able to withdraw a change once it's dealt?** They can, and that lets them choose their reviewer: they enter it until it reaches the person they want, and withdraw the other copies. Leaving out the link, or adding a slash, gets past the check for duplicates. The copies stay in the history, but cost nothing. If only the reviewer or another lead could withdraw it, each decoy would need someone else's help, and so would each honest slip. No rule can stop an author from picking their moment.
 - **Should a lead be able to steer their own change?** They can take others off the rota for a moment, or record an absence for its reviewer and then remove it. The history doesn't say who did either. It could, or such edits could need a second lead, which a small team may not have.
 - **Should someone make up the reviews that moved on when their leave began?** They do, since they lose the credit and keep the share. With two reviewers, one who leaves even, holding two large reviews, comes back to the next 32 small ones in a row. If the same amount of share moved with each review, they'd come back as they left. But shares would no longer be equal, and it would pay to sit on reviews before leave.
 - **Should the first person back get everything that has waited?** They do. If ten changes wait while all the reviewers are away, whoever returns first is dealt all ten, even if the rest are back a day later. Dealing a few each day would spread them, and keep their authors waiting longer.
@@ -26,10 +25,11 @@ Each says what the app does today.
 
 ### Who may do what
 - A visitor sees only the sign-in form. Nobody joins without an invitation.
-- A teammate sees every change and its history, who is away when, and their own share. They enter changes in their own name, and withdraw their own.
+- A teammate sees every change and its history, who is away when, and their own share. They enter changes in their own name.
+- Nobody withdraws their own change while it has a reviewer. Only that reviewer, or a lead who didn't write it, may. A waiting change may be withdrawn by its author or any lead.
 - Only a change's reviewer finishes it.
 - Only its reviewer, or a lead who didn't write it, hands a review back, and always with a reason.
-- Only a lead records absences, sees the chart, invites or disables people, says who is on the rota, and sets the team's time zone. A lead may withdraw anyone's change.
+- Only a lead records absences, sees the chart, invites or disables people, says who is on the rota, and sets the team's time zone.
 - An admin is a lead who also gives out roles.
 - Only the leads and the person who is away can read an absence's note.
 
@@ -50,7 +50,7 @@ Each says what the app does today.
 - A review counts as taken from the moment that it's dealt. One that's handed back, moved on or withdrawn stops counting, both as work and as the end of a wait.
 - Someone who has no open or finished review has waited longest. Among several, it's whoever was invited first, going by their latest invitation.
 - A newcomer is on the rota once they accept their invitation, and starts even. The first admin starts off the rota.
-- A change can't be edited, since swapping two titles would swap their reviewers. Withdraw it and enter it again. Withdrawing takes back its shares too, so it goes to the same person if nothing else has happened.
+- A change can't be edited, since swapping two titles would swap their reviewers. It has to be withdrawn and entered again. Withdrawing takes back its shares too, so it goes to the same person if nothing else has happened.
 - A link can't be entered again while a change with exactly that link is open.
 - A link that isn't safe to open, such as one with a user name in it, is shown as plain text.
 - If nobody can take a change, it waits, and is dealt as soon as someone can, oldest first.

@@ -30,7 +30,7 @@ fieldset[name=code] { display: contents }
 .pair { display: grid; gap: 1rem; grid-template-columns: repeat(auto-fit, minmax(9rem, 1fr)) }
 .roomy { gap: 2rem }
 .row.actions { flex: 0 1 auto; gap: .25rem; margin-inline-start: auto }
-.plain-link { overflow-wrap: anywhere }
+.plain-link, .withdrawal-hint { overflow-wrap: anywhere }
 
 .with-aside { display: grid; gap: 2rem; grid-template-columns: minmax(0, 1fr); align-items: start }
 @media (width >= 72rem) { .with-aside { grid-template-columns: minmax(0, 1fr) 21rem } }

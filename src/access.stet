@@ -51,11 +51,20 @@ type Part = author | reviewer | onlooker
 pub fn refusal(user: User, change: Change, action: Action) -> Str? {
   if change.status is :finished { return "This review has already been finished." }
   if change.status is :withdrawn { return "This change has been withdrawn." }
-  if change.status is :waiting and action is not :withdraw {
-    return "This change is waiting for a reviewer."
-  }
+  is_waiting = change.status is :waiting
+  if is_waiting and action is not :withdraw { return "This change is waiting for a reviewer." }
 
-  refusal_by_part(action, part_in(user, change), is_lead: roles.is_lead(user.role))
+  (part, is_lead) = (part_in(user, change), roles.is_lead(user.role))
+  if not is_waiting { return refusal_in_review(action, part, is_lead) }
+  if part is :author or is_lead { return none }
+  "Only its author or a lead can withdraw a change that's waiting."
+}
+
+// Whom `user` should ask to withdraw this change, if it's theirs and they can't.
+pub fn whom_to_ask(db: State, user: User, change: Change) -> Text? {
+  if change.status is not :in_review or part_in(user, change) is not :author { return none }
+  lead = if roles.is_lead(user.role) { "another lead" } else { "a lead" }
+  "{db.name_of(try change.reviewer_id())} or {lead}"
 }
 
 fn part_in(user: User, change: Change) -> Part {
@@ -64,13 +73,13 @@ fn part_in(user: User, change: Change) -> Part {
 }
 
 // The first row that matches wins.
-table refusal_by_part(action: Action, part: Part, is_lead: Bool) -> Str? {
-  :hand_back              | :author   | _    => "An author can't change who reviews their change."
-  :finish or :hand_back   | :reviewer | _    => none
-  :withdraw               | :author   | _    => none
-  :hand_back or :withdraw | _         | true => none
-  :finish or :hand_back   | _         | _    => "This review isn't with you."
-  :withdraw               | _         | _    => "Only its author or a lead can withdraw a change."
+table refusal_in_review(action: Action, part: Part, is_lead: Bool) -> Str? {
+  :hand_back              | :author   | _     => "An author can't change who reviews their change."
+  :withdraw               | :author   | true  => "Ask its reviewer or another lead to withdraw it."
+  :withdraw               | :author   | false => "Ask its reviewer or a lead to withdraw it."
+  _                       | :reviewer | _     => none
+  :hand_back or :withdraw | _         | true  => none
+  _                       | _         | _     => "This review isn't with you."
 }
 
 // Every teammate may read every change.

@@ -1,7 +1,7 @@
 import test_tabs { BrowserTab, css }
 import server/scenarios { becomes_true, wait }
 import ./main { play }
-import ./team { enter, figures, hand_back_turn, new_team, reviewing }
+import ./team { away, enter, figures, hand_back_turn, new_team, reviewing }
 
 with scenarios, test_tabs
 
@@ -17,7 +17,8 @@ test "an author asks for a review, and it appears on the reviewer's desk" {
     ann.click(css("input[value=medium]"))
     ann.click("Find a reviewer")
     expect ann.is_visible("#1 goes to bo.") and ann.value("What's the change?") == ""
-    expect ann.texts(css("#authored small")) == ["#1 · with bo · now"]
+    expect ann.texts(css("#authored small"))
+      == ["#1 · with bo · now", "To withdraw it, ask bo or a lead."]
 
     expect becomes_true(5s, () => bo.texts(css("#to-review .title")) == ["Cache the index"])
     expect bo.attribute("Open the code of Cache the index", "href") == "https://git.example/pull/7"
@@ -72,15 +73,35 @@ test "one reviewer hands a review back with a reason, and the next finishes it" 
   })
 }
 
-test "all that an author can do to their change is withdraw it" {
+test "an author whose change has a reviewer has no buttons, and is told whom to ask" {
   play(() => {
     team = new_team()
+    (author, lead) = each((copy team.cy, "a lead"), (copy team.lead, "another lead"))
+    _ = enter(author, :small, title: "Fix")
+    for address in ["/", "/changes/1"] {
+      tab = author.open_tab(address)
+      expect tab.count(css(".actions button")) == 0
+      expect tab.is_visible("To withdraw it, ask ann or {lead}.")
+      reviewers_tab = team.ann.open_tab(address)
+      expect reviewers_tab.is_visible("Withdraw Fix")
+      expect not reviewers_tab.screen().contains("To withdraw it")
+    }
+  })
+}
+
+test "all that an author can do to their waiting change is withdraw it" {
+  play(() => {
+    team = new_team()
+    for id in [team.bo_id, team.cy_id] { _ = away(team, id, 1, 1) }
     _ = enter(team.ann, :small, title: "Fix")
     tab = team.ann.open_tab("/")
     expect tab.texts(css("#authored button")) == ["Withdraw"]
     tab.click("Withdraw Fix")
     tab.click(css("dialog .danger"))
-    expect tab.is_visible("You aren't waiting for any reviews.") and reviewing(team.bo) == []
+    expect tab.is_visible("You aren't waiting for any reviews.")
+    tab.close()
+    wait(24h)
+    expect reviewing(team.bo) == []
   })
 }
 

@@ -90,7 +90,7 @@ test "a hand-back is counted, even if the team's first changes have been withdra
     team = new_team()
     _ = enter(team.ann, :large)
     _ = team.bo.send(hand_back_turn(1, 1))
-    team.ann.send(Server.reviews.withdraw(1))
+    team.lead.send(Server.reviews.withdraw(1))
     wait(24h)
     expect bos_and_cys_rows(team).map(it => it.handed_back) == [1, 0]
   })

@@ -5,22 +5,9 @@ import server/scenarios { wait }
 import ./absences
 import ./main { play }
 import ./people
-import ./reviews
 import ./team { away, enter, figures, new_team, reviewing }
 
 with scenarios
-
-test "an author gets the reviewer they want, by entering a change twice and withdrawing one" {
-  play(() => {
-    team = new_team()
-    link = "https://git.example/pull/7"
-    second_link: Text? = each(none, some("{link}/"))
-    expect team.ann.send(Server.reviews.enter("Fix", link, :large)).reviewer == "bo"
-    expect team.ann.send(Server.reviews.enter("Fix", second_link, :large)).reviewer == "cy"
-    team.ann.send(Server.reviews.withdraw(1))
-    expect figures(team) == [(0.0, 0.0), (4.0, 0.0), (4.0, 8.0)]
-  })
-}
 
 test "a lead gets the reviewer they want, by a brief change to the rota or the absences" {
   play(() => {

@@ -35,7 +35,7 @@ test "a reviewer is told that they can stop" {
     _ = enter(team.ann, :small)
     wait(1m)
     since = checkpoint()
-    team.ann.send(Server.reviews.withdraw(1))
+    team.lead.send(Server.reviews.withdraw(1))
     wait(1m)
     expect mail_to("bo", since) == ["This change has been withdrawn, so you needn't review it."]
   })
@@ -68,7 +68,7 @@ test "a mail that's held up says that it's your turn just if the review is still
       :nothing => {}
       :finish => team.bo.send(Server.reviews.finish(1))
       :hand_back => _ = team.lead.send(hand_back_turn(1, 1))
-      :withdraw => team.ann.send(Server.reviews.withdraw(1))
+      :withdraw => team.lead.send(Server.reviews.withdraw(1))
       :absence => _ = away(team, team.bo_id, 1, 1)
       :off_rota => team.lead.send(Server.people.set_on_rota(team.bo_id, false))
     }

@@ -68,7 +68,7 @@ export mutation hand_back(
 }
 
 // This takes back the change's shares and its credit, so entering it again at once gives the same
-// reviewer. Any deal in between can change that (see the open questions in NOTES.md).
+// reviewer. Any deal in between can change that.
 export mutation withdraw(user: User, edit db: State, edit tx: Tx, id: Int) {
   change = access.change_for(db, user, id, :withdraw)
   db.divisions.remove(id)

@@ -77,8 +77,8 @@ test "withdrawing undoes a deal, so entering the change again gives the same rev
   play(() => {
     team = new_team()
     expect enter(team.ann, :large) == "bo"
-    expect team.bo.send(Server.reviews.withdraw(1)) fails e and e.kind is :forbidden
-    team.ann.send(Server.reviews.withdraw(1))
+    expect team.cy.send(Server.reviews.withdraw(1)) fails e and e.kind is :forbidden
+    team.bo.send(Server.reviews.withdraw(1))
     expect figures(team) == [(0.0, 0.0), (0.0, 0.0), (0.0, 0.0)]
     expect enter(team.ann, each(ChangeSize.all)) == "bo"
   })
@@ -99,7 +99,10 @@ test "of a finish and a withdrawal at the same moment, just one succeeds" {
   play(() => {
     team = new_team()
     _ = enter(team.ann, :large)
-    racing = [(copy team.bo, Server.reviews.finish(1)), (copy team.ann, Server.reviews.withdraw(1))]
+    racing = [
+      (copy team.bo, Server.reviews.finish(1)),
+      (copy team.lead, Server.reviews.withdraw(1)),
+    ]
     replies = simulate(only: [], () => tasks.map_index(2, i => racing[i].0.post_call(racing[i].1)))
     expect replies.count(reply => reply.status() == 200) == 1
     expect figures(team)[1] == if replies[0].status() == 200 { (4.0, 8.0) } else { (0.0, 0.0) }

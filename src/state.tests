@@ -170,7 +170,7 @@ test "a weight is divided equally, even if the sums would be right otherwise" {
 }
 
 test "a withdrawn change can't keep its shares" {
-  expect broken_by("ann", db => {
+  expect broken_by("bo", db => {
     rewrite(edit db, 1, it => Change { ..it, status: :withdrawn, turn: none })
   }) == "a weight is divided equally"
 }
@@ -224,6 +224,23 @@ test "a change is only closed once, by someone who may" {
   var reopened = copy closed
   rewrite(edit reopened, 1, it => Change { ..it, status: :in_review })
   expect not rules.closing_is_allowed(closed, reopened, saved_state.fake_tx("bo", Moment.epoch()))
+}
+
+fn withdraw_in_review(edit db: State) {
+  drop_shares(edit db, 1)
+  rewrite(edit db, 1, it => Change { ..it, status: :withdrawn, turn: none })
+}
+
+test "nobody withdraws their own change while it has a reviewer" {
+  expect broken_by("bo", withdraw_in_review) is none
+  expect broken_by("lea", withdraw_in_review) is none
+  expect broken_by(each("ann", "cy"), withdraw_in_review)
+    == "a change is only closed once, by someone who may"
+
+  var before = sample_state()
+  rewrite(edit before, 1, it => Change { ..it, author_id: "lea" })
+  expect broken_from(before, "lea", withdraw_in_review)
+    == "nobody withdraws their own change while it has a reviewer"
 }
 
 fn hand_back(edit db: State) {

@@ -24,6 +24,7 @@ pub data Summary {
   reviewer: Text?,
   entered_at: Moment,
   allowed: List<Action>,
+  whom_to_ask: Text?,  // for an author who can't withdraw it themselves
 }
 
 pub Summary is fields.Fields
@@ -40,5 +41,6 @@ pub fn Summary.new(db: State, user: User, id: Int, change: Change) -> Summary {
     reviewer: change.turn.map(turn => db.name_of(turn.reviewer_id)),
     entered_at: change.entered_at,
     allowed: Action.all.filter(action => access.refusal(user, change, action) is none),
+    whom_to_ask: access.whom_to_ask(db, user, change),
   }
 }

@@ -12,6 +12,9 @@ pub view ChangeActions(change: Summary) {
   <div class="row actions">
     <CodeLink change={change}/>
     if change.allowed.has(:withdraw) { <WithdrawButton change={change}/> }
+    if change.whom_to_ask is some(people) {
+      <small class="muted withdrawal-hint">"To withdraw it, ask {people}."</small>
+    }
     if change.allowed.has(:hand_back) { <HandBackButton change={change}/> }
     if change.allowed.has(:finish) {
       <button aria-label="Finish {change.title}" on.click={await finish(change.id)}>
