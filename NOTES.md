@@ -61,4 +61,4 @@ Each says what the app does today.
 - Shortening or removing an absence puts back any share that recording it took away, unless that change has been divided afresh since. It gives none for changes that were dealt while it stood, and brings back no review that someone else now has.
 - The lead's report counts a review on the day that it was dealt, so a short span leaves out older ones, even if they're still open.
 - Shares are exact for up to 22 people. With more, the few billionths of a point that don't divide go to one of them.
-- A reviewer is mailed when they're dealt a change or it's withdrawn, and an author when its review is finished. "Your turn" isn't sent if the review has left their desk by then.
+- A reviewer is mailed when they're dealt a change or it's withdrawn, and an author when it's finished or withdrawn, saying who withdrew it. Nobody is mailed about what they withdrew themselves. "Your turn" isn't sent if the review has left their desk by then.

@@ -9,10 +9,22 @@ import ./change { Change }
 import ./mail_settings
 import ./state { database, State }
 
-table News  | subject: Str | body: Str {
-  dealt     | "Your turn"  | "It's your turn to review this change."
-  finished  | "Reviewed"   | "The review of your change is finished."
-  withdrawn | "Withdrawn"  | "This change has been withdrawn, so you needn't review it."
+// `withdrawn` is for a change's reviewer, and `yours_withdrawn` for its author.
+type News = dealt | finished | withdrawn | yours_withdrawn(by_id: Text)
+
+table News.subject(self) -> Str {
+  :dealt                            => "Your turn"
+  :finished                         => "Reviewed"
+  :withdrawn or :yours_withdrawn(_) => "Withdrawn"
+}
+
+fn News.body(self, db: State) -> Text {
+  match self {
+    :dealt => "It's your turn to review this change."
+    :finished => "The review of your change is finished."
+    :withdrawn => "This change has been withdrawn, so you needn't review it."
+    :yours_withdrawn(by_id) => "Your change has been withdrawn by {db.name_of(by_id)}."
+  }
 }
 
 data Notice { change_id: Int, person_id: Text, news: News }
@@ -30,21 +42,30 @@ Notices is jobs.Queue {
 // This is part of every transaction, so a notice is saved together with what it's about.
 pub fn queue_notices(before: State, after: State, edit tx: Tx) {
   _ = after.changes.all_changes(before.changes, (id, was, now) => {
-    if now is some(change) and notice_for(id, was, change) is some(notice) {
-      Notices {}.add(edit tx, notice.person_id, notice)
+    change = now else return true
+    for (person_id, news) in news_of(was, change, tx.user_id) {
+      Notices {}.add(edit tx, person_id, Notice { change_id: id, person_id, news })
     }
 
     true
   })
 }
 
-fn notice_for(change_id: Int, was: Change?, change: Change) -> Notice? {
+// Who is told what, when `by_id` has edited a change.
+fn news_of(was: Change?, change: Change, by_id: Str) -> List<(Text, News)> {
+  var told = List<(Text, News)>()
   match change.status {
-    :waiting => none
-    :in_review => Notice { change_id, person_id: try change.reviewer_id(), news: :dealt }
-    :finished => Notice { change_id, person_id: change.author_id, news: :finished }
-    :withdrawn => Notice { change_id, person_id: try was?.turn?.reviewer_id, news: :withdrawn }
+    :waiting => {}
+    :in_review => if change.reviewer_id() is some(id) { told.push((id, :dealt)) }
+    :finished => told.push((change.author_id, :finished))
+    :withdrawn => {
+      told.push((change.author_id, :yours_withdrawn(by_id)))
+      if was?.turn is some(turn) { told.push((turn.reviewer_id, :withdrawn)) }
+      told.retain(((id, _)) => id != by_id)
+    }
   }
+
+  told
 }
 
 // Sends the notices until the server stops.
@@ -65,8 +86,8 @@ fn send(job: jobs.Job<Notice>) {
   message = smtp.Mail {
     sender: smtp.Mailbox { name: "Fair Review Turns", address: mailer.sender },
     to: [smtp.Mailbox { name: "", address }],
-    subject: "{news.subject}: {change.size.name} change #{change_id}",
-    text: "{news.body}\n\n{change.title}\n{link}\n",
+    subject: "{news.subject()}: {change.size.name} change #{change_id}",
+    text: "{news.body(database.state())}\n\n{change.title}\n{link}\n",
   }
 
   with mail.Transport = mailer.relay {

@@ -29,15 +29,40 @@ test "each reviewer is mailed when it's their turn, and the author when it's don
   })
 }
 
-test "a reviewer is told that they can stop" {
+test "a withdrawal is mailed to the author and the reviewer, but not to whoever did it" {
   play(() => {
     team = new_team()
-    _ = enter(team.ann, :small)
+    for _ in 0..2 { _ = enter(team.ann, :large) }
     wait(1m)
+    (since, is_by_bo) = (checkpoint(), each(true, false))
+    (caller, name) = if is_by_bo { (copy team.bo, "bo") } else { (copy team.lead, "Admin") }
+    caller.send(Server.reviews.withdraw(1))
+    wait(1m)
+    expect mail_to("ann", since) == ["Your change has been withdrawn by {name}."]
+    expect mail_to("bo", since)
+      == if is_by_bo {
+        []
+      } else {
+        ["This change has been withdrawn, so you needn't review it."]
+      }
+
+    expect mail_to("admin", since) == [] and mail_to("cy", since) == []
+  })
+}
+
+test "an author is mailed when a lead withdraws their waiting change, and not when they do" {
+  play(() => {
+    team = new_team()
+    for id in [team.bo_id, team.cy_id] { _ = away(team, id, 1, 1) }
+    for _ in 0..2 { _ = enter(team.ann, :small) }
     since = checkpoint()
-    team.lead.send(Server.reviews.withdraw(1))
+    team.ann.send(Server.reviews.withdraw(1))
     wait(1m)
-    expect mail_to("bo", since) == ["This change has been withdrawn, so you needn't review it."]
+    expect since.outgoing_calls("MAIL").is_empty()
+    team.lead.send(Server.reviews.withdraw(2))
+    wait(1m)
+    expect mail_to("ann", since) == ["Your change has been withdrawn by Admin."]
+    expect since.outgoing_calls("MAIL").size == 1
   })
 }
 
