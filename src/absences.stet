@@ -7,7 +7,7 @@ import server/private_rows { Private }
 import ../share/period { Period }
 import ./access
 import ./calendar
-import ./change { Division }
+import ./change { Division, DivisionKey }
 import ./dealing
 import ./ledger
 import ./promises {
@@ -91,14 +91,14 @@ fn correct_shares(edit db: State, period: Period) {
   claim identical(db, State { ..old db, shares: db.shares, share_totals: db.share_totals })
   claim db.shares.has_same_origin(old db.shares)
   claim every id: Text { share_error(db, id) == share_error(old db, id) }
-  claim every id: Int {
-    if is_shared_fairly(old db, id)
-        or (db.divisions.row(id) is some(it) and period.covers(it.day)) {
-      is_shared_fairly(db, id)
+  claim every key: DivisionKey {
+    if is_shared_fairly(old db, key)
+        or (db.divisions.row(key) is some(it) and period.covers(it.day)) {
+      is_shared_fairly(db, key)
     }
   }
 
-  for change_id in ledger.divided_during(db, period) { ledger.reshare(edit db, change_id) }
+  for key in ledger.divided_during(db, period) { ledger.reshare(edit db, key) }
 }
 
 proof fn other_days_keep_their_sharers(was: Absences, now: Absences, period: Period) {

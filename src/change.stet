@@ -18,7 +18,8 @@ pub type Status = waiting | in_review | finished | withdrawn
 // Turns are numbered across all changes, since two can be dealt in the same millisecond.
 pub data Turn { number: Int, reviewer_id: Text, dealt_at: Moment, day: Date }
 
-// `turn` is the one that counts as work taken. Earlier ones are only in the history.
+// `turn` is the one that counts as work taken. Earlier ones are only in the history. `round` says
+// which of its divisions is the latest, or is still to be made.
 pub data Change {
   author_id: Text,
   title: Title,
@@ -28,6 +29,7 @@ pub data Change {
   status: Status = :waiting,
   turn: Turn? = none,
   handed_back_by: List<Text> = [],
+  round: Int = 0,
 } where (turn is not none) == (status is :in_review | :finished)
 
 pub fn Change.reviewer_id(self) -> Text? {
@@ -45,7 +47,9 @@ pub fn Change.is_open(self) -> Bool {
 // The day that a change's weight was divided, and who was thought to be present and eligible then.
 pub data Division { day: Date, sharer_ids: List<Text> }
 
-// One person's part of one change's weight, and the day that they gathered it.
+pub type DivisionKey = (Int, Int)  // The change, and the round.
+
+// One person's part of one division, and the day that they gathered it.
 pub data Share { person_id: Text, units: Int, day: Date }
 
 pub data Event { at: Moment, what: Happening }

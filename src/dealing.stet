@@ -3,7 +3,7 @@
 import time { Date }
 import server/saved_state { Tx }
 import ./calendar
-import ./change { Change, Division, Happening, Turn }
+import ./change { Change, Division, DivisionKey, Happening, Turn }
 import ./fair { Candidate }
 import ./ledger
 import ./promises {
@@ -128,12 +128,13 @@ fn deal(edit db: State, id: Int, now: Moment, today: Date) {
 
   change = db.changes.get(id) else return
   if change.status is not :waiting { return }
-  proof promises.sharers_have_shares(db, id)
-  if db.shares.count_under(id) == 0 {
+  key = (id, change.round)
+  proof promises.sharers_have_shares(db, key)
+  if db.shares.count_under(key) == 0 {
     sharer_ids = able_to_take(db, change, today)
     if sharer_ids.is_empty() { return }
-    db.divisions.put(id, Division { day: today, sharer_ids })
-    ledger.reshare(edit db, id)
+    db.divisions.put(key, Division { day: today, sharer_ids })
+    ledger.reshare(edit db, key)
   }
 
   assign(edit db, id, change, now, today)
@@ -171,10 +172,10 @@ spec fn has_only_dealt(was: State, db: State, today: Date) -> Bool {
     has_moved_fairly(was, was.changes.row(id), db.changes.row(id), today)
   }
 
-  divisions_are_fair = every id: Int { was_divided_fairly(was, db, id, today) }
-  shares_follow = every id: Int {
-    if is_shared_fairly(was, id) {
-      is_shared_fairly(db, id) and was_divided_when_dealt(was, db, id)
+  divisions_are_fair = every key: DivisionKey { was_divided_fairly(was, db, key, today) }
+  shares_follow = every key: DivisionKey {
+    if is_shared_fairly(was, key) {
+      is_shared_fairly(db, key) and was_divided_when_dealt(was, db, key)
     }
   }
 
@@ -207,26 +208,28 @@ spec fn has_moved_fairly(team: State, was: Change?, now: Change?, today: Date) -
     and change.link == earlier.link
     and change.size == earlier.size
     and change.handed_back_by == earlier.handed_back_by
+    and change.round == earlier.round
     and (if earlier.turn is some(turn) { is_out(team, turn, today) })
     and (if change.turn is some(turn) { is_able(team, turn.reviewer_id, change, today) })
 }
 
 // Whether a division is untouched, or is among just those who can take the change today.
-spec fn was_divided_fairly(was: State, db: State, change_id: Int, today: Date) -> Bool {
-  if identical(db.divisions.row(change_id), was.divisions.row(change_id)) { return true }
-  (some(division), some(change)) =
-    (db.divisions.row(change_id), was.changes.row(change_id)) else return false
+spec fn was_divided_fairly(was: State, db: State, key: DivisionKey, today: Date) -> Bool {
+  if identical(db.divisions.row(key), was.divisions.row(key)) { return true }
+  (some(division), some(change)) = (db.divisions.row(key), was.changes.row(key.0)) else return false
   division.day == today and every id: Text {
     division.sharer_ids.has(id) == is_able(was, id, change, today)
   }
 }
 
-// A change that's dealt ends up with sharers. It's only divided then, and only if it had none.
-spec fn was_divided_when_dealt(was: State, db: State, change_id: Int) -> Bool {
-  is_untouched = identical(db.divisions.row(change_id), was.divisions.row(change_id))
-  if db.changes.row(change_id)?.turn is some(turn) and was.changes.row(change_id)?.turn != turn {
-    promises.has_sharers(was.absences, db.divisions.row(change_id))
-      and (is_untouched or not promises.has_sharers(was.absences, was.divisions.row(change_id)))
+// A change that's dealt ends up with sharers for its round. It's only divided then, and only if
+// that round had none.
+spec fn was_divided_when_dealt(was: State, db: State, key: DivisionKey) -> Bool {
+  is_untouched = identical(db.divisions.row(key), was.divisions.row(key))
+  is_dealt = db.changes.row(key.0)?.turn is some(turn) and was.changes.row(key.0)?.turn != turn
+  if is_dealt and db.changes.row(key.0)?.round == key.1 {
+    promises.has_sharers(was.absences, db.divisions.row(key))
+      and (is_untouched or not promises.has_sharers(was.absences, was.divisions.row(key)))
   } else {
     is_untouched
   }

@@ -5,6 +5,7 @@ import server/backend { Now, Staff }
 import ../share/period { Period }
 import ../share/spans { Span }
 import ./calendar
+import ./change { DivisionKey }
 import ./fair
 import ./ledger
 import ./state { State }
@@ -49,8 +50,8 @@ export query report(_: Staff, db: State, now: Now, span: Span) -> Report {
 // It ends today, and leaves out the days before there was anything to count.
 fn period_of(db: State, span: Span, today: Date) -> Period {
   // No share or review is cut off, unless it's older than the span.
-  claim every id: Int {
-    if db.divisions.row(id) is some(it) { not is_cut_off(it.day, result, span) }
+  claim every key: DivisionKey {
+    if db.divisions.row(key) is some(it) { not is_cut_off(it.day, result, span) }
   }
 
   claim every id: Int {
@@ -70,8 +71,8 @@ spec fn is_cut_off(day: Date, period: Period, span: Span) -> Bool {
 // A share needn't come first, since withdrawing a change keeps its hand-backs, and a new time zone
 // can move the date back.
 fn first_active_day(db: State, today: Date) -> Date {
-  claim every id: Int {
-    if db.divisions.row(id) is some(it) { result <= it.day }
+  claim every key: DivisionKey {
+    if db.divisions.row(key) is some(it) { result <= it.day }
   }
 
   claim every id: Int {

@@ -3,7 +3,7 @@
 import time { Date }
 import ../share/period { Period }
 import ./calendar
-import ./change { Change, Share }
+import ./change { Change, DivisionKey, Share }
 import ./fair
 import ./promises { has_no_shares, is_share, equal_part, is_shared_fairly, share_error, work_error }
 import ./state { State }
@@ -31,66 +31,72 @@ spec fn turn_of(db: State, change_id: Int, id: Str) -> Int? {
   if turn.reviewer_id == id { turn.number } else { none }
 }
 
-// Works out a change's shares afresh from its division. That leaves out anyone who has since been
-// recorded as away on its day.
-pub fn reshare(edit db: State, change_id: Int) {
-  claim is_shared_fairly(db, change_id)
-  claim has_only_reshared(old db, db, change_id)
+// Works out a division's shares afresh. That leaves out anyone who has since been recorded as away
+// on its day.
+pub fn reshare(edit db: State, key: DivisionKey) {
+  claim is_shared_fairly(db, key)
+  claim has_only_reshared(old db, db, key)
 
-  take_back_shares(edit db, change_id)
-  division = db.divisions.get(change_id) else return
-  change = db.changes.get(change_id) else panic("a change is never removed")
+  take_back_shares(edit db, key)
+  division = db.divisions.get(key) else return
+  change = db.changes.get(key.0) else panic("a change is never removed")
   present = division.sharer_ids.filter(id => not calendar.is_away(db, id, division.day))
-  share_out(edit db, change_id, fair.weight(change.size), present, division.day)
+  share_out(edit db, key, fair.weight(change.size), present, division.day)
 }
 
-// The changes whose weights were divided on these days.
-pub fn divided_during(db: State, period: Period) -> List<Int> {
-  claim every id in result { db.divisions.row(id) is some(it) and period.covers(it.day) }
-  claim every id: Int {
-    if db.divisions.row(id) is some(it) and period.covers(it.day) { result.has(id) }
+// Removes each of a change's divisions, with its shares.
+pub fn take_back_divisions(edit db: State, change_id: Int) {
+  for key in db.divisions.keys_in(:under(change_id)) {
+    db.divisions.remove(key)
+    take_back_shares(edit db, key)
+  }
+}
+
+// The divisions that were made on these days.
+pub fn divided_during(db: State, period: Period) -> List<DivisionKey> {
+  claim every key in result { db.divisions.row(key) is some(it) and period.covers(it.day) }
+  claim every key: DivisionKey {
+    if db.divisions.row(key) is some(it) and period.covers(it.day) { result.has(key) }
   }
 
   (first, last) = (Int(period.first.day_number()), Int(period.last.day_number()))
   db.divisions.all_by(it => it.day).from(first).through(last).keys()
 }
 
-fn share_out(edit db: State, change_id: Int, weight: Size, sharer_ids: [Text], day: Date) {
-  proved require has_no_shares(db, change_id)
+fn share_out(edit db: State, key: DivisionKey, weight: Size, sharer_ids: [Text], day: Date) {
+  proved require has_no_shares(db, key)
   claim sharer_ids.all_distinct(id => id)  // `insert` panics otherwise.
   claim every id: Text {
-    is_share(db.shares.row((change_id, id)), id, equal_part(weight, sharer_ids, id), day)
+    is_share(db.shares.row((key.0, key.1, id)), id, equal_part(weight, sharer_ids, id), day)
   }
 
-  claim has_only_reshared(old db, db, change_id)
+  claim has_only_reshared(old db, db, key)
 
   if sharer_ids.is_empty() { return }
   parts = fair.divide(weight, sharer_ids.size)
   for i, id in sharer_ids {
-    db.shares.insert((change_id, id), Share { person_id: id, units: parts[i], day })
+    db.shares.insert((key.0, key.1, id), Share { person_id: id, units: parts[i], day })
     db.share_totals.put(id, share_of(db, id) + parts[i])
   }
 }
 
-fn take_back_shares(edit db: State, change_id: Int) {
-  claim has_no_shares(db, change_id)
-  claim has_only_reshared(old db, db, change_id)
+fn take_back_shares(edit db: State, key: DivisionKey) {
+  claim has_no_shares(db, key)
+  claim has_only_reshared(old db, db, key)
 
-  for key in db.shares.all().under(change_id).keys() {
-    share = db.shares.get(key) else continue
-    db.shares.remove(key)
+  for share_key in db.shares.all().under(key).keys() {
+    share = db.shares.get(share_key) else continue
+    db.shares.remove(share_key)
     db.share_totals.put(share.person_id, share_of(db, share.person_id) - share.units)
   }
 }
 
-// Whether only this change's shares are different, and the totals have followed them.
-spec fn has_only_reshared(was: State, db: State, change_id: Int) -> Bool {
+// Whether only this division's shares are different, and the totals have followed them.
+spec fn has_only_reshared(was: State, db: State, key: DivisionKey) -> Bool {
   identical(db, State { ..was, shares: db.shares, share_totals: db.share_totals })
     and db.shares.has_same_origin(was.shares)
-    and (every other: Int {
-      every id: Text {
-        other == change_id or db.shares.row((other, id)) == was.shares.row((other, id))
-      }
+    and (every other: (Int, Int, Text) {
+      (other.0, other.1) == key or db.shares.row(other) == was.shares.row(other)
     })
     and (every id: Text { share_error(db, id) == share_error(was, id) })
 }

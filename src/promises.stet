@@ -3,7 +3,7 @@
 import time { Date }
 import server/store
 import ../share/period { Period }
-import ./change { Change, Division, Share, Turn }
+import ./change { Change, Division, DivisionKey, Share, Turn }
 import ./fair
 import ./ledger
 import ./state { State }
@@ -59,9 +59,7 @@ pub spec fn is_overlooked(db: State, change_id: Int, day: Date) -> Bool {
 
 // `State.rules` has it proved that every transaction keeps these two true.
 pub spec fn shares_are_fair(db: State) -> Bool {
-  every change_id: Int {
-    is_shared_fairly(db, change_id) and division_fits(db, change_id)
-  }
+  every key: DivisionKey { is_shared_fairly(db, key) and division_fits(db, key) }
 }
 
 pub spec fn totals_are_right(db: State) -> Bool {
@@ -76,10 +74,11 @@ pub proof fn new_books_are_right() {
 pub proof fn no_share_while_away_or_from_own_change(
   db: State,
   change_id: Int,
+  round: Int,
   id: Text,
   share: Share,
 ) {
-  require shares_are_fair(db), db.shares.row((change_id, id)) == share
+  require shares_are_fair(db), db.shares.row((change_id, round, id)) == share
   claim share.person_id == id
   claim db.changes.row(change_id) is some(change) and change.author_id != id
   claim every absence_id: Text {
@@ -89,20 +88,20 @@ pub proof fn no_share_while_away_or_from_own_change(
   }
 }
 
-// Whether each of a change's sharers has an equal part of its weight, and nobody else has any.
+// Whether each of a division's sharers has an equal part of the weight, and nobody else has any.
 // Nobody is counted twice, which would lose a part.
-pub spec fn is_shared_fairly(db: State, change_id: Int) -> Bool {
-  division = db.divisions.row(change_id) else return has_no_shares(db, change_id)
-  change = db.changes.row(change_id) else return false
+pub spec fn is_shared_fairly(db: State, key: DivisionKey) -> Bool {
+  division = db.divisions.row(key) else return has_no_shares(db, key)
+  change = db.changes.row(key.0) else return false
   sharer_ids = sharers(db.absences, division)
   sharer_ids.all_distinct(id => id) and every id: Text {
     units = equal_part(fair.weight(change.size), sharer_ids, id)
-    is_share(db.shares.row((change_id, id)), id, units, division.day)
+    is_share(db.shares.row((key.0, key.1, id)), id, units, division.day)
   }
 }
 
-pub spec fn has_no_shares(db: State, change_id: Int) -> Bool {
-  every id: Text { db.shares.row((change_id, id)) is none }
+pub spec fn has_no_shares(db: State, key: DivisionKey) -> Bool {
+  every id: Text { db.shares.row((key.0, key.1, id)) is none }
 }
 
 // This leaves out anyone whose absence was recorded after the division.
@@ -114,21 +113,20 @@ pub spec fn has_sharers(absences: Absences, division: Division?) -> Bool {
   division is some(it) and any id in it.sharer_ids { not is_absent(absences, id, it.day) }
 }
 
-pub proof fn sharers_have_shares(db: State, change_id: Int) {
-  claim if is_shared_fairly(db, change_id) {
-    has_sharers(db.absences, db.divisions.row(change_id))
-      == (db.shares.count_in(:under(change_id)) > 0)
+pub proof fn sharers_have_shares(db: State, key: DivisionKey) {
+  claim if is_shared_fairly(db, key) {
+    has_sharers(db.absences, db.divisions.row(key)) == (db.shares.count_in(:under(key)) > 0)
   }
 
-  prove (db.shares.count_in(:under(change_id)) == 0) == has_no_shares(db, change_id)
+  prove (db.shares.count_in(:under(key)) == 0) == has_no_shares(db, key)
 
-  if is_shared_fairly(db, change_id) and db.divisions.row(change_id) is some(division) {
+  if is_shared_fairly(db, key) and db.divisions.row(key) is some(division) {
     prove every id: Text {
-      (db.shares.row((change_id, id)) is not none) == sharers(db.absences, division).has(id)
+      (db.shares.row((key.0, key.1, id)) is not none) == sharers(db.absences, division).has(id)
     }
 
     prove every id in division.sharer_ids {
-      is_absent(db.absences, id, division.day) or db.shares.row((change_id, id)) is not none
+      is_absent(db.absences, id, division.day) or db.shares.row((key.0, key.1, id)) is not none
     }
   }
 }
@@ -145,12 +143,14 @@ pub spec fn is_share(row: Share?, id: Str, units: Int?, day: Date) -> Bool {
   share.person_id == id and units == share.units and share.day == day
 }
 
-// A change that has a reviewer has a division, a withdrawn one has none, and its author isn't in
-// it.
-pub spec fn division_fits(db: State, change_id: Int) -> Bool {
-  division = db.divisions.row(change_id) else return db.changes.row(change_id)?.turn is none
-  change = db.changes.row(change_id) else return false
-  change.status is not :withdrawn and not division.sharer_ids.has(change.author_id)
+// A change that has a reviewer has a division for its round. It has none for a later round, or once
+// it's withdrawn, and its author is in none.
+pub spec fn division_fits(db: State, key: DivisionKey) -> Bool {
+  change = db.changes.row(key.0) else return db.divisions.row(key) is none
+  division = db.divisions.row(key) else return change.turn is none or key.1 != change.round
+  change.status is not :withdrawn
+    and key.1 <= change.round
+    and not division.sharer_ids.has(change.author_id)
 }
 
 // How far this person's saved total is from the sum of their shares.

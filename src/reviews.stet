@@ -71,8 +71,7 @@ export mutation hand_back(
 // reviewer. Any deal in between can change that.
 export mutation withdraw(user: User, edit db: State, edit tx: Tx, id: Int) {
   change = access.change_for(db, user, id, :withdraw)
-  db.divisions.remove(id)
-  ledger.reshare(edit db, id)
+  ledger.take_back_divisions(edit db, id)
   ledger.save(edit db, id, Change { ..change, status: :withdrawn, turn: none })
   db.record(id, tx.now, :withdrawn(user.id))
 }

@@ -2,7 +2,7 @@
 import time { Date }
 import server/saved_state { Tx }
 import ./calendar
-import ./change { Change, Division, Share }
+import ./change { Change, Division, DivisionKey, Share }
 import ./dealing
 import ./fair
 import ./ledger
@@ -141,7 +141,7 @@ pub fn reviewers_are_eligible(before: State, after: State, tx: Tx) -> Bool {
 }
 
 pub fn sharers_are_eligible(before: State, after: State, tx: Tx) -> Bool {
-  after.divisions.all_changes(before.divisions, (change_id, _, now) => {
+  after.divisions.all_changes(before.divisions, ((change_id, _), _, now) => {
     division = now else return true
     change = after.changes.get(change_id) else return false
     division.day == calendar.day_at(after.zone, tx.now)
@@ -150,7 +150,7 @@ pub fn sharers_are_eligible(before: State, after: State, tx: Tx) -> Bool {
 }
 
 pub fn nobody_is_left_out(before: State, after: State) -> Bool {
-  after.divisions.all_changes(before.divisions, (change_id, _, now) => {
+  after.divisions.all_changes(before.divisions, ((change_id, _), _, now) => {
     division = now else return true
     change = after.changes.get(change_id) else return false
     after.teammates.all().keys().all(id => {
@@ -159,18 +159,21 @@ pub fn nobody_is_left_out(before: State, after: State) -> Bool {
   })
 }
 
-// A change has shares once it's dealt. They only go when it's withdrawn, and it's only divided
-// afresh if it's dealt again after absences have taken them all.
+// A change has shares for its round once it's dealt. They only go when it's withdrawn. Only that
+// round is ever divided afresh, and only if it's dealt again after absences have taken them all.
 pub fn weights_are_divided_when_dealt(before: State, after: State) -> Bool {
   dealt_have_shares = after.changes.all_changes(before.changes, (id, was, now) => {
-    now?.turn is none or now?.turn == was?.turn or has_sharers(after, after.divisions.get(id))
+    change = now else return true
+    change.turn is none
+      or change.turn == was?.turn
+      or has_sharers(after, after.divisions.get((id, change.round)))
   })
 
-  dealt_have_shares and after.divisions.all_changes(before.divisions, (id, was, now) => {
+  dealt_have_shares and after.divisions.all_changes(before.divisions, ((id, round), was, now) => {
     change = after.changes.get(id) else return false
     if now is none { return change.status is :withdrawn }
     is_dealt = change.turn is not none and change.turn != before.changes.get(id)?.turn
-    is_dealt and not has_sharers(after, was)
+    is_dealt and round == change.round and not has_sharers(after, was)
   })
 }
 
@@ -186,54 +189,60 @@ pub fn shares_are_equal(before: State, after: State) -> Bool {
   claim if result and before.changes.size() == 0 { promises.shares_are_fair(after) }
 
   if before.changes.size() == 0 { return all_are_divided_equally(after) }
-  changes_touched(before, after).all(id => is_divided_equally(after, id))
+  divisions_touched(before, after).all(key => is_divided_equally(after, key))
 }
 
 fn all_are_divided_equally(db: State) -> Bool {
   claim if result { promises.shares_are_fair(db) }
 
-  db.changes.all().keys().all(id => is_divided_equally(db, id))
-    and db.divisions.all().keys().all(id => db.changes.has(id))
-    and db.shares.all().keys().all(key => db.changes.has(key.0))
+  db.changes.all().to_list().all(((id, change)) => is_divided_equally(db, (id, change.round)))
+    and db.divisions.all().keys().all(key => is_divided_equally(db, key))
+    and db.shares.all().keys().all(key => db.divisions.has((key.0, key.1)))
 }
 
-fn changes_touched(before: State, after: State) -> Set<Int> {
-  var ids = Set<Int>()
-  _ = after.changes.all_changes(before.changes, (id, _, _) => include(edit ids, [id]))
-  _ = after.divisions.all_changes(before.divisions, (id, _, _) => include(edit ids, [id]))
-  _ = after.shares.all_changes(before.shares, ((id, _), _, _) => include(edit ids, [id]))
-  _ = after.absences.all_changes(before.absences, (_, was, now) => {
-    periods = [was, now].filter_map(it => it)
-    include(edit ids, periods.flat_map(it => ledger.divided_during(after, it)))
+fn divisions_touched(before: State, after: State) -> Set<DivisionKey> {
+  var keys = Set<DivisionKey>()
+  _ = after.changes.all_changes(before.changes, (id, _, now) => {
+    if now is some(change) { keys.add((id, change.round)) }
+    include(edit keys, after.divisions.keys_in(:under(id)))
   })
 
-  ids
+  _ = after.divisions.all_changes(before.divisions, (key, _, _) => include(edit keys, [key]))
+  _ = after.shares.all_changes(before.shares, (key, _, _) => include(edit keys, [(key.0, key.1)]))
+  _ = after.absences.all_changes(before.absences, (_, was, now) => {
+    periods = [was, now].filter_map(it => it)
+    include(edit keys, periods.flat_map(it => ledger.divided_during(after, it)))
+  })
+
+  keys
 }
 
 // Returns true, so that `all_changes` goes on to the next row.
-fn include(edit ids: Set<Int>, more: [Int]) -> Bool {
-  for id in more { ids.add(id) }
+fn include(edit keys: Set<DivisionKey>, more: [DivisionKey]) -> Bool {
+  for key in more { keys.add(key) }
   true
 }
 
 // This doesn't go through `fair.divide` or the ledger, whose work it checks.
-fn is_divided_equally(db: State, change_id: Int) -> Bool {
+fn is_divided_equally(db: State, key: DivisionKey) -> Bool {
   claim if result {
-    promises.is_shared_fairly(db, change_id) and promises.division_fits(db, change_id)
+    promises.is_shared_fairly(db, key) and promises.division_fits(db, key)
   }
 
-  change = db.changes.get(change_id) else return false
-  holders = db.shares.keys_in(:under(change_id))
-  division = db.divisions.get(change_id) else return change.turn is none and holders.is_empty()
-  if change.status is :withdrawn or division.sharer_ids.has(change.author_id) { return false }
+  change = db.changes.get(key.0) else return false
+  holders = db.shares.keys_in(:under(key))
+  is_needed = change.turn is not none and key.1 == change.round
+  division = db.divisions.get(key) else return not is_needed and holders.is_empty()
+  if change.status is :withdrawn or key.1 > change.round { return false }
+  if division.sharer_ids.has(change.author_id) { return false }
   present = division.sharer_ids.filter(id => not calendar.is_away(db, id, division.day))
   is_counted_twice = present.any(id => present.count(other => other == id) > 1)
-  if is_counted_twice or not holders.all(key => present.has(key.1)) { return false }
+  if is_counted_twice or not holders.all(it => present.has(it.2)) { return false }
 
   weight = fair.weight(change.size)
   present.all(id => {
     units = weight / present.size + if id == present[0] { weight % present.size } else { 0 }
-    db.shares.get((change_id, id)) == Share { person_id: id, units, day: division.day }
+    db.shares.get((key.0, key.1, id)) == Share { person_id: id, units, day: division.day }
   })
 }
 
@@ -246,7 +255,8 @@ pub fn no_share_while_away(before: State, after: State) -> Bool {
 
   shares_fit and after.absences.all_changes(before.absences, ((person_id, _), _, now) => {
     period = now else return true
-    ledger.divided_during(after, period).all(id => not after.shares.has((id, person_id)))
+    ledger.divided_during(after, period)
+      .all(((id, round)) => not after.shares.has((id, round, person_id)))
   })
 }
 
@@ -259,13 +269,13 @@ pub fn nobody_reviews_their_own(before: State, after: State) -> Bool {
   )
 }
 
-// A change has no shares, or else they make up its weight, and none of them is its author's.
+// A division has no shares, or else they make up the weight, and none of them is the author's.
 pub fn weights_are_whole(before: State, after: State) -> Bool {
-  after.shares.all_changes(before.shares, ((change_id, _), _, _) => {
+  after.shares.all_changes(before.shares, ((change_id, round, _), _, _) => {
     change = after.changes.get(change_id) else return false
-    shares = after.shares.all().under(change_id).values()
+    shares = after.shares.all().under((change_id, round)).values()
     (shares.is_empty() or shares.sum(it => it.units) == fair.weight(change.size))
-      and not after.shares.has((change_id, change.author_id))
+      and not after.shares.has((change_id, round, change.author_id))
   })
 }
 

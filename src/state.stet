@@ -6,7 +6,7 @@ import server/private_rows { Private }
 import server/saved_state
 import server/store
 import ../share/period { Period }
-import ./change { Change, Division, Event, Happening, Share }
+import ./change { Change, Division, DivisionKey, Event, Happening, Share }
 import ./promises { shares_are_fair, totals_are_right }
 import ./review_mail
 import ./roles { Role }
@@ -17,8 +17,9 @@ import ./turn_order
 pub type State {
   pub teammates: store.Table<Text, Teammate> = store.Table(),  // by account id
   pub changes: store.Table<Int, Change, store.InMemory, ChangeIndexes> = store.Table(),
-  pub divisions: store.Table<Int, Division, store.InMemory, DivisionIndexes> = store.Table(),
-  pub shares: store.Table<(Int, Text), Share> = store.Table(),  // by change and person
+  pub divisions: store.Table<DivisionKey, Division, store.InMemory, DivisionIndexes> =
+    store.Table(),
+  pub shares: store.Table<(Int, Int, Text), Share> = store.Table(),  // by change, round and person
   // By change and position.
   pub history: store.Table<(Int, Int), Event, store.InMemory, EventIndexes> = store.Table(),
   pub share_totals: store.Table<Text, Int> = store.Table(),  // in units, by person
@@ -31,7 +32,14 @@ pub type State {
   pub alarms: store.Table<Text, Moment, store.InMemory, AlarmIndexes> = store.Table(),
 }
 
-pub State is store.Tables
+pub State is store.Tables {
+  divisions as store.key_version(2, by: first_division_key)
+  shares as store.key_version(2, by: first_share_key)
+}
+
+// Earlier releases saved just one division for each change.
+fn first_division_key(change_id: Int) -> DivisionKey? { (change_id, 0) }
+fn first_share_key(saved: (Int, Text)) -> (Int, Int, Text)? { (saved.0, 0, saved.1) }
 
 pub data ChangeIndexes {
   open: store.Index<Int>,
@@ -48,8 +56,8 @@ pub ChangeIndexes is store.Indexes<Int, Change> {
 // This has each day's number, since a proof can't tell which dates are in a range of an index.
 pub data DivisionIndexes { day: store.Index<Int> }
 
-pub DivisionIndexes is store.Indexes<Int, Division> {
-  fn add_keys(edit self, _change_id: Int, division: Division) {
+pub DivisionIndexes is store.Indexes<DivisionKey, Division> {
+  fn add_keys(edit self, _key: DivisionKey, division: Division) {
     @day.add(division.day.day_number())
   }
 }

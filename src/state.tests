@@ -112,8 +112,8 @@ test "nobody reviews their own change" {
 }
 
 fn force_shares(edit db: State, change_id: Int, sharers: [Text]) {
-  db.divisions.put(change_id, Division { day: time.date(Moment.epoch()), sharer_ids: sharers })
-  ledger.reshare(edit db, change_id)
+  db.divisions.put((change_id, 0), Division { day: time.date(Moment.epoch()), sharer_ids: sharers })
+  ledger.reshare(edit db, (change_id, 0))
 }
 
 test "share goes to those who are present and eligible" {
@@ -133,8 +133,8 @@ test "everyone who is present and eligible gets a share" {
 }
 
 fn drop_shares(edit db: State, change_id: Int) {
-  db.divisions.remove(change_id)
-  ledger.reshare(edit db, change_id)
+  db.divisions.remove((change_id, 0))
+  ledger.reshare(edit db, (change_id, 0))
 }
 
 test "a weight is divided when its change is dealt, and not before or after" {
@@ -151,7 +151,7 @@ test "a weight is divided when its change is dealt, and not before or after" {
 }
 
 fn add_share(edit db: State, id: Str, units: Int) {
-  _ = db.shares.update((1, id), it => { it.units += units })
+  _ = db.shares.update((1, 0, id), it => { it.units += units })
   db.share_totals.put(id, ledger.share_of(db, id) + units)
 }
 
@@ -163,9 +163,9 @@ test "a weight is divided equally, even if the sums would be right otherwise" {
   }) == rule
 
   expect broken_by("lea", db => {
-    division = db.divisions.get(1) else panic("it's in the sample")
+    division = db.divisions.get((1, 0)) else panic("it's in the sample")
     force_shares(edit db, 1, if each(true, false) { ["bo"] } else { [] })
-    db.divisions.put(1, division)
+    db.divisions.put((1, 0), division)
   }) == rule
 }
 
@@ -178,7 +178,7 @@ test "a withdrawn change can't keep its shares" {
 test "an absence can't be removed without putting back the share that it took" {
   var before = sample_state()
   before.absences.put(("cy", "ill"), just_today())
-  ledger.reshare(edit before, 1)
+  ledger.reshare(edit before, (1, 0))
   expect broken_from(before, "lea", db => db.absences.remove(("cy", "ill")))
     == "a weight is divided equally"
 }
@@ -194,7 +194,7 @@ test "the rules accept a weight that doesn't divide exactly" {
 }
 
 test "the books have to balance" {
-  expect broken_by("lea", db => db.shares.remove((1, "cy")))
+  expect broken_by("lea", db => db.shares.remove((1, 0, "cy")))
     == "a change's shares add up to its weight"
   expect broken_by("lea", db => db.share_totals.put("cy", 0)) == "each total of shares is right"
   expect broken_by("lea", db => db.taken_totals.put("cy", 1)) == "each total of work taken is right"
@@ -338,7 +338,7 @@ fn cause(edit db: State, upheaval: Upheaval) {
     :hand_back => hand_back(edit db)
     :absence => {
       db.absences.put(("bo", "ill"), just_today())
-      ledger.reshare(edit db, 1)
+      ledger.reshare(edit db, (1, 0))
     }
     :departure => _ = db.teammates.update("bo", it => { it.has_left = true })
   }
@@ -359,7 +359,7 @@ test "a review can't be left with someone who was away when it was dealt" {
   is_settled = each(true, false)
   broken = broken_from(before, "lea", db => {
     db.absences.put(("cy", "ill"), Period { first: yesterday, last: yesterday })
-    ledger.reshare(edit db, 2)
+    ledger.reshare(edit db, (2, 0))
     if is_settled { dealing.settle(edit db, Moment.epoch()) }
   })
 
@@ -369,7 +369,7 @@ test "a review can't be left with someone who was away when it was dealt" {
 test "work goes on just after midnight, but the alarm's job has to move the reviews on" {
   var before = sample_state()
   before.absences.put(("bo", "leave"), just_today())
-  ledger.reshare(edit before, 1)
+  ledger.reshare(edit before, (1, 0))
   before.alarms.put("midnight", Moment.epoch())
   expect broken_from(before, "ann", db => rename(edit db, "ann")) is none
   expect broken_from(before, "ann", withdraw) is none
@@ -395,7 +395,7 @@ test "a release doesn't start on shares that are unequal, or that belong to no c
     add_share(edit rows, "bo", 1)
     add_share(edit rows, "cy", -1)
   } else {
-    rows.shares.put((9, "bo"), Share { person_id: "bo", units: 1, day: just_today().first })
+    rows.shares.put((9, 0, "bo"), Share { person_id: "bo", units: 1, day: just_today().first })
   }
 
   expect not rules.shares_are_equal(State {}, rows)
@@ -414,4 +414,9 @@ test "a release doesn't start on a total that's wrong, missing or nobody's" {
   }
 
   expect not rules.shares_add_up(State {}, rows) and not rules.work_adds_up(State {}, rows)
+}
+
+test "a division and its shares from an earlier release are those of the change's first round" {
+  round = change_by("ann").round
+  expect first_division_key(7) == (7, round) and first_share_key((7, "bo")) == (7, round, "bo")
 }

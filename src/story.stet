@@ -15,15 +15,18 @@ pub data Step { at: Moment, headline: Text, detail: Text = "", line: List<Figure
 pub data Story { summary: Summary, steps: List<Step>, shares: List<Figure>, excused: List<Text> }
 
 export query of_change(user: User, db: State, id: Int) -> Story {
-  summary = Summary(db, user, id, access.change_to_read(db, user, id))
+  change = access.change_to_read(db, user, id)
+  summary = Summary(db, user, id, change)
   var steps: List<Step> = [
     Step { at: summary.entered_at, headline: "{summary.author} asked for a review" },
   ]
   for event in db.history.all().under(id).values() { steps.push(step(db, user, event)) }
 
-  shares = db.shares.all().under(id).values().map(it => figure(db, it.person_id, it.units))
-  sharer_ids = db.divisions.get(id)?.sharer_ids else []
-  excused = sharer_ids.filter(it => not db.shares.has((id, it))).map(it => db.name_of(it))
+  shares =
+    db.shares.all().under((id, change.round)).values().map(it => figure(db, it.person_id, it.units))
+  sharer_ids = db.divisions.get((id, change.round))?.sharer_ids else []
+  excused =
+    sharer_ids.filter(it => not db.shares.has((id, change.round, it))).map(it => db.name_of(it))
   Story { summary, steps, shares: shares.sorted_by(it => it.name.lower_ascii()), excused }
 }
 

@@ -27,8 +27,9 @@ pub fn was_followed(before: State, after: State, tx: Tx) -> Bool {
     reviewer_id = who_was_due(after, shortfalls, deal, today) else return false
     if deal.turn != Turn { number, reviewer_id, dealt_at: tx.now, day: today } { return false }
 
-    if after.divisions.get(deal.change_id) == before.divisions.get(deal.change_id) { continue }
-    for share in after.shares.all().under(deal.change_id).values() {
+    key = (deal.change_id, deal.change.round)
+    if after.divisions.get(key) == before.divisions.get(key) { continue }
+    for share in after.shares.all().under(key).values() {
       shortfalls.get_or_insert(share.person_id, 0) -= share.units
     }
   }
