@@ -7,8 +7,8 @@ import ./change { Change, Division, DivisionKey, Happening, Turn }
 import ./fair { Candidate }
 import ./ledger
 import ./promises {
-  is_able, is_due_before, is_out, is_overlooked, is_shared_fairly, is_stranded, share_error,
-  work_error,
+  is_able, is_due_before, is_on_leave, is_out, is_overlooked, is_shared_fairly, is_stranded, share_error,
+  standing, work_error,
 }
 import ./state { State }
 
@@ -19,6 +19,11 @@ pub fn settle(edit db: State, now: Moment) {
   claim has_only_dealt(old db, db, day)
   claim every id: Int {
     not is_stranded(db, id, day) and not is_overlooked(db, id, day)
+  }
+
+  // Whatever moves on, leave puts nobody further from their share, or nearer to it.
+  claim every id: Text {
+    if is_on_leave(old db, id, day) { standing(db, id) == standing(old db, id) }
   }
 
   claim db.alarms.row("midnight") == calendar.end_of(db.zone, day)
@@ -63,6 +68,9 @@ fn release_if_gone(edit db: State, id: Int, now: Moment, today: Date) {
   claim has_only_dealt(old db, db, today)
   claim db.changes.differs_only_at(old db.changes, id)
   claim not is_stranded(db, id, today)
+  claim every person: Text {
+    if is_on_leave(old db, person, today) { standing(db, person) == standing(old db, person) }
+  }
 
   change = db.changes.get(id) else return
   turn = change.turn else return

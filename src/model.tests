@@ -43,9 +43,12 @@ data Entry {
   turn: Int = 0,
   dealt_on: Int = 0,
   declined: List<Int> = [],
-  sharers: List<Int> = [],
-  shared_on: Int = 0,
+  splits: List<Split> = [],
+  excused: List<Int> = [],
+  needs_cover: Bool = false,
 }
+
+data Split { among: List<Int>, day: Int }
 
 data Leave { person: Int, first: Int, last: Int, saved: Absence }
 
@@ -70,16 +73,25 @@ fn Model.is_here(self, person: Int) -> Bool {
   @people[person].account is :active and not @is_away(person, @today())
 }
 
-fn Model.sharers(self, entry: Entry) -> List<Int> {
-  entry.sharers.filter(person => not @is_away(person, entry.shared_on))
+fn Model.sharers(self, split: Split) -> List<Int> {
+  split.among.filter(person => not @is_away(person, split.day))
 }
 
 fn Model.share(self, person: Int) -> Int {
-  @entries.filter(it => @sharers(it).has(person)).sum(it => it.sixtieths / @sharers(it).size)
+  @entries.sum(entry => {
+    groups = entry.splits.map(it => @sharers(it))
+    groups.filter(it => it.has(person)).sum(it => entry.sixtieths / it.size)
+  })
 }
 
 fn Model.reviews(self, person: Int) -> List<Entry> { @entries.filter(it => it.reviewer == person) }
 fn Model.taken(self, person: Int) -> Int { @reviews(person).sum(it => it.sixtieths) }
+
+fn Model.excused(self, person: Int) -> Int {
+  @entries.sum(entry => entry.sixtieths * entry.excused.count(it => it == person))
+}
+
+fn Model.below(self, person: Int) -> Int { @share(person) - @taken(person) - @excused(person) }
 fn Model.last_turn(self, person: Int) -> Int { @reviews(person).map(it => it.turn).max() else 0 }
 
 // The numbers of the changes that this person has to review.
@@ -92,7 +104,12 @@ fn Model.deal_all(edit self) {
   for i in 0..@entries.size {
     person = @entries[i].reviewer else continue
     may_keep = @is_here(person) and not @is_away(person, @entries[i].dealt_on)
-    if @entries[i].is_open and not may_keep { @entries[i].reviewer = none }
+    if not @entries[i].is_open or may_keep { continue }
+    @entries[i].reviewer = none
+    if @people[person].account is :active and not @is_away(person, @entries[i].dealt_on) {
+      @entries[i].excused.push(person)
+      @entries[i].needs_cover = true
+    }
   }
 
   for i in 0..@entries.size {
@@ -101,16 +118,19 @@ fn Model.deal_all(edit self) {
 }
 
 fn Model.deal(edit self, i: Int) {
-  entry = copy @entries[i]
+  var entry = copy @entries[i]
   present = everyone.filter(it => @people[it].is_on_rota and @is_here(it))
   able = present.filter(it => it != entry.author and not entry.declined.has(it))
   if able.is_empty() { return }
-  if @sharers(entry).is_empty() {
-    @entries[i] = Entry { ..entry, sharers: able, shared_on: @today() }
+  split = Split { among: able, day: @today() }
+  if entry.splits.is_empty() or entry.needs_cover {
+    entry.splits.push(split)
+  } else if @sharers(entry.splits[entry.splits.size - 1]).is_empty() {
+    entry.splits[entry.splits.size - 1] = split
   }
 
-  @entries[i].reviewer =
-    able.min_by(it => (@taken(it) - @share(it), @last_turn(it), @people[it].invitation))
+  @entries[i] = Entry { ..entry, needs_cover: false }
+  @entries[i].reviewer = able.min_by(it => (-@below(it), @last_turn(it), @people[it].invitation))
   @turns += 1
   @entries[i].turn = @turns
   @entries[i].dealt_on = @today()
@@ -352,6 +372,7 @@ fn Trial.expect_agreement(self) {
     held = @model.held_by(person)
     row = report.reviewers.first_where(it => it.id == @model.people[person].id)
     expect (row?.share else 0.0, row?.taken else 0.0) == points and (row?.open else 0) == held.size
+    if row is some(listed) { expect listed.shortfall == F64(@model.below(person)) / 60.0 }
     expect (row?.finished else 0) == @model.reviews(person).count(it => not it.is_open)
     expect (row?.handed_back else 0) == @model.people[person].hand_backs
     expect (row?.share_trend.last() else 0.0, row?.taken_trend.last() else 0.0) == points

@@ -28,10 +28,14 @@ pub spec fn is_able(db: State, id: Str, change: Change, day: Date) -> Bool {
   is_active and not is_barred and not is_absent(db.absences, id, day)
 }
 
+// How far this person is below their share.
+pub spec fn standing(db: State, id: Str) -> Int {
+  (db.share_totals.row(id) else 0) - (db.taken_totals.row(id) else 0)
+}
+
 // Whether `id` is further below their share than `other`, or is tied and has waited as long.
 pub spec fn is_due_before(db: State, id: Str, other: Str) -> Bool {
-  below = (db.share_totals.row(id) else 0) - (db.taken_totals.row(id) else 0)
-  other_below = (db.share_totals.row(other) else 0) - (db.taken_totals.row(other) else 0)
+  (below, other_below) = (standing(db, id), standing(db, other))
   below > other_below
     or (below == other_below and ledger.last_turn(db, id) <= ledger.last_turn(db, other))
 }
@@ -41,6 +45,15 @@ pub spec fn is_out(db: State, turn: Turn, day: Date) -> Bool {
   (db.teammates.row(turn.reviewer_id) is some(it) and it.has_left)
     or is_absent(db.absences, turn.reviewer_id, day)
     or is_absent(db.absences, turn.reviewer_id, turn.day)
+}
+
+// Whether this person is away and hasn't left, and was here when each of their open reviews was dealt.
+pub spec fn is_on_leave(db: State, id: Str, day: Date) -> Bool {
+  is_absent(db.absences, id, day) and db.teammates.row(id)?.has_left != true and every change_id: Int {
+    if db.changes.row(change_id) is some(it) and it.is_open() and it.turn is some(turn) {
+      turn.reviewer_id != id or not is_absent(db.absences, id, turn.day)
+    }
+  }
 }
 
 // Whether an open review is with someone who is out.
