@@ -6,7 +6,6 @@
 Please decide these before a release. Every proof permits them, each cure has a cost, and src/open_questions.tests shows them happening.
 
 - **Should a lead be able to steer their own change?** They can take others off the rota for a moment, or record an absence for its reviewer and then remove it. The history doesn't say who did either. It could, or such edits could need a second lead, which a small team may not have.
-- **Should someone make up the reviews that moved on when their leave began?** They do, since they lose the credit and keep the share. With two reviewers, one who leaves even, holding two large reviews, comes back to the next 32 small ones in a row. If the same amount of share moved with each review, they'd come back as they left. But shares would no longer be equal, and it would pay to sit on reviews before leave.
 - **Should the first person back get everything that has waited?** They do. If ten changes wait while all the reviewers are away, whoever returns first is dealt all ten, even if the rest are back a day later. Dealing a few each day would spread them, and keep their authors waiting longer.
 
 ### What the brief leaves open
@@ -35,30 +34,32 @@ Each says what the app does today.
 
 ### Dealing
 - A change's weight is divided equally among all the teammates who are present and eligible. None of it is lost, unless every one of them is later recorded as away that day.
-- A change goes to whichever of them is furthest below their share.
+- A change goes to whichever of them is furthest below their share. That's their share, less work taken, less work excused.
 - A tie goes to whoever has waited longest for a review.
 - Nobody gathers share for a day when they're away, or is dealt a review while they're away.
 - Nobody gathers share from their own change.
 - A review stays with its reviewer unless it's handed back or withdrawn, or they're away, were away when it was dealt, or have left.
 - Nobody who is away or has left holds an open review, nobody holds one that was dealt while they were away, and no change waits while someone can take it. When a new day begins, that's put right at once, or as soon as the server is running again.
+- When a review that was dealt before someone's leave moves on because of it, they stay exactly as far from their share as they were.
 - An author never reviews their own change, and can't name its reviewer.
 - Two changes that arrive together are dealt one after the other, and the second sees the result of the first.
-- Each person's totals are the sums of their shares, and of the reviews that they hold or have finished.
+- Each person's totals are the sums of their shares, of the reviews that they hold or have finished, and of those that they've been excused.
 - A finished or withdrawn change stays that way, and history is never rewritten.
 
 ## Other rules that you'd notice
 - A review counts as taken from the moment that it's dealt. One that's handed back, moved on or withdrawn stops counting, both as work and as the end of a wait.
 - Someone who has no open or finished review has waited longest. Among several, it's whoever was invited first, going by their latest invitation.
 - A newcomer is on the rota once they accept their invitation, and starts even. The first admin starts off the rota.
-- A change can't be edited, since swapping two titles would swap their reviewers. It has to be withdrawn and entered again. Withdrawing takes back its shares too, so it goes to the same person if nothing else has happened.
+- A change can't be edited, since swapping two titles would swap their reviewers. It has to be withdrawn and entered again. Withdrawing takes back all its shares, and all that was excused for it, so it goes to the same person if nothing else has happened.
 - A link can't be entered again while a change with exactly that link is open.
 - A link that isn't safe to open, such as one with a user name in it, is shown as plain text.
 - If nobody can take a change, it waits, and is dealt as soon as someone can, oldest first.
-- A change's weight is divided when it's first dealt, and dealing it again leaves the shares alone. But if absences have taken all of its shares by then, it's divided afresh, among those who can take it that day.
+- When a review moves on because its reviewer is away, they're excused its weight. Nothing is excused for a hand-back, a disabled account, or a review that was dealt on a day when they're recorded as away. That's judged when it moves, and later edits to absences don't reopen it.
+- A change's weight is divided when it's first dealt, and once more when it's next dealt after being excused, among those who can take it that day. The earlier shares stay. Any other deal leaves the shares alone, unless absences have taken all those of the latest division, which is then made afresh.
 - An absence is whole days in the team's time zone, including its first and last. One person's absences can't overlap.
 - When someone's absence begins, or their account is disabled, their open reviews are dealt again. Someone who is only taken off the rota keeps theirs.
 - An absence may be recorded late. The share that its person gathered on those days goes to the others who shared each change, or is dropped if there were none. Open reviews that they were dealt on those days are dealt again, even if they're back, and return to them only in their turn. They keep the credit for what they finished.
-- Shortening or removing an absence puts back any share that recording it took away, unless that change has been divided afresh since. It gives none for changes that were dealt while it stood, and brings back no review that someone else now has.
-- The lead's report counts a review on the day that it was dealt, so a short span leaves out older ones, even if they're still open.
+- Shortening or removing an absence puts back any share that recording it took away, unless that division has been made afresh since. It gives none for changes that were dealt while it stood, and brings back no review that someone else now has.
+- The lead's report counts a review, taken or excused, on the day that it was dealt, so a short span leaves out older ones, even if they're still open.
 - Shares are exact for up to 22 people. With more, the few billionths of a point that don't divide go to one of them.
 - A reviewer is mailed when they're dealt a change or it's withdrawn, and an author when it's finished or withdrawn, saying who withdrew it. Nobody is mailed about what they withdrew themselves. "Your turn" isn't sent if the review has left their desk by then.

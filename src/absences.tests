@@ -48,7 +48,7 @@ test "open reviews move on when an absence begins, even if the server was down a
     start([])
     wait(1m)
     expect reviewing(team.bo) == [] and reviewing(team.cy) == [2, 3]
-    expect figures(team) == [(0.0, 0.0), (1.5, 1.0), (1.5, 2.0)]
+    expect figures(team) == [(0.0, 0.0), (1.5, 1.0), (2.5, 2.0)]
   })
 }
 

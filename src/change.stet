@@ -18,8 +18,8 @@ pub type Status = waiting | in_review | finished | withdrawn
 // Turns are numbered across all changes, since two can be dealt in the same millisecond.
 pub data Turn { number: Int, reviewer_id: Text, dealt_at: Moment, day: Date }
 
-// `turn` is the one that counts as work taken. Earlier ones are only in the history. `round` says
-// which of its divisions is the latest, or is still to be made.
+// `turn` is the one that counts as work taken. Earlier ones are only in the history. Its weight is
+// divided once in each round, and a new round begins whenever a reviewer is excused it.
 pub data Change {
   author_id: Text,
   title: Title,
@@ -51,6 +51,9 @@ pub type DivisionKey = (Int, Int)  // The change, and the round.
 
 // One person's part of one division, and the day that they gathered it.
 pub data Share { person_id: Text, units: Int, day: Date }
+
+// A review that moved on because its reviewer was away, and the day that it was dealt to them.
+pub data Excusal { person_id: Text, units: Int, day: Date }
 
 pub data Event { at: Moment, what: Happening }
 

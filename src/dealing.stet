@@ -3,12 +3,12 @@
 import time { Date }
 import server/saved_state { Tx }
 import ./calendar
-import ./change { Change, Division, DivisionKey, Happening, Turn }
+import ./change { Change, Division, DivisionKey, Excusal, Turn }
 import ./fair { Candidate }
 import ./ledger
 import ./promises {
-  is_able, is_due_before, is_on_leave, is_out, is_overlooked, is_shared_fairly, is_stranded, share_error,
-  standing, work_error,
+  excused_error, is_able, is_due_before, is_excusable, is_on_leave, is_out, is_overlooked,
+  is_shared_fairly, is_stranded, share_error, standing, work_error,
 }
 import ./state { State }
 
@@ -76,14 +76,17 @@ fn release_if_gone(edit db: State, id: Int, now: Moment, today: Date) {
   turn = change.turn else return
   if not has_lapsed(db, turn, today) { return }
 
-  ledger.save(edit db, id, Change { ..change, status: :waiting, turn: none })
-  cause: Happening = if db.teammates.get(turn.reviewer_id)?.has_left == true {
-    :reviewer_left(turn.reviewer_id)
-  } else {
-    :reviewer_away(turn.reviewer_id)
+  person_id = turn.reviewer_id
+  has_left = db.teammates.get(person_id)?.has_left == true
+  var released = Change { ..change, status: :waiting, turn: none }
+  if not has_left and not calendar.is_away(db, person_id, turn.day) {
+    excusal = Excusal { person_id, units: fair.weight(change.size), day: turn.day }
+    ledger.excuse(edit db, (id, change.round), excusal)
+    released.round += 1
   }
 
-  db.record(id, now, cause)
+  ledger.save(edit db, id, released)
+  db.record(id, now, if has_left { :reviewer_left(person_id) } else { :reviewer_away(person_id) })
 }
 
 // An illness may only be recorded once it's over, so the day of the deal counts as well as today.
@@ -127,7 +130,7 @@ fn candidate(db: State, id: Str) -> Candidate {
   Candidate { id, shortfall: ledger.shortfall(db, id), last_turn: ledger.last_turn(db, id) }
 }
 
-// Divides a change's weight, unless that was done when it was dealt before, and then assigns it.
+// Divides a change's weight, unless that has been done in this round, and then assigns it.
 fn deal(edit db: State, id: Int, now: Moment, today: Date) {
   claim has_only_dealt(old db, db, today)
   claim db.changes.differs_only_at(old db.changes, id)
@@ -175,6 +178,7 @@ spec fn has_only_dealt(was: State, db: State, today: Date) -> Bool {
   is_same_transaction = db.changes.has_same_origin(was.changes)
     and db.divisions.has_same_origin(was.divisions)
     and db.shares.has_same_origin(was.shares)
+    and db.excusals.has_same_origin(was.excusals)
     and db.history.has_same_origin(was.history)
   moves_are_fair = every id: Int {
     has_moved_fairly(was, was.changes.row(id), db.changes.row(id), today)
@@ -187,8 +191,11 @@ spec fn has_only_dealt(was: State, db: State, today: Date) -> Bool {
     }
   }
 
+  excusals_follow = every key: DivisionKey { was_excused_fairly(was, db, key) }
   totals_follow = every id: Text {
-    share_error(db, id) == share_error(was, id) and work_error(db, id) == work_error(was, id)
+    share_error(db, id) == share_error(was, id)
+      and work_error(db, id) == work_error(was, id)
+      and excused_error(db, id) == excused_error(was, id)
   }
 
   history_is_kept = every key: (Int, Int) {
@@ -200,6 +207,7 @@ spec fn has_only_dealt(was: State, db: State, today: Date) -> Bool {
     and moves_are_fair
     and divisions_are_fair
     and shares_follow
+    and excusals_follow
     and totals_follow
     and history_is_kept
 }
@@ -209,6 +217,7 @@ spec fn has_only_dealt(was: State, db: State, today: Date) -> Bool {
 spec fn has_moved_fairly(team: State, was: Change?, now: Change?, today: Date) -> Bool {
   if identical(now, was) { return true }
   (some(earlier), some(change)) = (was, now) else return false
+  is_excused = earlier.turn is some(lapsed) and is_excusable(team, lapsed)
   earlier.is_open()
     and change.is_open()
     and change.author_id == earlier.author_id
@@ -216,9 +225,24 @@ spec fn has_moved_fairly(team: State, was: Change?, now: Change?, today: Date) -
     and change.link == earlier.link
     and change.size == earlier.size
     and change.handed_back_by == earlier.handed_back_by
-    and change.round == earlier.round
+    and change.round == earlier.round + (if is_excused { 1 } else { 0 })
     and (if earlier.turn is some(turn) { is_out(team, turn, today) })
     and (if change.turn is some(turn) { is_able(team, turn.reviewer_id, change, today) })
+}
+
+// Whether an excusal is untouched, or is for the review whose move has just ended its round.
+spec fn was_excused_fairly(was: State, db: State, key: DivisionKey) -> Bool {
+  if was.changes.row(key.0) is some(earlier)
+      and earlier.round == key.1
+      and db.changes.row(key.0)?.round != key.1 {
+    (some(turn), some(excusal)) = (earlier.turn, db.excusals.row(key)) else return false
+    was.excusals.row(key) is none
+      and excusal.person_id == turn.reviewer_id
+      and excusal.units == fair.weight(earlier.size)
+      and excusal.day == turn.day
+  } else {
+    identical(db.excusals.row(key), was.excusals.row(key))
+  }
 }
 
 // Whether a division is untouched, or is among just those who can take the change today.

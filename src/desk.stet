@@ -8,10 +8,12 @@ import ./ledger
 import ./state { State }
 import ./summary { Summary }
 
-// `share` and `taken` are in points.
+// The figures are in points.
 pub data Desk {
   share: F64,
   taken: F64,
+  excused: F64,
+  shortfall: F64,
   is_on_rota: Bool,
   away_through: Date?,
   to_review: List<Summary>,
@@ -23,6 +25,8 @@ export query mine(user: User, db: State, now: Now) -> Desk {
   var desk = Desk {
     share: fair.to_points(ledger.share_of(db, user.id)),
     taken: fair.to_points(ledger.taken_by(db, user.id)),
+    excused: fair.to_points(ledger.excused_of(db, user.id)),
+    shortfall: fair.to_points(ledger.shortfall(db, user.id)),
     is_on_rota: access.own_teammate(db, user).is_on_rota,
     away_through: calendar.absences_of(db, user.id).first_where(it => it.covers(today))?.last,
     to_review: [],

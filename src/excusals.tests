@@ -1,7 +1,12 @@
 // What happens to the books when a review moves on because its reviewer is away.
+import calls { Edit, Seen }
 import server/scenarios { wait }
+import ./absences
 import ./main { play }
-import ./team { away, enter, figures, new_team, reviewing }
+import ./people { invited }
+import ./reviews
+import ./team { Team, away, books, enter, hand_back_turn, in_march, new_team, reviewing }
+import ./fairness
 
 with scenarios
 
@@ -12,7 +17,116 @@ test "someone who was even when their leave began has nothing to make up" {
     _ = away(team, team.bo_id, 2, 5)
     wait(24h)
     expect reviewing(team.cy) == [1, 2, 3, 4]
+    expect books(team.bo) == "16 / 0 / 16" and books(team.cy) == "32 / 32 / 0"
     wait(96h)
     expect List.filled_by(4, _ => enter(team.ann, :small)) == ["bo", "cy", "bo", "cy"]
+  })
+}
+
+test "withdrawing a change takes back all its shares, and all that was excused for it" {
+  play(() => {
+    team = new_team()
+    for _ in 0..4 { _ = enter(team.ann, :large) }
+    _ = away(team, team.bo_id, 2, 5)
+    wait(24h)
+    team.cy.send(Server.reviews.withdraw(1))
+    expect books(team.bo) == "12 / 0 / 8" and books(team.cy) == "20 / 24 / 0"
+  })
+}
+
+test "nothing is excused for a review that was dealt during an absence, even if that's removed" {
+  play(() => {
+    team = new_team()
+    _ = enter(team.ann, :large)
+    illness = away(team, team.bo_id, 1, 3)
+    expect books(team.bo) == "0 / 0 / 0" and books(team.cy) == "8 / 8 / 0"
+    team.lead.send(Server.absences.remove(Seen.of(illness)))
+    expect books(team.bo) == "4 / 0 / 0" and books(team.cy) == "4 / 8 / 0"
+  })
+}
+
+test "nothing is excused for a hand-back or a disabled account" {
+  play(() => {
+    team = new_team()
+    _ = enter(team.ann, :large)
+    _ = away(team, team.bo_id, 2, 5)
+    if each(true, false) {
+      _ = team.bo.send(hand_back_turn(1, 1))
+    } else {
+      team.lead.send(Server.people.set_disabled(team.bo_id, true))
+    }
+
+    wait(24h)
+    report = team.lead.send(Server.fairness.report(:all_time))
+    expect report.reviewers.map(it => it.shortfall) == [0.0, 4.0, -4.0]
+  })
+}
+
+test "a review stays excused, whatever then becomes of the absence" {
+  play(() => {
+    team = new_team()
+    _ = enter(team.ann, :large)
+    var leave = away(team, team.bo_id, 2, 5)
+    wait(24h)
+    earlier = Edit.of(leave.details, in_march(1, 5))
+    leave.details = team.lead.send(Server.absences.update(team.bo_id, leave.id, earlier))
+    expect books(team.bo) == "0 / 0 / 8" and books(team.cy) == "16 / 8 / 0"
+    team.lead.send(Server.absences.remove(Seen.of(leave)))
+    expect books(team.bo) == "4 / 0 / 8" and books(team.cy) == "12 / 8 / 0"
+  })
+}
+
+test "a second division follows absences that are recorded late or removed" {
+  play(() => {
+    team = new_team()
+    (di, di_id) = invited("di")
+    expect enter(team.ann, :medium) == "bo"
+    _ = away(team, team.bo_id, 2, 5)
+    wait(24h)
+    as_dealt: List<Text> = ["1 / 0 / 3", "2.5 / 3 / 0", "2.5 / 0 / 0"]
+    expect [team.bo, team.cy, di].map(books) == as_dealt
+    illness = away(team, di_id, 2, 2)
+    expect [team.bo, team.cy, di].map(books) == ["1 / 0 / 3", "4 / 3 / 0", "1 / 0 / 0"]
+    team.lead.send(Server.absences.remove(Seen.of(illness)))
+    expect [team.bo, team.cy, di].map(books) == as_dealt
+  })
+}
+
+// It's March 4, and Bo has a large review for the second time. Cy is away until March 6.
+fn team_after_bos_return() -> Team {
+  team = new_team()
+  expect enter(team.ann, :large) == "bo"
+  _ = away(team, team.bo_id, 2, 3)
+  _ = away(team, team.cy_id, 2, 5)
+  wait(24h)
+  expect books(team.bo) == "4 / 0 / 8" and books(team.cy) == "4 / 0 / 0"
+  wait(48h)
+  team
+}
+
+test "an excused review can wait, return to the same person, and be excused again" {
+  play(() => {
+    team = team_after_bos_return()
+    expect reviewing(team.bo) == [1] and books(team.bo) == "12 / 8 / 8"
+    _ = away(team, team.bo_id, 5, 5)
+    wait(24h)
+    expect books(team.bo) == "12 / 0 / 16"
+    team.ann.send(Server.reviews.withdraw(1))
+    expect books(team.bo) == "0 / 0 / 0" and books(team.cy) == "0 / 0 / 0"
+  })
+}
+
+test "only a change's latest division is made afresh" {
+  play(() => {
+    team = team_after_bos_return()
+    illnesses = [
+      away(team, team.bo_id, 1, 1),
+      away(team, team.cy_id, 1, 1),
+      away(team, team.bo_id, 4, 6),
+    ]
+    wait(48h)
+    expect books(team.bo) == "0 / 0 / 8" and books(team.cy) == "8 / 8 / 0"
+    for illness in illnesses { team.lead.send(Server.absences.remove(Seen.of(illness))) }
+    expect books(team.bo) == "4 / 0 / 8" and books(team.cy) == "12 / 8 / 0"
   })
 }

@@ -1,16 +1,22 @@
-// Each person's share and the work that they've taken. These functions keep the totals in step with
-// the rows that they add up.
+// Each person's share, and the work that they've taken or been excused. These functions keep the
+// totals in step with the rows that they add up.
 import time { Date }
 import ../share/period { Period }
 import ./calendar
-import ./change { Change, DivisionKey, Share }
+import ./change { Change, DivisionKey, Excusal, Share }
 import ./fair
-import ./promises { has_no_shares, is_share, equal_part, is_shared_fairly, share_error, work_error }
+import ./promises {
+  has_no_shares, is_share, equal_part, excused_error, is_shared_fairly, share_error, work_error,
+}
 import ./state { State }
 
 pub fn share_of(db: State, id: Str) -> Int { db.share_totals.get(id) else 0 }
 pub fn taken_by(db: State, id: Str) -> Int { db.taken_totals.get(id) else 0 }
-pub fn shortfall(db: State, id: Str) -> Int { share_of(db, id) - taken_by(db, id) }
+pub fn excused_of(db: State, id: Str) -> Int { db.excused_totals.get(id) else 0 }
+
+pub fn shortfall(db: State, id: Str) -> Int {
+  share_of(db, id) - taken_by(db, id) - excused_of(db, id)
+}
 
 // The number of the latest turn that still counts for this person, or 0 if there's none.
 pub fn last_turn(db: State, id: Str) -> Int {
@@ -99,6 +105,23 @@ spec fn has_only_reshared(was: State, db: State, key: DivisionKey) -> Bool {
       (other.0, other.1) == key or db.shares.row(other) == was.shares.row(other)
     })
     and (every id: Text { share_error(db, id) == share_error(was, id) })
+}
+
+pub fn excuse(edit db: State, key: DivisionKey, excusal: Excusal) {
+  claim every id: Text { excused_error(db, id) == excused_error(old db, id) }
+
+  db.excusals.insert(key, excusal)
+  db.excused_totals.put(excusal.person_id, excused_of(db, excusal.person_id) + excusal.units)
+}
+
+pub fn take_back_excusals(edit db: State, change_id: Int) {
+  claim every id: Text { excused_error(db, id) == excused_error(old db, id) }
+
+  for key in db.excusals.keys_in(:under(change_id)) {
+    excusal = db.excusals.get(key) else continue
+    db.excusals.remove(key)
+    db.excused_totals.put(excusal.person_id, excused_of(db, excusal.person_id) - excusal.units)
+  }
 }
 
 // Saves a change, and moves the credit for it if its reviewer is different.

@@ -379,6 +379,8 @@ fn Trial.expect_agreement(self) {
     if @model.people[person].account is :active {
       own = @clients[person].send(Server.desk.mine())
       expect (own.share, own.taken) == points and own.to_review.map(it => it.id) == held
+      expect own.excused == F64(@model.excused(person)) / 60.0
+      expect own.shortfall == F64(@model.below(person)) / 60.0
     }
   }
 }

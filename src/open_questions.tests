@@ -25,18 +25,6 @@ test "a lead gets the reviewer they want, by a brief change to the rota or the a
   })
 }
 
-test "someone who was even when their leave began has to make up the reviews that moved on" {
-  play(() => {
-    team = new_team()
-    for _ in 0..4 { _ = enter(team.ann, :large) }
-    expect figures(team)[1] == (16.0, 16.0)
-    _ = away(team, team.bo_id, 2, 5)
-    wait(120h)
-    for _ in 0..32 { expect enter(team.ann, :small) == "bo" }
-    expect enter(team.ann, :small) == "cy"
-  })
-}
-
 test "the first person back gets every change that has waited, and keeps them" {
   play(() => {
     team = new_team()

@@ -30,7 +30,9 @@ pub spec fn is_able(db: State, id: Str, change: Change, day: Date) -> Bool {
 
 // How far this person is below their share.
 pub spec fn standing(db: State, id: Str) -> Int {
-  (db.share_totals.row(id) else 0) - (db.taken_totals.row(id) else 0)
+  (db.share_totals.row(id) else 0)
+    - (db.taken_totals.row(id) else 0)
+    - (db.excused_totals.row(id) else 0)
 }
 
 // Whether `id` is further below their share than `other`, or is tied and has waited as long.
@@ -47,13 +49,22 @@ pub spec fn is_out(db: State, turn: Turn, day: Date) -> Bool {
     or is_absent(db.absences, turn.reviewer_id, turn.day)
 }
 
-// Whether this person is away and hasn't left, and was here when each of their open reviews was dealt.
+// Whether a turn's reviewer can only be out because they're away now.
+pub spec fn is_excusable(db: State, turn: Turn) -> Bool {
+  db.teammates.row(turn.reviewer_id)?.has_left != true
+    and not is_absent(db.absences, turn.reviewer_id, turn.day)
+}
+
+// Whether this person is away and hasn't left, and was here when each of their open reviews was
+// dealt.
 pub spec fn is_on_leave(db: State, id: Str, day: Date) -> Bool {
-  is_absent(db.absences, id, day) and db.teammates.row(id)?.has_left != true and every change_id: Int {
-    if db.changes.row(change_id) is some(it) and it.is_open() and it.turn is some(turn) {
-      turn.reviewer_id != id or not is_absent(db.absences, id, turn.day)
+  is_absent(db.absences, id, day)
+    and db.teammates.row(id)?.has_left != true
+    and every change_id: Int {
+      if db.changes.row(change_id) is some(it) and it.is_open() and it.turn is some(turn) {
+        turn.reviewer_id != id or not is_absent(db.absences, id, turn.day)
+      }
     }
-  }
 }
 
 // Whether an open review is with someone who is out.
@@ -76,7 +87,9 @@ pub spec fn shares_are_fair(db: State) -> Bool {
 }
 
 pub spec fn totals_are_right(db: State) -> Bool {
-  (every id: Text { share_error(db, id) == 0 }) and every id: Text { work_error(db, id) == 0 }
+  (every id: Text { share_error(db, id) == 0 })
+    and (every id: Text { work_error(db, id) == 0 })
+    and (every id: Text { excused_error(db, id) == 0 })
 }
 
 pub proof fn new_books_are_right() {
@@ -176,4 +189,10 @@ pub spec fn share_error(db: State, id: Str) -> Int {
 pub spec fn work_error(db: State, id: Str) -> Int {
   (db.taken_totals.row(id) else 0)
     - db.changes.sum(it => if it.turn?.reviewer_id == id { fair.weight(it.size) } else { 0 })
+}
+
+// The same, for the reviews that they've been excused.
+pub spec fn excused_error(db: State, id: Str) -> Int {
+  (db.excused_totals.row(id) else 0)
+    - db.excusals.sum(it => if it.person_id == id { it.units } else { 0 })
 }

@@ -72,6 +72,7 @@ export mutation hand_back(
 export mutation withdraw(user: User, edit db: State, edit tx: Tx, id: Int) {
   change = access.change_for(db, user, id, :withdraw)
   ledger.take_back_divisions(edit db, id)
+  ledger.take_back_excusals(edit db, id)
   ledger.save(edit db, id, Change { ..change, status: :withdrawn, turn: none })
   db.record(id, tx.now, :withdrawn(user.id))
 }

@@ -2,7 +2,7 @@
 import time { Date }
 import server/saved_state { Tx }
 import ./calendar
-import ./change { Change, Division, DivisionKey, Share }
+import ./change { Change, Division, DivisionKey, Excusal, Share }
 import ./dealing
 import ./fair
 import ./ledger
@@ -86,6 +86,45 @@ pub fn reviews_move_for_a_cause(before: State, after: State, tx: Tx) -> Bool {
       or change.status is :withdrawn
       or change.handed_back_by != earlier.handed_back_by
       or dealing.has_lapsed(after, turn, calendar.day_at(after.zone, tx.now))
+  })
+}
+
+// Each excusal ends a round, so that the weight is divided once more. Nothing else does.
+pub fn leave_is_excused(before: State, after: State) -> Bool {
+  none_is_missed = after.changes.all_changes(before.changes, (id, was, now) => {
+    change = now else return true
+    earlier = was else return change.round == 0
+    due = excusal_due(after, earlier, change) else return change.round == earlier.round
+    change.round == earlier.round + 1 and after.excusals.get((id, earlier.round)) == due
+  })
+
+  none_is_missed and after.excusals.all_changes(before.excusals, ((id, round), was, _) => {
+    was is not none
+      or (before.changes.get(id)?.round == round and after.changes.get(id)?.round != round)
+  })
+}
+
+// This leaves out all the causes of a move but one, which is that its reviewer is away today.
+fn excusal_due(db: State, earlier: Change, change: Change) -> Excusal? {
+  turn = try earlier.turn
+  if change.turn == turn
+      or change.status is :withdrawn
+      or change.handed_back_by != earlier.handed_back_by
+      or db.teammates.get(turn.reviewer_id)?.has_left == true
+      or calendar.is_away(db, turn.reviewer_id, turn.day) {
+    return none
+  }
+
+  Excusal { person_id: turn.reviewer_id, units: fair.weight(earlier.size), day: turn.day }
+}
+
+pub fn excusals_last_until_withdrawal(before: State, after: State) -> Bool {
+  are_kept = after.excusals.all_changes(before.excusals, ((id, _), was, _) => {
+    was is none or after.changes.get(id)?.status == :withdrawn
+  })
+
+  are_kept and after.changes.all_changes(before.changes, (id, _, now) => {
+    now?.status != :withdrawn or after.excusals.count_under(id) == 0
   })
 }
 
@@ -297,6 +336,17 @@ pub fn work_adds_up(before: State, after: State) -> Bool {
     amount: change => if change.turn is none { 0 } else { fair.weight(change.size) },
     totals: after.taken_totals,
     totals_before: before.taken_totals,
+    total: total => total,
+  )
+}
+
+pub fn excusals_add_up(before: State, after: State) -> Bool {
+  after.excusals.totals_match(
+    before.excusals,
+    key: excusal => excusal.person_id,
+    amount: excusal => excusal.units,
+    totals: after.excused_totals,
+    totals_before: before.excused_totals,
     total: total => total,
   )
 }

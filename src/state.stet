@@ -6,7 +6,7 @@ import server/private_rows { Private }
 import server/saved_state
 import server/store
 import ../share/period { Period }
-import ./change { Change, Division, DivisionKey, Event, Happening, Share }
+import ./change { Change, Division, DivisionKey, Event, Excusal, Happening, Share }
 import ./promises { shares_are_fair, totals_are_right }
 import ./review_mail
 import ./roles { Role }
@@ -20,10 +20,12 @@ pub type State {
   pub divisions: store.Table<DivisionKey, Division, store.InMemory, DivisionIndexes> =
     store.Table(),
   pub shares: store.Table<(Int, Int, Text), Share> = store.Table(),  // by change, round and person
+  pub excusals: store.Table<DivisionKey, Excusal> = store.Table(),   // by the round that it ended
   // By change and position.
   pub history: store.Table<(Int, Int), Event, store.InMemory, EventIndexes> = store.Table(),
-  pub share_totals: store.Table<Text, Int> = store.Table(),  // in units, by person
-  pub taken_totals: store.Table<Text, Int> = store.Table(),  // in units, by person
+  pub share_totals: store.Table<Text, Int> = store.Table(),    // in units, by person
+  pub taken_totals: store.Table<Text, Int> = store.Table(),    // in units, by person
+  pub excused_totals: store.Table<Text, Int> = store.Table(),  // in units, by person
   pub turns_dealt: Int = 0,
   pub absences: store.Table<(Text, Text), Period> = store.Table(),      // by person and id
   pub absence_notes: store.Table<Text, Private<Note>> = store.Table(),  // by absence id
@@ -105,9 +107,11 @@ pub State is saved_state.Stored {
       changes: _,
       divisions: _,
       shares: _,
+      excusals: _,
       history: _,
       share_totals: _,
       taken_totals: _,
+      excused_totals: _,
       turns_dealt: _,
       absences: _,
       absence_notes: _,
@@ -176,6 +180,18 @@ pub State is saved_state.Stored {
     )
     proved require moves
 
+    excused = tx.keeps_rule(
+      "a review is excused just when leave moves it on",
+      rules.leave_is_excused(before, after),
+    )
+    proved require excused
+
+    excusals_last = tx.keeps_rule(
+      "what's excused stays until its change is withdrawn",
+      rules.excusals_last_until_withdrawal(before, after),
+    )
+    proved require excusals_last
+
     tx.guard_rule("a review goes to whoever is due", turn_order.was_followed(before, after, tx))
 
     settled = tx.keeps_rule(
@@ -230,6 +246,7 @@ pub State is saved_state.Stored {
 
     checks.guard_rule("each total of shares is right", rules.shares_add_up(before, after))
     checks.guard_rule("each total of work taken is right", rules.work_adds_up(before, after))
+    checks.guard_rule("each total of work excused is right", rules.excusals_add_up(before, after))
   }
 }
 

@@ -198,6 +198,8 @@ test "the books have to balance" {
     == "a change's shares add up to its weight"
   expect broken_by("lea", db => db.share_totals.put("cy", 0)) == "each total of shares is right"
   expect broken_by("lea", db => db.taken_totals.put("cy", 1)) == "each total of work taken is right"
+  expect broken_by("lea", db => db.excused_totals.put("cy", 1))
+    == "each total of work excused is right"
 }
 
 test "history is never rewritten" {
@@ -376,6 +378,51 @@ test "work goes on just after midnight, but the alarm's job has to move the revi
   expect broken_from(before, "bo", finish) is none
   expect broken_from(before, "", db => dealing.settle(edit db, Moment.epoch())) is none
   expect broken_from(before, "", db => db.alarms.put("midnight", Moment.epoch() + 24h)) == unsettled
+}
+
+// Change 2 was dealt to Cy yesterday, and his leave has just begun.
+fn state_as_leave_begins() -> State {
+  var db = sample_state()
+  db.teammates.remove("di")
+  dealing.settle(edit db, Moment.epoch() - 24h)
+  db.absences.put(("cy", "leave"), just_today())
+  db
+}
+
+test "a review is excused just when leave moves it on" {
+  rule = "a review is excused just when leave moves it on"
+  before = state_as_leave_begins()
+  expect broken_from(before, "", db => dealing.settle(edit db, Moment.epoch())) is none
+  expect broken_from(before, "", db => force_reviewer(edit db, "bo")) == rule
+  expect broken_from(before, "", db => {
+    dealing.settle(edit db, Moment.epoch())
+    _ = db.excusals.update((2, 0), it => {
+      it = each(
+        Excusal { ..it, person_id: "bo" },
+        Excusal { ..it, units: 1 },
+        Excusal { ..it, day: just_today().first },
+      )
+    })
+  }) == rule
+
+  unearned = Excusal { person_id: "bo", units: 1, day: just_today().first }
+  expect broken_by("lea", db => ledger.excuse(edit db, (1, 0), unearned)) == rule
+}
+
+test "what's excused stays until its change is withdrawn" {
+  rule = "what's excused stays until its change is withdrawn"
+  var before = state_as_leave_begins()
+  dealing.settle(edit before, Moment.epoch())
+  (is_withdrawn, is_taken_back) = (each(true, false), each(true, false))
+  broken = broken_from(before, "lea", db => {
+    if is_taken_back { ledger.take_back_excusals(edit db, 2) }
+    if is_withdrawn {
+      ledger.take_back_divisions(edit db, 2)
+      rewrite(edit db, 2, it => Change { ..it, status: :withdrawn, turn: none })
+    }
+  })
+
+  expect broken == if is_withdrawn == is_taken_back { none } else { rule }
 }
 
 test "the alarm is set for the team's midnight" {

@@ -41,6 +41,12 @@ pub fn figures(team: Team) -> List<(F64, F64)> {
   desks.map(it => (it.share, it.taken))
 }
 
+// This person's share, work taken and work excused, in points.
+pub fn books(person: TestClient) -> Text {
+  own = person.send(Server.desk.mine())
+  "{own.share} / {own.taken} / {own.excused}"
+}
+
 // The numbers of the changes that this person has to review.
 pub fn reviewing(person: TestClient) -> List<Int> {
   person.send(Server.desk.mine()).to_review.map(it => it.id)

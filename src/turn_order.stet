@@ -18,7 +18,8 @@ pub fn was_followed(before: State, after: State, tx: Tx) -> Bool {
 
   today = calendar.day_at(after.zone, tx.now)
   var shortfalls = Map.of(after.teammates.all().keys(), id => {
-    (id, (after.share_totals.get(id) else 0) - (after.taken_totals.get(id) else 0))
+    credit = (after.taken_totals.get(id) else 0) + (after.excused_totals.get(id) else 0)
+    (id, (after.share_totals.get(id) else 0) - credit)
   })
 
   for i, deal in reverse deals {

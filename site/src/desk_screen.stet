@@ -57,7 +57,7 @@ view Figures(mine: Desk) {
     </div>
     <div>
       <dt>"Your standing"</dt>
-      <dd>{wording.standing(mine.share - mine.taken)}</dd>
+      <dd>{wording.standing(mine.shortfall)}</dd>
       <dd>"against your share"</dd>
     </div>
   </dl>

@@ -8,7 +8,7 @@ pub fn points(amount: F64) -> Text {
   text.strip_suffix(".0") else text
 }
 
-// `shortfall` is someone's share less the work that they've taken, in points.
+// `shortfall` is someone's share less the work that they've taken or been excused, in points.
 pub fn standing(shortfall: F64) -> Text {
   gap = points(shortfall.abs())
   if gap == "0" { return "Even" }
