@@ -5,6 +5,7 @@
 :root {
   --share: light-dark(#4fbfae, #3aa595);
   --taken: light-dark(#4f46c8, #9a94f5);
+  --excused: light-dark(#c2497d, #e88bb2);
   --away: light-dark(#eda93c, #c98a26);
 }
 
@@ -44,6 +45,7 @@ fieldset[name=code] { display: contents }
 /* The charts and their keys. */
 .fill-share { background: var(--share) }
 .fill-taken { background: var(--taken) }
+.fill-excused { background: var(--excused) }
 .fill-away { background: var(--away); opacity: .4 }
 .key { display: inline-flex; gap: .375rem; align-items: center; font-size: .85rem }
 .key > i { width: .75rem; height: .75rem; border-radius: 3px }

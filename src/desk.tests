@@ -23,9 +23,20 @@ test "an author asks for a review, and it appears on the reviewer's desk" {
     expect becomes_true(5s, () => bo.texts(css("#to-review .title")) == ["Cache the index"])
     expect bo.attribute("Open the code of Cache the index", "href") == "https://git.example/pull/7"
     expect bo.title() == "(1) My desk"
-    expect shown_figures(ann) == ["0", "0", "Even"]
-    expect shown_figures(bo) == ["1.5", "3", "1.5 above"]
-    expect shown_figures(team.cy.open_tab("/")) == ["1.5", "0", "1.5 below"]
+    expect shown_figures(ann) == ["0", "0", "0", "Even"]
+    expect shown_figures(bo) == ["1.5", "3", "0", "1.5 above"]
+    expect shown_figures(team.cy.open_tab("/")) == ["1.5", "0", "0", "1.5 below"]
+  })
+}
+
+test "excused work is shown apart from work taken, and counts toward the standing" {
+  play(() => {
+    team = new_team()
+    for _ in 0..4 { _ = enter(team.ann, :large) }
+    _ = away(team, team.bo_id, 2, 5)
+    wait(24h)
+    expect shown_figures(team.bo.open_tab("/")) == ["16", "0", "16", "Even"]
+    expect shown_figures(team.cy.open_tab("/")) == ["32", "32", "0", "Even"]
   })
 }
 
@@ -69,7 +80,8 @@ test "one reviewer hands a review back with a reason, and the next finishes it" 
 
     cy = team.cy.open_tab("/")
     cy.click("Finish Fix")
-    expect cy.is_visible("You've finished #1.") and shown_figures(cy) == ["0.5", "1", "0.5 above"]
+    expect cy.is_visible("You've finished #1.")
+      and shown_figures(cy) == ["0.5", "1", "0", "0.5 above"]
   })
 }
 

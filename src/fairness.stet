@@ -1,4 +1,4 @@
-// The lead's report of each person's share against the work that they took.
+// The lead's report of each person's share against the work that they took or were excused.
 import fields
 import time { Date }
 import server/backend { Now, Staff }
@@ -22,12 +22,14 @@ pub data Reviewer {
   presence: Presence,
   share: F64,
   taken: F64,
+  excused: F64,
   shortfall: F64,
   open: Int,
   finished: Int,
   handed_back: Int,
   share_trend: List<F64>,
   taken_trend: List<F64>,
+  excused_trend: List<F64>,
   absences: List<Period>,
 }
 
@@ -58,6 +60,10 @@ fn period_of(db: State, span: Span, today: Date) -> Period {
     if db.changes.row(id)?.turn is some(it) { not is_cut_off(it.day, result, span) }
   }
 
+  claim every key: DivisionKey {
+    if db.excusals.row(key) is some(it) { not is_cut_off(it.day, result, span) }
+  }
+
   first_day = first_active_day(db, today)
   span_start = if span.days is some(days) { today.plus_days(1 - days) } else { none }
   Period { first: min(max(first_day, span_start else first_day), today), last: today }
@@ -79,8 +85,13 @@ fn first_active_day(db: State, today: Date) -> Date {
     if db.changes.row(id)?.turn is some(it) { result <= it.day }
   }
 
+  claim every key: DivisionKey {
+    if db.excusals.row(key) is some(it) { result <= it.day }
+  }
+
   var first = db.divisions.all_by(it => it.day).limit(1).values().first()?.day else today
   for (_, change) in db.changes.all().to_list() { first = min(first, change.turn?.day else today) }
+  for (_, excusal) in db.excusals.all().to_list() { first = min(first, excusal.day) }
   for event in db.history.all_by(it => it.hand_backs).limit(1).values() {
     first = min(first, calendar.day_at(db.zone, event.at))
   }
@@ -91,6 +102,7 @@ fn first_active_day(db: State, today: Date) -> Date {
 data Activity {
   shares: List<Amount> = [],
   work: List<Amount> = [],
+  excused: List<Amount> = [],
   finished: Int = 0,
   handed_back: Int = 0,
 }
@@ -112,6 +124,12 @@ fn activities_since(db: State, first: Date) -> Map<Text, Activity> {
     edit activity = activities.get_or_insert(turn.reviewer_id, Activity {})
     activity.work.push(Amount { day: turn.day, units: fair.weight(change.size) })
     if change.status is :finished { activity.finished += 1 }
+  }
+
+  for excusal in db.excusals.all().values() {
+    if excusal.day < first { continue }
+    edit activity = activities.get_or_insert(excusal.person_id, Activity {})
+    activity.excused.push(Amount { day: excusal.day, units: excusal.units })
   }
 
   for id in hand_backs_since(db, first) {
@@ -140,12 +158,14 @@ fn Reviewer.new(
     presence: presence(teammate, is_away: calendar.is_away(db, id, period.last)),
     share: fair.to_points(activity.shares.sum(it => it.units)),
     taken: fair.to_points(activity.work.sum(it => it.units)),
+    excused: fair.to_points(activity.excused.sum(it => it.units)),
     shortfall: fair.to_points(ledger.shortfall(db, id)),
     open: activity.work.size - activity.finished,
     finished: activity.finished,
     handed_back: activity.handed_back,
     share_trend: trend.running_totals(activity.shares, period),
     taken_trend: trend.running_totals(activity.work, period),
+    excused_trend: trend.running_totals(activity.excused, period),
     absences: calendar.absences_of(db, id).filter_map(it => it.within(period)),
   }
 }

@@ -30,7 +30,7 @@ fn chart(tab: BrowserTab) -> Text {
 }
 
 fn table_rows(tab: BrowserTab) -> List<Text> {
-  tab.texts(css("tbody :is(th, td)")).chunks(7).map(row => row.join("|"))
+  tab.texts(css("tbody :is(th, td)")).chunks(8).map(row => row.join("|"))
 }
 
 test "the chart and the table give each person's share and work, for the chosen days" {
@@ -39,7 +39,7 @@ test "the chart and the table give each person's share and work, for the chosen 
     tab = team_after_a_week().lead.open_tab("/fairness")
     expect tab.is_visible("Mar 1 – Mar 8") and chart(tab) == "ann 1.5 3 bo Away 4 8 cy 6.5 1"
     expect table_rows(tab)
-      == ["cy|6.5|1|1|0|1|5.5 below", "ann|1.5|3|1|0|0|1.5 above", "bo|4.0|8|0|1|0|4 above"]
+      == ["cy|6.5|1|0|1|0|1|5.5 below", "ann|1.5|3|0|1|0|0|1.5 above", "bo|4.0|8|0|0|1|0|4 above"]
 
     widths = tab.bounding_boxes(css(".bar")).map(it => it.width)
     expect widths.map(it => (8.0 * it / widths[3]).to_fixed(1)).join(" ")
@@ -47,7 +47,7 @@ test "the chart and the table give each person's share and work, for the chosen 
 
     tab.click("Last 7 days")
     expect tab.is_visible("Mar 2 – Mar 8") and chart(tab) == "ann 1.5 3 bo Away 0 0 cy 2.5 1"
-    expect table_rows(tab)[0] == "cy|2.5|1|1|0|1|5.5 below"
+    expect table_rows(tab)[0] == "cy|2.5|1|0|1|0|1|5.5 below"
   })
 }
 
@@ -68,6 +68,23 @@ test "each person's lines follow their running totals, and an absence is shaded"
 fn heights(tab: BrowserTab, line: Str) -> Text {
   points = tab.attribute(line, "points") else ""
   points.split(' ').list().map(point => (point.cut(',').1 else "").replace(".0", "")).join(" ")
+}
+
+test "excused work is drawn apart, and counted on the day that it was dealt" {
+  set_time_limit(2m)
+  play(() => {
+    team = new_team()
+    _ = enter(team.ann, :large)
+    for id in [team.bo_id, team.cy_id] { _ = away(team, id, 3, 9) }
+    wait(168h)
+    tab = team.lead.open_tab("/fairness")
+    expect chart(tab) == "ann 0 0 bo Away 4 0 8 cy Away 4 0"
+    expect table_rows(tab).has("bo|4.0|0|8|0|0|0|4 above")
+    expect heights(tab, css(".excused-line")) == "100 0 0 0 0 0 0 0 0"
+
+    tab.click("Last 7 days")
+    expect tab.is_visible("Mar 2 – Mar 8") and chart(tab) == "ann 0 0 bo Away 0 0 cy Away 0 0"
+  })
 }
 
 test "a long name doesn't stretch its chart out of step with the others" {
@@ -104,6 +121,18 @@ test "a review is counted, even if setting the time zone has put it before the f
     team.lead.send(Server.people.set_disabled(team.bo_id, true))
     wait(24h)
     expect bos_and_cys_rows(team).map(it => (it.share, it.taken)) == [(4.0, 0.0), (4.0, 8.0)]
+  })
+}
+
+test "an excused review is counted, even if it was dealt before every share and other review" {
+  play(() => {
+    team = new_team()
+    _ = enter(team.ann, :large)
+    _ = team.lead.send(move_to("Pacific/Honolulu"))  // It's still February there.
+    team.lead.send(Server.people.set_disabled(team.bo_id, true))
+    _ = away(team, team.cy_id, 1, 1)
+    wait(24h)
+    expect bos_and_cys_rows(team).map(it => it.excused) == [0.0, 8.0]
   })
 }
 

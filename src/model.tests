@@ -376,10 +376,12 @@ fn Trial.expect_agreement(self) {
     expect (row?.finished else 0) == @model.reviews(person).count(it => not it.is_open)
     expect (row?.handed_back else 0) == @model.people[person].hand_backs
     expect (row?.share_trend.last() else 0.0, row?.taken_trend.last() else 0.0) == points
+    excused = F64(@model.excused(person)) / 60.0
+    expect (row?.excused else 0.0) == excused and (row?.excused_trend.last() else 0.0) == excused
     if @model.people[person].account is :active {
       own = @clients[person].send(Server.desk.mine())
       expect (own.share, own.taken) == points and own.to_review.map(it => it.id) == held
-      expect own.excused == F64(@model.excused(person)) / 60.0
+      expect own.excused == excused
       expect own.shortfall == F64(@model.below(person)) / 60.0
     }
   }

@@ -64,7 +64,7 @@ view AbsenceFields(edit details: Draft<Details>) {
     data-never-store=""
   />
   <p class="muted">
-    "Their open reviews are dealt to others when it begins. If it has begun or is over, the share and the open reviews that they got on those days are passed on."
+    "Their open reviews are dealt to others when it begins, and they're excused any from before its first day. If it has begun or is over, the share and the open reviews that they got on those days are passed on."
   </p>
 }
 

@@ -7,7 +7,7 @@
 @media (width >= 72rem) { .to-form { display: none } }
 
 @media (width < 40rem) {
-  .stats { grid-template-columns: repeat(3, 1fr); gap: .75rem; font-size: .8rem }
+  .stats { grid-template-columns: repeat(2, 1fr); gap: .75rem; font-size: .8rem }
   .stats dt + dd { font-size: 1.2rem }
   .stats dd + dd { display: none }
 }

@@ -56,6 +56,9 @@ view Figures(mine: Desk) {
       <dt>"Work you took"</dt><dd>{wording.points(mine.taken)}</dd><dd>"open or finished"</dd>
     </div>
     <div>
+      <dt>"Work excused"</dt><dd>{wording.points(mine.excused)}</dd><dd>"moved on at leave"</dd>
+    </div>
+    <div>
       <dt>"Your standing"</dt>
       <dd>{wording.standing(mine.shortfall)}</dd>
       <dd>"against your share"</dd>

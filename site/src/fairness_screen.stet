@@ -14,7 +14,7 @@ view FairnessScreen(edit span: Span = :all_time) at "/fairness" in Shell {
   <title>"Fairness"</title>
   <hgroup>
     <h1>"Fairness"</h1>
-    <p>"Each person's share against the work that they took, in points."</p>
+    <p>"Each person's share against the work that they took or were excused, in points."</p>
   </hgroup>
   <tabs.Tabs
     id="spans"
@@ -34,6 +34,7 @@ view FairnessScreen(edit span: Span = :all_time) at "/fairness" in Shell {
           <h2>{wording.days(@report.period, @report.period.last)}</h2>
           <span class="key end"><i class="fill-share"></i>"Fair share"</span>
           <span class="key"><i class="fill-taken"></i>"Work taken"</span>
+          <span class="key"><i class="fill-excused"></i>"Excused at leave"</span>
         </div>
         <ShareChart reviewers={@report.reviewers}/>
       </div>
@@ -57,6 +58,7 @@ view FigureTable(reviewers: List<Reviewer>) {
     data_table.column("name", "Name"),
     data_table.column("share", "Fair share"),
     data_table.column("taken", "Work taken"),
+    data_table.column("excused", "Excused"),
     data_table.column("open", "Open"),
     data_table.column("finished", "Finished"),
     data_table.column("handed_back", "Handed back"),
@@ -69,6 +71,7 @@ view FigureTable(reviewers: List<Reviewer>) {
       match field {
         "share" => "{reviewer.share.to_fixed(1)}"
         "taken" => "{wording.points(reviewer.taken)}"
+        "excused" => "{wording.points(reviewer.excused)}"
         "shortfall" => "{wording.standing(reviewer.shortfall)}"
         else => "{@table.cell_text(reviewer, field)}"
       }

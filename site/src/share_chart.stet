@@ -1,4 +1,4 @@
-// A pair of bars for each person: their fair share, and the work that they took.
+// Bars for each person: their fair share, the work that they took, and any that they were excused.
 import avatar { Avatar }
 import ../../src/fairness { Presence, Reviewer }
 import ./wording
@@ -17,6 +17,9 @@ pub view ShareChart(reviewers: [Reviewer]) {
         <div class="bars">
           <Bar kind="share" label="Fair share" points={reviewer.share} top={@top}/>
           <Bar kind="taken" label="Work taken" points={reviewer.taken} top={@top}/>
+          if reviewer.excused > 0.0 {
+            <Bar kind="excused" label="Work excused" points={reviewer.excused} top={@top}/>
+          }
         </div>
       </li>
     }
@@ -26,7 +29,10 @@ pub view ShareChart(reviewers: [Reviewer]) {
 // Everyone is drawn to one scale, so that they can be compared.
 pub fn top_of_scale(reviewers: [Reviewer]) -> F64 {
   var top = 1.0
-  for reviewer in reviewers { top = max(top, max(reviewer.share, reviewer.taken)) }
+  for reviewer in reviewers {
+    top = max(max(top, reviewer.share), max(reviewer.taken, reviewer.excused))
+  }
+
   top
 }
 

@@ -34,6 +34,9 @@ view Trend(reviewer: Reviewer, period: Period, top: F64) {
       }
       <polyline class="share-line" points={line(reviewer.share_trend, top)}/>
       <polyline class="taken-line" points={line(reviewer.taken_trend, top)}/>
+      if reviewer.excused > 0.0 {
+        <polyline class="excused-line" points={line(reviewer.excused_trend, top)}/>
+      }
     </svg>
     <small class="row muted">
       <span>{wording.day(period.first, period.last)}</span>
