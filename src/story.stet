@@ -1,7 +1,7 @@
 // All that has happened to one change, in words, so that anyone can see that it was dealt fairly.
 import server/backend { User }
 import ./access
-import ./change { Event, HandBack, Happening }
+import ./change { Division, DivisionKey, Event, HandBack, Happening }
 import ./fair { Candidate }
 import ./state { State }
 import ./summary { Summary }
@@ -11,23 +11,32 @@ pub data Figure { name: Text, points: F64 }
 // For a deal, `line` has everyone who could have got it, and how far below their share they were.
 pub data Step { at: Moment, headline: Text, detail: Text = "", line: List<Figure> = [] }
 
-// `excused` names those who lost their share to an absence that was recorded afterward.
-pub data Story { summary: Summary, steps: List<Step>, shares: List<Figure>, excused: List<Text> }
+// One division of the weight. `covering_for` names whoever was excused the review just before it,
+// and `later_away` those who lost their share to an absence that was recorded afterward.
+pub data Sharing { covering_for: Text?, shares: List<Figure>, later_away: List<Text> }
+
+pub data Story { summary: Summary, steps: List<Step>, sharings: List<Sharing> }
 
 export query of_change(user: User, db: State, id: Int) -> Story {
-  change = access.change_to_read(db, user, id)
-  summary = Summary(db, user, id, change)
+  summary = Summary(db, user, id, access.change_to_read(db, user, id))
   var steps: List<Step> = [
     Step { at: summary.entered_at, headline: "{summary.author} asked for a review" },
   ]
   for event in db.history.all().under(id).values() { steps.push(step(db, user, event)) }
 
-  shares =
-    db.shares.all().under((id, change.round)).values().map(it => figure(db, it.person_id, it.units))
-  sharer_ids = db.divisions.get((id, change.round))?.sharer_ids else []
-  excused =
-    sharer_ids.filter(it => not db.shares.has((id, change.round, it))).map(it => db.name_of(it))
-  Story { summary, steps, shares: shares.sorted_by(it => it.name.lower_ascii()), excused }
+  divisions = db.divisions.all().under(id).to_list()
+  Story { summary, steps, sharings: divisions.map(((key, division)) => sharing(db, key, division)) }
+}
+
+fn sharing(db: State, key: DivisionKey, division: Division) -> Sharing {
+  (change_id, round) = key
+  shares = db.shares.all().under(key).values().map(it => figure(db, it.person_id, it.units))
+  later_away = division.sharer_ids.filter(id => not db.shares.has((change_id, round, id)))
+  Sharing {
+    covering_for: db.excusals.get((change_id, round - 1)).map(it => db.name_of(it.person_id)),
+    shares: shares.sorted_by(it => it.name.lower_ascii()),
+    later_away: later_away.map(id => db.name_of(id)),
+  }
 }
 
 fn figure(db: State, person_id: Str, units: Int) -> Figure {

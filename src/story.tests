@@ -1,5 +1,5 @@
 import test_tabs { css }
-import server/scenarios { TestClient }
+import server/scenarios { TestClient, wait }
 import ./account { signed_in }
 import ./main { play }
 import ./team { away, enter, hand_back_turn, new_team }
@@ -34,6 +34,31 @@ test "a change's screen says what happened to it, why, and who shares it" {
     expect tab.is_visible("Later recorded as away that day: bo.")
     tab.visit("/changes/2")
     expect tab.is_visible("There's no such change.")
+  })
+}
+
+test "a change's screen shows each of its divisions, and who was excused" {
+  play(() => {
+    team = new_team()
+    (_, di_id) = people.invited("di")
+    _ = enter(team.ann, :medium)
+    _ = away(team, team.bo_id, 2, 5)
+    wait(24h)
+    _ = away(team, di_id, 2, 2)
+    expect team.ann.open_tab("/changes/1")
+        .texts(css(".shares div, .shares b, .card :is(h3, small)"))
+      == [
+        "bo",
+        "1.00",
+        "cy",
+        "1.00",
+        "di",
+        "1.00",
+        "Once more, since bo was excused",
+        "cy",
+        "3.00",
+        "Later recorded as away that day: di.",
+      ]
   })
 }
 

@@ -1,4 +1,4 @@
-h1, .step { overflow-wrap: anywhere }
+h1, h3, .step { overflow-wrap: anywhere }
 h1 > span { font-weight: 400 }
 hgroup > .row { margin-top: .5rem; gap: .5rem 1rem }
 

@@ -1,7 +1,7 @@
 // One change: what has happened to it, and who shared its weight.
 import avatar { Avatar }
 import locale
-import ../../src/story { Figure, Step, Story }
+import ../../src/story { Figure, Sharing, Step, Story }
 import ./change_actions { ChangeActions }
 import ./change_parts { SizeBadge, StatusMark }
 import ./layout { Shell }
@@ -60,21 +60,29 @@ view Line(line: [Figure]) {
 view Shares(told: Story) {
   <div class="card stack">
     <h2>"Who shares its {told.summary.size.points.with_noun("point", "points")}"</h2>
-    if told.shares.is_empty() {
+    if told.sharings.all(it => it.shares.is_empty()) {
       <p class="muted">"Nobody has any share from this change."</p>
-    } else {
-      <ul class="list shares">
-        for i, share in told.shares key i {
-          <li>
-            <Avatar name={share.name}/>
-            <div>{share.name}</div>
-            <b class="number">{share.points.to_fixed(2)}</b>
-          </li>
-        }
-      </ul>
     }
-    if not told.excused.is_empty() {
-      <small class="muted">"Later recorded as away that day: {locale.list(told.excused)}."</small>
-    }
+    for i, sharing in told.sharings key i { <ShareList sharing={sharing}/> }
   </div>
+}
+
+view ShareList(sharing: Sharing) {
+  if sharing.covering_for is some(name) { <h3>"Once more, since {name} was excused"</h3> }
+  if not sharing.shares.is_empty() {
+    <ul class="list shares">
+      for i, share in sharing.shares key i {
+        <li>
+          <Avatar name={share.name}/>
+          <div>{share.name}</div>
+          <b class="number">{share.points.to_fixed(2)}</b>
+        </li>
+      }
+    </ul>
+  }
+  if not sharing.later_away.is_empty() {
+    <small class="muted">
+      "Later recorded as away that day: {locale.list(sharing.later_away)}."
+    </small>
+  }
 }
