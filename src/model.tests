@@ -46,6 +46,7 @@ data Entry {
   splits: List<Split> = [],
   excused: List<Int> = [],
   needs_cover: Bool = false,
+  has_waited: Bool = false,
 }
 
 data Split { among: List<Int>, day: Int }
@@ -100,6 +101,10 @@ fn Model.held_by(self, person: Int) -> List<Int> {
   ids.filter(id => @entries[id - 1].is_open and @entries[id - 1].reviewer == person)
 }
 
+fn Model.backlog(self, person: Int) -> Int {
+  @reviews(person).count(it => it.is_open and it.has_waited)
+}
+
 fn Model.deal_all(edit self) {
   for i in 0..@entries.size {
     person = @entries[i].reviewer else continue
@@ -120,8 +125,13 @@ fn Model.deal_all(edit self) {
 fn Model.deal(edit self, i: Int) {
   var entry = copy @entries[i]
   present = everyone.filter(it => @people[it].is_on_rota and @is_here(it))
-  able = present.filter(it => it != entry.author and not entry.declined.has(it))
-  if able.is_empty() { return }
+  willing = present.filter(it => it != entry.author and not entry.declined.has(it))
+  able = willing.filter(it => not entry.has_waited or @backlog(it) < 3)
+  if able.is_empty() {
+    @entries[i].has_waited = true
+    return
+  }
+
   split = Split { among: able, day: @today() }
   if entry.splits.is_empty() or entry.needs_cover {
     entry.splits.push(split)
@@ -136,8 +146,9 @@ fn Model.deal(edit self, i: Int) {
   @entries[i].dealt_on = @today()
 }
 
-// Each of its steps is taken on the server and in the model.
-data Trial { model: Model, clients: List<TestClient>, dice: random.Rng }
+// Each of its steps is taken on the server and in the model. They act on the latest `reach`
+// changes.
+data Trial { model: Model, clients: List<TestClient>, dice: random.Rng, reach: Int = 4 }
 
 // It starts with the admin, who is off the rota, and Ann and Bo.
 fn Trial.new(seed: Int) -> Trial {
@@ -185,7 +196,7 @@ fn Trial.enter_change(edit self) {
 
 // Its reviewer, or anyone at all, tries to finish a recent change, hand it back or withdraw it.
 fn Trial.act_on_change(edit self) {
-  id = @model.entries.size - @dice.below(4)
+  id = @model.entries.size - @dice.below(@reach)
   if id < 1 { return }
   var entry = copy @model.entries[id - 1]
   anyone = @pick(it => it is :active)
@@ -395,5 +406,28 @@ test "the server deals as the plain model does" with scenarios {
       trial.take_step()
       trial.expect_agreement()
     }
+  })
+}
+
+test "the server works off a backlog as the plain model does" with scenarios {
+  set_time_limit(10m)
+  play(() => {
+    var trial = Trial { ..Trial(each(1..=8)), reach: 20 }
+    for person in [1, 2] {
+      recording = Server.absences.record(trial.model.people[person].id, details(0, person - 1))
+      saved = trial.admin().send(recording)
+      trial.model.leaves.push(Leave { person, first: 0, last: person - 1, saved })
+    }
+
+    for _ in 0..14 { trial.enter_change() }
+    trial.model.deal_all()
+    var fullest = 0
+    for _ in 0..100 {
+      trial.take_step()
+      trial.expect_agreement()
+      for person in everyone { fullest = max(fullest, trial.model.backlog(person)) }
+    }
+
+    expect fullest == 3
   })
 }
