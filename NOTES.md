@@ -6,7 +6,6 @@
 Please decide these before a release. Every proof permits them, each cure has a cost, and src/open_questions.tests shows them happening.
 
 - **Should a lead be able to steer their own change?** They can take others off the rota for a moment, or record an absence for its reviewer and then remove it. The history doesn't say who did either. It could, or such edits could need a second lead, which a small team may not have.
-- **Should the first person back get everything that has waited?** They do. If ten changes wait while all the reviewers are away, whoever returns first is dealt all ten, even if the rest are back a day later. Dealing a few each day would spread them, and keep their authors waiting longer.
 
 ### What the brief leaves open
 Each says what the app does today.
@@ -41,6 +40,7 @@ Each says what the app does today.
 - A review stays with its reviewer unless it's handed back or withdrawn, or they're away, were away when it was dealt, or have left.
 - Nobody who is away or has left holds an open review, nobody holds one that was dealt while they were away, and no change waits while someone can take it. When a new day begins, that's put right at once, or as soon as the server is running again.
 - When a review that was dealt before someone's leave moves on because of it, they stay exactly as far from their share as they were.
+- Nobody holds more than three open delayed changes.
 - An author never reviews their own change, and can't name its reviewer.
 - Two changes that arrive together are dealt one after the other, and the second sees the result of the first.
 - Each person's totals are the sums of their shares, of the reviews that they hold or have finished, and of those that they've been excused.
@@ -53,7 +53,7 @@ Each says what the app does today.
 - A change can't be edited, since swapping two titles would swap their reviewers. It has to be withdrawn and entered again. Withdrawing takes back all its shares, and all that was excused for it, so it goes to the same person if nothing else has happened.
 - A link can't be entered again while a change with exactly that link is open.
 - A link that isn't safe to open, such as one with a user name in it, is shown as plain text.
-- If nobody can take a change, it waits, and is dealt as soon as someone can, oldest first.
+- If nobody can take a change, it waits, and is dealt as soon as someone can, oldest first. A change that has been left waiting is *delayed*, and stays so. Someone who holds three open delayed changes isn't eligible for another, so gathers no share from it. Other changes are dealt to them as usual.
 - When a review moves on because its reviewer is away, they're excused its weight. Nothing is excused for a hand-back, a disabled account, or a review that was dealt on a day when they're recorded as away. That's judged when it moves, and later edits to absences don't reopen it.
 - A change's weight is divided when it's first dealt, and once more when it's next dealt after being excused, among those who can take it that day. The earlier shares stay. Any other deal leaves the shares alone, unless absences have taken all those of the latest division, which is then made afresh.
 - An absence is whole days in the team's time zone, including its first and last. One person's absences can't overlap.

@@ -1,5 +1,6 @@
 // A change that needs review, the shares that it's divided into, and its history.
 import time { Date }
+import server/store
 import ../share/sizes { ChangeSize }
 import ./fair { Candidate }
 
@@ -30,7 +31,40 @@ pub data Change {
   turn: Turn? = none,
   handed_back_by: List<Text> = [],
   round: Int = 0,
+  is_delayed: Bool = false,  // whether it has ever been left waiting
 } where (turn is not none) == (status is :in_review | :finished)
+
+pub Change is store.Row {
+  version = 2
+
+  fn upgrade(take saved: ChangeV1) -> Change {
+    Change {
+      author_id: saved.author_id,
+      title: saved.title,
+      link: saved.link,
+      size: saved.size,
+      entered_at: saved.entered_at,
+      status: saved.status,
+      turn: saved.turn,
+      handed_back_by: saved.handed_back_by,
+      is_delayed: saved.status is :waiting,
+    }
+  }
+}
+
+// A change as it was saved before there were rounds or delays.
+data ChangeV1 {
+  author_id: Text,
+  title: Title,
+  link: Link?,
+  size: ChangeSize,
+  entered_at: Moment,
+  status: Status = :waiting,
+  turn: Turn? = none,
+  handed_back_by: List<Text> = [],
+} where (turn is not none) == (status is :in_review | :finished)
+
+pub ChangeV1 is store.Row
 
 pub fn Change.reviewer_id(self) -> Text? {
   claim if @turn is some(turn) { result == turn.reviewer_id } else { result is none }
@@ -42,6 +76,11 @@ pub fn Change.is_open(self) -> Bool {
   claim result == (@status != :finished and @status != :withdrawn)
 
   @status is :waiting | :in_review
+}
+
+// Its reviewer, if it's delayed and still open.
+pub fn Change.delayed_with(self) -> Text? {
+  if @is_delayed and @status is :in_review { @turn?.reviewer_id } else { none }
 }
 
 // The day that a change's weight was divided, and who was thought to be present and eligible then.

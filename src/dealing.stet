@@ -2,13 +2,15 @@
 // then calls `settle`.
 import time { Date }
 import server/saved_state { Tx }
+import ../share/delays { max_delayed }
 import ./calendar
 import ./change { Change, Division, DivisionKey, Excusal, Turn }
 import ./fair { Candidate }
 import ./ledger
 import ./promises {
-  excused_error, is_able, is_due_before, is_excusable, is_on_leave, is_out, is_overlooked,
-  is_shared_fairly, is_stranded, share_error, standing, work_error,
+  delayed_count, excused_error, is_able, is_available, is_due_before, is_excusable, is_on_leave,
+  is_out, is_overlooked, is_shared_fairly, is_stranded, is_unmarked, share_error, standing,
+  work_error,
 }
 import ./state { State }
 
@@ -17,8 +19,9 @@ import ./state { State }
 pub fn settle(edit db: State, now: Moment) {
   spec day = calendar.day_at(old db.zone, now)
   claim has_only_dealt(old db, db, day)
+  claim has_minded_the_limit(old db, db, day)
   claim every id: Int {
-    not is_stranded(db, id, day) and not is_overlooked(db, id, day)
+    not is_stranded(db, id, day) and not is_overlooked(db, id, day) and not is_unmarked(db, id)
   }
 
   // Whatever moves on, leave puts nobody further from their share, or nearer to it.
@@ -41,17 +44,21 @@ pub fn settle(edit db: State, now: Moment) {
     }
 
     invariant every other: Int {
-      if is_overlooked(db, other, today) { open.has(other) }
+      if db.changes.row(other)?.status == :waiting { open.has(other) }
     }
+
+    invariant identical(db.divisions, old db.divisions)
+    invariant every other: Int { is_kept_or_released(old db, db, other) }
 
     release_if_gone(edit db, id, now, today)
   }
 
   for done, id in open {
     invariant has_only_dealt(old db, db, today)
+    invariant has_minded_the_limit(old db, db, today)
     invariant every other: Int { not is_stranded(db, other, today) }
     invariant every other: Int {
-      if is_overlooked(db, other, today) { open[done..].has(other) }
+      if is_overlooked(db, other, today) or is_unmarked(db, other) { open[done..].has(other) }
     }
 
     deal(edit db, id, now, today)
@@ -67,6 +74,7 @@ fn release_if_gone(edit db: State, id: Int, now: Moment, today: Date) {
   proved require db.changes.row(id) is some(it) and it.is_open()
   claim has_only_dealt(old db, db, today)
   claim db.changes.differs_only_at(old db.changes, id)
+  claim identical(db.divisions, old db.divisions) and is_kept_or_released(old db, db, id)
   claim not is_stranded(db, id, today)
   claim every person: Text {
     if is_on_leave(old db, person, today) { standing(db, person) == standing(old db, person) }
@@ -102,6 +110,17 @@ pub fn has_lapsed(db: State, turn: Turn, today: Date) -> Bool {
 pub fn can_take(db: State, id: Str, change: Change, today: Date) -> Bool {
   claim result == is_able(db, id, change, today)
 
+  has_room(db, id, change) and could_take_with_room(db, id, change, today)
+}
+
+fn has_room(db: State, id: Str, change: Change) -> Bool {
+  not change.is_delayed or db.changes.count_by(it => it.delayed, id) < max_delayed
+}
+
+// The same as `can_take`, but for the limit on delayed changes.
+pub fn could_take_with_room(db: State, id: Str, change: Change, today: Date) -> Bool {
+  claim result == is_available(db, id, change, today)
+
   db.teammates.get(id) is some(teammate)
     and teammate.takes_reviews()
     and id != change.author_id
@@ -130,20 +149,35 @@ fn candidate(db: State, id: Str) -> Candidate {
   Candidate { id, shortfall: ledger.shortfall(db, id), last_turn: ledger.last_turn(db, id) }
 }
 
-// Divides a change's weight, unless that has been done in this round, and then assigns it.
+// Divides a change's weight, unless that has been done in this round, and then assigns it. If
+// nobody can take it, it's delayed.
 fn deal(edit db: State, id: Int, now: Moment, today: Date) {
   claim has_only_dealt(old db, db, today)
   claim db.changes.differs_only_at(old db.changes, id)
-  claim not is_overlooked(db, id, today)
+  claim has_minded_the_limit(old db, db, today)
+  claim every person: Text {
+    delayed_count(old db, person)
+      <= delayed_count(db, person)
+      <= max(delayed_count(old db, person), 3)
+  }
+
+  claim not is_overlooked(db, id, today) and not is_unmarked(db, id)
   claim if is_stranded(db, id, today) { is_stranded(old db, id, today) }
 
   change = db.changes.get(id) else return
   if change.status is not :waiting { return }
+  sharer_ids = able_to_take(db, change, today)
+  if sharer_ids.is_empty() {
+    if not change.is_delayed {
+      ledger.save(edit db, id, Change { ..change, is_delayed: true })
+    }
+
+    return
+  }
+
   key = (id, change.round)
   proof promises.sharers_have_shares(db, key)
   if db.shares.count_under(key) == 0 {
-    sharer_ids = able_to_take(db, change, today)
-    if sharer_ids.is_empty() { return }
     db.divisions.put(key, Division { day: today, sharer_ids })
     ledger.reshare(edit db, key)
   }
@@ -212,8 +246,8 @@ spec fn has_only_dealt(was: State, db: State, today: Date) -> Bool {
     and history_is_kept
 }
 
-// Whether a change is untouched, or has only left someone who is out, or gone to someone who is
-// able.
+// Whether a change is untouched, or has only left someone who is out, gone to someone who is
+// available, or been delayed because nobody is.
 spec fn has_moved_fairly(team: State, was: Change?, now: Change?, today: Date) -> Bool {
   if identical(now, was) { return true }
   (some(earlier), some(change)) = (was, now) else return false
@@ -227,7 +261,32 @@ spec fn has_moved_fairly(team: State, was: Change?, now: Change?, today: Date) -
     and change.handed_back_by == earlier.handed_back_by
     and change.round == earlier.round + (if is_excused { 1 } else { 0 })
     and (if earlier.turn is some(turn) { is_out(team, turn, today) })
-    and (if change.turn is some(turn) { is_able(team, turn.reviewer_id, change, today) })
+    and (if change.turn is some(turn) { is_available(team, turn.reviewer_id, change, today) })
+    and (if change.is_delayed != earlier.is_delayed {
+      change.is_delayed and every id: Text { not is_available(team, id, change, today) }
+    })
+}
+
+spec fn is_kept_or_released(was: State, db: State, id: Int) -> Bool {
+  identical(db.changes.row(id), was.changes.row(id)) or db.changes.row(id)?.turn is none
+}
+
+// Nobody was dealt a delayed change beyond the limit, and nobody who still has room was left out of
+// a division.
+spec fn has_minded_the_limit(was: State, db: State, today: Date) -> Bool {
+  is_within_limit = every id: Int {
+    if db.changes.row(id) is some(change) and change.is_delayed and change.turn is some(turn) {
+      identical(db.changes.row(id), was.changes.row(id)) or delayed_count(db, turn.reviewer_id) <= 3
+    }
+  }
+
+  is_within_limit and every key: DivisionKey {
+    if db.divisions.row(key) is some(division) and db.changes.row(key.0) is some(change) {
+      identical(db.divisions.row(key), was.divisions.row(key)) or every id: Text {
+        if is_able(db, id, change, today) { division.sharer_ids.has(id) }
+      }
+    }
+  }
 }
 
 // Whether an excusal is untouched, or is for the review whose move has just ended its round.
@@ -245,13 +304,11 @@ spec fn was_excused_fairly(was: State, db: State, key: DivisionKey) -> Bool {
   }
 }
 
-// Whether a division is untouched, or is among just those who can take the change today.
+// Whether a division is untouched, or is only among those who are available today.
 spec fn was_divided_fairly(was: State, db: State, key: DivisionKey, today: Date) -> Bool {
   if identical(db.divisions.row(key), was.divisions.row(key)) { return true }
   (some(division), some(change)) = (db.divisions.row(key), was.changes.row(key.0)) else return false
-  division.day == today and every id: Text {
-    division.sharer_ids.has(id) == is_able(was, id, change, today)
-  }
+  division.day == today and every id in division.sharer_ids { is_available(was, id, change, today) }
 }
 
 // A change that's dealt ends up with sharers for its round. It's only divided then, and only if

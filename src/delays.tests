@@ -1,8 +1,10 @@
 // Changes that have had to wait, and how many of them one person is dealt.
+import tasks
 import server/scenarios { wait }
 import ./main { play }
+import ./people
 import ./reviews
-import ./team { Team, away, books, enter, new_team, reviewing }
+import ./team { Team, away, books, enter, hand_back_turn, new_team, reviewing }
 
 with scenarios
 
@@ -26,5 +28,45 @@ test "the first person back gets three of the changes that waited, and more as t
     team.bo.send(Server.reviews.finish(1))
     expect reviewing(team.bo) == [2, 3, 7, 11] and books(team.bo) == "33 / 33 / 0"
     team.ann.send(Server.reviews.withdraw(10))
+  })
+}
+
+test "a withdrawal or a hand-back makes room too" {
+  play(() => {
+    team = team_with_backlog()
+    team.lead.send(Server.reviews.withdraw(1))
+    expect reviewing(team.bo) == [2, 3, 4]
+    _ = team.bo.send(hand_back_turn(2, 2))
+    expect reviewing(team.bo) == [3, 4, 5]
+    wait(24h)
+    expect reviewing(team.cy) == [2, 6, 7]
+  })
+}
+
+test "a change stays delayed when it moves on, and one that has never waited isn't limited" {
+  play(() => {
+    team = team_with_backlog()
+    expect enter(team.ann, :small) == "bo"
+    wait(24h)
+    team.lead.send(Server.people.set_disabled(team.bo_id, true))
+    expect reviewing(team.cy) == [4, 5, 6, 11]
+    team.cy.send(Server.reviews.finish(11))
+    expect reviewing(team.cy) == [4, 5, 6]
+    team.cy.send(Server.reviews.finish(5))
+    expect reviewing(team.cy) == [1, 4, 6]
+  })
+}
+
+test "reviews that are finished at the same moment are each replaced by one, oldest first" {
+  play(() => {
+    team = team_with_backlog()
+    wait(24h)
+    racing = [(copy team.bo, 1), (copy team.bo, 2), (copy team.cy, 4)]
+    _ = simulate(
+      only: [],
+      () => tasks.map_index(3, i => racing[i].0.send(Server.reviews.finish(racing[i].1))),
+    )
+    expect reviewing(team.bo).size == 3
+    expect (reviewing(team.bo) + reviewing(team.cy)).sorted() == [3, 5, 6, 7, 8, 9]
   })
 }

@@ -24,14 +24,3 @@ test "a lead gets the reviewer they want, by a brief change to the rota or the a
     expect reviewing(team.bo) == [1]
   })
 }
-
-test "the first person back gets every change that has waited, and keeps them" {
-  play(() => {
-    team = new_team()
-    _ = away(team, team.bo_id, 1, 4)
-    _ = away(team, team.cy_id, 1, 5)
-    for _ in 0..10 { _ = enter(team.ann, :large) }
-    wait(120h)
-    expect reviewing(team.bo).size == 10 and reviewing(team.cy) == []
-  })
-}

@@ -22,6 +22,28 @@ pub spec fn is_absent(absences: Absences, id: Str, day: Date) -> Bool {
 
 // Whether this person is present and eligible.
 pub spec fn is_able(db: State, id: Str, change: Change, day: Date) -> Bool {
+  is_available(db, id, change, day) and not (change.is_delayed and delayed_count(db, id) >= 3)
+}
+
+// How many open delayed changes this person holds.
+pub spec fn delayed_count(db: State, id: Str) -> Int { db.changes.count_by(it => it.delayed, id) }
+
+// That count comes from an index, so this gives the limit in terms of the rows alone.
+pub proof fn no_fourth_delayed_change(db: State, id: Text, a: Int, b: Int, c: Int, d: Int) {
+  require delayed_count(db, id) <= 3, a < b < c < d
+  require holds_delayed(db, id, a), holds_delayed(db, id, b), holds_delayed(db, id, c)
+  claim not holds_delayed(db, id, d)
+}
+
+spec fn holds_delayed(db: State, id: Str, change_id: Int) -> Bool {
+  db.changes.row(change_id) is some(it)
+    and it.is_delayed
+    and it.is_open()
+    and it.turn?.reviewer_id == id
+}
+
+// Whether this person would be able, if they held no delayed changes.
+pub spec fn is_available(db: State, id: Str, change: Change, day: Date) -> Bool {
   is_active =
     db.teammates.row(id) is some(it) and it.is_on_rota and it.has_accepted and not it.has_left
   is_barred = id == change.author_id or change.handed_back_by.has(id)
@@ -77,6 +99,11 @@ pub spec fn is_stranded(db: State, change_id: Int, day: Date) -> Bool {
 pub spec fn is_overlooked(db: State, change_id: Int, day: Date) -> Bool {
   change = db.changes.row(change_id) else return false
   change.status is :waiting and any id: Text { is_able(db, id, change, day) }
+}
+
+// Whether a change waits, and isn't yet marked as delayed.
+pub spec fn is_unmarked(db: State, change_id: Int) -> Bool {
+  db.changes.row(change_id) is some(it) and it.status is :waiting and not it.is_delayed
 }
 
 // ## The books

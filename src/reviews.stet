@@ -46,6 +46,7 @@ export mutation finish(user: User, edit db: State, edit tx: Tx, id: Int) {
   change = access.change_for(db, user, id, :finish)
   ledger.save(edit db, id, Change { ..change, status: :finished })
   db.record(id, tx.now, :finished)
+  fill_place_of(edit db, change, tx.now)
 }
 
 // `seen` keeps a lead from taking the review away from someone other than whom they meant.
@@ -75,4 +76,10 @@ export mutation withdraw(user: User, edit db: State, edit tx: Tx, id: Int) {
   ledger.take_back_excusals(edit db, id)
   ledger.save(edit db, id, Change { ..change, status: :withdrawn, turn: none })
   db.record(id, tx.now, :withdrawn(user.id))
+  fill_place_of(edit db, change, tx.now)
+}
+
+// Closing a delayed change leaves its reviewer room for another.
+fn fill_place_of(edit db: State, change: Change, now: Moment) {
+  if change.delayed_with() is not none { dealing.settle(edit db, now) }
 }

@@ -141,7 +141,11 @@ pub fn open_changes_are_settled(before: State, after: State, tx: Tx) -> Bool {
   has_same_team = after.zone == before.zone
     and after.teammates.all_changes(before.teammates, (_, _, _) => false)
     and after.absences.all_changes(before.absences, (_, _, _) => false)
-  if has_same_alarm and has_same_team { return true }
+  made_no_room = after.changes.all_changes(before.changes, (_, was, now) => {
+    was?.delayed_with() is none or now?.delayed_with() == was?.delayed_with()
+  })
+
+  if has_same_alarm and has_same_team and made_no_room { return true }
 
   (day_before, today) = (calendar.day_at(before.zone, tx.now), calendar.day_at(after.zone, tx.now))
   after.changes.all_by(it => it.open).to_list().all(((_, change)) => {
@@ -170,12 +174,44 @@ pub fn alarm_is_set(before: State, after: State, tx: Tx) -> Bool {
   is_undisturbed or alarm == calendar.end_of(after.zone, calendar.day_at(after.zone, tx.now))
 }
 
+pub fn waiting_makes_a_delay(before: State, after: State, tx: Tx) -> Bool {
+  after.changes.all_changes(before.changes, (_, was, now) => {
+    change = now else return true
+    if was?.is_delayed == true { return change.is_delayed }
+    if change.status is not :waiting { return not change.is_delayed }
+    today = calendar.day_at(after.zone, tx.now)
+    change.is_delayed
+      and not after.teammates.all()
+        .keys()
+        .any(id => dealing.could_take_with_room(after, id, change, today))
+  })
+}
+
+// This doesn't go through `can_take` or its limit, so that one mistake there couldn't hide it.
+pub fn nobody_holds_a_backlog(before: State, after: State) -> Bool {
+  after.changes.all_new_values(
+    before.changes,
+    it => it.delayed_with(),
+    holder => {
+      id = holder else return true
+      after.changes.count_by(it => it.delayed, id) <= 3
+    },
+  )
+}
+
+// Someone who had room for a deal may have none by the end of the transaction. So this rule and the
+// next leave room to turn_order.stet.
 pub fn reviewers_are_eligible(before: State, after: State, tx: Tx) -> Bool {
   after.changes.all_changes(before.changes, (_, was, now) => {
     change = now else return true
     turn = change.turn else return true
     was?.turn == turn
-      or dealing.can_take(after, turn.reviewer_id, change, calendar.day_at(after.zone, tx.now))
+      or dealing.could_take_with_room(
+        after,
+        turn.reviewer_id,
+        change,
+        calendar.day_at(after.zone, tx.now),
+      )
   })
 }
 
@@ -184,7 +220,9 @@ pub fn sharers_are_eligible(before: State, after: State, tx: Tx) -> Bool {
     division = now else return true
     change = after.changes.get(change_id) else return false
     division.day == calendar.day_at(after.zone, tx.now)
-      and division.sharer_ids.all(id => dealing.can_take(after, id, change, division.day))
+      and division.sharer_ids.all(
+        id => dealing.could_take_with_room(after, id, change, division.day)
+      )
   })
 }
 

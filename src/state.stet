@@ -46,12 +46,14 @@ fn first_share_key(saved: (Int, Text)) -> (Int, Int, Text)? { (saved.0, 0, saved
 pub data ChangeIndexes {
   open: store.Index<Int>,
   turns: store.Index<(Text, Int)>,  // by reviewer and turn number
+  delayed: store.Index<Text>,       // the open ones, by reviewer
 }
 
 pub ChangeIndexes is store.Indexes<Int, Change> {
   fn add_keys(edit self, id: Int, change: Change) {
     if change.is_open() { @open.add(id) }
     if change.turn is some(turn) { @turns.add((turn.reviewer_id, turn.number)) }
+    if change.delayed_with() is some(reviewer_id) { @delayed.add(reviewer_id) }
   }
 }
 
@@ -200,6 +202,12 @@ pub State is saved_state.Stored {
     )
     proved require settled
 
+    delays = tx.keeps_rule(
+      "a change is delayed once nobody can take it, and stays so",
+      rules.waiting_makes_a_delay(before, after, tx),
+    )
+    proved require delays
+
     alarm = tx.keeps_rule(
       "the alarm is set for the team's midnight",
       rules.alarm_is_set(before, after, tx),
@@ -227,6 +235,12 @@ pub State is saved_state.Stored {
       rules.nobody_reviews_their_own(before, after),
     )
     proved require not_own
+
+    within_limit = checks.keeps_rule(
+      "nobody holds more than three open delayed changes",
+      rules.nobody_holds_a_backlog(before, after),
+    )
+    proved require within_limit
 
     checks.guard_rule(
       "a change's shares add up to its weight",

@@ -425,6 +425,60 @@ test "what's excused stays until its change is withdrawn" {
   expect broken == if is_withdrawn == is_taken_back { none } else { rule }
 }
 
+fn delayed_change() -> Change { Change { ..change_by("ann"), is_delayed: true } }
+
+// Cy is off the rota. Bo holds changes 1 to 5, of which the last three are delayed, and 6 waits.
+fn state_with_backlog() -> State {
+  var db = sample_state()
+  set_on_rota(edit db, "cy", false)
+  for id in 3..=6 { db.changes.insert(id, delayed_change()) }
+  dealing.settle(edit db, Moment.epoch())
+  db
+}
+
+test "a change is delayed once nobody can take it, and stays so" {
+  rule = "a change is delayed once nobody can take it, and stays so"
+  before = state_with_backlog()
+  expect broken_from(before, "lea", db => {
+    for id in ["ann", "bo"] { set_on_rota(edit db, id, false) }
+    db.changes.insert(7, change_by("lea"))
+  }) == rule
+
+  expect broken_from(before, "ann", db => db.changes.insert(7, delayed_change())) == rule
+  expect broken_from(before, "lea", db => {
+    rewrite(edit db, each(1, 3), it => Change { ..it, is_delayed: not it.is_delayed })
+    dealing.settle(edit db, Moment.epoch())
+  }) == rule
+}
+
+test "nobody holds more than three open delayed changes" {
+  var rows = state_with_backlog()
+  expect rules.nobody_holds_a_backlog(State {}, rows)
+  force_reviewer(edit rows, "bo", change_id: 6)
+  expect not rules.nobody_holds_a_backlog(each(State {}, state_with_backlog()), rows)
+}
+
+test "a change can't be left waiting when someone has made room for it" {
+  is_settled = each(true, false)
+  broken = broken_from(state_with_backlog(), "bo", db => {
+    rewrite(edit db, 3, it => Change { ..it, status: :finished })
+    if is_settled { dealing.settle(edit db, Moment.epoch()) }
+  })
+
+  expect broken == if is_settled { none } else { unsettled }
+}
+
+test "someone who has no room for a delayed change gathers no share from it" {
+  is_bo_included = each(true, false)
+  broken = broken_from(state_with_backlog(), "lea", db => {
+    set_on_rota(edit db, "cy", true)
+    force_shares(edit db, 6, if is_bo_included { ["bo", "cy"] } else { ["cy"] })
+    force_reviewer(edit db, "cy", change_id: 6)
+  })
+
+  expect broken == if is_bo_included { "a review goes to whoever is due" } else { none }
+}
+
 test "the alarm is set for the team's midnight" {
   rule = "the alarm is set for the team's midnight"
   var before = sample_state()
@@ -432,7 +486,7 @@ test "the alarm is set for the team's midnight" {
   expect broken_from(before, "", db => db.alarms.remove("midnight")) == rule
   expect broken_from(before, "", db => db.alarms.put("midnight", Moment.epoch() + 25h)) == rule
   expect broken_from(before, "lea", db => { db.zone = "Asia/Tokyo" }) == rule
-  expect broken_from(State {}, "ann", db => db.changes.insert(1, change_by("ann"))) == rule
+  expect broken_from(State {}, "ann", db => db.changes.insert(1, delayed_change())) == rule
 }
 
 test "a release doesn't start on shares that are unequal, or that belong to no change" {

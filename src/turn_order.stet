@@ -1,13 +1,14 @@
-// Checks that each review that a transaction dealt went to whoever was due. One transaction can
-// deal several, so this works back through them from the totals that it left. It doesn't use the
-// line that dealing.stet made, or the code that made it.
-import time { Date }
+// Checks that each review that a transaction dealt went to whoever was due, and that any division
+// was among just those who could take it at that point. One transaction can deal several, so this
+// works back through them from the totals that it left. It doesn't use the line that dealing.stet
+// made, or the code that made it.
 import server/saved_state { Tx }
 import ./calendar
 import ./change { Change, Turn }
 import ./dealing
 import ./fair
 import ./state { State }
+import ./teammate { Teammate }
 
 data Deal { change_id: Int, change: Change, turn: Turn }
 
@@ -22,14 +23,24 @@ pub fn was_followed(before: State, after: State, tx: Tx) -> Bool {
     (id, (after.share_totals.get(id) else 0) - credit)
   })
 
+  var delayed_counts =
+    Map.of(after.teammates.all().keys(), id => (id, after.changes.count_by(it => it.delayed, id)))
+
   for i, deal in reverse deals {
     shortfalls.get_or_insert(deal.turn.reviewer_id, 0) += fair.weight(deal.change.size)
+    if deal.change.is_delayed { delayed_counts.get_or_insert(deal.turn.reviewer_id, 0) -= 1 }
+    able = after.teammates.all().to_list().filter(((id, _)) => {
+      is_full = deal.change.is_delayed and delayed_counts[id] >= 3
+      not is_full and dealing.could_take_with_room(after, id, deal.change, today)
+    })
+
     number = before.turns_dealt + i + 1
-    reviewer_id = who_was_due(after, shortfalls, deal, today) else return false
+    reviewer_id = who_was_due(after, able, shortfalls, deal) else return false
     if deal.turn != Turn { number, reviewer_id, dealt_at: tx.now, day: today } { return false }
 
     key = (deal.change_id, deal.change.round)
     if after.divisions.get(key) == before.divisions.get(key) { continue }
+    if after.shares.keys_in(:under(key)).map(it => it.2) != able.map(it => it.0) { return false }
     for share in after.shares.all().under(key).values() {
       shortfalls.get_or_insert(share.person_id, 0) -= share.units
     }
@@ -51,9 +62,12 @@ fn deals_between(before: State, after: State) -> List<Deal> {
   deals.sorted_by(it => it.turn.number)
 }
 
-fn who_was_due(db: State, shortfalls: Map<Text, Int>, deal: Deal, today: Date) -> Text? {
-  able =
-    db.teammates.all().to_list().filter(((id, _)) => dealing.can_take(db, id, deal.change, today))
+fn who_was_due(
+  db: State,
+  able: [(Text, Teammate)],
+  shortfalls: Map<Text, Int>,
+  deal: Deal,
+) -> Text? {
   places = able.map(((id, teammate)) => {
     (-shortfalls[id], turn_before(db, id, deal.turn.number), teammate.invited_at, id)
   })

@@ -1,0 +1,2 @@
+// How many open changes that have had to wait one person may hold.
+pub const max_delayed = 3
