@@ -128,6 +128,13 @@ pub fn could_take_with_room(db: State, id: Str, change: Change, today: Date) -> 
     and not calendar.is_away(db, id, today)
 }
 
+// Whether a change only waits because those who could take it hold too many delayed ones.
+pub fn waits_for_room(db: State, change: Change, today: Date) -> Bool {
+  change.status is :waiting and db.teammates.all().keys().any(id => {
+    not has_room(db, id, change) and could_take_with_room(db, id, change, today)
+  })
+}
+
 // Everyone who can take the change, in the order that they were invited.
 fn able_to_take(db: State, change: Change, today: Date) -> List<Text> {
   claim every id: Text { result.has(id) == is_able(db, id, change, today) }

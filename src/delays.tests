@@ -1,12 +1,13 @@
 // Changes that have had to wait, and how many of them one person is dealt.
 import tasks
+import test_tabs { css }
 import server/scenarios { wait }
 import ./main { play }
 import ./people
 import ./reviews
 import ./team { Team, away, books, enter, hand_back_turn, new_team, reviewing }
 
-with scenarios
+with scenarios, test_tabs
 
 // Ten large changes have waited. It's March 5, Bo is back, and Cy is back tomorrow.
 fn team_with_backlog() -> Team {
@@ -68,5 +69,28 @@ test "reviews that are finished at the same moment are each replaced by one, old
     )
     expect reviewing(team.bo).size == 3
     expect (reviewing(team.bo) + reviewing(team.cy)).sorted() == [3, 5, 6, 7, 8, 9]
+  })
+}
+
+// What Ann is told about change 10, on her desk and on its own screen.
+fn reasons_given(team: Team) -> List<Text> {
+  on_desk = team.ann.open_tab("/").texts(css("#authored li:last-child .warning"))
+  on_desk + team.ann.open_tab("/changes/10").texts(css(".alert"))
+}
+
+test "a change says that it waits for the limit just when it does" {
+  play(() => {
+    team = team_with_backlog()
+    expect reasons_given(team) == [
+      "waiting, since everyone who could take it holds 3 delayed changes",
+      "Everyone who could take this already holds 3 delayed changes, which is the limit. Those that are waiting are dealt oldest first, as soon as someone has room.",
+    ]
+    expect team.ann.open_tab("/changes/1").count(css(".alert")) == 0
+
+    team.lead.send(Server.people.set_on_rota(team.bo_id, false))
+    expect reasons_given(team) == [
+      "waiting until someone can take it",
+      "Everyone else is away, is off the rota or has handed this back. It will be dealt as soon as someone can take it.",
+    ]
   })
 }

@@ -3,6 +3,7 @@ import time { Date }
 import server/backend { Now, User }
 import ./access
 import ./calendar
+import ./dealing
 import ./fair
 import ./ledger
 import ./state { State }
@@ -18,6 +19,7 @@ pub data Desk {
   away_through: Date?,
   to_review: List<Summary>,
   authored: List<Summary>,
+  waiting_for_room: Set<Int>,  // Those of `authored` that the limit on delayed changes holds back.
 }
 
 export query mine(user: User, db: State, now: Now) -> Desk {
@@ -31,11 +33,14 @@ export query mine(user: User, db: State, now: Now) -> Desk {
     away_through: calendar.absences_of(db, user.id).first_where(it => it.covers(today))?.last,
     to_review: [],
     authored: [],
+    waiting_for_room: Set(),
   }
 
   for (id, change) in db.changes.all_by(it => it.open).to_list() {
     if change.reviewer_id() == user.id { desk.to_review.push(Summary(db, user, id, change)) }
-    if change.author_id == user.id { desk.authored.push(Summary(db, user, id, change)) }
+    if change.author_id != user.id { continue }
+    desk.authored.push(Summary(db, user, id, change))
+    if dealing.waits_for_room(db, change, today) { desk.waiting_for_room.add(id) }
   }
 
   desk

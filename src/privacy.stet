@@ -31,7 +31,7 @@ pub fn hidden_note_changes_no_reply(
   match asked {
     :me => agree(original, db, it => account.me(user, it))
     :desk => agree(original, db, it => desk.mine(user, it, now))
-    :story(id) => agree(original, db, it => story.of_change(user, it, id))
+    :story(id) => agree(original, db, it => story.of_change(user, it, now, id))
     :search(query) => agree(original, db, it => archive.search(user, it, query))
     :whereabouts => agree(original, db, it => whereabouts.everyone(user, it, now))
   }

@@ -1,7 +1,9 @@
 // All that has happened to one change, in words, so that anyone can see that it was dealt fairly.
-import server/backend { User }
+import server/backend { Now, User }
 import ./access
+import ./calendar
 import ./change { Division, DivisionKey, Event, HandBack, Happening }
+import ./dealing
 import ./fair { Candidate }
 import ./state { State }
 import ./summary { Summary }
@@ -15,17 +17,29 @@ pub data Step { at: Moment, headline: Text, detail: Text = "", line: List<Figure
 // and `later_away` those who lost their share to an absence that was recorded afterward.
 pub data Sharing { covering_for: Text?, shares: List<Figure>, later_away: List<Text> }
 
-pub data Story { summary: Summary, steps: List<Step>, sharings: List<Sharing> }
+pub data Story {
+  summary: Summary,
+  waits_for_room: Bool,
+  steps: List<Step>,
+  sharings: List<Sharing>,
+}
 
-export query of_change(user: User, db: State, id: Int) -> Story {
-  summary = Summary(db, user, id, access.change_to_read(db, user, id))
+export query of_change(user: User, db: State, now: Now, id: Int) -> Story {
+  change = access.change_to_read(db, user, id)
+  summary = Summary(db, user, id, change)
+  waits_for_room = dealing.waits_for_room(db, change, calendar.day_at(db.zone, now))
   var steps: List<Step> = [
     Step { at: summary.entered_at, headline: "{summary.author} asked for a review" },
   ]
   for event in db.history.all().under(id).values() { steps.push(step(db, user, event)) }
 
   divisions = db.divisions.all().under(id).to_list()
-  Story { summary, steps, sharings: divisions.map(((key, division)) => sharing(db, key, division)) }
+  Story {
+    summary,
+    waits_for_room,
+    steps,
+    sharings: divisions.map(((key, division)) => sharing(db, key, division)),
+  }
 }
 
 fn sharing(db: State, key: DivisionKey, division: Division) -> Sharing {

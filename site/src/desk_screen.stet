@@ -1,6 +1,7 @@
 // The first screen has what this person has to review, and the form to ask for a review.
 import locale
 import widgets/relative_time { RelativeTime }
+import ../../share/delays { max_delayed }
 import ../../src/desk { Desk }
 import ../../src/summary { Summary }
 import ./change_actions { ChangeActions }
@@ -39,6 +40,7 @@ view DeskScreen() at "/" in Shell {
         <ChangeList
           changes={@mine.authored}
           is_own={true}
+          waiting_for_room={@mine.waiting_for_room}
           empty="You aren't waiting for any reviews."
         />
       </div>
@@ -66,17 +68,23 @@ view Figures(mine: Desk) {
   </dl>
 }
 
-view ChangeList(changes: [Summary], is_own: Bool, empty: Str) {
+view ChangeList(changes: [Summary], is_own: Bool, empty: Str, waiting_for_room: Set<Int> = Set()) {
   if changes.is_empty() {
     <p class="empty">{empty}</p>
   } else {
     <ul class="list">
-      for change in changes { <ChangeRow change={change} is_own={is_own}/> }
+      for change in changes {
+        <ChangeRow
+          change={change}
+          is_own={is_own}
+          waits_for_room={waiting_for_room.has(change.id)}
+        />
+      }
     </ul>
   }
 }
 
-view ChangeRow(change: Summary, is_own: Bool) {
+view ChangeRow(change: Summary, is_own: Bool, waits_for_room: Bool) {
   <li class="change" tabindex="-1">
     <SizeBadge size={change.size}/>
     <div class="about">
@@ -87,6 +95,10 @@ view ChangeRow(change: Summary, is_own: Bool) {
           "by {change.author}"
         } else if change.reviewer is some(reviewer) {
           "with {reviewer}"
+        } else if waits_for_room {
+          <span class="warning">
+            "waiting, since everyone who could take it holds {max_delayed} delayed changes"
+          </span>
         } else {
           <span class="warning">"waiting until someone can take it"</span>
         }

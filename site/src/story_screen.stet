@@ -1,6 +1,7 @@
 // One change: what has happened to it, and who shared its weight.
 import avatar { Avatar }
 import locale
+import ../../share/delays { max_delayed }
 import ../../src/story { Figure, Sharing, Step, Story }
 import ./change_actions { ChangeActions }
 import ./change_parts { SizeBadge, StatusMark }
@@ -25,7 +26,11 @@ view StoryScreen(id: Int) at "/changes/{id}" in Shell {
   </header>
   <div class="with-aside">
     <div class="stack">
-      if @change.status is :waiting {
+      if @told.waits_for_room {
+        <p class="alert warning">
+          "Everyone who could take this already holds {max_delayed} delayed changes, which is the limit. Those that are waiting are dealt oldest first, as soon as someone has room."
+        </p>
+      } else if @change.status is :waiting {
         <p class="alert warning">
           "Everyone else is away, is off the rota or has handed this back. It will be dealt as soon as someone can take it."
         </p>
