@@ -24,15 +24,15 @@ pub fn settle(edit db: State, now: Moment) {
     not is_stranded(db, id, day) and not is_overlooked(db, id, day) and not is_unmarked(db, id)
   }
 
-  // Whatever moves on, leave puts nobody further from their share, or nearer to it.
-  claim every id: Text {
-    if is_on_leave(old db, id, day) { standing(db, id) == standing(old db, id) }
-  }
-
+  claim leave_costs_nothing(old db, db, day)
   claim db.alarms.row("midnight") == calendar.end_of(db.zone, day)
 
   today = calendar.day_at(db.zone, now)
   open = db.changes.all_by(it => it.open).keys()
+  prove every i in 0..open.size {
+    every j in i..open.size { open[i] <= open[j] }
+  }
+
   prove every id: Int {
     if db.changes.row(id) is some(it) and it.is_open() { open.has(id) }
   }
@@ -50,6 +50,8 @@ pub fn settle(edit db: State, now: Moment) {
     invariant identical(db.divisions, old db.divisions)
     invariant every other: Int { is_kept_or_released(old db, db, other) }
 
+    invariant leave_costs_nothing(old db, db, today)
+
     release_if_gone(edit db, id, now, today)
   }
 
@@ -61,6 +63,9 @@ pub fn settle(edit db: State, now: Moment) {
       if is_overlooked(db, other, today) or is_unmarked(db, other) { open[done..].has(other) }
     }
 
+    invariant leave_costs_nothing(old db, db, today)
+
+    prove every later in open[done..] { id <= later }
     deal(edit db, id, now, today)
   }
 
@@ -76,9 +81,7 @@ fn release_if_gone(edit db: State, id: Int, now: Moment, today: Date) {
   claim db.changes.differs_only_at(old db.changes, id)
   claim identical(db.divisions, old db.divisions) and is_kept_or_released(old db, db, id)
   claim not is_stranded(db, id, today)
-  claim every person: Text {
-    if is_on_leave(old db, person, today) { standing(db, person) == standing(old db, person) }
-  }
+  claim leave_costs_nothing(old db, db, today)
 
   change = db.changes.get(id) else return
   turn = change.turn else return
@@ -159,6 +162,11 @@ fn candidate(db: State, id: Str) -> Candidate {
 // Divides a change's weight, unless that has been done in this round, and then assigns it. If
 // nobody can take it, it's delayed.
 fn deal(edit db: State, id: Int, now: Moment, today: Date) {
+  // No change takes the room that an older one is waiting for.
+  proved require every older: Int {
+    if older < id { not is_overlooked(db, older, today) }
+  }
+
   claim has_only_dealt(old db, db, today)
   claim db.changes.differs_only_at(old db.changes, id)
   claim has_minded_the_limit(old db, db, today)
@@ -171,6 +179,12 @@ fn deal(edit db: State, id: Int, now: Moment, today: Date) {
   claim not is_overlooked(db, id, today) and not is_unmarked(db, id)
   claim if is_stranded(db, id, today) { is_stranded(old db, id, today) }
 
+  // So someone who is away, or has no room, gathers no share from it.
+  claim every person: Text {
+    standing(db, person) == standing(old db, person)
+      or (old db.changes.row(id) is some(it) and is_able(old db, person, it, today))
+  }
+
   change = db.changes.get(id) else return
   if change.status is not :waiting { return }
   sharer_ids = able_to_take(db, change, today)
@@ -182,14 +196,44 @@ fn deal(edit db: State, id: Int, now: Moment, today: Date) {
     return
   }
 
-  key = (id, change.round)
-  proof promises.sharers_have_shares(db, key)
-  if db.shares.count_under(key) == 0 {
-    db.divisions.put(key, Division { day: today, sharer_ids })
-    ledger.reshare(edit db, key)
+  prove is_able(db, sharer_ids[0], change, today)
+  divide_if_unshared(edit db, (id, change.round), Division { day: today, sharer_ids })
+  assign(edit db, id, change, now, today)
+}
+
+fn divide_if_unshared(edit db: State, key: DivisionKey, division: Division) {
+  claim identical(db, State {
+    ..old db,
+    divisions: db.divisions,
+    shares: db.shares,
+    share_totals: db.share_totals,
+  })
+
+  claim db.divisions.differs_only_at(old db.divisions, key)
+    and db.shares.has_same_origin(old db.shares)
+  spec earlier = (old db).divisions.row(key)
+  claim identical(db.divisions.row(key), earlier)
+    or identical(db.divisions.row(key), some(division))
+  claim if is_shared_fairly(old db, key) {
+    identical(
+      db.divisions.row(key),
+      if promises.has_sharers(db.absences, earlier) { earlier } else { some(division) },
+    )
   }
 
-  assign(edit db, id, change, now, today)
+  claim every other: DivisionKey {
+    if is_shared_fairly(old db, other) { is_shared_fairly(db, other) }
+  }
+
+  claim every id: Text { share_error(db, id) == share_error(old db, id) }
+  claim every id: Text {
+    division.sharer_ids.has(id) or db.share_totals.row(id) == old db.share_totals.row(id)
+  }
+
+  proof promises.sharers_have_shares(db, key)
+  if db.shares.count_under(key) > 0 { return }
+  db.divisions.put(key, division)
+  ledger.reshare(edit db, key)
 }
 
 fn assign(edit db: State, id: Int, change: Change, now: Moment, today: Date) {
@@ -208,6 +252,13 @@ fn assign(edit db: State, id: Int, change: Change, now: Moment, today: Date) {
   turn = Turn { number: db.turns_dealt, reviewer_id: first.id, dealt_at: now, day: today }
   ledger.save(edit db, id, Change { ..change, status: :in_review, turn })
   db.record(id, now, :dealt(line))
+}
+
+// Whatever moves on, leave puts nobody further from their share, or nearer to it.
+spec fn leave_costs_nothing(was: State, db: State, today: Date) -> Bool {
+  every id: Text {
+    if is_on_leave(was, id, today) { standing(db, id) == standing(was, id) }
+  }
 }
 
 // All that dealing may do to the tables. The proofs of `State.rules` rest on this.
@@ -267,8 +318,10 @@ spec fn has_moved_fairly(team: State, was: Change?, now: Change?, today: Date) -
     and change.size == earlier.size
     and change.handed_back_by == earlier.handed_back_by
     and change.round == earlier.round + (if is_excused { 1 } else { 0 })
-    and (if earlier.turn is some(turn) { is_out(team, turn, today) })
-    and (if change.turn is some(turn) { is_available(team, turn.reviewer_id, change, today) })
+    and (if earlier.turn is some(turn) { is_out(team, turn, today) and change.turn != turn })
+    and (if change.turn is some(turn) {
+      turn.day == today and is_available(team, turn.reviewer_id, change, today)
+    })
     and (if change.is_delayed != earlier.is_delayed {
       change.is_delayed and every id: Text { not is_available(team, id, change, today) }
     })

@@ -89,13 +89,25 @@ fn first_active_day(db: State, today: Date) -> Date {
     if db.excusals.row(key) is some(it) { result <= it.day }
   }
 
-  var first = db.divisions.all_by(it => it.day).limit(1).values().first()?.day else today
-  for (_, change) in db.changes.all().to_list() { first = min(first, change.turn?.day else today) }
-  for (_, excusal) in db.excusals.all().to_list() { first = min(first, excusal.day) }
-  for event in db.history.all_by(it => it.hand_backs).limit(1).values() {
-    first = min(first, calendar.day_at(db.zone, event.at))
+  first_share = db.divisions.all_by(it => it.day).limit(1).values().first()?.day else today
+  hand_backs = db.history.all_by(it => it.hand_backs).limit(1).values()
+  first_hand_back = hand_backs.first().map(it => calendar.day_at(db.zone, it.at)) else today
+  min(min(first_share, first_hand_back), first_dealt_day(db, today))
+}
+
+// Of the reviews that were taken or excused.
+fn first_dealt_day(db: State, today: Date) -> Date {
+  claim every id: Int {
+    if db.changes.row(id)?.turn is some(it) { result <= it.day }
   }
 
+  claim every key: DivisionKey {
+    if db.excusals.row(key) is some(it) { result <= it.day }
+  }
+
+  var first = today
+  for (_, change) in db.changes.all().to_list() { first = min(first, change.turn?.day else today) }
+  for (_, excusal) in db.excusals.all().to_list() { first = min(first, excusal.day) }
   first
 }
 

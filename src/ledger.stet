@@ -42,6 +42,13 @@ spec fn turn_of(db: State, change_id: Int, id: Str) -> Int? {
 pub fn reshare(edit db: State, key: DivisionKey) {
   claim is_shared_fairly(db, key)
   claim has_only_reshared(old db, db, key)
+  claim every id: Text {
+    if has_no_shares(old db, key)
+        and db.divisions.row(key) is some(it)
+        and not it.sharer_ids.has(id) {
+      db.share_totals.row(id) == old db.share_totals.row(id)
+    }
+  }
 
   take_back_shares(edit db, key)
   division = db.divisions.get(key) else return
@@ -52,7 +59,33 @@ pub fn reshare(edit db: State, key: DivisionKey) {
 
 // Removes each of a change's divisions, with its shares.
 pub fn take_back_divisions(edit db: State, change_id: Int) {
+  claim identical(db, State {
+    ..old db,
+    divisions: db.divisions,
+    shares: db.shares,
+    share_totals: db.share_totals,
+  })
+
+  claim db.divisions.has_same_origin(old db.divisions) and db.shares.has_same_origin(old db.shares)
+  claim every key: DivisionKey {
+    if key.0 == change_id {
+      db.divisions.row(key) is none
+    } else {
+      identical(db.divisions.row(key), old db.divisions.row(key))
+    }
+  }
+
+  claim every key: DivisionKey {
+    if is_shared_fairly(old db, key) { is_shared_fairly(db, key) }
+  }
+
+  claim every id: Text { share_error(db, id) == share_error(old db, id) }
+
   for key in db.divisions.keys_in(:under(change_id)) {
+    invariant every other: DivisionKey {
+      other.0 == change_id or identical(db.divisions.row(other), old db.divisions.row(other))
+    }
+
     db.divisions.remove(key)
     take_back_shares(edit db, key)
   }
@@ -77,6 +110,9 @@ fn share_out(edit db: State, key: DivisionKey, weight: Size, sharer_ids: [Text],
   }
 
   claim has_only_reshared(old db, db, key)
+  claim every id: Text {
+    sharer_ids.has(id) or db.share_totals.row(id) == old db.share_totals.row(id)
+  }
 
   if sharer_ids.is_empty() { return }
   parts = fair.divide(weight, sharer_ids.size)
@@ -89,6 +125,7 @@ fn share_out(edit db: State, key: DivisionKey, weight: Size, sharer_ids: [Text],
 fn take_back_shares(edit db: State, key: DivisionKey) {
   claim has_no_shares(db, key)
   claim has_only_reshared(old db, db, key)
+  claim if has_no_shares(old db, key) { identical(db.share_totals, old db.share_totals) }
 
   for share_key in db.shares.all().under(key).keys() {
     share = db.shares.get(share_key) else continue
@@ -115,9 +152,23 @@ pub fn excuse(edit db: State, key: DivisionKey, excusal: Excusal) {
 }
 
 pub fn take_back_excusals(edit db: State, change_id: Int) {
+  claim identical(db, State { ..old db, excusals: db.excusals, excused_totals: db.excused_totals })
+  claim db.excusals.has_same_origin(old db.excusals)
+  claim every key: DivisionKey {
+    if key.0 == change_id {
+      db.excusals.row(key) is none
+    } else {
+      identical(db.excusals.row(key), old db.excusals.row(key))
+    }
+  }
+
   claim every id: Text { excused_error(db, id) == excused_error(old db, id) }
 
   for key in db.excusals.keys_in(:under(change_id)) {
+    invariant every other: DivisionKey {
+      other.0 == change_id or identical(db.excusals.row(other), old db.excusals.row(other))
+    }
+
     excusal = db.excusals.get(key) else continue
     db.excusals.remove(key)
     db.excused_totals.put(excusal.person_id, excused_of(db, excusal.person_id) - excusal.units)

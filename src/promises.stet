@@ -26,11 +26,13 @@ pub spec fn is_able(db: State, id: Str, change: Change, day: Date) -> Bool {
 }
 
 // How many open delayed changes this person holds.
-pub spec fn delayed_count(db: State, id: Str) -> Int { db.changes.count_by(it => it.delayed, id) }
+pub spec fn delayed_count(db: State, id: Str) -> Int {
+  db.changes.rows_with(it => it.delayed, id).size()
+}
 
 // That count comes from an index, so this gives the limit in terms of the rows alone.
 pub proof fn no_fourth_delayed_change(db: State, id: Text, a: Int, b: Int, c: Int, d: Int) {
-  require delayed_count(db, id) <= 3, a < b < c < d
+  require db.changes.count_by(it => it.delayed, id) <= 3, a < b < c < d
   require holds_delayed(db, id, a), holds_delayed(db, id, b), holds_delayed(db, id, c)
   claim not holds_delayed(db, id, d)
 }
@@ -139,6 +141,8 @@ pub proof fn no_share_while_away_or_from_own_change(
       share.day < away.first or away.last < share.day
     }
   }
+
+  prove is_shared_fairly(db, (change_id, round)) and division_fits(db, (change_id, round))
 }
 
 // Whether each of a division's sharers has an equal part of the weight, and nobody else has any.

@@ -316,6 +316,8 @@ fn is_divided_equally(db: State, key: DivisionKey) -> Bool {
   is_counted_twice = present.any(id => present.count(other => other == id) > 1)
   if is_counted_twice or not holders.all(it => present.has(it.2)) { return false }
 
+  prove every id: Text { present.has(id) or db.shares.row((key.0, key.1, id)) is none }
+
   weight = fair.weight(change.size)
   present.all(id => {
     units = weight / present.size + if id == present[0] { weight % present.size } else { 0 }
