@@ -1,23 +1,7 @@
 # Notes
 
 ## Open questions
-
-### Where the app falls short of the brief
-Please decide these before a release. Every proof permits them, each cure has a cost, and src/open_questions.tests shows them happening.
-
-- **Should a lead be able to steer their own change?** They can take others off the rota for a moment, or record an absence for its reviewer and then remove it. The history doesn't say who did either. It could, or such edits could need a second lead, which a small team may not have.
-
-### What the brief leaves open
-Each says what the app does today.
-
-- **Who is "eligible"?** Anyone on the rota, apart from the change's author and whoever has handed it back. There are no areas of expertise, since an author who picked an area that one person knows would be choosing the reviewer.
-- **What does each size weigh?** Small is 1 point, medium 3 and large 8.
-- **Does handing back cancel your share?** No. The credit for the work moves to the next reviewer, and the shares stay. Otherwise someone could hand back every large change and still look even.
-- **May teammates see the chart?** No, since it says who is next, and an author could time a change by it. Each sees their own figures. These aren't secrets: someone patient could work them out from the history.
-- **Is a one-day absence enough to move someone's open reviews?** Yes, so that no author waits for a person who is away. They lose the credit for any that they had begun, as they do if a change is withdrawn. Nobody is mailed when an absence or a lead's hand-back takes a review from them.
-- **What if everyone hands a change back?** It waits for someone new, however long that takes, and nobody is mailed. The only way to offer it to them again is to withdraw it and enter it afresh. A lead could be allowed to reopen it to everyone.
-- **May two people have the same name?** Yes, and anyone can rename themselves. Only the People screen tells them apart, so a lead could record an absence for the wrong one. Names could be made unique.
-- **Is there a limit on how much one teammate may enter?** No, since everyone is invited. With 10,000 of the largest changes open, each entry takes a tenth of a second, and a search that's made to be slow takes 16 seconds of a core. Other callers are still served.
+None.
 
 ## Rules that always hold
 
@@ -47,7 +31,11 @@ Each says what the app does today.
 - A finished or withdrawn change stays that way, and history is never rewritten.
 
 ## Other rules that you'd notice
-- A review counts as taken from the moment that it's dealt. One that's handed back, moved on or withdrawn stops counting, both as work and as the end of a wait.
+- Small is 1 point, medium 3 and large 8.
+- Anyone on the rota is eligible, apart from the change's author, whoever has handed it back, and whoever has no room for it (see *delayed*, below). There are no areas of expertise.
+- Handing back moves the credit for the work to the next reviewer, and the shares stay.
+- A change that everyone has handed back waits for someone new, and nobody is mailed. To offer it to them again, withdraw it and enter it afresh.
+- A review counts as taken from the moment that it's dealt. One that's handed back, moved on or withdrawn stops counting, both as work taken and as the end of a wait, even if it's excused.
 - Someone who has no open or finished review has waited longest. Among several, it's whoever was invited first, going by their latest invitation.
 - A newcomer is on the rota once they accept their invitation, and starts even. The first admin starts off the rota.
 - A change can't be edited, since swapping two titles would swap their reviewers. It has to be withdrawn and entered again. Withdrawing takes back all its shares, and all that was excused for it, so it goes to the same person if nothing else has happened.
@@ -57,9 +45,12 @@ Each says what the app does today.
 - When a review moves on because its reviewer is away, they're excused its weight. Nothing is excused for a hand-back, a disabled account, or a review that was dealt on a day when they're recorded as away. That's judged when it moves, and later edits to absences don't reopen it.
 - A change's weight is divided when it's first dealt, and once more when it's next dealt after being excused, among those who can take it that day. The earlier shares stay. Any other deal leaves the shares alone, unless absences have taken all those of the latest division, which is then made afresh.
 - An absence is whole days in the team's time zone, including its first and last. One person's absences can't overlap.
-- When someone's absence begins, or their account is disabled, their open reviews are dealt again. Someone who is only taken off the rota keeps theirs.
+- When someone's absence begins, however short it is, or their account is disabled, their open reviews are dealt again. Someone who is only taken off the rota keeps theirs.
 - An absence may be recorded late. The share that its person gathered on those days goes to the others who shared each change, or is dropped if there were none. Open reviews that they were dealt on those days are dealt again, even if they're back, and return to them only in their turn. They keep the credit for what they finished.
 - Shortening or removing an absence puts back any share that recording it took away, unless that division has been made afresh since. It gives none for changes that were dealt while it stood, and brings back no review that someone else now has.
 - The lead's report counts a review, taken or excused, on the day that it was dealt, so a short span leaves out older ones, even if they're still open.
 - Shares are exact for up to 22 people. With more, the few billionths of a point that don't divide go to one of them.
-- A reviewer is mailed when they're dealt a change or it's withdrawn, and an author when it's finished or withdrawn, saying who withdrew it. Nobody is mailed about what they withdrew themselves. "Your turn" isn't sent if the review has left their desk by then.
+- A reviewer is mailed when they're dealt a change or it's withdrawn, and an author when it's finished or withdrawn, saying who withdrew it. Nobody is mailed about what they withdrew themselves. Nor is anyone mailed when an absence or a lead's hand-back takes a review from them. "Your turn" isn't sent if the review has left their desk by then.
+- Teammates don't see the chart, since it says who is next. Its figures aren't secrets, and could be worked out from the history.
+- Two people may have the same name, and anyone can rename themselves. Only the People screen tells them apart.
+- There's no limit on how much a teammate may enter.

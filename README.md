@@ -1,6 +1,10 @@
 # Fair Review Turns
 
-A code review rota for one team. An author enters a change as small, medium or large. Its weight is divided among the teammates who are present and eligible, and it goes to whoever is furthest below their share. Nobody gathers share while away, so nobody has to make up for the changes that were dealt without them. Reviewers finish a review or hand it back, and a lead records absences and sees how evenly the work has fallen. NOTES.md has the rules, and the open questions. Four of those are ways in which an author can still steer a review, or someone can still come back to a backlog.
+A code review rota for one team. An author enters a change as small, medium or large. Its weight is divided among the teammates who are present and eligible, and it goes to whoever is furthest below their share. Nobody gathers share while away, so nobody has to make up for the changes that were dealt without them. They're excused the reviews that move on when their leave begins, and nobody holds more than three changes that have had to wait. Reviewers finish a review or hand it back, and a lead records absences and sees how evenly the work has fallen. NOTES.md has the rules.
+
+An author can't name their reviewer, or withdraw a change while it has one. That has two limits:
+- Leads are trusted with the rota and the absences, so a lead can still steer their own change by editing those. The history doesn't say who made such an edit.
+- An author can still pick their moment, and enter a change when the person they want is next.
 
 ## Starting it
 
@@ -14,22 +18,27 @@ To check it, run `stet prove --thorough` and `stet test --thorough --scripts`. A
 
 **Proved for every mutation and job,** including any that's added later (src/state.stet, src/rules.stet and src/promises.stet). These are also checked on every save.
 - Nobody has share from their own change, or for a day when they're recorded as away, however late that was recorded.
-- A weight is divided when its change is dealt, among everyone who is present and eligible, and nobody else. It's only divided again if absences have taken all of its shares.
-- A change's shares are equal parts of its weight, apart from a tiny remainder that goes to one person. They leave out only those who have since been recorded as away that day. A withdrawn change has none.
-- Each person's totals are the sums of their shares, and of the reviews that they hold or have finished.
-- A review is only dealt to someone who is present and eligible, and never to its author.
+- A weight is divided when its change is first dealt, and once more when it's next dealt after being excused. Earlier divisions stay. Only the latest is made afresh, and only if absences have taken all of its shares.
+- A division includes everyone who is present and eligible. It includes nobody who is away or off the rota, or who wrote the change or has handed it back.
+- A division's shares are equal parts of the weight, apart from a tiny remainder that goes to one person. They leave out only those who have since been recorded as away that day. A withdrawn change has none.
+- Each person's totals are the sums of their shares, of the reviews that they hold or have finished, and of those that they've been excused.
+- A review is only dealt to someone who is present and on the rota, and hasn't handed it back. It's never dealt to its author.
+- Nobody holds more than three open delayed changes. A change becomes delayed just when it's left waiting because nobody can take it, and stays so.
+- A review is excused, at its full weight, just when it moves on because its reviewer is away, and they weren't on the day that it was dealt and haven't left. That stays until the change is withdrawn, which takes it back.
 - A review stays with its reviewer unless it's handed back or withdrawn, or they're away, were away when it was dealt, or have left.
 - No transaction puts an open review with someone who is away, was away when it was dealt, or has left, or makes a change wait that someone could take. That includes edits to the rota, the absences and the time zone. Midnight can still do so, but an alarm is set for it, and whatever moves the alarm on has put every such change right.
 - A change is entered in its author's name, and keeps its author, title, link and size.
-- Only its reviewer finishes it, only its author or a lead withdraws it, and it then stays that way.
+- Only its reviewer finishes it. Nobody withdraws their own change while it has a reviewer, and only that reviewer or a lead does. Only its author or a lead withdraws a waiting one. It then stays finished or withdrawn.
 - Only the reviewer, or a lead who isn't the author, hands a review back, and that rules out nobody but the reviewer.
 - Only a lead says who is on the rota, marks someone as having left, or changes an absence or the time zone.
 - Nothing in a change's history is edited or removed.
 
 **Proved of the functions that decide** (src/dealing.stet, src/ledger.stet, src/access.stet, src/fairness.stet and src/privacy.stet):
 - Whenever the ledger saves a new reviewer, nobody else who is present and eligible is further below their share, or is tied and has waited longer. That goes by the day on the turn, which is only checked to be today. A wait is counted from the latest review that the person holds or has finished.
+- Moving reviews on and dealing them again leaves someone on leave exactly as far from their share as they were, provided that none of their open reviews was dealt on a day when they were away.
+- A deal changes the standing of nobody who can't take it, which includes someone who has no room for a delayed change. No change is dealt while an older one waits that someone could take.
 - The check on finishing, handing back and withdrawing lets through just those whom NOTES.md allows.
-- The days that the lead's report covers cut off no share or review in the chosen span. Adding them up, and counting hand-backs, are only tested.
+- The days that the lead's report covers cut off no share, review or excused review in the chosen span. Adding them up, and counting hand-backs, are only tested.
 - One function alone opens an absence's note, and only for a lead or the person who is away. Its text makes no difference to what anyone else gets from the five queries that a teammate may call. A new query has to be added to that proof by hand.
 
 **Where the proofs stop:**
@@ -37,11 +46,12 @@ To check it, run `stet prove --thorough` and `stet test --thorough --scripts`. A
 - Those about shares and totals say that right books stay right. A new server's are proved right, and a new release checks the rows that it starts on. That check is proved to be enough for the shares. For the totals it's the store's own.
 - They don't say that a valid request is accepted in the end, or that an absence is saved as the lead entered it. Those are tested.
 - They let a lead remove any teammate's row. It's only tested that this is refused for someone who has joined.
-- They judge one transaction at a time. They don't say that an author can't steer a review by several, or that someone's standing is the same after their leave as before it.
+- They judge one transaction at a time. They don't say that an author can't steer a review by several, or that someone's standing stays the same throughout their leave. A withdrawal, or an absence that's recorded late, can still change it.
+- The upgrade of older data is only tested.
 
-**Checked on every save, and not proved:** that every review which a transaction dealt went to whoever was due at that point, even if it bypassed the ledger (src/turn_order.stet). That covers the numbers and days of turns, and the last tie-break, by invitation.
+**Checked on every save, and not proved:** that every review which a transaction dealt went to whoever was due at that point, even if it bypassed the ledger (src/turn_order.stet). That covers the numbers and days of turns, the last tie-break, by invitation, and that each division left out those who had no room at that point.
 
-**Only tested:** everything else. That includes simultaneous requests, crashes and lost replies, that each event and each hand-back's reason gets into the history, that no mutation's reply gives away a note, who may see the chart or an email address, the mail, and all that the page shows. src/model.tests compares the server with a plain model over random histories, in which up to six people join, leave, go away and change time zone. src/state.tests breaks each rule on purpose, to see that it's refused.
+**Only tested:** everything else. That includes simultaneous requests, crashes and lost replies, that each event and each hand-back's reason gets into the history, that no mutation's reply gives away a note, who may see the chart or an email address, the mail, and all that the page shows. src/model.tests compares the server with a plain model over random histories, in which up to six people join, leave, go away and change time zone. Some begin with a backlog. src/state.tests breaks each rule on purpose, to see that it's refused.
 
 ## Finding your way
 Start with src/fair.stet and src/dealing.stet. src/ledger.stet keeps the books, src/access.stet says who may do what, src/rules.stet has what every save must obey, and src/routes.stet lists the files that the page calls. The page starts in site/src/app.stet.
@@ -55,3 +65,5 @@ For a hosting service, run `stet release --verify --target x86_64-linux-gnu` and
 - DATA is the folder that it saves in, which has to be on a disk that lasts. After the first start, set DATA_THERE=1, so that it won't start empty if that disk is missing. Back it up with `out/backup --from FOLDER --to NEW_FOLDER`, and never with cp.
 - ADMIN_EMAIL and ADMIN_PASSWORD add an admin. Use an address that's yours, since its mail can reset the password. If no admin can sign in, a new address adds another.
 - SMTP is the mail relay's HOST:PORT, and SMTP_LOGIN is user:password@HOST if it needs a login. MAIL_FROM is the sender's address, and SITE_URL is where a mail's links lead.
+
+Data from a release that had no excused work is upgraded at the first start, with the same figures. Nothing is excused for earlier moves, and only the changes that are waiting start as delayed. Back it up first, since that release can't open it afterward.

@@ -1,10 +1,12 @@
+import calls { Seen }
 import tasks
 import server/scenarios { anonymous, kill, start, wait }
+import ./absences
 import ./account { signed_in }
 import ./main { play }
 import ./people { invited }
 import ./reviews
-import ./team { enter, new_team }
+import ./team { away, enter, new_team, reviewing }
 
 with scenarios
 
@@ -88,5 +90,22 @@ test "a change is dealt once, even if it's sent again after the server is killed
     expect enter(same_call, :large) == "bo"
     second = team.ann.send(Server.reviews.enter("Another", none, :small))
     expect second.id == 2 and second.reviewer == "cy"
+  })
+}
+
+// Leads are trusted with both, and README.md gives this as a limit.
+test "a lead gets the reviewer they want, by a brief change to the rota or the absences" {
+  play(() => {
+    team = new_team()
+    if each(true, false) {
+      team.lead.send(Server.people.set_on_rota(team.ann_id, false))
+      _ = enter(team.lead, :large)
+      team.lead.send(Server.people.set_on_rota(team.ann_id, true))
+    } else {
+      expect enter(team.lead, :large) == "ann"
+      team.lead.send(Server.absences.remove(Seen.of(away(team, team.ann_id, 1, 1))))
+    }
+
+    expect reviewing(team.bo) == [1]
   })
 }
