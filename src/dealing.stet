@@ -179,7 +179,7 @@ fn deal(edit db: State, id: Int, now: Moment, today: Date) {
   claim not is_overlooked(db, id, today) and not is_unmarked(db, id)
   claim if is_stranded(db, id, today) { is_stranded(old db, id, today) }
 
-  // So someone who is away, or has no room, gathers no share from it.
+  // It makes no difference to anyone who can't take it, as when they're away or have no room.
   claim every person: Text {
     standing(db, person) == standing(old db, person)
       or (old db.changes.row(id) is some(it) and is_able(old db, person, it, today))
@@ -201,6 +201,7 @@ fn deal(edit db: State, id: Int, now: Moment, today: Date) {
   assign(edit db, id, change, now, today)
 }
 
+// Makes this round's division, unless it has one that someone still has a share from.
 fn divide_if_unshared(edit db: State, key: DivisionKey, division: Division) {
   claim identical(db, State {
     ..old db,

@@ -146,8 +146,7 @@ fn Model.deal(edit self, i: Int) {
   @entries[i].dealt_on = @today()
 }
 
-// Each of its steps is taken on the server and in the model. They act on the latest `reach`
-// changes.
+// Each of its steps is taken on the server and in the model. It acts on the last `reach` changes.
 data Trial { model: Model, clients: List<TestClient>, dice: random.Rng, reach: Int = 4 }
 
 // It starts with the admin, who is off the rota, and Ann and Bo.

@@ -79,8 +79,7 @@ pub spec fn is_excusable(db: State, turn: Turn) -> Bool {
     and not is_absent(db.absences, turn.reviewer_id, turn.day)
 }
 
-// Whether this person is away and hasn't left, and was here when each of their open reviews was
-// dealt.
+// Whether this person is away and hasn't left, and was here for the deal of each open review.
 pub spec fn is_on_leave(db: State, id: Str, day: Date) -> Bool {
   is_absent(db.absences, id, day)
     and db.teammates.row(id)?.has_left != true

@@ -199,8 +199,8 @@ pub fn nobody_holds_a_backlog(before: State, after: State) -> Bool {
   )
 }
 
-// Someone who had room for a deal may have none by the end of the transaction. So this rule and the
-// next leave room to turn_order.stet.
+// Someone who had room for a delayed change may have none by the end of the transaction. So this
+// rule and the next don't ask about that, and turn_order.stet checks it for each deal.
 pub fn reviewers_are_eligible(before: State, after: State, tx: Tx) -> Bool {
   after.changes.all_changes(before.changes, (_, was, now) => {
     change = now else return true
