@@ -19,7 +19,7 @@ To check it, run `stet prove --thorough` and `stet test --thorough --scripts`. A
 **Proved for every mutation and job,** including any that's added later (src/state.stet, src/rules.stet and src/promises.stet). These are also checked on every save.
 - Nobody has share from their own change, or for a day when they're recorded as away, however late that was recorded.
 - A weight is divided when its change is first dealt, and once more when it's next dealt after being excused. Earlier divisions stay. Only the latest is made afresh, and only if absences have taken all of its shares.
-- A division includes everyone who is present and eligible. It includes nobody who is away or off the rota, or who wrote the change or has handed it back.
+- A division includes everyone who is still present and eligible when its transaction ends. It includes nobody who is away or off the rota, or who wrote the change or has handed it back.
 - A division's shares are equal parts of the weight, apart from a tiny remainder that goes to one person. They leave out only those who have since been recorded as away that day. A withdrawn change has none.
 - Each person's totals are the sums of their shares, of the reviews that they hold or have finished, and of those that they've been excused.
 - A review is only dealt to someone who is present and on the rota, and hasn't handed it back. It's never dealt to its author.
@@ -49,7 +49,7 @@ To check it, run `stet prove --thorough` and `stet test --thorough --scripts`. A
 - They judge one transaction at a time. They don't say that an author can't steer a review by several, or that someone's standing stays the same throughout their leave. A withdrawal, or an absence that's recorded late, can still change it.
 - The upgrade of older data is only tested.
 
-**Checked on every save, and not proved:** that every review which a transaction dealt went to whoever was due at that point, even if it bypassed the ledger (src/turn_order.stet). That covers the numbers and days of turns, the last tie-break, by invitation, and that each division left out those who had no room at that point.
+**Checked on every save, and not proved:** that every review which a transaction dealt went to whoever was due at that point, even if it bypassed the ledger (src/turn_order.stet). That covers the numbers and days of turns, the last tie-break, by invitation, and that a delayed change was divided among just those who had room for it at that point.
 
 **Only tested:** everything else. That includes simultaneous requests, crashes and lost replies, that each event and each hand-back's reason gets into the history, that no mutation's reply gives away a note, who may see the chart or an email address, the mail, and all that the page shows. src/model.tests compares the server with a plain model over random histories, in which up to six people join, leave, go away and change time zone. Some begin with a backlog. src/state.tests breaks each rule on purpose, to see that it's refused.
 
