@@ -7,11 +7,12 @@ None.
 
 ### Who may do what
 - A visitor sees only the sign-in form. Nobody joins without an invitation.
-- A teammate sees every change and its history, who is away when, and their own share. They enter changes in their own name.
+- A teammate sees every change and its history, who is away when, everyone's days off, who is paused today, and their own share. They enter changes in their own name.
 - Nobody withdraws their own change while it has a reviewer. Only that reviewer, or a lead who didn't write it, may. A waiting change may be withdrawn by its author or any lead.
 - Only a change's reviewer finishes it.
 - Only its reviewer, or a lead who didn't write it, hands a review back, and always with a reason.
-- Only a lead records absences, sees the chart, invites or disables people, says who is on the rota, and sets the team's time zone.
+- Only a lead records absences, sees the chart, invites or disables people, says who is on the rota, sets working weeks, and sets the team's time zone.
+- Nobody, not even a lead, pauses or resumes anyone else.
 - An admin is a lead who also gives out roles.
 - Only the leads and the person who is away can read an absence's note.
 
@@ -20,6 +21,10 @@ None.
 - A change goes to whichever of them is furthest below their share. That's their share, less work taken, less work excused.
 - A tie goes to whoever has waited longest for a review.
 - Nobody gathers share for a day when they're away, or is dealt a review while they're away.
+- Nobody is dealt a review, or put in a new division, on their day off or while paused.
+- Nobody who is winding down is dealt a medium or large change that someone who isn't could take.
+- Nobody pauses on more than two of any seven days in a row.
+- A day off, winding down or a pause never moves an open review, excuses anything or alters an earlier share.
 - Nobody gathers share from their own change.
 - A review stays with its reviewer unless it's handed back or withdrawn, or they're away, were away when it was dealt, or have left.
 - Nobody who is away or has left holds an open review, nobody holds one that was dealt while they were away, and no change waits while someone can take it. When a new day begins, that's put right at once, or as soon as the server is running again.
@@ -32,7 +37,14 @@ None.
 
 ## Other rules that you'd notice
 - Small is 1 point, medium 3 and large 8.
-- Anyone on the rota is eligible, apart from the change's author, whoever has handed it back, and whoever has no room for it (see *delayed*, below). There are no areas of expertise.
+- Anyone on the rota is eligible, apart from the change's author, whoever has handed it back, whoever is on a day off or paused, and whoever has no room for it (see *delayed*, below). There are no areas of expertise.
+- A working week has at least one day, and everyone starts with all seven. An edit applies at once. A lead may set anyone's, including their own, and it's kept if someone is invited again. Earlier weeks aren't kept, so the timeline draws past days off by the current one.
+- Someone is *winding down* when an absence of theirs begins after today, and no later than the next day of their working week. They're eligible for a medium or large change, and share in it, only if nobody who isn't winding down can take it at that moment. Its history then says so.
+- A pause lasts for the rest of its date, unless it's resumed. If a new time zone changes the date, the pause applies whenever it's that date. Nobody can pause while they're away, off the rota or on a day off.
+- A day that someone has paused on counts once, toward the limit and in the lead's report, even if they resumed or were later recorded as away. A refusal gives the first date that the limit allows, even if that's a day off.
+- A reviewer may pause as they hand back their own review. If either is refused, neither happens.
+- On a day off or while paused, someone may still enter, finish, hand back or withdraw a change.
+- While a reviewer is on a day off, the next working day that's given for them skips their leave. If the leave comes first, the page also says that the review moves on then.
 - Handing back moves the credit for the work to the next reviewer, and the shares stay.
 - A change that everyone has handed back waits for someone new, and nobody is mailed. To offer it to them again, withdraw it and enter it afresh.
 - A review counts as taken from the moment that it's dealt. One that's handed back, moved on or withdrawn stops counting, both as work taken and as the end of a wait, even if it's excused.
