@@ -55,7 +55,7 @@ fn try_setting_zone(outsider: TestClient) {
 // List what a lower role may use after `except`, so that a route that's added later is refused too.
 const only_for_admins = """
   /_calls/people/* except /_calls/people/list /_calls/people/invite /_calls/people/withdraw
-  /_calls/people/set_disabled /_calls/people/set_on_rota
+  /_calls/people/set_disabled /_calls/people/set_on_rota /_calls/people/set_week
   """
 
 const only_for_the_team = """

@@ -1,4 +1,4 @@
-// What day it is for the team, and who is away on it.
+// What day it is for the team, and who is at work on it.
 import time { Date }
 import tzdata
 import zone { Zone }
@@ -24,4 +24,10 @@ pub fn is_away(db: State, person_id: Str, day: Date) -> Bool {
   claim result == promises.is_absent(db.absences, person_id, day)
 
   db.absences.all().under(person_id).to_list().any(((_, period)) => period.covers(day))
+}
+
+pub fn is_day_off(db: State, person_id: Str, day: Date) -> Bool {
+  claim result == promises.is_off(db.teammates, person_id, day)
+
+  db.teammates.get(person_id) is some(teammate) and not teammate.week.covers(day)
 }

@@ -15,7 +15,7 @@ import ./promises {
 import ./state { State }
 
 // Brings every open change up to date with who is here, oldest first. This also runs at midnight,
-// when absences begin and end.
+// when absences and days off begin and end.
 pub fn settle(edit db: State, now: Moment) {
   spec day = calendar.day_at(old db.zone, now)
   claim has_only_dealt(old db, db, day)
@@ -129,6 +129,7 @@ pub fn could_take_with_room(db: State, id: Str, change: Change, today: Date) -> 
     and id != change.author_id
     and not change.handed_back_by.has(id)
     and not calendar.is_away(db, id, today)
+    and not calendar.is_day_off(db, id, today)
 }
 
 // Whether a change only waits because those who could take it hold too many delayed ones.

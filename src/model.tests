@@ -4,6 +4,7 @@ import calls { Edit, ExportCall, Seen }
 import random
 import server/scenarios { TestClient, anonymous, checkpoint, kill, start, wait }
 import ../share/sizes { ChangeSize }
+import ../share/week { Week, Weekday }
 import ./absences { Absence, Details, ZoneChoice }
 import ./account { mailed_code, signed_in }
 import ./desk
@@ -28,6 +29,7 @@ type Account = uninvited | invited(code: Text) | active | disabled
 data Person {
   account: Account = :uninvited,
   is_on_rota: Bool = true,
+  weekdays: List<Int> = [0, 1, 2, 3, 4, 5, 6],  // Monday is 0, as is March 1.
   invitation: Int = 0,
   invited_hour: Int = 0,
   hand_backs: Int = 0,
@@ -72,6 +74,10 @@ fn Model.is_away(self, person: Int, day: Int) -> Bool {
 
 fn Model.is_here(self, person: Int) -> Bool {
   @people[person].account is :active and not @is_away(person, @today())
+}
+
+fn Model.works_on(self, person: Int, day: Int) -> Bool {
+  @people[person].weekdays.has(day.floor_mod(7))
 }
 
 fn Model.sharers(self, split: Split) -> List<Int> {
@@ -124,7 +130,8 @@ fn Model.deal_all(edit self) {
 
 fn Model.deal(edit self, i: Int) {
   var entry = copy @entries[i]
-  present = everyone.filter(it => @people[it].is_on_rota and @is_here(it))
+  present =
+    everyone.filter(it => @people[it].is_on_rota and @is_here(it) and @works_on(it, @today()))
   willing = present.filter(it => it != entry.author and not entry.declined.has(it))
   able = willing.filter(it => not entry.has_waited or @backlog(it) < 3)
   if able.is_empty() {
@@ -284,6 +291,22 @@ fn Trial.change_rota(edit self) {
   @model.people[chosen].is_on_rota = is_on_rota
 }
 
+// About a third of its days are off.
+fn Trial.change_week(edit self) {
+  (chosen, kept) = (@pick(it => it is not :uninvited), @dice.below(7))
+  var weekdays = List<Int>()
+  for day in 0..7 {
+    if day == kept or @dice.below(5) >= 2 { weekdays.push(day) }
+  }
+
+  weeks = [@model.people[chosen].weekdays, weekdays].map(days => Week {
+    days: days.map(it => Weekday.all[it]),
+  })
+
+  _ = @admin().send(Server.people.set_week(@model.people[chosen].id, Edit.of(weeks[0], weeks[1])))
+  @model.people[chosen].weekdays = weekdays
+}
+
 fn Trial.change_account(edit self) {
   person = 1 + @dice.below(5)
   id = copy @model.people[person].id
@@ -349,18 +372,22 @@ fn Trial.change_zone(edit self) {
   @model.zone = zone
 }
 
-// Sometimes the server is down meanwhile.
+// Sometimes the server is down meanwhile. Otherwise it deals at each midnight, and there may be
+// two.
 fn Trial.pass_time(edit self) {
   (hours, is_down) = (1 + @dice.below(30), @dice.below(5) == 0)
   if is_down { kill() }
   wait(1h * hours - 1m)
   if is_down { start([]) }
   wait(1m)
-  @model.utc_hour += hours
+  for _ in 0..hours {
+    @model.utc_hour += 1
+    if not is_down { @model.deal_all() }
+  }
 }
 
 fn Trial.take_step(edit self) {
-  match @dice.below(22) {
+  match @dice.below(23) {
     0..=4 => @enter_change()
     5..=10 => @act_on_change()
     11 | 12 => @record_leave()
@@ -368,6 +395,7 @@ fn Trial.take_step(edit self) {
     15..=17 => @change_account()
     18 => @change_rota()
     19 => @change_zone()
+    20 => @change_week()
     else => @pass_time()
   }
 

@@ -4,10 +4,12 @@
 //
 // Nothing here sets a password or an address, since whoever can do that can sign in as anyone, and
 // read what's private to them. People choose their own passwords, by a link that's mailed to them.
+import calls { Edit }
 import fields
 import server/backend { After, Staff, Tx }
 import server/members
 import server/password_reset
+import ../share/week { Week, all_seven }
 import ./absences
 import ./access
 import ./account { UserName }
@@ -39,6 +41,7 @@ pub data Person {
   email: Text,
   role: Role,
   is_on_rota: Bool,
+  week: Week,
   is_invited: Bool,
   is_disabled: Bool,
   may_change: Bool,
@@ -53,6 +56,7 @@ export query list(staff: Staff) -> List<Person> {
     email: member.name,
     role: roles.with_rank(member.role),
     is_on_rota: database.state().teammates.get(member.id)?.is_on_rota == true,
+    week: database.state().teammates.get(member.id)?.week else all_seven,
     is_invited: member.invited,
     is_disabled: member.disabled,
     may_change: member.role < staff.role
@@ -76,7 +80,8 @@ Invitation is backend.Change {
     member = password_reset.invite(edit tx, @email, members.as_staff(staff), database)
     members.set_role(edit tx, member.id, @role.rank(), members.as_staff(staff), database)
     is_on_rota = db.teammates.get(member.id)?.is_on_rota else true
-    invitee = Teammate { name: @name, invited_at: tx.now, is_on_rota, has_accepted: false }
+    week = db.teammates.get(member.id)?.week else all_seven
+    invitee = Teammate { name: @name, invited_at: tx.now, is_on_rota, has_accepted: false, week }
     db.teammates.put(member.id, invitee)
   }
 }
@@ -116,4 +121,19 @@ export mutation set_disabled(
 export mutation set_on_rota(staff: Staff, edit db: State, edit tx: Tx, id: Text, is_on_rota: Bool) {
   db.teammates.put(id, Teammate { ..access.teammate(db, staff, id), is_on_rota })
   dealing.settle(edit db, tx.now)
+}
+
+// The same goes for this.
+export mutation set_week(
+  staff: Staff,
+  edit db: State,
+  edit tx: Tx,
+  id: Text,
+  edited: Edit<Week>,
+) -> Week {
+  saved = access.teammate(db, staff, id)
+  week = edited.over(saved.week)
+  db.teammates.put(id, Teammate { ..saved, week })
+  dealing.settle(edit db, tx.now)
+  week
 }

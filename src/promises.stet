@@ -7,10 +7,12 @@ import ./change { Change, Division, DivisionKey, Share, Turn }
 import ./fair
 import ./ledger
 import ./state { State }
+import ./teammate { Teammate }
 
 // ## Who can take a review
 
 pub type Absences = store.Table<(Text, Text), Period>
+pub type Teammates = store.Table<Text, Teammate>
 
 pub spec fn is_absent(absences: Absences, id: Str, day: Date) -> Bool {
   opaque
@@ -18,6 +20,13 @@ pub spec fn is_absent(absences: Absences, id: Str, day: Date) -> Bool {
   any key: (Text, Text) {
     key.0 == id and absences.row(key) is some(away) and away.first <= day and day <= away.last
   }
+}
+
+// Whether this is one of their days off.
+pub spec fn is_off(teammates: Teammates, id: Str, day: Date) -> Bool {
+  opaque
+
+  teammates.row(id) is some(it) and every worked in it.week.days { worked.number != day.weekday() }
 }
 
 // Whether this person is present and eligible.
@@ -49,7 +58,8 @@ pub spec fn is_available(db: State, id: Str, change: Change, day: Date) -> Bool 
   is_active =
     db.teammates.row(id) is some(it) and it.is_on_rota and it.has_accepted and not it.has_left
   is_barred = id == change.author_id or change.handed_back_by.has(id)
-  is_active and not is_barred and not is_absent(db.absences, id, day)
+  is_at_work = not is_absent(db.absences, id, day) and not is_off(db.teammates, id, day)
+  is_active and not is_barred and is_at_work
 }
 
 // How far this person is below their share.

@@ -1,6 +1,7 @@
 // What every transaction has to obey, whichever mutation or job made it. state.stet applies these.
 import time { Date }
 import server/saved_state { Tx }
+import ../share/week { all_seven }
 import ./calendar
 import ./change { Change, Division, DivisionKey, Excusal, Share }
 import ./dealing
@@ -17,6 +18,7 @@ pub fn leads_run_the_rota(before: State, after: State, tx: Tx) -> Bool {
     id == tx.user_id
       and teammate.is_on_rota == (was?.is_on_rota else false)
       and teammate.has_left == (was?.has_left else false)
+      and teammate.week == (was?.week else all_seven)
       and teammate.invited_at == (was?.invited_at else tx.now)
       and (teammate.has_accepted or was?.has_accepted == false)
   })

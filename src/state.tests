@@ -1,5 +1,6 @@
 // These tests break each rule on purpose. The mutations never do, so nothing else would notice if a
 // rule were weakened or removed.
+import ../share/week { Week }
 import ./change { Turn }
 import ./dealing
 import ./ledger
@@ -74,6 +75,17 @@ test "only a lead changes the rota" {
   }) == rule
 }
 
+// The sample's day is a Thursday.
+fn give_day_off(edit db: State, id: Str) {
+  _ = db.teammates.update(id, it => { it.week = Week { days: [:wednesday, :friday] } })
+}
+
+test "only a lead changes a working week" {
+  expect broken_by("lea", db => give_day_off(edit db, "bo")) is none
+  expect broken_by(each("ann", "bo"), db => give_day_off(edit db, "bo"))
+    == "only a lead changes the rota"
+}
+
 fn rewrite(edit db: State, id: Int, make_edit: fn(Change) -> Change) {
   ledger.save(edit db, id, make_edit(db.changes.get(id) else panic("it's in the sample")))
 }
@@ -130,6 +142,16 @@ fn force_deal(edit db: State, sharers: [Text], reviewer_id: Str) {
 test "everyone who is present and eligible gets a share" {
   expect broken_by("lea", db => force_deal(edit db, [each("bo", "cy")], "cy"))
     == "everyone who is present and eligible gets a share"
+}
+
+test "nobody is dealt a review, or put in a division, on their day off" {
+  var before = sample_state()
+  give_day_off(edit before, "cy")
+  expect broken_from(before, "lea", db => force_deal(edit db, ["bo"], "bo")) is none
+  expect broken_from(before, "lea", db => force_deal(edit db, ["bo"], "cy"))
+    == "a review goes to someone who is present and eligible"
+  expect broken_from(before, "lea", db => force_deal(edit db, ["bo", "cy"], "bo"))
+    == "share goes to those who are present and eligible"
 }
 
 fn drop_shares(edit db: State, change_id: Int) {

@@ -1,8 +1,9 @@
 // The team that most scenes start with.
-import calls { ExportCall, Seen }
+import calls { Edit, ExportCall, Seen }
 import time { Date }
 import server/scenarios { TestClient }
 import ../share/sizes { ChangeSize }
+import ../share/week { Week, Weekday }
 import ./absences { Absence, Details }
 import ./account { signed_in }
 import ./desk
@@ -61,4 +62,14 @@ pub fn in_march(first: Int, last: Int) -> Details {
 
 pub fn away(team: Team, person_id: Str, first: Int, last: Int) -> Absence {
   team.lead.send(Server.absences.record(person_id, in_march(first, last)))
+}
+
+pub fn week_of(first: Weekday, last: Weekday) -> Week {
+  Week { days: Weekday.all.filter(it => first.number <= it.number <= last.number) }
+}
+
+pub fn works(team: Team, person_id: Str, first: Weekday, last: Weekday) {
+  everyone = team.lead.send(Server.people.list())
+  person = everyone.first_where(it => it.id == person_id) else panic("not listed")
+  _ = team.lead.send(Server.people.set_week(person_id, Edit.of(person.week, week_of(first, last))))
 }

@@ -1,4 +1,5 @@
 // What the rota knows about each person who has an account.
+import ../share/week { Week, all_seven }
 
 // A form shows the message that follows each `where`.
 pub type UserName = Text
@@ -13,6 +14,7 @@ pub data Teammate {
   is_on_rota: Bool,
   has_accepted: Bool = true,
   has_left: Bool = false,
+  week: Week = all_seven,
 }
 
 // Someone who can't sign in is never dealt a review, whatever the rota says.

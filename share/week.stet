@@ -1,0 +1,26 @@
+// The weekdays that someone works.
+import json { Json }
+import time { Date }
+
+// `number` is as in `Date.weekday`.
+pub table Weekday | number: Int | label: Str {
+  monday          | 1           | "Monday"
+  tuesday         | 2           | "Tuesday"
+  wednesday       | 3           | "Wednesday"
+  thursday        | 4           | "Thursday"
+  friday          | 5           | "Friday"
+  saturday        | 6           | "Saturday"
+  sunday          | 7           | "Sunday"
+}
+
+pub data Week { days: List<Weekday> } where 1 <= days.size <= 7, "Choose from one to seven days."
+
+// The page may be sent all of a saved week.
+pub Weekday is Json
+pub Week is Json
+
+pub const all_seven = Week {
+  days: [:monday, :tuesday, :wednesday, :thursday, :friday, :saturday, :sunday],
+}
+
+pub fn Week.covers(self, day: Date) -> Bool { @days.any(it => it.number == day.weekday()) }

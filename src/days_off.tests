@@ -1,0 +1,107 @@
+// Working weeks, and what happens on someone's day off.
+import calls { Edit }
+import json
+import server/scenarios { wait }
+import ../share/week { Week, all_seven }
+import ./absences
+import ./main { play }
+import ./people { id_of }
+import ./reviews
+import ./team { away, books, enter, hand_back_turn, new_team, reviewing, week_of, works }
+
+with scenarios
+
+test "nobody is dealt a review on their day off, or gathers share, but they keep what they hold" {
+  play(() => {
+    team = new_team()
+    works(team, team.bo_id, :monday, :wednesday)
+    wait(48h)
+    expect List.filled_by(2, _ => enter(team.ann, :large)) == ["bo", "cy"]
+    wait(24h)
+    expect List.filled_by(2, _ => enter(team.ann, :medium)) == ["cy", "cy"]
+    expect reviewing(team.bo) == [1]
+    expect books(team.bo) == "8 / 8 / 0" and books(team.cy) == "14 / 14 / 0"
+    wait(96h)
+    expect List.filled_by(2, _ => enter(team.ann, :small)) == ["bo", "cy"]
+  })
+}
+
+test "only a lead edits a week, which applies at once and alters no earlier figure" {
+  play(() => {
+    team = new_team()
+    expect enter(team.ann, :medium) == "bo"
+    shorter = week_of(:tuesday, :friday)
+    shortening = Server.people.set_week(team.bo_id, Edit.of(all_seven, shorter))
+    expect team.bo.send(shortening) fails e and e.kind is :forbidden
+    _ = team.lead.send(shortening)
+    expect reviewing(team.bo) == [1] and books(team.bo) == "1.5 / 3 / 0"
+    expect List.filled_by(2, _ => enter(team.ann, :large)) == ["cy", "cy"]
+    expect books(team.cy) == "17.5 / 16 / 0"
+    _ = team.lead.send(Server.people.set_week(team.bo_id, Edit.of(shorter, all_seven)))
+    expect books(team.bo) == "1.5 / 3 / 0" and books(team.cy) == "17.5 / 16 / 0"
+  })
+}
+
+test "a week with no days can't be read from a request" {
+  expect json.try_decode<Week>(`{"days":["monday"]}`) == week_of(:monday, :monday)
+  expect json.try_decode<Week>(`{"days":[]}`) is none
+}
+
+test "a change waits through everyone's days off, until midnight or until a week is edited" {
+  play(() => {
+    team = new_team()
+    for id in [team.bo_id, team.cy_id] { works(team, id, :tuesday, :friday) }
+    expect enter(team.ann, :large) == "nobody"
+    if each(true, false) {
+      works(team, team.cy_id, :monday, :friday)
+      expect reviewing(team.cy) == [1] and books(team.cy) == "8 / 8 / 0"
+    } else {
+      wait(15h)
+      expect reviewing(team.bo) == [1] and books(team.bo) == "4 / 8 / 0"
+    }
+  })
+}
+
+test "someone may finish, hand back or withdraw on their day off" {
+  play(() => {
+    team = new_team()
+    for _ in 0..5 { _ = enter(team.ann, :small) }
+    works(team, team.bo_id, :tuesday, :friday)
+    team.bo.send(Server.reviews.finish(1))
+    expect team.bo.send(hand_back_turn(3, 3)).reviewer == "cy"
+    team.bo.send(Server.reviews.withdraw(5))
+    expect reviewing(team.bo) == [] and books(team.bo) == "2 / 1 / 0"
+  })
+}
+
+test "an absence on a day off still moves reviews on, and excuses them" {
+  play(() => {
+    team = new_team()
+    works(team, team.bo_id, :monday, :monday)
+    expect enter(team.ann, :large) == "bo"
+    _ = away(team, team.bo_id, 3, 3)
+    wait(48h)
+    expect reviewing(team.cy) == [1] and books(team.bo) == "4 / 0 / 8"
+  })
+}
+
+test "a day off goes by the team's time zone" {
+  play(() => {
+    team = new_team()
+    works(team, team.bo_id, :monday, :friday)
+    _ = team.lead.send(absences.move_to("Pacific/Honolulu"))  // It's still Sunday there.
+    expect enter(team.ann, :small) == "cy" and books(team.bo) == "0 / 0 / 0"
+  })
+}
+
+test "someone who is invited again keeps their week" {
+  play(() => {
+    team = new_team()
+    inviting = Server.people.invite("di", "di@example.com", :member)
+    team.lead.send(inviting)
+    works(team, id_of(team.lead, "di"), :tuesday, :friday)
+    team.lead.send(inviting)
+    weeks = team.lead.send(Server.people.list()).filter(it => it.name == "di").map(it => it.week)
+    expect weeks == [week_of(:tuesday, :friday)]
+  })
+}
