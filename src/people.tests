@@ -1,5 +1,6 @@
-import test_tabs { open_tab }
+import test_tabs { css, open_tab }
 import server/scenarios { TestClient, anonymous, checkpoint, wait }
+import ../share/week { Weekday }
 import ./account { mailed_code, signed_in }
 import ./main { play }
 import ./people
@@ -79,6 +80,22 @@ test "a lead takes someone off the rota, which they can't do themselves" with sc
     tab.click("ann is on the rota")
     tab.reload()
     expect not tab.is_checked("ann is on the rota")
+  })
+}
+
+test "a lead sets a working week, which can't be empty" with scenarios, test_tabs {
+  set_time_limit(2m)
+  play(() => {
+    _ = invited("ann")
+    tab = signed_in("admin").open_tab("/people")
+    tab.click("ann's week: Every day")
+    for day in Weekday.all { tab.click(day.label) }
+    tab.click("Save")
+    expect tab.has_text(css("dialog form"), "Choose from one to seven days.")
+    for day in ["Sunday", "Tuesday"] { tab.click(day) }
+    tab.click("Save")
+    tab.reload()
+    expect tab.is_visible("ann's week: Tue, Sun") and tab.is_visible("Admin's week: Every day")
   })
 }
 

@@ -1,14 +1,15 @@
-// Who is away when. The whole team may know that, but not why.
+// Who is at work when. The whole team may know that, but not why someone is away.
 import fields
 import time { Date }
 import server/backend { Now, User }
 import ../share/period { Period }
+import ../share/week { Week }
 import ./absences { Absence }
 import ./access
 import ./calendar
 import ./state { State }
 
-pub data Colleague { key id: Text, name: Text, periods: List<Period> }
+pub data Colleague { key id: Text, name: Text, week: Week, periods: List<Period> }
 pub data ListedAbsence { name: Text, absence: Absence }
 
 pub ListedAbsence is fields.Fields
@@ -25,6 +26,7 @@ export query everyone(user: User, db: State, now: Now) -> Whereabouts {
   colleagues = current.map(((id, teammate)) => Colleague {
     id,
     name: teammate.name,
+    week: teammate.week,
     periods: calendar.absences_of(db, id),
   })
 

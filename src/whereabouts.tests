@@ -1,8 +1,8 @@
-import test_tabs { BrowserTab, css }
+import test_tabs { BrowserTab, css, role }
 import server/scenarios { wait }
 import ./absences { Details }
 import ./main { play }
-import ./team { away, enter, in_march, new_team, reviewing }
+import ./team { away, enter, in_march, new_team, reviewing, works }
 
 with scenarios, test_tabs
 
@@ -74,6 +74,24 @@ fn days_under_bar(tab: BrowserTab) -> (Int, Int) {
   bar = tab.bounding_box(css(".absence-bar"))
   middles = tab.bounding_boxes(css(".date")).map(day => day.x + day.width / 2.0)
   (middles.count(x => x < bar.x), middles.count(x => bar.x < x < bar.x + bar.width))
+}
+
+test "the timeline marks each person's days off, apart from their leave" {
+  set_time_limit(2m)
+  play(() => {
+    team = new_team()
+    works(team, team.bo_id, :tuesday, :saturday)
+    _ = away(team, team.cy_id, 3, 4)
+    tab = team.ann.open_tab("/absences")
+    expect days_marked(tab, css(".day-mark")) == [1, 7, 8, 14, 15, 21, 22, 28]
+    expect tab.is_visible(role(:img, "bo: day off on Mar 7")) and days_under_bar(tab) == (2, 2)
+  })
+}
+
+// The days of March that these marks are under.
+fn days_marked(tab: BrowserTab, marks: Str) -> List<Int> {
+  edges = tab.bounding_boxes(css(".date")).map(day => day.x)
+  tab.bounding_boxes(marks).map(mark => edges.count(x => x < mark.x + mark.width / 2.0))
 }
 
 test "the lead finds the team's time zone by its city" {

@@ -13,3 +13,10 @@
 .today { background: color-mix(in oklab, var(--primary) 12%, transparent) }
 .date.today { border-radius: .375rem .375rem 0 0; background: var(--primary); color: var(--primary-foreground) }
 .absence-bar { position: absolute; inset: .7rem 2px; border-radius: 1rem; background: var(--away) }
+.day-mark { display: block; height: 100% }
+.fill-leave { background: var(--away) }
+.fill-day-off {
+  background: repeating-linear-gradient(
+    135deg, color-mix(in oklab, var(--foreground) 30%, transparent) 0 1.5px, transparent 1.5px 5px
+  );
+}

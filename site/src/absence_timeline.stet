@@ -1,4 +1,4 @@
-// Four weeks at a glance, with a row for each person and a bar for each absence.
+// Four weeks at a glance, with a row for each person, their days off, and a bar for each absence.
 import avatar { Avatar }
 import icons { Icon }
 import locale
@@ -38,6 +38,10 @@ pub view AbsenceTimeline(colleagues: [Colleague], today: Date) {
       <Lane colleague={colleague} shown={@shown} today={today}/>
     }
   </div>
+  <div class="row">
+    <span class="key"><i class="fill-leave"></i>"Away"</span>
+    <span class="key"><i class="fill-day-off"></i>"Day off"</span>
+  </div>
 }
 
 view Lane(colleague: Colleague, shown: Period, today: Date) {
@@ -46,7 +50,11 @@ view Lane(colleague: Colleague, shown: Period, today: Date) {
   </span>
   <div class="days lane">
     for day in shown.days() key day {
-      <span class.weekend={day.weekday() >= 6} class.today={day == today}></span>
+      <span class.weekend={day.weekday() >= 6} class.today={day == today}>
+        if not colleague.week.covers(day) {
+          <DayMark kind="day-off" label="{colleague.name}: day off on {wording.day(day, today)}"/>
+        }
+      </span>
     }
     for period in colleague.periods key period.first {
       visible = period.within(shown) else continue
@@ -61,4 +69,8 @@ view Lane(colleague: Colleague, shown: Period, today: Date) {
       ></span>
     }
   </div>
+}
+
+view DayMark(kind: Literal, label: Str) {
+  <span class="day-mark fill-{kind}" role="img" aria-label={label} data-tip={label}></span>
 }

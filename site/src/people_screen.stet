@@ -1,14 +1,17 @@
 // The lead's list of accounts. For anyone else the query is refused, and they get the error page.
 import avatar { Avatar }
+import editing { Draft }
 import icons { Icon }
 import extra/data_table
 import widgets/dialog
 import widgets/menus
 import widgets/toasts
+import ../../share/week { Weekday }
 import ../../src/account
 import ../../src/people { Person }
 import ../../src/roles { Role }
 import ./layout { DialogButtons, Field, Shell }
+import ./wording
 
 view PeopleScreen() at "/people" in Shell {
   live everyone = await Server.people.list()
@@ -17,6 +20,7 @@ view PeopleScreen() at "/people" in Shell {
     data_table.column("name", "Name"),
     data_table.column("role", "Role"),
     data_table.column("is_on_rota", "On the rota"),
+    data_table.column("working_week", "Working week", has_data: false),
     data_table.actions_column("Actions"),
   ]
   live table = data_table.table(
@@ -27,6 +31,7 @@ view PeopleScreen() at "/people" in Shell {
     is_paged: false,
   )
   var is_inviting = false
+  var editing_id: Text? = none
 
   <title>"People"</title>
   <header>
@@ -44,6 +49,7 @@ view PeopleScreen() at "/people" in Shell {
         "name" => <NameCell person={person}/>
         "role" => "{person.role.name}"
         "is_on_rota" => <RotaSwitch person={person}/>
+        "working_week" => <WeekButton person={person} on.edit={@editing_id = person.id}/>
         "actions" => if person.may_change { <PersonMenu person={person} is_admin={@me.is_admin}/> }
         else => "{@table.cell_text(person, field)}"
       }
@@ -51,6 +57,9 @@ view PeopleScreen() at "/people" in Shell {
   </data_table.Table>
   if @is_inviting {
     <InviteDialog is_admin={@me.is_admin} on.close={@is_inviting = false}/>
+  }
+  if @everyone.first_where(it => it.id == @editing_id) is some(edited) {
+    <WeekDialog person={edited} on.close={@editing_id = none}/>
   }
 }
 
@@ -78,6 +87,41 @@ view RotaSwitch(person: Person) {
     disabled={person.is_disabled}
     on.change={Server.people.set_on_rota(person.id, checked)}
   />
+}
+
+view WeekButton(person: Person, on.edit) {
+  live days = wording.weekdays(person.week)
+
+  <button class="ghost" aria-label="{person.name}'s week: {@days}" on.click={on.edit()}>
+    {@days}<Icon name={icons.pencil}/>
+  </button>
+}
+
+view WeekDialog(person: Person, on.close) {
+  var draft = Draft.of(person.week)
+
+  <dialog.Dialog aria-label="Edit a working week" on.close={on.close()}>
+    <form
+      edits={edit @draft}
+      key={person.id}
+      on.submit={
+        await Server.people.set_week(person.id, form)
+        on.close()
+      }
+    >
+      <h2>"{person.name}'s working week"</h2>
+      <p class="muted">
+        "On other days they gather no share and aren't dealt reviews, but keep those that they hold. This applies at once."
+      </p>
+      <fieldset>
+        <legend>"Working days"</legend>
+        for day in Weekday.all {
+          <label><input type="checkbox" value={day} checked={edit @draft.days}/>{day.label}</label>
+        }
+      </fieldset>
+      <DialogButtons label="Save" on.cancel={on.close()}/>
+    </form>
+  </dialog.Dialog>
 }
 
 view PersonMenu(person: Person, is_admin: Bool) {

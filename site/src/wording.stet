@@ -2,6 +2,7 @@
 import locale
 import time { Date }
 import ../../share/period { Period }
+import ../../share/week { Week, Weekday }
 
 pub fn points(amount: F64) -> Text {
   text = amount.to_fixed(1)
@@ -25,5 +26,12 @@ pub fn days(period: Period, today: Date) -> Text {
   if period.first == period.last { first } else { "{first} – {day(period.last, today)}" }
 }
 
+pub fn weekdays(week: Week) -> Text {
+  worked = Weekday.all.filter(it => week.days.has(it))
+  if worked.size == 7 { return "Every day" }
+  worked.map(it => "{it.label.first_bytes(3)}").join(", ")
+}
+
+expect weekdays(Week { days: [:sunday, :monday] }) == "Mon, Sun"
 expect [points(8.0), points(10.0), points(2.6667)] == ["8", "10", "2.7"]
 expect [standing(1.5), standing(-4.0), standing(-0.04)] == ["1.5 below", "4 above", "Even"]
