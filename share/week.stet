@@ -24,3 +24,12 @@ pub const all_seven = Week {
 }
 
 pub fn Week.covers(self, day: Date) -> Bool { @days.any(it => it.number == day.weekday()) }
+
+// How many days after `day` the next one that's worked comes, from 1 to 7.
+pub fn Week.days_to_next(self, day: Date) -> Int {
+  for ahead in 1..7 {
+    if @days.any(it => it.number % 7 == (day.weekday() + ahead) % 7) { return ahead }
+  }
+
+  7
+}

@@ -31,3 +31,12 @@ pub fn is_day_off(db: State, person_id: Str, day: Date) -> Bool {
 
   db.teammates.get(person_id) is some(teammate) and not teammate.week.covers(day)
 }
+
+// The first day of the leave that this person is winding down for, if they are.
+pub fn leave_ahead(db: State, person_id: Str, day: Date) -> Date? {
+  claim (result is not none) == promises.is_winding_down(db.teammates, db.absences, person_id, day)
+
+  reach = (try db.teammates.get(person_id)).week.days_to_next(day)
+  starts = db.absences.all().under(person_id).to_list().map(((_, period)) => period.first)
+  starts.filter(first => 0 < time.days_between(day, first) <= reach).min()
+}

@@ -103,6 +103,7 @@ pub type Happening =
   | reviewer_left(reviewer_id: Text)
   | finished
   | withdrawn(by_id: Text)
+  | dealt_to_reserve(line: List<Candidate>)  // The same as `dealt`, but they were all winding down.
 
 // `by_id` is the reviewer, or a lead who acted for them.
 pub data HandBack { reviewer_id: Text, by_id: Text, reason: Reason }

@@ -8,9 +8,9 @@ import ./change { Change, Division, DivisionKey, Excusal, Turn }
 import ./fair { Candidate }
 import ./ledger
 import ./promises {
-  delayed_count, excused_error, is_able, is_available, is_due_before, is_excusable, is_on_leave,
-  is_out, is_overlooked, is_shared_fairly, is_stranded, is_unmarked, share_error, standing,
-  work_error,
+  delayed_count, excused_error, is_able, is_available, is_due_before, is_eligible, is_excusable,
+  is_on_leave, is_out, is_overlooked, is_shared_fairly, is_spared, is_stranded, is_unmarked,
+  share_error, standing, work_error,
 }
 import ./state { State }
 
@@ -19,7 +19,7 @@ import ./state { State }
 pub fn settle(edit db: State, now: Moment) {
   spec day = calendar.day_at(old db.zone, now)
   claim has_only_dealt(old db, db, day)
-  claim has_minded_the_limit(old db, db, day)
+  claim has_minded_the_limit(old db, db, day) and has_minded_winding_down(old db, db, day)
   claim every id: Int {
     not is_stranded(db, id, day) and not is_overlooked(db, id, day) and not is_unmarked(db, id)
   }
@@ -58,6 +58,7 @@ pub fn settle(edit db: State, now: Moment) {
   for done, id in open {
     invariant has_only_dealt(old db, db, today)
     invariant has_minded_the_limit(old db, db, today)
+    invariant has_minded_winding_down(old db, db, today)
     invariant every other: Int { not is_stranded(db, other, today) }
     invariant every other: Int {
       if is_overlooked(db, other, today) or is_unmarked(db, other) { open[done..].has(other) }
@@ -109,7 +110,7 @@ pub fn has_lapsed(db: State, turn: Turn, today: Date) -> Bool {
     or calendar.is_away(db, turn.reviewer_id, turn.day)
 }
 
-// Whether this person is present and eligible.
+// Whether this person can take the change, if only as a reserve.
 pub fn can_take(db: State, id: Str, change: Change, today: Date) -> Bool {
   claim result == is_able(db, id, change, today)
 
@@ -139,12 +140,24 @@ pub fn waits_for_room(db: State, change: Change, today: Date) -> Bool {
   })
 }
 
-// Everyone who can take the change, in the order that they were invited.
-fn able_to_take(db: State, change: Change, today: Date) -> List<Text> {
-  claim every id: Text { result.has(id) == is_able(db, id, change, today) }
+// Someone who is winding down is only a reserve for a medium or large change.
+pub fn is_reserve(db: State, id: Str, change: Change, today: Date) -> Bool {
+  claim result == promises.is_reserve(db, id, change, today)
+
+  change.size is not :small and calendar.leave_ahead(db, id, today) is not none
+}
+
+// Everyone who is present and eligible, in the order that they were invited.
+fn eligible_for(db: State, change: Change, today: Date) -> List<Text> {
+  claim every id: Text { result.has(id) == is_eligible(db, id, change, today) }
+
+  // Winding down never makes a change wait.
+  claim result.is_empty() == every id: Text { not is_able(db, id, change, today) }
 
   able = db.teammates.all().keys().filter(id => can_take(db, id, change, today))
-  able.sorted_by(id => db.teammates.get(id)?.invited_at else Moment.epoch())
+  staying = able.filter(id => not is_reserve(db, id, change, today))
+  eligible = if staying.is_empty() { able } else { staying }
+  eligible.sorted_by(id => db.teammates.get(id)?.invited_at else Moment.epoch())
 }
 
 // These people, in the order that they're due.
@@ -170,7 +183,7 @@ fn deal(edit db: State, id: Int, now: Moment, today: Date) {
 
   claim has_only_dealt(old db, db, today)
   claim db.changes.differs_only_at(old db.changes, id)
-  claim has_minded_the_limit(old db, db, today)
+  claim has_minded_the_limit(old db, db, today) and has_minded_winding_down(old db, db, today)
   claim every person: Text {
     delayed_count(old db, person)
       <= delayed_count(db, person)
@@ -180,15 +193,15 @@ fn deal(edit db: State, id: Int, now: Moment, today: Date) {
   claim not is_overlooked(db, id, today) and not is_unmarked(db, id)
   claim if is_stranded(db, id, today) { is_stranded(old db, id, today) }
 
-  // It makes no difference to anyone who can't take it, as when they're away or have no room.
+  // It makes no difference to anyone who isn't eligible, as when they're away or have no room.
   claim every person: Text {
     standing(db, person) == standing(old db, person)
-      or (old db.changes.row(id) is some(it) and is_able(old db, person, it, today))
+      or (old db.changes.row(id) is some(it) and is_eligible(old db, person, it, today))
   }
 
   change = db.changes.get(id) else return
   if change.status is not :waiting { return }
-  sharer_ids = able_to_take(db, change, today)
+  sharer_ids = eligible_for(db, change, today)
   if sharer_ids.is_empty() {
     if not change.is_delayed {
       ledger.save(edit db, id, Change { ..change, is_delayed: true })
@@ -197,7 +210,7 @@ fn deal(edit db: State, id: Int, now: Moment, today: Date) {
     return
   }
 
-  prove is_able(db, sharer_ids[0], change, today)
+  prove is_eligible(db, sharer_ids[0], change, today)
   divide_if_unshared(edit db, (id, change.round), Division { day: today, sharer_ids })
   assign(edit db, id, change, now, today)
 }
@@ -239,21 +252,22 @@ fn divide_if_unshared(edit db: State, key: DivisionKey, division: Division) {
 }
 
 fn assign(edit db: State, id: Int, change: Change, now: Moment, today: Date) {
-  // If anyone can take it, it goes to someone who can, and nobody who can was due before them.
+  // If anyone is eligible, it goes to someone who is, and nobody who is was due before them.
   claim every other: Text {
-    if is_able(old db, other, change, today) {
+    if is_eligible(old db, other, change, today) {
       db.changes.row(id)?.turn is some(turn)
-        and is_able(old db, turn.reviewer_id, change, today)
+        and is_eligible(old db, turn.reviewer_id, change, today)
         and is_due_before(old db, turn.reviewer_id, other)
     }
   }
 
-  line = line_of(db, able_to_take(db, change, today))
+  line = line_of(db, eligible_for(db, change, today))
   first = line.first() else return
   db.turns_dealt += 1
   turn = Turn { number: db.turns_dealt, reviewer_id: first.id, dealt_at: now, day: today }
   ledger.save(edit db, id, Change { ..change, status: :in_review, turn })
-  db.record(id, now, :dealt(line))
+  is_last_resort = is_reserve(db, first.id, change, today)
+  db.record(id, now, if is_last_resort { :dealt_to_reserve(line) } else { :dealt(line) })
 }
 
 // Whatever moves on, leave puts nobody further from their share, or nearer to it.
@@ -334,7 +348,7 @@ spec fn is_kept_or_released(was: State, db: State, id: Int) -> Bool {
 }
 
 // Nobody was dealt a delayed change beyond the limit, and nobody who still has room was left out of
-// a division.
+// a division, unless they were a reserve and someone in it wasn't.
 spec fn has_minded_the_limit(was: State, db: State, today: Date) -> Bool {
   is_within_limit = every id: Int {
     if db.changes.row(id) is some(change) and change.is_delayed and change.turn is some(turn) {
@@ -345,8 +359,29 @@ spec fn has_minded_the_limit(was: State, db: State, today: Date) -> Bool {
   is_within_limit and every key: DivisionKey {
     if db.divisions.row(key) is some(division) and db.changes.row(key.0) is some(change) {
       identical(db.divisions.row(key), was.divisions.row(key)) or every id: Text {
-        if is_able(db, id, change, today) { division.sharer_ids.has(id) }
+        if is_able(db, id, change, today) and not division.sharer_ids.has(id) {
+          promises.is_reserve(db, id, change, today) and any other in division.sharer_ids {
+            not promises.is_reserve(db, other, change, today)
+          }
+        }
       }
+    }
+  }
+}
+
+// No new review or share went to a reserve, if someone who isn't one can still take that change.
+spec fn has_minded_winding_down(was: State, db: State, today: Date) -> Bool {
+  reviewers_fit = every id: Int {
+    if db.changes.row(id) is some(change) and change.turn is some(turn) {
+      identical(db.changes.row(id), was.changes.row(id))
+        or not is_spared(db, turn.reviewer_id, change, today)
+    }
+  }
+
+  reviewers_fit and every key: DivisionKey {
+    if db.divisions.row(key) is some(division) and db.changes.row(key.0) is some(change) {
+      identical(db.divisions.row(key), was.divisions.row(key))
+        or every id in division.sharer_ids { not is_spared(db, id, change, today) }
     }
   }
 }

@@ -177,11 +177,11 @@ pub fn take_back_excusals(edit db: State, change_id: Int) {
 
 // Saves a change, and moves the credit for it if its reviewer is different.
 pub fn save(edit db: State, change_id: Int, change: Change) {
-  // Whoever calls this, a new turn goes to someone who was due before everyone else who can take
-  // it.
+  // Whoever calls this, a new turn goes to someone who is eligible at that moment, and was due
+  // before everyone else who is.
   proved require if change.turn is some(turn) and db.changes.row(change_id)?.turn != turn {
-    every other: Text {
-      if promises.is_able(db, other, change, turn.day) {
+    promises.is_eligible(db, turn.reviewer_id, change, turn.day) and every other: Text {
+      if promises.is_eligible(db, other, change, turn.day) {
         promises.is_due_before(db, turn.reviewer_id, other)
       }
     }

@@ -80,6 +80,12 @@ fn Model.works_on(self, person: Int, day: Int) -> Bool {
   @people[person].weekdays.has(day.floor_mod(7))
 }
 
+fn Model.is_winding_down(self, person: Int) -> Bool {
+  var next = @today() + 1
+  while not @works_on(person, next) { next += 1 }
+  @leaves.any(it => it.person == person and @today() < it.first <= next)
+}
+
 fn Model.sharers(self, split: Split) -> List<Int> {
   split.among.filter(person => not @is_away(person, split.day))
 }
@@ -133,7 +139,11 @@ fn Model.deal(edit self, i: Int) {
   present =
     everyone.filter(it => @people[it].is_on_rota and @is_here(it) and @works_on(it, @today()))
   willing = present.filter(it => it != entry.author and not entry.declined.has(it))
-  able = willing.filter(it => not entry.has_waited or @backlog(it) < 3)
+  var able = willing.filter(it => not entry.has_waited or @backlog(it) < 3)
+  if entry.sixtieths > 60 and able.any(it => not @is_winding_down(it)) {
+    able.retain(it => not @is_winding_down(it))
+  }
+
   if able.is_empty() {
     @entries[i].has_waited = true
     return

@@ -29,7 +29,35 @@ pub spec fn is_off(teammates: Teammates, id: Str, day: Date) -> Bool {
   teammates.row(id) is some(it) and every worked in it.week.days { worked.number != day.weekday() }
 }
 
+// Whether an absence of theirs is still to come, with only days off before it.
+pub spec fn is_winding_down(teammates: Teammates, absences: Absences, id: Str, day: Date) -> Bool {
+  opaque
+
+  teammates.row(id) is not none and any key: (Text, Text) {
+    key.0 == id and absences.row(key) is some(away) and day < away.first and every between: Date {
+      if day < between and between < away.first { is_off(teammates, id, between) }
+    }
+  }
+}
+
+// Whether this person is winding down, and the change is medium or large.
+pub spec fn is_reserve(db: State, id: Str, change: Change, day: Date) -> Bool {
+  change.size is (:medium | :large) and is_winding_down(db.teammates, db.absences, id, day)
+}
+
+// Whether they're such a reserve, and someone who isn't can take the change.
+pub spec fn is_spared(db: State, id: Str, change: Change, day: Date) -> Bool {
+  is_reserve(db, id, change, day) and any other: Text {
+    is_able(db, other, change, day) and not is_reserve(db, other, change, day)
+  }
+}
+
 // Whether this person is present and eligible.
+pub spec fn is_eligible(db: State, id: Str, change: Change, day: Date) -> Bool {
+  is_able(db, id, change, day) and not is_spared(db, id, change, day)
+}
+
+// Whether this person can take the change, if only as a reserve.
 pub spec fn is_able(db: State, id: Str, change: Change, day: Date) -> Bool {
   is_available(db, id, change, day) and not (change.is_delayed and delayed_count(db, id) >= 3)
 }

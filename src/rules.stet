@@ -228,13 +228,42 @@ pub fn sharers_are_eligible(before: State, after: State, tx: Tx) -> Bool {
   })
 }
 
+// A reserve may be, if the weight went to someone who isn't one.
 pub fn nobody_is_left_out(before: State, after: State) -> Bool {
   after.divisions.all_changes(before.divisions, ((change_id, _), _, now) => {
     division = now else return true
     change = after.changes.get(change_id) else return false
+    needed_no_reserves =
+      division.sharer_ids.any(id => not dealing.is_reserve(after, id, change, division.day))
     after.teammates.all().keys().all(id => {
-      division.sharer_ids.has(id) or not dealing.can_take(after, id, change, division.day)
+      division.sharer_ids.has(id)
+        or not dealing.can_take(after, id, change, division.day)
+        or (needed_no_reserves and dealing.is_reserve(after, id, change, division.day))
     })
+  })
+}
+
+// This goes by who can still take the change at the end of the transaction.
+pub fn reserves_come_last(before: State, after: State, tx: Tx) -> Bool {
+  reviewers_fit = after.changes.all_changes(before.changes, (_, was, now) => {
+    change = now else return true
+    turn = change.turn else return true
+    was?.turn == turn
+      or not is_spared(after, turn.reviewer_id, change, calendar.day_at(after.zone, tx.now))
+  })
+
+  reviewers_fit and after.divisions.all_changes(before.divisions, ((change_id, _), _, now) => {
+    division = now else return true
+    change = after.changes.get(change_id) else return false
+    division.sharer_ids.all(id => not is_spared(after, id, change, division.day))
+  })
+}
+
+fn is_spared(db: State, id: Str, change: Change, day: Date) -> Bool {
+  claim result == promises.is_spared(db, id, change, day)
+
+  dealing.is_reserve(db, id, change, day) and db.teammates.all().keys().any(other => {
+    dealing.can_take(db, other, change, day) and not dealing.is_reserve(db, other, change, day)
   })
 }
 

@@ -154,6 +154,30 @@ test "nobody is dealt a review, or put in a division, on their day off" {
     == "share goes to those who are present and eligible"
 }
 
+fn start_winding_down(edit db: State, id: Str) {
+  tomorrow = time.date(Moment.epoch() + 24h)
+  db.absences.put((id, "leave"), Period { first: tomorrow, last: tomorrow })
+}
+
+test "a medium or large change only goes to someone winding down if nobody else can take it" {
+  rule = "a medium or large change only goes to someone winding down if nobody else can take it"
+  var before = sample_state()
+  start_winding_down(edit before, "cy")
+  expect broken_from(before, "lea", db => force_deal(edit db, ["bo", "cy"], "cy")) is none
+  expect broken_from(before, "lea", db => force_deal(edit db, ["bo"], "bo"))
+    == "everyone who is present and eligible gets a share"
+
+  rewrite(edit before, 2, it => Change { ..it, size: each(:medium, :large) })
+  expect broken_from(before, "lea", db => force_deal(edit db, ["bo"], "bo")) is none
+  expect broken_from(before, "lea", db => force_deal(edit db, ["bo"], "cy")) == rule
+  expect broken_from(before, "lea", db => force_deal(edit db, ["bo", "cy"], "bo")) == rule
+
+  start_winding_down(edit before, "bo")
+  expect broken_from(before, "lea", db => force_deal(edit db, ["bo", "cy"], "cy")) is none
+  expect broken_from(before, "lea", db => force_deal(edit db, ["cy"], "cy"))
+    == "everyone who is present and eligible gets a share"
+}
+
 fn drop_shares(edit db: State, change_id: Int) {
   db.divisions.remove((change_id, 0))
   ledger.reshare(edit db, (change_id, 0))
@@ -499,6 +523,26 @@ test "someone who has no room for a delayed change gathers no share from it" {
   })
 
   expect broken == if is_bo_included { "a review goes to whoever is due" } else { none }
+}
+
+test "a reserve can't be dealt a change before the others are full, even if they are by the end" {
+  var before = state_with_backlog()
+  rewrite(edit before, 3, it => Change { ..it, status: :finished })
+  for id in [6, 7] {
+    before.changes.put(id, Change { ..delayed_change(), size: :large })
+  }
+
+  set_on_rota(edit before, "cy", true)
+  start_winding_down(edit before, "cy")
+  reviewers = each(["bo", "cy"], ["cy", "bo"])
+  broken = broken_from(before, "lea", db => {
+    for i, reviewer_id in reviewers {
+      force_shares(edit db, 6 + i, [reviewer_id])
+      force_reviewer(edit db, reviewer_id, change_id: 6 + i)
+    }
+  })
+
+  expect broken == if reviewers[0] == "bo" { none } else { "a review goes to whoever is due" }
 }
 
 test "the alarm is set for the team's midnight" {

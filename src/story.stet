@@ -60,8 +60,8 @@ fn figure(db: State, person_id: Str, units: Int) -> Figure {
 fn step(db: State, user: User, event: Event) -> Step {
   var told = Step { at: event.at, headline: headline(db, event.what) }
   if event.what is :handed_back(hand_back) { told.detail = "“{hand_back.reason}”" }
-  if event.what is :dealt(line) {
-    told.detail = why_first(line)
+  if event.what is :dealt(line) | :dealt_to_reserve(line) {
+    told.detail = if event.what is :dealt(_) { why_first(line) } else { why_reserve(line) }
     if access.may_see_standings(user) {
       told.line = line.map(it => figure(db, it.id, it.shortfall))
     }
@@ -72,7 +72,7 @@ fn step(db: State, user: User, event: Event) -> Step {
 
 fn headline(db: State, what: Happening) -> Text {
   match what {
-    :dealt(line) => "Dealt to {db.name_of(line[0].id)}"
+    :dealt(line) | :dealt_to_reserve(line) => "Dealt to {db.name_of(line[0].id)}"
     :handed_back(hand_back) => who_handed_back(db, hand_back)
     :reviewer_away(id) => "Moved on, because {db.name_of(id)} was away"
     :reviewer_left(id) => "Moved on, because {db.name_of(id)} had left"
@@ -85,6 +85,11 @@ fn who_handed_back(db: State, hand_back: HandBack) -> Text {
   sentence = "{db.name_of(hand_back.by_id)} handed it back"
   if hand_back.by_id == hand_back.reviewer_id { return sentence }
   "{sentence} for {db.name_of(hand_back.reviewer_id)}"
+}
+
+fn why_reserve(line: [Candidate]) -> Text {
+  reason = "They were winding down before leave, but nobody who wasn't could take it."
+  if line.size == 1 { reason } else { "{reason} {why_first(line)}" }
 }
 
 fn why_first(line: [Candidate]) -> Text {

@@ -1,5 +1,5 @@
 // Checks that each review that a transaction dealt went to whoever was due, and that any division
-// was among just those who could take it at that point. One transaction can deal several, so this
+// was among just those who were eligible at that point. One transaction can deal several, so this
 // works back through them from the totals that it left. It doesn't use the line that dealing.stet
 // made, or the code that made it.
 import server/saved_state { Tx }
@@ -34,13 +34,18 @@ pub fn was_followed(before: State, after: State, tx: Tx) -> Bool {
       not is_full and dealing.could_take_with_room(after, id, deal.change, today)
     })
 
+    staying = able.filter(((id, _)) => not dealing.is_reserve(after, id, deal.change, today))
+    eligible = if staying.is_empty() { able } else { staying }
     number = before.turns_dealt + i + 1
-    reviewer_id = who_was_due(after, able, shortfalls, deal) else return false
+    reviewer_id = who_was_due(after, eligible, shortfalls, deal) else return false
     if deal.turn != Turn { number, reviewer_id, dealt_at: tx.now, day: today } { return false }
 
     key = (deal.change_id, deal.change.round)
     if after.divisions.get(key) == before.divisions.get(key) { continue }
-    if after.shares.keys_in(:under(key)).map(it => it.2) != able.map(it => it.0) { return false }
+    if after.shares.keys_in(:under(key)).map(it => it.2) != eligible.map(it => it.0) {
+      return false
+    }
+
     for share in after.shares.all().under(key).values() {
       shortfalls.get_or_insert(share.person_id, 0) -= share.units
     }
@@ -64,11 +69,11 @@ fn deals_between(before: State, after: State) -> List<Deal> {
 
 fn who_was_due(
   db: State,
-  able: [(Text, Teammate)],
+  eligible: [(Text, Teammate)],
   shortfalls: Map<Text, Int>,
   deal: Deal,
 ) -> Text? {
-  places = able.map(((id, teammate)) => {
+  places = eligible.map(((id, teammate)) => {
     (-shortfalls[id], turn_before(db, id, deal.turn.number), teammate.invited_at, id)
   })
 
