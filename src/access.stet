@@ -67,6 +67,9 @@ pub fn whom_to_ask(db: State, user: User, change: Change) -> Text? {
   "{db.name_of(try change.reviewer_id())} or {lead}"
 }
 
+// A lead who hands a review back for someone else pauses nobody.
+pub fn may_pause_with(user: User, change: Change) -> Bool { part_in(user, change) is :reviewer }
+
 fn part_in(user: User, change: Change) -> Part {
   if change.author_id == user.id { return :author }
   if change.reviewer_id() == user.id { :reviewer } else { :onlooker }

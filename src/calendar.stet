@@ -40,3 +40,9 @@ pub fn leave_ahead(db: State, person_id: Str, day: Date) -> Date? {
   starts = db.absences.all().under(person_id).to_list().map(((_, period)) => period.first)
   starts.filter(first => 0 < time.days_between(day, first) <= reach).min()
 }
+
+pub fn is_paused(db: State, person_id: Str, day: Date) -> Bool {
+  claim result == promises.is_paused(db.pauses, person_id, day)
+
+  db.pauses.get((person_id, day)) is some(pause) and not pause.is_resumed
+}

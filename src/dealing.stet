@@ -15,7 +15,7 @@ import ./promises {
 import ./state { State }
 
 // Brings every open change up to date with who is here, oldest first. This also runs at midnight,
-// when absences and days off begin and end.
+// when absences and days off begin and end, and pauses end.
 pub fn settle(edit db: State, now: Moment) {
   spec day = calendar.day_at(old db.zone, now)
   claim has_only_dealt(old db, db, day)
@@ -131,6 +131,7 @@ pub fn could_take_with_room(db: State, id: Str, change: Change, today: Date) -> 
     and not change.handed_back_by.has(id)
     and not calendar.is_away(db, id, today)
     and not calendar.is_day_off(db, id, today)
+    and not calendar.is_paused(db, id, today)
 }
 
 // Whether a change only waits because those who could take it hold too many delayed ones.
@@ -282,6 +283,7 @@ spec fn has_only_dealt(was: State, db: State, today: Date) -> Bool {
   has_same_team = identical(db.teammates, was.teammates)
     and identical(db.absences, was.absences)
     and identical(db.absence_notes, was.absence_notes)
+    and identical(db.pauses, was.pauses)
     and db.zone == was.zone
   is_same_transaction = db.changes.has_same_origin(was.changes)
     and db.divisions.has_same_origin(was.divisions)

@@ -10,10 +10,11 @@ import ./account { mailed_code, signed_in }
 import ./desk
 import ./fairness
 import ./main { play }
+import ./pauses
 import ./people { id_of }
 import ./reset
 import ./reviews
-import ./team { enter, hand_back_turn, march }
+import ./team { enter, hand_back_and_pause, hand_back_turn, march }
 
 const names: List<Text> = ["admin", "ann", "bo", "cy", "di", "ed"]
 const everyone: List<Int> = [0, 1, 2, 3, 4, 5]
@@ -30,6 +31,7 @@ data Person {
   account: Account = :uninvited,
   is_on_rota: Bool = true,
   weekdays: List<Int> = [0, 1, 2, 3, 4, 5, 6],  // Monday is 0, as is March 1.
+  pauses: Map<Int, Bool> = Map(),               // by day, and false if it has been resumed
   invitation: Int = 0,
   invited_hour: Int = 0,
   hand_backs: Int = 0,
@@ -86,6 +88,17 @@ fn Model.is_winding_down(self, person: Int) -> Bool {
   @leaves.any(it => it.person == person and @today() < it.first <= next)
 }
 
+fn Model.is_at_work(self, person: Int) -> Bool {
+  @people[person].is_on_rota and @is_here(person) and @works_on(person, @today())
+}
+
+fn Model.is_paused(self, person: Int) -> Bool { @people[person].pauses.get(@today()) == true }
+
+fn Model.may_pause(self, person: Int) -> Bool {
+  days = @people[person].pauses.keys().filter(it => it != @today()) + [@today()]
+  @is_at_work(person) and days.all(first => days.count(it => first <= it < first + 7) <= 2)
+}
+
 fn Model.sharers(self, split: Split) -> List<Int> {
   split.among.filter(person => not @is_away(person, split.day))
 }
@@ -136,8 +149,7 @@ fn Model.deal_all(edit self) {
 
 fn Model.deal(edit self, i: Int) {
   var entry = copy @entries[i]
-  present =
-    everyone.filter(it => @people[it].is_on_rota and @is_here(it) and @works_on(it, @today()))
+  present = everyone.filter(it => @is_at_work(it) and not @is_paused(it))
   willing = present.filter(it => it != entry.author and not entry.declined.has(it))
   var able = willing.filter(it => not entry.has_waited or @backlog(it) < 3)
   if entry.sixtieths > 60 and able.any(it => not @is_winding_down(it)) {
@@ -225,7 +237,21 @@ fn Trial.act_on_change(edit self) {
     2 | 3 => {
       stands_in =
         entry.is_open and entry.reviewer is not none and is_lead(caller) and caller != entry.author
-      if @attempt(caller, hand_back_turn(id, entry.turn), is_reviewer or stands_in, 403) {
+      is_pausing = @dice.below(3) == 0
+      is_accepted = if is_pausing {
+        may_pause = is_reviewer and @model.may_pause(caller)
+        @attempt(
+          caller,
+          hand_back_and_pause(id, entry.turn),
+          may_pause,
+          if is_reviewer { 400 } else { 403 },
+        )
+      } else {
+        @attempt(caller, hand_back_turn(id, entry.turn), is_reviewer or stands_in, 403)
+      }
+
+      if is_accepted {
+        if is_pausing { @model.people[caller].pauses[@model.today()] = true }
         reviewer = entry.reviewer.take() else panic("it has a reviewer")
         entry.declined.push(reviewer)
         @model.people[reviewer].hand_backs += 1
@@ -317,6 +343,16 @@ fn Trial.change_week(edit self) {
   @model.people[chosen].weekdays = weekdays
 }
 
+fn Trial.pause_or_resume(edit self) {
+  (person, today) = (@pick(it => it is :active), @model.today())
+  if @dice.below(3) == 0 {
+    @clients[person].send(Server.pauses.resume())
+    if @model.is_paused(person) { @model.people[person].pauses[today] = false }
+  } else if @attempt(person, Server.pauses.pause(), @model.may_pause(person), 400) {
+    @model.people[person].pauses[today] = true
+  }
+}
+
 fn Trial.change_account(edit self) {
   person = 1 + @dice.below(5)
   id = copy @model.people[person].id
@@ -397,7 +433,7 @@ fn Trial.pass_time(edit self) {
 }
 
 fn Trial.take_step(edit self) {
-  match @dice.below(23) {
+  match @dice.below(26) {
     0..=4 => @enter_change()
     5..=10 => @act_on_change()
     11 | 12 => @record_leave()
@@ -406,6 +442,7 @@ fn Trial.take_step(edit self) {
     18 => @change_rota()
     19 => @change_zone()
     20 => @change_week()
+    21..=23 => @pause_or_resume()
     else => @pass_time()
   }
 
@@ -439,7 +476,7 @@ test "the server deals as the plain model does" with scenarios {
   set_time_limit(10m)
   play(() => {
     var trial = Trial(each(1..=16))
-    for _ in 0..200 {
+    for _ in 0..240 {
       trial.take_step()
       trial.expect_agreement()
     }

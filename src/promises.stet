@@ -7,12 +7,13 @@ import ./change { Change, Division, DivisionKey, Share, Turn }
 import ./fair
 import ./ledger
 import ./state { State }
-import ./teammate { Teammate }
+import ./teammate { Pause, Teammate }
 
 // ## Who can take a review
 
 pub type Absences = store.Table<(Text, Text), Period>
 pub type Teammates = store.Table<Text, Teammate>
+pub type Pauses = store.Table<(Text, Date), Pause>
 
 pub spec fn is_absent(absences: Absences, id: Str, day: Date) -> Bool {
   opaque
@@ -27,6 +28,10 @@ pub spec fn is_off(teammates: Teammates, id: Str, day: Date) -> Bool {
   opaque
 
   teammates.row(id) is some(it) and every worked in it.week.days { worked.number != day.weekday() }
+}
+
+pub spec fn is_paused(pauses: Pauses, id: Str, day: Date) -> Bool {
+  pauses.row((id, day))?.is_resumed == false
 }
 
 // Whether an absence of theirs is still to come, with only days off before it.
@@ -87,7 +92,7 @@ pub spec fn is_available(db: State, id: Str, change: Change, day: Date) -> Bool 
     db.teammates.row(id) is some(it) and it.is_on_rota and it.has_accepted and not it.has_left
   is_barred = id == change.author_id or change.handed_back_by.has(id)
   is_at_work = not is_absent(db.absences, id, day) and not is_off(db.teammates, id, day)
-  is_active and not is_barred and is_at_work
+  is_active and not is_barred and is_at_work and not is_paused(db.pauses, id, day)
 }
 
 // How far this person is below their share.
@@ -144,6 +149,38 @@ pub spec fn is_overlooked(db: State, change_id: Int, day: Date) -> Bool {
 pub spec fn is_unmarked(db: State, change_id: Int) -> Bool {
   db.changes.row(change_id) is some(it) and it.status is :waiting and not it.is_delayed
 }
+
+// ## Who may pause
+
+pub spec fn may_pause(db: State, id: Str, day: Date) -> Bool {
+  db.teammates.row(id)?.is_on_rota == true
+    and not is_absent(db.absences, id, day)
+    and not is_off(db.teammates, id, day)
+    and limit_allows(db.pauses, id, day)
+}
+
+// Whether this day has been counted already, or else wouldn't be the third of any seven in a row.
+pub spec fn limit_allows(pauses: Pauses, id: Str, day: Date) -> Bool {
+  pauses.row((id, day)) is not none or not is_third_pause(pauses, id, day)
+}
+
+// Whether this person has paused on two other days, in some seven that include this one.
+pub spec fn is_third_pause(pauses: Pauses, id: Str, day: Date) -> Bool {
+  any one: Date {
+    any other: Date {
+      pauses.row((id, one)) is not none
+        and pauses.row((id, other)) is not none
+        and one != other
+        and one != day
+        and other != day
+        and are_close(one, other)
+        and are_close(one, day)
+        and are_close(other, day)
+    }
+  }
+}
+
+spec fn are_close(one: Date, other: Date) -> Bool { -7 < time.days_between(one, other) < 7 }
 
 // ## The books
 

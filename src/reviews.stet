@@ -3,9 +3,11 @@ import calls { Seen }
 import server/backend { Tx, User }
 import ../share/sizes { ChangeSize }
 import ./access
+import ./calendar
 import ./change { Change, HandBack, Link, Reason, Title }
 import ./dealing
 import ./ledger
+import ./pauses
 import ./state { State }
 import ./summary { Ticket }
 
@@ -56,10 +58,19 @@ export mutation hand_back(
   edit tx: Tx,
   seen: Seen<Ticket>,
   reason: Reason,
+  should_pause: Bool = false,
 ) -> Dealt {
   id = seen.value.id
   var change = access.change_for(db, user, id, :hand_back)
   seen.check_unchanged(Ticket(id, change), message: "This review has just been dealt again.")
+  if should_pause {
+    if not access.may_pause_with(user, change) {
+      fail calls.forbidden("You can only pause yourself.")
+    }
+
+    pauses.begin(edit db, tx.user_id, calendar.day_at(db.zone, tx.now))
+  }
+
   reviewer_id = change.reviewer_id() else panic("a change with no reviewer is refused")
   change.handed_back_by.push(reviewer_id)
   ledger.save(edit db, id, Change { ..change, status: :waiting, turn: none })

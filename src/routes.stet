@@ -9,6 +9,7 @@ import ./archive
 import ./dealing
 import ./desk
 import ./fairness
+import ./pauses
 import ./people
 import ./reset
 import ./review_mail
@@ -31,6 +32,7 @@ pub fn add(edit router: backend.Router) {
   archive.add_routes(edit router)
   desk.add_routes(edit router)
   fairness.add_routes(edit router)
+  pauses.add_routes(edit router)
   people.add_routes(edit router)
   reset.add_routes(edit router)
   reviews.add_routes(edit router)

@@ -31,6 +31,32 @@ pub fn leads_keep_the_calendar(before: State, after: State, tx: Tx) -> Bool {
   is_unchanged or roles.is_lead(tx.role)
 }
 
+// The same goes for resuming, which they may do wherever they are. A paused day is never removed.
+pub fn pauses_are_own(before: State, after: State, tx: Tx) -> Bool {
+  after.pauses.all_changes(before.pauses, ((id, day), was, now) => {
+    pause = now else return false
+    if id != tx.user_id or day != calendar.day_at(after.zone, tx.now) { return false }
+    if pause.is_resumed { return was is not none }
+    after.teammates.get(id)?.is_on_rota == true
+      and not calendar.is_away(after, id, day)
+      and not calendar.is_day_off(after, id, day)
+  })
+}
+
+// This doesn't go through pauses.stet, so that one mistake there couldn't hide it.
+pub fn pauses_are_few(before: State, after: State) -> Bool {
+  after.pauses.all_changes(before.pauses, ((id, day), was, _) => {
+    was is not none or not is_third_pause(after, id, day)
+  })
+}
+
+fn is_third_pause(db: State, id: Str, day: Date) -> Bool {
+  claim result == promises.is_third_pause(db.pauses, id, day)
+
+  near = db.pauses.keys_in(:under(id)).filter(key => 0 < time.days_between(key.1, day).abs() < 7)
+  near.any(one => near.any(other => 0 < time.days_between(one.1, other.1) < 7))
+}
+
 // A change is entered in its author's own name, and is never edited or removed.
 pub fn entries_are_fixed(before: State, after: State, tx: Tx) -> Bool {
   after.changes.all_changes(before.changes, (_, was, now) => {
@@ -143,6 +169,7 @@ pub fn open_changes_are_settled(before: State, after: State, tx: Tx) -> Bool {
   has_same_team = after.zone == before.zone
     and after.teammates.all_changes(before.teammates, (_, _, _) => false)
     and after.absences.all_changes(before.absences, (_, _, _) => false)
+    and after.pauses.all_changes(before.pauses, (_, _, _) => false)
   made_no_room = after.changes.all_changes(before.changes, (_, was, now) => {
     was?.delayed_with() is none or now?.delayed_with() == was?.delayed_with()
   })

@@ -11,7 +11,7 @@ import ./promises { shares_are_fair, totals_are_right }
 import ./review_mail
 import ./roles { Role }
 import ./rules
-import ./teammate { Note, Teammate }
+import ./teammate { Note, Pause, Teammate }
 import ./turn_order
 
 pub type State {
@@ -29,6 +29,7 @@ pub type State {
   pub turns_dealt: Int = 0,
   pub absences: store.Table<(Text, Text), Period> = store.Table(),      // by person and id
   pub absence_notes: store.Table<Text, Private<Note>> = store.Table(),  // by absence id
+  pub pauses: store.Table<(Text, Date), Pause> = store.Table(),         // by person and day
   pub zone: Text = "UTC",
   // This has one row, which wakes the server when the team's next day begins.
   pub alarms: store.Table<Text, Moment, store.InMemory, AlarmIndexes> = store.Table(),
@@ -117,6 +118,7 @@ pub State is saved_state.Stored {
       turns_dealt: _,
       absences: _,
       absence_notes: _,
+      pauses: _,
       zone: _,
       alarms: _,
     } = after
@@ -130,6 +132,12 @@ pub State is saved_state.Stored {
       rules.leads_keep_the_calendar(before, after, tx),
     )
     proved require calendar
+
+    own_pauses = tx.keeps_rule(
+      "people only pause themselves, for today, on a day when they're at work",
+      rules.pauses_are_own(before, after, tx),
+    )
+    proved require own_pauses
 
     entries = tx.keeps_rule(
       "a change stays as its author entered it",
@@ -247,6 +255,12 @@ pub State is saved_state.Stored {
       rules.nobody_holds_a_backlog(before, after),
     )
     proved require within_limit
+
+    few_pauses = checks.keeps_rule(
+      "nobody pauses on more than two of any seven days in a row",
+      rules.pauses_are_few(before, after),
+    )
+    proved require few_pauses
 
     checks.guard_rule(
       "a change's shares add up to its weight",

@@ -154,6 +154,55 @@ test "nobody is dealt a review, or put in a division, on their day off" {
     == "share goes to those who are present and eligible"
 }
 
+fn pause(edit db: State, id: Str, days_ago: Int = 0, is_resumed: Bool = false) {
+  db.pauses.put((id, time.date(Moment.epoch() - 24h * days_ago)), Pause { is_resumed })
+}
+
+test "nobody is dealt a review, or put in a division, while they're paused" {
+  var before = sample_state()
+  pause(edit before, "cy")
+  expect broken_from(before, "lea", db => force_deal(edit db, ["bo"], "bo")) is none
+  expect broken_from(before, "lea", db => force_deal(edit db, ["bo"], "cy"))
+    == "a review goes to someone who is present and eligible"
+  expect broken_from(before, "lea", db => force_deal(edit db, ["bo", "cy"], "bo"))
+    == "share goes to those who are present and eligible"
+}
+
+test "people only pause and resume themselves, for today, and a paused day stays" {
+  rule = "people only pause themselves, for today, on a day when they're at work"
+  var before = sample_state()
+  give_day_off(edit before, "ann")
+  expect broken_from(before, "bo", db => pause(edit db, "bo")) is none
+  expect broken_from(before, each("cy", "lea", ""), db => pause(edit db, "bo")) == rule
+  expect broken_from(before, "bo", db => pause(edit db, "bo", days_ago: 1)) == rule
+  for id in ["ann", "di", "lea"] {
+    expect broken_from(before, id, db => pause(edit db, id)) == rule
+  }
+
+  pause(edit before, "bo")
+  expect broken_from(before, "bo", db => pause(edit db, "bo", is_resumed: true)) is none
+  expect broken_from(before, "lea", db => pause(edit db, "bo", is_resumed: true)) == rule
+  expect broken_from(before, "bo", db => db.pauses.remove(("bo", just_today().first))) == rule
+}
+
+test "nobody pauses on more than two of any seven days in a row" {
+  (earliest, latest, is_allowed) =
+    each((6, 1, false), (7, 1, true), (5, -1, false), (6, -1, true), (-1, -6, false))
+  var before = sample_state()
+  for days_ago in [earliest, latest] {
+    pause(edit before, "bo", days_ago: days_ago, is_resumed: true)
+  }
+
+  expect broken_from(before, "bo", db => pause(edit db, "bo"))
+    == if is_allowed { none } else { "nobody pauses on more than two of any seven days in a row" }
+}
+
+test "a change can't be left waiting when someone resumes" {
+  var before = sample_state()
+  for id in ["bo", "cy"] { pause(edit before, id) }
+  expect broken_from(before, "cy", db => pause(edit db, "cy", is_resumed: true)) == unsettled
+}
+
 fn start_winding_down(edit db: State, id: Str) {
   tomorrow = time.date(Moment.epoch() + 24h)
   db.absences.put((id, "leave"), Period { first: tomorrow, last: tomorrow })

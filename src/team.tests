@@ -7,6 +7,7 @@ import ../share/week { Week, Weekday }
 import ./absences { Absence, Details }
 import ./account { signed_in }
 import ./desk
+import ./pauses
 import ./people { invited }
 import ./reviews { Dealt }
 import ./summary { Ticket }
@@ -33,8 +34,15 @@ pub fn enter(author: TestClient, size: ChangeSize, title: Str = "A change") -> T
 }
 
 pub fn hand_back_turn(id: Int, turn: Int) -> ExportCall<Dealt> {
-  Server.reviews.hand_back(Seen.of(Ticket { id, turn }), "I don't know this code")
+  Server.reviews.hand_back(Seen.of(Ticket { id, turn }), "I don't know this code", false)
 }
+
+pub fn hand_back_and_pause(id: Int, turn: Int) -> ExportCall<Dealt> {
+  Server.reviews.hand_back(Seen.of(Ticket { id, turn }), "I'm swamped", true)
+}
+
+pub fn pause(person: TestClient) { person.send(Server.pauses.pause()) }
+pub fn resume(person: TestClient) { person.send(Server.pauses.resume()) }
 
 // The share and the work taken of Ann, Bo and Cy, in points.
 pub fn figures(team: Team) -> List<(F64, F64)> {

@@ -19,3 +19,6 @@ pub data Teammate {
 
 // Someone who can't sign in is never dealt a review, whatever the rota says.
 pub fn Teammate.takes_reviews(self) -> Bool { @is_on_rota and @has_accepted and not @has_left }
+
+// A day that someone has paused on. It's kept when they resume, since the day still counts.
+pub data Pause { is_resumed: Bool = false }
