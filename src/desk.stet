@@ -6,6 +6,7 @@ import ./calendar
 import ./dealing
 import ./fair
 import ./ledger
+import ./pauses
 import ./state { State }
 import ./summary { Summary }
 
@@ -17,6 +18,10 @@ pub data Desk {
   shortfall: F64,
   is_on_rota: Bool,
   away_through: Date?,
+  is_day_off: Bool,
+  leave_ahead: Date?,  // The first day of the leave that they're winding down for.
+  is_paused: Bool,
+  pause_refusal: Text?,
   to_review: List<Summary>,
   authored: List<Summary>,
   waiting_for_room: Set<Int>,  // Those of `authored` that the limit on delayed changes holds back.
@@ -31,6 +36,10 @@ export query mine(user: User, db: State, now: Now) -> Desk {
     shortfall: fair.to_points(ledger.shortfall(db, user.id)),
     is_on_rota: access.own_teammate(db, user).is_on_rota,
     away_through: calendar.absences_of(db, user.id).first_where(it => it.covers(today))?.last,
+    is_day_off: calendar.is_day_off(db, user.id, today),
+    leave_ahead: calendar.leave_ahead(db, user.id, today),
+    is_paused: calendar.is_paused(db, user.id, today),
+    pause_refusal: pauses.refusal(db, user.id, today),
     to_review: [],
     authored: [],
     waiting_for_room: Set(),

@@ -1,7 +1,8 @@
 import test_tabs { BrowserTab, css }
 import server/scenarios { becomes_true, wait }
 import ./main { play }
-import ./team { away, enter, figures, hand_back_turn, new_team, reviewing }
+import ./people
+import ./team { away, enter, figures, hand_back_turn, new_team, pause, reviewing, works }
 
 with scenarios, test_tabs
 
@@ -126,6 +127,81 @@ test "a reviewer whose Finish arrives too late is told why" {
     tab.click("Finish Fix")
     _ = team.lead.send(hand_back_turn(1, 1))
     expect becomes_true(10s, () => tab.is_visible("This review isn't with you."))
+    expect reviewing(team.cy) == [1]
+  })
+}
+
+fn notices(tab: BrowserTab) -> List<Text> { tab.texts(css(".alert")) }
+
+test "the desk says when someone is on a day off or winding down, and keeps up at midnight" {
+  play(() => {
+    team = new_team()
+    works(team, team.bo_id, :tuesday, :friday)
+    _ = away(team, team.bo_id, 3, 5)
+    tab = team.bo.open_tab("/")
+    expect notices(tab) == [
+      "Today is your day off, so you gather no share and aren't dealt reviews. You keep those that you hold.",
+    ]
+    expect not tab.is_visible("Pause for today")
+
+    wait(15h)
+    expect notices(tab) == [
+      "You're winding down before your leave on Mar 3, 2027. You're only dealt a medium or large change, or share in one, if nobody who isn't winding down can take it.",
+    ]
+    expect tab.is_visible("Pause for today")
+  })
+}
+
+test "someone pauses and resumes at their desk, until the limit says when they next can" {
+  play(() => {
+    team = new_team()
+    pause(team.bo)
+    wait(24h)
+    tab = team.bo.open_tab("/")
+    expect notices(tab) == []
+    tab.click("Pause for today")
+    expect notices(tab) == [
+      "You're paused for the rest of today, so you gather no share and aren't dealt reviews. You keep those that you hold.",
+    ]
+    expect enter(team.ann, :small) == "cy"
+    tab.click("Resume")
+    expect notices(tab) == [] and enter(team.ann, :small) == "bo"
+
+    tab.close()
+    wait(24h)
+    later = team.bo.open_tab("/")
+    expect later.screen().contains("You can pause again on Mar 8, 2027.")
+    expect not later.is_visible("Pause for today")
+  })
+}
+
+const pause_offer = "Pause me for the rest of today"
+
+test "a reviewer may pause as they hand back, from their desk or from the change's screen" {
+  play(() => {
+    team = new_team()
+    _ = enter(team.ann, :small, title: "Fix")
+    (tab, is_ticked) = (team.bo.open_tab(each("/", "/changes/1")), each(true, false))
+    tab.click("Hand back Fix")
+    tab.type("Reason", "I'm swamped")
+    if is_ticked { tab.click(pause_offer) }
+    tab.click("Hand it back")
+    expect reviewing(team.cy) == [1] and team.bo.send(Server.desk.mine()).is_paused == is_ticked
+  })
+}
+
+test "a pause isn't offered to someone who can't pause, is paused, or hands back for another" {
+  play(() => {
+    team = new_team()
+    (di, _) = people.invited("di", :lead)
+    _ = enter(team.ann, :small, title: "Fix")
+    (person, address) = each((copy team.bo, "/"), (copy team.bo, "/changes/1"), (di, "/changes/1"))
+    if each(true, false) { pause(team.bo) } else { works(team, team.bo_id, :tuesday, :friday) }
+    tab = person.open_tab(address)
+    tab.click("Hand back Fix")
+    expect not tab.is_visible(pause_offer)
+    tab.type("Reason", "Not mine")
+    tab.click("Hand it back")
     expect reviewing(team.cy) == [1]
   })
 }

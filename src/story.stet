@@ -5,6 +5,7 @@ import ./calendar
 import ./change { Division, DivisionKey, Event, HandBack, Happening }
 import ./dealing
 import ./fair { Candidate }
+import ./pauses
 import ./state { State }
 import ./summary { Summary }
 
@@ -20,6 +21,7 @@ pub data Sharing { covering_for: Text?, shares: List<Figure>, later_away: List<T
 pub data Story {
   summary: Summary,
   waits_for_room: Bool,
+  offers_pause: Bool,  // with a hand-back
   steps: List<Step>,
   sharings: List<Sharing>,
 }
@@ -27,7 +29,11 @@ pub data Story {
 export query of_change(user: User, db: State, now: Now, id: Int) -> Story {
   change = access.change_to_read(db, user, id)
   summary = Summary(db, user, id, change)
-  waits_for_room = dealing.waits_for_room(db, change, calendar.day_at(db.zone, now))
+  today = calendar.day_at(db.zone, now)
+  waits_for_room = dealing.waits_for_room(db, change, today)
+  offers_pause = access.may_pause_with(user, change)
+    and pauses.refusal(db, user.id, today) is none
+    and not calendar.is_paused(db, user.id, today)
   var steps: List<Step> = [
     Step { at: summary.entered_at, headline: "{summary.author} asked for a review" },
   ]
@@ -37,6 +43,7 @@ export query of_change(user: User, db: State, now: Now, id: Int) -> Story {
   Story {
     summary,
     waits_for_room,
+    offers_pause,
     steps,
     sharings: divisions.map(((key, division)) => sharing(db, key, division)),
   }

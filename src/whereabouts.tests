@@ -110,7 +110,7 @@ test "someone who looks in while they're away is told when that ends" {
   play(() => {
     team = new_team()
     _ = away(team, team.bo_id, 1, 5)
-    _ = away(team, team.cy_id, 2, 5)
+    _ = away(team, team.cy_id, 3, 5)
     expect team.bo.open_tab("/").has_text(css(".alert"), "You're away through Mar 5, 2027.")
     expect team.cy.open_tab("/").count(css(".alert")) == 0
   })

@@ -8,14 +8,16 @@ import ../../src/summary { Summary }
 import ./change_parts { CodeLink }
 import ./layout { DialogButtons }
 
-pub view ChangeActions(change: Summary) {
+pub view ChangeActions(change: Summary, offers_pause: Bool) {
   <div class="row actions">
     <CodeLink change={change}/>
     if change.allowed.has(:withdraw) { <WithdrawButton change={change}/> }
     if change.whom_to_ask is some(people) {
       <small class="muted withdrawal-hint">"To withdraw it, ask {people}."</small>
     }
-    if change.allowed.has(:hand_back) { <HandBackButton change={change}/> }
+    if change.allowed.has(:hand_back) {
+      <HandBackButton change={change} offers_pause={offers_pause}/>
+    }
     if change.allowed.has(:finish) {
       <button aria-label="Finish {change.title}" on.click={await finish(change.id)}>
         <Icon name={icons.check}/>"Finish"
@@ -56,7 +58,7 @@ view WithdrawButton(change: Summary) {
   </button>
 }
 
-view HandBackButton(change: Summary) {
+view HandBackButton(change: Summary, offers_pause: Bool) {
   live decision = calls.deciding_on(change.ticket)
   var is_asking = false
 
@@ -84,6 +86,11 @@ view HandBackButton(change: Summary) {
             placeholder="The whole team can read this."
           ></textarea>
         </label>
+        if offers_pause {
+          <label>
+            <input type="checkbox" name="should_pause"/>"Pause me for the rest of today"
+          </label>
+        }
         <DialogButtons label="Hand it back" on.cancel={@is_asking = false}/>
       </form>
     </dialog.Dialog>

@@ -1,11 +1,11 @@
 // The first screen has what this person has to review, and the form to ask for a review.
-import locale
 import widgets/relative_time { RelativeTime }
 import ../../share/delays { max_delayed }
 import ../../src/desk { Desk }
 import ../../src/summary { Summary }
 import ./change_actions { ChangeActions }
 import ./change_parts { SizeBadge }
+import ./desk_notices { DeskNotices, PauseButton }
 import ./entry_form { EntryForm }
 import ./layout { Shell }
 import ./wording
@@ -19,28 +19,28 @@ view DeskScreen() at "/" in Shell {
   </title>
   <header>
     <h1>"My desk"</h1>
+    <PauseButton mine={@mine}/>
     <button class="to-form" on.click={Window.focus("new-title")}>"Ask for a review"</button>
   </header>
-  if @mine.away_through is some(last) {
-    <p class="alert warning">
-      "You're away through {locale.date(last)}. Until then you gather no share and aren't dealt reviews."
-    </p>
-  } else if not @mine.is_on_rota {
-    <p class="alert">"You're off the rota, so you gather no share and aren't dealt reviews."</p>
-  }
+  <DeskNotices mine={@mine}/>
   <div class="with-aside">
     <div class="stack roomy">
       <Figures mine={@mine}/>
       <div id="to-review" class="stack">
         <h2>"Yours to review"</h2>
-        <ChangeList changes={@mine.to_review} is_own={false} empty="You have nothing to review."/>
+        <ChangeList
+          changes={@mine.to_review}
+          is_own={false}
+          mine={@mine}
+          empty="You have nothing to review."
+        />
       </div>
       <div id="authored" class="stack">
         <h2>"Your open changes"</h2>
         <ChangeList
           changes={@mine.authored}
           is_own={true}
-          waiting_for_room={@mine.waiting_for_room}
+          mine={@mine}
           empty="You aren't waiting for any reviews."
         />
       </div>
@@ -68,7 +68,7 @@ view Figures(mine: Desk) {
   </dl>
 }
 
-view ChangeList(changes: [Summary], is_own: Bool, empty: Str, waiting_for_room: Set<Int> = Set()) {
+view ChangeList(changes: [Summary], is_own: Bool, mine: Desk, empty: Str) {
   if changes.is_empty() {
     <p class="empty">{empty}</p>
   } else {
@@ -77,14 +77,15 @@ view ChangeList(changes: [Summary], is_own: Bool, empty: Str, waiting_for_room: 
         <ChangeRow
           change={change}
           is_own={is_own}
-          waits_for_room={waiting_for_room.has(change.id)}
+          waits_for_room={mine.waiting_for_room.has(change.id)}
+          offers_pause={not is_own and mine.pause_refusal is none and not mine.is_paused}
         />
       }
     </ul>
   }
 }
 
-view ChangeRow(change: Summary, is_own: Bool, waits_for_room: Bool) {
+view ChangeRow(change: Summary, is_own: Bool, waits_for_room: Bool, offers_pause: Bool) {
   <li class="change" tabindex="-1">
     <SizeBadge size={change.size}/>
     <div class="about">
@@ -106,6 +107,6 @@ view ChangeRow(change: Summary, is_own: Bool, waits_for_room: Bool) {
         <RelativeTime at={change.entered_at} is_past={true}/>
       </small>
     </div>
-    <ChangeActions change={change}/>
+    <ChangeActions change={change} offers_pause={offers_pause}/>
   </li>
 }
