@@ -33,3 +33,5 @@ pub fn Week.days_to_next(self, day: Date) -> Int {
 
   7
 }
+
+pub fn Week.next_after(self, day: Date) -> Date? { day.plus_days(@days_to_next(day)) }

@@ -46,3 +46,14 @@ pub fn is_paused(db: State, person_id: Str, day: Date) -> Bool {
 
   db.pauses.get((person_id, day)) is some(pause) and not pause.is_resumed
 }
+
+// The next day of this person's week that isn't in an absence. It's none if they're away for good.
+pub fn next_working_day(db: State, person_id: Str, today: Date) -> Date? {
+  week = (try db.teammates.get(person_id)).week
+  var day = try week.next_after(today)
+  for absence in absences_of(db, person_id).sorted_by(it => it.first) {
+    if absence.covers(day) { day = try week.next_after(absence.last) }
+  }
+
+  day
+}

@@ -1,15 +1,29 @@
 // Working weeks, and what happens on someone's day off.
 import calls { Edit }
 import json
+import test_tabs { css }
+import time { Date }
 import server/scenarios { wait }
 import ../share/week { Week, all_seven }
-import ./absences
+import ./absences { Details }
 import ./main { play }
 import ./people { id_of }
 import ./reviews
-import ./team { away, books, enter, hand_back_turn, new_team, reviewing, week_of, works }
+import ./team {
+  Team, away, books, enter, hand_back_turn, march, new_team, reviewing, week_of, works,
+}
 
-with scenarios
+with scenarios, test_tabs
+
+// What Ann is told about days off, on her desk and on the screen of change 1.
+fn notes(team: Team) -> List<Text> {
+  tab = team.ann.open_tab("/")
+  var shown = tab.texts(css("#authored .day-off"))
+  tab.visit("/changes/1")
+  shown += tab.texts(css(".alert"))
+  tab.close()
+  shown
+}
 
 test "nobody is dealt a review on their day off, or gathers share, but they keep what they hold" {
   play(() => {
@@ -17,10 +31,13 @@ test "nobody is dealt a review on their day off, or gathers share, but they keep
     works(team, team.bo_id, :monday, :wednesday)
     wait(48h)
     expect List.filled_by(2, _ => enter(team.ann, :large)) == ["bo", "cy"]
+    expect notes(team) == []
     wait(24h)
     expect List.filled_by(2, _ => enter(team.ann, :medium)) == ["cy", "cy"]
     expect reviewing(team.bo) == [1]
     expect books(team.bo) == "8 / 8 / 0" and books(team.cy) == "14 / 14 / 0"
+    note = "bo has today off. Their next working day is Mar 8, 2027."
+    expect notes(team) == [note, note]
     wait(96h)
     expect List.filled_by(2, _ => enter(team.ann, :small)) == ["bo", "cy"]
   })
@@ -82,6 +99,33 @@ test "an absence on a day off still moves reviews on, and excuses them" {
     _ = away(team, team.bo_id, 3, 3)
     wait(48h)
     expect reviewing(team.cy) == [1] and books(team.bo) == "4 / 0 / 8"
+  })
+}
+
+test "a reviewer's next working day is never in their leave, and isn't given once they've finished" {
+  play(() => {
+    team = new_team()
+    _ = enter(team.ann, :small)
+    works(team, team.bo_id, :tuesday, :friday)
+    _ = away(team, team.bo_id, 9, 9)
+    _ = away(team, team.bo_id, 2, 5)
+    note = "bo has today off. Their next working day is Mar 10, 2027."
+      + " Their leave begins on Mar 2, 2027, and this review moves on then."
+    expect notes(team) == [note, note]
+    team.bo.send(Server.reviews.finish(1))
+    expect notes(team) == []
+  })
+}
+
+test "a reviewer who is away until the calendar ends has no next working day" {
+  play(() => {
+    team = new_team()
+    _ = enter(team.ann, :small)
+    works(team, team.bo_id, :tuesday, :friday)
+    last = Date.of(9999, 12, 31) else panic("that's a date")
+    _ = team.lead.send(Server.absences.record(team.bo_id, Details { first: march(2), last }))
+    note = "bo has today off. Their leave begins on Mar 2, 2027, and this review moves on then."
+    expect notes(team) == [note, note]
   })
 }
 

@@ -90,7 +90,7 @@ test "a change says that it waits for the limit just when it does" {
     team.lead.send(Server.people.set_on_rota(team.bo_id, false))
     expect reasons_given(team) == [
       "waiting until someone can take it",
-      "Everyone else is away, is off the rota or has handed this back. It will be dealt as soon as someone can take it.",
+      "Everyone else is away, on a day off, paused or off the rota, or has handed this back. It will be dealt as soon as someone can take it.",
     ]
   })
 }

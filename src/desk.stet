@@ -8,7 +8,7 @@ import ./fair
 import ./ledger
 import ./pauses
 import ./state { State }
-import ./summary { Summary }
+import ./summary { DayOff, Summary, reviewers_day_off }
 
 // The figures are in points.
 pub data Desk {
@@ -25,6 +25,7 @@ pub data Desk {
   to_review: List<Summary>,
   authored: List<Summary>,
   waiting_for_room: Set<Int>,  // Those of `authored` that the limit on delayed changes holds back.
+  days_off: Map<Int, DayOff>,  // For those of `authored` whose reviewer has today off.
 }
 
 export query mine(user: User, db: State, now: Now) -> Desk {
@@ -43,6 +44,7 @@ export query mine(user: User, db: State, now: Now) -> Desk {
     to_review: [],
     authored: [],
     waiting_for_room: Set(),
+    days_off: Map(),
   }
 
   for (id, change) in db.changes.all_by(it => it.open).to_list() {
@@ -50,6 +52,7 @@ export query mine(user: User, db: State, now: Now) -> Desk {
     if change.author_id != user.id { continue }
     desk.authored.push(Summary(db, user, id, change))
     if dealing.waits_for_room(db, change, today) { desk.waiting_for_room.add(id) }
+    if reviewers_day_off(db, change, today) is some(day_off) { desk.days_off[id] = day_off }
   }
 
   desk

@@ -7,7 +7,7 @@ import ./dealing
 import ./fair { Candidate }
 import ./pauses
 import ./state { State }
-import ./summary { Summary }
+import ./summary { DayOff, Summary, reviewers_day_off }
 
 pub data Figure { name: Text, points: F64 }
 
@@ -21,6 +21,7 @@ pub data Sharing { covering_for: Text?, shares: List<Figure>, later_away: List<T
 pub data Story {
   summary: Summary,
   waits_for_room: Bool,
+  day_off: DayOff?,
   offers_pause: Bool,  // with a hand-back
   steps: List<Step>,
   sharings: List<Sharing>,
@@ -43,6 +44,7 @@ export query of_change(user: User, db: State, now: Now, id: Int) -> Story {
   Story {
     summary,
     waits_for_room,
+    day_off: reviewers_day_off(db, change, today),
     offers_pause,
     steps,
     sharings: divisions.map(((key, division)) => sharing(db, key, division)),

@@ -1,8 +1,9 @@
 // The pieces that show a change, on whichever screen it appears.
 import icons { Icon }
+import locale
 import ../../share/sizes { ChangeSize }
 import ../../src/change { Status }
-import ../../src/summary { Summary }
+import ../../src/summary { DayOff, Summary }
 
 pub view SizeBadge(size: ChangeSize) {
   <span class="badge size size-{size.name}">{size.label}</span>
@@ -24,6 +25,14 @@ pub view StatusMark(status: Status) {
   >
     {status_label(status)}
   </span>
+}
+
+pub view DayOffNote(change: Summary, day_off: DayOff) {
+  "{change.reviewer else ""} has today off."
+  if day_off.next_working_day is some(day) { " Their next working day is {locale.date(day)}." }
+  if day_off.moves_on is some(day) {
+    " Their leave begins on {locale.date(day)}, and this review moves on then."
+  }
 }
 
 pub view CodeLink(change: Summary) {

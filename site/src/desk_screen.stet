@@ -2,9 +2,9 @@
 import widgets/relative_time { RelativeTime }
 import ../../share/delays { max_delayed }
 import ../../src/desk { Desk }
-import ../../src/summary { Summary }
+import ../../src/summary { DayOff, Summary }
 import ./change_actions { ChangeActions }
-import ./change_parts { SizeBadge }
+import ./change_parts { DayOffNote, SizeBadge }
 import ./desk_notices { DeskNotices, PauseButton }
 import ./entry_form { EntryForm }
 import ./layout { Shell }
@@ -78,6 +78,7 @@ view ChangeList(changes: [Summary], is_own: Bool, mine: Desk, empty: Str) {
           change={change}
           is_own={is_own}
           waits_for_room={mine.waiting_for_room.has(change.id)}
+          day_off={mine.days_off.get(change.id)}
           offers_pause={not is_own and mine.pause_refusal is none and not mine.is_paused}
         />
       }
@@ -85,7 +86,13 @@ view ChangeList(changes: [Summary], is_own: Bool, mine: Desk, empty: Str) {
   }
 }
 
-view ChangeRow(change: Summary, is_own: Bool, waits_for_room: Bool, offers_pause: Bool) {
+view ChangeRow(
+  change: Summary,
+  is_own: Bool,
+  waits_for_room: Bool,
+  day_off: DayOff?,
+  offers_pause: Bool,
+) {
   <li class="change" tabindex="-1">
     <SizeBadge size={change.size}/>
     <div class="about">
@@ -106,6 +113,9 @@ view ChangeRow(change: Summary, is_own: Bool, waits_for_room: Bool, offers_pause
         " · "
         <RelativeTime at={change.entered_at} is_past={true}/>
       </small>
+      if day_off is some(it) {
+        <small class="day-off"><DayOffNote change={change} day_off={it}/></small>
+      }
     </div>
     <ChangeActions change={change} offers_pause={offers_pause}/>
   </li>

@@ -4,7 +4,7 @@ import locale
 import ../../share/delays { max_delayed }
 import ../../src/story { Figure, Sharing, Step, Story }
 import ./change_actions { ChangeActions }
-import ./change_parts { SizeBadge, StatusMark }
+import ./change_parts { DayOffNote, SizeBadge, StatusMark }
 import ./layout { Shell }
 import ./wording
 
@@ -32,8 +32,10 @@ view StoryScreen(id: Int) at "/changes/{id}" in Shell {
         </p>
       } else if @change.status is :waiting {
         <p class="alert warning">
-          "Everyone else is away, is off the rota or has handed this back. It will be dealt as soon as someone can take it."
+          "Everyone else is away, on a day off, paused or off the rota, or has handed this back. It will be dealt as soon as someone can take it."
         </p>
+      } else if @told.day_off is some(day_off) {
+        <p class="alert"><DayOffNote change={@change} day_off={day_off}/></p>
       }
       <ol class="steps" aria-label="History">
         for i, step in @told.steps key i { <StepItem step={step}/> }
