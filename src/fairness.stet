@@ -15,11 +15,14 @@ import ./trend { Amount }
 pub type Presence = here | away | off_rota | left
 
 // `shortfall` is for all time, since dealing goes by that. The other figures are for the report's
-// period. Amounts are in points.
+// period, and the states are today's. Amounts are in points.
 pub data Reviewer {
   key id: Text,
   name: Text,
   presence: Presence,
+  is_day_off: Bool,
+  is_winding_down: Bool,
+  is_paused: Bool,
   share: F64,
   taken: F64,
   excused: F64,
@@ -27,6 +30,7 @@ pub data Reviewer {
   open: Int,
   finished: Int,
   handed_back: Int,
+  paused_days: Int,
   share_trend: List<F64>,
   taken_trend: List<F64>,
   excused_trend: List<F64>,
@@ -51,7 +55,7 @@ export query report(_: Staff, db: State, now: Now, span: Span) -> Report {
 
 // It ends today, and leaves out the days before there was anything to count.
 fn period_of(db: State, span: Span, today: Date) -> Period {
-  // No share or review is cut off, unless it's older than the span.
+  // No share, review or pause is cut off, unless it's older than the span.
   claim every key: DivisionKey {
     if db.divisions.row(key) is some(it) { not is_cut_off(it.day, result, span) }
   }
@@ -64,7 +68,11 @@ fn period_of(db: State, span: Span, today: Date) -> Period {
     if db.excusals.row(key) is some(it) { not is_cut_off(it.day, result, span) }
   }
 
-  first_day = first_active_day(db, today)
+  claim every key: (Text, Date) {
+    if db.pauses.row(key) is not none { not is_cut_off(key.1, result, span) }
+  }
+
+  first_day = min(first_active_day(db, today), first_paused_day(db, today))
   span_start = if span.days is some(days) { today.plus_days(1 - days) } else { none }
   Period { first: min(max(first_day, span_start else first_day), today), last: today }
 }
@@ -111,12 +119,21 @@ fn first_dealt_day(db: State, today: Date) -> Date {
   first
 }
 
+fn first_paused_day(db: State, today: Date) -> Date {
+  claim every key: (Text, Date) { db.pauses.row(key) is none or result <= key.1 }
+
+  var first = today
+  for (_, day) in db.pauses.all().keys() { first = min(first, day) }
+  first
+}
+
 data Activity {
   shares: List<Amount> = [],
   work: List<Amount> = [],
   excused: List<Amount> = [],
   finished: Int = 0,
   handed_back: Int = 0,
+  paused_days: Int = 0,
 }
 
 // By person. A review counts on the day that it was dealt to them.
@@ -148,6 +165,10 @@ fn activities_since(db: State, first: Date) -> Map<Text, Activity> {
     activities.get_or_insert(id, Activity {}).handed_back += 1
   }
 
+  for (id, day) in db.pauses.all().keys() {
+    if day >= first { activities.get_or_insert(id, Activity {}).paused_days += 1 }
+  }
+
   activities
 }
 
@@ -168,6 +189,9 @@ fn Reviewer.new(
     id,
     name: teammate.name,
     presence: presence(teammate, is_away: calendar.is_away(db, id, period.last)),
+    is_day_off: calendar.is_day_off(db, id, period.last),
+    is_winding_down: calendar.leave_ahead(db, id, period.last) is not none,
+    is_paused: calendar.is_paused(db, id, period.last),
     share: fair.to_points(activity.shares.sum(it => it.units)),
     taken: fair.to_points(activity.work.sum(it => it.units)),
     excused: fair.to_points(activity.excused.sum(it => it.units)),
@@ -175,6 +199,7 @@ fn Reviewer.new(
     open: activity.work.size - activity.finished,
     finished: activity.finished,
     handed_back: activity.handed_back,
+    paused_days: activity.paused_days,
     share_trend: trend.running_totals(activity.shares, period),
     taken_trend: trend.running_totals(activity.work, period),
     excused_trend: trend.running_totals(activity.excused, period),

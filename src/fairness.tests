@@ -6,7 +6,7 @@ import ./account { signed_in }
 import ./main { play }
 import ./people
 import ./reviews
-import ./team { Team, away, enter, hand_back_turn, new_team }
+import ./team { Team, away, enter, hand_back_turn, new_team, pause, resume, works }
 
 with scenarios, test_tabs
 
@@ -30,7 +30,7 @@ fn chart(tab: BrowserTab) -> Text {
 }
 
 fn table_rows(tab: BrowserTab) -> List<Text> {
-  tab.texts(css("tbody :is(th, td)")).chunks(8).map(row => row.join("|"))
+  tab.texts(css("tbody :is(th, td)")).chunks(9).map(row => row.join("|"))
 }
 
 test "the chart and the table give each person's share and work, for the chosen days" {
@@ -38,8 +38,11 @@ test "the chart and the table give each person's share and work, for the chosen 
   play(() => {
     tab = team_after_a_week().lead.open_tab("/fairness")
     expect tab.is_visible("Mar 1 – Mar 8") and chart(tab) == "ann 1.5 3 bo Away 4 8 cy 6.5 1"
-    expect table_rows(tab)
-      == ["cy|6.5|1|0|1|0|1|5.5 below", "ann|1.5|3|0|1|0|0|1.5 above", "bo|4.0|8|0|0|1|0|4 above"]
+    expect table_rows(tab) == [
+      "cy|6.5|1|0|1|0|1|0|5.5 below",
+      "ann|1.5|3|0|1|0|0|0|1.5 above",
+      "bo|4.0|8|0|0|1|0|0|4 above",
+    ]
 
     widths = tab.bounding_boxes(css(".bar")).map(it => it.width)
     expect widths.map(it => (8.0 * it / widths[3]).to_fixed(1)).join(" ")
@@ -47,7 +50,7 @@ test "the chart and the table give each person's share and work, for the chosen 
 
     tab.click("Last 7 days")
     expect tab.is_visible("Mar 2 – Mar 8") and chart(tab) == "ann 1.5 3 bo Away 0 0 cy 2.5 1"
-    expect table_rows(tab)[0] == "cy|2.5|1|0|1|0|1|5.5 below"
+    expect table_rows(tab)[0] == "cy|2.5|1|0|1|0|1|0|5.5 below"
   })
 }
 
@@ -79,11 +82,31 @@ test "excused work is drawn apart, and counted on the day that it was dealt" {
     wait(168h)
     tab = team.lead.open_tab("/fairness")
     expect chart(tab) == "ann 0 0 bo Away 4 0 8 cy Away 4 0"
-    expect table_rows(tab).has("bo|4.0|0|8|0|0|0|4 above")
+    expect table_rows(tab).has("bo|4.0|0|8|0|0|0|0|4 above")
     expect heights(tab, css(".excused-line")) == "100 0 0 0 0 0 0 0 0"
 
     tab.click("Last 7 days")
     expect tab.is_visible("Mar 2 – Mar 8") and chart(tab) == "ann 0 0 bo Away 0 0 cy Away 0 0"
+  })
+}
+
+test "the report marks today's states, and counts the paused days in its span" {
+  set_time_limit(2m)
+  play(() => {
+    team = new_team()
+    pause(team.cy)
+    resume(team.cy)
+    wait(168h)
+    works(team, team.ann_id, :tuesday, :friday)
+    _ = away(team, team.bo_id, 9, 9)
+    for person in [team.bo, team.cy] { pause(person) }
+    resume(team.cy)
+    tab = team.lead.open_tab("/fairness")
+    expect chart(tab) == "ann Day off 0 0 bo Winding down Paused 0 0 cy 0 0"
+    expect table_rows(tab).sorted()
+      == ["ann|0.0|0|0|0|0|0|0|Even", "bo|0.0|0|0|0|0|0|1|Even", "cy|0.0|0|0|0|0|0|2|Even"]
+    tab.click("Last 7 days")
+    expect table_rows(tab).has("cy|0.0|0|0|0|0|0|1|Even")
   })
 }
 

@@ -460,6 +460,13 @@ fn Trial.expect_agreement(self) {
     if row is some(listed) { expect listed.shortfall == F64(@model.below(person)) / 60.0 }
     expect (row?.finished else 0) == @model.reviews(person).count(it => not it.is_open)
     expect (row?.handed_back else 0) == @model.people[person].hand_backs
+    expect (row?.paused_days else 0) == @model.people[person].pauses.size
+    if row is some(listed) {
+      expect listed.is_day_off == (not @model.works_on(person, @model.today()))
+      expect listed.is_winding_down == @model.is_winding_down(person)
+      expect listed.is_paused == @model.is_paused(person)
+    }
+
     expect (row?.share_trend.last() else 0.0, row?.taken_trend.last() else 0.0) == points
     excused = F64(@model.excused(person)) / 60.0
     expect (row?.excused else 0.0) == excused and (row?.excused_trend.last() else 0.0) == excused

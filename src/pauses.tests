@@ -1,6 +1,7 @@
 import tasks
 import server/scenarios { TestClient, wait }
 import ./absences { move_to }
+import ./fairness
 import ./main { play }
 import ./people { invited }
 import ./reviews
@@ -85,6 +86,8 @@ test "nobody pauses on more than two of seven days, and a day counts once" {
     expect try_pausing(team.bo) == until_march(10)
     wait(24h)
     pause(team.bo)
+    report = team.lead.send(Server.fairness.report(:all_time))
+    expect report.reviewers.map(it => it.paused_days) == [0, 4, 0]
   })
 }
 

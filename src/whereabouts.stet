@@ -9,7 +9,7 @@ import ./access
 import ./calendar
 import ./state { State }
 
-pub data Colleague { key id: Text, name: Text, week: Week, periods: List<Period> }
+pub data Colleague { key id: Text, name: Text, week: Week, is_paused: Bool, periods: List<Period> }
 pub data ListedAbsence { name: Text, absence: Absence }
 
 pub ListedAbsence is fields.Fields
@@ -22,16 +22,18 @@ pub data Whereabouts {
 }
 
 export query everyone(user: User, db: State, now: Now) -> Whereabouts {
+  today = calendar.day_at(db.zone, now)
   current = db.teammates.all().to_list().filter(((_, teammate)) => not teammate.has_left)
   colleagues = current.map(((id, teammate)) => Colleague {
     id,
     name: teammate.name,
     week: teammate.week,
+    is_paused: calendar.is_paused(db, id, today),
     periods: calendar.absences_of(db, id),
   })
 
   Whereabouts {
-    today: calendar.day_at(db.zone, now),
+    today,
     zone: db.zone,
     colleagues: colleagues.sorted_by(it => it.name.lower_ascii()),
     absences: db.absences.all().keys().map(((person_id, id)) => ListedAbsence {

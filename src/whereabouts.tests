@@ -2,7 +2,7 @@ import test_tabs { BrowserTab, css, role }
 import server/scenarios { wait }
 import ./absences { Details }
 import ./main { play }
-import ./team { away, enter, in_march, new_team, reviewing, works }
+import ./team { away, enter, in_march, new_team, pause, resume, reviewing, works }
 
 with scenarios, test_tabs
 
@@ -85,6 +85,20 @@ test "the timeline marks each person's days off, apart from their leave" {
     tab = team.ann.open_tab("/absences")
     expect days_marked(tab, css(".day-mark")) == [1, 7, 8, 14, 15, 21, 22, 28]
     expect tab.is_visible(role(:img, "bo: day off on Mar 7")) and days_under_bar(tab) == (2, 2)
+  })
+}
+
+test "the timeline marks who is paused today, and no earlier pause" {
+  set_time_limit(2m)
+  play(() => {
+    team = new_team()
+    pause(team.ann)
+    wait(24h)
+    for person in [team.bo, team.cy] { pause(person) }
+    resume(team.cy)
+    tab = team.ann.open_tab("/absences")
+    expect days_marked(tab, css(".day-mark")) == [2]
+    expect tab.is_visible(role(:img, "bo: paused today"))
   })
 }
 

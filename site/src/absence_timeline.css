@@ -20,3 +20,5 @@
     135deg, color-mix(in oklab, var(--foreground) 30%, transparent) 0 1.5px, transparent 1.5px 5px
   );
 }
+.fill-paused { background: var(--primary) }
+.day-mark.fill-paused { position: relative; top: .7rem; height: calc(100% - 1.4rem); margin-inline: 2px; border-radius: 3px }

@@ -1,4 +1,5 @@
-// Four weeks at a glance, with a row for each person, their days off, and a bar for each absence.
+// Four weeks at a glance, with a row for each person, their days off, any pause today, and a bar
+// for each absence.
 import avatar { Avatar }
 import icons { Icon }
 import locale
@@ -41,6 +42,7 @@ pub view AbsenceTimeline(colleagues: [Colleague], today: Date) {
   <div class="row">
     <span class="key"><i class="fill-leave"></i>"Away"</span>
     <span class="key"><i class="fill-day-off"></i>"Day off"</span>
+    <span class="key"><i class="fill-paused"></i>"Paused today"</span>
   </div>
 }
 
@@ -53,6 +55,8 @@ view Lane(colleague: Colleague, shown: Period, today: Date) {
       <span class.weekend={day.weekday() >= 6} class.today={day == today}>
         if not colleague.week.covers(day) {
           <DayMark kind="day-off" label="{colleague.name}: day off on {wording.day(day, today)}"/>
+        } else if day == today and colleague.is_paused {
+          <DayMark kind="paused" label="{colleague.name}: paused today"/>
         }
       </span>
     }

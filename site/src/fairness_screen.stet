@@ -62,6 +62,7 @@ view FigureTable(reviewers: List<Reviewer>) {
     data_table.column("open", "Open"),
     data_table.column("finished", "Finished"),
     data_table.column("handed_back", "Handed back"),
+    data_table.column("paused_days", "Paused days"),
     data_table.column("shortfall", "All-time standing"),
   ]
   live table = data_table.table(reviewers, it => it.id, @columns, default_sort: "-shortfall")

@@ -1,6 +1,6 @@
 .chart { display: grid; gap: 1rem; margin: 0; padding: 0; list-style: none }
 .chart > li { display: flex; flex-wrap: wrap; gap: .375rem 1rem; align-items: center; margin: 0 }
-.person { flex: 0 0 15rem }
+.person { flex: 0 0 15rem; flex-wrap: wrap }
 .name { overflow-wrap: anywhere }
 
 /* The padding leaves room for the figure after the longest bar. */

@@ -13,6 +13,7 @@ pub view ShareChart(reviewers: [Reviewer]) {
           <Avatar name={reviewer.name}/>
           <span class="name">{reviewer.name}</span>
           <PresenceBadge presence={reviewer.presence}/>
+          if reviewer.presence is not :left { <StateBadges reviewer={reviewer}/> }
         </span>
         <div class="bars">
           <Bar kind="share" label="Fair share" points={reviewer.share} top={@top}/>
@@ -55,4 +56,10 @@ view PresenceBadge(presence: Presence) {
     :off_rota => <span class="badge">"Off the rota"</span>
     :left => <span class="badge">"Left"</span>
   }
+}
+
+view StateBadges(reviewer: Reviewer) {
+  if reviewer.is_day_off { <span class="badge">"Day off"</span> }
+  if reviewer.is_winding_down { <span class="badge">"Winding down"</span> }
+  if reviewer.is_paused { <span class="badge primary">"Paused"</span> }
 }
