@@ -1,6 +1,7 @@
 import calls
 import test_tabs { BrowserTab, css }
 import server/scenarios { wait }
+import ../share/sizes { ChangeSize }
 import ./absences { move_to }
 import ./account { signed_in }
 import ./main { play }
@@ -61,7 +62,7 @@ test "each person's lines follow their running totals, and an absence is shaded"
 
     // Bo's 8 points of work are the top of the scale, and his share of 4 is halfway up.
     expect heights(tab, css("figure:nth-child(2) .share-line")) == "100 50 50 50 50 50 50 50 50"
-    expect heights(tab, css("figure:nth-child(3) .taken-line"))
+    expect heights(tab, css("figure:nth-child(3) .work-line"))
       == "100 100 100 100 100 100 100 100 87.5"
     shade = css("figure:nth-child(2) rect")
     expect tab.attribute(shade, "x") == "50" and tab.attribute(shade, "width") == "50"
@@ -73,7 +74,7 @@ fn heights(tab: BrowserTab, line: Str) -> Text {
   points.split(' ').list().map(point => (point.cut(',').1 else "").replace(".0", "")).join(" ")
 }
 
-test "excused work is drawn apart, and counted on the day that it was dealt" {
+test "excused work is given apart, and counted on the day that it was dealt" {
   set_time_limit(2m)
   play(() => {
     team = new_team()
@@ -81,12 +82,38 @@ test "excused work is drawn apart, and counted on the day that it was dealt" {
     for id in [team.bo_id, team.cy_id] { _ = away(team, id, 3, 9) }
     wait(168h)
     tab = team.lead.open_tab("/fairness")
-    expect chart(tab) == "ann 0 0 bo Away 4 0 8 cy Away 4 0"
+    expect chart(tab) == "ann 0 0 bo Away 4 0 + 8 cy Away 4 0"
     expect table_rows(tab).has("bo|4.0|0|8|0|0|0|0|4 above")
-    expect heights(tab, css(".excused-line")) == "100 0 0 0 0 0 0 0 0"
+    expect heights(tab, css("figure:nth-child(2) .work-line")) == "100 0 0 0 0 0 0 0 0"
 
     tab.click("Last 7 days")
     expect tab.is_visible("Mar 2 – Mar 8") and chart(tab) == "ann 0 0 bo Away 0 0 cy Away 0 0"
+  })
+}
+
+test "the bars and the lines show the true gap, with excused work on top of work taken" {
+  set_time_limit(2m)
+  play(() => {
+    team = new_team()
+    expect [ChangeSize.large, :large, :medium].map(size => enter(team.ann, size))
+      == ["bo", "cy", "bo"]
+    team.bo.send(Server.reviews.finish(3))
+    _ = away(team, team.bo_id, 2, 2)
+    team.lead.send(Server.people.set_on_rota(team.cy_id, false))
+    wait(24h)
+    tab = team.lead.open_tab("/fairness")
+    expect chart(tab) == "ann 0 0 bo Away 9.5 3 + 8 cy Off the rota 9.5 8"
+
+    // Bo's 11 points of work fill the scale.
+    bars = tab.bounding_boxes(css(".chart li:nth-child(2) :is(.bar, .measure:last-child)"))
+    [share, scale, taken, excused] = bars else panic("he has three bars")
+    expect [share, taken, excused].map(it => (11.0 * it.width / scale.width).to_fixed(1))
+      == ["9.5", "3.0", "8.0"]
+    expect excused.y == taken.y and (excused.x - taken.x - taken.width).abs() < 0.1
+
+    expect heights(tab, css("figure:nth-child(2) .share-line")) == "100 13.6 13.6"
+    expect heights(tab, css("figure:nth-child(2) .work-line")) == "100 0 0"
+    expect heights(tab, css(".excused-band")) == "100 0 0 72.7 72.7 100"
   })
 }
 

@@ -41,7 +41,10 @@ view FairnessScreen(edit span: Span = :all_time) at "/fairness" in Shell {
       <div class="stack">
         <div class="row">
           <h2>"How it built up"</h2>
-          <span class="key end"><i class="fill-away"></i>"Away"</span>
+          <span class="key end"><i class="fill-share"></i>"Fair share"</span>
+          <span class="key"><i class="fill-taken"></i>"Taken plus excused"</span>
+          <span class="key"><i class="fill-excused"></i>"The part excused"</span>
+          <span class="key"><i class="fill-away"></i>"Away"</span>
         </div>
         <TrendCharts report={@report}/>
       </div>

@@ -5,9 +5,10 @@
 
 /* The padding leaves room for the figure after the longest bar. */
 .bars {
-  display: grid; flex: 1 1 16rem; gap: 2px; padding-inline-end: 3.5rem;
+  display: grid; flex: 1 1 16rem; gap: 2px; padding-inline-end: 5.5rem;
   border-inline-start: 1px solid var(--border);
 }
-.measure { display: flex; gap: .5rem; align-items: center; min-width: 0; height: .95rem }
-.bar { flex: none; height: 100%; border-start-end-radius: 4px; border-end-end-radius: 4px }
-.figure { flex: none; color: var(--muted-foreground); font-size: .8rem }
+.measure { display: flex; align-items: center; min-width: 0; height: .95rem }
+.bar { flex: none; height: 100% }
+.bar:has(+ .figure) { border-start-end-radius: 4px; border-end-end-radius: 4px }
+.figure { flex: none; margin-inline-start: .5rem; color: var(--muted-foreground); font-size: .8rem }

@@ -1,4 +1,5 @@
-// Bars for each person: their fair share, the work that they took, and any that they were excused.
+// Two bars for each person: their fair share, and the work that they took, with any that they were
+// excused on its end.
 import avatar { Avatar }
 import ../../src/fairness { Presence, Reviewer }
 import ./wording
@@ -6,7 +7,7 @@ import ./wording
 pub view ShareChart(reviewers: [Reviewer]) {
   live top = top_of_scale(reviewers)
 
-  <ul class="chart" aria-label="Fair share against work taken, in points">
+  <ul class="chart" aria-label="Fair share against work taken and excused, in points">
     for reviewer in reviewers {
       <li>
         <span class="person">
@@ -16,11 +17,17 @@ pub view ShareChart(reviewers: [Reviewer]) {
           if reviewer.presence is not :left { <StateBadges reviewer={reviewer}/> }
         </span>
         <div class="bars">
-          <Bar kind="share" label="Fair share" points={reviewer.share} top={@top}/>
-          <Bar kind="taken" label="Work taken" points={reviewer.taken} top={@top}/>
-          if reviewer.excused > 0.0 {
-            <Bar kind="excused" label="Work excused" points={reviewer.excused} top={@top}/>
-          }
+          <div class="measure">
+            <Bar kind="share" label="Fair share" points={reviewer.share} top={@top}/>
+            <span class="figure number">{wording.points(reviewer.share)}</span>
+          </div>
+          <div class="measure">
+            <Bar kind="taken" label="Work taken" points={reviewer.taken} top={@top}/>
+            if reviewer.excused > 0.0 {
+              <Bar kind="excused" label="Work excused" points={reviewer.excused} top={@top}/>
+            }
+            <span class="figure number">{work_figure(reviewer)}</span>
+          </div>
         </div>
       </li>
     }
@@ -31,22 +38,24 @@ pub view ShareChart(reviewers: [Reviewer]) {
 pub fn top_of_scale(reviewers: [Reviewer]) -> F64 {
   var top = 1.0
   for reviewer in reviewers {
-    top = max(max(top, reviewer.share), max(reviewer.taken, reviewer.excused))
+    top = max(max(top, reviewer.share), reviewer.taken + reviewer.excused)
   }
 
   top
 }
 
+fn work_figure(reviewer: Reviewer) -> Text {
+  taken = wording.points(reviewer.taken)
+  if reviewer.excused > 0.0 { "{taken} + {wording.points(reviewer.excused)}" } else { taken }
+}
+
 view Bar(kind: Literal, label: Str, points: F64, top: F64) {
-  <div class="measure">
-    <span
-      class="bar fill-{kind}"
-      role="img"
-      aria-label={label}
-      style.width="{100.0 * points / top}%"
-    ></span>
-    <span class="figure number">{wording.points(points)}</span>
-  </div>
+  <span
+    class="bar fill-{kind}"
+    role="img"
+    aria-label={label}
+    style.width="{100.0 * points / top}%"
+  ></span>
 }
 
 view PresenceBadge(presence: Presence) {

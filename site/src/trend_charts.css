@@ -11,5 +11,5 @@ svg { width: 100%; height: 7rem; overflow: visible; border-bottom: 1px solid var
 rect { fill: var(--away); opacity: .25 }
 polyline { fill: none; stroke-linejoin: round; vector-effect: non-scaling-stroke }
 .share-line { stroke: var(--share); stroke-width: 4 }
-.taken-line { stroke: var(--taken); stroke-width: 1.75 }
-.excused-line { stroke: var(--excused); stroke-width: 1.75; stroke-dasharray: 4 3 }
+.work-line { stroke: var(--taken); stroke-width: 1.75 }
+.excused-band { fill: var(--excused); opacity: .45 }

@@ -1,5 +1,6 @@
 // A small chart for each person, of how their share and their work have grown. The share runs flat
-// through an absence.
+// through an absence. The line for work includes what was excused, so that the gap between the two
+// lines is the one that dealing goes by.
 import time { Date }
 import ../../share/period { Period }
 import ../../src/fairness { Report, Reviewer }
@@ -17,6 +18,11 @@ pub view TrendCharts(report: Report) {
 }
 
 view Trend(reviewer: Reviewer, period: Period, top: F64) {
+  live work = List.filled_by(
+    reviewer.taken_trend.size,
+    i => reviewer.taken_trend[i] + reviewer.excused_trend[i],
+  )
+
   <figure>
     <figcaption>{reviewer.name}</figcaption>
     <svg
@@ -32,11 +38,12 @@ view Trend(reviewer: Reviewer, period: Period, top: F64) {
           height="100"
         />
       }
-      <polyline class="share-line" points={line(reviewer.share_trend, top)}/>
-      <polyline class="taken-line" points={line(reviewer.taken_trend, top)}/>
       if reviewer.excused > 0.0 {
-        <polyline class="excused-line" points={line(reviewer.excused_trend, top)}/>
+        outline = plot(@work, top) + plot(reviewer.taken_trend, top).reversed()
+        <polygon class="excused-band" points={outline.join(" ")}/>
       }
+      <polyline class="share-line" points={plot(reviewer.share_trend, top).join(" ")}/>
+      <polyline class="work-line" points={plot(@work, top).join(" ")}/>
     </svg>
     <small class="row muted">
       <span>{wording.day(period.first, period.last)}</span>
@@ -51,11 +58,9 @@ fn offset(day: Date, period: Period) -> F64 {
   percent(time.days_between(period.first, day), period.day_count())
 }
 
-fn line(totals: [F64], top: F64) -> Text {
-  points = List.filled_by(totals.size, i => {
+fn plot(totals: [F64], top: F64) -> List<Text> {
+  List.filled_by(totals.size, i => {
     (x, y) = (percent(i, totals.size - 1), 100.0 - 100.0 * totals[i] / top)
     "{x.to_fixed(1)},{y.to_fixed(1)}"
   })
-
-  points.join(" ")
 }
