@@ -205,3 +205,19 @@ test "a pause isn't offered to someone who can't pause, is paused, or hands back
     expect reviewing(team.cy) == [1]
   })
 }
+
+test "a hand-back is refused with its pause, if that stops being allowed while the dialog is open" {
+  play(() => {
+    team = new_team()
+    _ = enter(team.ann, :small, title: "Fix")
+    tab = team.bo.open_tab("/")
+    tab.click("Hand back Fix")
+    tab.type("Reason", "I'm swamped")
+    tab.click(pause_offer)
+    works(team, team.bo_id, :tuesday, :friday)
+    wait(5s)
+    tab.click("Hand it back")
+    expect tab.has_text(css("dialog form"), "You can't pause on your day off.")
+    expect reviewing(team.bo) == [1]
+  })
+}

@@ -99,6 +99,9 @@ test "the timeline marks who is paused today, and no earlier pause" {
     tab = team.ann.open_tab("/absences")
     expect days_marked(tab, css(".day-mark")) == [2]
     expect tab.is_visible(role(:img, "bo: paused today"))
+    works(team, team.bo_id, :wednesday, :friday)
+    tab.reload()
+    expect tab.is_visible(role(:img, "bo: paused today"))
   })
 }
 

@@ -13,7 +13,8 @@
 .today { background: color-mix(in oklab, var(--primary) 12%, transparent) }
 .date.today { border-radius: .375rem .375rem 0 0; background: var(--primary); color: var(--primary-foreground) }
 .absence-bar { position: absolute; inset: .7rem 2px; border-radius: 1rem; background: var(--away) }
-.day-mark { display: block; height: 100% }
+.lane > :has(> .day-mark) { position: relative }
+.day-mark { position: absolute; inset: 0 }
 .fill-leave { background: var(--away) }
 .fill-day-off {
   background: repeating-linear-gradient(
@@ -21,4 +22,4 @@
   );
 }
 .fill-paused { background: var(--primary) }
-.day-mark.fill-paused { position: relative; top: .7rem; height: calc(100% - 1.4rem); margin-inline: 2px; border-radius: 3px }
+.day-mark.fill-paused { inset: .7rem 2px; border-radius: 3px }

@@ -55,7 +55,8 @@ view Lane(colleague: Colleague, shown: Period, today: Date) {
       <span class.weekend={day.weekday() >= 6} class.today={day == today}>
         if not colleague.week.covers(day) {
           <DayMark kind="day-off" label="{colleague.name}: day off on {wording.day(day, today)}"/>
-        } else if day == today and colleague.is_paused {
+        }
+        if day == today and colleague.is_paused {
           <DayMark kind="paused" label="{colleague.name}: paused today"/>
         }
       </span>

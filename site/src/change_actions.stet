@@ -62,7 +62,17 @@ view HandBackButton(change: Summary, offers_pause: Bool) {
   live decision = calls.deciding_on(change.ticket)
   var is_asking = false
 
-  <button class="ghost" aria-label="Hand back {change.title}" on.click={@is_asking = true}>
+  // The box stays while the dialog is open, so a pause that's asked for is refused and not dropped.
+  var has_pause_box = false
+
+  <button
+    class="ghost"
+    aria-label="Hand back {change.title}"
+    on.click={
+      @is_asking = true
+      @has_pause_box = offers_pause
+    }
+  >
     <Icon name={icons.undo_2}/>"Hand back"
   </button>
   if @is_asking {
@@ -86,7 +96,7 @@ view HandBackButton(change: Summary, offers_pause: Bool) {
             placeholder="The whole team can read this."
           ></textarea>
         </label>
-        if offers_pause {
+        if @has_pause_box {
           <label>
             <input type="checkbox" name="should_pause"/>"Pause me for the rest of today"
           </label>
