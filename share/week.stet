@@ -23,15 +23,31 @@ pub const all_seven = Week {
   days: [:monday, :tuesday, :wednesday, :thursday, :friday, :saturday, :sunday],
 }
 
-pub fn Week.covers(self, day: Date) -> Bool { @days.any(it => it.number == day.weekday()) }
+// Whether a day is worked, given its number. Day 0 was a Thursday.
+pub spec fn is_worked(week: Week, day_number: Int) -> Bool {
+  opaque
+
+  any it in week.days { it.number == (day_number + 3).floor_mod(7) + 1 }
+}
+
+pub fn Week.covers(self, day: Date) -> Bool {
+  claim result == is_worked(self, day.day_number())
+
+  @days.any(it => it.number == day.weekday())
+}
 
 // How many days after `day` the next one that's worked comes, from 1 to 7.
 pub fn Week.days_to_next(self, day: Date) -> Int {
-  for ahead in 1..7 {
-    if @days.any(it => it.number % 7 == (day.weekday() + ahead) % 7) { return ahead }
-  }
+  spec today = Int(day.day_number())
+  claim 1 <= result <= 7 and is_worked(self, today + result)
+  claim every between in today + 1..today + result { not is_worked(self, between) }
 
-  7
+  weekday = day.weekday()
+  prove weekday == (today + 3).floor_mod(7) + 1
+
+  waits =
+    @days.map(it => if it.number > weekday { it.number - weekday } else { it.number + 7 - weekday })
+  waits.min() else panic("a week has a day")
 }
 
 pub fn Week.next_after(self, day: Date) -> Date? { day.plus_days(@days_to_next(day)) }

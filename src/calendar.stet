@@ -3,6 +3,7 @@ import time { Date }
 import tzdata
 import zone { Zone }
 import ../share/period { Period }
+import ../share/week { Week }
 import ./promises
 import ./state { State }
 
@@ -36,9 +37,31 @@ pub fn is_day_off(db: State, person_id: Str, day: Date) -> Bool {
 pub fn leave_ahead(db: State, person_id: Str, day: Date) -> Date? {
   claim (result is not none) == promises.is_winding_down(db.teammates, db.absences, person_id, day)
 
-  reach = (try db.teammates.get(person_id)).week.days_to_next(day)
-  starts = db.absences.all().under(person_id).to_list().map(((_, period)) => period.first)
-  starts.filter(first => 0 < time.days_between(day, first) <= reach).min()
+  week = (try db.teammates.get(person_id)).week
+  absences = db.absences.all().under(person_id).to_list()
+  coming = absences.filter(((_, period)) => comes_next(week, day, period.first))
+  prove every key: (Text, Text) {
+    if key.0 == person_id
+        and db.absences.row(key) is some(it)
+        and promises.comes_next(week, day, it.first) {
+      coming.has((key, it))
+    }
+  }
+
+  prove coming.is_empty()
+    or (coming[0].0.0 == person_id
+      and db.absences.row(coming[0].0) is some(it)
+      and promises.comes_next(week, day, it.first))
+  prove coming.is_empty() != promises.is_winding_down(db.teammates, db.absences, person_id, day)
+
+  coming.map(((_, period)) => period.first).min()
+}
+
+// Whether `later` is after `day`, and no later than the week's next day.
+fn comes_next(week: Week, day: Date, later: Date) -> Bool {
+  claim result == promises.comes_next(week, day, later)
+
+  0 < time.days_between(day, later) <= week.days_to_next(day)
 }
 
 pub fn is_paused(db: State, person_id: Str, day: Date) -> Bool {

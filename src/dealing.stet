@@ -10,7 +10,7 @@ import ./ledger
 import ./promises {
   delayed_count, excused_error, is_able, is_available, is_due_before, is_eligible, is_excusable,
   is_on_leave, is_out, is_overlooked, is_shared_fairly, is_spared, is_stranded, is_unmarked,
-  share_error, standing, work_error,
+  leaves_nobody_out, share_error, standing, work_error,
 }
 import ./state { State }
 
@@ -19,7 +19,8 @@ import ./state { State }
 pub fn settle(edit db: State, now: Moment) {
   spec day = calendar.day_at(old db.zone, now)
   claim has_only_dealt(old db, db, day)
-  claim has_minded_the_limit(old db, db, day) and has_minded_winding_down(old db, db, day)
+  claim has_minded_the_limit(old db, db)
+  claim has_minded_winding_down(old db, db, day)
   claim every id: Int {
     not is_stranded(db, id, day) and not is_overlooked(db, id, day) and not is_unmarked(db, id)
   }
@@ -57,7 +58,7 @@ pub fn settle(edit db: State, now: Moment) {
 
   for done, id in open {
     invariant has_only_dealt(old db, db, today)
-    invariant has_minded_the_limit(old db, db, today)
+    invariant has_minded_the_limit(old db, db)
     invariant has_minded_winding_down(old db, db, today)
     invariant every other: Int { not is_stranded(db, other, today) }
     invariant every other: Int {
@@ -151,12 +152,21 @@ pub fn is_reserve(db: State, id: Str, change: Change, today: Date) -> Bool {
 // Everyone who is present and eligible, in the order that they were invited.
 fn eligible_for(db: State, change: Change, today: Date) -> List<Text> {
   claim every id: Text { result.has(id) == is_eligible(db, id, change, today) }
+  claim leaves_nobody_out(db, change, Division { day: today, sharer_ids: result })
 
   // Winding down never makes a change wait.
   claim result.is_empty() == every id: Text { not is_able(db, id, change, today) }
 
   able = db.teammates.all().keys().filter(id => can_take(db, id, change, today))
   staying = able.filter(id => not is_reserve(db, id, change, today))
+  prove every id: Text { able.has(id) == is_able(db, id, change, today) }
+  prove every id: Text {
+    staying.has(id) == (able.has(id) and not promises.is_reserve(db, id, change, today))
+  }
+
+  prove staying.is_empty() or staying.has(staying[0])
+  prove able.is_empty() or able.has(able[0])
+
   eligible = if staying.is_empty() { able } else { staying }
   eligible.sorted_by(id => db.teammates.get(id)?.invited_at else Moment.epoch())
 }
@@ -184,7 +194,8 @@ fn deal(edit db: State, id: Int, now: Moment, today: Date) {
 
   claim has_only_dealt(old db, db, today)
   claim db.changes.differs_only_at(old db.changes, id)
-  claim has_minded_the_limit(old db, db, today) and has_minded_winding_down(old db, db, today)
+  claim has_minded_the_limit(old db, db)
+  claim has_minded_winding_down(old db, db, today)
   claim every person: Text {
     delayed_count(old db, person)
       <= delayed_count(db, person)
@@ -212,8 +223,35 @@ fn deal(edit db: State, id: Int, now: Moment, today: Date) {
   }
 
   prove is_eligible(db, sharer_ids[0], change, today)
+  spec division = Division { day: today, sharer_ids }
   divide_if_unshared(edit db, (id, change.round), Division { day: today, sharer_ids })
   assign(edit db, id, change, now, today)
+  proof eligibility_lasts(old db, db, change, db.changes.row(id) else change, division)
+}
+
+// A deal only ever takes up room, so those who were eligible for it still fit afterward.
+proof fn eligibility_lasts(
+  was: State,
+  db: State,
+  change: Change,
+  dealt: Change,
+  division: Division,
+) {
+  spec day = division.day
+
+  require identical(db.teammates, was.teammates), identical(db.absences, was.absences)
+  require identical(db.pauses, was.pauses)
+  require every id: Text { delayed_count(was, id) <= delayed_count(db, id) }
+  require identical(dealt, Change { ..change, status: dealt.status, turn: dealt.turn })
+  require every id in division.sharer_ids { not is_spared(was, id, change, day) }
+  require leaves_nobody_out(was, change, division)
+
+  claim every id in division.sharer_ids { not is_spared(db, id, dealt, day) }
+  claim leaves_nobody_out(db, dealt, division)
+
+  prove every id: Text {
+    if is_able(db, id, dealt, day) { is_able(was, id, change, day) }
+  }
 }
 
 // Makes this round's division, unless it has one that someone still has a share from.
@@ -253,6 +291,34 @@ fn divide_if_unshared(edit db: State, key: DivisionKey, division: Division) {
 }
 
 fn assign(edit db: State, id: Int, change: Change, now: Moment, today: Date) {
+  proved require identical(db.changes.row(id), some(change)) and change.status is :waiting
+  proved require any person: Text { is_eligible(db, person, change, today) }
+  claim identical(db, State {
+    ..old db,
+    changes: db.changes,
+    taken_totals: db.taken_totals,
+    turns_dealt: db.turns_dealt,
+    history: db.history,
+  })
+
+  claim db.changes.differs_only_at(old db.changes, id) and has_kept_history(old db, db)
+  claim db.changes.row(id) is some(dealt)
+    and dealt.turn is some(turn)
+    and turn.day == today
+    and identical(dealt, Change { ..change, status: :in_review, turn })
+    and is_eligible(old db, turn.reviewer_id, change, today)
+  claim every person: Text {
+    is_theirs = db.changes.row(id)?.turn?.reviewer_id == person
+    work_error(db, person) == work_error(old db, person)
+      and (is_theirs or standing(db, person) == standing(old db, person))
+  }
+
+  claim every person: Text {
+    delayed_count(old db, person)
+      <= delayed_count(db, person)
+      <= max(delayed_count(old db, person), 3)
+  }
+
   // If anyone is eligible, it goes to someone who is, and nobody who is was due before them.
   claim every other: Text {
     if is_eligible(old db, other, change, today) {
@@ -289,7 +355,6 @@ spec fn has_only_dealt(was: State, db: State, today: Date) -> Bool {
     and db.divisions.has_same_origin(was.divisions)
     and db.shares.has_same_origin(was.shares)
     and db.excusals.has_same_origin(was.excusals)
-    and db.history.has_same_origin(was.history)
   moves_are_fair = every id: Int {
     has_moved_fairly(was, was.changes.row(id), db.changes.row(id), today)
   }
@@ -308,10 +373,6 @@ spec fn has_only_dealt(was: State, db: State, today: Date) -> Bool {
       and excused_error(db, id) == excused_error(was, id)
   }
 
-  history_is_kept = every key: (Int, Int) {
-    was.history.row(key) is none or identical(db.history.row(key), was.history.row(key))
-  }
-
   has_same_team
     and is_same_transaction
     and moves_are_fair
@@ -319,7 +380,13 @@ spec fn has_only_dealt(was: State, db: State, today: Date) -> Bool {
     and shares_follow
     and excusals_follow
     and totals_follow
-    and history_is_kept
+    and has_kept_history(was, db)
+}
+
+spec fn has_kept_history(was: State, db: State) -> Bool {
+  db.history.has_same_origin(was.history) and every key: (Int, Int) {
+    was.history.row(key) is none or identical(db.history.row(key), was.history.row(key))
+  }
 }
 
 // Whether a change is untouched, or has only left someone who is out, gone to someone who is
@@ -351,7 +418,7 @@ spec fn is_kept_or_released(was: State, db: State, id: Int) -> Bool {
 
 // Nobody was dealt a delayed change beyond the limit, and nobody who still has room was left out of
 // a division, unless they were a reserve and someone in it wasn't.
-spec fn has_minded_the_limit(was: State, db: State, today: Date) -> Bool {
+spec fn has_minded_the_limit(was: State, db: State) -> Bool {
   is_within_limit = every id: Int {
     if db.changes.row(id) is some(change) and change.is_delayed and change.turn is some(turn) {
       identical(db.changes.row(id), was.changes.row(id)) or delayed_count(db, turn.reviewer_id) <= 3
@@ -360,19 +427,16 @@ spec fn has_minded_the_limit(was: State, db: State, today: Date) -> Bool {
 
   is_within_limit and every key: DivisionKey {
     if db.divisions.row(key) is some(division) and db.changes.row(key.0) is some(change) {
-      identical(db.divisions.row(key), was.divisions.row(key)) or every id: Text {
-        if is_able(db, id, change, today) and not division.sharer_ids.has(id) {
-          promises.is_reserve(db, id, change, today) and any other in division.sharer_ids {
-            not promises.is_reserve(db, other, change, today)
-          }
-        }
-      }
+      identical(db.divisions.row(key), was.divisions.row(key))
+        or leaves_nobody_out(db, change, division)
     }
   }
 }
 
 // No new review or share went to a reserve, if someone who isn't one can still take that change.
 spec fn has_minded_winding_down(was: State, db: State, today: Date) -> Bool {
+  opaque
+
   reviewers_fit = every id: Int {
     if db.changes.row(id) is some(change) and change.turn is some(turn) {
       identical(db.changes.row(id), was.changes.row(id))

@@ -25,10 +25,21 @@ export mutation resume(edit db: State, edit tx: Tx) {
 pub fn begin(edit db: State, id: Str, today: Date) {
   // The rules on saved data would be kept by refusing everyone, so this says who gets through too.
   claim succeeds == promises.may_pause(old db, id, today)
-  claim if succeeds { promises.is_paused(db.pauses, id, today) }
+  claim identical(db, State { ..old db, pauses: db.pauses })
+  claim db.pauses.differs_only_at(old db.pauses, (id, today))
+  claim if succeeds {
+    promises.is_paused(db.pauses, id, today)
+      and ((old db).pauses.row((id, today)) is not none
+        or not promises.is_third_pause(db.pauses, id, today))
+  } else {
+    identical(db, old db)
+  }
 
   if refusal(db, id, today) is some(reason) { fail calls.invalid(reason) }
   db.pauses.put((id, today), Pause {})
+  prove every key: (Text, Date) {
+    promises.is_near(db.pauses, key, id, today) == promises.is_near(old db.pauses, key, id, today)
+  }
 }
 
 // Returns why this person can't pause today, or none if they can.
@@ -46,14 +57,33 @@ pub fn refusal(db: State, id: Str, today: Date) -> Text? {
   "Nobody may pause on more than two of any seven days. You can pause again on {date}."
 }
 
-// Later days count too, since a new time zone can move the date back.
+// A day only counts once.
 fn limit_allows(db: State, id: Str, day: Date) -> Bool {
   claim result == promises.limit_allows(db.pauses, id, day)
 
-  if db.pauses.has((id, day)) { return true }
-  offsets = db.pauses.keys_in(:under(id)).map(key => time.days_between(day, key.1))
-  near = offsets.filter(it => -7 < it < 7)
-  not near.any(one => near.any(other => one < other and max(other, 0) - min(one, 0) < 7))
+  db.pauses.has((id, day)) or not is_third(db, id, day)
+}
+
+// Later days count too, since a new time zone can move the date back.
+pub fn is_third(db: State, id: Str, day: Date) -> Bool {
+  claim result == promises.is_third_pause(db.pauses, id, day)
+
+  keys = db.pauses.keys_in(:under(id))
+  prove every key: (Text, Date) {
+    keys.has(key) == (key.0 == id and db.pauses.row(key) is not none)
+  }
+
+  near = keys.filter(key => are_close(key.1, day))
+  prove every key: (Text, Date) { near.has(key) == promises.is_near(db.pauses, key, id, day) }
+  prove every key in near { promises.is_near(db.pauses, key, id, day) }
+
+  near.any(one => near.any(other => are_close(one.1, other.1)))
+}
+
+fn are_close(one: Date, other: Date) -> Bool {
+  claim result == promises.are_close(one, other)
+
+  0 < time.days_between(one, other).abs() < 7
 }
 
 fn first_allowed(db: State, id: Str, today: Date) -> Date {

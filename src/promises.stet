@@ -3,6 +3,7 @@
 import time { Date }
 import server/store
 import ../share/period { Period }
+import ../share/week { Week, is_worked }
 import ./change { Change, Division, DivisionKey, Share, Turn }
 import ./fair
 import ./ledger
@@ -25,12 +26,12 @@ pub spec fn is_absent(absences: Absences, id: Str, day: Date) -> Bool {
 
 // Whether this is one of their days off.
 pub spec fn is_off(teammates: Teammates, id: Str, day: Date) -> Bool {
-  opaque
-
-  teammates.row(id) is some(it) and every worked in it.week.days { worked.number != day.weekday() }
+  teammates.row(id) is some(it) and not is_worked(it.week, day.day_number())
 }
 
 pub spec fn is_paused(pauses: Pauses, id: Str, day: Date) -> Bool {
+  opaque
+
   pauses.row((id, day))?.is_resumed == false
 }
 
@@ -38,11 +39,16 @@ pub spec fn is_paused(pauses: Pauses, id: Str, day: Date) -> Bool {
 pub spec fn is_winding_down(teammates: Teammates, absences: Absences, id: Str, day: Date) -> Bool {
   opaque
 
-  teammates.row(id) is not none and any key: (Text, Text) {
-    key.0 == id and absences.row(key) is some(away) and day < away.first and every between: Date {
-      if day < between and between < away.first { is_off(teammates, id, between) }
-    }
+  teammates.row(id) is some(it) and any key: (Text, Text) {
+    key.0 == id and absences.row(key) is some(away) and comes_next(it.week, day, away.first)
   }
+}
+
+pub spec fn comes_next(week: Week, day: Date, later: Date) -> Bool {
+  opaque
+
+  (from, to) = (Int(day.day_number()), Int(later.day_number()))
+  from < to and every between in from + 1..to { not is_worked(week, between) }
 }
 
 // Whether this person is winding down, and the change is medium or large.
@@ -52,9 +58,30 @@ pub spec fn is_reserve(db: State, id: Str, change: Change, day: Date) -> Bool {
 
 // Whether they're such a reserve, and someone who isn't can take the change.
 pub spec fn is_spared(db: State, id: Str, change: Change, day: Date) -> Bool {
+  opaque
+
   is_reserve(db, id, change, day) and any other: Text {
     is_able(db, other, change, day) and not is_reserve(db, other, change, day)
   }
+}
+
+// Whether a division has everyone who can take its change. It may leave out the reserves, if it has
+// someone who isn't one.
+pub spec fn leaves_nobody_out(db: State, change: Change, division: Division) -> Bool {
+  opaque
+
+  every id: Text {
+    if is_able(db, id, change, division.day) and not division.sharer_ids.has(id) {
+      is_reserve(db, id, change, division.day) and has_stayer(db.teammates, db.absences, division)
+    }
+  }
+}
+
+// Whether anyone in a division isn't winding down.
+pub spec fn has_stayer(teammates: Teammates, absences: Absences, division: Division) -> Bool {
+  opaque
+
+  any id in division.sharer_ids { not is_winding_down(teammates, absences, id, division.day) }
 }
 
 // Whether this person is present and eligible.
@@ -166,21 +193,47 @@ pub spec fn limit_allows(pauses: Pauses, id: Str, day: Date) -> Bool {
 
 // Whether this person has paused on two other days, in some seven that include this one.
 pub spec fn is_third_pause(pauses: Pauses, id: Str, day: Date) -> Bool {
-  any one: Date {
-    any other: Date {
-      pauses.row((id, one)) is not none
-        and pauses.row((id, other)) is not none
-        and one != other
-        and one != day
-        and other != day
-        and are_close(one, other)
-        and are_close(one, day)
-        and are_close(other, day)
+  opaque
+
+  any one: (Text, Date) {
+    is_near(pauses, one, id, day) and any other: (Text, Date) {
+      is_near(pauses, other, id, day) and are_close(one.1, other.1)
     }
   }
 }
 
-spec fn are_close(one: Date, other: Date) -> Bool { -7 < time.days_between(one, other) < 7 }
+pub spec fn is_near(pauses: Pauses, key: (Text, Date), id: Str, day: Date) -> Bool {
+  opaque
+
+  key.0 == id and pauses.row(key) is not none and are_close(key.1, day)
+}
+
+// Whether these are different days of some seven in a row.
+pub spec fn are_close(one: Date, other: Date) -> Bool {
+  opaque
+
+  0 < time.days_between(one, other).abs() < 7
+}
+
+// What `is_third_pause` rules out, in terms of the rows alone. Whichever of three paused days was
+// saved last, the first and the last of them are at least a week apart.
+pub proof fn no_three_pauses_in_seven_days(pauses: Pauses, id: Text, a: Date, b: Date, c: Date) {
+  require time.days_between(a, b) > 0, time.days_between(b, c) > 0
+  require pauses.row((id, a)) is not none,
+    pauses.row((id, b)) is not none,
+    pauses.row((id, c)) is not none
+  require not (is_third_pause(pauses, id, a)
+    and is_third_pause(pauses, id, b)
+    and is_third_pause(pauses, id, c))
+  claim time.days_between(a, c) >= 7
+
+  if time.days_between(a, c) < 7 {
+    prove are_close(a, b) and are_close(a, c) and are_close(b, c)
+    prove is_near(pauses, (id, b), id, a) and is_near(pauses, (id, c), id, a)
+    prove is_near(pauses, (id, a), id, b) and is_near(pauses, (id, c), id, b)
+    prove is_near(pauses, (id, a), id, c) and is_near(pauses, (id, b), id, c)
+  }
+}
 
 // ## The books
 

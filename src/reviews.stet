@@ -8,6 +8,7 @@ import ./change { Change, HandBack, Link, Reason, Title }
 import ./dealing
 import ./ledger
 import ./pauses
+import ./promises
 import ./state { State }
 import ./summary { Ticket }
 
@@ -88,6 +89,15 @@ export mutation withdraw(user: User, edit db: State, edit tx: Tx, id: Int) {
   ledger.save(edit db, id, Change { ..change, status: :withdrawn, turn: none })
   db.record(id, tx.now, :withdrawn(user.id))
   fill_place_of(edit db, change, tx.now)
+
+  // Either no other change was touched, or they've all been settled.
+  spec today = calendar.day_at(db.zone, tx.now)
+  prove if change.delayed_with() is none { db.changes.differs_only_at(old db.changes, id) }
+  prove if change.delayed_with() is not none {
+    every other: Int {
+      not promises.is_stranded(db, other, today) and not promises.is_overlooked(db, other, today)
+    }
+  }
 }
 
 // Closing a delayed change leaves its reviewer room for another.

@@ -7,6 +7,7 @@ import ./change { Change, Division, DivisionKey, Excusal, Share }
 import ./dealing
 import ./fair
 import ./ledger
+import ./pauses
 import ./promises
 import ./roles
 import ./state { State }
@@ -43,18 +44,10 @@ pub fn pauses_are_own(before: State, after: State, tx: Tx) -> Bool {
   })
 }
 
-// This doesn't go through pauses.stet, so that one mistake there couldn't hide it.
 pub fn pauses_are_few(before: State, after: State) -> Bool {
-  after.pauses.all_changes(before.pauses, ((id, day), was, _) => {
-    was is not none or not is_third_pause(after, id, day)
+  after.pauses.all_changes(before.pauses, ((id, day), was, now) => {
+    was is not none or now is none or not pauses.is_third(after, id, day)
   })
-}
-
-fn is_third_pause(db: State, id: Str, day: Date) -> Bool {
-  claim result == promises.is_third_pause(db.pauses, id, day)
-
-  near = db.pauses.keys_in(:under(id)).filter(key => 0 < time.days_between(key.1, day).abs() < 7)
-  near.any(one => near.any(other => 0 < time.days_between(one.1, other.1) < 7))
 }
 
 // A change is entered in its author's own name, and is never edited or removed.
@@ -255,19 +248,29 @@ pub fn sharers_are_eligible(before: State, after: State, tx: Tx) -> Bool {
   })
 }
 
-// A reserve may be, if the weight went to someone who isn't one.
 pub fn nobody_is_left_out(before: State, after: State) -> Bool {
   after.divisions.all_changes(before.divisions, ((change_id, _), _, now) => {
     division = now else return true
     change = after.changes.get(change_id) else return false
-    needed_no_reserves =
-      division.sharer_ids.any(id => not dealing.is_reserve(after, id, change, division.day))
-    after.teammates.all().keys().all(id => {
-      division.sharer_ids.has(id)
-        or not dealing.can_take(after, id, change, division.day)
-        or (needed_no_reserves and dealing.is_reserve(after, id, change, division.day))
-    })
+    leaves_nobody_out(after, change, division)
   })
+}
+
+// A reserve may be left out, if the weight went to someone who isn't one.
+fn leaves_nobody_out(db: State, change: Change, division: Division) -> Bool {
+  claim result == promises.leaves_nobody_out(db, change, division)
+
+  db.teammates.all().keys().all(id => {
+    division.sharer_ids.has(id)
+      or not dealing.can_take(db, id, change, division.day)
+      or (dealing.is_reserve(db, id, change, division.day) and has_stayer(db, division))
+  })
+}
+
+fn has_stayer(db: State, division: Division) -> Bool {
+  claim result == promises.has_stayer(db.teammates, db.absences, division)
+
+  division.sharer_ids.any(id => calendar.leave_ahead(db, id, division.day) is none)
 }
 
 // This goes by who can still take the change at the end of the transaction.
