@@ -50,6 +50,11 @@ test "only a lead edits a week, which applies at once and alters no earlier figu
     shorter = week_of(:tuesday, :friday)
     shortening = Server.people.set_week(team.bo_id, Edit.of(all_seven, shorter))
     expect team.bo.send(shortening) fails e and e.kind is :forbidden
+    saved = json.encode(all_seven)
+    emptying = `{"id":"` + team.bo_id + `","edited":{"was":` + saved + `,"now":{"days":[]}}}`
+    refusal =
+      team.lead.with_header("idempotency-key", "empty").post("/_calls/people/set_week", emptying)
+    expect refusal.status() == 400 and refusal.body.contains("Choose from one to seven days.")
     _ = team.lead.send(shortening)
     expect reviewing(team.bo) == [1] and books(team.bo) == "1.5 / 3 / 0"
     expect List.filled_by(2, _ => enter(team.ann, :large)) == ["cy", "cy"]
