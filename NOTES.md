@@ -1,7 +1,7 @@
 # Notes
 
 ## Open questions
-None.
+- May a lead ask someone again for a change that they wrote themselves? The ticket on asking again offers it to any lead, but that would let an author choose their reviewer, which SPEC.md forbids. So it's refused, and another lead has to ask. A team's only lead still has to withdraw their own change and enter it afresh.
 
 ## Rules that always hold
 
@@ -11,6 +11,7 @@ None.
 - Nobody withdraws their own change while it has a reviewer. Only that reviewer, or a lead who didn't write it, may. A waiting change may be withdrawn by its author or any lead.
 - Only a change's reviewer finishes it.
 - Only its reviewer, or a lead who didn't write it, hands a review back, and always with a reason.
+- Only a lead who didn't write a change lifts a hand-back, by asking its person again. That lifts it only for the person and the change that they chose.
 - Only a lead records absences, sees the chart, invites or disables people, says who is on the rota, sets working weeks, and sets the team's time zone.
 - Nobody, not even a lead, pauses or resumes anyone else.
 - An admin is a lead who also gives out roles.
@@ -34,10 +35,11 @@ None.
 - Two changes that arrive together are dealt one after the other, and the second sees the result of the first.
 - Each person's totals are the sums of their shares, of the reviews that they hold or have finished, and of those that they've been excused.
 - A finished or withdrawn change stays that way, and history is never rewritten.
+- Asking again removes no hand-back from the history or the lead's report.
 
 ## Other rules that you'd notice
 - Small is 1 point, medium 3 and large 8.
-- Anyone on the rota is eligible, apart from the change's author, whoever has handed it back, whoever is on a day off or paused, and whoever has no room for it (see *delayed*, below). There are no areas of expertise.
+- Anyone on the rota is eligible, apart from the change's author, whoever has handed it back and hasn't been asked again since, whoever is on a day off or paused, and whoever has no room for it (see *delayed*, below). There are no areas of expertise.
 - A working week has at least one day, and everyone starts with all seven. An edit applies at once. A lead may set anyone's, including their own, and it's kept if someone is invited again. Earlier weeks aren't kept, so the timeline draws past days off by the current one.
 - Someone is *winding down* when an absence of theirs begins after today, and no later than the next day of their working week. They're eligible for a medium or large change, and share in it, only if nobody who isn't winding down can take it at that moment. Its history then says so.
 - A pause lasts for the rest of its date, unless it's resumed. If a new time zone changes the date, the pause applies whenever it's that date. Nobody can pause while they're away, off the rota or on a day off.
@@ -46,7 +48,10 @@ None.
 - On a day off or while paused, someone may still enter, finish, hand back or withdraw a change.
 - While a reviewer is on a day off, the next working day that's given for them skips their leave. If the leave comes first, the page also says that the review moves on then.
 - Handing back moves the credit for the work to the next reviewer, and the shares stay.
-- A change that everyone has handed back waits for someone new, and nobody is mailed. To offer it to them again, withdraw it and enter it afresh.
+- A change that everyone has handed back waits for someone new, or for a lead to ask one of them again, and nobody is mailed.
+- While a change waits, its screen lists those who are ruled out for having handed it back. A lead may ask any of them again, including themselves or someone who is away, off the rota or has left. Teammates are told that a lead can. It's refused if the change isn't waiting, or that person isn't ruled out by a hand-back.
+- Someone who is asked again gets the change at once if they can take it, as in any deal after a hand-back. Otherwise the lead is told that it's still waiting, nobody is mailed, and it isn't kept for them: it's dealt by the usual rules, and the lead may ask someone else. The history says who asked whom.
+- A hand-back stays lifted, even if the change goes to someone else first. Its person may hand it back once more, and be asked again after that.
 - A review counts as taken from the moment that it's dealt. One that's handed back, moved on or withdrawn stops counting, both as work taken and as the end of a wait, even if it's excused.
 - Someone who has no open or finished review has waited longest. Among several, it's whoever was invited first, going by their latest invitation.
 - A newcomer is on the rota once they accept their invitation, and starts even. The first admin starts off the rota.
