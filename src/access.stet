@@ -43,7 +43,7 @@ pub fn read_note(user: User, stored: Private<Note>) -> read Note? {
 // Other people's standings say who is next, which would help an author to pick their moment.
 pub fn may_see_standings(user: User) -> Bool { roles.is_lead(user.role) }
 
-pub type Action = finish | hand_back | withdraw
+pub type Action = finish | hand_back | withdraw | ask_again
 type Part = author | reviewer | onlooker
 
 // Returns why `user` may not do this, or none if they may. The page is sent the same answers, so it
@@ -52,10 +52,13 @@ pub fn refusal(user: User, change: Change, action: Action) -> Str? {
   if change.status is :finished { return "This review has already been finished." }
   if change.status is :withdrawn { return "This change has been withdrawn." }
   is_waiting = change.status is :waiting
-  if is_waiting and action is not :withdraw { return "This change is waiting for a reviewer." }
+  if is_waiting and action is (:finish | :hand_back) {
+    return "This change is waiting for a reviewer."
+  }
 
   (part, is_lead) = (part_in(user, change), roles.is_lead(user.role))
   if not is_waiting { return refusal_in_review(action, part, is_lead) }
+  if action is :ask_again { return refusal_to_ask_again(part, is_lead) }
   if part is :author or is_lead { return none }
   "Only its author or a lead can withdraw a change that's waiting."
 }
@@ -77,12 +80,20 @@ fn part_in(user: User, change: Change) -> Part {
 
 // The first row that matches wins.
 table refusal_in_review(action: Action, part: Part, is_lead: Bool) -> Str? {
+  :ask_again              | _         | _     => "This change isn't waiting, since it has a reviewer."
   :hand_back              | :author   | _     => "An author can't change who reviews their change."
   :withdraw               | :author   | true  => "Ask its reviewer or another lead to withdraw it."
   :withdraw               | :author   | false => "Ask its reviewer or a lead to withdraw it."
   _                       | :reviewer | _     => none
   :hand_back or :withdraw | _         | true  => none
   _                       | _         | _     => "This review isn't with you."
+}
+
+// An author who could pick whom to ask would be naming their reviewer.
+table refusal_to_ask_again(part: Part, is_lead: Bool) -> Str? {
+  _       | false => "Only a lead can ask someone again."
+  :author | true  => "An author can't choose who reviews their change, so another lead has to ask."
+  _       | true  => none
 }
 
 // Every teammate may read every change.
@@ -107,5 +118,6 @@ spec fn is_allowed(user: User, change: Change, action: Action) -> Bool {
     :hand_back => change.status is :in_review and (is_reviewer or is_lead) and not is_author
     :withdraw if change.status is :waiting => is_author or is_lead
     :withdraw => change.status is :in_review and (is_reviewer or is_lead) and not is_author
+    :ask_again => change.status is :waiting and is_lead and not is_author
   }
 }

@@ -6,7 +6,7 @@ import ./account { signed_in }
 import ./main { play }
 import ./people { invited }
 import ./reviews
-import ./team { enter, in_march, new_team, reviewing }
+import ./team { enter, hand_back, in_march, new_team, reviewing }
 
 // This finds each export by itself, and fails if a visitor, a lower role or someone who has left
 // can use what isn't theirs to. Everyone is on one team and works on the same changes.
@@ -72,16 +72,21 @@ fn set_up_users(name: Str) -> Customer {
     (invited("lead-{name}", :lead), invited("left-{name}", :lead))
   admin.send(Server.people.set_disabled(leaver_id, true))
 
-  // The test can't find a review to finish by itself, so this deals the user one.
-  for id in [signed_out_id, lead_id] { admin.send(Server.people.set_on_rota(id, false)) }
+  // The test can't find a review to finish or a person to ask again by itself, so this does both.
+  for other in [signed_out_id, lead_id] { admin.send(Server.people.set_on_rota(other, false)) }
   _ = enter(admin, :large)
-  user.send(Server.reviews.finish(reviewing(user)[0]))
+  id = reviewing(user)[0]
+  _ = hand_back(user, "No time")
+  _ = lead.send(Server.reviews.ask_again(id, user_id))
+  user.send(Server.reviews.finish(id))
   admin.send(Server.people.set_on_rota(user_id, false))
 
   Customer {
     people: [user],
     staff: [copy admin, copy lead],  // They may see every user's data.
-    staff_only: ["/_calls/people/*", "/_calls/absences/*", "/_calls/fairness/*"],
+    staff_only: [
+      "/_calls/people/*", "/_calls/absences/*", "/_calls/fairness/*", "/_calls/reviews/ask_again",
+    ],
     refused: [
       (signed_out, only_for_the_team),
       (leaver, only_for_the_team),

@@ -29,7 +29,7 @@ pub data Change {
   entered_at: Moment,
   status: Status = :waiting,
   turn: Turn? = none,
-  handed_back_by: List<Text> = [],
+  handed_back_by: List<Text> = [],  // apart from those who have been asked again since
   round: Int = 0,
   is_delayed: Bool = false,  // whether it has ever been left waiting
 } where (turn is not none) == (status is :in_review | :finished)
@@ -104,6 +104,10 @@ pub type Happening =
   | finished
   | withdrawn(by_id: Text)
   | dealt_to_reserve(line: List<Candidate>)  // The same as `dealt`, but they were all winding down.
+  | asked_again(Asking)
 
 // `by_id` is the reviewer, or a lead who acted for them.
 pub data HandBack { reviewer_id: Text, by_id: Text, reason: Reason }
+
+// `by_id` is the lead who lifted this person's hand-back.
+pub data Asking { person_id: Text, by_id: Text }

@@ -7,7 +7,7 @@ import ./team { away, enter, hand_back_turn, new_team, reviewing }
 with scenarios
 
 // The first line of each mail to this person.
-fn mail_to(name: Str, since: Checkpoint) -> List<Text> {
+pub fn mail_to(name: Str, since: Checkpoint) -> List<Text> {
   since.outgoing_calls("MAIL {name}@example.com").map(it => Text(it.body.lines()[0]))
 }
 

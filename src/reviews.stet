@@ -1,10 +1,10 @@
-// What authors and reviewers do to a change.
+// What authors, reviewers and leads do to a change.
 import calls { Seen }
 import server/backend { Tx, User }
 import ../share/sizes { ChangeSize }
 import ./access
 import ./calendar
-import ./change { Change, HandBack, Link, Reason, Title }
+import ./change { Asking, Change, HandBack, Link, Reason, Title }
 import ./dealing
 import ./ledger
 import ./pauses
@@ -76,6 +76,21 @@ export mutation hand_back(
   change.handed_back_by.push(reviewer_id)
   ledger.save(edit db, id, Change { ..change, status: :waiting, turn: none })
   db.record(id, tx.now, :handed_back(HandBack { reviewer_id, by_id: user.id, reason }))
+  dealing.settle(edit db, tx.now)
+  Dealt(db, id)
+}
+
+// Lifts one person's hand-back. The change only waits because nobody else can take it, so the usual
+// deal gives it to them if they can.
+export mutation ask_again(user: User, edit db: State, edit tx: Tx, id: Int, person_id: Text) -> Dealt {
+  change = access.change_for(db, user, id, :ask_again)
+  if not change.handed_back_by.has(person_id) {
+    fail calls.invalid("That person isn't ruled out by a hand-back.")
+  }
+
+  handed_back_by = change.handed_back_by.filter(it => it != person_id)
+  ledger.save(edit db, id, Change { ..change, handed_back_by })
+  db.record(id, tx.now, :asked_again(Asking { person_id, by_id: user.id }))
   dealing.settle(edit db, tx.now)
   Dealt(db, id)
 }

@@ -90,11 +90,26 @@ pub fn handing_back_is_allowed(before: State, after: State, tx: Tx) -> Bool {
     change = now else return false
     earlier = was else return change.handed_back_by.is_empty()
     if change.handed_back_by == earlier.handed_back_by { return true }
+    if earlier.status is :waiting { return true }  // The next rule judges that.
     turn = earlier.turn else return false
     earlier.author_id != tx.user_id
       and (turn.reviewer_id == tx.user_id or roles.is_lead(tx.role))
       and change.handed_back_by == earlier.handed_back_by + [turn.reviewer_id]
       and change.reviewer_id() != turn.reviewer_id
+  })
+}
+
+// A waiting change loses one person's hand-back at a time, and its history says who asked whom.
+pub fn asking_again_is_allowed(before: State, after: State, tx: Tx) -> Bool {
+  after.changes.all_changes(before.changes, (id, was, now) => {
+    (some(earlier), some(change)) = (was, now) else return true
+    if earlier.status is not :waiting or change.handed_back_by == earlier.handed_back_by { return true }
+    event = after.history.get((id, before.history.count_under(id))) else return false
+    :asked_again(asking) = event.what else return false
+    roles.is_lead(tx.role)
+      and earlier.author_id != tx.user_id
+      and asking.by_id == tx.user_id
+      and change.handed_back_by == earlier.handed_back_by.filter(it => it != asking.person_id)
   })
 }
 

@@ -190,6 +190,12 @@ pub State is saved_state.Stored {
     )
     proved require hand_backs
 
+    askings = tx.keeps_rule(
+      "only a lead lifts a hand-back, for the person that they ask, and never its author",
+      rules.asking_again_is_allowed(before, after, tx),
+    )
+    proved require askings
+
     moves = tx.keeps_rule(
       "a review only moves if it's handed back, or its reviewer is gone",
       rules.reviews_move_for_a_cause(before, after, tx),

@@ -1,7 +1,7 @@
 // These tests break each rule on purpose. The mutations never do, so nothing else would notice if a
 // rule were weakened or removed.
 import ../share/week { Week }
-import ./change { Turn }
+import ./change { Asking, Turn }
 import ./dealing
 import ./ledger
 
@@ -359,6 +359,51 @@ test "handing back rules out its reviewer, and nobody else" {
 
   expect broken_by("bo", db => rewrite(edit db, 1, it => Change { ..it, handed_back_by: ["bo"] }))
     == rule
+}
+
+// Bo and Cy have both handed back change 2.
+fn state_with_hand_backs(author_id: Str = "ann") -> State {
+  var db = sample_state()
+  db.changes.put(2, Change { ..change_by(author_id), handed_back_by: ["bo", "cy"] })
+  if author_id != "ann" { set_on_rota(edit db, "ann", false) }
+  dealing.settle(edit db, Moment.epoch())
+  db
+}
+
+// Leaves just these people ruled out, and records that `by_id` asked Bo.
+fn lift(edit db: State, by_id: Str, still_out: [Text] = ["cy"], recorded_for: Int = 2) {
+  rewrite(edit db, 2, it => Change { ..it, handed_back_by: still_out })
+  db.record(recorded_for, Moment.epoch(), :asked_again(Asking { person_id: "bo", by_id }))
+  dealing.settle(edit db, Moment.epoch())
+}
+
+const wrongly_lifted =
+  "only a lead lifts a hand-back, for the person that they ask, and never its author"
+
+test "only a lead lifts a hand-back, and not from their own change" {
+  before = state_with_hand_backs()
+  expect broken_from(before, "lea", db => lift(edit db, "lea")) is none
+  caller = each("ann", "bo", "cy", "")
+  expect broken_from(before, caller, db => lift(edit db, caller)) == wrongly_lifted
+  expect broken_from(state_with_hand_backs(author_id: "lea"), "lea", db => lift(edit db, "lea"))
+    == wrongly_lifted
+}
+
+test "a hand-back is only lifted for the person and the change that the history names" {
+  before = state_with_hand_backs()
+  others: List<List<Text>> = [[], ["bo"], ["cy", "di"], ["bo", "cy", "di"]]
+  expect broken_from(before, "lea", db => lift(edit db, "lea", still_out: each(others)))
+    == wrongly_lifted
+  expect broken_from(before, "lea", db => lift(edit db, "lea", recorded_for: 1)) == wrongly_lifted
+  expect broken_from(before, "lea", db => lift(edit db, "ann")) == wrongly_lifted
+}
+
+test "no hand-back is lifted from a change that has a reviewer" {
+  var before = state_with_hand_backs()
+  set_on_rota(edit before, "lea", true)
+  dealing.settle(edit before, Moment.epoch())
+  expect broken_from(before, "lea", db => lift(edit db, "lea"))
+    == "only its reviewer or a lead hands a review back, and never its author"
 }
 
 test "nobody can take a review from a reviewer who is here, and hasn't handed it back" {

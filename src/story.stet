@@ -83,6 +83,7 @@ fn headline(db: State, what: Happening) -> Text {
   match what {
     :dealt(line) | :dealt_to_reserve(line) => "Dealt to {db.name_of(line[0].id)}"
     :handed_back(hand_back) => who_handed_back(db, hand_back)
+    :asked_again(it) => "{db.name_of(it.by_id)} asked {db.name_of(it.person_id)} again"
     :reviewer_away(id) => "Moved on, because {db.name_of(id)} was away"
     :reviewer_left(id) => "Moved on, because {db.name_of(id)} had left"
     :finished => "The review was finished"

@@ -6,6 +6,7 @@ import ../share/sizes { ChangeSize }
 import ../share/week { Week, Weekday }
 import ./absences { Absence, Details }
 import ./account { signed_in }
+import ./change { Reason }
 import ./desk
 import ./pauses
 import ./people { invited }
@@ -80,4 +81,24 @@ pub fn works(team: Team, person_id: Str, first: Weekday, last: Weekday) {
   everyone = team.lead.send(Server.people.list())
   person = everyone.first_where(it => it.id == person_id) else panic("not listed")
   _ = team.lead.send(Server.people.set_week(person_id, Edit.of(person.week, week_of(first, last))))
+}
+
+// Ann's large change is number 1. Bo has handed it back, and then Cy has, so it waits.
+pub fn team_that_handed_back() -> Team {
+  team = new_team()
+  expect enter(team.ann, :large) == "bo"
+  expect hand_back(team.bo, "I don't know this code") == "cy"
+  expect hand_back(team.cy, "I'm swamped") == "nobody"
+  team
+}
+
+// Hands back the oldest review that this person holds, and returns who gets it, or "nobody".
+pub fn hand_back(person: TestClient, reason: Reason) -> Text {
+  ticket = person.send(Server.desk.mine()).to_review[0].ticket
+  person.send(Server.reviews.hand_back(Seen.of(ticket), reason, false)).reviewer else "nobody"
+}
+
+// The lead asks this person again for change 1. Returns who gets it, or "nobody".
+pub fn ask_again(team: Team, person_id: Str) -> Text {
+  team.lead.send(Server.reviews.ask_again(1, person_id)).reviewer else "nobody"
 }
