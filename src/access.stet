@@ -70,6 +70,12 @@ pub fn whom_to_ask(db: State, user: User, change: Change) -> Text? {
   "{db.name_of(try change.reviewer_id())} or {lead}"
 }
 
+// Who can ask someone again for this change, if it's waiting and `user` can't.
+pub fn who_can_ask_again(user: User, change: Change) -> Text? {
+  if change.status is not :waiting or refusal(user, change, :ask_again) is none { return none }
+  if roles.is_lead(user.role) { "Another lead" } else { "A lead" }
+}
+
 // A lead who hands a review back for someone else pauses nobody.
 pub fn may_pause_with(user: User, change: Change) -> Bool { part_in(user, change) is :reviewer }
 

@@ -2,7 +2,7 @@
 import server/backend { Now, User }
 import ./access
 import ./calendar
-import ./change { Division, DivisionKey, Event, HandBack, Happening }
+import ./change { Change, Division, DivisionKey, Event, HandBack, Happening }
 import ./dealing
 import ./fair { Candidate }
 import ./pauses
@@ -18,11 +18,16 @@ pub data Step { at: Moment, headline: Text, detail: Text = "", line: List<Figure
 // and `later_away` those who lost their share to an absence that was recorded afterward.
 pub data Sharing { covering_for: Text?, shares: List<Figure>, later_away: List<Text> }
 
+// Someone who is ruled out for having handed the change back.
+pub data RuledOut { key id: Text, name: Text }
+
 pub data Story {
   summary: Summary,
   waits_for_room: Bool,
   day_off: DayOff?,
-  offers_pause: Bool,  // with a hand-back
+  offers_pause: Bool,         // with a hand-back
+  ruled_out: List<RuledOut>,  // This is empty unless the change is waiting.
+  who_can_ask: Text?,         // for someone who can't ask them again themselves
   steps: List<Step>,
   sharings: List<Sharing>,
 }
@@ -46,9 +51,16 @@ export query of_change(user: User, db: State, now: Now, id: Int) -> Story {
     waits_for_room,
     day_off: reviewers_day_off(db, change, today),
     offers_pause,
+    ruled_out: ruled_out(db, change),
+    who_can_ask: access.who_can_ask_again(user, change),
     steps,
     sharings: divisions.map(((key, division)) => sharing(db, key, division)),
   }
+}
+
+fn ruled_out(db: State, change: Change) -> List<RuledOut> {
+  if change.status is not :waiting { return [] }
+  change.handed_back_by.map(id => RuledOut { id, name: db.name_of(id) })
 }
 
 fn sharing(db: State, key: DivisionKey, division: Division) -> Sharing {

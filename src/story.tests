@@ -1,8 +1,10 @@
-import test_tabs { css }
+import test_tabs { BrowserTab, css }
 import server/scenarios { TestClient, wait }
 import ./account { signed_in }
 import ./main { play }
-import ./team { away, enter, hand_back_turn, new_team }
+import ./team {
+  ask_again, away, enter, hand_back, hand_back_turn, new_team, pause, team_that_handed_back,
+}
 import ./people
 import ./reviews
 
@@ -59,6 +61,70 @@ test "a change's screen shows each of its divisions, and who was excused" {
         "3.00",
         "Later recorded as away that day: di.",
       ]
+  })
+}
+
+fn ruled_out_on(tab: BrowserTab) -> List<Text> {
+  tab.texts(css(".ruled-out :is(li > div, button, p)"))
+}
+
+test "a lead is offered each person who handed a waiting change back, and asks one again" {
+  play(() => {
+    team = team_that_handed_back()
+    tab = team.lead.open_tab("/changes/1")
+    expect ruled_out_on(tab) == ["bo", "Ask again", "cy", "Ask again"]
+    tab.click("Ask again: cy")
+    expect tab.is_visible("#1 goes to cy.") and tab.is_visible("Reviewer: cy")
+    expect ruled_out_on(tab) == []
+    expect tab.texts(css(".step strong")) == [
+      "ann asked for a review",
+      "Dealt to bo",
+      "bo handed it back",
+      "Dealt to cy",
+      "cy handed it back",
+      "Admin asked cy again",
+      "Dealt to cy",
+    ]
+  })
+}
+
+test "a teammate is told that a lead can ask again, and an author who is a lead that another can" {
+  play(() => {
+    team = team_that_handed_back()
+    for reader in [team.ann, team.bo] {
+      expect ruled_out_on(reader.open_tab("/changes/1"))
+        == ["bo", "cy", "A lead can ask them again."]
+    }
+
+    expect enter(team.lead, :small) == "bo"
+    for person in [team.bo, team.cy, team.ann] { _ = hand_back(person, "No time") }
+    expect ruled_out_on(team.lead.open_tab("/changes/2"))
+      == ["bo", "cy", "ann", "Another lead can ask them again."]
+  })
+}
+
+test "a lead is told when the change is still waiting, and is then only offered the others" {
+  play(() => {
+    team = team_that_handed_back()
+    for person in [team.bo, team.cy] { pause(person) }
+    tab = team.lead.open_tab("/changes/1")
+    tab.click("Ask again: bo")
+    expect tab.is_visible(
+      "#1 is still waiting, since bo can't take it just now. It will be dealt as soon as anyone can."
+    )
+    expect ruled_out_on(tab) == ["cy", "Ask again"]
+    tab.click("Ask again: cy")
+    expect tab.is_visible("Waiting") and not tab.is_visible("Ruled out for handing it back")
+  })
+}
+
+test "someone who was asked again isn't offered when their leave makes the change wait" {
+  play(() => {
+    team = team_that_handed_back()
+    expect ask_again(team, team.bo_id) == "bo"
+    _ = away(team, team.bo_id, 2, 5)
+    wait(24h)
+    expect ruled_out_on(team.lead.open_tab("/changes/1")) == ["cy", "Ask again"]
   })
 }
 

@@ -4,6 +4,7 @@ import icons { Icon }
 import widgets/dialog
 import widgets/toasts
 import ../../src/reviews
+import ../../src/story { RuledOut }
 import ../../src/summary { Summary }
 import ./change_parts { CodeLink }
 import ./layout { DialogButtons }
@@ -40,6 +41,21 @@ pub fn announce(dealt: reviews.Dealt) {
       kind: :warning,
     )
   }
+}
+
+pub view AskAgainButton(change_id: Int, person: RuledOut) {
+  <button aria-label="Ask again: {person.name}" on.click={await ask_again(change_id, person)}>
+    "Ask again"
+  </button>
+}
+
+fn ask_again(id: Int, person: RuledOut) {
+  dealt = await Server.reviews.ask_again(id, person.id)
+  if dealt.reviewer is not none { return announce(dealt) }
+  toasts.show(
+    "#{id} is still waiting, since {person.name} can't take it just now. It will be dealt as soon as anyone can.",
+    kind: :warning,
+  )
 }
 
 view WithdrawButton(change: Summary) {

@@ -18,4 +18,6 @@ hgroup > .row { margin-top: .5rem; gap: .5rem 1rem }
 .step p { margin: 0; white-space: pre-line }
 .line { display: flex; flex-wrap: wrap; gap: .375rem; margin-top: .25rem }
 .line > li { margin: 0 }
-.shares > li { align-items: center }
+.shares > li, .ruled-out li { align-items: center }
+.ruled-out { margin-bottom: 1rem; gap: .5rem }
+.alert { max-width: none }

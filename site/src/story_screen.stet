@@ -3,7 +3,7 @@ import avatar { Avatar }
 import locale
 import ../../share/delays { max_delayed }
 import ../../src/story { Figure, Sharing, Step, Story }
-import ./change_actions { ChangeActions }
+import ./change_actions { AskAgainButton, ChangeActions }
 import ./change_parts { DayOffNote, SizeBadge, StatusMark }
 import ./layout { Shell }
 import ./wording
@@ -37,11 +37,30 @@ view StoryScreen(id: Int) at "/changes/{id}" in Shell {
       } else if @told.day_off is some(day_off) {
         <p class="alert"><DayOffNote change={@change} day_off={day_off}/></p>
       }
+      if not @told.ruled_out.is_empty() { <RuledOutList told={@told}/> }
       <ol class="steps" aria-label="History">
         for i, step in @told.steps key i { <StepItem step={step}/> }
       </ol>
     </div>
     <Shares told={@told}/>
+  </div>
+}
+
+view RuledOutList(told: Story) {
+  <div class="card stack ruled-out">
+    <h2>"Ruled out for handing it back"</h2>
+    <ul class="list">
+      for person in told.ruled_out {
+        <li>
+          <Avatar name={person.name}/>
+          <div>{person.name}</div>
+          if told.summary.allowed.has(:ask_again) {
+            <AskAgainButton change_id={told.summary.id} person={person}/>
+          }
+        </li>
+      }
+    </ul>
+    if told.who_can_ask is some(lead) { <p class="muted">"{lead} can ask them again."</p> }
   </div>
 }
 
