@@ -152,6 +152,26 @@ test "the desk says when someone is on a day off or winding down, and keeps up a
   })
 }
 
+test "the notices are as wide as the column under them, and leave its figures room" {
+  set_time_limit(2m)
+  play(() => {
+    team = new_team()
+    _ = away(team, team.bo_id, 2, 2)
+    tab = team.bo.open_tab("/")
+    for width in [390, 1200, 1600] {
+      tab.resize(width, 800)
+      (notice, stats) = (tab.bounding_box(css(".alert")), tab.bounding_box(css(".stats")))
+      expect (notice.x, notice.width) == (stats.x, stats.width)
+      expect stats.y - notice.y - notice.height >= 24.0
+    }
+
+    // With no notice, no gap is left for one.
+    plain = team.cy.open_tab("/")
+    plain.resize(1200, 800)
+    expect plain.bounding_box(css(".stats")).y == plain.bounding_box(css(".with-aside")).y
+  })
+}
+
 test "someone pauses and resumes at their desk, until the limit says when they next can" {
   play(() => {
     team = new_team()

@@ -22,9 +22,9 @@ view DeskScreen() at "/" in Shell {
     <PauseButton mine={@mine}/>
     <button class="to-form" on.click={Window.focus("new-title")}>"Ask for a review"</button>
   </header>
-  <DeskNotices mine={@mine}/>
   <div class="with-aside">
     <div class="stack roomy">
+      <DeskNotices mine={@mine}/>
       <Figures mine={@mine}/>
       <div id="to-review" class="stack">
         <h2>"Yours to review"</h2>
