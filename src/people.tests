@@ -99,6 +99,17 @@ test "a lead sets a working week, which can't be empty" with scenarios, test_tab
   })
 }
 
+test "the working weeks line up with their heading" with scenarios, test_tabs {
+  set_time_limit(2m)
+  play(() => {
+    _ = invited("ann")
+    tab = signed_in("admin").open_tab("/people")
+    tab.resize(1400, 800)
+    heading = tab.bounding_box(css("th *", text: "Working week"))
+    expect tab.bounding_boxes(css(".week > span")).map(it => it.x) == [heading.x, heading.x]
+  })
+}
+
 test "withdrawing an invitation removes that person's absences, and nobody else's" with scenarios {
   play(() => {
     team = new_team()

@@ -92,8 +92,8 @@ view RotaSwitch(person: Person) {
 view WeekButton(person: Person, on.edit) {
   live days = wording.weekdays(person.week)
 
-  <button class="ghost" aria-label="{person.name}'s week: {@days}" on.click={on.edit()}>
-    {@days}<Icon name={icons.pencil}/>
+  <button class="ghost week" aria-label="{person.name}'s week: {@days}" on.click={on.edit()}>
+    <span>{@days}</span><Icon name={icons.pencil}/>
   </button>
 }
 
