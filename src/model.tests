@@ -66,6 +66,7 @@ data Model {
   zone: Int = 0,
   turns: Int = 0,
   invitations: Int = 0,
+  askings: Int = 0,
 }
 
 fn Model.today(self) -> Int { (@utc_hour + hours_ahead[@zone].1).floor_div(24) }
@@ -274,6 +275,42 @@ fn Trial.act_on_change(edit self) {
   @model.entries[id - 1] = entry
 }
 
+// If this entry has a reviewer, they hand it back.
+fn Trial.decline(edit self, i: Int) {
+  reviewer = @model.entries[i].reviewer.take() else return
+  _ = @clients[reviewer].send(hand_back_turn(i + 1, @model.entries[i].turn))
+  @model.entries[i].declined.push(reviewer)
+  @model.people[reviewer].hand_backs += 1
+  @model.deal_all()
+}
+
+// A lead, or anyone at all, tries to ask someone again, mostly for an open change that they
+// declined.
+fn Trial.ask_again(edit self) {
+  all = List.filled_by(@model.entries.size, i => i)
+  declined =
+    all.filter(i => @model.entries[i].is_open and not @model.entries[i].declined.is_empty())
+  choices = if declined.is_empty() or @dice.below(5) == 0 { all } else { declined }
+  if choices.is_empty() { return }
+  i = choices[@dice.below(choices.size)]
+  entry = copy @model.entries[i]
+  caller = if @dice.below(2) == 0 { 0 } else { @pick(it => it is :active) }
+  askable = if entry.declined.is_empty() or @dice.below(5) == 0 { everyone } else { entry.declined }
+  person = askable[@dice.below(askable.size)]
+
+  may_ask = is_lead(caller) and caller != entry.author and entry.is_open and entry.reviewer is none
+  asking = Server.reviews.ask_again(i + 1, @model.people[person].id)
+  if @attempt(
+    caller,
+    asking,
+    may_ask and entry.declined.has(person),
+    if may_ask { 400 } else { 403 },
+  ) {
+    @model.entries[i].declined.retain(it => it != person)
+    @model.askings += 1
+  }
+}
+
 fn details(first: Int, last: Int) -> Details {
   dates = [first, last].map(day => march(1).plus_days(day) else panic("it's in 2027"))
   Details { first: dates[0], last: dates[1] }
@@ -433,7 +470,7 @@ fn Trial.pass_time(edit self) {
 }
 
 fn Trial.take_step(edit self) {
-  match @dice.below(26) {
+  match @dice.below(28) {
     0..=4 => @enter_change()
     5..=10 => @act_on_change()
     11 | 12 => @record_leave()
@@ -443,6 +480,7 @@ fn Trial.take_step(edit self) {
     19 => @change_zone()
     20 => @change_week()
     21..=23 => @pause_or_resume()
+    24 | 25 => @ask_again()
     else => @pass_time()
   }
 
@@ -510,5 +548,25 @@ test "the server works off a backlog as the plain model does" with scenarios {
     }
 
     expect fullest == 3
+  })
+}
+
+test "the server asks people again as the plain model does" with scenarios {
+  set_time_limit(10m)
+  play(() => {
+    var trial = Trial { ..Trial(each(1..=8)), reach: 8 }
+    for _ in 0..8 { trial.enter_change() }
+    trial.model.deal_all()
+    for _ in 0..2 {
+      for i in 0..8 { trial.decline(i) }
+    }
+
+    for _ in 0..80 {
+      if trial.dice.below(3) == 0 { trial.ask_again() } else { trial.take_step() }
+      trial.model.deal_all()
+      trial.expect_agreement()
+    }
+
+    expect trial.model.askings > 0
   })
 }
