@@ -122,6 +122,11 @@ pub spec fn is_available(db: State, id: Str, change: Change, day: Date) -> Bool 
   is_active and not is_barred and is_at_work and not is_paused(db.pauses, id, day)
 }
 
+// Whether this person has handed that change back, and hasn't been asked again since.
+pub spec fn is_ruled_out(db: State, change_id: Int, id: Str) -> Bool {
+  db.changes.row(change_id) is some(it) and it.handed_back_by.has(id)
+}
+
 // How far this person is below their share.
 pub spec fn standing(db: State, id: Str) -> Int {
   (db.share_totals.row(id) else 0)

@@ -82,7 +82,31 @@ export mutation hand_back(
 
 // Lifts one person's hand-back. The change only waits because nobody else can take it, so the usual
 // deal gives it to them if they can.
-export mutation ask_again(user: User, edit db: State, edit tx: Tx, id: Int, person_id: Text) -> Dealt {
+export mutation ask_again(
+  user: User,
+  edit db: State,
+  edit tx: Tx,
+  id: Int,
+  person_id: Text,
+) -> Dealt {
+  claim succeeds
+    == (old db.changes.row(id) is some(it)
+      and it.status is :waiting
+      and it.handed_back_by.has(person_id)
+      and user.role > 0
+      and it.author_id != user.id)
+
+  // No other hand-back is lifted, from this change or any other.
+  claim if succeeds {
+    every other_id: Int {
+      every person: Text {
+        is_chosen = other_id == id and person == person_id
+        promises.is_ruled_out(db, other_id, person)
+          == (promises.is_ruled_out(old db, other_id, person) and not is_chosen)
+      }
+    }
+  }
+
   change = access.change_for(db, user, id, :ask_again)
   if not change.handed_back_by.has(person_id) {
     fail calls.invalid("That person isn't ruled out by a hand-back.")

@@ -103,7 +103,10 @@ pub fn handing_back_is_allowed(before: State, after: State, tx: Tx) -> Bool {
 pub fn asking_again_is_allowed(before: State, after: State, tx: Tx) -> Bool {
   after.changes.all_changes(before.changes, (id, was, now) => {
     (some(earlier), some(change)) = (was, now) else return true
-    if earlier.status is not :waiting or change.handed_back_by == earlier.handed_back_by { return true }
+    if earlier.status is not :waiting or change.handed_back_by == earlier.handed_back_by {
+      return true
+    }
+
     event = after.history.get((id, before.history.count_under(id))) else return false
     :asked_again(asking) = event.what else return false
     roles.is_lead(tx.role)
