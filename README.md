@@ -3,7 +3,7 @@
 A code review rota for one team. An author enters a change as small, medium or large. Its weight is divided among the teammates who are present and eligible, and it goes to whoever is furthest below their share. Nobody gathers share while away, so nobody has to make up for the changes that were dealt without them. They're excused the reviews that move on when their leave begins, and nobody holds more than three changes that have had to wait. Nobody is dealt anything on their day off, or while they've paused for the day, and someone who is winding down before leave only gets a medium or large change if nobody else can take it. Reviewers finish a review or hand it back, and a lead records absences, sets working weeks and sees how evenly the work has fallen. If a change is left waiting, a lead can ask someone who handed it back again. NOTES.md has the rules.
 
 An author can't name their reviewer, even by asking someone again as a lead, or withdraw a change while it has one. That has two limits:
-- Leads are trusted with the rota, the working weeks and the absences, so a lead can still steer their own change by editing those. The history doesn't say who made such an edit.
+- Leads are trusted with the rota, the working weeks, the absences and people's accounts, so a lead can still steer their own change by editing those. The history doesn't say who made such an edit.
 - An author can still pick their moment, and enter a change when the person they want is next.
 
 ## Starting it
@@ -16,48 +16,68 @@ To check it, run `stet prove --thorough` and `stet test --thorough --scripts`. A
 
 ## What's proved, and what isn't
 
-**Proved for every mutation and job,** including any that's added later (src/state.stet, src/rules.stet and src/promises.stet). These are also checked on every save.
+A *division* is one sharing out of a change's weight. Someone is *winding down* if their leave begins after today, and by the next day of their working week. A person's *standing* is their share, less the work that they've taken or been excused.
+
+### Proved of every save
+These hold for every request and background job, including any that's added later (src/state.stet, src/rules.stet and src/promises.stet). They're checked on every save too.
+
+**Shares**
 - Nobody has share from their own change, or for a day when they're recorded as away, however late that was recorded.
-- A weight is divided when its change is first dealt, and once more when it's next dealt after being excused. Earlier divisions stay. Only the latest is made afresh, and only if absences have taken all of its shares.
-- A division includes everyone who can still take its change when its transaction ends. For a medium or large change, it may leave out those who are winding down, if it has someone who isn't. It includes nobody who is away, off the rota, on a day off or paused, or who wrote the change or is ruled out for having handed it back.
-- A division's shares are equal parts of the weight, apart from a tiny remainder that goes to one person. They leave out only those who have since been recorded as away that day. A withdrawn change has none.
+- A weight is divided when its change is first dealt, and once more when it's next dealt after being excused. Earlier divisions stay. The latest is only made afresh if absences have taken all of its shares.
+- A division includes everyone who can take the change. For a medium or large one, it may leave out those who are winding down, if it has someone who isn't.
+- A division's shares are equal, apart from a tiny remainder that goes to one person. They leave out only those who have since been recorded as away that day. A withdrawn change has none.
 - Each person's totals are the sums of their shares, of the reviews that they hold or have finished, and of those that they've been excused.
-- A review is only dealt to someone who is present and on the rota, isn't on a day off or paused, and isn't ruled out for having handed it back. It's never dealt to its author.
-- Nobody who is winding down is dealt a medium or large change, or put in its division, if someone who isn't can still take it when the transaction ends. For the moment of the deal itself, see below.
-- Nobody pauses on more than two of any seven days in a row, even if a new time zone has moved the date back. A paused day is never removed.
-- People only pause and resume themselves, and only for today. Nobody pauses while they're away, off the rota or on a day off.
-- Nobody holds more than three open delayed changes. A change becomes delayed just when it's left waiting because nobody can take it, and stays so.
-- A review is excused, at its full weight, just when it moves on because its reviewer is away, and they weren't on the day that it was dealt and haven't left. That stays until the change is withdrawn, which takes it back.
+
+**Reviews**
+- Nobody is dealt a change, or put in its division, if they wrote it or are ruled out for having handed it back. Nor is anyone who is away, off the rota, on a day off or paused.
+- Nobody who is winding down is dealt a medium or large change, or put in its division, if someone who isn't can take it.
+- Nobody holds more than three open delayed changes. A change becomes *delayed* just when it's left waiting because nobody can take it, and stays so.
 - A review stays with its reviewer unless it's handed back or withdrawn, or they're away, were away when it was dealt, or have left.
-- No transaction puts an open review with someone who is away, was away when it was dealt, or has left, or makes a change wait that someone could take. That includes edits to the rota, the working weeks, the absences and the time zone, and resuming. Midnight can still do so, but an alarm is set for it, and whatever moves the alarm on has put every such change right.
-- A change is entered in its author's name, and keeps its author, title, link and size.
-- Only its reviewer finishes it. Nobody withdraws their own change while it has a reviewer, and only that reviewer or a lead does. Only its author or a lead withdraws a waiting one. It then stays finished or withdrawn.
-- Only the reviewer, or a lead who isn't the author, hands a review back, and that rules out nobody but the reviewer.
+- No save puts an open review with such a person, or makes a change wait that someone could take. A new day can bring either about, so an alarm is set for midnight, and isn't moved on until every change has been put right.
+- A review that moves on because its reviewer is away is excused in full, unless they were away on the day that it was dealt, or have left. Nothing else is excused, and only withdrawing the change takes it back.
+- A change is entered in its author's name, and keeps its author, title, link and size. Once it's finished or withdrawn, it stays so.
+- No event in a change's history is edited or removed, so asking again takes no hand-back out of it. The names in it do change if people rename themselves.
+
+**Who may do what**
+- Only its reviewer finishes a review.
+- Only its reviewer, or a lead who isn't its author, withdraws a review or hands it back. Handing back rules out nobody but that reviewer.
+- Only its author or a lead withdraws a waiting change.
 - Only a lead who isn't the author lifts a hand-back, and only from a waiting change. Its history then says that they asked that person, and the others stay ruled out.
 - Only a lead says who is on the rota, changes a working week, marks someone as having left, or changes an absence or the time zone.
-- Nothing in a change's history is edited or removed, so asking again takes no hand-back out of it. That the lead's report still counts each one is only tested.
+- People only pause and resume themselves, and only for today. Nobody pauses while they're away, off the rota or on a day off.
+- Nobody pauses on more than two of any seven days in a row, even if a new time zone has moved the date back. A paused day is never removed.
 
-**Proved of the functions that decide** (src/dealing.stet, src/ledger.stet, src/access.stet, src/reviews.stet, src/pauses.stet, src/fairness.stet and src/privacy.stet):
-- Whenever the ledger saves a new reviewer, they're present and eligible at that moment. So for a medium or large change, they're only winding down if everyone who can take it is. Nobody else who is eligible is further below their share, or is tied and has waited longer. That goes by the day on the turn, which is only checked to be today. A wait is counted from the latest review that the person holds or has finished.
-- Moving reviews on and dealing them again leaves someone on leave exactly as far from their share as they were, provided that none of their open reviews was dealt on a day when they were away.
-- A deal changes the standing of nobody who isn't eligible, which includes someone who has no room for a delayed change, or is passed over for winding down. No change is dealt while an older one waits that someone could take.
-- The check on finishing, handing back and withdrawing lets through just those whom NOTES.md allows.
-- Asking again is refused just when the change isn't waiting, that person isn't ruled out by a hand-back, or the caller isn't a lead or wrote the change. It lifts the hand-back of the person and the change that were chosen, and no other.
-- The check on pausing lets through just those whom NOTES.md allows, and the date that's worked out for a refusal is the first that the limit allows. Its wording is only tested.
-- The days that the lead's report covers cut off no share, review, excused review or paused day in the chosen span. Adding them up, and counting hand-backs, are only tested.
-- One function alone opens an absence's note, and only for a lead or the person who is away. Its text makes no difference to what anyone else gets from the five queries that a teammate may call. A new query has to be added to that proof by hand.
+### Proved of today's code
+These are about particular functions, so new code could go around them (src/dealing.stet, src/ledger.stet, src/access.stet, src/reviews.stet, src/pauses.stet, src/fairness.stet and src/privacy.stet).
+- A review goes to someone who is present and eligible at that moment, and furthest below their share. An exact tie goes to whoever has waited longest since the latest review that they hold or have finished. With more than 22 reviewers, a division's tiny remainder can decide what should have been a tie.
+- No change is dealt while an older one waits that someone could take.
+- A deal changes nobody's standing unless they're eligible for it. That spares someone who has no room for a delayed change, or is passed over for winding down.
+- When someone's reviews move on at their leave, their standing stays the same, so long as none of those was dealt on a day when they were away.
+- Finishing, handing back, withdrawing and pausing are allowed to just those whom NOTES.md allows. The date that's worked out for a refused pause is the first that the limit allows.
+- Asking again is refused just when the change isn't waiting, that person isn't ruled out by a hand-back, or the caller isn't a lead or wrote the change. It lifts the hand-back that was chosen, and no other.
+- The lead's report starts early enough to cover every share, review, excused review and paused day in the chosen span, counting back from the report's last day. It's only tested that it ends today, leaves out what's older, and adds up its figures, including each hand-back.
+- An absence's note is only opened for a lead or the person whom it's saved for. Its text makes no difference to what anyone else gets from the five queries that a teammate may call. It's only tested that it's saved for the person who is away, and a new query has to be added to the proof by hand.
 
-**Where the proofs stop:**
-- They take the calendar's word for today's date and for when it ends, and trust Stet's store, accounts and jobs. The dates, the alarm going off, and a disabled account being marked as having left are only tested.
-- Those about shares and totals say that right books stay right. A new server's are proved right, and a new release checks the rows that it starts on. That check is proved to be enough for the shares. For the totals it's the store's own.
-- They don't say that a valid request is accepted in the end, or that an absence or a week is saved as the lead entered it. Those are tested.
-- They let a lead remove any teammate's row. It's only tested that this is refused for someone who has joined.
-- They judge one transaction at a time. They don't say that an author can't steer a review by several, or that someone's standing stays the same throughout their leave. A withdrawal, or an absence that's recorded late, can still change it.
-- The upgrade of older data is only tested.
+### Checked on every save, and not proved
+Every review went to whoever was due, and every division was among just those who were eligible, at the moment of that deal (src/turn_order.stet). This also covers the last tie-break, by invitation, and that deals are numbered in order and dated today.
 
-**Checked on every save, and not proved:** that every review which a transaction dealt went to whoever was due at that point, even if it bypassed the ledger (src/turn_order.stet). That covers the numbers and days of turns, the last tie-break, by invitation, and that a change was divided among just those who were eligible at that point, given who had room for it and who was winding down.
+### Where the proofs stop
+- They judge one save at a time. So they don't say that an author can't steer a review in several steps, or that someone's standing stays the same throughout their leave. A withdrawal, or anyone's absence that's recorded late, can still change it. REVIEWS.md has examples.
+- One save may deal several changes, and so fill someone's room for delayed ones. The rules on every save go by who can still take a change when that save ends.
+- They take today's date on trust, along with Stet's store, accounts and jobs. The dates, the alarm going off, and a disabled account being marked as having left are only tested. So is who may invite people or make someone a lead.
+- They say that shares and totals which are right stay right. A new server's are proved right. A new release checks those that it starts on, and for the shares that check is proved to be enough. The upgrade of older data is only tested.
+- They don't say that a valid request is saved in the end, or that an absence or a week is saved as the lead entered it. Those are tested.
+- They let a lead remove anyone from the team's records. It's only tested that this is refused for someone who has joined.
 
-**Only tested:** everything else. That includes simultaneous requests, crashes and lost replies, that each event, each hand-back's reason and the note on winding down gets into the history, that a hand-back and its pause are one step, a reviewer's next working day, that no mutation's reply gives away a note, who may see the chart or an email address, the mail, and all that the page shows. src/model.tests compares the server with a plain model over random histories, in which up to six people join, leave, go away, pause, are asked again, and change their weeks and the time zone. Some begin with a backlog, or with changes that everyone has handed back. src/state.tests breaks each rule on purpose, to see that it's refused.
+### Only tested
+Everything else is only tested, including:
+- simultaneous requests, crashes and lost replies
+- that each event gets into the history, with a hand-back's reason or the note on winding down
+- that someone who is asked again is the one who gets the change, and that a hand-back and its pause are one step
+- who may see the chart or an email address, and that no reply to a save gives away a note
+- a reviewer's next working day, the wording of refusals, the mail, and all that the page shows.
+
+src/model.tests compares the server with a plain model over random histories, in which up to six people join, leave, go away, pause, are asked again, and change their weeks and the time zone. Some begin with a backlog, or with changes that everyone has handed back. src/state.tests breaks each rule on purpose, to see that it's refused.
 
 ## Finding your way
 Start with src/fair.stet and src/dealing.stet. The code calls someone who is winding down a *reserve* for a medium or large change. src/calendar.stet says who is at work, src/ledger.stet keeps the books, src/access.stet says who may do what, src/rules.stet has what every save must obey, and src/routes.stet lists the files that the page calls. The page starts in site/src/app.stet.
