@@ -38,3 +38,39 @@ All of this was on the built server, apart from items 1 and 2 just above, which 
 - Data from the release before excused work (fb8e110), with mail still queued. It opened with the same figures and history.
 - 23 reviewers, 920 absences and 5,000 open changes. Entering a change took 0.05 s, or 0.35 s when they were all waiting. The slowest edit that I timed was an absence, at 3.8 s.
 - In Chromium, from 390 to 1920 pixels wide: double clicks, stale and canceled dialogs, long and odd text, bad addresses, and other languages. The ticket's two screen fixes hold.
+
+## 2027-01-08, second review, at 8fa5d2b
+I looked where the first review didn't. I found two small bugs, both in what a screen shows. I found no lost data, and no deal or figure that breaks NOTES.md's rules. The code hasn't changed since the first review, so its findings still stand.
+
+### Bugs
+**1. The desk gives the wrong end for leave that's recorded in two parts.**
+- *Input:* on January 8, record Bo as away on January 8 to 10, and again on January 11 to 17, as when a holiday follows an illness. Open his desk.
+- *Right answer:* he's away through January 17, and gathers no share and is dealt nothing until then.
+- *What it did:* it says "You're away through Jan 10, 2027. Until then you gather no share and aren't dealt reviews." So he's told that he's back a week early, and may think that the second part wasn't recorded.
+
+**2. Names that begin with an accented letter are sorted after Z.**
+- *Input:* Ann, Émile, Özlem and Zoe each enter a change. Under Changes, sort by Author.
+- *Right answer:* Ann, Émile, Özlem, Zoe, which is how People lists them.
+- *What it did:* Ann, Zoe, Émile, Özlem. The absence timeline and the "Who is away?" list have that order too.
+
+### For the owner to decide
+README.md or NOTES.md allows each of these, but each could hurt someone. Ann is the author, Bo and Cy review, and figures are share / taken / excused.
+
+1. **Someone can come back from leave to all of a colleague's open reviews.** Bo is away on days 1 to 5, and Cy from day 6. Ann enters ten large changes on day 1, and Cy still holds them when his leave begins. As day 6 begins, Bo is dealt all ten, with ten mails. The limit of three doesn't apply, since they never waited. Bo's standing is even, but it's the backlog that SPEC.md wants to spare him.
+2. **A change that has waited can be overtaken without limit.** Bo and Cy work Monday to Friday, and Ann enters seven small changes on Saturday. On Monday they get three each, and leave those open. That week they're dealt 20 newer changes, and finish them, while the seventh still has no reviewer.
+3. **An absence for the wrong person can't be undone, and they aren't told.** Bo and Cy each hold two large reviews from day 1. On day 2 the lead records Bo as away that day by mistake, and removes it at once. Cy now has all four, at 32 / 32 / 0, and Bo stays excused, at 16 / 0 / 16. Bo isn't mailed, so he may go on with reviews that are now Cy's.
+4. **A reviewer can get rid of a review with no reason, by withdrawing it.** Bo withdraws Ann's large change. He's back at 0 / 0 / 0, and the lead's report counts nothing against him. Ann is mailed, and has to enter it again.
+5. **The lead can't tell two people of one name apart when recording an absence.** Ann renames herself Cy, and "Who is away?" then offers "Cy" and "Cy". Picking the wrong one leads to item 3.
+6. **An absence that covers very many changes is slow to save, and is then refused.** With 20 reviewers and 10,000 changes on its days, editing just its note took 9 s, and nobody else can save meanwhile. With 20,000, the edit was refused for needing too much CPU time, though removing the absence worked. With 40,000, it couldn't be recorded. It would take a busy team and a very long leave, or a mistyped year.
+
+### What I tried
+The long histories and items 1 to 4 just above were scenes. The rest was on the built server.
+- 12 random histories of 800 steps and about ten months each, in 12 time zones, including some whose clocks change at midnight. I compared them with a model of my own, on every deal that a reply named, 70 refusals at the limit on pauses with their dates, and 699 reports over all four spans with their trend lines.
+- 40,000 finished changes among 20 people. The report took 0.2 s, a search 0.06 s and a restart 2.4 s.
+- Accounts: a lead inviting a pending lead or admin again, a disabled person's link, odd addresses, ADMIN_EMAIL set to a member's address, a new password, and being demoted or disabled with a screen open.
+- In Chromium: two leads editing one absence or week, rows that change under an open dialog, searching, filtering and paging Changes, odd links to code, signing in from a mail's link, two tabs, dark mode, and browsers far from the team's time zone.
+- Mail for titles with control characters, wrong or missing mail settings, DATA_THERE, plain HTTP on a local name, and entering a change while the server is down.
+- Data from the releases before working weeks (5370c47) and before asking again (03c6c7d), with a tab left open across the upgrade.
+- A second server on the same data, and a journal that's cut short, empty or damaged. Each was refused, or logged if only its last line was torn.
+
+I couldn't try README.md's Docker and backup steps, or the verifying in `stet release --verify`, since this toolchain lacks the tools for them.
