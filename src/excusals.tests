@@ -1,4 +1,4 @@
-// What happens to the books when a review moves on because its reviewer is away.
+// What happens to the books when a review moves on at its reviewer's leave, or just before it.
 import calls { Edit, Seen }
 import server/scenarios { wait }
 import ./absences
@@ -20,6 +20,39 @@ test "someone who was even when their leave began has nothing to make up" {
     expect books(team.bo) == "16 / 0 / 16" and books(team.cy) == "32 / 32 / 0"
     wait(96h)
     expect List.filled_by(4, _ => enter(team.ann, :small)) == ["bo", "cy", "bo", "cy"]
+  })
+}
+
+test "nor has someone whose reviews were handed back while they were winding down" {
+  play(() => {
+    team = new_team()
+    expect List.filled_by(4, _ => enter(team.ann, :large)) == ["bo", "cy", "bo", "cy"]
+    _ = away(team, team.bo_id, 2, 5)
+    expect team.bo.send(hand_back_turn(1, 1)).reviewer == "cy" and books(team.bo) == "16 / 8 / 8"
+    _ = team.lead.send(hand_back_turn(3, 3))
+    expect books(team.bo) == "16 / 0 / 16" and books(team.cy) == "32 / 32 / 0"
+    report = team.lead.send(Server.fairness.report(:all_time))
+    expect report.reviewers.map(it => it.handed_back) == [0, 2, 0]
+    wait(120h)
+    expect List.filled_by(4, _ => enter(team.ann, :small)) == ["bo", "cy", "bo", "cy"]
+  })
+}
+
+test "whether a hand-back is excused is judged as it's made" {
+  play(() => {
+    team = new_team()
+    expect List.filled_by(2, _ => enter(team.ann, :large)) == ["bo", "cy"]
+    _ = away(team, team.bo_id, 3, 5)
+    _ = team.bo.send(hand_back_turn(1, 1))
+    expect books(team.bo) == "8 / 0 / 0" and books(team.cy) == "8 / 16 / 0"
+    wait(24h)
+    leave = away(team, team.cy_id, 3, 5)
+    expect team.cy.send(hand_back_turn(2, 2)).reviewer == "bo"
+    expect books(team.bo) == "16 / 8 / 0" and books(team.cy) == "8 / 8 / 8"
+    team.lead.send(Server.absences.remove(Seen.of(leave)))
+    expect books(team.bo) == "16 / 8 / 0" and books(team.cy) == "8 / 8 / 8"
+    team.lead.send(Server.reviews.withdraw(2))
+    expect books(team.bo) == "4 / 0 / 0" and books(team.cy) == "4 / 8 / 0"
   })
 }
 
