@@ -67,6 +67,7 @@ data Model {
   turns: Int = 0,
   invitations: Int = 0,
   askings: Int = 0,
+  excused_hand_backs: Int = 0,
 }
 
 fn Model.today(self) -> Int { (@utc_hour + hours_ahead[@zone].1).floor_div(24) }
@@ -129,6 +130,17 @@ fn Model.held_by(self, person: Int) -> List<Int> {
 
 fn Model.backlog(self, person: Int) -> Int {
   @reviews(person).count(it => it.is_open and it.has_waited)
+}
+
+fn Model.hand_back(edit self, i: Int) {
+  person = @entries[i].reviewer.take() else panic("it has a reviewer")
+  @entries[i].declined.push(person)
+  @people[person].hand_backs += 1
+  if @is_winding_down(person) {
+    @entries[i].excused.push(person)
+    @entries[i].needs_cover = true
+    @excused_hand_backs += 1
+  }
 }
 
 fn Model.deal_all(edit self) {
@@ -227,13 +239,13 @@ fn Trial.enter_change(edit self) {
 fn Trial.act_on_change(edit self) {
   id = @model.entries.size - @dice.below(@reach)
   if id < 1 { return }
-  var entry = copy @model.entries[id - 1]
+  entry = copy @model.entries[id - 1]
   anyone = @pick(it => it is :active)
   caller = if entry.is_open and @dice.below(2) == 0 { entry.reviewer else anyone } else { anyone }
   is_reviewer = entry.is_open and entry.reviewer == caller
   match @dice.below(5) {
     0 | 1 => if @attempt(caller, Server.reviews.finish(id), is_reviewer, 403) {
-      entry.is_open = false
+      @model.entries[id - 1].is_open = false
     }
     2 | 3 => {
       stands_in =
@@ -253,9 +265,7 @@ fn Trial.act_on_change(edit self) {
 
       if is_accepted {
         if is_pausing { @model.people[caller].pauses[@model.today()] = true }
-        reviewer = entry.reviewer.take() else panic("it has a reviewer")
-        entry.declined.push(reviewer)
-        @model.people[reviewer].hand_backs += 1
+        @model.hand_back(id - 1)
       }
     }
     else => {
@@ -267,20 +277,17 @@ fn Trial.act_on_change(edit self) {
         }
 
       if @attempt(caller, Server.reviews.withdraw(id), may_withdraw, 403) {
-        entry = Entry { author: entry.author, sixtieths: 0, is_open: false }
+        @model.entries[id - 1] = Entry { author: entry.author, sixtieths: 0, is_open: false }
       }
     }
   }
-
-  @model.entries[id - 1] = entry
 }
 
 // If this entry has a reviewer, they hand it back.
 fn Trial.decline(edit self, i: Int) {
-  reviewer = @model.entries[i].reviewer.take() else return
+  reviewer = @model.entries[i].reviewer else return
   _ = @clients[reviewer].send(hand_back_turn(i + 1, @model.entries[i].turn))
-  @model.entries[i].declined.push(reviewer)
-  @model.people[reviewer].hand_backs += 1
+  @model.hand_back(i)
   @model.deal_all()
 }
 
@@ -329,6 +336,10 @@ fn are_free(leaves: [Leave], person: Int, first: Int, last: Int) -> Bool {
 fn Trial.record_leave(edit self) {
   person = @pick(it => it is not :uninvited)
   (first, last) = @pick_days()
+  @send_away(person, first, last)
+}
+
+fn Trial.send_away(edit self, person: Int, first: Int, last: Int) {
   recording = Server.absences.record(@model.people[person].id, details(first, last))
   if are_free(@model.leaves, person, first, last) {
     @model.leaves.push(Leave { person, first, last, saved: @admin().send(recording) })
@@ -532,12 +543,7 @@ test "the server works off a backlog as the plain model does" with scenarios {
   set_time_limit(10m)
   play(() => {
     var trial = Trial { ..Trial(each(1..=8)), reach: 20 }
-    for person in [1, 2] {
-      recording = Server.absences.record(trial.model.people[person].id, details(0, person - 1))
-      saved = trial.admin().send(recording)
-      trial.model.leaves.push(Leave { person, first: 0, last: person - 1, saved })
-    }
-
+    for person in [1, 2] { trial.send_away(person, 0, person - 1) }
     for _ in 0..14 { trial.enter_change() }
     trial.model.deal_all()
     var fullest = 0
@@ -568,5 +574,23 @@ test "the server asks people again as the plain model does" with scenarios {
     }
 
     expect trial.model.askings > 0
+  })
+}
+
+test "the server deals around someone's leave as the plain model does" with scenarios {
+  set_time_limit(10m)
+  play(() => {
+    var trial = Trial { ..Trial(each(1..=8)), reach: 16 }
+    trial.accept(3, trial.invite(3))
+    for _ in 0..16 { trial.enter_change() }
+    trial.model.deal_all()
+    for person in [1, 2] { trial.send_away(person, person, 3) }
+    for _ in 0..80 {
+      if trial.dice.below(2) == 0 { trial.act_on_change() } else { trial.take_step() }
+      trial.model.deal_all()
+      trial.expect_agreement()
+    }
+
+    expect trial.model.excused_hand_backs > 0
   })
 }

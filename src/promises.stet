@@ -177,6 +177,20 @@ pub spec fn is_overlooked(db: State, change_id: Int, day: Date) -> Bool {
   change.status is :waiting and any id: Text { is_able(db, id, change, day) }
 }
 
+// This can only be false just after midnight, until the alarm's job has run.
+pub spec fn is_all_settled(db: State, day: Date) -> Bool {
+  every change_id: Int {
+    not is_stranded(db, change_id, day) and not is_overlooked(db, change_id, day)
+  }
+}
+
+// Whether some change waits that this person could take, if they had room.
+pub spec fn is_awaited(db: State, id: Str, day: Date) -> Bool {
+  any change_id: Int {
+    db.changes.row(change_id) is some(it) and it.status is :waiting and is_available(db, id, it, day)
+  }
+}
+
 // Whether a change waits, and isn't yet marked as delayed.
 pub spec fn is_unmarked(db: State, change_id: Int) -> Bool {
   db.changes.row(change_id) is some(it) and it.status is :waiting and not it.is_delayed

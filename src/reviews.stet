@@ -61,6 +61,18 @@ export mutation hand_back(
   reason: Reason,
   should_pause: Bool = false,
 ) -> Dealt {
+  // Tidying up before leave puts nobody further from their share, or nearer to it. Only another deal
+  // could: one that's overdue, or one that has been waiting for the room that this makes.
+  spec day = calendar.day_at(old db.zone, (old tx).now)
+  claim if succeeds
+      and old db.changes.row(seen.value.id) is some(held)
+      and held.turn is some(it)
+      and promises.is_winding_down(old db.teammates, old db.absences, it.reviewer_id, day)
+      and promises.is_all_settled(old db, day)
+      and not (held.is_delayed and promises.is_awaited(old db, it.reviewer_id, day)) {
+    promises.standing(db, it.reviewer_id) == promises.standing(old db, it.reviewer_id)
+  }
+
   id = seen.value.id
   var change = access.change_for(db, user, id, :hand_back)
   seen.check_unchanged(Ticket(id, change), message: "This review has just been dealt again.")

@@ -129,11 +129,11 @@ pub fn reviews_move_for_a_cause(before: State, after: State, tx: Tx) -> Bool {
 }
 
 // Each excusal ends a round, so that the weight is divided once more. Nothing else does.
-pub fn leave_is_excused(before: State, after: State) -> Bool {
+pub fn leave_is_excused(before: State, after: State, tx: Tx) -> Bool {
   none_is_missed = after.changes.all_changes(before.changes, (id, was, now) => {
     change = now else return true
     earlier = was else return change.round == 0
-    due = excusal_due(after, earlier, change) else return change.round == earlier.round
+    due = excusal_due(after, earlier, change, tx.now) else return change.round == earlier.round
     change.round == earlier.round + 1 and after.excusals.get((id, earlier.round)) == due
   })
 
@@ -143,17 +143,19 @@ pub fn leave_is_excused(before: State, after: State) -> Bool {
   })
 }
 
-// This leaves out all the causes of a move but one, which is that its reviewer is away today.
-fn excusal_due(db: State, earlier: Change, change: Change) -> Excusal? {
+// This leaves out all the causes of a move but two: that its reviewer is away today, and that it was
+// handed back while they're winding down.
+fn excusal_due(db: State, earlier: Change, change: Change, now: Moment) -> Excusal? {
   turn = try earlier.turn
-  if change.turn == turn
-      or change.status is :withdrawn
-      or change.handed_back_by != earlier.handed_back_by
-      or db.teammates.get(turn.reviewer_id)?.has_left == true
-      or calendar.is_away(db, turn.reviewer_id, turn.day) {
-    return none
+  if change.turn == turn or change.status is :withdrawn { return none }
+  is_for_leave = if change.handed_back_by != earlier.handed_back_by {
+    calendar.leave_ahead(db, turn.reviewer_id, calendar.day_at(db.zone, now)) is not none
+  } else {
+    db.teammates.get(turn.reviewer_id)?.has_left != true
+      and not calendar.is_away(db, turn.reviewer_id, turn.day)
   }
 
+  if not is_for_leave { return none }
   Excusal { person_id: turn.reviewer_id, units: fair.weight(earlier.size), day: turn.day }
 }
 

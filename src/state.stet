@@ -203,8 +203,8 @@ pub State is saved_state.Stored {
     proved require moves
 
     excused = tx.keeps_rule(
-      "a review is excused just when leave moves it on",
-      rules.leave_is_excused(before, after),
+      "a review is excused just when leave moves it on, or it's handed back while winding down",
+      rules.leave_is_excused(before, after, tx),
     )
     proved require excused
 

@@ -3,6 +3,7 @@
 import ../share/week { Week }
 import ./change { Asking, Turn }
 import ./dealing
+import ./fair
 import ./ledger
 
 // Change 1 is Ann's, and is with Bo. Change 2 is hers too, and is waiting. Di is away, and
@@ -529,11 +530,13 @@ fn state_as_leave_begins() -> State {
   db
 }
 
-test "a review is excused just when leave moves it on" {
-  rule = "a review is excused just when leave moves it on"
+const wrongly_excused =
+  "a review is excused just when leave moves it on, or it's handed back while winding down"
+
+test "a review that isn't handed back is excused just when leave moves it on" {
   before = state_as_leave_begins()
   expect broken_from(before, "", db => dealing.settle(edit db, Moment.epoch())) is none
-  expect broken_from(before, "", db => force_reviewer(edit db, "bo")) == rule
+  expect broken_from(before, "", db => force_reviewer(edit db, "bo")) == wrongly_excused
   expect broken_from(before, "", db => {
     dealing.settle(edit db, Moment.epoch())
     _ = db.excusals.update((2, 0), it => {
@@ -543,10 +546,28 @@ test "a review is excused just when leave moves it on" {
         Excusal { ..it, day: just_today().first },
       )
     })
-  }) == rule
+  }) == wrongly_excused
 
   unearned = Excusal { person_id: "bo", units: 1, day: just_today().first }
-  expect broken_by("lea", db => ledger.excuse(edit db, (1, 0), unearned)) == rule
+  expect broken_by("lea", db => ledger.excuse(edit db, (1, 0), unearned)) == wrongly_excused
+}
+
+test "a hand-back is excused just if its reviewer is winding down, whoever makes it" {
+  (leaver, is_excused) = (each("bo", "cy", "lea"), each(true, false))
+  var before = sample_state()
+  start_winding_down(edit before, leaver)
+  broken = broken_from(before, each("bo", "lea"), db => {
+    hand_back(edit db)
+    if is_excused {
+      excusal = Excusal { person_id: "bo", units: fair.weight(:small), day: just_today().first }
+      ledger.excuse(edit db, (1, 0), excusal)
+      rewrite(edit db, 1, it => Change { ..it, round: 1 })
+    }
+
+    dealing.settle(edit db, Moment.epoch())
+  })
+
+  expect broken == if is_excused == (leaver == "bo") { none } else { wrongly_excused }
 }
 
 test "what's excused stays until its change is withdrawn" {
