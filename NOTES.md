@@ -1,7 +1,7 @@
 # Notes
 
 ## Open questions
-- May a lead ask someone again for a change that they wrote themselves? The ticket on asking again offers it to any lead, but that would let an author choose their reviewer, which SPEC.md forbids. So it's refused, and another lead has to ask. A team's only lead still has to withdraw their own change and enter it afresh.
+- Should someone who hands a review back while winding down be dealt another in its place? If they held three delayed changes, handing one back makes room, and no change may wait while someone can take it. So they're dealt the next one that's waiting, at once. If its weight is already divided, as after an ordinary hand-back, that deal moves their standing by its weight, in their favor. The hand-back itself moves nothing.
 
 ## Rules that always hold
 
@@ -30,6 +30,7 @@
 - A review stays with its reviewer unless it's handed back or withdrawn, or they're away, were away when it was dealt, or have left.
 - Nobody who is away or has left holds an open review, nobody holds one that was dealt while they were away, and no change waits while someone can take it. When a new day begins, that's put right at once, or as soon as the server is running again.
 - When a review that was dealt before someone's leave moves on because of it, they stay exactly as far from their share as they were.
+- Handing a review back while winding down leaves its reviewer exactly as far from their share as they were.
 - Nobody holds more than three open delayed changes.
 - An author never reviews their own change, and can't name its reviewer.
 - Two changes that arrive together are dealt one after the other, and the second sees the result of the first.
@@ -59,7 +60,7 @@
 - A link can't be entered again while a change with exactly that link is open.
 - A link that isn't safe to open, such as one with a user name in it, is shown as plain text.
 - If nobody can take a change, it waits, and is dealt as soon as someone can, oldest first. A change that has been left waiting is *delayed*, and stays so. Someone who holds three open delayed changes isn't eligible for another, so gathers no share from it. Other changes are dealt to them as usual.
-- When a review moves on because its reviewer is away, they're excused its weight. Nothing is excused for a hand-back, a disabled account, or a review that was dealt on a day when they're recorded as away. That's judged when it moves, and later edits to absences don't reopen it.
+- When a review moves on because its reviewer is away, they're excused its weight. So they are when it's handed back while they're winding down, by them or a lead, even if they're off the rota. That still needs a reason, rules them out, and counts as a hand-back in the report. Nothing is excused for any other hand-back, a disabled account, or a review that was dealt on a day when they're recorded as away. That's judged when it moves, and later edits to absences don't reopen it.
 - A change's weight is divided when it's first dealt, and once more when it's next dealt after being excused, among those who can take it that day. The earlier shares stay. Any other deal leaves the shares alone, unless absences have taken all those of the latest division, which is then made afresh.
 - An absence is whole days in the team's time zone, including its first and last. One person's absences can't overlap.
 - When someone's absence begins, however short it is, or their account is disabled, their open reviews are dealt again. Someone who is only taken off the rota keeps theirs.

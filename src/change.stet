@@ -91,7 +91,8 @@ pub type DivisionKey = (Int, Int)  // The change, and the round.
 // One person's part of one division, and the day that they gathered it.
 pub data Share { person_id: Text, units: Int, day: Date }
 
-// A review that moved on because its reviewer was away, and the day that it was dealt to them.
+// A review that moved on because its reviewer was away, or was handed back while they were winding
+// down, and the day that it was dealt to them.
 pub data Excusal { person_id: Text, units: Int, day: Date }
 
 pub data Event { at: Moment, what: Happening }

@@ -91,15 +91,28 @@ fn release_if_gone(edit db: State, id: Int, now: Moment, today: Date) {
 
   person_id = turn.reviewer_id
   has_left = db.teammates.get(person_id)?.has_left == true
+  is_excused = not has_left and not calendar.is_away(db, person_id, turn.day)
+  release(edit db, id, change, is_excused)
+  db.record(id, now, if has_left { :reviewer_left(person_id) } else { :reviewer_away(person_id) })
+}
+
+// Takes a review from its reviewer, and leaves it waiting. Excusing them begins a new round.
+pub fn release(edit db: State, id: Int, change: Change, is_excused: Bool) {
+  turn = change.turn else panic("only a review is released")
   var released = Change { ..change, status: :waiting, turn: none }
-  if not has_left and not calendar.is_away(db, person_id, turn.day) {
-    excusal = Excusal { person_id, units: fair.weight(change.size), day: turn.day }
+  if is_excused {
+    units = fair.weight(change.size)
+    excusal = Excusal { person_id: turn.reviewer_id, units, day: turn.day }
     ledger.excuse(edit db, (id, change.round), excusal)
     released.round += 1
   }
 
   ledger.save(edit db, id, released)
-  db.record(id, now, if has_left { :reviewer_left(person_id) } else { :reviewer_away(person_id) })
+}
+
+// Whether this review would be excused if it were handed back today.
+pub fn excuses_hand_back(db: State, change: Change, today: Date) -> Bool {
+  change.turn is some(turn) and calendar.leave_ahead(db, turn.reviewer_id, today) is not none
 }
 
 // An illness may only be recorded once it's over, so the day of the deal counts as well as today.

@@ -5,7 +5,10 @@ import ./absences
 import ./main { play }
 import ./people { invited }
 import ./reviews
-import ./team { Team, away, books, enter, hand_back_turn, in_march, new_team, reviewing }
+import ./team {
+  Team, ask_again, away, books, enter, hand_back_and_pause, hand_back_turn, in_march, new_team,
+  pause, reviewing, works,
+}
 import ./fairness
 
 with scenarios
@@ -56,6 +59,51 @@ test "whether a hand-back is excused is judged as it's made" {
   })
 }
 
+test "a hand-back is excused on the days off before leave too, and with a pause" {
+  play(() => {
+    team = new_team()
+    works(team, team.bo_id, :monday, :friday)
+    expect enter(team.ann, :large) == "bo"
+    _ = away(team, team.bo_id, 8, 12)
+    (day, handing_back) =
+      each((4, hand_back_turn(1, 1)), (5, hand_back_and_pause(1, 1)), (7, hand_back_turn(1, 1)))
+    wait(24h * (day - 1))
+    _ = team.bo.send(handing_back)
+    expect books(team.bo) == if day == 4 { "4 / 0 / 0" } else { "4 / 0 / 8" }
+  })
+}
+
+test "an excused hand-back rules its reviewer out, and is divided when they're asked again" {
+  play(() => {
+    team = new_team()
+    expect enter(team.ann, :large) == "bo"
+    team.lead.send(Server.people.set_on_rota(team.cy_id, false))
+    _ = away(team, team.bo_id, 2, 5)
+    expect team.bo.send(hand_back_turn(1, 1)).reviewer is none and books(team.bo) == "4 / 0 / 8"
+    expect ask_again(team, team.bo_id) == "bo" and books(team.bo) == "12 / 8 / 8"
+  })
+}
+
+// NOTES.md has this as an open question.
+test "the room that an excused hand-back makes is still filled, as a deal of its own" {
+  play(() => {
+    team = new_team()
+    _ = away(team, team.bo_id, 1, 1)
+    expect enter(team.ann, :small) == "cy"
+    pause(team.cy)
+    for _ in 0..3 { expect enter(team.ann, :small) == "nobody" }
+    team.lead.send(Server.people.set_on_rota(team.cy_id, false))
+    wait(24h)
+    expect reviewing(team.bo) == [2, 3, 4] and books(team.bo) == "3 / 3 / 0"
+    team.lead.send(Server.people.set_on_rota(team.bo_id, false))
+    _ = team.cy.send(hand_back_turn(1, 1))
+    team.lead.send(Server.people.set_on_rota(team.bo_id, true))
+    _ = away(team, team.bo_id, 3, 5)
+    _ = team.bo.send(hand_back_turn(2, 2))
+    expect reviewing(team.bo) == [1, 3, 4] and books(team.bo) == "3 / 3 / 1"
+  })
+}
+
 test "withdrawing a change takes back all its shares, and all that was excused for it" {
   play(() => {
     team = new_team()
@@ -78,18 +126,19 @@ test "nothing is excused for a review that was dealt during an absence, even if 
   })
 }
 
-test "nothing is excused for a hand-back or a disabled account" {
+test "nothing is excused for a hand-back before winding down, or for a disabled account" {
   play(() => {
     team = new_team()
     _ = enter(team.ann, :large)
-    _ = away(team, team.bo_id, 2, 5)
     if each(true, false) {
+      _ = away(team, team.bo_id, 3, 5)
       _ = team.bo.send(hand_back_turn(1, 1))
     } else {
+      _ = away(team, team.bo_id, 2, 5)
       team.lead.send(Server.people.set_disabled(team.bo_id, true))
     }
 
-    wait(24h)
+    wait(48h)
     report = team.lead.send(Server.fairness.report(:all_time))
     expect report.reviewers.map(it => it.shortfall) == [0.0, 4.0, -4.0]
   })

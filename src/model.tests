@@ -585,6 +585,7 @@ test "the server deals around someone's leave as the plain model does" with scen
     for _ in 0..16 { trial.enter_change() }
     trial.model.deal_all()
     for person in [1, 2] { trial.send_away(person, person, 3) }
+    for i in 0..6 { trial.decline(i) }
     for _ in 0..80 {
       if trial.dice.below(2) == 0 { trial.act_on_change() } else { trial.take_step() }
       trial.model.deal_all()

@@ -187,7 +187,9 @@ pub spec fn is_all_settled(db: State, day: Date) -> Bool {
 // Whether some change waits that this person could take, if they had room.
 pub spec fn is_awaited(db: State, id: Str, day: Date) -> Bool {
   any change_id: Int {
-    db.changes.row(change_id) is some(it) and it.status is :waiting and is_available(db, id, it, day)
+    db.changes.row(change_id) is some(it)
+      and it.status is :waiting
+      and is_available(db, id, it, day)
   }
 }
 

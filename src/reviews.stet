@@ -61,8 +61,8 @@ export mutation hand_back(
   reason: Reason,
   should_pause: Bool = false,
 ) -> Dealt {
-  // Tidying up before leave puts nobody further from their share, or nearer to it. Only another deal
-  // could: one that's overdue, or one that has been waiting for the room that this makes.
+  // Tidying up before leave puts nobody further from their share, or nearer to it. Only another
+  // deal could: one that's overdue, or one that has been waiting for the room that this makes.
   spec day = calendar.day_at(old db.zone, (old tx).now)
   claim if succeeds
       and old db.changes.row(seen.value.id) is some(held)
@@ -76,17 +76,19 @@ export mutation hand_back(
   id = seen.value.id
   var change = access.change_for(db, user, id, :hand_back)
   seen.check_unchanged(Ticket(id, change), message: "This review has just been dealt again.")
+  today = calendar.day_at(db.zone, tx.now)
   if should_pause {
     if not access.may_pause_with(user, change) {
       fail calls.forbidden("You can only pause yourself.")
     }
 
-    pauses.begin(edit db, tx.user_id, calendar.day_at(db.zone, tx.now))
+    pauses.begin(edit db, tx.user_id, today)
   }
 
   reviewer_id = change.reviewer_id() else panic("a change with no reviewer is refused")
   change.handed_back_by.push(reviewer_id)
-  ledger.save(edit db, id, Change { ..change, status: :waiting, turn: none })
+  is_excused = dealing.excuses_hand_back(db, change, today)
+  dealing.release(edit db, id, change, is_excused)
   db.record(id, tx.now, :handed_back(HandBack { reviewer_id, by_id: user.id, reason }))
   dealing.settle(edit db, tx.now)
   Dealt(db, id)

@@ -143,8 +143,8 @@ pub fn leave_is_excused(before: State, after: State, tx: Tx) -> Bool {
   })
 }
 
-// This leaves out all the causes of a move but two: that its reviewer is away today, and that it was
-// handed back while they're winding down.
+// This leaves out all the causes of a move but two: that its reviewer is away today, and that it
+// was handed back while they're winding down.
 fn excusal_due(db: State, earlier: Change, change: Change, now: Moment) -> Excusal? {
   turn = try earlier.turn
   if change.turn == turn or change.status is :withdrawn { return none }
