@@ -60,7 +60,7 @@
 - A link can't be entered again while a change with exactly that link is open.
 - A link that isn't safe to open, such as one with a user name in it, is shown as plain text.
 - If nobody can take a change, it waits, and is dealt as soon as someone can, oldest first. A change that has been left waiting is *delayed*, and stays so. Someone who holds three open delayed changes isn't eligible for another, so gathers no share from it. Other changes are dealt to them as usual.
-- When a review moves on because its reviewer is away, they're excused its weight. So they are when it's handed back while they're winding down, by them or a lead, even if they're off the rota. That still needs a reason, rules them out, and counts as a hand-back in the report. Nothing is excused for any other hand-back, a disabled account, or a review that was dealt on a day when they're recorded as away. That's judged when it moves, and later edits to absences don't reopen it.
+- When a review moves on because its reviewer is away, they're excused its weight. So they are when it's handed back while they're winding down, by them or a lead, even if they're off the rota. That still needs a reason, rules them out, and counts as a hand-back in the report. The dialog says so if a hand-back will be excused. Nothing is excused for any other hand-back, a disabled account, or a review that was dealt on a day when they're recorded as away. That's judged when it moves, and later edits to absences don't reopen it.
 - A change's weight is divided when it's first dealt, and once more when it's next dealt after being excused, among those who can take it that day. The earlier shares stay. Any other deal leaves the shares alone, unless absences have taken all those of the latest division, which is then made afresh.
 - An absence is whole days in the team's time zone, including its first and last. One person's absences can't overlap.
 - When someone's absence begins, however short it is, or their account is disabled, their open reviews are dealt again. Someone who is only taken off the rota keeps theirs.

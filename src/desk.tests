@@ -2,7 +2,7 @@ import test_tabs { BrowserTab, css }
 import server/scenarios { becomes_true, wait }
 import ./main { play }
 import ./people
-import ./team { away, enter, figures, hand_back_turn, new_team, pause, reviewing, works }
+import ./team { away, books, enter, figures, hand_back_turn, new_team, pause, reviewing, works }
 
 with scenarios, test_tabs
 
@@ -192,6 +192,33 @@ test "someone pauses and resumes at their desk, until the limit says when they n
     later = team.bo.open_tab("/")
     expect later.screen().contains("You can pause again on Mar 8, 2027.")
     expect not later.is_visible("Pause for today")
+  })
+}
+
+test "the hand-back dialog says that a review will be excused just when it then is" {
+  play(() => {
+    team = new_team()
+    _ = enter(team.ann, :large, title: "Fix")
+    (person, address) =
+      each((copy team.bo, "/"), (copy team.bo, "/changes/1"), (copy team.lead, "/changes/1"))
+    tab = person.open_tab(address)
+    tab.click("Hand back Fix")
+    tab.type("Reason", "I won't get to it")
+
+    // The dialog keeps up while it's open.
+    (leaver_id, first) = each((copy team.bo_id, 2), (copy team.bo_id, 3), (copy team.cy_id, 2))
+    _ = away(team, leaver_id, first, 5)
+    wait(5s)
+    told = tab.texts(css("dialog .alert"))
+    tab.click("Hand it back")
+    if leaver_id == team.bo_id and first == 2 {
+      expect books(team.bo) == "4 / 0 / 8"
+        and told == [
+          "bo is winding down before leave, so this review will be excused. Handing it back leaves nothing to make up.",
+        ]
+    } else {
+      expect books(team.bo) == "4 / 0 / 0" and told == []
+    }
   })
 }
 

@@ -25,7 +25,8 @@ pub data Story {
   summary: Summary,
   waits_for_room: Bool,
   day_off: DayOff?,
-  offers_pause: Bool,         // with a hand-back
+  offers_pause: Bool,  // with a hand-back
+  excuses_hand_back: Bool,
   ruled_out: List<RuledOut>,  // This is empty unless the change is waiting.
   who_can_ask: Text?,         // for someone who can't ask them again themselves
   steps: List<Step>,
@@ -51,6 +52,7 @@ export query of_change(user: User, db: State, now: Now, id: Int) -> Story {
     waits_for_room,
     day_off: reviewers_day_off(db, change, today),
     offers_pause,
+    excuses_hand_back: dealing.excuses_hand_back(db, change, today),
     ruled_out: ruled_out(db, change),
     who_can_ask: access.who_can_ask_again(user, change),
     steps,

@@ -9,7 +9,7 @@ import ../../src/summary { Summary }
 import ./change_parts { CodeLink }
 import ./layout { DialogButtons }
 
-pub view ChangeActions(change: Summary, offers_pause: Bool) {
+pub view ChangeActions(change: Summary, offers_pause: Bool, excuses_hand_back: Bool) {
   <div class="row actions">
     <CodeLink change={change}/>
     if change.allowed.has(:withdraw) { <WithdrawButton change={change}/> }
@@ -17,7 +17,7 @@ pub view ChangeActions(change: Summary, offers_pause: Bool) {
       <small class="muted withdrawal-hint">"To withdraw it, ask {people}."</small>
     }
     if change.allowed.has(:hand_back) {
-      <HandBackButton change={change} offers_pause={offers_pause}/>
+      <HandBackButton change={change} offers_pause={offers_pause} is_excused={excuses_hand_back}/>
     }
     if change.allowed.has(:finish) {
       <button aria-label="Finish {change.title}" on.click={await finish(change.id)}>
@@ -74,7 +74,7 @@ view WithdrawButton(change: Summary) {
   </button>
 }
 
-view HandBackButton(change: Summary, offers_pause: Bool) {
+view HandBackButton(change: Summary, offers_pause: Bool, is_excused: Bool) {
   live decision = calls.deciding_on(change.ticket)
   var is_asking = false
 
@@ -103,6 +103,11 @@ view HandBackButton(change: Summary, offers_pause: Bool) {
         <p class="muted">
           "It goes to the next in line, and stops counting as {change.reviewer else ""}'s work."
         </p>
+        if is_excused {
+          <p class="alert">
+            "{change.reviewer else ""} is winding down before leave, so this review will be excused. Handing it back leaves nothing to make up."
+          </p>
+        }
         <label>
           "Reason"
           <textarea

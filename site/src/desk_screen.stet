@@ -80,6 +80,7 @@ view ChangeList(changes: [Summary], is_own: Bool, mine: Desk, empty: Str) {
           waits_for_room={mine.waiting_for_room.has(change.id)}
           day_off={mine.days_off.get(change.id)}
           offers_pause={not is_own and mine.pause_refusal is none and not mine.is_paused}
+          excuses_hand_back={not is_own and mine.leave_ahead is not none}
         />
       }
     </ul>
@@ -92,6 +93,7 @@ view ChangeRow(
   waits_for_room: Bool,
   day_off: DayOff?,
   offers_pause: Bool,
+  excuses_hand_back: Bool,
 ) {
   <li class="change" tabindex="-1">
     <SizeBadge size={change.size}/>
@@ -117,6 +119,6 @@ view ChangeRow(
         <small class="day-off"><DayOffNote change={change} day_off={it}/></small>
       }
     </div>
-    <ChangeActions change={change} offers_pause={offers_pause}/>
+    <ChangeActions change={change} offers_pause={offers_pause} excuses_hand_back={excuses_hand_back}/>
   </li>
 }
