@@ -1,4 +1,4 @@
-// Changes that have had to wait, and how many of them one person is dealt.
+// Changes that have had to wait or to move on, and how many of them one person is dealt.
 import tasks
 import test_tabs { css }
 import server/scenarios { wait }
@@ -6,6 +6,8 @@ import ./main { play }
 import ./people
 import ./reviews
 import ./team { Team, away, books, enter, hand_back_turn, new_team, reviewing }
+import ./desk
+import ./fairness
 
 with scenarios, test_tabs
 
@@ -55,6 +57,56 @@ test "a change stays delayed when it moves on, and one that has never waited isn
     expect reviewing(team.cy) == [4, 5, 6]
     team.cy.send(Server.reviews.finish(5))
     expect reviewing(team.cy) == [1, 4, 6]
+  })
+}
+
+// Cy's leave has just begun, with ten large reviews still open. It's March 6, and Bo is back.
+pub fn team_after_cy_went() -> Team {
+  team = new_team()
+  _ = away(team, team.bo_id, 1, 5)
+  _ = away(team, team.cy_id, 6, 10)
+  for _ in 0..10 { expect enter(team.ann, :large) == "cy" }
+  wait(120h)
+  team
+}
+
+test "someone who returns as a colleague's leave begins gets three of their reviews" {
+  play(() => {
+    team = team_after_cy_went()
+    expect reviewing(team.bo) == [1, 2, 3]
+    expect team.ann.send(Server.desk.mine()).waiting_for_room == Set.of([4, 5, 6, 7, 8, 9, 10])
+    expect books(team.bo) == "24 / 24 / 0" and books(team.cy) == "80 / 0 / 80"
+    team.bo.send(Server.reviews.finish(1))
+    expect reviewing(team.bo) == [2, 3, 4]
+    expect enter(team.ann, :small) == "bo" and books(team.bo) == "33 / 33 / 0"
+    wait(120h)
+    expect reviewing(team.cy) == [5, 6, 7] and books(team.cy) == "104 / 24 / 80"
+  })
+}
+
+test "so does someone whose colleague's account is disabled, and nothing is excused" {
+  play(() => {
+    team = new_team()
+    _ = away(team, team.bo_id, 1, 1)
+    for _ in 0..5 { expect enter(team.ann, :medium) == "cy" }
+    wait(24h)
+    team.lead.send(Server.people.set_disabled(team.cy_id, true))
+    expect reviewing(team.bo) == [1, 2, 3] and books(team.bo) == "0 / 9 / 0"
+    expect team.ann.send(Server.desk.mine()).waiting_for_room == Set.of([4, 5])
+    expect team.lead.send(Server.fairness.report(:all_time)).reviewers.all(it => it.excused == 0.0)
+  })
+}
+
+test "a colleague's hand-backs are limited to three just if they're excused" {
+  play(() => {
+    team = new_team()
+    _ = away(team, team.bo_id, 1, 1)
+    for _ in 0..5 { expect enter(team.ann, :medium) == "cy" }
+    wait(24h)
+    is_winding_down = each(true, false)
+    _ = away(team, team.cy_id, if is_winding_down { 3 } else { 4 }, 5)
+    for id in 1..=5 { _ = team.cy.send(hand_back_turn(id, id)) }
+    expect reviewing(team.bo).size == if is_winding_down { 3 } else { 5 }
   })
 }
 
