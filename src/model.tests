@@ -50,7 +50,7 @@ data Entry {
   splits: List<Split> = [],
   excused: List<Int> = [],
   needs_cover: Bool = false,
-  has_waited: Bool = false,
+  is_delayed: Bool = false,
 }
 
 data Split { among: List<Int>, day: Int }
@@ -129,7 +129,7 @@ fn Model.held_by(self, person: Int) -> List<Int> {
 }
 
 fn Model.backlog(self, person: Int) -> Int {
-  @reviews(person).count(it => it.is_open and it.has_waited)
+  @reviews(person).count(it => it.is_open and it.is_delayed)
 }
 
 fn Model.hand_back(edit self, i: Int) {
@@ -139,6 +139,7 @@ fn Model.hand_back(edit self, i: Int) {
   if @is_winding_down(person) {
     @entries[i].excused.push(person)
     @entries[i].needs_cover = true
+    @entries[i].is_delayed = true
     @excused_hand_backs += 1
   }
 }
@@ -149,6 +150,7 @@ fn Model.deal_all(edit self) {
     may_keep = @is_here(person) and not @is_away(person, @entries[i].dealt_on)
     if not @entries[i].is_open or may_keep { continue }
     @entries[i].reviewer = none
+    @entries[i].is_delayed = true
     if @people[person].account is :active and not @is_away(person, @entries[i].dealt_on) {
       @entries[i].excused.push(person)
       @entries[i].needs_cover = true
@@ -164,13 +166,13 @@ fn Model.deal(edit self, i: Int) {
   var entry = copy @entries[i]
   present = everyone.filter(it => @is_at_work(it) and not @is_paused(it))
   willing = present.filter(it => it != entry.author and not entry.declined.has(it))
-  var able = willing.filter(it => not entry.has_waited or @backlog(it) < 3)
+  var able = willing.filter(it => not entry.is_delayed or @backlog(it) < 3)
   if entry.sixtieths > 60 and able.any(it => not @is_winding_down(it)) {
     able.retain(it => not @is_winding_down(it))
   }
 
   if able.is_empty() {
-    @entries[i].has_waited = true
+    @entries[i].is_delayed = true
     return
   }
 

@@ -216,10 +216,13 @@ pub fn alarm_is_set(before: State, after: State, tx: Tx) -> Bool {
   is_undisturbed or alarm == calendar.end_of(after.zone, calendar.day_at(after.zone, tx.now))
 }
 
-pub fn waiting_makes_a_delay(before: State, after: State, tx: Tx) -> Bool {
+pub fn delays_have_a_cause(before: State, after: State, tx: Tx) -> Bool {
   after.changes.all_changes(before.changes, (_, was, now) => {
     change = now else return true
-    if was?.is_delayed == true { return change.is_delayed }
+    if was is some(earlier) and (earlier.is_delayed or is_displaced(after, earlier, change, tx.now)) {
+      return change.is_delayed
+    }
+
     if change.status is not :waiting { return not change.is_delayed }
     today = calendar.day_at(after.zone, tx.now)
     change.is_delayed
@@ -227,6 +230,15 @@ pub fn waiting_makes_a_delay(before: State, after: State, tx: Tx) -> Bool {
         .keys()
         .any(id => dealing.could_take_with_room(after, id, change, today))
   })
+}
+
+// Whether a review has left its reviewer, other than by a withdrawal or an unexcused hand-back.
+fn is_displaced(db: State, earlier: Change, change: Change, now: Moment) -> Bool {
+  if earlier.turn is none or change.turn == earlier.turn or change.status is :withdrawn {
+    return false
+  }
+
+  change.handed_back_by == earlier.handed_back_by or excusal_due(db, earlier, change, now) is not none
 }
 
 // This doesn't go through `can_take` or its limit, so that one mistake there couldn't hide it.

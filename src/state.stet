@@ -223,8 +223,8 @@ pub State is saved_state.Stored {
     proved require settled
 
     delays = tx.keeps_rule(
-      "a change is delayed once nobody can take it, and stays so",
-      rules.waiting_makes_a_delay(before, after, tx),
+      "a change is delayed once nobody can take it or its reviewer goes, and stays so",
+      rules.delays_have_a_cause(before, after, tx),
     )
     proved require delays
 

@@ -552,18 +552,20 @@ test "a review that isn't handed back is excused just when leave moves it on" {
   expect broken_by("lea", db => ledger.excuse(edit db, (1, 0), unearned)) == wrongly_excused
 }
 
+fn hand_back_as(edit db: State, is_excused: Bool) {
+  hand_back(edit db)
+  if not is_excused { return }
+  excusal = Excusal { person_id: "bo", units: fair.weight(:small), day: just_today().first }
+  ledger.excuse(edit db, (1, 0), excusal)
+  rewrite(edit db, 1, it => Change { ..it, round: 1, is_delayed: true })
+}
+
 test "a hand-back is excused just if its reviewer is winding down, whoever makes it" {
   (leaver, is_excused) = (each("bo", "cy", "lea"), each(true, false))
   var before = sample_state()
   start_winding_down(edit before, leaver)
   broken = broken_from(before, each("bo", "lea"), db => {
-    hand_back(edit db)
-    if is_excused {
-      excusal = Excusal { person_id: "bo", units: fair.weight(:small), day: just_today().first }
-      ledger.excuse(edit db, (1, 0), excusal)
-      rewrite(edit db, 1, it => Change { ..it, round: 1 })
-    }
-
+    hand_back_as(edit db, is_excused)
     dealing.settle(edit db, Moment.epoch())
   })
 
@@ -597,19 +599,41 @@ fn state_with_backlog() -> State {
   db
 }
 
+const wrongly_delayed =
+  "a change is delayed once nobody can take it or its reviewer goes, and stays so"
+
 test "a change is delayed once nobody can take it, and stays so" {
-  rule = "a change is delayed once nobody can take it, and stays so"
   before = state_with_backlog()
   expect broken_from(before, "lea", db => {
     for id in ["ann", "bo"] { set_on_rota(edit db, id, false) }
     db.changes.insert(7, change_by("lea"))
-  }) == rule
+  }) == wrongly_delayed
 
-  expect broken_from(before, "ann", db => db.changes.insert(7, delayed_change())) == rule
+  expect broken_from(before, "ann", db => db.changes.insert(7, delayed_change())) == wrongly_delayed
   expect broken_from(before, "lea", db => {
     rewrite(edit db, each(1, 3), it => Change { ..it, is_delayed: not it.is_delayed })
     dealing.settle(edit db, Moment.epoch())
-  }) == rule
+  }) == wrongly_delayed
+}
+
+test "a review that's dealt again at once is delayed, unless that's for an unexcused hand-back" {
+  (upheaval, is_winding_down) = (each(Upheaval.hand_back, :absence, :departure), each(true, false))
+  var before = sample_state()
+  if is_winding_down { start_winding_down(edit before, "bo") }
+  is_delayed = each(true, false)
+  broken = broken_from(before, "lea", db => {
+    if upheaval is :hand_back {
+      hand_back_as(edit db, is_winding_down)
+    } else {
+      cause(edit db, upheaval)
+    }
+
+    dealing.settle(edit db, Moment.epoch())
+    rewrite(edit db, 1, it => Change { ..it, is_delayed })
+  })
+
+  is_due = upheaval is not :hand_back or is_winding_down
+  expect broken == if is_delayed == is_due { none } else { wrongly_delayed }
 }
 
 test "nobody holds more than three open delayed changes" {
