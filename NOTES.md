@@ -31,7 +31,7 @@
 - Nobody who is away or has left holds an open review, nobody holds one that was dealt while they were away, and no change waits while someone can take it. When a new day begins, that's put right at once, or as soon as the server is running again.
 - When a review that was dealt before someone's leave moves on because of it, they stay exactly as far from their share as they were.
 - Handing a review back while winding down leaves its reviewer exactly as far from their share as they were.
-- Nobody holds more than three open delayed changes.
+- Nobody holds more than three open delayed changes, including those that came from an absent colleague.
 - An author never reviews their own change, and can't name its reviewer.
 - Two changes that arrive together are dealt one after the other, and the second sees the result of the first.
 - Each person's totals are the sums of their shares, of the reviews that they hold or have finished, and of those that they've been excused.
@@ -59,11 +59,12 @@
 - A change can't be edited, since swapping two titles would swap their reviewers. It has to be withdrawn and entered again. Withdrawing takes back all its shares, and all that was excused for it, so it goes to the same person if nothing else has happened.
 - A link can't be entered again while a change with exactly that link is open.
 - A link that isn't safe to open, such as one with a user name in it, is shown as plain text.
-- If nobody can take a change, it waits, and is dealt as soon as someone can, oldest first. A change that has been left waiting is *delayed*, and stays so. Someone who holds three open delayed changes isn't eligible for another, so gathers no share from it. Other changes are dealt to them as usual.
+- If nobody can take a change, it waits, and is dealt as soon as someone can, oldest first.
+- A change becomes *delayed* when it's left waiting, or leaves its reviewer because of an absence or a disabled account, or by an excused hand-back. That applies from its very next deal, and it stays so. Someone who holds three open delayed changes isn't eligible for another, so gathers no share from it. Other changes are dealt to them as usual.
 - When a review moves on because its reviewer is away, they're excused its weight. So they are when it's handed back while they're winding down, by them or a lead, even if they're off the rota. That still needs a reason, rules them out, and counts as a hand-back in the report. The dialog says so if a hand-back will be excused. Nothing is excused for any other hand-back, a disabled account, or a review that was dealt on a day when they're recorded as away. That's judged when it moves, and later edits to absences don't reopen it.
 - A change's weight is divided when it's first dealt, and once more when it's next dealt after being excused, among those who can take it that day. The earlier shares stay. Any other deal leaves the shares alone, unless absences have taken all those of the latest division, which is then made afresh.
 - An absence is whole days in the team's time zone, including its first and last. One person's absences can't overlap.
-- When someone's absence begins, however short it is, or their account is disabled, their open reviews are dealt again. Someone who is only taken off the rota keeps theirs.
+- When someone's absence begins, however short it is, or their account is disabled, their open reviews are dealt again, as soon as someone has room. Someone who is only taken off the rota keeps theirs.
 - An absence may be recorded late. The share that its person gathered on those days goes to the others who shared each change, or is dropped if there were none. Open reviews that they were dealt on those days are dealt again, even if they're back, and return to them only in their turn. They keep the credit for what they finished.
 - Shortening or removing an absence puts back any share that recording it took away, unless that division has been made afresh since. It gives none for changes that were dealt while it stood, and brings back no review that someone else now has.
 - The lead's report counts a review, taken or excused, on the day that it was dealt, so a short span leaves out older ones, even if they're still open.

@@ -1,2 +1,3 @@
-// How many open changes that have had to wait one person may hold.
+// How many open delayed changes one person may hold. Those have had to wait, or have come from a
+// reviewer who went.
 pub const max_delayed = 3

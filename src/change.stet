@@ -31,7 +31,7 @@ pub data Change {
   turn: Turn? = none,
   handed_back_by: List<Text> = [],  // apart from those who have been asked again since
   round: Int = 0,
-  is_delayed: Bool = false,  // whether it has ever been left waiting
+  is_delayed: Bool = false,  // whether it has ever had to wait, or to move on as its reviewer went
 } where (turn is not none) == (status is :in_review | :finished)
 
 pub Change is store.Row {

@@ -76,7 +76,8 @@ pub fn settle(edit db: State, now: Moment) {
 
 pub fn settle_at_alarm(edit db: State, edit tx: Tx, _name: Str) { settle(edit db, tx.now) }
 
-// Nobody should come back to a pile of reviews, or have an author wait until they do.
+// Nobody should come back to a pile of reviews, or have an author wait until they do. The change is
+// delayed, so that the pile doesn't just pass to a colleague.
 fn release_if_gone(edit db: State, id: Int, now: Moment, today: Date) {
   proved require db.changes.row(id) is some(it) and it.is_open()
   claim has_only_dealt(old db, db, today)
@@ -92,7 +93,7 @@ fn release_if_gone(edit db: State, id: Int, now: Moment, today: Date) {
   person_id = turn.reviewer_id
   has_left = db.teammates.get(person_id)?.has_left == true
   is_excused = not has_left and not calendar.is_away(db, person_id, turn.day)
-  release(edit db, id, change, is_excused)
+  release(edit db, id, Change { ..change, is_delayed: true }, is_excused)
   db.record(id, now, if has_left { :reviewer_left(person_id) } else { :reviewer_away(person_id) })
 }
 

@@ -46,11 +46,12 @@ test "a withdrawal or a hand-back makes room too" {
   })
 }
 
-test "a change stays delayed when it moves on, and one that has never waited isn't limited" {
+test "a change stays delayed when it moves on, and one that isn't delayed isn't limited" {
   play(() => {
     team = team_with_backlog()
     expect enter(team.ann, :small) == "bo"
     wait(24h)
+    expect team.bo.send(hand_back_turn(11, 4)).reviewer == "cy"
     team.lead.send(Server.people.set_disabled(team.bo_id, true))
     expect reviewing(team.cy) == [4, 5, 6, 11]
     team.cy.send(Server.reviews.finish(11))

@@ -88,6 +88,7 @@ export mutation hand_back(
   reviewer_id = change.reviewer_id() else panic("a change with no reviewer is refused")
   change.handed_back_by.push(reviewer_id)
   is_excused = dealing.excuses_hand_back(db, change, today)
+  if is_excused { change.is_delayed = true }
   dealing.release(edit db, id, change, is_excused)
   db.record(id, tx.now, :handed_back(HandBack { reviewer_id, by_id: user.id, reason }))
   dealing.settle(edit db, tx.now)

@@ -219,7 +219,8 @@ pub fn alarm_is_set(before: State, after: State, tx: Tx) -> Bool {
 pub fn delays_have_a_cause(before: State, after: State, tx: Tx) -> Bool {
   after.changes.all_changes(before.changes, (_, was, now) => {
     change = now else return true
-    if was is some(earlier) and (earlier.is_delayed or is_displaced(after, earlier, change, tx.now)) {
+    if was is some(earlier)
+        and (earlier.is_delayed or is_displaced(after, earlier, change, tx.now)) {
       return change.is_delayed
     }
 
@@ -238,7 +239,8 @@ fn is_displaced(db: State, earlier: Change, change: Change, now: Moment) -> Bool
     return false
   }
 
-  change.handed_back_by == earlier.handed_back_by or excusal_due(db, earlier, change, now) is not none
+  change.handed_back_by == earlier.handed_back_by
+    or excusal_due(db, earlier, change, now) is not none
 }
 
 // This doesn't go through `can_take` or its limit, so that one mistake there couldn't hide it.

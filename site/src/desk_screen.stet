@@ -119,6 +119,10 @@ view ChangeRow(
         <small class="day-off"><DayOffNote change={change} day_off={it}/></small>
       }
     </div>
-    <ChangeActions change={change} offers_pause={offers_pause} excuses_hand_back={excuses_hand_back}/>
+    <ChangeActions
+      change={change}
+      offers_pause={offers_pause}
+      excuses_hand_back={excuses_hand_back}
+    />
   </li>
 }

@@ -22,7 +22,11 @@ view StoryScreen(id: Int) at "/changes/{id}" in Shell {
         if @change.reviewer is some(reviewer) { <span>"Reviewer: {reviewer}"</span> }
       </p>
     </hgroup>
-    <ChangeActions change={@change} offers_pause={@told.offers_pause} excuses_hand_back={@told.excuses_hand_back}/>
+    <ChangeActions
+      change={@change}
+      offers_pause={@told.offers_pause}
+      excuses_hand_back={@told.excuses_hand_back}
+    />
   </header>
   <div class="with-aside">
     <div class="stack">
