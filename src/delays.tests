@@ -5,7 +5,7 @@ import server/scenarios { wait }
 import ./main { play }
 import ./people
 import ./reviews
-import ./team { Team, away, books, enter, hand_back_turn, new_team, reviewing }
+import ./team { Team, away, books, enter, hand_back_turn, new_team, reviewing, team_after_cy_went }
 import ./desk
 import ./fairness
 
@@ -59,16 +59,6 @@ test "a change stays delayed when it moves on, and one that isn't delayed isn't 
     team.cy.send(Server.reviews.finish(5))
     expect reviewing(team.cy) == [1, 4, 6]
   })
-}
-
-// Cy's leave has just begun, with ten large reviews still open. It's March 6, and Bo is back.
-pub fn team_after_cy_went() -> Team {
-  team = new_team()
-  _ = away(team, team.bo_id, 1, 5)
-  _ = away(team, team.cy_id, 6, 10)
-  for _ in 0..10 { expect enter(team.ann, :large) == "cy" }
-  wait(120h)
-  team
 }
 
 test "someone who returns as a colleague's leave begins gets three of their reviews" {

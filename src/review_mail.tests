@@ -1,8 +1,10 @@
+import calls { Seen }
 import server/scenarios { Checkpoint, checkpoint, set_peer, wait }
 import ./main { play }
 import ./people
 import ./reviews
-import ./team { away, enter, hand_back_turn, new_team, reviewing }
+import ./team { away, books, enter, hand_back_turn, new_team, reviewing, team_after_cy_went }
+import ./absences
 
 with scenarios
 
@@ -104,5 +106,82 @@ test "a mail that's held up says that it's your turn just if the review is still
     for (name, person) in [("bo", team.bo), ("cy", team.cy)] {
       expect mail_to(name, since).count(it => it.contains("your turn")) == reviewing(person).size
     }
+  })
+}
+
+// What this person has been mailed about reviews that were taken from them, as in "#3 absence".
+pub fn takings_mailed_to(name: Str, since: Checkpoint) -> List<Text> {
+  mails = since.outgoing_calls("MAIL {name}@example.com").map(it => it.body.lines())
+  takings = mails.filter_map(lines => {
+    cause = try lines[0].strip_suffix(" took this review from you, so you needn't go on with it.")
+    some("#{try (try lines.last()).cut_last('/').1} {cause}")
+  })
+
+  takings.sorted()
+}
+
+test "someone is mailed when a lead hands their review back, and not when they do" {
+  play(() => {
+    (team, since) = (new_team(), checkpoint())
+    for _ in 0..4 { _ = enter(team.ann, :large) }
+    _ = away(team, team.bo_id, 2, 5)
+    _ = team.bo.send(hand_back_turn(1, 1))
+    _ = team.lead.send(hand_back_turn(3, 3))
+    wait(120h)
+    expect takings_mailed_to("bo", since) == ["#3 A hand-back by Admin"]
+    expect takings_mailed_to("cy", since) == []
+  })
+}
+
+test "someone is mailed for each review that an absence takes, even if it's removed at once" {
+  play(() => {
+    team = new_team()
+    for _ in 0..4 { _ = enter(team.ann, :large) }
+    wait(24h)
+    since = checkpoint()
+    team.lead.send(Server.absences.remove(Seen.of(away(team, team.bo_id, 2, 2))))
+    wait(1m)
+    expect reviewing(team.cy) == [1, 2, 3, 4] and books(team.bo) == "16 / 0 / 16"
+    expect takings_mailed_to("bo", since) == ["#1 An absence", "#3 An absence"]
+    expect mail_to("bo", since).size == 2
+  })
+}
+
+test "they're mailed once, even if the change then waits and is dealt later" {
+  play(() => {
+    since = checkpoint()
+    team = team_after_cy_went()
+    all_ten = List.filled_by(10, i => "#{i + 1} An absence").sorted()
+    expect takings_mailed_to("cy", since) == all_ten
+    team.bo.send(Server.reviews.finish(1))
+    wait(120h)
+    expect takings_mailed_to("cy", since) == all_ten
+  })
+}
+
+test "nobody is mailed about the reviews that their disabled account loses" {
+  play(() => {
+    team = new_team()
+    _ = away(team, team.bo_id, 1, 1)
+    for _ in 0..5 { _ = enter(team.ann, :medium) }
+    wait(24h)
+    since = checkpoint()
+    team.lead.send(Server.people.set_disabled(team.cy_id, true))
+    wait(1m)
+    expect mail_to("cy", since) == []
+  })
+}
+
+test "nobody is told that a review was taken if it's dealt straight back to them" {
+  play(() => {
+    (team, since) = (new_team(), checkpoint())
+    _ = away(team, team.cy_id, 2, 2)
+    expect enter(team.ann, :small) == "bo"
+    wait(24h)
+    _ = away(team, team.bo_id, 1, 1)
+    wait(1m)
+    expect reviewing(team.bo) == [1]
+    expect books(team.bo) == "0 / 1 / 0" and books(team.cy) == "1 / 0 / 0"
+    expect takings_mailed_to("bo", since) == []
   })
 }

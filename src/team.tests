@@ -1,7 +1,7 @@
 // The team that most scenes start with.
 import calls { Edit, ExportCall, Seen }
 import time { Date }
-import server/scenarios { TestClient }
+import server/scenarios { TestClient, wait }
 import ../share/sizes { ChangeSize }
 import ../share/week { Week, Weekday }
 import ./absences { Absence, Details }
@@ -101,4 +101,14 @@ pub fn hand_back(person: TestClient, reason: Reason) -> Text {
 // The lead asks this person again for change 1. Returns who gets it, or "nobody".
 pub fn ask_again(team: Team, person_id: Str) -> Text {
   team.lead.send(Server.reviews.ask_again(1, person_id)).reviewer else "nobody"
+}
+
+// Cy's leave has just begun, with ten large reviews still open. It's March 6, and Bo is back.
+pub fn team_after_cy_went() -> Team {
+  team = new_team()
+  _ = away(team, team.bo_id, 1, 5)
+  _ = away(team, team.cy_id, 6, 10)
+  for _ in 0..10 { expect enter(team.ann, :large) == "cy" }
+  wait(120h)
+  team
 }
