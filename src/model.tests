@@ -2,7 +2,7 @@
 // The model keeps no totals, and knows each person by their place in `names`.
 import calls { Edit, ExportCall, Seen }
 import random
-import server/scenarios { TestClient, anonymous, checkpoint, kill, start, wait }
+import server/scenarios { Checkpoint, TestClient, anonymous, checkpoint, kill, start, wait }
 import ../share/sizes { ChangeSize }
 import ../share/week { Week, Weekday }
 import ./absences { Absence, Details, ZoneChoice }
@@ -13,6 +13,7 @@ import ./main { play }
 import ./pauses
 import ./people { id_of }
 import ./reset
+import ./review_mail { takings_mailed_to }
 import ./reviews
 import ./team { enter, hand_back_and_pause, hand_back_turn, march }
 
@@ -35,6 +36,7 @@ data Person {
   invitation: Int = 0,
   invited_hour: Int = 0,
   hand_backs: Int = 0,
+  takings: List<Text> = [],  // what they should have been mailed since the last comparison
   id: Text = "",
 }
 
@@ -145,6 +147,7 @@ fn Model.hand_back(edit self, i: Int) {
 }
 
 fn Model.deal_all(edit self) {
+  reviewers = @entries.map(it => it.reviewer)
   for i in 0..@entries.size {
     person = @entries[i].reviewer else continue
     may_keep = @is_here(person) and not @is_away(person, @entries[i].dealt_on)
@@ -159,6 +162,10 @@ fn Model.deal_all(edit self) {
 
   for i in 0..@entries.size {
     if @entries[i].is_open and @entries[i].reviewer is none { @deal(i) }
+    person = reviewers[i] else continue
+    if @entries[i].reviewer != person and @people[person].account is :active {
+      @people[person].takings.push("#{i + 1} An absence")
+    }
   }
 }
 
@@ -191,7 +198,13 @@ fn Model.deal(edit self, i: Int) {
 }
 
 // Each of its steps is taken on the server and in the model. It acts on the last `reach` changes.
-data Trial { model: Model, clients: List<TestClient>, dice: random.Rng, reach: Int = 4 }
+data Trial {
+  model: Model,
+  clients: List<TestClient>,
+  dice: random.Rng,
+  compared_at: Checkpoint,
+  reach: Int = 4,
+}
 
 // It starts with the admin, who is off the rota, and Ann and Bo.
 fn Trial.new(seed: Int) -> Trial {
@@ -199,6 +212,7 @@ fn Trial.new(seed: Int) -> Trial {
     model: Model { people: everyone.map(_ => Person {}) },
     clients: everyone.map(it => if it == 0 { signed_in("admin") } else { anonymous() }),
     dice: random.new(seed),
+    compared_at: checkpoint(),
   }
 
   admin_id = id_of(trial.admin(), "admin")
@@ -268,6 +282,10 @@ fn Trial.act_on_change(edit self) {
       if is_accepted {
         if is_pausing { @model.people[caller].pauses[@model.today()] = true }
         @model.hand_back(id - 1)
+        if entry.reviewer is some(reviewer) and reviewer != caller {
+          lead = if caller == 0 { "Admin" } else { "ann" }
+          @model.people[reviewer].takings.push("#{id} A hand-back by {lead}")
+        }
       }
     }
     else => {
@@ -500,8 +518,19 @@ fn Trial.take_step(edit self) {
   @model.deal_all()
 }
 
+fn Trial.expect_mail(edit self) {
+  wait(2s)
+  for person in everyone {
+    expect takings_mailed_to(names[person], @compared_at) == @model.people[person].takings.sorted()
+    @model.people[person].takings.clear()
+  }
+
+  @compared_at = checkpoint()
+}
+
 // The lead's report also has those who can't sign in to see their own desks.
-fn Trial.expect_agreement(self) {
+fn Trial.expect_agreement(edit self) {
+  @expect_mail()
   report = @admin().send(Server.fairness.report(:all_time))
   for person in everyone {
     points = (F64(@model.share(person)) / 60.0, F64(@model.taken(person)) / 60.0)

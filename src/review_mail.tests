@@ -1,9 +1,11 @@
 import calls { Seen }
-import server/scenarios { Checkpoint, checkpoint, set_peer, wait }
+import server/scenarios { Checkpoint, checkpoint, kill, set_peer, start, wait }
 import ./main { play }
 import ./people
 import ./reviews
-import ./team { away, books, enter, hand_back_turn, new_team, reviewing, team_after_cy_went }
+import ./team {
+  away, books, enter, hand_back, hand_back_turn, new_team, reviewing, team_after_cy_went,
+}
 import ./absences
 
 with scenarios
@@ -183,5 +185,50 @@ test "nobody is told that a review was taken if it's dealt straight back to them
     expect reviewing(team.bo) == [1]
     expect books(team.bo) == "0 / 1 / 0" and books(team.cy) == "1 / 0 / 0"
     expect takings_mailed_to("bo", since) == []
+  })
+}
+
+// What may follow, once an absence has passed Bo's review to Cy, and the mail that Bo is then due.
+table Sequel      | is_returned: Bool | cause: Str? {
+  nothing         | false             | "An absence"
+  restart         | false             | "An absence"
+  cy_finishes     | false             | "An absence"
+  withdrawal      | false             | "An absence"
+  disabling       | false             | none
+  bo_keeps_it     | true              | none
+  bo_finishes     | true              | none
+  bo_hands_back   | true              | none
+  lead_hands_back | true              | "A hand-back by Admin"
+  second_absence  | true              | "An absence"
+}
+
+test "a mail that's held up says once that a review was taken, unless it has come back since" {
+  play(() => {
+    team = new_team()
+    set_peer("smtp", :down)
+    _ = enter(team.ann, :small)
+    team.lead.send(Server.absences.remove(Seen.of(away(team, team.bo_id, 1, 1))))
+    wait(1m)
+    sequel = each(Sequel.all)
+    if sequel.is_returned { expect hand_back(team.cy, "It's Bo's") == "bo" }
+    match sequel {
+      :nothing | :bo_keeps_it => {}
+      :restart => {
+        kill()
+        start([])
+      }
+      :cy_finishes => team.cy.send(Server.reviews.finish(1))
+      :withdrawal => team.cy.send(Server.reviews.withdraw(1))
+      :disabling => team.lead.send(Server.people.set_disabled(team.bo_id, true))
+      :bo_finishes => team.bo.send(Server.reviews.finish(1))
+      :bo_hands_back => _ = team.bo.send(hand_back_turn(1, 3))
+      :lead_hands_back => _ = team.lead.send(hand_back_turn(1, 3))
+      :second_absence => _ = away(team, team.bo_id, 1, 1)
+    }
+
+    since = checkpoint()
+    set_peer("smtp", :ok)
+    wait(30m)
+    expect takings_mailed_to("bo", since) == if sequel.cause is some(it) { ["#1 {it}"] } else { [] }
   })
 }
