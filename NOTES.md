@@ -69,7 +69,8 @@
 - Shortening or removing an absence puts back any share that recording it took away, unless that division has been made afresh since. It gives none for changes that were dealt while it stood, and brings back no review that someone else now has.
 - The lead's report counts a review, taken or excused, on the day that it was dealt, so a short span leaves out older ones, even if they're still open.
 - Shares are exact for up to 22 people. With more, the few billionths of a point that don't divide go to one of them.
-- A reviewer is mailed when they're dealt a change or it's withdrawn, and an author when it's finished or withdrawn, saying who withdrew it. Nobody is mailed about what they withdrew themselves. Nor is anyone mailed when an absence or a lead's hand-back takes a review from them. "Your turn" isn't sent if the review has left their desk by then.
+- A reviewer is mailed when they're dealt a change or it's withdrawn, and an author when it's finished or withdrawn, saying who withdrew it. Nobody is mailed about what they withdrew themselves. "Your turn" isn't sent if the review has left their desk by then.
+- When an absence, or a hand-back by someone else, takes a review from its reviewer, they're mailed once, even if the change then waits. The mail says which it was, and that they needn't go on. It isn't sent if their account is disabled by then, or the review has been dealt to them again since. So if mail is held up while it's taken twice, they only hear of the second time.
 - Teammates don't see the chart, since it says who is next. Its figures aren't secrets, and could be worked out from the history.
 - Two people may have the same name, and anyone can rename themselves. Only the People screen tells them apart.
 - There's no limit on how much a teammate may enter.

@@ -5,17 +5,21 @@ import smtp
 import server/jobs
 import server/mail
 import server/saved_state { Tx }
-import ./change { Change }
+import ./change { Change, Happening }
 import ./mail_settings
 import ./state { database, State }
 
 // `withdrawn` is for a change's reviewer, and `yours_withdrawn` for its author.
-type News = dealt | finished | withdrawn | yours_withdrawn(by_id: Text)
+type News = dealt | finished | withdrawn | yours_withdrawn(by_id: Text) | taken(Taking)
+
+// Where it is in the change's history, and who handed it back, or none if an absence took it.
+data Taking { position: Int, by_id: Text? }
 
 table News.subject(self) -> Str {
   :dealt                            => "Your turn"
   :finished                         => "Reviewed"
   :withdrawn or :yours_withdrawn(_) => "Withdrawn"
+  :taken(_)                         => "No longer yours"
 }
 
 fn News.body(self, db: State) -> Text {
@@ -24,12 +28,17 @@ fn News.body(self, db: State) -> Text {
     :finished => "The review of your change is finished."
     :withdrawn => "This change has been withdrawn, so you needn't review it."
     :yours_withdrawn(by_id) => "Your change has been withdrawn by {db.name_of(by_id)}."
+    :taken(taking) => {
+      cause = taking.by_id.map(id => "A hand-back by {db.name_of(id)}") else "An absence"
+      "{cause} took this review from you, so you needn't go on with it."
+    }
   }
 }
 
 data Notice { change_id: Int, person_id: Text, news: News }
 
 News is Json { is_saved = true }
+Taking is Json { is_saved = true }
 Notice is Json { is_saved = true }
 
 data Notices {}
@@ -49,6 +58,23 @@ pub fn queue_notices(before: State, after: State, edit tx: Tx) {
 
     true
   })
+
+  _ = after.history.all_changes(before.history, ((change_id, position), _, now) => {
+    event = now else return true
+    (person_id, by_id) = taken_from(event.what) else return true
+    news: News = :taken(Taking { position, by_id })
+    Notices {}.add(edit tx, person_id, Notice { change_id, person_id, news })
+    true
+  })
+}
+
+// Whose review this took, if they're to be told, and who handed it back for them.
+fn taken_from(what: Happening) -> (Text, Text?)? {
+  match what {
+    :reviewer_away(id) => (id, none)
+    :handed_back(it) if it.by_id != it.reviewer_id => (it.reviewer_id, it.by_id)
+    else => none
+  }
 }
 
 // Who is told what, when `by_id` has edited a change.
@@ -78,6 +104,7 @@ fn send(job: jobs.Job<Notice>) {
   member = database.members().get(person_id) else return
   is_on_their_desk = change.is_open() and change.reviewer_id() == person_id
   if member.disabled or (news is :dealt and not is_on_their_desk) { return }
+  if news is :taken(it) and has_come_back(database.state(), change_id, person_id, it) { return }
 
   mailer = mail_settings.mailer()
   address =
@@ -93,4 +120,10 @@ fn send(job: jobs.Job<Notice>) {
   with mail.Transport = mailer.relay {
     jobs.require_sent(mail.try_send(job.idempotency_key, message))
   }
+}
+
+// If it has come back and been taken once more, that has a notice of its own.
+fn has_come_back(db: State, change_id: Int, person_id: Str, taking: Taking) -> Bool {
+  later = db.history.all().under(change_id).after((change_id, taking.position)).values()
+  later.any(it => it.what is :dealt(line) | :dealt_to_reserve(line) and line[0].id == person_id)
 }
