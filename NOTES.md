@@ -72,5 +72,6 @@
 - A reviewer is mailed when they're dealt a change or it's withdrawn, and an author when it's finished or withdrawn, saying who withdrew it. Nobody is mailed about what they withdrew themselves. "Your turn" isn't sent if the review has left their desk by then.
 - When an absence, or a hand-back by someone else, takes a review from its reviewer, they're mailed once, even if the change then waits. The mail says which it was, and that they needn't go on. It isn't sent if their account is disabled by then, or the review has been dealt to them again since. So if mail is held up while it's taken twice, they only hear of the second time.
 - Teammates don't see the chart, since it says who is next. Its figures aren't secrets, and could be worked out from the history.
+- At every width from 390 to 1920 pixels, each row of People shows its whole name, address, badge and week, and its buttons. Text may wrap, and the rows become cards where the table is narrow.
 - Two people may have the same name, and anyone can rename themselves. Only the People screen tells them apart.
 - There's no limit on how much a teammate may enter.

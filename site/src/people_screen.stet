@@ -17,18 +17,22 @@ view PeopleScreen() at "/people" in Shell {
   live everyone = await Server.people.list()
   live me = await Server.account.me()
   live columns = [
-    data_table.column("name", "Name"),
+    data_table.column("name", "Name", cell_class: "wrap"),
     data_table.column("role", "Role"),
     data_table.column("is_on_rota", "On the rota"),
-    data_table.column("working_week", "Working week", has_data: false),
+    data_table.column("working_week", "Working week", cell_class: "wrap", has_data: false),
     data_table.actions_column("Actions"),
   ]
+
+  // Everyone is on one page. With `is_paged: false`, the columns wouldn't fit what's in them.
+  var query = data_table.Query { page_size: 0xffff_ffff }
   live table = data_table.table(
     @everyone,
     person => person.id,
     @columns,
+    @query,
     default_sort: "name",
-    is_paged: false,
+    on.query: @query = value,
   )
   var is_inviting = false
   var editing_id: Text? = none
@@ -43,7 +47,7 @@ view PeopleScreen() at "/people" in Shell {
       <Icon name={icons.user_plus}/>"Invite someone"
     </button>
   </header>
-  <data_table.Table table={@table} label="People">
+  <data_table.Table table={@table} label="People" class="in-pane">
     view cell(person, field) {
       match field {
         "name" => <NameCell person={person}/>
@@ -66,12 +70,14 @@ view PeopleScreen() at "/people" in Shell {
 view NameCell(person: Person) {
   <span class="person">
     <Avatar name={person.name}/>
-    <span>{person.name}<br/><small class="muted">{person.email}</small></span>
-    if person.is_disabled {
-      <span class="badge">"Disabled"</span>
-    } else if person.is_invited {
-      <span class="badge warning">"Invited"</span>
-    }
+    <span class="details">
+      <span>{person.name}<br/><small class="muted">{person.email}</small></span>
+      if person.is_disabled {
+        <span class="badge">"Disabled"</span>
+      } else if person.is_invited {
+        <span class="badge warning">"Invited"</span>
+      }
+    </span>
   </span>
 }
 
