@@ -152,6 +152,25 @@ test "the desk says when someone is on a day off or winding down, and keeps up a
   })
 }
 
+test "the desk gives the end of leave that's recorded in several parts" {
+  play(() => {
+    team = new_team()
+
+    // A day off between two parts still ends the first.
+    works(team, team.bo_id, :monday, :thursday)
+    for (first, last) in [(4, 10), (1, 3), (11, 11), (13, 14)] {
+      _ = away(team, team.bo_id, first, last)
+    }
+
+    (day, last) = each((1, some(11)), (11, some(11)), (12, none), (13, some(14)))
+    wait(24h * (day - 1))
+    told = notices(team.bo.open_tab("/")).filter(it => it.starts_with("You're away"))
+    expect told.map(it => Text(it.cut('.').0))
+      == if last is some(it) { ["You're away through Mar {it}, 2027"] } else { [] }
+    expect team.bo.open_tab("/absences").count(css(".data-table tbody tr")) == 4
+  })
+}
+
 test "the notices are as wide as the column under them, and leave its figures room" {
   set_time_limit(2m)
   play(() => {
