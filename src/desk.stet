@@ -7,6 +7,7 @@ import ./dealing
 import ./fair
 import ./ledger
 import ./pauses
+import ./promises
 import ./state { State }
 import ./summary { DayOff, Summary, reviewers_day_off }
 
@@ -29,6 +30,10 @@ pub data Desk {
 }
 
 export query mine(user: User, db: State, now: Now) -> Desk {
+  claim if succeeds {
+    promises.ends_leave(db.absences, user.id, calendar.day_at(db.zone, now), result.away_through)
+  }
+
   today = calendar.day_at(db.zone, now)
   var desk = Desk {
     share: fair.to_points(ledger.share_of(db, user.id)),

@@ -78,6 +78,12 @@ fn Model.is_away(self, person: Int, day: Int) -> Bool {
   @leaves.any(it => it.person == person and it.first <= day <= it.last)
 }
 
+fn Model.away_through(self, person: Int) -> Int? {
+  var back = @today()
+  while @is_away(person, back) { back += 1 }
+  if back == @today() { none } else { back - 1 }
+}
+
 fn Model.is_here(self, person: Int) -> Bool {
   @people[person].account is :active and not @is_away(person, @today())
 }
@@ -554,6 +560,7 @@ fn Trial.expect_agreement(edit self) {
       own = @clients[person].send(Server.desk.mine())
       expect (own.share, own.taken) == points and own.to_review.map(it => it.id) == held
       expect own.excused == excused
+      expect own.away_through == @model.away_through(person).map(day => details(day, day).last)
       expect own.shortfall == F64(@model.below(person)) / 60.0
     }
   }

@@ -24,6 +24,15 @@ pub spec fn is_absent(absences: Absences, id: Str, day: Date) -> Bool {
   }
 }
 
+// Whether `last` ends the unbroken run of days away that includes `today`, or is none as they're here.
+pub spec fn ends_leave(absences: Absences, id: Str, today: Date, last: Date?) -> Bool {
+  end = last else return not is_absent(absences, id, today)
+  today <= end and every day: Date {
+    (if today <= day and day <= end { is_absent(absences, id, day) })
+      and (if time.days_between(end, day) == 1 { not is_absent(absences, id, day) })
+  }
+}
+
 // Whether this is one of their days off.
 pub spec fn is_off(teammates: Teammates, id: Str, day: Date) -> Bool {
   teammates.row(id) is some(it) and not is_worked(it.week, day.day_number())
