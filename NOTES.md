@@ -63,7 +63,7 @@
 - A change becomes *delayed* when it's left waiting, or leaves its reviewer because of an absence or a disabled account, or by an excused hand-back. That applies from its very next deal, and it stays so. Someone who holds three open delayed changes isn't eligible for another, so gathers no share from it. Other changes are dealt to them as usual.
 - When a review moves on because its reviewer is away, they're excused its weight. So they are when it's handed back while they're winding down, by them or a lead, even if they're off the rota. That still needs a reason, rules them out, and counts as a hand-back in the report. The dialog says so if a hand-back will be excused. Nothing is excused for any other hand-back, a disabled account, or a review that was dealt on a day when they're recorded as away. That's judged when it moves, and later edits to absences don't reopen it.
 - A change's weight is divided when it's first dealt, and once more when it's next dealt after being excused, among those who can take it that day. The earlier shares stay. Any other deal leaves the shares alone, unless absences have taken all those of the latest division, which is then made afresh.
-- An absence is whole days in the team's time zone, including its first and last. One person's absences can't overlap.
+- An absence is whole days in the team's time zone, including its first and last. One person's absences can't overlap. Their desk gives the last of the unbroken run of days away that includes today. Any day between two absences breaks the run, even a day off, and they're still listed and edited separately.
 - When someone's absence begins, however short it is, or their account is disabled, their open reviews are dealt again, as soon as someone has room. Someone who is only taken off the rota keeps theirs.
 - An absence may be recorded late. The share that its person gathered on those days goes to the others who shared each change, or is dropped if there were none. Open reviews that they were dealt on those days are dealt again, even if they're back, and return to them only in their turn. They keep the credit for what they finished.
 - Shortening or removing an absence puts back any share that recording it took away, unless that division has been made afresh since. It gives none for changes that were dealt while it stood, and brings back no review that someone else now has.

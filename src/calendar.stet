@@ -27,6 +27,19 @@ pub fn is_away(db: State, person_id: Str, day: Date) -> Bool {
   db.absences.all().under(person_id).to_list().any(((_, period)) => period.covers(day))
 }
 
+// The last of the unbroken run of days away that includes today, which may span several absences.
+pub fn away_through(db: State, person_id: Str, today: Date) -> Date? {
+  claim promises.ends_leave(db.absences, person_id, today, result)
+
+  var last: Date? = none
+  for absence in absences_of(db, person_id).sorted_by(it => it.first) {
+    next = if last is some(day) { day.plus_days(1) else break } else { today }
+    if absence.covers(next) { last = absence.last }
+  }
+
+  last
+}
+
 pub fn is_day_off(db: State, person_id: Str, day: Date) -> Bool {
   claim result == promises.is_off(db.teammates, person_id, day)
 

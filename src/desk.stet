@@ -41,7 +41,7 @@ export query mine(user: User, db: State, now: Now) -> Desk {
     excused: fair.to_points(ledger.excused_of(db, user.id)),
     shortfall: fair.to_points(ledger.shortfall(db, user.id)),
     is_on_rota: access.own_teammate(db, user).is_on_rota,
-    away_through: calendar.absences_of(db, user.id).first_where(it => it.covers(today))?.last,
+    away_through: calendar.away_through(db, user.id, today),
     is_day_off: calendar.is_day_off(db, user.id, today),
     leave_ahead: calendar.leave_ahead(db, user.id, today),
     is_paused: calendar.is_paused(db, user.id, today),

@@ -24,7 +24,8 @@ pub spec fn is_absent(absences: Absences, id: Str, day: Date) -> Bool {
   }
 }
 
-// Whether `last` ends the unbroken run of days away that includes `today`, or is none as they're here.
+// Whether `last` ends the unbroken run of days away that includes `today`, or is none as they're
+// here.
 pub spec fn ends_leave(absences: Absences, id: Str, today: Date, last: Date?) -> Bool {
   end = last else return not is_absent(absences, id, today)
   today <= end and every day: Date {
