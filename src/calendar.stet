@@ -31,13 +31,31 @@ pub fn is_away(db: State, person_id: Str, day: Date) -> Bool {
 pub fn away_through(db: State, person_id: Str, today: Date) -> Date? {
   claim promises.ends_leave(db.absences, person_id, today, result)
 
+  periods = absences_of(db, person_id).sorted_by(it => it.first)
+  prove every day: Date {
+    promises.is_absent(db.absences, person_id, day) == periods.any(it => it.covers(day))
+  }
+
   var last: Date? = none
-  for absence in absences_of(db, person_id).sorted_by(it => it.first) {
-    next = if last is some(day) { day.plus_days(1) else break } else { today }
-    if absence.covers(next) { last = absence.last }
+  for done, period in periods {
+    invariant if last is some(end) {
+      today <= end and every day: Date {
+        if today <= day and day <= end { promises.is_absent(db.absences, person_id, day) }
+      }
+    }
+
+    invariant every i in 0..done { not goes_on(periods[i], last, today) }
+
+    if goes_on(period, last, today) { last = period.last }
   }
 
   last
+}
+
+// Whether a period covers the day after `last`, or today if there's no `last` yet.
+fn goes_on(period: Period, last: Date?, today: Date) -> Bool {
+  end = last else return period.covers(today)
+  time.days_between(end, period.first) <= 1 and end < period.last
 }
 
 pub fn is_day_off(db: State, person_id: Str, day: Date) -> Bool {

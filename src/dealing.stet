@@ -8,9 +8,9 @@ import ./change { Change, Division, DivisionKey, Excusal, Turn }
 import ./fair { Candidate }
 import ./ledger
 import ./promises {
-  delayed_count, excused_error, is_able, is_available, is_due_before, is_eligible, is_excusable,
-  is_on_leave, is_out, is_overlooked, is_shared_fairly, is_spared, is_stranded, is_unmarked,
-  leaves_nobody_out, share_error, standing, work_error,
+  delayed_count, excused_error, is_able, is_available, is_bystander, is_due_before, is_eligible,
+  is_excusable, is_on_leave, is_out, is_overlooked, is_shared_fairly, is_spared, is_stranded,
+  is_unmarked, leaves_nobody_out, share_error, standing, work_error,
 }
 import ./state { State }
 
@@ -26,6 +26,7 @@ pub fn settle(edit db: State, now: Moment) {
   }
 
   claim leave_costs_nothing(old db, db, day)
+  claim bystanders_stay(old db, db, day)
   claim db.alarms.row("midnight") == calendar.end_of(db.zone, day)
 
   today = calendar.day_at(db.zone, now)
@@ -52,6 +53,7 @@ pub fn settle(edit db: State, now: Moment) {
     invariant every other: Int { is_kept_or_released(old db, db, other) }
 
     invariant leave_costs_nothing(old db, db, today)
+    invariant bystanders_stay(old db, db, today)
 
     release_if_gone(edit db, id, now, today)
   }
@@ -66,6 +68,7 @@ pub fn settle(edit db: State, now: Moment) {
     }
 
     invariant leave_costs_nothing(old db, db, today)
+    invariant bystanders_stay(old db, db, today)
 
     prove every later in open[done..] { id <= later }
     deal(edit db, id, now, today)
@@ -85,6 +88,7 @@ fn release_if_gone(edit db: State, id: Int, now: Moment, today: Date) {
   claim identical(db.divisions, old db.divisions) and is_kept_or_released(old db, db, id)
   claim not is_stranded(db, id, today)
   claim leave_costs_nothing(old db, db, today)
+  claim bystanders_stay(old db, db, today)
 
   change = db.changes.get(id) else return
   turn = change.turn else return
@@ -99,6 +103,48 @@ fn release_if_gone(edit db: State, id: Int, now: Moment, today: Date) {
 
 // Takes a review from its reviewer, and leaves it waiting. Excusing them begins a new round.
 pub fn release(edit db: State, id: Int, change: Change, is_excused: Bool) {
+  spec ended = (id, change.round)
+  proved require db.changes.row(id) is some(it) and identical(it, Change {
+    ..change,
+    handed_back_by: it.handed_back_by,
+    is_delayed: it.is_delayed,
+  })
+
+  claim identical(db, State {
+    ..old db,
+    changes: db.changes,
+    taken_totals: db.taken_totals,
+    excusals: db.excusals,
+    excused_totals: db.excused_totals,
+  })
+
+  claim db.changes.differs_only_at(old db.changes, id)
+    and db.excusals.differs_only_at(old db.excusals, ended)
+  claim db.changes.row(id) is some(it)
+    and identical(it, Change { ..change, status: :waiting, turn: none, round: it.round })
+    and it.round == change.round + (if is_excused { 1 } else { 0 })
+  claim change.turn is some(held)
+    and if is_excused {
+      (old db).excusals.row(ended) is none
+        and db.excusals.row(ended) is some(it)
+        and it.person_id == held.reviewer_id
+        and it.units == fair.weight(change.size)
+        and it.day == held.day
+    } else {
+      identical(db.excusals, old db.excusals)
+    }
+
+  claim if promises.shares_are_fair(old db) { promises.shares_are_fair(db) }
+  claim every person: Text {
+    work_error(db, person) == work_error(old db, person)
+      and excused_error(db, person) == excused_error(old db, person)
+  }
+
+  claim every person: Text {
+    standing(db, person) == standing(old db, person)
+      or (not is_excused and change.turn?.reviewer_id == person)
+  }
+
   turn = change.turn else panic("only a review is released")
   var released = Change { ..change, status: :waiting, turn: none }
   if is_excused {
@@ -218,6 +264,7 @@ fn deal(edit db: State, id: Int, now: Moment, today: Date) {
 
   claim not is_overlooked(db, id, today) and not is_unmarked(db, id)
   claim if is_stranded(db, id, today) { is_stranded(old db, id, today) }
+  claim bystanders_stay(old db, db, today)
 
   // It makes no difference to anyone who isn't eligible, as when they're away or have no room.
   claim every person: Text {
@@ -358,6 +405,17 @@ spec fn leave_costs_nothing(was: State, db: State, today: Date) -> Bool {
   }
 }
 
+// Dealing makes no difference to someone who can take none of the changes that need it.
+spec fn bystanders_stay(was: State, db: State, today: Date) -> Bool {
+  opaque
+
+  every id: Text {
+    if is_bystander(was, id, today) {
+      is_bystander(db, id, today) and standing(db, id) == standing(was, id)
+    }
+  }
+}
+
 // All that dealing may do to the tables. The proofs of `State.rules` rest on this.
 spec fn has_only_dealt(was: State, db: State, today: Date) -> Bool {
   has_same_team = identical(db.teammates, was.teammates)
@@ -403,8 +461,8 @@ spec fn has_kept_history(was: State, db: State) -> Bool {
   }
 }
 
-// Whether a change is untouched, or has only left someone who is out, gone to someone who is
-// available, or been delayed because nobody is.
+// Whether a change is untouched, or has only left someone who is out and so been delayed, gone to
+// someone who is available, or been delayed because nobody is.
 spec fn has_moved_fairly(team: State, was: Change?, now: Change?, today: Date) -> Bool {
   if identical(now, was) { return true }
   (some(earlier), some(change)) = (was, now) else return false
@@ -421,7 +479,9 @@ spec fn has_moved_fairly(team: State, was: Change?, now: Change?, today: Date) -
     and (if change.turn is some(turn) {
       turn.day == today and is_available(team, turn.reviewer_id, change, today)
     })
-    and (if change.is_delayed != earlier.is_delayed {
+    and (if earlier.turn is not none {
+      change.is_delayed
+    } else if change.is_delayed != earlier.is_delayed {
       change.is_delayed and every id: Text { not is_available(team, id, change, today) }
     })
 }

@@ -203,6 +203,18 @@ pub spec fn is_awaited(db: State, id: Str, day: Date) -> Bool {
   }
 }
 
+// Whether no review is about to move on, and this person can take none of the changes that wait.
+pub spec fn is_bystander(db: State, id: Str, day: Date) -> Bool {
+  opaque
+
+  every change_id: Int {
+    not is_stranded(db, change_id, day)
+      and not (db.changes.row(change_id) is some(it)
+        and it.status is :waiting
+        and is_able(db, id, it, day))
+  }
+}
+
 // Whether a change waits, and isn't yet marked as delayed.
 pub spec fn is_unmarked(db: State, change_id: Int) -> Bool {
   db.changes.row(change_id) is some(it) and it.status is :waiting and not it.is_delayed

@@ -61,18 +61,6 @@ export mutation hand_back(
   reason: Reason,
   should_pause: Bool = false,
 ) -> Dealt {
-  // Tidying up before leave puts nobody further from their share, or nearer to it. Only another
-  // deal could: one that's overdue, or one that has been waiting for the room that this makes.
-  spec day = calendar.day_at(old db.zone, (old tx).now)
-  claim if succeeds
-      and old db.changes.row(seen.value.id) is some(held)
-      and held.turn is some(it)
-      and promises.is_winding_down(old db.teammates, old db.absences, it.reviewer_id, day)
-      and promises.is_all_settled(old db, day)
-      and not (held.is_delayed and promises.is_awaited(old db, it.reviewer_id, day)) {
-    promises.standing(db, it.reviewer_id) == promises.standing(old db, it.reviewer_id)
-  }
-
   id = seen.value.id
   var change = access.change_for(db, user, id, :hand_back)
   seen.check_unchanged(Ticket(id, change), message: "This review has just been dealt again.")
@@ -88,9 +76,26 @@ export mutation hand_back(
   reviewer_id = change.reviewer_id() else panic("a change with no reviewer is refused")
   change.handed_back_by.push(reviewer_id)
   is_excused = dealing.excuses_hand_back(db, change, today)
+  spec was_delayed = change.is_delayed
+  spec person = reviewer_id
   if is_excused { change.is_delayed = true }
   dealing.release(edit db, id, change, is_excused)
   db.record(id, tx.now, :handed_back(HandBack { reviewer_id, by_id: user.id, reason }))
+  prove if not was_delayed {
+    promises.delayed_count(db, person) == promises.delayed_count(old db, person)
+  }
+
+  prove every other: Change {
+    if promises.is_available(db, person, other, today) {
+      promises.is_available(old db, person, other, today)
+    }
+  }
+
+  prove if promises.is_all_settled(old db, today)
+      and not (was_delayed and promises.is_awaited(old db, person, today)) {
+    promises.is_bystander(db, person, today)
+  }
+
   dealing.settle(edit db, tx.now)
   Dealt(db, id)
 }

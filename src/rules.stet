@@ -159,6 +159,33 @@ fn excusal_due(db: State, earlier: Change, change: Change, now: Moment) -> Excus
   Excusal { person_id: turn.reviewer_id, units: fair.weight(earlier.size), day: turn.day }
 }
 
+// A hand-back while winding down puts its reviewer no further from their share, and no nearer.
+pub fn tidying_up_costs_nothing(before: State, after: State, tx: Tx) -> Bool {
+  after.changes.all_changes(before.changes, (_, was, now) => {
+    (some(earlier), some(change)) = (was, now) else return true
+    id = earlier.reviewer_id() else return true
+    if change.handed_back_by == earlier.handed_back_by { return true }
+    today = calendar.day_at(after.zone, tx.now)
+    calendar.leave_ahead(after, id, today) is none
+      or ledger.shortfall(after, id) == ledger.shortfall(before, id)
+      or brings_another_deal(before, earlier, id, today)
+  })
+}
+
+// That's one that's overdue, or one that has been waiting for the room that this hand-back makes.
+fn brings_another_deal(db: State, held: Change, id: Str, today: Date) -> Bool {
+  claim result
+    == (not promises.is_all_settled(db, today)
+      or (held.is_delayed and promises.is_awaited(db, id, today)))
+
+  db.changes.all_by(it => it.open).to_list().any(((_, change)) => {
+    not is_settled(db, change, today)
+      or (held.is_delayed
+        and change.status is :waiting
+        and dealing.could_take_with_room(db, id, change, today))
+  })
+}
+
 pub fn excusals_last_until_withdrawal(before: State, after: State) -> Bool {
   are_kept = after.excusals.all_changes(before.excusals, ((id, _), was, _) => {
     was is none or after.changes.get(id)?.status == :withdrawn

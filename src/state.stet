@@ -208,6 +208,12 @@ pub State is saved_state.Stored {
     )
     proved require excused
 
+    tidying_up = tx.keeps_rule(
+      "a hand-back while winding down leaves its reviewer as far from their share as they were",
+      rules.tidying_up_costs_nothing(before, after, tx),
+    )
+    proved require tidying_up
+
     excusals_last = tx.keeps_rule(
       "what's excused stays until its change is withdrawn",
       rules.excusals_last_until_withdrawal(before, after),

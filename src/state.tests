@@ -572,6 +572,25 @@ test "a hand-back is excused just if its reviewer is winding down, whoever makes
   expect broken == if is_excused == (leaver == "bo") { none } else { wrongly_excused }
 }
 
+test "a hand-back while winding down can't alter its reviewer's standing in any other way" {
+  var before = sample_state()
+  dealing.settle(edit before, Moment.epoch())
+  start_winding_down(edit before, "bo")
+  units = each(-1, 0, 1)
+  broken = broken_from(before, "bo", db => {
+    hand_back_as(edit db, true)
+    dealing.settle(edit db, Moment.epoch())
+    add_share(edit db, "bo", units)
+  })
+
+  expect broken
+    == if units == 0 {
+      none
+    } else {
+      "a hand-back while winding down leaves its reviewer as far from their share as they were"
+    }
+}
+
 test "what's excused stays until its change is withdrawn" {
   rule = "what's excused stays until its change is withdrawn"
   var before = state_as_leave_begins()
