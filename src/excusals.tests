@@ -10,6 +10,7 @@ import ./team {
   pause, reviewing, works,
 }
 import ./fairness
+import ./desk
 
 with scenarios
 
@@ -210,5 +211,32 @@ test "only a change's latest division is made afresh" {
     expect books(team.bo) == "0 / 0 / 8" and books(team.cy) == "8 / 8 / 0"
     for illness in illnesses { team.lead.send(Server.absences.remove(Seen.of(illness))) }
     expect books(team.bo) == "4 / 0 / 8" and books(team.cy) == "12 / 8 / 0"
+  })
+}
+
+type Slip = too_early | colleague_was_ill | moved_back
+
+// README.md gives these as a limit.
+test "an absence that's corrected or recorded late can leave someone ahead or behind" {
+  play(() => {
+    (team, slip) = (new_team(), each(Slip.all))
+    for _ in 0..4 { _ = enter(team.ann, :large) }
+    leave = away(team, team.bo_id, if slip is :too_early { 1 } else { 2 }, 5)
+    if slip is not :too_early { wait(24h) }
+    if slip is :colleague_was_ill {
+      _ = away(team, team.cy_id, 1, 1)
+    } else {
+      corrected = Edit.of(leave.details, in_march(if slip is :too_early { 2 } else { 1 }, 5))
+      _ = team.lead.send(Server.absences.update(team.bo_id, leave.id, corrected))
+    }
+
+    wait(72h)
+    expect team.bo.send(Server.desk.mine()).shortfall
+      == if slip is :moved_back { -16.0 } else { 16.0 }
+    if slip is :too_early {
+      wait(48h)
+      expect List.filled_by(33, _ => enter(team.ann, :small))
+        == List<Text>.filled(32, "bo") + ["cy"]
+    }
   })
 }

@@ -81,6 +81,8 @@ export mutation hand_back(
   if is_excused { change.is_delayed = true }
   dealing.release(edit db, id, change, is_excused)
   db.record(id, tx.now, :handed_back(HandBack { reviewer_id, by_id: user.id, reason }))
+
+  // Unless this has made room for a change that waits, what's dealt next can't affect the reviewer.
   prove if not was_delayed {
     promises.delayed_count(db, person) == promises.delayed_count(old db, person)
   }
