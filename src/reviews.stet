@@ -50,6 +50,12 @@ export mutation finish(user: User, edit db: State, edit tx: Tx, id: Int) {
   ledger.save(edit db, id, Change { ..change, status: :finished })
   db.record(id, tx.now, :finished)
   fill_place_of(edit db, change, tx.now)
+
+  // Either no other change was touched, or they've all been settled.
+  prove if change.delayed_with() is none { db.changes.differs_only_at(old db.changes, id) }
+  prove if change.delayed_with() is not none {
+    promises.is_all_settled(db, calendar.day_at(db.zone, tx.now))
+  }
 }
 
 // `seen` keeps a lead from taking the review away from someone other than whom they meant.
@@ -127,6 +133,11 @@ export mutation ask_again(
           == (promises.is_ruled_out(old db, other_id, person) and not is_chosen)
       }
     }
+  }
+
+  claim if succeeds {
+    today = calendar.day_at(db.zone, tx.now)
+    promises.is_all_settled(db, today) and promises.has_delayed_fairly(old db, db, today)
   }
 
   change = access.change_for(db, user, id, :ask_again)
