@@ -85,7 +85,6 @@ test "an excused hand-back rules its reviewer out, and is divided when they're a
   })
 }
 
-// NOTES.md has this as an open question.
 test "the room that an excused hand-back makes is still filled, as a deal of its own" {
   play(() => {
     team = new_team()
