@@ -59,7 +59,7 @@ const only_for_admins = """
   """
 
 const only_for_the_team = """
-  /_calls/* except /_calls/account/join /_calls/account/sign_in /_calls/reset/* /_calls/sign_out
+  /_calls/* except /_calls/account/sign_in /_calls/reset/* /_calls/sign_out
   """
 
 // This is called for each of two users, on one server. If the test can't make an export work, it

@@ -1,9 +1,7 @@
-// Joining, signing in, and a user's own account.
+// Signing in, and a user's own account.
 import calls { Edit }
 import server/backend { Password, Session, Tx, User }
 import ./access
-import ../share/joining { anyone_may_join }
-import ./account_mail
 import ./roles { Role }
 import ./state { database, State }
 import ./teammate { Teammate }
@@ -25,27 +23,6 @@ export mutation rename(edit db: State, edit tx: Tx, name: Edit<UserName>) -> Use
   new_name = name.over(saved.name)
   db.teammates.put(tx.user_id, Teammate { ..saved, name: new_name })
   new_name
-}
-
-// The page calls this twice: the first call mails a code, and the second brings it. Without that, a
-// stranger could take someone's address, and be given their records by a lead who goes by it. The
-// function that's passed last runs in the transaction that adds the user. It can refuse them or
-// save rows.
-export mutation join(
-  edit session: Session,
-  name: UserName,
-  email: Text,
-  password: Password,
-  code: Text?,
-) by anyone {
-  safe to repeat
-
-  if not anyone_may_join { fail calls.forbidden("You need an invitation to join.") }
-  account_mail.check_can_send()
-  backend.sign_up_with_code(edit session, email, password, code, database, (draft, _) => {
-    newcomer = Teammate { name, invited_at: draft.tx.now, is_on_rota: false }
-    draft.state.teammates.insert(draft.tx.user_id, newcomer)
-  })
 }
 
 export mutation sign_in(edit session: Session, email: Text, password: Password) by anyone {

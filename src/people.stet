@@ -2,6 +2,9 @@
 // admins can also demote or disable each other. Nobody can change their own, so an admin is always
 // left.
 //
+// An invitation is the only way to join, since a stranger could otherwise read the team's changes,
+// and an author could make a second account to review their own.
+//
 // Nothing here sets a password or an address, since whoever can do that can sign in as anyone, and
 // read what's private to them. People choose their own passwords, by a link that's mailed to them.
 import calls { Edit }
