@@ -4,13 +4,9 @@ import ../share/sizes { ChangeSize }
 import ./main { play }
 import ./people
 import ./reviews
-import ./team { away, enter, figures, hand_back_turn, in_march, new_team, reviewing }
+import ./team { away, enter, figures, hand_back_turn, in_march, move_to, new_team, reviewing }
 
 with scenarios
-
-pub fn move_to(zone: Str) -> calls.ExportCall<ZoneChoice> {
-  Server.absences.set_zone(Edit.of(ZoneChoice { zone: "UTC" }, ZoneChoice { zone }))
-}
 
 test "someone who is away gathers no share, and comes back to no backlog" {
   play(() => {

@@ -1,12 +1,12 @@
 import server/access_test { Customer }
 import server/scenarios { TestClient, anonymous }
 import server/two_worlds
-import ./absences { Details, move_to }
-import ./account { signed_in }
+import ./absences { Details }
 import ./main { play }
-import ./people { invited }
+import ./people
 import ./reviews
-import ./team { enter, hand_back, in_march, new_team, reviewing }
+import ./team { enter, hand_back, in_march, move_to, new_team, reviewing }
+import ./users { invited, signed_in }
 
 // This finds each export by itself, and fails if a visitor, a lower role or someone who has left
 // can use what isn't theirs to. Everyone is on one team and works on the same changes.

@@ -1,15 +1,15 @@
 import tasks
 import server/scenarios { TestClient, checkpoint, wait }
 import ./fairness
+import ./inbox { mail_to }
 import ./main { play }
-import ./people { invited }
-import ./review_mail { mail_to }
 import ./reviews
 import ./story
 import ./team {
   Team, ask_again, away, books, enter, hand_back, new_team, pause, resume, reviewing,
   team_that_handed_back,
 }
+import ./users { invited }
 
 with scenarios
 

@@ -7,11 +7,12 @@ import server/scenarios { wait }
 import ../share/week { Week, all_seven }
 import ./absences { Details }
 import ./main { play }
-import ./people { id_of }
+import ./people
 import ./reviews
 import ./team {
-  Team, away, books, enter, hand_back_turn, march, new_team, reviewing, week_of, works,
+  Team, away, books, enter, hand_back_turn, march, move_to, new_team, reviewing, week_of, works,
 }
+import ./users { id_of }
 
 with scenarios, test_tabs
 
@@ -138,7 +139,7 @@ test "a day off goes by the team's time zone" {
   play(() => {
     team = new_team()
     works(team, team.bo_id, :monday, :friday)
-    _ = team.lead.send(absences.move_to("Pacific/Honolulu"))  // It's still Sunday there.
+    _ = team.lead.send(move_to("Pacific/Honolulu"))  // It's still Sunday there.
     expect enter(team.ann, :small) == "cy" and books(team.bo) == "0 / 0 / 0"
   })
 }

@@ -2,11 +2,11 @@ import calls { Seen }
 import tasks
 import server/scenarios { anonymous, kill, start, wait }
 import ./absences
-import ./account { signed_in }
 import ./main { play }
-import ./people { invited }
+import ./people
 import ./reviews
 import ./team { away, enter, new_team, reviewing }
+import ./users { invited, signed_in }
 
 with scenarios
 

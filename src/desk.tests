@@ -1,8 +1,8 @@
 import test_tabs { BrowserTab, css }
 import server/scenarios { becomes_true, wait }
 import ./main { play }
-import ./people
 import ./team { away, books, enter, figures, hand_back_turn, new_team, pause, reviewing, works }
+import ./users { invited }
 
 with scenarios, test_tabs
 
@@ -259,7 +259,7 @@ test "a reviewer may pause as they hand back, from their desk or from the change
 test "a pause isn't offered to someone who can't pause, is paused, or hands back for another" {
   play(() => {
     team = new_team()
-    (di, _) = people.invited("di", :lead)
+    (di, _) = invited("di", :lead)
     _ = enter(team.ann, :small, title: "Fix")
     (person, address) = each((copy team.bo, "/"), (copy team.bo, "/changes/1"), (di, "/changes/1"))
     if each(true, false) { pause(team.bo) } else { works(team, team.bo_id, :tuesday, :friday) }

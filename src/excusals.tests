@@ -3,7 +3,7 @@ import calls { Edit, Seen }
 import server/scenarios { wait }
 import ./absences
 import ./main { play }
-import ./people { invited }
+import ./people
 import ./reviews
 import ./team {
   Team, ask_again, away, books, enter, hand_back_and_pause, hand_back_turn, in_march, new_team,
@@ -11,6 +11,7 @@ import ./team {
 }
 import ./fairness
 import ./desk
+import ./users { invited }
 
 with scenarios
 

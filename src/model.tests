@@ -6,16 +6,16 @@ import server/scenarios { Checkpoint, TestClient, anonymous, checkpoint, kill, s
 import ../share/sizes { ChangeSize }
 import ../share/week { Week, Weekday }
 import ./absences { Absence, Details, ZoneChoice }
-import ./account { mailed_code, signed_in }
 import ./desk
 import ./fairness
+import ./inbox { mailed_code, takings_mailed_to }
 import ./main { play }
 import ./pauses
-import ./people { id_of }
+import ./people
 import ./reset
-import ./review_mail { takings_mailed_to }
 import ./reviews
 import ./team { enter, hand_back_and_pause, hand_back_turn, march }
+import ./users { id_of, invited, signed_in }
 
 const names: List<Text> = ["admin", "ann", "bo", "cy", "di", "ed"]
 const everyone: List<Int> = [0, 1, 2, 3, 4, 5]

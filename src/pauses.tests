@@ -1,11 +1,13 @@
 import tasks
 import server/scenarios { TestClient, wait }
-import ./absences { move_to }
+import ./absences
 import ./fairness
 import ./main { play }
-import ./people { invited }
 import ./reviews
-import ./team { away, books, enter, hand_back_and_pause, new_team, pause, resume, reviewing, works }
+import ./team {
+  away, books, enter, hand_back_and_pause, move_to, new_team, pause, resume, reviewing, works,
+}
+import ./users { invited }
 
 with scenarios
 

@@ -3,10 +3,10 @@ import calls { Edit }
 import test_tabs { BoundingBox, BrowserTab, css }
 import server/scenarios
 import ../share/week { Weekday }
-import ./account { signed_in }
 import ./main { play }
-import ./people { invited }
+import ./people
 import ./team { new_team, week_of, works }
+import ./users { invited, signed_in }
 
 with scenarios, test_tabs
 

@@ -1,5 +1,6 @@
 import calls { Seen }
 import server/scenarios { Checkpoint, checkpoint, kill, set_peer, start, wait }
+import ./inbox { mail_to, takings_mailed_to }
 import ./main { play }
 import ./people
 import ./reviews
@@ -9,11 +10,6 @@ import ./team {
 import ./absences
 
 with scenarios
-
-// The first line of each mail to this person.
-pub fn mail_to(name: Str, since: Checkpoint) -> List<Text> {
-  since.outgoing_calls("MAIL {name}@example.com").map(it => Text(it.body.lines()[0]))
-}
 
 test "each reviewer is mailed when it's their turn, and the author when it's done" {
   play(() => {
@@ -109,17 +105,6 @@ test "a mail that's held up says that it's your turn just if the review is still
       expect mail_to(name, since).count(it => it.contains("your turn")) == reviewing(person).size
     }
   })
-}
-
-// What this person has been mailed about reviews that were taken from them, as in "#3 absence".
-pub fn takings_mailed_to(name: Str, since: Checkpoint) -> List<Text> {
-  mails = since.outgoing_calls("MAIL {name}@example.com").map(it => it.body.lines())
-  takings = mails.filter_map(lines => {
-    cause = try lines[0].strip_suffix(" took this review from you, so you needn't go on with it.")
-    some("#{try (try lines.last()).cut_last('/').1} {cause}")
-  })
-
-  takings.sorted()
 }
 
 test "someone is mailed when a lead hands their review back, and not when they do" {

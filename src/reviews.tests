@@ -1,8 +1,8 @@
 import tasks
 import server/scenarios
 import ./main { play }
-import ./people
 import ./team { enter, figures, hand_back_turn, new_team, reviewing }
+import ./users { invited }
 
 with scenarios
 
@@ -48,7 +48,7 @@ test "a change that everyone has handed back waits for someone new" {
     _ = enter(team.ann, :large)
     _ = team.bo.send(hand_back_turn(1, 1))
     expect team.cy.send(hand_back_turn(1, 2)).reviewer is none
-    expect reviewing(people.invited("di").0) == [1]
+    expect reviewing(invited("di").0) == [1]
   })
 }
 

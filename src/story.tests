@@ -1,12 +1,12 @@
 import test_tabs { BrowserTab, css }
 import server/scenarios { TestClient, wait }
-import ./account { signed_in }
 import ./main { play }
 import ./team {
   ask_again, away, enter, hand_back, hand_back_turn, new_team, pause, team_that_handed_back,
 }
 import ./people
 import ./reviews
+import ./users { invited, signed_in }
 
 with scenarios, test_tabs
 
@@ -42,7 +42,7 @@ test "a change's screen says what happened to it, why, and who shares it" {
 test "a change's screen shows each of its divisions, and who was excused" {
   play(() => {
     team = new_team()
-    (_, di_id) = people.invited("di")
+    (_, di_id) = invited("di")
     _ = enter(team.ann, :medium)
     _ = away(team, team.bo_id, 2, 5)
     wait(24h)

@@ -1,17 +1,18 @@
-// The team that most scenes start with.
+// The team that most scenes start with, and what its people do. `Server.FILE.NAME(…)` makes the
+// call that the page would. A client's `send` returns the result, or fails as it would on the page.
 import calls { Edit, ExportCall, Seen }
 import time { Date }
 import server/scenarios { TestClient, wait }
 import ../share/sizes { ChangeSize }
 import ../share/week { Week, Weekday }
-import ./absences { Absence, Details }
-import ./account { signed_in }
+import ./absences { Absence, Details, ZoneChoice }
 import ./change { Reason }
 import ./desk
 import ./pauses
-import ./people { invited }
+import ./people
 import ./reviews { Dealt }
 import ./summary { Ticket }
+import ./users { invited, signed_in }
 
 // Ann, Bo and Cy are on the rota, and were invited in that order. The lead isn't on it.
 pub data Team {
@@ -71,6 +72,10 @@ pub fn in_march(first: Int, last: Int) -> Details {
 
 pub fn away(team: Team, person_id: Str, first: Int, last: Int) -> Absence {
   team.lead.send(Server.absences.record(person_id, in_march(first, last)))
+}
+
+pub fn move_to(zone: Str) -> ExportCall<ZoneChoice> {
+  Server.absences.set_zone(Edit.of(ZoneChoice { zone: "UTC" }, ZoneChoice { zone }))
 }
 
 pub fn week_of(first: Weekday, last: Weekday) -> Week {
