@@ -13,7 +13,7 @@ test "someone who is away gathers no share, and comes back to no backlog" {
     team = new_team()
     _ = away(team, team.bo_id, 1, 2)
     for _ in 0..5 { expect enter(team.ann, :large) == "cy" }
-    expect figures(team) == [(0.0, 0.0), (0.0, 0.0), (40.0, 40.0)]
+    expect team.members().map(figures) == ["0 / 0 / 0", "0 / 0 / 0", "40 / 40 / 0"]
     wait(48h)
     expect List.filled_by(4, _ => enter(team.ann, :small)) == ["bo", "cy", "bo", "cy"]
   })
@@ -44,7 +44,7 @@ test "open reviews move on when an absence begins, even if the server was down a
     start([])
     wait(1m)
     expect reviewing(team.bo) == [] and reviewing(team.cy) == [2, 3]
-    expect figures(team) == [(0.0, 0.0), (1.5, 1.0), (2.5, 2.0)]
+    expect team.members().map(figures) == ["0 / 0 / 0", "1.5 / 1 / 1", "2.5 / 2 / 0"]
   })
 }
 
@@ -64,10 +64,10 @@ test "a change waits while everyone is away, and is shared by those who come bac
     team = new_team()
     for id in [team.bo_id, team.cy_id] { _ = away(team, id, 1, 1) }
     for _ in 0..2 { expect enter(team.ann, :medium) == "nobody" }
-    expect figures(team) == [(0.0, 0.0), (0.0, 0.0), (0.0, 0.0)]
+    expect team.members().map(figures) == ["0 / 0 / 0", "0 / 0 / 0", "0 / 0 / 0"]
     wait(24h)
     expect reviewing(team.bo) == [1] and reviewing(team.cy) == [2]
-    expect figures(team) == [(0.0, 0.0), (3.0, 3.0), (3.0, 3.0)]
+    expect team.members().map(figures) == ["0 / 0 / 0", "3 / 3 / 0", "3 / 3 / 0"]
   })
 }
 
@@ -79,16 +79,16 @@ test "an absence that's recorded late passes on the share for just those days, a
       wait(24h)
     }
 
-    as_dealt = [(0.0, 0.0), (6.0, 4.0), (6.0, 8.0)]
-    expect figures(team) == as_dealt
+    as_dealt: List<Text> = ["0 / 0 / 0", "6 / 4 / 0", "6 / 8 / 0"]
+    expect team.members().map(figures) == as_dealt
     absence = away(team, team.bo_id, 2, 2)
-    expect figures(team) == [(0.0, 0.0), (2.0, 4.0), (10.0, 8.0)]
+    expect team.members().map(figures) == ["0 / 0 / 0", "2 / 4 / 0", "10 / 8 / 0"]
 
     moved = Edit.of(absence.details, in_march(3, 3))
     details = team.lead.send(Server.absences.update(team.bo_id, absence.id, moved))
-    expect figures(team) == [(0.0, 0.0), (4.5, 4.0), (7.5, 8.0)]
+    expect team.members().map(figures) == ["0 / 0 / 0", "4.5 / 4 / 0", "7.5 / 8 / 0"]
     team.lead.send(Server.absences.remove(Seen.of(Absence { ..absence, details })))
-    expect figures(team) == as_dealt
+    expect team.members().map(figures) == as_dealt
   })
 }
 
@@ -104,7 +104,7 @@ test "reviews that were dealt during an illness move on, even if it's only recor
     expect reviewing(team.bo) == [1, 3, 5, 7]
     _ = away(team, team.bo_id, 3, 3)
     expect reviewing(team.bo) == [1, 7]
-    expect figures(team) == [(0.0, 0.0), (16.0, 16.0), (48.0, 48.0)]
+    expect team.members().map(figures) == ["0 / 0 / 0", "16 / 16 / 0", "48 / 48 / 0"]
   })
 }
 
@@ -114,7 +114,7 @@ test "removing an absence gives no share for changes that were dealt without tha
     absence = away(team, team.bo_id, 1, 5)
     _ = enter(team.ann, :large)
     team.lead.send(Server.absences.remove(Seen.of(absence)))
-    expect figures(team) == [(0.0, 0.0), (0.0, 0.0), (8.0, 8.0)]
+    expect team.members().map(figures) == ["0 / 0 / 0", "0 / 0 / 0", "8 / 8 / 0"]
   })
 }
 
@@ -123,13 +123,13 @@ test "a change that has lost all its shares is divided afresh when it's dealt ag
     team = new_team()
     cys_absence = away(team, team.cy_id, 1, 1)
     expect enter(team.ann, :large) == "bo"
-    expect figures(team) == [(0.0, 0.0), (8.0, 8.0), (0.0, 0.0)]
+    expect team.members().map(figures) == ["0 / 0 / 0", "8 / 8 / 0", "0 / 0 / 0"]
     bos_absence = away(team, team.bo_id, 1, 1)
-    expect figures(team) == [(0.0, 0.0), (0.0, 0.0), (0.0, 0.0)]
+    expect team.members().map(figures) == ["0 / 0 / 0", "0 / 0 / 0", "0 / 0 / 0"]
 
     for absence in [cys_absence, bos_absence] {
       team.lead.send(Server.absences.remove(Seen.of(absence)))
-      expect figures(team) == [(0.0, 0.0), (0.0, 0.0), (8.0, 8.0)]
+      expect team.members().map(figures) == ["0 / 0 / 0", "0 / 0 / 0", "8 / 8 / 0"]
       expect reviewing(team.bo) == [] and reviewing(team.cy) == [1]
     }
   })
@@ -142,17 +142,17 @@ test "a change that has lost all its shares, and isn't dealt again, can get them
     expect enter(team.ann, :large) == "bo"
     (bo_took, cy_took) = if each(true, false) {
       team.bo.send(Server.reviews.finish(1))
-      (8.0, 0.0)
+      (8, 0)
     } else {
       _ = team.bo.send(hand_back_turn(1, 1))
-      (0.0, 8.0)
+      (0, 8)
     }
 
     wait(24h)
     yesterday = away(team, team.bo_id, 1, 1)
-    expect figures(team) == [(0.0, 0.0), (0.0, bo_took), (0.0, cy_took)]
+    expect team.members().map(figures) == ["0 / 0 / 0", "0 / {bo_took} / 0", "0 / {cy_took} / 0"]
     team.lead.send(Server.absences.remove(Seen.of(yesterday)))
-    expect figures(team) == [(0.0, 0.0), (8.0, bo_took), (0.0, cy_took)]
+    expect team.members().map(figures) == ["0 / 0 / 0", "8 / {bo_took} / 0", "0 / {cy_took} / 0"]
   })
 }
 
@@ -165,7 +165,7 @@ test "a review that was dealt during an absence returns to the same person only 
     yesterday = away(team, team.bo_id, 1, 1)
     if each(true, false) { team.lead.send(Server.absences.remove(Seen.of(yesterday))) }
     expect reviewing(team.bo) == [1] and reviewing(team.cy) == [2]
-    expect figures(team) == [(0.0, 0.0), (8.0, 8.0), (8.0, 8.0)]
+    expect team.members().map(figures) == ["0 / 0 / 0", "8 / 8 / 0", "8 / 8 / 0"]
   })
 }
 
@@ -176,7 +176,8 @@ test "an absence that arrives with a change leaves its person nothing, whichever
       if i == 0 { _ = enter(team.ann, :large) } else { _ = away(team, team.bo_id, 1, 1) }
     }))
 
-    expect figures(team) == [(0.0, 0.0), (0.0, 0.0), (8.0, 8.0)] and reviewing(team.cy) == [1]
+    expect team.members().map(figures) == ["0 / 0 / 0", "0 / 0 / 0", "8 / 8 / 0"]
+      and reviewing(team.cy) == [1]
   })
 }
 

@@ -6,7 +6,7 @@ import ./main { play }
 import ./reviews
 import ./story
 import ./team {
-  Team, ask_again, away, books, enter, hand_back, new_team, pause, resume, reviewing,
+  Team, ask_again, away, enter, figures, hand_back, new_team, pause, resume, reviewing,
   team_that_handed_back,
 }
 import ./users { invited }
@@ -37,7 +37,7 @@ test "someone who is asked again gets the change at once, and every hand-back is
     expect ask_again(team, team.cy_id) == "cy"
     wait(1m)
     expect mail_to("cy", since) == [your_turn] and since.outgoing_calls("MAIL").size == 1
-    expect books(team.bo) == "4 / 0 / 0" and books(team.cy) == "4 / 8 / 0"
+    expect figures(team.bo) == "4 / 0 / 0" and figures(team.cy) == "4 / 8 / 0"
     expect steps(team)[2..].map(it => "{it.headline}: {it.detail}") == [
       "bo handed it back: “I don't know this code”",
       "Dealt to cy: Nobody else was present and eligible.",
@@ -48,7 +48,7 @@ test "someone who is asked again gets the change at once, and every hand-back is
     expect hand_backs(team) == [0, 1, 1]
 
     expect enter(team.ann, :medium) == "bo"
-    expect books(team.bo) == "5.5 / 3 / 0" and books(team.cy) == "5.5 / 8 / 0"
+    expect figures(team.bo) == "5.5 / 3 / 0" and figures(team.cy) == "5.5 / 8 / 0"
   })
 }
 
@@ -103,7 +103,7 @@ test "someone may hand a change back once more, and be asked again after that" {
     expect hand_back(team.bo, "Still no") == "nobody"
     expect ask_again(team, team.bo_id) == "bo"
     team.bo.send(Server.reviews.finish(1))
-    expect books(team.bo) == "4 / 8 / 0" and hand_backs(team) == [0, 2, 1]
+    expect figures(team.bo) == "4 / 8 / 0" and hand_backs(team) == [0, 2, 1]
     expect steps(team).filter(it => it.headline == "bo handed it back").map(it => it.detail)
       == ["“I don't know this code”", "“Still no”"]
   })
@@ -120,7 +120,7 @@ test "a change waits for someone who is asked while paused, and goes to them the
     wait(14h)
     expect reviewing(team.bo) == [] and since.outgoing_calls("MAIL").is_empty()
     wait(1h)
-    expect reviewing(team.bo) == [1] and books(team.bo) == "4 / 8 / 0"
+    expect reviewing(team.bo) == [1] and figures(team.bo) == "4 / 8 / 0"
     expect mail_to("bo", since) == [your_turn]
   })
 }
@@ -133,7 +133,7 @@ test "a hand-back stays lifted while someone else who was asked holds the change
     wait(24h)
     expect reviewing(team.cy) == [1]
     expect hand_back(team.cy, "Still swamped") == "bo"
-    expect books(team.bo) == "4 / 8 / 0" and books(team.cy) == "4 / 0 / 0"
+    expect figures(team.bo) == "4 / 8 / 0" and figures(team.cy) == "4 / 0 / 0"
   })
 }
 
@@ -146,7 +146,7 @@ test "a change isn't kept for someone who was asked and can't take it yet" {
     expect reviewing(di) == [1]
     resume(team.bo)
     expect reviewing(di) == [1]
-    expect [di, team.bo, team.cy].map(books) == ["0 / 8 / 0", "4 / 0 / 0", "4 / 0 / 0"]
+    expect [di, team.bo, team.cy].map(figures) == ["0 / 8 / 0", "4 / 0 / 0", "4 / 0 / 0"]
   })
 }
 
@@ -157,8 +157,8 @@ test "someone who was asked again is excused for leave, and the weight is divide
     _ = away(team, team.bo_id, 2, 5)
     wait(24h)
     expect team.ann.send(Server.story.of_change(1)).summary.status is :waiting
-    expect books(team.bo) == "4 / 0 / 8"
-    expect ask_again(team, team.cy_id) == "cy" and books(team.cy) == "12 / 8 / 0"
+    expect figures(team.bo) == "4 / 0 / 8"
+    expect ask_again(team, team.cy_id) == "cy" and figures(team.cy) == "12 / 8 / 0"
   })
 }
 

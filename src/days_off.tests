@@ -10,7 +10,7 @@ import ./main { play }
 import ./people
 import ./reviews
 import ./team {
-  Team, away, books, enter, hand_back_turn, march, move_to, new_team, reviewing, week_of, works,
+  Team, away, enter, figures, hand_back_turn, march, move_to, new_team, reviewing, week_of, works,
 }
 import ./users { id_of }
 
@@ -36,7 +36,7 @@ test "nobody is dealt a review on their day off, or gathers share, but they keep
     wait(24h)
     expect List.filled_by(2, _ => enter(team.ann, :medium)) == ["cy", "cy"]
     expect reviewing(team.bo) == [1]
-    expect books(team.bo) == "8 / 8 / 0" and books(team.cy) == "14 / 14 / 0"
+    expect figures(team.bo) == "8 / 8 / 0" and figures(team.cy) == "14 / 14 / 0"
     note = "bo has today off. Their next working day is Mar 8, 2027."
     expect notes(team) == [note, note]
     wait(96h)
@@ -57,11 +57,11 @@ test "only a lead edits a week, which applies at once and alters no earlier figu
       team.lead.with_header("idempotency-key", "empty").post("/_calls/people/set_week", emptying)
     expect refusal.status() == 400 and refusal.body.contains("Choose from one to seven days.")
     _ = team.lead.send(shortening)
-    expect reviewing(team.bo) == [1] and books(team.bo) == "1.5 / 3 / 0"
+    expect reviewing(team.bo) == [1] and figures(team.bo) == "1.5 / 3 / 0"
     expect List.filled_by(2, _ => enter(team.ann, :large)) == ["cy", "cy"]
-    expect books(team.cy) == "17.5 / 16 / 0"
+    expect figures(team.cy) == "17.5 / 16 / 0"
     _ = team.lead.send(Server.people.set_week(team.bo_id, Edit.of(shorter, all_seven)))
-    expect books(team.bo) == "1.5 / 3 / 0" and books(team.cy) == "17.5 / 16 / 0"
+    expect figures(team.bo) == "1.5 / 3 / 0" and figures(team.cy) == "17.5 / 16 / 0"
   })
 }
 
@@ -77,10 +77,10 @@ test "a change waits through everyone's days off, until midnight or until a week
     expect enter(team.ann, :large) == "nobody"
     if each(true, false) {
       works(team, team.cy_id, :monday, :friday)
-      expect reviewing(team.cy) == [1] and books(team.cy) == "8 / 8 / 0"
+      expect reviewing(team.cy) == [1] and figures(team.cy) == "8 / 8 / 0"
     } else {
       wait(15h)
-      expect reviewing(team.bo) == [1] and books(team.bo) == "4 / 8 / 0"
+      expect reviewing(team.bo) == [1] and figures(team.bo) == "4 / 8 / 0"
     }
   })
 }
@@ -93,7 +93,7 @@ test "someone may finish, hand back or withdraw on their day off" {
     team.bo.send(Server.reviews.finish(1))
     expect team.bo.send(hand_back_turn(3, 3)).reviewer == "cy"
     team.bo.send(Server.reviews.withdraw(5))
-    expect reviewing(team.bo) == [] and books(team.bo) == "2 / 1 / 0"
+    expect reviewing(team.bo) == [] and figures(team.bo) == "2 / 1 / 0"
   })
 }
 
@@ -104,7 +104,7 @@ test "an absence on a day off still moves reviews on, and excuses them" {
     expect enter(team.ann, :large) == "bo"
     _ = away(team, team.bo_id, 3, 3)
     wait(48h)
-    expect reviewing(team.cy) == [1] and books(team.bo) == "4 / 0 / 8"
+    expect reviewing(team.cy) == [1] and figures(team.bo) == "4 / 0 / 8"
   })
 }
 
@@ -140,7 +140,7 @@ test "a day off goes by the team's time zone" {
     team = new_team()
     works(team, team.bo_id, :monday, :friday)
     _ = team.lead.send(move_to("Pacific/Honolulu"))  // It's still Sunday there.
-    expect enter(team.ann, :small) == "cy" and books(team.bo) == "0 / 0 / 0"
+    expect enter(team.ann, :small) == "cy" and figures(team.bo) == "0 / 0 / 0"
   })
 }
 

@@ -5,7 +5,9 @@ import server/scenarios { wait }
 import ./main { play }
 import ./people
 import ./reviews
-import ./team { Team, away, books, enter, hand_back_turn, new_team, reviewing, team_after_cy_went }
+import ./team {
+  Team, away, enter, figures, hand_back_turn, new_team, reviewing, team_after_cy_went,
+}
 import ./desk
 import ./fairness
 
@@ -24,12 +26,12 @@ fn team_with_backlog() -> Team {
 test "the first person back gets three of the changes that waited, and more as they finish" {
   play(() => {
     team = team_with_backlog()
-    expect reviewing(team.bo) == [1, 2, 3] and books(team.bo) == "24 / 24 / 0"
+    expect reviewing(team.bo) == [1, 2, 3] and figures(team.bo) == "24 / 24 / 0"
     expect enter(team.ann, :small) == "bo"
     wait(24h)
     expect reviewing(team.cy) == [4, 5, 6]
     team.bo.send(Server.reviews.finish(1))
-    expect reviewing(team.bo) == [2, 3, 7, 11] and books(team.bo) == "33 / 33 / 0"
+    expect reviewing(team.bo) == [2, 3, 7, 11] and figures(team.bo) == "33 / 33 / 0"
     team.ann.send(Server.reviews.withdraw(10))
   })
 }
@@ -66,12 +68,12 @@ test "someone who returns as a colleague's leave begins gets three of their revi
     team = team_after_cy_went()
     expect reviewing(team.bo) == [1, 2, 3]
     expect team.ann.send(Server.desk.mine()).waiting_for_room == Set.of([4, 5, 6, 7, 8, 9, 10])
-    expect books(team.bo) == "24 / 24 / 0" and books(team.cy) == "80 / 0 / 80"
+    expect figures(team.bo) == "24 / 24 / 0" and figures(team.cy) == "80 / 0 / 80"
     team.bo.send(Server.reviews.finish(1))
     expect reviewing(team.bo) == [2, 3, 4]
-    expect enter(team.ann, :small) == "bo" and books(team.bo) == "33 / 33 / 0"
+    expect enter(team.ann, :small) == "bo" and figures(team.bo) == "33 / 33 / 0"
     wait(120h)
-    expect reviewing(team.cy) == [5, 6, 7] and books(team.cy) == "104 / 24 / 80"
+    expect reviewing(team.cy) == [5, 6, 7] and figures(team.cy) == "104 / 24 / 80"
   })
 }
 
@@ -82,7 +84,7 @@ test "so does someone whose colleague's account is disabled, and nothing is excu
     for _ in 0..5 { expect enter(team.ann, :medium) == "cy" }
     wait(24h)
     team.lead.send(Server.people.set_disabled(team.cy_id, true))
-    expect reviewing(team.bo) == [1, 2, 3] and books(team.bo) == "0 / 9 / 0"
+    expect reviewing(team.bo) == [1, 2, 3] and figures(team.bo) == "0 / 9 / 0"
     expect team.ann.send(Server.desk.mine()).waiting_for_room == Set.of([4, 5])
     expect team.lead.send(Server.fairness.report(:all_time)).reviewers.all(it => it.excused == 0.0)
   })

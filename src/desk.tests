@@ -1,7 +1,7 @@
 import test_tabs { BrowserTab, css }
 import server/scenarios { becomes_true, wait }
 import ./main { play }
-import ./team { away, books, enter, figures, hand_back_turn, new_team, pause, reviewing, works }
+import ./team { away, enter, figures, hand_back_turn, new_team, pause, reviewing, works }
 import ./users { invited }
 
 with scenarios, test_tabs
@@ -62,7 +62,7 @@ test "a change is entered once, whatever the network does" {
     tab.set_network(each(:lost_request(1), :lost_reply(1), :repeat(5s)))
     tab.click("Find a reviewer")
     wait(45s)
-    expect figures(team) == [(0.0, 0.0), (4.0, 8.0), (4.0, 0.0)]
+    expect team.members().map(figures) == ["0 / 0 / 0", "4 / 8 / 0", "4 / 0 / 0"]
   })
 }
 
@@ -231,12 +231,12 @@ test "the hand-back dialog says that a review will be excused just when it then 
     told = tab.texts(css("dialog .alert"))
     tab.click("Hand it back")
     if leaver_id == team.bo_id and first == 2 {
-      expect books(team.bo) == "4 / 0 / 8"
+      expect figures(team.bo) == "4 / 0 / 8"
         and told == [
           "bo is winding down before leave, so this review will be excused. Handing it back leaves nothing to make up.",
         ]
     } else {
-      expect books(team.bo) == "4 / 0 / 0" and told == []
+      expect figures(team.bo) == "4 / 0 / 0" and told == []
     }
   })
 }

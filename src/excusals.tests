@@ -6,7 +6,7 @@ import ./main { play }
 import ./people
 import ./reviews
 import ./team {
-  Team, ask_again, away, books, enter, hand_back_and_pause, hand_back_turn, in_march, new_team,
+  Team, ask_again, away, enter, figures, hand_back_and_pause, hand_back_turn, in_march, new_team,
   pause, reviewing, works,
 }
 import ./fairness
@@ -22,7 +22,7 @@ test "someone who was even when their leave began has nothing to make up" {
     _ = away(team, team.bo_id, 2, 5)
     wait(24h)
     expect reviewing(team.cy) == [1, 2, 3, 4]
-    expect books(team.bo) == "16 / 0 / 16" and books(team.cy) == "32 / 32 / 0"
+    expect figures(team.bo) == "16 / 0 / 16" and figures(team.cy) == "32 / 32 / 0"
     wait(96h)
     expect List.filled_by(4, _ => enter(team.ann, :small)) == ["bo", "cy", "bo", "cy"]
   })
@@ -33,9 +33,9 @@ test "nor has someone whose reviews were handed back while they were winding dow
     team = new_team()
     expect List.filled_by(4, _ => enter(team.ann, :large)) == ["bo", "cy", "bo", "cy"]
     _ = away(team, team.bo_id, 2, 5)
-    expect team.bo.send(hand_back_turn(1, 1)).reviewer == "cy" and books(team.bo) == "16 / 8 / 8"
+    expect team.bo.send(hand_back_turn(1, 1)).reviewer == "cy" and figures(team.bo) == "16 / 8 / 8"
     _ = team.lead.send(hand_back_turn(3, 3))
-    expect books(team.bo) == "16 / 0 / 16" and books(team.cy) == "32 / 32 / 0"
+    expect figures(team.bo) == "16 / 0 / 16" and figures(team.cy) == "32 / 32 / 0"
     report = team.lead.send(Server.fairness.report(:all_time))
     expect report.reviewers.map(it => it.handed_back) == [0, 2, 0]
     wait(120h)
@@ -49,15 +49,15 @@ test "whether a hand-back is excused is judged as it's made" {
     expect List.filled_by(2, _ => enter(team.ann, :large)) == ["bo", "cy"]
     _ = away(team, team.bo_id, 3, 5)
     _ = team.bo.send(hand_back_turn(1, 1))
-    expect books(team.bo) == "8 / 0 / 0" and books(team.cy) == "8 / 16 / 0"
+    expect figures(team.bo) == "8 / 0 / 0" and figures(team.cy) == "8 / 16 / 0"
     wait(24h)
     leave = away(team, team.cy_id, 3, 5)
     expect team.cy.send(hand_back_turn(2, 2)).reviewer == "bo"
-    expect books(team.bo) == "16 / 8 / 0" and books(team.cy) == "8 / 8 / 8"
+    expect figures(team.bo) == "16 / 8 / 0" and figures(team.cy) == "8 / 8 / 8"
     team.lead.send(Server.absences.remove(Seen.of(leave)))
-    expect books(team.bo) == "16 / 8 / 0" and books(team.cy) == "8 / 8 / 8"
+    expect figures(team.bo) == "16 / 8 / 0" and figures(team.cy) == "8 / 8 / 8"
     team.lead.send(Server.reviews.withdraw(2))
-    expect books(team.bo) == "4 / 0 / 0" and books(team.cy) == "4 / 8 / 0"
+    expect figures(team.bo) == "4 / 0 / 0" and figures(team.cy) == "4 / 8 / 0"
   })
 }
 
@@ -71,7 +71,7 @@ test "a hand-back is excused on the days off before leave too, and with a pause"
       each((4, hand_back_turn(1, 1)), (5, hand_back_and_pause(1, 1)), (7, hand_back_turn(1, 1)))
     wait(24h * (day - 1))
     _ = team.bo.send(handing_back)
-    expect books(team.bo) == if day == 4 { "4 / 0 / 0" } else { "4 / 0 / 8" }
+    expect figures(team.bo) == if day == 4 { "4 / 0 / 0" } else { "4 / 0 / 8" }
   })
 }
 
@@ -81,8 +81,8 @@ test "an excused hand-back rules its reviewer out, and is divided when they're a
     expect enter(team.ann, :large) == "bo"
     team.lead.send(Server.people.set_on_rota(team.cy_id, false))
     _ = away(team, team.bo_id, 2, 5)
-    expect team.bo.send(hand_back_turn(1, 1)).reviewer is none and books(team.bo) == "4 / 0 / 8"
-    expect ask_again(team, team.bo_id) == "bo" and books(team.bo) == "12 / 8 / 8"
+    expect team.bo.send(hand_back_turn(1, 1)).reviewer is none and figures(team.bo) == "4 / 0 / 8"
+    expect ask_again(team, team.bo_id) == "bo" and figures(team.bo) == "12 / 8 / 8"
   })
 }
 
@@ -95,13 +95,13 @@ test "the room that an excused hand-back makes is still filled, as a deal of its
     for _ in 0..3 { expect enter(team.ann, :small) == "nobody" }
     team.lead.send(Server.people.set_on_rota(team.cy_id, false))
     wait(24h)
-    expect reviewing(team.bo) == [2, 3, 4] and books(team.bo) == "3 / 3 / 0"
+    expect reviewing(team.bo) == [2, 3, 4] and figures(team.bo) == "3 / 3 / 0"
     team.lead.send(Server.people.set_on_rota(team.bo_id, false))
     _ = team.cy.send(hand_back_turn(1, 1))
     team.lead.send(Server.people.set_on_rota(team.bo_id, true))
     _ = away(team, team.bo_id, 3, 5)
     _ = team.bo.send(hand_back_turn(2, 2))
-    expect reviewing(team.bo) == [1, 3, 4] and books(team.bo) == "3 / 3 / 1"
+    expect reviewing(team.bo) == [1, 3, 4] and figures(team.bo) == "3 / 3 / 1"
   })
 }
 
@@ -112,7 +112,7 @@ test "withdrawing a change takes back all its shares, and all that was excused f
     _ = away(team, team.bo_id, 2, 5)
     wait(24h)
     team.cy.send(Server.reviews.withdraw(1))
-    expect books(team.bo) == "12 / 0 / 8" and books(team.cy) == "20 / 24 / 0"
+    expect figures(team.bo) == "12 / 0 / 8" and figures(team.cy) == "20 / 24 / 0"
   })
 }
 
@@ -121,9 +121,9 @@ test "nothing is excused for a review that was dealt during an absence, even if 
     team = new_team()
     _ = enter(team.ann, :large)
     illness = away(team, team.bo_id, 1, 3)
-    expect books(team.bo) == "0 / 0 / 0" and books(team.cy) == "8 / 8 / 0"
+    expect figures(team.bo) == "0 / 0 / 0" and figures(team.cy) == "8 / 8 / 0"
     team.lead.send(Server.absences.remove(Seen.of(illness)))
-    expect books(team.bo) == "4 / 0 / 0" and books(team.cy) == "4 / 8 / 0"
+    expect figures(team.bo) == "4 / 0 / 0" and figures(team.cy) == "4 / 8 / 0"
   })
 }
 
@@ -153,9 +153,9 @@ test "a review stays excused, whatever then becomes of the absence" {
     wait(24h)
     earlier = Edit.of(leave.details, in_march(1, 5))
     leave.details = team.lead.send(Server.absences.update(team.bo_id, leave.id, earlier))
-    expect books(team.bo) == "0 / 0 / 8" and books(team.cy) == "16 / 8 / 0"
+    expect figures(team.bo) == "0 / 0 / 8" and figures(team.cy) == "16 / 8 / 0"
     team.lead.send(Server.absences.remove(Seen.of(leave)))
-    expect books(team.bo) == "4 / 0 / 8" and books(team.cy) == "12 / 8 / 0"
+    expect figures(team.bo) == "4 / 0 / 8" and figures(team.cy) == "12 / 8 / 0"
   })
 }
 
@@ -167,11 +167,11 @@ test "a second division follows absences that are recorded late or removed" {
     _ = away(team, team.bo_id, 2, 5)
     wait(24h)
     as_dealt: List<Text> = ["1 / 0 / 3", "2.5 / 3 / 0", "2.5 / 0 / 0"]
-    expect [team.bo, team.cy, di].map(books) == as_dealt
+    expect [team.bo, team.cy, di].map(figures) == as_dealt
     illness = away(team, di_id, 2, 2)
-    expect [team.bo, team.cy, di].map(books) == ["1 / 0 / 3", "4 / 3 / 0", "1 / 0 / 0"]
+    expect [team.bo, team.cy, di].map(figures) == ["1 / 0 / 3", "4 / 3 / 0", "1 / 0 / 0"]
     team.lead.send(Server.absences.remove(Seen.of(illness)))
-    expect [team.bo, team.cy, di].map(books) == as_dealt
+    expect [team.bo, team.cy, di].map(figures) == as_dealt
   })
 }
 
@@ -182,7 +182,7 @@ fn team_after_bos_return() -> Team {
   _ = away(team, team.bo_id, 2, 3)
   _ = away(team, team.cy_id, 2, 5)
   wait(24h)
-  expect books(team.bo) == "4 / 0 / 8" and books(team.cy) == "4 / 0 / 0"
+  expect figures(team.bo) == "4 / 0 / 8" and figures(team.cy) == "4 / 0 / 0"
   wait(48h)
   team
 }
@@ -190,12 +190,12 @@ fn team_after_bos_return() -> Team {
 test "an excused review can wait, return to the same person, and be excused again" {
   play(() => {
     team = team_after_bos_return()
-    expect reviewing(team.bo) == [1] and books(team.bo) == "12 / 8 / 8"
+    expect reviewing(team.bo) == [1] and figures(team.bo) == "12 / 8 / 8"
     _ = away(team, team.bo_id, 5, 5)
     wait(24h)
-    expect books(team.bo) == "12 / 0 / 16"
+    expect figures(team.bo) == "12 / 0 / 16"
     team.ann.send(Server.reviews.withdraw(1))
-    expect books(team.bo) == "0 / 0 / 0" and books(team.cy) == "0 / 0 / 0"
+    expect figures(team.bo) == "0 / 0 / 0" and figures(team.cy) == "0 / 0 / 0"
   })
 }
 
@@ -208,9 +208,9 @@ test "only a change's latest division is made afresh" {
       away(team, team.bo_id, 4, 6),
     ]
     wait(48h)
-    expect books(team.bo) == "0 / 0 / 8" and books(team.cy) == "8 / 8 / 0"
+    expect figures(team.bo) == "0 / 0 / 8" and figures(team.cy) == "8 / 8 / 0"
     for illness in illnesses { team.lead.send(Server.absences.remove(Seen.of(illness))) }
-    expect books(team.bo) == "4 / 0 / 8" and books(team.cy) == "12 / 8 / 0"
+    expect figures(team.bo) == "4 / 0 / 8" and figures(team.cy) == "12 / 8 / 0"
   })
 }
 

@@ -5,7 +5,7 @@ import ./fairness
 import ./main { play }
 import ./reviews
 import ./team {
-  away, books, enter, hand_back_and_pause, move_to, new_team, pause, resume, reviewing, works,
+  away, enter, figures, hand_back_and_pause, move_to, new_team, pause, resume, reviewing, works,
 }
 import ./users { invited }
 
@@ -21,12 +21,12 @@ test "a weekend's changes are dealt as Monday begins, and to someone paused once
     expect reviewing(team.bo) == []
     wait(1h)
     expect reviewing(team.bo) == [1, 3, 5] and reviewing(team.cy) == [2, 4, 6]
-    expect books(team.bo) == "2.5 / 3 / 0" and books(team.cy) == "3.5 / 3 / 0"
+    expect figures(team.bo) == "2.5 / 3 / 0" and figures(team.cy) == "3.5 / 3 / 0"
     pause(team.bo)
     team.bo.send(Server.reviews.finish(1))
     expect reviewing(team.bo) == [3, 5]
     resume(team.bo)
-    expect reviewing(team.bo) == [3, 5, 7] and books(team.bo) == "3.5 / 4 / 0"
+    expect reviewing(team.bo) == [3, 5, 7] and figures(team.bo) == "3.5 / 4 / 0"
   })
 }
 
@@ -37,7 +37,7 @@ test "someone who hands back and pauses is left out until the next day" {
     expect enter(team.ann, :medium) == "bo"
     expect team.bo.send(hand_back_and_pause(1, 1)).reviewer == "cy"
     expect List.filled_by(2, _ => enter(team.ann, :medium)) == ["di", "cy"]
-    expect [team.bo, team.cy, di].map(books) == ["1 / 0 / 0", "4 / 6 / 0", "4 / 3 / 0"]
+    expect [team.bo, team.cy, di].map(figures) == ["1 / 0 / 0", "4 / 6 / 0", "4 / 3 / 0"]
     wait(24h)
     expect enter(team.ann, :small) == "bo"
   })
@@ -52,10 +52,10 @@ test "nothing is dealt between a hand-back and its pause" {
     wait(24h)
     expect reviewing(team.bo) == [1, 2, 3]
     _ = team.bo.send(hand_back_and_pause(1, 1))
-    expect reviewing(team.bo) == [2, 3] and books(team.bo) == "3 / 2 / 0"
+    expect reviewing(team.bo) == [2, 3] and figures(team.bo) == "3 / 2 / 0"
     wait(24h)
     expect reviewing(team.cy) == [1] and reviewing(team.bo) == [2, 3, 4]
-    expect books(team.bo) == "3.5 / 3 / 0" and books(team.cy) == "0.5 / 1 / 0"
+    expect figures(team.bo) == "3.5 / 3 / 0" and figures(team.cy) == "0.5 / 1 / 0"
   })
 }
 
@@ -127,7 +127,9 @@ test "nobody is paused by a hand-back that's refused, or by a lead's" {
     expect team.bo.send(hand_back_and_pause(1, 2)) fails e and e.code == "changed_elsewhere"
     expect di.send(hand_back_and_pause(1, 1)) fails e and e.kind is :forbidden
     _ = enter(team.ann, :medium)
-    expect reviewing(team.bo) == [1] and books(team.bo) == "2 / 3 / 0" and books(di) == "2 / 0 / 0"
+    expect reviewing(team.bo) == [1]
+      and figures(team.bo) == "2 / 3 / 0"
+      and figures(di) == "2 / 0 / 0"
   })
 }
 
@@ -142,7 +144,7 @@ test "a pause stays with its date when the time zone changes" {
     _ = team.lead.send(Server.absences.set_zone(calls.Edit.of(zones[0], zones[1])))
     expect enter(team.ann, :small) == "bo"
     wait(24h)
-    expect enter(team.ann, :large) == "cy" and books(team.bo) == "0.5 / 1 / 0"
+    expect enter(team.ann, :large) == "cy" and figures(team.bo) == "0.5 / 1 / 0"
   })
 }
 
@@ -169,7 +171,7 @@ test "a change that arrives with a pause is dealt wholly before it or wholly aft
       pause(team.bo)
     }))
 
-    expect books(team.bo) == if reviewing(team.bo) == [1] { "4 / 8 / 0" } else { "0 / 0 / 0" }
+    expect figures(team.bo) == if reviewing(team.bo) == [1] { "4 / 8 / 0" } else { "0 / 0 / 0" }
     expect enter(team.ann, :small) == "cy"
   })
 }

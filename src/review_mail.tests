@@ -5,7 +5,7 @@ import ./main { play }
 import ./people
 import ./reviews
 import ./team {
-  away, books, enter, hand_back, hand_back_turn, new_team, reviewing, team_after_cy_went,
+  away, enter, figures, hand_back, hand_back_turn, new_team, reviewing, team_after_cy_went,
 }
 import ./absences
 
@@ -128,7 +128,7 @@ test "someone is mailed for each review that an absence takes, even if it's remo
     since = checkpoint()
     team.lead.send(Server.absences.remove(Seen.of(away(team, team.bo_id, 2, 2))))
     wait(1m)
-    expect reviewing(team.cy) == [1, 2, 3, 4] and books(team.bo) == "16 / 0 / 16"
+    expect reviewing(team.cy) == [1, 2, 3, 4] and figures(team.bo) == "16 / 0 / 16"
     expect takings_mailed_to("bo", since) == ["#1 An absence", "#3 An absence"]
     expect mail_to("bo", since).size == 2
   })
@@ -168,7 +168,7 @@ test "nobody is told that a review was taken if it's dealt straight back to them
     _ = away(team, team.bo_id, 1, 1)
     wait(1m)
     expect reviewing(team.bo) == [1]
-    expect books(team.bo) == "0 / 1 / 0" and books(team.cy) == "1 / 0 / 0"
+    expect figures(team.bo) == "0 / 1 / 0" and figures(team.cy) == "1 / 0 / 0"
     expect takings_mailed_to("bo", since) == []
   })
 }

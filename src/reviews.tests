@@ -11,7 +11,7 @@ test "a weight is shared by everyone but its author, and stays with whoever fini
     team = new_team()
     expect enter(team.ann, :medium) == "bo"
     team.bo.send(Server.reviews.finish(1))
-    expect figures(team) == [(0.0, 0.0), (1.5, 3.0), (1.5, 0.0)]
+    expect team.members().map(figures) == ["0 / 0 / 0", "1.5 / 3 / 0", "1.5 / 0 / 0"]
     expect reviewing(team.bo) == []
   })
 }
@@ -38,7 +38,7 @@ test "handing back moves the work to the next in line, and leaves the shares" {
     team = new_team()
     _ = enter(team.ann, :large)
     expect team.bo.send(hand_back_turn(1, 1)).reviewer == "cy"
-    expect figures(team) == [(0.0, 0.0), (4.0, 0.0), (4.0, 8.0)]
+    expect team.members().map(figures) == ["0 / 0 / 0", "4 / 0 / 0", "4 / 8 / 0"]
   })
 }
 
@@ -79,7 +79,7 @@ test "withdrawing undoes a deal, so entering the change again gives the same rev
     expect enter(team.ann, :large) == "bo"
     expect team.cy.send(Server.reviews.withdraw(1)) fails e and e.kind is :forbidden
     team.bo.send(Server.reviews.withdraw(1))
-    expect figures(team) == [(0.0, 0.0), (0.0, 0.0), (0.0, 0.0)]
+    expect team.members().map(figures) == ["0 / 0 / 0", "0 / 0 / 0", "0 / 0 / 0"]
     expect enter(team.ann, each(ChangeSize.all)) == "bo"
   })
 }
@@ -105,7 +105,7 @@ test "of a finish and a withdrawal at the same moment, just one succeeds" {
     ]
     replies = simulate(only: [], () => tasks.map_index(2, i => racing[i].0.post_call(racing[i].1)))
     expect replies.count(reply => reply.status() == 200) == 1
-    expect figures(team)[1] == if replies[0].status() == 200 { (4.0, 8.0) } else { (0.0, 0.0) }
+    expect figures(team.bo) == if replies[0].status() == 200 { "4 / 8 / 0" } else { "0 / 0 / 0" }
   })
 }
 
@@ -117,6 +117,6 @@ test "a review is handed back once, even if the server crashes or its disk fails
     same_call = team.bo.with_header("idempotency-key", "first")
     _ = simulate(() => same_call.post_call(hand_back_turn(1, 1)))
     expect same_call.send(hand_back_turn(1, 1)).reviewer == "cy"
-    expect figures(team) == [(0.0, 0.0), (4.0, 0.0), (4.0, 8.0)]
+    expect team.members().map(figures) == ["0 / 0 / 0", "4 / 0 / 0", "4 / 8 / 0"]
   })
 }

@@ -30,6 +30,8 @@ pub fn new_team() -> Team {
   Team { lead: signed_in("admin"), ann, bo, cy, ann_id, bo_id, cy_id }
 }
 
+pub fn Team.members(self) -> List<TestClient> { [@ann, @bo, @cy] }
+
 // Enters a change, and returns its reviewer's name, or "nobody".
 pub fn enter(author: TestClient, size: ChangeSize, title: Str = "A change") -> Text {
   author.send(Server.reviews.enter(title, none, size)).reviewer else "nobody"
@@ -46,14 +48,8 @@ pub fn hand_back_and_pause(id: Int, turn: Int) -> ExportCall<Dealt> {
 pub fn pause(person: TestClient) { person.send(Server.pauses.pause()) }
 pub fn resume(person: TestClient) { person.send(Server.pauses.resume()) }
 
-// The share and the work taken of Ann, Bo and Cy, in points.
-pub fn figures(team: Team) -> List<(F64, F64)> {
-  desks = [team.ann, team.bo, team.cy].map(person => person.send(Server.desk.mine()))
-  desks.map(it => (it.share, it.taken))
-}
-
 // This person's share, work taken and work excused, in points.
-pub fn books(person: TestClient) -> Text {
+pub fn figures(person: TestClient) -> Text {
   own = person.send(Server.desk.mine())
   "{own.share} / {own.taken} / {own.excused}"
 }

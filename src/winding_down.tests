@@ -3,7 +3,7 @@ import test_tabs { css }
 import server/scenarios { wait }
 import ./main { play }
 import ./reviews
-import ./team { Team, away, books, enter, hand_back_turn, new_team, reviewing, works }
+import ./team { Team, away, enter, figures, hand_back_turn, new_team, reviewing, works }
 
 with scenarios, test_tabs
 
@@ -17,12 +17,12 @@ test "on their last working day before leave, someone is only dealt small change
     team.bo.send(Server.reviews.finish(1))
     wait(24h)
     expect enter(team.ann, :large) == "cy" and enter(team.ann, :small) == "bo"
-    expect books(team.bo) == "3.5 / 4 / 0" and books(team.cy) == "11.5 / 11 / 0"
+    expect figures(team.bo) == "3.5 / 4 / 0" and figures(team.cy) == "11.5 / 11 / 0"
     wait(62h)
     expect reviewing(team.bo) == [4]
     wait(1h)
     expect reviewing(team.cy) == [2, 3, 4]
-    expect books(team.bo) == "3.5 / 3 / 1" and books(team.cy) == "12.5 / 12 / 0"
+    expect figures(team.bo) == "3.5 / 3 / 1" and figures(team.cy) == "12.5 / 12 / 0"
   })
 }
 
@@ -37,9 +37,9 @@ test "a large change goes to someone who is winding down if nobody else can take
   play(() => {
     team = new_team()
     _ = away(team, team.bo_id, 2, 2)
-    expect enter(team.ann, :large) == "cy" and books(team.cy) == "8 / 8 / 0"
+    expect enter(team.ann, :large) == "cy" and figures(team.cy) == "8 / 8 / 0"
     expect team.cy.send(hand_back_turn(1, 1)).reviewer == "bo"
-    expect books(team.bo) == "0 / 8 / 0" and books(team.cy) == "8 / 0 / 0"
+    expect figures(team.bo) == "0 / 8 / 0" and figures(team.cy) == "8 / 0 / 0"
     expect reasons(team, 1) == ["Nobody else was present and eligible.", last_resort]
   })
 }
@@ -49,7 +49,7 @@ test "if everyone is winding down, a change is dealt and divided as usual" {
     team = new_team()
     for id in [team.bo_id, team.cy_id] { _ = away(team, id, 2, 2) }
     expect enter(team.ann, :large) == "bo"
-    expect books(team.bo) == "4 / 8 / 0" and books(team.cy) == "4 / 0 / 0"
+    expect figures(team.bo) == "4 / 8 / 0" and figures(team.cy) == "4 / 0 / 0"
     expect reasons(team, 1) == [
       "{last_resort} Tied with others who had no open or finished review, and was invited first.",
     ]
@@ -76,6 +76,6 @@ test "a backlog goes to those who aren't winding down until they're full, and th
     for _ in 0..7 { _ = enter(team.ann, :medium) }
     wait(24h)
     expect reviewing(team.cy) == [1, 2, 3] and reviewing(team.bo) == [4, 5, 6]
-    expect books(team.bo) == "9 / 9 / 0" and books(team.cy) == "9 / 9 / 0"
+    expect figures(team.bo) == "9 / 9 / 0" and figures(team.cy) == "9 / 9 / 0"
   })
 }

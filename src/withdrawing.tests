@@ -19,7 +19,7 @@ test "an author can't choose their reviewer by entering a change twice and withd
     }
 
     team.bo.send(Server.reviews.withdraw(1))
-    expect figures(team) == [(0.0, 0.0), (4.0, 0.0), (4.0, 8.0)]
+    expect team.members().map(figures) == ["0 / 0 / 0", "4 / 0 / 0", "4 / 8 / 0"]
   })
 }
 
