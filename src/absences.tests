@@ -4,7 +4,7 @@ import ../share/sizes { ChangeSize }
 import ./main { play }
 import ./people
 import ./reviews
-import ./team { away, enter, figures, hand_back_turn, in_march, move_to, new_team, reviewing }
+import ./team { away, enter, figures, hand_back, in_march, move_to, new_team, reviewing }
 
 with scenarios
 
@@ -144,7 +144,7 @@ test "a change that has lost all its shares, and isn't dealt again, can get them
       team.bo.send(Server.reviews.finish(1))
       (8, 0)
     } else {
-      _ = team.bo.send(hand_back_turn(1, 1))
+      _ = hand_back(team.bo, 1)
       (0, 8)
     }
 

@@ -5,7 +5,7 @@ import ./absences { Details }
 import ./main { play }
 import ./people
 import ./reviews
-import ./team { enter, hand_back, in_march, move_to, new_team, reviewing }
+import ./team { ask_again, enter, hand_back, in_march, move_to, new_team, reviewing }
 import ./users { invited, signed_in }
 
 // This finds each export by itself, and fails if a visitor, a lower role or someone who has left
@@ -76,8 +76,8 @@ fn set_up_users(name: Str) -> Customer {
   for other in [signed_out_id, lead_id] { admin.send(Server.people.set_on_rota(other, false)) }
   _ = enter(admin, :large)
   id = reviewing(user)[0]
-  _ = hand_back(user, "No time")
-  _ = lead.send(Server.reviews.ask_again(id, user_id))
+  _ = hand_back(user, id)
+  _ = ask_again(lead, id, user_id)
   user.send(Server.reviews.finish(id))
   admin.send(Server.people.set_on_rota(user_id, false))
 

@@ -10,7 +10,7 @@ import ./main { play }
 import ./people
 import ./reviews
 import ./team {
-  Team, away, enter, figures, hand_back_turn, march, move_to, new_team, reviewing, week_of, works,
+  Team, away, enter, figures, hand_back, march, move_to, new_team, reviewing, week_of, works,
 }
 import ./users { id_of }
 
@@ -91,7 +91,7 @@ test "someone may finish, hand back or withdraw on their day off" {
     for _ in 0..5 { _ = enter(team.ann, :small) }
     works(team, team.bo_id, :tuesday, :friday)
     team.bo.send(Server.reviews.finish(1))
-    expect team.bo.send(hand_back_turn(3, 3)).reviewer == "cy"
+    expect hand_back(team.bo, 3) == "cy"
     team.bo.send(Server.reviews.withdraw(5))
     expect reviewing(team.bo) == [] and figures(team.bo) == "2 / 1 / 0"
   })

@@ -5,9 +5,7 @@ import server/scenarios { wait }
 import ./main { play }
 import ./people
 import ./reviews
-import ./team {
-  Team, away, enter, figures, hand_back_turn, new_team, reviewing, team_after_cy_went,
-}
+import ./team { Team, away, enter, figures, hand_back, new_team, reviewing, team_after_cy_went }
 import ./desk
 import ./fairness
 
@@ -41,7 +39,7 @@ test "a withdrawal or a hand-back makes room too" {
     team = team_with_backlog()
     team.lead.send(Server.reviews.withdraw(1))
     expect reviewing(team.bo) == [2, 3, 4]
-    _ = team.bo.send(hand_back_turn(2, 2))
+    _ = hand_back(team.bo, 2)
     expect reviewing(team.bo) == [3, 4, 5]
     wait(24h)
     expect reviewing(team.cy) == [2, 6, 7]
@@ -53,7 +51,7 @@ test "a change stays delayed when it moves on, and one that isn't delayed isn't 
     team = team_with_backlog()
     expect enter(team.ann, :small) == "bo"
     wait(24h)
-    expect team.bo.send(hand_back_turn(11, 4)).reviewer == "cy"
+    expect hand_back(team.bo, 11) == "cy"
     team.lead.send(Server.people.set_disabled(team.bo_id, true))
     expect reviewing(team.cy) == [4, 5, 6, 11]
     team.cy.send(Server.reviews.finish(11))
@@ -98,7 +96,7 @@ test "a colleague's hand-backs are limited to three just if they're excused" {
     wait(24h)
     is_winding_down = each(true, false)
     _ = away(team, team.cy_id, if is_winding_down { 3 } else { 4 }, 5)
-    for id in 1..=5 { _ = team.cy.send(hand_back_turn(id, id)) }
+    for id in 1..=5 { _ = hand_back(team.cy, id) }
     expect reviewing(team.bo).size == if is_winding_down { 3 } else { 5 }
   })
 }

@@ -1,7 +1,7 @@
 import test_tabs { BrowserTab, css }
 import server/scenarios { becomes_true, wait }
 import ./main { play }
-import ./team { away, enter, figures, hand_back_turn, new_team, pause, reviewing, works }
+import ./team { away, enter, figures, hand_back, new_team, pause, reviewing, works }
 import ./users { invited }
 
 with scenarios, test_tabs
@@ -125,7 +125,7 @@ test "a reviewer whose Finish arrives too late is told why" {
     tab = team.bo.open_tab("/")
     tab.set_network(:late_request(2s))
     tab.click("Finish Fix")
-    _ = team.lead.send(hand_back_turn(1, 1))
+    _ = hand_back(team.lead, 1)
     expect becomes_true(10s, () => tab.is_visible("This review isn't with you."))
     expect reviewing(team.cy) == [1]
   })

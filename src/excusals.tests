@@ -6,8 +6,7 @@ import ./main { play }
 import ./people
 import ./reviews
 import ./team {
-  Team, ask_again, away, enter, figures, hand_back_and_pause, hand_back_turn, in_march, new_team,
-  pause, reviewing, works,
+  Team, ask_again, away, enter, figures, hand_back, in_march, new_team, pause, reviewing, works,
 }
 import ./fairness
 import ./desk
@@ -33,8 +32,8 @@ test "nor has someone whose reviews were handed back while they were winding dow
     team = new_team()
     expect List.filled_by(4, _ => enter(team.ann, :large)) == ["bo", "cy", "bo", "cy"]
     _ = away(team, team.bo_id, 2, 5)
-    expect team.bo.send(hand_back_turn(1, 1)).reviewer == "cy" and figures(team.bo) == "16 / 8 / 8"
-    _ = team.lead.send(hand_back_turn(3, 3))
+    expect hand_back(team.bo, 1) == "cy" and figures(team.bo) == "16 / 8 / 8"
+    _ = hand_back(team.lead, 3)
     expect figures(team.bo) == "16 / 0 / 16" and figures(team.cy) == "32 / 32 / 0"
     report = team.lead.send(Server.fairness.report(:all_time))
     expect report.reviewers.map(it => it.handed_back) == [0, 2, 0]
@@ -48,11 +47,11 @@ test "whether a hand-back is excused is judged as it's made" {
     team = new_team()
     expect List.filled_by(2, _ => enter(team.ann, :large)) == ["bo", "cy"]
     _ = away(team, team.bo_id, 3, 5)
-    _ = team.bo.send(hand_back_turn(1, 1))
+    _ = hand_back(team.bo, 1)
     expect figures(team.bo) == "8 / 0 / 0" and figures(team.cy) == "8 / 16 / 0"
     wait(24h)
     leave = away(team, team.cy_id, 3, 5)
-    expect team.cy.send(hand_back_turn(2, 2)).reviewer == "bo"
+    expect hand_back(team.cy, 2) == "bo"
     expect figures(team.bo) == "16 / 8 / 0" and figures(team.cy) == "8 / 8 / 8"
     team.lead.send(Server.absences.remove(Seen.of(leave)))
     expect figures(team.bo) == "16 / 8 / 0" and figures(team.cy) == "8 / 8 / 8"
@@ -67,10 +66,9 @@ test "a hand-back is excused on the days off before leave too, and with a pause"
     works(team, team.bo_id, :monday, :friday)
     expect enter(team.ann, :large) == "bo"
     _ = away(team, team.bo_id, 8, 12)
-    (day, handing_back) =
-      each((4, hand_back_turn(1, 1)), (5, hand_back_and_pause(1, 1)), (7, hand_back_turn(1, 1)))
+    (day, should_pause) = each((4, false), (5, true), (7, false))
     wait(24h * (day - 1))
-    _ = team.bo.send(handing_back)
+    _ = hand_back(team.bo, 1, should_pause: should_pause)
     expect figures(team.bo) == if day == 4 { "4 / 0 / 0" } else { "4 / 0 / 8" }
   })
 }
@@ -81,8 +79,8 @@ test "an excused hand-back rules its reviewer out, and is divided when they're a
     expect enter(team.ann, :large) == "bo"
     team.lead.send(Server.people.set_on_rota(team.cy_id, false))
     _ = away(team, team.bo_id, 2, 5)
-    expect team.bo.send(hand_back_turn(1, 1)).reviewer is none and figures(team.bo) == "4 / 0 / 8"
-    expect ask_again(team, team.bo_id) == "bo" and figures(team.bo) == "12 / 8 / 8"
+    expect hand_back(team.bo, 1) == "nobody" and figures(team.bo) == "4 / 0 / 8"
+    expect ask_again(team.lead, 1, team.bo_id) == "bo" and figures(team.bo) == "12 / 8 / 8"
   })
 }
 
@@ -97,10 +95,10 @@ test "the room that an excused hand-back makes is still filled, as a deal of its
     wait(24h)
     expect reviewing(team.bo) == [2, 3, 4] and figures(team.bo) == "3 / 3 / 0"
     team.lead.send(Server.people.set_on_rota(team.bo_id, false))
-    _ = team.cy.send(hand_back_turn(1, 1))
+    _ = hand_back(team.cy, 1)
     team.lead.send(Server.people.set_on_rota(team.bo_id, true))
     _ = away(team, team.bo_id, 3, 5)
-    _ = team.bo.send(hand_back_turn(2, 2))
+    _ = hand_back(team.bo, 2)
     expect reviewing(team.bo) == [1, 3, 4] and figures(team.bo) == "3 / 3 / 1"
   })
 }
@@ -133,7 +131,7 @@ test "nothing is excused for a hand-back before winding down, or for a disabled 
     _ = enter(team.ann, :large)
     if each(true, false) {
       _ = away(team, team.bo_id, 3, 5)
-      _ = team.bo.send(hand_back_turn(1, 1))
+      _ = hand_back(team.bo, 1)
     } else {
       _ = away(team, team.bo_id, 2, 5)
       team.lead.send(Server.people.set_disabled(team.bo_id, true))

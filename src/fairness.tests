@@ -5,7 +5,7 @@ import ../share/sizes { ChangeSize }
 import ./main { play }
 import ./people
 import ./reviews
-import ./team { Team, away, enter, hand_back_turn, move_to, new_team, pause, resume, works }
+import ./team { Team, away, enter, hand_back, move_to, new_team, pause, resume, works }
 import ./users { signed_in }
 import ./account
 
@@ -19,7 +19,7 @@ fn team_after_a_week() -> Team {
   team.bo.send(Server.reviews.finish(1))
   wait(24h)
   _ = enter(team.bo, :medium)
-  _ = team.cy.send(hand_back_turn(2, 2))
+  _ = hand_back(team.cy, 2)
   _ = away(team, team.bo_id, 5, 20)
   wait(144h)
   _ = enter(team.ann, :small)
@@ -156,7 +156,7 @@ test "a hand-back is counted, even if the team's first changes have been withdra
   play(() => {
     team = new_team()
     _ = enter(team.ann, :large)
-    _ = team.bo.send(hand_back_turn(1, 1))
+    _ = hand_back(team.bo, 1)
     team.lead.send(Server.reviews.withdraw(1))
     wait(24h)
     expect bos_and_cys_rows(team).map(it => it.handed_back) == [1, 0]

@@ -14,7 +14,8 @@ import ./pauses
 import ./people
 import ./reset
 import ./reviews
-import ./team { enter, hand_back_and_pause, hand_back_turn, march }
+import ./summary { Ticket }
+import ./team { enter, hand_back, march }
 import ./users { id_of, invited, signed_in }
 
 const names: List<Text> = ["admin", "ann", "bo", "cy", "di", "ed"]
@@ -273,16 +274,13 @@ fn Trial.act_on_change(edit self) {
       stands_in =
         entry.is_open and entry.reviewer is not none and is_lead(caller) and caller != entry.author
       is_pausing = @dice.below(3) == 0
+      ticket = Ticket { id, turn: entry.turn }
+      handing_back = Server.reviews.hand_back(Seen.of(ticket), "No time", is_pausing)
       is_accepted = if is_pausing {
         may_pause = is_reviewer and @model.may_pause(caller)
-        @attempt(
-          caller,
-          hand_back_and_pause(id, entry.turn),
-          may_pause,
-          if is_reviewer { 400 } else { 403 },
-        )
+        @attempt(caller, handing_back, may_pause, if is_reviewer { 400 } else { 403 })
       } else {
-        @attempt(caller, hand_back_turn(id, entry.turn), is_reviewer or stands_in, 403)
+        @attempt(caller, handing_back, is_reviewer or stands_in, 403)
       }
 
       if is_accepted {
@@ -312,7 +310,7 @@ fn Trial.act_on_change(edit self) {
 // If this entry has a reviewer, they hand it back.
 fn Trial.decline(edit self, i: Int) {
   reviewer = @model.entries[i].reviewer else return
-  _ = @clients[reviewer].send(hand_back_turn(i + 1, @model.entries[i].turn))
+  _ = hand_back(@clients[reviewer], i + 1, seen: Ticket { id: i + 1, turn: @model.entries[i].turn })
   @model.hand_back(i)
   @model.deal_all()
 }

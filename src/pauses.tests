@@ -4,8 +4,9 @@ import ./absences
 import ./fairness
 import ./main { play }
 import ./reviews
+import ./summary { Ticket }
 import ./team {
-  away, enter, figures, hand_back_and_pause, move_to, new_team, pause, resume, reviewing, works,
+  away, enter, figures, hand_back, move_to, new_team, pause, refusal_of, resume, reviewing, works,
 }
 import ./users { invited }
 
@@ -35,7 +36,7 @@ test "someone who hands back and pauses is left out until the next day" {
     team = new_team()
     (di, _) = invited("di")
     expect enter(team.ann, :medium) == "bo"
-    expect team.bo.send(hand_back_and_pause(1, 1)).reviewer == "cy"
+    expect hand_back(team.bo, 1, should_pause: true) == "cy"
     expect List.filled_by(2, _ => enter(team.ann, :medium)) == ["di", "cy"]
     expect [team.bo, team.cy, di].map(figures) == ["1 / 0 / 0", "4 / 6 / 0", "4 / 3 / 0"]
     wait(24h)
@@ -51,18 +52,12 @@ test "nothing is dealt between a hand-back and its pause" {
     for _ in 0..4 { expect enter(team.ann, :small) == "nobody" }
     wait(24h)
     expect reviewing(team.bo) == [1, 2, 3]
-    _ = team.bo.send(hand_back_and_pause(1, 1))
+    _ = hand_back(team.bo, 1, should_pause: true)
     expect reviewing(team.bo) == [2, 3] and figures(team.bo) == "3 / 2 / 0"
     wait(24h)
     expect reviewing(team.cy) == [1] and reviewing(team.bo) == [2, 3, 4]
     expect figures(team.bo) == "3.5 / 3 / 0" and figures(team.cy) == "0.5 / 1 / 0"
   })
-}
-
-// Tries to pause, and returns the reason if that's refused.
-fn try_pausing(person: TestClient) -> Text? {
-  person.send(Server.pauses.pause()) catch e { return "{e.message}" }
-  none
 }
 
 fn until_march(day: Int) -> Text {
@@ -79,13 +74,13 @@ test "nobody pauses on more than two of seven days, and a day counts once" {
     pause(team.bo)
     wait(96h)
     expect enter(team.ann, :small) == "bo"
-    expect try_pausing(team.bo) == until_march(8)
-    expect team.bo.send(hand_back_and_pause(1, 1)) fails e and e.message == until_march(8)
+    expect refusal_of(team.bo, Server.pauses.pause()) == until_march(8)
+    expect hand_back(team.bo, 1, should_pause: true) fails e and e.message == until_march(8)
     expect reviewing(team.bo) == [1]
     wait(24h)
     pause(team.bo)
     wait(24h)
-    expect try_pausing(team.bo) == until_march(10)
+    expect refusal_of(team.bo, Server.pauses.pause()) == until_march(10)
     wait(24h)
     pause(team.bo)
     report = team.lead.send(Server.fairness.report(:all_time))
@@ -99,12 +94,13 @@ test "a day counts even if its pause was resumed, but resuming with no pause cou
     for _ in 0..2 {
       pause(team.bo)
       for person in [team.bo, team.cy] { resume(person) }
-      expect try_pausing(team.bo) is none
+      expect refusal_of(team.bo, Server.pauses.pause()) is none
       resume(team.bo)
       wait(24h)
     }
 
-    expect try_pausing(team.bo) == until_march(8) and try_pausing(team.cy) is none
+    expect refusal_of(team.bo, Server.pauses.pause()) == until_march(8)
+      and refusal_of(team.cy, Server.pauses.pause()) is none
   })
 }
 
@@ -113,9 +109,10 @@ test "nobody pauses while they're away, off the rota or on a day off" {
     team = new_team()
     _ = away(team, team.bo_id, 1, 1)
     works(team, team.cy_id, :tuesday, :friday)
-    expect try_pausing(team.bo) == "You can't pause while you're away."
-    expect try_pausing(team.cy) == "You can't pause on your day off."
-    expect try_pausing(team.lead) == "You can't pause while you're off the rota."
+    expect refusal_of(team.bo, Server.pauses.pause()) == "You can't pause while you're away."
+    expect refusal_of(team.cy, Server.pauses.pause()) == "You can't pause on your day off."
+    expect refusal_of(team.lead, Server.pauses.pause())
+      == "You can't pause while you're off the rota."
   })
 }
 
@@ -124,8 +121,10 @@ test "nobody is paused by a hand-back that's refused, or by a lead's" {
     team = new_team()
     (di, _) = invited("di", :lead)
     expect enter(team.ann, :medium) == "bo"
-    expect team.bo.send(hand_back_and_pause(1, 2)) fails e and e.code == "changed_elsewhere"
-    expect di.send(hand_back_and_pause(1, 1)) fails e and e.kind is :forbidden
+    wrong = Ticket { id: 1, turn: 2 }
+    expect hand_back(team.bo, 1, should_pause: true, seen: wrong) fails e
+      and e.code == "changed_elsewhere"
+    expect hand_back(di, 1, should_pause: true) fails e and e.kind is :forbidden
     _ = enter(team.ann, :medium)
     expect reviewing(team.bo) == [1]
       and figures(team.bo) == "2 / 3 / 0"

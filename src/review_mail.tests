@@ -4,9 +4,7 @@ import ./inbox { mail_to, takings_mailed_to }
 import ./main { play }
 import ./people
 import ./reviews
-import ./team {
-  away, enter, figures, hand_back, hand_back_turn, new_team, reviewing, team_after_cy_went,
-}
+import ./team { away, enter, figures, hand_back, new_team, reviewing, team_after_cy_went }
 import ./absences
 
 with scenarios
@@ -16,7 +14,7 @@ test "each reviewer is mailed when it's their turn, and the author when it's don
     (team, since) = (new_team(), checkpoint())
     _ = enter(team.ann, :small)
     wait(1m)
-    _ = team.bo.send(hand_back_turn(1, 1))
+    _ = hand_back(team.bo, 1)
     wait(1m)
     team.cy.send(Server.reviews.finish(1))
     wait(1m)
@@ -92,7 +90,7 @@ test "a mail that's held up says that it's your turn just if the review is still
     match each(Meanwhile.all) {
       :nothing => {}
       :finish => team.bo.send(Server.reviews.finish(1))
-      :hand_back => _ = team.lead.send(hand_back_turn(1, 1))
+      :hand_back => _ = hand_back(team.lead, 1)
       :withdraw => team.lead.send(Server.reviews.withdraw(1))
       :absence => _ = away(team, team.bo_id, 1, 1)
       :off_rota => team.lead.send(Server.people.set_on_rota(team.bo_id, false))
@@ -112,8 +110,8 @@ test "someone is mailed when a lead hands their review back, and not when they d
     (team, since) = (new_team(), checkpoint())
     for _ in 0..4 { _ = enter(team.ann, :large) }
     _ = away(team, team.bo_id, 2, 5)
-    _ = team.bo.send(hand_back_turn(1, 1))
-    _ = team.lead.send(hand_back_turn(3, 3))
+    _ = hand_back(team.bo, 1)
+    _ = hand_back(team.lead, 3)
     wait(120h)
     expect takings_mailed_to("bo", since) == ["#3 A hand-back by Admin"]
     expect takings_mailed_to("cy", since) == []
@@ -195,7 +193,7 @@ test "a mail that's held up says once that a review was taken, unless it has com
     team.lead.send(Server.absences.remove(Seen.of(away(team, team.bo_id, 1, 1))))
     wait(1m)
     sequel = each(Sequel.all)
-    if sequel.is_returned { expect hand_back(team.cy, "It's Bo's") == "bo" }
+    if sequel.is_returned { expect hand_back(team.cy, 1, reason: "It's Bo's") == "bo" }
     match sequel {
       :nothing | :bo_keeps_it => {}
       :restart => {
@@ -206,8 +204,8 @@ test "a mail that's held up says once that a review was taken, unless it has com
       :withdrawal => team.cy.send(Server.reviews.withdraw(1))
       :disabling => team.lead.send(Server.people.set_disabled(team.bo_id, true))
       :bo_finishes => team.bo.send(Server.reviews.finish(1))
-      :bo_hands_back => _ = team.bo.send(hand_back_turn(1, 3))
-      :lead_hands_back => _ = team.lead.send(hand_back_turn(1, 3))
+      :bo_hands_back => _ = hand_back(team.bo, 1)
+      :lead_hands_back => _ = hand_back(team.lead, 1)
       :second_absence => _ = away(team, team.bo_id, 1, 1)
     }
 

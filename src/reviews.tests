@@ -1,7 +1,7 @@
 import tasks
 import server/scenarios
 import ./main { play }
-import ./team { enter, figures, hand_back_turn, new_team, reviewing }
+import ./team { enter, figures, hand_back, new_team, reviewing, ticket_of }
 import ./users { invited }
 
 with scenarios
@@ -28,7 +28,7 @@ test "only the reviewer finishes a review, and only once" {
     team.bo.send(Server.reviews.finish(1))
     done = "This review has already been finished."
     expect team.bo.send(Server.reviews.finish(1)) fails e and e.message == done
-    expect team.bo.send(hand_back_turn(1, 1)) fails e and e.message == done
+    expect hand_back(team.bo, 1) fails e and e.message == done
     expect team.ann.send(Server.reviews.withdraw(1)) fails e and e.message == done
   })
 }
@@ -37,7 +37,7 @@ test "handing back moves the work to the next in line, and leaves the shares" {
   play(() => {
     team = new_team()
     _ = enter(team.ann, :large)
-    expect team.bo.send(hand_back_turn(1, 1)).reviewer == "cy"
+    expect hand_back(team.bo, 1) == "cy"
     expect team.members().map(figures) == ["0 / 0 / 0", "4 / 0 / 0", "4 / 8 / 0"]
   })
 }
@@ -46,8 +46,8 @@ test "a change that everyone has handed back waits for someone new" {
   play(() => {
     team = new_team()
     _ = enter(team.ann, :large)
-    _ = team.bo.send(hand_back_turn(1, 1))
-    expect team.cy.send(hand_back_turn(1, 2)).reviewer is none
+    _ = hand_back(team.bo, 1)
+    expect hand_back(team.cy, 1) == "nobody"
     expect reviewing(invited("di").0) == [1]
   })
 }
@@ -57,9 +57,9 @@ test "an author can't have the reviewer changed, even if they're a lead" {
     team = new_team()
     author = if each(true, false) { team.lead } else { team.cy }
     expect enter(author, :small) == "ann"
-    expect author.send(hand_back_turn(1, 1)) fails e
+    expect hand_back(author, 1) fails e
       and e.message == "An author can't change who reviews their change."
-    expect team.bo.send(hand_back_turn(1, 1)) fails e and e.kind is :forbidden
+    expect hand_back(team.bo, 1) fails e and e.kind is :forbidden
   })
 }
 
@@ -67,8 +67,9 @@ test "a lead can hand a review back for someone, but not from a screen that's be
   play(() => {
     team = new_team()
     _ = enter(team.ann, :small)
-    expect team.lead.send(hand_back_turn(1, 1)).reviewer == "cy"
-    expect team.lead.send(hand_back_turn(1, 1)) fails e and e.code == "changed_elsewhere"
+    with_bo = ticket_of(team.lead, 1)
+    expect hand_back(team.lead, 1, seen: with_bo) == "cy"
+    expect hand_back(team.lead, 1, seen: with_bo) fails e and e.code == "changed_elsewhere"
     expect reviewing(team.cy) == [1]
   })
 }
@@ -115,8 +116,9 @@ test "a review is handed back once, even if the server crashes or its disk fails
     team = new_team()
     _ = enter(team.ann, :large)
     same_call = team.bo.with_header("idempotency-key", "first")
-    _ = simulate(() => same_call.post_call(hand_back_turn(1, 1)))
-    expect same_call.send(hand_back_turn(1, 1)).reviewer == "cy"
+    handing_back = Server.reviews.hand_back(Seen.of(ticket_of(team.bo, 1)), "No time", false)
+    _ = simulate(() => same_call.post_call(handing_back))
+    expect same_call.send(handing_back).reviewer == "cy"
     expect team.members().map(figures) == ["0 / 0 / 0", "4 / 0 / 0", "4 / 8 / 0"]
   })
 }

@@ -1,9 +1,7 @@
 import test_tabs { BrowserTab, css }
 import server/scenarios { TestClient, wait }
 import ./main { play }
-import ./team {
-  ask_again, away, enter, hand_back, hand_back_turn, new_team, pause, team_that_handed_back,
-}
+import ./team { ask_again, away, enter, hand_back, new_team, pause, team_that_handed_back }
 import ./people
 import ./reviews
 import ./users { invited, signed_in }
@@ -14,7 +12,7 @@ test "a change's screen says what happened to it, why, and who shares it" {
   play(() => {
     team = new_team()
     _ = enter(team.ann, :medium, title: "Cache")
-    _ = team.lead.send(hand_back_turn(1, 1))
+    _ = hand_back(team.lead, 1)
     tab = team.cy.open_tab("/")
     tab.click("Cache")
     tab.click("Finish Cache")
@@ -97,7 +95,7 @@ test "a teammate is told that a lead can ask again, and an author who is a lead 
     }
 
     expect enter(team.lead, :small) == "bo"
-    for person in [team.bo, team.cy, team.ann] { _ = hand_back(person, "No time") }
+    for person in [team.bo, team.cy, team.ann] { _ = hand_back(person, 2) }
     expect ruled_out_on(team.lead.open_tab("/changes/2"))
       == ["bo", "cy", "ann", "Another lead can ask them again."]
   })
@@ -121,7 +119,7 @@ test "a lead is told when the change is still waiting, and is then only offered 
 test "someone who was asked again isn't offered when their leave makes the change wait" {
   play(() => {
     team = team_that_handed_back()
-    expect ask_again(team, team.bo_id) == "bo"
+    expect ask_again(team.lead, 1, team.bo_id) == "bo"
     _ = away(team, team.bo_id, 2, 5)
     wait(24h)
     expect ruled_out_on(team.lead.open_tab("/changes/1")) == ["cy", "Ask again"]

@@ -10,7 +10,8 @@ import ./change { Reason }
 import ./desk
 import ./pauses
 import ./people
-import ./reviews { Dealt }
+import ./reviews
+import ./story
 import ./summary { Ticket }
 import ./users { invited, signed_in }
 
@@ -37,12 +38,34 @@ pub fn enter(author: TestClient, size: ChangeSize, title: Str = "A change") -> T
   author.send(Server.reviews.enter(title, none, size)).reviewer else "nobody"
 }
 
-pub fn hand_back_turn(id: Int, turn: Int) -> ExportCall<Dealt> {
-  Server.reviews.hand_back(Seen.of(Ticket { id, turn }), "I don't know this code", false)
+// Hands a change back, and returns who gets it, or "nobody". It's from a screen that's up to date,
+// unless `seen` says what an older one showed.
+pub fn hand_back(
+  caller: TestClient,
+  id: Int,
+  reason: Reason = "I don't know this code",
+  should_pause: Bool = false,
+  seen: Ticket? = none,
+) -> Text {
+  ticket = seen else ticket_of(caller, id)
+  caller.send(Server.reviews.hand_back(Seen.of(ticket), reason, should_pause)).reviewer
+    else "nobody"
 }
 
-pub fn hand_back_and_pause(id: Int, turn: Int) -> ExportCall<Dealt> {
-  Server.reviews.hand_back(Seen.of(Ticket { id, turn }), "I'm swamped", true)
+// What a change's screen would send to say which review is meant.
+pub fn ticket_of(reader: TestClient, id: Int) -> Ticket {
+  reader.send(Server.story.of_change(id)).summary.ticket
+}
+
+// Asks someone again for a change, and returns who gets it, or "nobody".
+pub fn ask_again(caller: TestClient, id: Int, person_id: Str) -> Text {
+  caller.send(Server.reviews.ask_again(id, person_id)).reviewer else "nobody"
+}
+
+// Makes a call, and returns the reason if it's refused.
+pub fn refusal_of<T: Owned>(caller: TestClient, call: ExportCall<T>) -> Text? {
+  _ = caller.send(call) catch e { return "{e.message}" }
+  none
 }
 
 pub fn pause(person: TestClient) { person.send(Server.pauses.pause()) }
@@ -88,20 +111,9 @@ pub fn works(team: Team, person_id: Str, first: Weekday, last: Weekday) {
 pub fn team_that_handed_back() -> Team {
   team = new_team()
   expect enter(team.ann, :large) == "bo"
-  expect hand_back(team.bo, "I don't know this code") == "cy"
-  expect hand_back(team.cy, "I'm swamped") == "nobody"
+  expect hand_back(team.bo, 1) == "cy"
+  expect hand_back(team.cy, 1, reason: "I'm swamped") == "nobody"
   team
-}
-
-// Hands back the oldest review that this person holds, and returns who gets it, or "nobody".
-pub fn hand_back(person: TestClient, reason: Reason) -> Text {
-  ticket = person.send(Server.desk.mine()).to_review[0].ticket
-  person.send(Server.reviews.hand_back(Seen.of(ticket), reason, false)).reviewer else "nobody"
-}
-
-// The lead asks this person again for change 1. Returns who gets it, or "nobody".
-pub fn ask_again(team: Team, person_id: Str) -> Text {
-  team.lead.send(Server.reviews.ask_again(1, person_id)).reviewer else "nobody"
 }
 
 // Cy's leave has just begun, with ten large reviews still open. It's March 6, and Bo is back.

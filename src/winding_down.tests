@@ -3,7 +3,7 @@ import test_tabs { css }
 import server/scenarios { wait }
 import ./main { play }
 import ./reviews
-import ./team { Team, away, enter, figures, hand_back_turn, new_team, reviewing, works }
+import ./team { Team, away, enter, figures, hand_back, new_team, reviewing, works }
 
 with scenarios, test_tabs
 
@@ -38,7 +38,7 @@ test "a large change goes to someone who is winding down if nobody else can take
     team = new_team()
     _ = away(team, team.bo_id, 2, 2)
     expect enter(team.ann, :large) == "cy" and figures(team.cy) == "8 / 8 / 0"
-    expect team.cy.send(hand_back_turn(1, 1)).reviewer == "bo"
+    expect hand_back(team.cy, 1) == "bo"
     expect figures(team.bo) == "0 / 8 / 0" and figures(team.cy) == "8 / 0 / 0"
     expect reasons(team, 1) == ["Nobody else was present and eligible.", last_resort]
   })
