@@ -152,6 +152,30 @@ test "the desk says when someone is on a day off or winding down, and keeps up a
   })
 }
 
+test "someone who looks in while they're away is told when that ends" {
+  play(() => {
+    team = new_team()
+    _ = away(team, team.bo_id, 1, 5)
+    _ = away(team, team.cy_id, 3, 5)
+    expect team.bo.open_tab("/").has_text(css(".alert"), "You're away through Mar 5, 2027.")
+    expect team.cy.open_tab("/").count(css(".alert")) == 0
+  })
+}
+
+test "someone who is away isn't promised an empty desk, since changes may be waiting for them" {
+  play(() => {
+    team = new_team()
+    _ = away(team, team.bo_id, 1, 1)
+    _ = away(team, team.cy_id, 1, 2)
+    for _ in 0..3 { _ = enter(team.ann, :large) }
+    expect team.bo.open_tab("/").texts(css(".alert")) == [
+      "You're away through Mar 1, 2027. Until then you gather no share and aren't dealt reviews.",
+    ]
+    wait(24h)
+    expect reviewing(team.bo) == [1, 2, 3]
+  })
+}
+
 test "the desk gives the end of leave that's recorded in several parts" {
   play(() => {
     team = new_team()

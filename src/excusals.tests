@@ -5,9 +5,7 @@ import ./absences
 import ./main { play }
 import ./people
 import ./reviews
-import ./team {
-  Team, ask_again, away, enter, figures, hand_back, in_march, new_team, pause, reviewing, works,
-}
+import ./team { Team, ask_again, away, enter, figures, hand_back, in_march, new_team, pause, reviewing, works }
 import ./fairness
 import ./desk
 import ./users { invited }

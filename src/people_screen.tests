@@ -1,14 +1,83 @@
-// What fits on the People screen, in a real browser.
+// What a lead does on the People screen, and what fits on it in a real browser.
 import calls { Edit }
 import test_tabs { BoundingBox, BrowserTab, css }
-import server/scenarios
+import server/scenarios { anonymous, checkpoint, wait }
 import ../share/week { Weekday }
+import ./inbox { mailed_code }
 import ./main { play }
 import ./people
+import ./reset
 import ./team { new_team, week_of, works }
 import ./users { invited, signed_in }
 
 with scenarios, test_tabs
+
+test "an admin invites someone as a lead, demotes them, and disables them" {
+  set_time_limit(2m)
+  play(() => {
+    (office, since) = (signed_in("admin").open_tab("/account"), checkpoint())
+    office.click("People")
+    office.click("Invite someone")
+    office.type("Their name", "ann")
+    office.type("Their email", "ann@example.com")
+    office.type("Their role", "lead")
+    office.click("Invite")
+    anonymous().send(Server.reset.set_password(mailed_code("ann", since), "a-password"))
+
+    ann = signed_in("ann")
+    expect ann.send(Server.people.list()).size == 2
+    wait(3s)
+    office.click("Manage ann")
+    office.click("Make member")
+    expect ann.send(Server.people.list()) fails e and e.kind is :forbidden
+    office.click("Manage ann")
+    office.click("Disable account")
+    office.click("Disable")
+    expect ann.send(Server.people.list()) fails e and e.kind is :signed_out
+  })
+}
+
+test "a lead takes someone off the rota, which they can't do themselves" {
+  set_time_limit(2m)
+  play(() => {
+    (ann, ann_id) = invited("ann")
+    expect ann.send(Server.people.set_on_rota(ann_id, false)) fails e and e.kind is :forbidden
+    expect not ann.open_tab("/").is_visible("People")
+
+    tab = signed_in("admin").open_tab("/people")
+    expect tab.is_checked("ann is on the rota") and not tab.is_checked("Admin is on the rota")
+    tab.click("ann is on the rota")
+    tab.reload()
+    expect not tab.is_checked("ann is on the rota")
+  })
+}
+
+test "a lead sets a working week, which can't be empty" {
+  set_time_limit(2m)
+  play(() => {
+    _ = invited("ann")
+    tab = signed_in("admin").open_tab("/people")
+    tab.click("ann's week: Every day")
+    for day in Weekday.all { tab.click(day.label) }
+    tab.click("Save")
+    expect tab.has_text(css("dialog form"), "Choose from one to seven days.")
+    for day in ["Sunday", "Tuesday"] { tab.click(day) }
+    tab.click("Save")
+    tab.reload()
+    expect tab.is_visible("ann's week: Tue, Sun") and tab.is_visible("Admin's week: Every day")
+  })
+}
+
+test "the working weeks line up with their heading" {
+  set_time_limit(2m)
+  play(() => {
+    _ = invited("ann")
+    tab = signed_in("admin").open_tab("/people")
+    tab.resize(1400, 800)
+    heading = tab.bounding_box(css("th *", text: "Working week"))
+    expect tab.bounding_boxes(css(".week > span")).map(it => it.x) == [heading.x, heading.x]
+  })
+}
 
 // This is to the nearest pixel, since an icon is a tenth of one wider than its place on a card.
 fn is_inside(part: BoundingBox, whole: BoundingBox) -> Bool {
