@@ -11,7 +11,7 @@ import ./change { Division, DivisionKey }
 import ./dealing
 import ./ledger
 import ./promises {
-  Absences, is_absent, sharers, is_shared_fairly, share_error, shares_are_fair, totals_are_right,
+  Absences, sharers, is_shared_fairly, share_error, shares_are_fair, totals_are_right,
 }
 import ./state { State }
 import ./teammate { Note }
@@ -113,7 +113,7 @@ proof fn other_days_keep_their_sharers(was: Absences, now: Absences, period: Per
 
   prove every day: Date {
     every id: Text {
-      period.covers(day) or is_absent(now, id, day) == is_absent(was, id, day)
+      period.covers(day) or promises.is_away(now, id, day) == promises.is_away(was, id, day)
     }
   }
 }

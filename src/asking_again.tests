@@ -5,7 +5,10 @@ import ./inbox { mail_to }
 import ./main { play }
 import ./reviews
 import ./story
-import ./team { Team, ask_again, away, enter, figures, hand_back, new_team, pause, refusal_of, resume, reviewing, team_that_handed_back }
+import ./team {
+  Team, ask_again, away, enter, figures, hand_back, new_team, pause, refusal_of, resume, reviewing,
+  team_that_handed_back,
+}
 import ./users { invited }
 
 with scenarios

@@ -22,7 +22,7 @@ pub fn absences_of(db: State, person_id: Str) -> List<Period> {
 }
 
 pub fn is_away(db: State, person_id: Str, day: Date) -> Bool {
-  claim result == promises.is_absent(db.absences, person_id, day)
+  claim result == promises.is_away(db.absences, person_id, day)
 
   db.absences.all().under(person_id).to_list().any(((_, period)) => period.covers(day))
 }
@@ -33,14 +33,14 @@ pub fn away_through(db: State, person_id: Str, today: Date) -> Date? {
 
   periods = absences_of(db, person_id).sorted_by(it => it.first)
   prove every day: Date {
-    promises.is_absent(db.absences, person_id, day) == periods.any(it => it.covers(day))
+    promises.is_away(db.absences, person_id, day) == periods.any(it => it.covers(day))
   }
 
   var last: Date? = none
   for done, period in periods {
     invariant if last is some(end) {
       today <= end and every day: Date {
-        if today <= day and day <= end { promises.is_absent(db.absences, person_id, day) }
+        if today <= day and day <= end { promises.is_away(db.absences, person_id, day) }
       }
     }
 
@@ -59,9 +59,15 @@ fn goes_on(period: Period, last: Date?, today: Date) -> Bool {
 }
 
 pub fn is_day_off(db: State, person_id: Str, day: Date) -> Bool {
-  claim result == promises.is_off(db.teammates, person_id, day)
+  claim result == promises.is_day_off(db.teammates, person_id, day)
 
   db.teammates.get(person_id) is some(teammate) and not teammate.week.covers(day)
+}
+
+pub fn is_winding_down(db: State, person_id: Str, day: Date) -> Bool {
+  claim result == promises.is_winding_down(db.teammates, db.absences, person_id, day)
+
+  leave_ahead(db, person_id, day) is not none
 }
 
 // The first day of the leave that this person is winding down for, if they are.

@@ -9,7 +9,9 @@ import ./absences { Details }
 import ./main { play }
 import ./people
 import ./reviews
-import ./team { Team, away, enter, figures, hand_back, march, move_to, new_team, reviewing, week_of, works }
+import ./team {
+  Team, away, enter, figures, hand_back, march, move_to, new_team, reviewing, week_of, works,
+}
 import ./users { id_of }
 
 with scenarios, test_tabs

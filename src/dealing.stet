@@ -8,9 +8,9 @@ import ./change { Change, Division, DivisionKey, Excusal, Turn }
 import ./fair { Candidate }
 import ./ledger
 import ./promises {
-  delayed_count, excused_error, is_able, is_available, is_bystander, is_due_before, is_eligible,
-  is_excusable, is_on_leave, is_out, is_overlooked, is_shared_fairly, is_spared, is_stranded,
-  is_unmarked, leaves_nobody_out, share_error, standing, work_error,
+  delayed_count, excused_error, is_bystander, is_due_before, is_eligible, is_excusable, is_on_leave,
+  is_overlooked, is_shared_fairly, is_spared, is_stranded, is_unmarked, leaves_nobody_out,
+  share_error, standing, work_error,
 }
 import ./state { State }
 
@@ -159,12 +159,12 @@ pub fn release(edit db: State, id: Int, change: Change, is_excused: Bool) {
 
 // Whether this review would be excused if it were handed back today.
 pub fn excuses_hand_back(db: State, change: Change, today: Date) -> Bool {
-  change.turn is some(turn) and calendar.leave_ahead(db, turn.reviewer_id, today) is not none
+  change.turn is some(turn) and calendar.is_winding_down(db, turn.reviewer_id, today)
 }
 
 // An illness may only be recorded once it's over, so the day of the deal counts as well as today.
 pub fn has_lapsed(db: State, turn: Turn, today: Date) -> Bool {
-  claim result == is_out(db, turn, today)
+  claim result == promises.has_lapsed(db, turn, today)
 
   db.teammates.get(turn.reviewer_id)?.has_left == true
     or calendar.is_away(db, turn.reviewer_id, today)
@@ -173,7 +173,7 @@ pub fn has_lapsed(db: State, turn: Turn, today: Date) -> Bool {
 
 // Whether this person can take the change, if only as a reserve.
 pub fn can_take(db: State, id: Str, change: Change, today: Date) -> Bool {
-  claim result == is_able(db, id, change, today)
+  claim result == promises.can_take(db, id, change, today)
 
   has_room(db, id, change) and could_take_with_room(db, id, change, today)
 }
@@ -184,7 +184,7 @@ fn has_room(db: State, id: Str, change: Change) -> Bool {
 
 // The same as `can_take`, but for the limit on delayed changes.
 pub fn could_take_with_room(db: State, id: Str, change: Change, today: Date) -> Bool {
-  claim result == is_available(db, id, change, today)
+  claim result == promises.could_take_with_room(db, id, change, today)
 
   db.teammates.get(id) is some(teammate)
     and teammate.takes_reviews()
@@ -206,7 +206,7 @@ pub fn waits_for_room(db: State, change: Change, today: Date) -> Bool {
 pub fn is_reserve(db: State, id: Str, change: Change, today: Date) -> Bool {
   claim result == promises.is_reserve(db, id, change, today)
 
-  change.size is not :small and calendar.leave_ahead(db, id, today) is not none
+  change.size is not :small and calendar.is_winding_down(db, id, today)
 }
 
 // Everyone who is present and eligible, in the order that they were invited.
@@ -215,11 +215,11 @@ fn eligible_for(db: State, change: Change, today: Date) -> List<Text> {
   claim leaves_nobody_out(db, change, Division { day: today, sharer_ids: result })
 
   // Winding down never makes a change wait.
-  claim result.is_empty() == every id: Text { not is_able(db, id, change, today) }
+  claim result.is_empty() == every id: Text { not promises.can_take(db, id, change, today) }
 
   able = db.teammates.all().keys().filter(id => can_take(db, id, change, today))
   staying = able.filter(id => not is_reserve(db, id, change, today))
-  prove every id: Text { able.has(id) == is_able(db, id, change, today) }
+  prove every id: Text { able.has(id) == promises.can_take(db, id, change, today) }
   prove every id: Text {
     staying.has(id) == (able.has(id) and not promises.is_reserve(db, id, change, today))
   }
@@ -241,7 +241,7 @@ fn line_of(db: State, ids: [Text]) -> List<Candidate> {
 }
 
 fn candidate(db: State, id: Str) -> Candidate {
-  Candidate { id, shortfall: ledger.shortfall(db, id), last_turn: ledger.last_turn(db, id) }
+  Candidate { id, standing: ledger.standing(db, id), last_turn: ledger.last_turn(db, id) }
 }
 
 // Divides a change's weight, unless that has been done in this round, and then assigns it. If
@@ -311,7 +311,7 @@ proof fn eligibility_lasts(
   claim leaves_nobody_out(db, dealt, division)
 
   prove every id: Text {
-    if is_able(db, id, dealt, day) { is_able(was, id, change, day) }
+    if promises.can_take(db, id, dealt, day) { promises.can_take(was, id, change, day) }
   }
 }
 
@@ -475,14 +475,17 @@ spec fn has_moved_fairly(team: State, was: Change?, now: Change?, today: Date) -
     and change.size == earlier.size
     and change.handed_back_by == earlier.handed_back_by
     and change.round == earlier.round + (if is_excused { 1 } else { 0 })
-    and (if earlier.turn is some(turn) { is_out(team, turn, today) and change.turn != turn })
+    and (if earlier.turn is some(turn) {
+      promises.has_lapsed(team, turn, today) and change.turn != turn
+    })
     and (if change.turn is some(turn) {
-      turn.day == today and is_available(team, turn.reviewer_id, change, today)
+      turn.day == today and promises.could_take_with_room(team, turn.reviewer_id, change, today)
     })
     and (if earlier.turn is not none {
       change.is_delayed
     } else if change.is_delayed != earlier.is_delayed {
-      change.is_delayed and every id: Text { not is_available(team, id, change, today) }
+      change.is_delayed
+        and every id: Text { not promises.could_take_with_room(team, id, change, today) }
     })
 }
 
@@ -545,7 +548,8 @@ spec fn was_excused_fairly(was: State, db: State, key: DivisionKey) -> Bool {
 spec fn was_divided_fairly(was: State, db: State, key: DivisionKey, today: Date) -> Bool {
   if identical(db.divisions.row(key), was.divisions.row(key)) { return true }
   (some(division), some(change)) = (db.divisions.row(key), was.changes.row(key.0)) else return false
-  division.day == today and every id in division.sharer_ids { is_available(was, id, change, today) }
+  division.day == today
+    and every id in division.sharer_ids { promises.could_take_with_room(was, id, change, today) }
 }
 
 // A change that's dealt ends up with sharers for its round. It's only divided then, and only if

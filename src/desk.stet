@@ -16,7 +16,7 @@ pub data Desk {
   share: F64,
   taken: F64,
   excused: F64,
-  shortfall: F64,
+  standing: F64,
   is_on_rota: Bool,
   away_through: Date?,
   is_day_off: Bool,
@@ -39,7 +39,7 @@ export query mine(user: User, db: State, now: Now) -> Desk {
     share: fair.to_points(ledger.share_of(db, user.id)),
     taken: fair.to_points(ledger.taken_by(db, user.id)),
     excused: fair.to_points(ledger.excused_of(db, user.id)),
-    shortfall: fair.to_points(ledger.shortfall(db, user.id)),
+    standing: fair.to_points(ledger.standing(db, user.id)),
     is_on_rota: access.own_teammate(db, user).is_on_rota,
     away_through: calendar.away_through(db, user.id, today),
     is_day_off: calendar.is_day_off(db, user.id, today),

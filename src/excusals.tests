@@ -5,7 +5,9 @@ import ./absences
 import ./main { play }
 import ./people
 import ./reviews
-import ./team { Team, ask_again, away, enter, figures, hand_back, in_march, new_team, pause, reviewing, works }
+import ./team {
+  Team, ask_again, away, enter, figures, hand_back, in_march, new_team, pause, reviewing, works,
+}
 import ./fairness
 import ./desk
 import ./users { invited }
@@ -137,7 +139,7 @@ test "nothing is excused for a hand-back before winding down, or for a disabled 
 
     wait(48h)
     report = team.lead.send(Server.fairness.report(:all_time))
-    expect report.reviewers.map(it => it.shortfall) == [0.0, 4.0, -4.0]
+    expect report.reviewers.map(it => it.standing) == [0.0, 4.0, -4.0]
   })
 }
 
@@ -227,7 +229,7 @@ test "an absence that's corrected or recorded late can leave someone ahead or be
     }
 
     wait(72h)
-    expect team.bo.send(Server.desk.mine()).shortfall
+    expect team.bo.send(Server.desk.mine()).standing
       == if slip is :moved_back { -16.0 } else { 16.0 }
     if slip is :too_early {
       wait(48h)

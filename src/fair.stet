@@ -1,5 +1,6 @@
 // The arithmetic of fairness: how a weight is divided, and whose turn it is. Nothing here knows
 // about the store, the clock or the caller.
+import bytes { Bytes }
 import ../share/sizes { ChangeSize }
 
 // Work is counted in whole units, so that a tie is exact and nothing is lost to rounding. Every
@@ -37,17 +38,19 @@ pub fn divide(units: Size, count: Size) -> List<Size> {
   parts
 }
 
-// Someone who could take a review. `shortfall` is how far below their share they are, in units.
+// Someone who could take a review. `standing` is how far below their share they are, in units.
 // Turns are numbered from 1 as they're dealt, and `last_turn` is 0 for someone who has had none.
-pub data Candidate { id: Text, shortfall: Int, last_turn: Int }
+pub data Candidate { id: Text, standing: Int, last_turn: Int }
+
+pub Candidate is Bytes { standing as "shortfall" }  // The history is saved with this name.
 
 // Puts the candidates in the order that they're due. Any who are still tied keep their order.
 pub fn line_up(candidates: [Candidate]) -> List<Candidate> {
   claim is_permutation(result, candidates)
-  claim every other in candidates { result[0].shortfall >= other.shortfall }
+  claim every other in candidates { result[0].standing >= other.standing }
   claim every other in candidates {
-    if other.shortfall == result[0].shortfall { result[0].last_turn <= other.last_turn }
+    if other.standing == result[0].standing { result[0].last_turn <= other.last_turn }
   }
 
-  candidates.sorted_by(it => (-it.shortfall, it.last_turn))
+  candidates.sorted_by(it => (-it.standing, it.last_turn))
 }

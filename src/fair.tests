@@ -1,6 +1,6 @@
 fn order(candidates: [(Str, Int, Int)]) -> Text {
   line =
-    line_up(candidates.map(((id, shortfall, last_turn)) => Candidate { id, shortfall, last_turn }))
+    line_up(candidates.map(((id, standing, last_turn)) => Candidate { id, standing, last_turn }))
   line.map(it => it.id).join(" ")
 }
 

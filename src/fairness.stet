@@ -14,7 +14,7 @@ import ./trend { Amount }
 
 pub type Presence = here | away | off_rota | left
 
-// `shortfall` is for all time, since dealing goes by that. The other figures are for the report's
+// `standing` is for all time, since dealing goes by that. The other figures are for the report's
 // period, and the states are today's. Amounts are in points.
 pub data Reviewer {
   key id: Text,
@@ -26,7 +26,7 @@ pub data Reviewer {
   share: F64,
   taken: F64,
   excused: F64,
-  shortfall: F64,
+  standing: F64,
   open: Int,
   finished: Int,
   handed_back: Int,
@@ -190,12 +190,12 @@ fn Reviewer.new(
     name: teammate.name,
     presence: presence(teammate, is_away: calendar.is_away(db, id, period.last)),
     is_day_off: calendar.is_day_off(db, id, period.last),
-    is_winding_down: calendar.leave_ahead(db, id, period.last) is not none,
+    is_winding_down: calendar.is_winding_down(db, id, period.last),
     is_paused: calendar.is_paused(db, id, period.last),
     share: fair.to_points(activity.shares.sum(it => it.units)),
     taken: fair.to_points(activity.work.sum(it => it.units)),
     excused: fair.to_points(activity.excused.sum(it => it.units)),
-    shortfall: fair.to_points(ledger.shortfall(db, id)),
+    standing: fair.to_points(ledger.standing(db, id)),
     open: activity.work.size - activity.finished,
     finished: activity.finished,
     handed_back: activity.handed_back,

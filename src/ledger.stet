@@ -14,7 +14,7 @@ pub fn share_of(db: State, id: Str) -> Int { db.share_totals.get(id) else 0 }
 pub fn taken_by(db: State, id: Str) -> Int { db.taken_totals.get(id) else 0 }
 pub fn excused_of(db: State, id: Str) -> Int { db.excused_totals.get(id) else 0 }
 
-pub fn shortfall(db: State, id: Str) -> Int {
+pub fn standing(db: State, id: Str) -> Int {
   share_of(db, id) - taken_by(db, id) - excused_of(db, id)
 }
 

@@ -541,7 +541,7 @@ fn Trial.expect_agreement(edit self) {
     held = @model.held_by(person)
     row = report.reviewers.first_where(it => it.id == @model.people[person].id)
     expect (row?.share else 0.0, row?.taken else 0.0) == points and (row?.open else 0) == held.size
-    if row is some(listed) { expect listed.shortfall == F64(@model.below(person)) / 60.0 }
+    if row is some(listed) { expect listed.standing == F64(@model.below(person)) / 60.0 }
     expect (row?.finished else 0) == @model.reviews(person).count(it => not it.is_open)
     expect (row?.handed_back else 0) == @model.people[person].hand_backs
     expect (row?.paused_days else 0) == @model.people[person].pauses.size
@@ -559,7 +559,7 @@ fn Trial.expect_agreement(edit self) {
       expect (own.share, own.taken) == points and own.to_review.map(it => it.id) == held
       expect own.excused == excused
       expect own.away_through == @model.away_through(person).map(day => details(day, day).last)
-      expect own.shortfall == F64(@model.below(person)) / 60.0
+      expect own.standing == F64(@model.below(person)) / 60.0
     }
   }
 }

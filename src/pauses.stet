@@ -61,11 +61,11 @@ pub fn refusal(db: State, id: Str, today: Date) -> Text? {
 fn limit_allows(db: State, id: Str, day: Date) -> Bool {
   claim result == promises.limit_allows(db.pauses, id, day)
 
-  db.pauses.has((id, day)) or not is_third(db, id, day)
+  db.pauses.has((id, day)) or not is_third_pause(db, id, day)
 }
 
 // Later days count too, since a new time zone can move the date back.
-pub fn is_third(db: State, id: Str, day: Date) -> Bool {
+pub fn is_third_pause(db: State, id: Str, day: Date) -> Bool {
   claim result == promises.is_third_pause(db.pauses, id, day)
 
   keys = db.pauses.keys_in(:under(id))

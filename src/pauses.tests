@@ -5,7 +5,9 @@ import ./fairness
 import ./main { play }
 import ./reviews
 import ./summary { Ticket }
-import ./team { away, enter, figures, hand_back, move_to, new_team, pause, refusal_of, resume, reviewing, works }
+import ./team {
+  away, enter, figures, hand_back, move_to, new_team, pause, refusal_of, resume, reviewing, works,
+}
 import ./users { invited }
 
 with scenarios

@@ -1,8 +1,6 @@
 import server/scenarios
-import ../share/week { Weekday }
 import ./main { play }
 import ./people
-import ./reset
 import ./team { away, new_team }
 import ./users { id_of, invited, signed_in }
 import ./whereabouts

@@ -16,7 +16,7 @@ pub type Absences = store.Table<(Text, Text), Period>
 pub type Teammates = store.Table<Text, Teammate>
 pub type Pauses = store.Table<(Text, Date), Pause>
 
-pub spec fn is_absent(absences: Absences, id: Str, day: Date) -> Bool {
+pub spec fn is_away(absences: Absences, id: Str, day: Date) -> Bool {
   opaque
 
   any key: (Text, Text) {
@@ -27,15 +27,15 @@ pub spec fn is_absent(absences: Absences, id: Str, day: Date) -> Bool {
 // Whether `last` ends the unbroken run of days away that includes `today`, or is none as they're
 // here.
 pub spec fn ends_leave(absences: Absences, id: Str, today: Date, last: Date?) -> Bool {
-  end = last else return not is_absent(absences, id, today)
+  end = last else return not is_away(absences, id, today)
   today <= end and every day: Date {
-    (if today <= day and day <= end { is_absent(absences, id, day) })
-      and (if time.days_between(end, day) == 1 { not is_absent(absences, id, day) })
+    (if today <= day and day <= end { is_away(absences, id, day) })
+      and (if time.days_between(end, day) == 1 { not is_away(absences, id, day) })
   }
 }
 
 // Whether this is one of their days off.
-pub spec fn is_off(teammates: Teammates, id: Str, day: Date) -> Bool {
+pub spec fn is_day_off(teammates: Teammates, id: Str, day: Date) -> Bool {
   teammates.row(id) is some(it) and not is_worked(it.week, day.day_number())
 }
 
@@ -71,7 +71,7 @@ pub spec fn is_spared(db: State, id: Str, change: Change, day: Date) -> Bool {
   opaque
 
   is_reserve(db, id, change, day) and any other: Text {
-    is_able(db, other, change, day) and not is_reserve(db, other, change, day)
+    can_take(db, other, change, day) and not is_reserve(db, other, change, day)
   }
 }
 
@@ -81,7 +81,7 @@ pub spec fn leaves_nobody_out(db: State, change: Change, division: Division) -> 
   opaque
 
   every id: Text {
-    if is_able(db, id, change, division.day) and not division.sharer_ids.has(id) {
+    if can_take(db, id, change, division.day) and not division.sharer_ids.has(id) {
       is_reserve(db, id, change, division.day) and has_stayer(db.teammates, db.absences, division)
     }
   }
@@ -96,12 +96,13 @@ pub spec fn has_stayer(teammates: Teammates, absences: Absences, division: Divis
 
 // Whether this person is present and eligible.
 pub spec fn is_eligible(db: State, id: Str, change: Change, day: Date) -> Bool {
-  is_able(db, id, change, day) and not is_spared(db, id, change, day)
+  can_take(db, id, change, day) and not is_spared(db, id, change, day)
 }
 
 // Whether this person can take the change, if only as a reserve.
-pub spec fn is_able(db: State, id: Str, change: Change, day: Date) -> Bool {
-  is_available(db, id, change, day) and not (change.is_delayed and delayed_count(db, id) >= 3)
+pub spec fn can_take(db: State, id: Str, change: Change, day: Date) -> Bool {
+  could_take_with_room(db, id, change, day)
+    and not (change.is_delayed and delayed_count(db, id) >= 3)
 }
 
 // How many open delayed changes this person holds.
@@ -124,11 +125,11 @@ spec fn holds_delayed(db: State, id: Str, change_id: Int) -> Bool {
 }
 
 // Whether this person would be able, if they held no delayed changes.
-pub spec fn is_available(db: State, id: Str, change: Change, day: Date) -> Bool {
+pub spec fn could_take_with_room(db: State, id: Str, change: Change, day: Date) -> Bool {
   is_active =
     db.teammates.row(id) is some(it) and it.is_on_rota and it.has_accepted and not it.has_left
   is_barred = id == change.author_id or change.handed_back_by.has(id)
-  is_at_work = not is_absent(db.absences, id, day) and not is_off(db.teammates, id, day)
+  is_at_work = not is_away(db.absences, id, day) and not is_day_off(db.teammates, id, day)
   is_active and not is_barred and is_at_work and not is_paused(db.pauses, id, day)
 }
 
@@ -152,25 +153,25 @@ pub spec fn is_due_before(db: State, id: Str, other: Str) -> Bool {
 }
 
 // Whether a turn's reviewer has left, is away, or was away when it was dealt.
-pub spec fn is_out(db: State, turn: Turn, day: Date) -> Bool {
+pub spec fn has_lapsed(db: State, turn: Turn, day: Date) -> Bool {
   (db.teammates.row(turn.reviewer_id) is some(it) and it.has_left)
-    or is_absent(db.absences, turn.reviewer_id, day)
-    or is_absent(db.absences, turn.reviewer_id, turn.day)
+    or is_away(db.absences, turn.reviewer_id, day)
+    or is_away(db.absences, turn.reviewer_id, turn.day)
 }
 
 // Whether a turn's reviewer can only be out because they're away now.
 pub spec fn is_excusable(db: State, turn: Turn) -> Bool {
   db.teammates.row(turn.reviewer_id)?.has_left != true
-    and not is_absent(db.absences, turn.reviewer_id, turn.day)
+    and not is_away(db.absences, turn.reviewer_id, turn.day)
 }
 
 // Whether this person is away and hasn't left, and was here for the deal of each open review.
 pub spec fn is_on_leave(db: State, id: Str, day: Date) -> Bool {
-  is_absent(db.absences, id, day)
+  is_away(db.absences, id, day)
     and db.teammates.row(id)?.has_left != true
     and every change_id: Int {
       if db.changes.row(change_id) is some(it) and it.is_open() and it.turn is some(turn) {
-        turn.reviewer_id != id or not is_absent(db.absences, id, turn.day)
+        turn.reviewer_id != id or not is_away(db.absences, id, turn.day)
       }
     }
 }
@@ -178,13 +179,13 @@ pub spec fn is_on_leave(db: State, id: Str, day: Date) -> Bool {
 // Whether an open review is with someone who is out.
 pub spec fn is_stranded(db: State, change_id: Int, day: Date) -> Bool {
   change = db.changes.row(change_id) else return false
-  change.status is :in_review and change.turn is some(turn) and is_out(db, turn, day)
+  change.status is :in_review and change.turn is some(turn) and has_lapsed(db, turn, day)
 }
 
 // Whether a change waits, though someone could take it.
 pub spec fn is_overlooked(db: State, change_id: Int, day: Date) -> Bool {
   change = db.changes.row(change_id) else return false
-  change.status is :waiting and any id: Text { is_able(db, id, change, day) }
+  change.status is :waiting and any id: Text { can_take(db, id, change, day) }
 }
 
 // This can only be false just after midnight, until the alarm's job has run.
@@ -199,7 +200,7 @@ pub spec fn is_awaited(db: State, id: Str, day: Date) -> Bool {
   any change_id: Int {
     db.changes.row(change_id) is some(it)
       and it.status is :waiting
-      and is_available(db, id, it, day)
+      and could_take_with_room(db, id, it, day)
   }
 }
 
@@ -211,7 +212,7 @@ pub spec fn is_bystander(db: State, id: Str, day: Date) -> Bool {
     not is_stranded(db, change_id, day)
       and not (db.changes.row(change_id) is some(it)
         and it.status is :waiting
-        and is_able(db, id, it, day))
+        and can_take(db, id, it, day))
   }
 }
 
@@ -239,15 +240,15 @@ spec fn is_delayed_fairly(db: State, was: Change?, now: Change?, day: Date) -> B
 
   if earlier.is_delayed { return change.is_delayed }
   if change.status is not :waiting { return not change.is_delayed }
-  change.is_delayed and every id: Text { not is_available(db, id, change, day) }
+  change.is_delayed and every id: Text { not could_take_with_room(db, id, change, day) }
 }
 
 // ## Who may pause
 
 pub spec fn may_pause(db: State, id: Str, day: Date) -> Bool {
   db.teammates.row(id)?.is_on_rota == true
-    and not is_absent(db.absences, id, day)
-    and not is_off(db.teammates, id, day)
+    and not is_away(db.absences, id, day)
+    and not is_day_off(db.teammates, id, day)
     and limit_allows(db.pauses, id, day)
 }
 
@@ -355,11 +356,11 @@ pub spec fn has_no_shares(db: State, key: DivisionKey) -> Bool {
 
 // This leaves out anyone whose absence was recorded after the division.
 pub spec fn sharers(absences: Absences, division: Division) -> [Text] {
-  division.sharer_ids.filter(id => not is_absent(absences, id, division.day))
+  division.sharer_ids.filter(id => not is_away(absences, id, division.day))
 }
 
 pub spec fn has_sharers(absences: Absences, division: Division?) -> Bool {
-  division is some(it) and any id in it.sharer_ids { not is_absent(absences, id, it.day) }
+  division is some(it) and any id in it.sharer_ids { not is_away(absences, id, it.day) }
 }
 
 pub proof fn sharers_have_shares(db: State, key: DivisionKey) {
@@ -375,7 +376,7 @@ pub proof fn sharers_have_shares(db: State, key: DivisionKey) {
     }
 
     prove every id in division.sharer_ids {
-      is_absent(db.absences, id, division.day) or db.shares.row((key.0, key.1, id)) is not none
+      is_away(db.absences, id, division.day) or db.shares.row((key.0, key.1, id)) is not none
     }
   }
 }

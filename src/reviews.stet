@@ -94,8 +94,8 @@ export mutation hand_back(
   }
 
   prove every other: Change {
-    if promises.is_available(db, person, other, today) {
-      promises.is_available(old db, person, other, today)
+    if promises.could_take_with_room(db, person, other, today) {
+      promises.could_take_with_room(old db, person, other, today)
     }
   }
 

@@ -46,7 +46,7 @@ pub fn pauses_are_own(before: State, after: State, tx: Tx) -> Bool {
 
 pub fn pauses_are_few(before: State, after: State) -> Bool {
   after.pauses.all_changes(before.pauses, ((id, day), was, now) => {
-    was is not none or now is none or not pauses.is_third(after, id, day)
+    was is not none or now is none or not pauses.is_third_pause(after, id, day)
   })
 }
 
@@ -149,7 +149,7 @@ fn excusal_due(db: State, earlier: Change, change: Change, now: Moment) -> Excus
   turn = try earlier.turn
   if change.turn == turn or change.status is :withdrawn { return none }
   is_for_leave = if change.handed_back_by != earlier.handed_back_by {
-    calendar.leave_ahead(db, turn.reviewer_id, calendar.day_at(db.zone, now)) is not none
+    calendar.is_winding_down(db, turn.reviewer_id, calendar.day_at(db.zone, now))
   } else {
     db.teammates.get(turn.reviewer_id)?.has_left != true
       and not calendar.is_away(db, turn.reviewer_id, turn.day)
@@ -166,8 +166,8 @@ pub fn tidying_up_costs_nothing(before: State, after: State, tx: Tx) -> Bool {
     id = earlier.reviewer_id() else return true
     if change.handed_back_by == earlier.handed_back_by { return true }
     today = calendar.day_at(after.zone, tx.now)
-    calendar.leave_ahead(after, id, today) is none
-      or ledger.shortfall(after, id) == ledger.shortfall(before, id)
+    not calendar.is_winding_down(after, id, today)
+      or ledger.standing(after, id) == ledger.standing(before, id)
       or brings_another_deal(before, earlier, id, today)
   })
 }
@@ -225,8 +225,8 @@ pub fn open_changes_are_settled(before: State, after: State, tx: Tx) -> Bool {
 
 fn is_settled(db: State, change: Change, today: Date) -> Bool {
   claim result == match change.status {
-    :waiting => every id: Text { not promises.is_able(db, id, change, today) }
-    :in_review => change.turn is some(turn) and not promises.is_out(db, turn, today)
+    :waiting => every id: Text { not promises.can_take(db, id, change, today) }
+    :in_review => change.turn is some(turn) and not promises.has_lapsed(db, turn, today)
     :finished | :withdrawn => true
   }
 
@@ -331,7 +331,7 @@ fn leaves_nobody_out(db: State, change: Change, division: Division) -> Bool {
 fn has_stayer(db: State, division: Division) -> Bool {
   claim result == promises.has_stayer(db.teammates, db.absences, division)
 
-  division.sharer_ids.any(id => calendar.leave_ahead(db, id, division.day) is none)
+  division.sharer_ids.any(id => not calendar.is_winding_down(db, id, division.day))
 }
 
 // This goes by who can still take the change at the end of the transaction.

@@ -85,9 +85,7 @@ fn step(db: State, user: User, event: Event) -> Step {
   if event.what is :handed_back(hand_back) { told.detail = "“{hand_back.reason}”" }
   if event.what is :dealt(line) | :dealt_to_reserve(line) {
     told.detail = if event.what is :dealt(_) { why_first(line) } else { why_reserve(line) }
-    if access.may_see_standings(user) {
-      told.line = line.map(it => figure(db, it.id, it.shortfall))
-    }
+    if access.may_see_standings(user) { told.line = line.map(it => figure(db, it.id, it.standing)) }
   }
 
   told
@@ -118,8 +116,8 @@ fn why_reserve(line: [Candidate]) -> Text {
 
 fn why_first(line: [Candidate]) -> Text {
   [first, second, ..] = line else return "Nobody else was present and eligible."
-  if first.shortfall > second.shortfall {
-    place = if first.shortfall > 0 { "Furthest below" } else { "Least above" }
+  if first.standing > second.standing {
+    place = if first.standing > 0 { "Furthest below" } else { "Least above" }
     "{place} their share, of the {line.size} who could take it."
   } else if first.last_turn < second.last_turn {
     "Tied for first in line, and had waited longest for a review."

@@ -165,13 +165,13 @@ test "the winner of a tie isn't said to be below their share when they're above 
 
 test "the reason for a deal says no more than the line shows" {
   line = fair.line_up(List.filled_by(each(1..=3), i => {
-    Candidate { id: "{i}", shortfall: each(-1, 0, 1), last_turn: each(0, i + 1) }
+    Candidate { id: "{i}", standing: each(-1, 0, 1), last_turn: each(0, i + 1) }
   }))
 
   reason = why_first(line)
-  if reason.contains("below") { expect line[0].shortfall > 0 }
-  if reason.contains("above") { expect line[0].shortfall <= 0 }
-  expect reason.contains("Tied") == (line.get(1)?.shortfall == line[0].shortfall)
+  if reason.contains("below") { expect line[0].standing > 0 }
+  if reason.contains("above") { expect line[0].standing <= 0 }
+  expect reason.contains("Tied") == (line.get(1)?.standing == line[0].standing)
 
   // Someone with no last turn may have had reviews that were handed back or withdrawn.
   expect not reason.contains("never")

@@ -18,7 +18,7 @@ pub fn was_followed(before: State, after: State, tx: Tx) -> Bool {
   if deals.is_empty() { return true }
 
   today = calendar.day_at(after.zone, tx.now)
-  var shortfalls = Map.of(after.teammates.all().keys(), id => {
+  var standings = Map.of(after.teammates.all().keys(), id => {
     credit = (after.taken_totals.get(id) else 0) + (after.excused_totals.get(id) else 0)
     (id, (after.share_totals.get(id) else 0) - credit)
   })
@@ -27,7 +27,7 @@ pub fn was_followed(before: State, after: State, tx: Tx) -> Bool {
     Map.of(after.teammates.all().keys(), id => (id, after.changes.count_by(it => it.delayed, id)))
 
   for i, deal in reverse deals {
-    shortfalls.get_or_insert(deal.turn.reviewer_id, 0) += fair.weight(deal.change.size)
+    standings.get_or_insert(deal.turn.reviewer_id, 0) += fair.weight(deal.change.size)
     if deal.change.is_delayed { delayed_counts.get_or_insert(deal.turn.reviewer_id, 0) -= 1 }
     able = after.teammates.all().to_list().filter(((id, _)) => {
       is_full = deal.change.is_delayed and delayed_counts[id] >= 3
@@ -37,7 +37,7 @@ pub fn was_followed(before: State, after: State, tx: Tx) -> Bool {
     staying = able.filter(((id, _)) => not dealing.is_reserve(after, id, deal.change, today))
     eligible = if staying.is_empty() { able } else { staying }
     number = before.turns_dealt + i + 1
-    reviewer_id = who_was_due(after, eligible, shortfalls, deal) else return false
+    reviewer_id = who_was_due(after, eligible, standings, deal) else return false
     if deal.turn != Turn { number, reviewer_id, dealt_at: tx.now, day: today } { return false }
 
     key = (deal.change_id, deal.change.round)
@@ -47,7 +47,7 @@ pub fn was_followed(before: State, after: State, tx: Tx) -> Bool {
     }
 
     for share in after.shares.all().under(key).values() {
-      shortfalls.get_or_insert(share.person_id, 0) -= share.units
+      standings.get_or_insert(share.person_id, 0) -= share.units
     }
   }
 
@@ -70,11 +70,11 @@ fn deals_between(before: State, after: State) -> List<Deal> {
 fn who_was_due(
   db: State,
   eligible: [(Text, Teammate)],
-  shortfalls: Map<Text, Int>,
+  standings: Map<Text, Int>,
   deal: Deal,
 ) -> Text? {
   places = eligible.map(((id, teammate)) => {
-    (-shortfalls[id], turn_before(db, id, deal.turn.number), teammate.invited_at, id)
+    (-standings[id], turn_before(db, id, deal.turn.number), teammate.invited_at, id)
   })
 
   places.min().map(it => it.3)

@@ -62,7 +62,7 @@ view Figures(mine: Desk) {
     </div>
     <div>
       <dt>"Your standing"</dt>
-      <dd>{wording.standing(mine.shortfall)}</dd>
+      <dd>{wording.standing(mine.standing)}</dd>
       <dd>"against your share"</dd>
     </div>
   </dl>

@@ -66,9 +66,9 @@ view FigureTable(reviewers: List<Reviewer>) {
     data_table.column("finished", "Finished"),
     data_table.column("handed_back", "Handed back"),
     data_table.column("paused_days", "Paused days"),
-    data_table.column("shortfall", "All-time standing"),
+    data_table.column("standing", "All-time standing"),
   ]
-  live table = data_table.table(reviewers, it => it.id, @columns, default_sort: "-shortfall")
+  live table = data_table.table(reviewers, it => it.id, @columns, default_sort: "-standing")
 
   <data_table.Table table={@table} label="Figures">
     view cell(reviewer, field) {
@@ -76,7 +76,7 @@ view FigureTable(reviewers: List<Reviewer>) {
         "share" => "{reviewer.share.to_fixed(1)}"
         "taken" => "{wording.points(reviewer.taken)}"
         "excused" => "{wording.points(reviewer.excused)}"
-        "shortfall" => "{wording.standing(reviewer.shortfall)}"
+        "standing" => "{wording.standing(reviewer.standing)}"
         else => "{@table.cell_text(reviewer, field)}"
       }
     }

@@ -9,11 +9,11 @@ pub fn points(amount: F64) -> Text {
   text.strip_suffix(".0") else text
 }
 
-// `shortfall` is someone's share less the work that they've taken or been excused, in points.
-pub fn standing(shortfall: F64) -> Text {
-  gap = points(shortfall.abs())
+// `standing` is someone's share less the work that they've taken or been excused, in points.
+pub fn standing(standing: F64) -> Text {
+  gap = points(standing.abs())
   if gap == "0" { return "Even" }
-  if shortfall > 0.0 { "{gap} below" } else { "{gap} above" }
+  if standing > 0.0 { "{gap} below" } else { "{gap} above" }
 }
 
 // The year is left out if it's this one.
