@@ -87,7 +87,7 @@ Everything else is only tested, including:
 src/model.tests compares the server with a plain model over random histories, in which up to six people join, leave, go away, pause, are asked again, and change their weeks and the time zone. Some begin with a backlog, with changes that everyone has handed back, or on the eve of someone's leave. The model also says who is mailed that a review was taken from them. src/people_screen.tests checks in Chromium that nothing on People is cut off, at every 17th width from 390 to 1920 pixels. src/state.tests breaks each rule on purpose, to see that it's refused.
 
 ## Finding your way
-Start with src/fair.stet and src/dealing.stet. The code calls someone who is winding down a *reserve* for a medium or large change. src/calendar.stet says who is at work, src/ledger.stet keeps the books, src/access.stet says who may do what, src/rules.stet has what every save must obey, and src/routes.stet lists the files that the page calls. The page starts in site/src/app.stet.
+Start with src/fair.stet and src/dealing.stet. src/calendar.stet says who is at work, src/ledger.stet keeps the books, src/access.stet says who may do what, src/rules.stet has what every save must obey, and src/routes.stet lists the files that the page calls. The page starts in site/src/app.stet.
 
 The page uses Stet's look, data table, dialogs, menus, tabs, toasts, tooltips and combobox. The charts and the absence timeline are drawn by hand, since the kit has no part for charts. It leaves out widgets/shortcuts, since a visit is usually one click or one short form.
 

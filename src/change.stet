@@ -1,4 +1,5 @@
 // A change that needs review, the shares that it's divided into, and its history.
+import bytes { Bytes }
 import time { Date }
 import server/store
 import ../share/sizes { ChangeSize }
@@ -104,8 +105,10 @@ pub type Happening =
   | reviewer_left(reviewer_id: Text)
   | finished
   | withdrawn(by_id: Text)
-  | dealt_to_reserve(line: List<Candidate>)  // The same as `dealt`, but they were all winding down.
+  | dealt_while_winding_down(line: List<Candidate>)  // as all in line were
   | asked_again(Asking)
+
+pub Happening is Bytes { dealt_while_winding_down as "dealt_to_reserve" }  // its saved name
 
 // `by_id` is the reviewer, or a lead who acted for them.
 pub data HandBack { reviewer_id: Text, by_id: Text, reason: Reason }

@@ -8,9 +8,9 @@ import ./change { Change, Division, DivisionKey, Excusal, Turn }
 import ./fair { Candidate }
 import ./ledger
 import ./promises {
-  delayed_count, excused_error, is_bystander, is_due_before, is_eligible, is_excusable, is_on_leave,
-  is_overlooked, is_shared_fairly, is_spared, is_stranded, is_unmarked, leaves_nobody_out,
-  share_error, standing, work_error,
+  delayed_count, excused_error, has_no_deal_coming, is_due_before, is_eligible, is_excusable,
+  is_on_leave, must_be_dealt, is_shared_fairly, is_passed_over, must_move_on, must_be_delayed,
+  leaves_nobody_out, share_error, standing, work_error,
 }
 import ./state { State }
 
@@ -22,11 +22,11 @@ pub fn settle(edit db: State, now: Moment) {
   claim has_minded_the_limit(old db, db)
   claim has_minded_winding_down(old db, db, day)
   claim every id: Int {
-    not is_stranded(db, id, day) and not is_overlooked(db, id, day) and not is_unmarked(db, id)
+    not must_move_on(db, id, day) and not must_be_dealt(db, id, day) and not must_be_delayed(db, id)
   }
 
-  claim leave_costs_nothing(old db, db, day)
-  claim bystanders_stay(old db, db, day)
+  claim leave_keeps_standings(old db, db, day)
+  claim standings_need_a_deal(old db, db, day)
   claim db.alarms.row("midnight") == calendar.end_of(db.zone, day)
 
   today = calendar.day_at(db.zone, now)
@@ -42,7 +42,7 @@ pub fn settle(edit db: State, now: Moment) {
   for done, id in open {
     invariant has_only_dealt(old db, db, today)
     invariant every other: Int {
-      if is_stranded(db, other, today) { open[done..].has(other) }
+      if must_move_on(db, other, today) { open[done..].has(other) }
     }
 
     invariant every other: Int {
@@ -50,25 +50,25 @@ pub fn settle(edit db: State, now: Moment) {
     }
 
     invariant identical(db.divisions, old db.divisions)
-    invariant every other: Int { is_kept_or_released(old db, db, other) }
+    invariant every other: Int { is_kept_or_moved_on(old db, db, other) }
 
-    invariant leave_costs_nothing(old db, db, today)
-    invariant bystanders_stay(old db, db, today)
+    invariant leave_keeps_standings(old db, db, today)
+    invariant standings_need_a_deal(old db, db, today)
 
-    release_if_gone(edit db, id, now, today)
+    move_on_if_lapsed(edit db, id, now, today)
   }
 
   for done, id in open {
     invariant has_only_dealt(old db, db, today)
     invariant has_minded_the_limit(old db, db)
     invariant has_minded_winding_down(old db, db, today)
-    invariant every other: Int { not is_stranded(db, other, today) }
+    invariant every other: Int { not must_move_on(db, other, today) }
     invariant every other: Int {
-      if is_overlooked(db, other, today) or is_unmarked(db, other) { open[done..].has(other) }
+      if must_be_dealt(db, other, today) or must_be_delayed(db, other) { open[done..].has(other) }
     }
 
-    invariant leave_costs_nothing(old db, db, today)
-    invariant bystanders_stay(old db, db, today)
+    invariant leave_keeps_standings(old db, db, today)
+    invariant standings_need_a_deal(old db, db, today)
 
     prove every later in open[done..] { id <= later }
     deal(edit db, id, now, today)
@@ -81,14 +81,14 @@ pub fn settle_at_alarm(edit db: State, edit tx: Tx, _name: Str) { settle(edit db
 
 // Nobody should come back to a pile of reviews, or have an author wait until they do. The change is
 // delayed, so that the pile doesn't just pass to a colleague.
-fn release_if_gone(edit db: State, id: Int, now: Moment, today: Date) {
+fn move_on_if_lapsed(edit db: State, id: Int, now: Moment, today: Date) {
   proved require db.changes.row(id) is some(it) and it.is_open()
   claim has_only_dealt(old db, db, today)
   claim db.changes.differs_only_at(old db.changes, id)
-  claim identical(db.divisions, old db.divisions) and is_kept_or_released(old db, db, id)
-  claim not is_stranded(db, id, today)
-  claim leave_costs_nothing(old db, db, today)
-  claim bystanders_stay(old db, db, today)
+  claim identical(db.divisions, old db.divisions) and is_kept_or_moved_on(old db, db, id)
+  claim not must_move_on(db, id, today)
+  claim leave_keeps_standings(old db, db, today)
+  claim standings_need_a_deal(old db, db, today)
 
   change = db.changes.get(id) else return
   turn = change.turn else return
@@ -97,12 +97,12 @@ fn release_if_gone(edit db: State, id: Int, now: Moment, today: Date) {
   person_id = turn.reviewer_id
   has_left = db.teammates.get(person_id)?.has_left == true
   is_excused = not has_left and not calendar.is_away(db, person_id, turn.day)
-  release(edit db, id, Change { ..change, is_delayed: true }, is_excused)
+  move_on(edit db, id, Change { ..change, is_delayed: true }, is_excused)
   db.record(id, now, if has_left { :reviewer_left(person_id) } else { :reviewer_away(person_id) })
 }
 
 // Takes a review from its reviewer, and leaves it waiting. Excusing them begins a new round.
-pub fn release(edit db: State, id: Int, change: Change, is_excused: Bool) {
+pub fn move_on(edit db: State, id: Int, change: Change, is_excused: Bool) {
   spec ended = (id, change.round)
   proved require db.changes.row(id) is some(it) and identical(it, Change {
     ..change,
@@ -145,16 +145,16 @@ pub fn release(edit db: State, id: Int, change: Change, is_excused: Bool) {
       or (not is_excused and change.turn?.reviewer_id == person)
   }
 
-  turn = change.turn else panic("only a review is released")
-  var released = Change { ..change, status: :waiting, turn: none }
+  turn = change.turn else panic("only a review moves on")
+  var moved = Change { ..change, status: :waiting, turn: none }
   if is_excused {
     units = fair.weight(change.size)
     excusal = Excusal { person_id: turn.reviewer_id, units, day: turn.day }
     ledger.excuse(edit db, (id, change.round), excusal)
-    released.round += 1
+    moved.round += 1
   }
 
-  ledger.save(edit db, id, released)
+  ledger.save(edit db, id, moved)
 }
 
 // Whether this review would be excused if it were handed back today.
@@ -171,7 +171,7 @@ pub fn has_lapsed(db: State, turn: Turn, today: Date) -> Bool {
     or calendar.is_away(db, turn.reviewer_id, turn.day)
 }
 
-// Whether this person can take the change, if only as a reserve.
+// Whether this person can take the change, even if they would be passed over for it.
 pub fn can_take(db: State, id: Str, change: Change, today: Date) -> Bool {
   claim result == promises.can_take(db, id, change, today)
 
@@ -202,9 +202,9 @@ pub fn waits_for_room(db: State, change: Change, today: Date) -> Bool {
   })
 }
 
-// Someone who is winding down is only a reserve for a medium or large change.
-pub fn is_reserve(db: State, id: Str, change: Change, today: Date) -> Bool {
-  claim result == promises.is_reserve(db, id, change, today)
+// Winding down only counts for a medium or large change.
+pub fn is_winding_down_for(db: State, id: Str, change: Change, today: Date) -> Bool {
+  claim result == promises.is_winding_down_for(db, id, change, today)
 
   change.size is not :small and calendar.is_winding_down(db, id, today)
 }
@@ -217,17 +217,18 @@ fn eligible_for(db: State, change: Change, today: Date) -> List<Text> {
   // Winding down never makes a change wait.
   claim result.is_empty() == every id: Text { not promises.can_take(db, id, change, today) }
 
-  able = db.teammates.all().keys().filter(id => can_take(db, id, change, today))
-  staying = able.filter(id => not is_reserve(db, id, change, today))
-  prove every id: Text { able.has(id) == promises.can_take(db, id, change, today) }
+  takers = db.teammates.all().keys().filter(id => can_take(db, id, change, today))
+  preferred = takers.filter(id => not is_winding_down_for(db, id, change, today))
+  prove every id: Text { takers.has(id) == promises.can_take(db, id, change, today) }
   prove every id: Text {
-    staying.has(id) == (able.has(id) and not promises.is_reserve(db, id, change, today))
+    preferred.has(id)
+      == (takers.has(id) and not promises.is_winding_down_for(db, id, change, today))
   }
 
-  prove staying.is_empty() or staying.has(staying[0])
-  prove able.is_empty() or able.has(able[0])
+  prove preferred.is_empty() or preferred.has(preferred[0])
+  prove takers.is_empty() or takers.has(takers[0])
 
-  eligible = if staying.is_empty() { able } else { staying }
+  eligible = if preferred.is_empty() { takers } else { preferred }
   eligible.sorted_by(id => db.teammates.get(id)?.invited_at else Moment.epoch())
 }
 
@@ -249,7 +250,7 @@ fn candidate(db: State, id: Str) -> Candidate {
 fn deal(edit db: State, id: Int, now: Moment, today: Date) {
   // No change takes the room that an older one is waiting for.
   proved require every older: Int {
-    if older < id { not is_overlooked(db, older, today) }
+    if older < id { not must_be_dealt(db, older, today) }
   }
 
   claim has_only_dealt(old db, db, today)
@@ -262,9 +263,9 @@ fn deal(edit db: State, id: Int, now: Moment, today: Date) {
       <= max(delayed_count(old db, person), 3)
   }
 
-  claim not is_overlooked(db, id, today) and not is_unmarked(db, id)
-  claim if is_stranded(db, id, today) { is_stranded(old db, id, today) }
-  claim bystanders_stay(old db, db, today)
+  claim not must_be_dealt(db, id, today) and not must_be_delayed(db, id)
+  claim if must_move_on(db, id, today) { must_move_on(old db, id, today) }
+  claim standings_need_a_deal(old db, db, today)
 
   // It makes no difference to anyone who isn't eligible, as when they're away or have no room.
   claim every person: Text {
@@ -304,10 +305,10 @@ proof fn eligibility_lasts(
   require identical(db.pauses, was.pauses)
   require every id: Text { delayed_count(was, id) <= delayed_count(db, id) }
   require identical(dealt, Change { ..change, status: dealt.status, turn: dealt.turn })
-  require every id in division.sharer_ids { not is_spared(was, id, change, day) }
+  require every id in division.sharer_ids { not is_passed_over(was, id, change, day) }
   require leaves_nobody_out(was, change, division)
 
-  claim every id in division.sharer_ids { not is_spared(db, id, dealt, day) }
+  claim every id in division.sharer_ids { not is_passed_over(db, id, dealt, day) }
   claim leaves_nobody_out(db, dealt, division)
 
   prove every id: Text {
@@ -394,24 +395,24 @@ fn assign(edit db: State, id: Int, change: Change, now: Moment, today: Date) {
   db.turns_dealt += 1
   turn = Turn { number: db.turns_dealt, reviewer_id: first.id, dealt_at: now, day: today }
   ledger.save(edit db, id, Change { ..change, status: :in_review, turn })
-  is_last_resort = is_reserve(db, first.id, change, today)
-  db.record(id, now, if is_last_resort { :dealt_to_reserve(line) } else { :dealt(line) })
+  is_winding_down = is_winding_down_for(db, first.id, change, today)
+  db.record(id, now, if is_winding_down { :dealt_while_winding_down(line) } else { :dealt(line) })
 }
 
 // Whatever moves on, leave puts nobody further from their share, or nearer to it.
-spec fn leave_costs_nothing(was: State, db: State, today: Date) -> Bool {
+spec fn leave_keeps_standings(was: State, db: State, today: Date) -> Bool {
   every id: Text {
     if is_on_leave(was, id, today) { standing(db, id) == standing(was, id) }
   }
 }
 
 // Dealing makes no difference to someone who can take none of the changes that need it.
-spec fn bystanders_stay(was: State, db: State, today: Date) -> Bool {
+spec fn standings_need_a_deal(was: State, db: State, today: Date) -> Bool {
   opaque
 
   every id: Text {
-    if is_bystander(was, id, today) {
-      is_bystander(db, id, today) and standing(db, id) == standing(was, id)
+    if has_no_deal_coming(was, id, today) {
+      has_no_deal_coming(db, id, today) and standing(db, id) == standing(was, id)
     }
   }
 }
@@ -461,8 +462,8 @@ spec fn has_kept_history(was: State, db: State) -> Bool {
   }
 }
 
-// Whether a change is untouched, or has only left someone who is out and so been delayed, gone to
-// someone who is available, or been delayed because nobody is.
+// Whether a change is untouched, or has only lapsed and so been delayed, gone to someone who could
+// take it with room, or been delayed because nobody could.
 spec fn has_moved_fairly(team: State, was: Change?, now: Change?, today: Date) -> Bool {
   if identical(now, was) { return true }
   (some(earlier), some(change)) = (was, now) else return false
@@ -489,12 +490,12 @@ spec fn has_moved_fairly(team: State, was: Change?, now: Change?, today: Date) -
     })
 }
 
-spec fn is_kept_or_released(was: State, db: State, id: Int) -> Bool {
+spec fn is_kept_or_moved_on(was: State, db: State, id: Int) -> Bool {
   identical(db.changes.row(id), was.changes.row(id)) or db.changes.row(id)?.turn is none
 }
 
 // Nobody was dealt a delayed change beyond the limit, and nobody who still has room was left out of
-// a division, unless they were a reserve and someone in it wasn't.
+// a division, unless they were winding down for it and someone in it wasn't.
 spec fn has_minded_the_limit(was: State, db: State) -> Bool {
   is_within_limit = every id: Int {
     if db.changes.row(id) is some(change) and change.is_delayed and change.turn is some(turn) {
@@ -510,21 +511,21 @@ spec fn has_minded_the_limit(was: State, db: State) -> Bool {
   }
 }
 
-// No new review or share went to a reserve, if someone who isn't one can still take that change.
+// No new review or share went to someone who would still be passed over for that change.
 spec fn has_minded_winding_down(was: State, db: State, today: Date) -> Bool {
   opaque
 
   reviewers_fit = every id: Int {
     if db.changes.row(id) is some(change) and change.turn is some(turn) {
       identical(db.changes.row(id), was.changes.row(id))
-        or not is_spared(db, turn.reviewer_id, change, today)
+        or not is_passed_over(db, turn.reviewer_id, change, today)
     }
   }
 
   reviewers_fit and every key: DivisionKey {
     if db.divisions.row(key) is some(division) and db.changes.row(key.0) is some(change) {
       identical(db.divisions.row(key), was.divisions.row(key))
-        or every id in division.sharer_ids { not is_spared(db, id, change, today) }
+        or every id in division.sharer_ids { not is_passed_over(db, id, change, today) }
     }
   }
 }
@@ -544,7 +545,7 @@ spec fn was_excused_fairly(was: State, db: State, key: DivisionKey) -> Bool {
   }
 }
 
-// Whether a division is untouched, or is only among those who are available today.
+// Whether a division is untouched, or is only among those who could take it today with room.
 spec fn was_divided_fairly(was: State, db: State, key: DivisionKey, today: Date) -> Bool {
   if identical(db.divisions.row(key), was.divisions.row(key)) { return true }
   (some(division), some(change)) = (db.divisions.row(key), was.changes.row(key.0)) else return false

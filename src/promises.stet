@@ -1,5 +1,6 @@
 // What the proofs mean by present, eligible, settled and fairly shared. None of this runs, and it's
-// written apart from the code that it judges.
+// written apart from the code that it judges. Where the code works out the same thing, the two have
+// the same name, and the code claims to agree.
 import time { Date }
 import server/store
 import ../share/period { Period }
@@ -62,33 +63,37 @@ pub spec fn comes_next(week: Week, day: Date, later: Date) -> Bool {
 }
 
 // Whether this person is winding down, and the change is medium or large.
-pub spec fn is_reserve(db: State, id: Str, change: Change, day: Date) -> Bool {
+pub spec fn is_winding_down_for(db: State, id: Str, change: Change, day: Date) -> Bool {
   change.size is (:medium | :large) and is_winding_down(db.teammates, db.absences, id, day)
 }
 
-// Whether they're such a reserve, and someone who isn't can take the change.
-pub spec fn is_spared(db: State, id: Str, change: Change, day: Date) -> Bool {
+// Whether they're winding down for this change, and someone who isn't can take the change.
+pub spec fn is_passed_over(db: State, id: Str, change: Change, day: Date) -> Bool {
   opaque
 
-  is_reserve(db, id, change, day) and any other: Text {
-    can_take(db, other, change, day) and not is_reserve(db, other, change, day)
+  is_winding_down_for(db, id, change, day) and any other: Text {
+    can_take(db, other, change, day) and not is_winding_down_for(db, other, change, day)
   }
 }
 
-// Whether a division has everyone who can take its change. It may leave out the reserves, if it has
-// someone who isn't one.
+// Whether a division has everyone who can take its change. It may leave out those who are winding
+// down for it, if it has someone who isn't.
 pub spec fn leaves_nobody_out(db: State, change: Change, division: Division) -> Bool {
   opaque
 
   every id: Text {
     if can_take(db, id, change, division.day) and not division.sharer_ids.has(id) {
-      is_reserve(db, id, change, division.day) and has_stayer(db.teammates, db.absences, division)
+      is_winding_down_for(db, id, change, division.day)
+        and has_sharer_not_winding_down(db.teammates, db.absences, division)
     }
   }
 }
 
-// Whether anyone in a division isn't winding down.
-pub spec fn has_stayer(teammates: Teammates, absences: Absences, division: Division) -> Bool {
+pub spec fn has_sharer_not_winding_down(
+  teammates: Teammates,
+  absences: Absences,
+  division: Division,
+) -> Bool {
   opaque
 
   any id in division.sharer_ids { not is_winding_down(teammates, absences, id, division.day) }
@@ -96,10 +101,10 @@ pub spec fn has_stayer(teammates: Teammates, absences: Absences, division: Divis
 
 // Whether this person is present and eligible.
 pub spec fn is_eligible(db: State, id: Str, change: Change, day: Date) -> Bool {
-  can_take(db, id, change, day) and not is_spared(db, id, change, day)
+  can_take(db, id, change, day) and not is_passed_over(db, id, change, day)
 }
 
-// Whether this person can take the change, if only as a reserve.
+// Whether this person can take the change, even if they would be passed over for it.
 pub spec fn can_take(db: State, id: Str, change: Change, day: Date) -> Bool {
   could_take_with_room(db, id, change, day)
     and not (change.is_delayed and delayed_count(db, id) >= 3)
@@ -124,7 +129,7 @@ spec fn holds_delayed(db: State, id: Str, change_id: Int) -> Bool {
     and it.turn?.reviewer_id == id
 }
 
-// Whether this person would be able, if they held no delayed changes.
+// Whether this person could take the change, if they held no delayed changes.
 pub spec fn could_take_with_room(db: State, id: Str, change: Change, day: Date) -> Bool {
   is_active =
     db.teammates.row(id) is some(it) and it.is_on_rota and it.has_accepted and not it.has_left
@@ -159,7 +164,7 @@ pub spec fn has_lapsed(db: State, turn: Turn, day: Date) -> Bool {
     or is_away(db.absences, turn.reviewer_id, turn.day)
 }
 
-// Whether a turn's reviewer can only be out because they're away now.
+// Whether a turn's reviewer is still on the team, and was here when it was dealt.
 pub spec fn is_excusable(db: State, turn: Turn) -> Bool {
   db.teammates.row(turn.reviewer_id)?.has_left != true
     and not is_away(db.absences, turn.reviewer_id, turn.day)
@@ -176,14 +181,14 @@ pub spec fn is_on_leave(db: State, id: Str, day: Date) -> Bool {
     }
 }
 
-// Whether an open review is with someone who is out.
-pub spec fn is_stranded(db: State, change_id: Int, day: Date) -> Bool {
+// Whether an open review has lapsed, and is still with its reviewer.
+pub spec fn must_move_on(db: State, change_id: Int, day: Date) -> Bool {
   change = db.changes.row(change_id) else return false
   change.status is :in_review and change.turn is some(turn) and has_lapsed(db, turn, day)
 }
 
 // Whether a change waits, though someone could take it.
-pub spec fn is_overlooked(db: State, change_id: Int, day: Date) -> Bool {
+pub spec fn must_be_dealt(db: State, change_id: Int, day: Date) -> Bool {
   change = db.changes.row(change_id) else return false
   change.status is :waiting and any id: Text { can_take(db, id, change, day) }
 }
@@ -191,12 +196,12 @@ pub spec fn is_overlooked(db: State, change_id: Int, day: Date) -> Bool {
 // This can only be false just after midnight, until the alarm's job has run.
 pub spec fn is_all_settled(db: State, day: Date) -> Bool {
   every change_id: Int {
-    not is_stranded(db, change_id, day) and not is_overlooked(db, change_id, day)
+    not must_move_on(db, change_id, day) and not must_be_dealt(db, change_id, day)
   }
 }
 
 // Whether some change waits that this person could take, if they had room.
-pub spec fn is_awaited(db: State, id: Str, day: Date) -> Bool {
+pub spec fn could_take_a_waiting_change(db: State, id: Str, day: Date) -> Bool {
   any change_id: Int {
     db.changes.row(change_id) is some(it)
       and it.status is :waiting
@@ -205,11 +210,11 @@ pub spec fn is_awaited(db: State, id: Str, day: Date) -> Bool {
 }
 
 // Whether no review is about to move on, and this person can take none of the changes that wait.
-pub spec fn is_bystander(db: State, id: Str, day: Date) -> Bool {
+pub spec fn has_no_deal_coming(db: State, id: Str, day: Date) -> Bool {
   opaque
 
   every change_id: Int {
-    not is_stranded(db, change_id, day)
+    not must_move_on(db, change_id, day)
       and not (db.changes.row(change_id) is some(it)
         and it.status is :waiting
         and can_take(db, id, it, day))
@@ -217,12 +222,12 @@ pub spec fn is_bystander(db: State, id: Str, day: Date) -> Bool {
 }
 
 // Whether a change waits, and isn't yet marked as delayed.
-pub spec fn is_unmarked(db: State, change_id: Int) -> Bool {
+pub spec fn must_be_delayed(db: State, change_id: Int) -> Bool {
   db.changes.row(change_id) is some(it) and it.status is :waiting and not it.is_delayed
 }
 
 // Whether no review was handed back or withdrawn, and the changes that have become delayed are just
-// those that left their reviewers, or that wait with nobody available.
+// those that left their reviewers, or that nobody could take even with room.
 pub spec fn has_delayed_fairly(was: State, db: State, day: Date) -> Bool {
   every change_id: Int {
     is_delayed_fairly(db, was.changes.row(change_id), db.changes.row(change_id), day)

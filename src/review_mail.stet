@@ -125,5 +125,7 @@ fn send(job: jobs.Job<Notice>) {
 // If it has come back and been taken once more, that has a notice of its own.
 fn has_come_back(db: State, change_id: Int, person_id: Str, taking: Taking) -> Bool {
   later = db.history.all().under(change_id).after((change_id, taking.position)).values()
-  later.any(it => it.what is :dealt(line) | :dealt_to_reserve(line) and line[0].id == person_id)
+  later.any(
+    it => it.what is :dealt(line) | :dealt_while_winding_down(line) and line[0].id == person_id
+  )
 }

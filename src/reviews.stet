@@ -85,7 +85,7 @@ export mutation hand_back(
   spec was_delayed = change.is_delayed
   spec person = reviewer_id
   if is_excused { change.is_delayed = true }
-  dealing.release(edit db, id, change, is_excused)
+  dealing.move_on(edit db, id, change, is_excused)
   db.record(id, tx.now, :handed_back(HandBack { reviewer_id, by_id: user.id, reason }))
 
   // Unless this has made room for a change that waits, what's dealt next can't affect the reviewer.
@@ -100,8 +100,8 @@ export mutation hand_back(
   }
 
   prove if promises.is_all_settled(old db, today)
-      and not (was_delayed and promises.is_awaited(old db, person, today)) {
-    promises.is_bystander(db, person, today)
+      and not (was_delayed and promises.could_take_a_waiting_change(old db, person, today)) {
+    promises.has_no_deal_coming(db, person, today)
   }
 
   dealing.settle(edit db, tx.now)
@@ -167,7 +167,7 @@ export mutation withdraw(user: User, edit db: State, edit tx: Tx, id: Int) {
   prove if change.delayed_with() is none { db.changes.differs_only_at(old db.changes, id) }
   prove if change.delayed_with() is not none {
     every other: Int {
-      not promises.is_stranded(db, other, today) and not promises.is_overlooked(db, other, today)
+      not promises.must_move_on(db, other, today) and not promises.must_be_dealt(db, other, today)
     }
   }
 }

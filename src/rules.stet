@@ -176,7 +176,7 @@ pub fn tidying_up_costs_nothing(before: State, after: State, tx: Tx) -> Bool {
 fn brings_another_deal(db: State, held: Change, id: Str, today: Date) -> Bool {
   claim result
     == (not promises.is_all_settled(db, today)
-      or (held.is_delayed and promises.is_awaited(db, id, today)))
+      or (held.is_delayed and promises.could_take_a_waiting_change(db, id, today)))
 
   db.changes.all_by(it => it.open).to_list().any(((_, change)) => {
     not is_settled(db, change, today)
@@ -317,44 +317,46 @@ pub fn nobody_is_left_out(before: State, after: State) -> Bool {
   })
 }
 
-// A reserve may be left out, if the weight went to someone who isn't one.
+// Someone who is winding down may be left out, if the weight went to someone who isn't.
 fn leaves_nobody_out(db: State, change: Change, division: Division) -> Bool {
   claim result == promises.leaves_nobody_out(db, change, division)
 
   db.teammates.all().keys().all(id => {
     division.sharer_ids.has(id)
       or not dealing.can_take(db, id, change, division.day)
-      or (dealing.is_reserve(db, id, change, division.day) and has_stayer(db, division))
+      or (dealing.is_winding_down_for(db, id, change, division.day)
+        and has_sharer_not_winding_down(db, division))
   })
 }
 
-fn has_stayer(db: State, division: Division) -> Bool {
-  claim result == promises.has_stayer(db.teammates, db.absences, division)
+fn has_sharer_not_winding_down(db: State, division: Division) -> Bool {
+  claim result == promises.has_sharer_not_winding_down(db.teammates, db.absences, division)
 
   division.sharer_ids.any(id => not calendar.is_winding_down(db, id, division.day))
 }
 
 // This goes by who can still take the change at the end of the transaction.
-pub fn reserves_come_last(before: State, after: State, tx: Tx) -> Bool {
+pub fn winding_down_comes_last(before: State, after: State, tx: Tx) -> Bool {
   reviewers_fit = after.changes.all_changes(before.changes, (_, was, now) => {
     change = now else return true
     turn = change.turn else return true
     was?.turn == turn
-      or not is_spared(after, turn.reviewer_id, change, calendar.day_at(after.zone, tx.now))
+      or not is_passed_over(after, turn.reviewer_id, change, calendar.day_at(after.zone, tx.now))
   })
 
   reviewers_fit and after.divisions.all_changes(before.divisions, ((change_id, _), _, now) => {
     division = now else return true
     change = after.changes.get(change_id) else return false
-    division.sharer_ids.all(id => not is_spared(after, id, change, division.day))
+    division.sharer_ids.all(id => not is_passed_over(after, id, change, division.day))
   })
 }
 
-fn is_spared(db: State, id: Str, change: Change, day: Date) -> Bool {
-  claim result == promises.is_spared(db, id, change, day)
+fn is_passed_over(db: State, id: Str, change: Change, day: Date) -> Bool {
+  claim result == promises.is_passed_over(db, id, change, day)
 
-  dealing.is_reserve(db, id, change, day) and db.teammates.all().keys().any(other => {
-    dealing.can_take(db, other, change, day) and not dealing.is_reserve(db, other, change, day)
+  dealing.is_winding_down_for(db, id, change, day) and db.teammates.all().keys().any(other => {
+    dealing.can_take(db, other, change, day)
+      and not dealing.is_winding_down_for(db, other, change, day)
   })
 }
 

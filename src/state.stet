@@ -157,11 +157,11 @@ pub State is saved_state.Stored {
     )
     proved require eligible_sharers
 
-    reserves = tx.keeps_rule(
+    winding_down = tx.keeps_rule(
       "a medium or large change only goes to someone winding down if nobody else can take it",
-      rules.reserves_come_last(before, after, tx),
+      rules.winding_down_comes_last(before, after, tx),
     )
-    proved require reserves
+    proved require winding_down
 
     nobody_left_out = tx.keeps_rule(
       "everyone who is present and eligible gets a share",

@@ -683,7 +683,7 @@ test "someone who has no room for a delayed change gathers no share from it" {
   expect broken == if is_bo_included { "a review goes to whoever is due" } else { none }
 }
 
-test "a reserve can't be dealt a change before the others are full, even if they are by the end" {
+test "someone winding down is passed over until the others are full, even if they are by the end" {
   var before = state_with_backlog()
   rewrite(edit before, 3, it => Change { ..it, status: :finished })
   for id in [6, 7] {

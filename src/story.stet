@@ -83,8 +83,8 @@ fn figure(db: State, person_id: Str, units: Int) -> Figure {
 fn step(db: State, user: User, event: Event) -> Step {
   var told = Step { at: event.at, headline: headline(db, event.what) }
   if event.what is :handed_back(hand_back) { told.detail = "“{hand_back.reason}”" }
-  if event.what is :dealt(line) | :dealt_to_reserve(line) {
-    told.detail = if event.what is :dealt(_) { why_first(line) } else { why_reserve(line) }
+  if event.what is :dealt(line) | :dealt_while_winding_down(line) {
+    told.detail = if event.what is :dealt(_) { why_first(line) } else { why_winding_down(line) }
     if access.may_see_standings(user) { told.line = line.map(it => figure(db, it.id, it.standing)) }
   }
 
@@ -93,7 +93,7 @@ fn step(db: State, user: User, event: Event) -> Step {
 
 fn headline(db: State, what: Happening) -> Text {
   match what {
-    :dealt(line) | :dealt_to_reserve(line) => "Dealt to {db.name_of(line[0].id)}"
+    :dealt(line) | :dealt_while_winding_down(line) => "Dealt to {db.name_of(line[0].id)}"
     :handed_back(hand_back) => who_handed_back(db, hand_back)
     :asked_again(it) => "{db.name_of(it.by_id)} asked {db.name_of(it.person_id)} again"
     :reviewer_away(id) => "Moved on, because {db.name_of(id)} was away"
@@ -109,7 +109,7 @@ fn who_handed_back(db: State, hand_back: HandBack) -> Text {
   "{sentence} for {db.name_of(hand_back.reviewer_id)}"
 }
 
-fn why_reserve(line: [Candidate]) -> Text {
+fn why_winding_down(line: [Candidate]) -> Text {
   reason = "They were winding down before leave, but nobody who wasn't could take it."
   if line.size == 1 { reason } else { "{reason} {why_first(line)}" }
 }

@@ -29,13 +29,14 @@ pub fn was_followed(before: State, after: State, tx: Tx) -> Bool {
   for i, deal in reverse deals {
     standings.get_or_insert(deal.turn.reviewer_id, 0) += fair.weight(deal.change.size)
     if deal.change.is_delayed { delayed_counts.get_or_insert(deal.turn.reviewer_id, 0) -= 1 }
-    able = after.teammates.all().to_list().filter(((id, _)) => {
+    takers = after.teammates.all().to_list().filter(((id, _)) => {
       is_full = deal.change.is_delayed and delayed_counts[id] >= 3
       not is_full and dealing.could_take_with_room(after, id, deal.change, today)
     })
 
-    staying = able.filter(((id, _)) => not dealing.is_reserve(after, id, deal.change, today))
-    eligible = if staying.is_empty() { able } else { staying }
+    preferred =
+      takers.filter(((id, _)) => not dealing.is_winding_down_for(after, id, deal.change, today))
+    eligible = if preferred.is_empty() { takers } else { preferred }
     number = before.turns_dealt + i + 1
     reviewer_id = who_was_due(after, eligible, standings, deal) else return false
     if deal.turn != Turn { number, reviewer_id, dealt_at: tx.now, day: today } { return false }
