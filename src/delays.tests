@@ -2,12 +2,12 @@
 import tasks
 import test_tabs { css }
 import server/scenarios { wait }
+import ./desk
+import ./fairness
 import ./main { play }
 import ./people
 import ./reviews
 import ./team { Team, away, enter, figures, hand_back, new_team, reviewing, team_after_cy_went }
-import ./desk
-import ./fairness
 
 with scenarios, test_tabs
 

@@ -3,7 +3,7 @@ import time { Date }
 import server/backend { Now, User }
 import ./access
 import ./calendar
-import ./dealing
+import ./eligibility
 import ./fair
 import ./ledger
 import ./pauses
@@ -56,7 +56,7 @@ export query mine(user: User, db: State, now: Now) -> Desk {
     if change.reviewer_id() == user.id { desk.to_review.push(Summary(db, user, id, change)) }
     if change.author_id != user.id { continue }
     desk.authored.push(Summary(db, user, id, change))
-    if dealing.waits_for_room(db, change, today) { desk.waiting_for_room.add(id) }
+    if eligibility.waits_for_room(db, change, today) { desk.waiting_for_room.add(id) }
     if reviewers_day_off(db, change, today) is some(day_off) { desk.days_off[id] = day_off }
   }
 

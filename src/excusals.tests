@@ -2,14 +2,14 @@
 import calls { Edit, Seen }
 import server/scenarios { wait }
 import ./absences
+import ./desk
+import ./fairness
 import ./main { play }
 import ./people
 import ./reviews
 import ./team {
   Team, ask_again, away, enter, figures, hand_back, in_march, new_team, pause, reviewing, works,
 }
-import ./fairness
-import ./desk
 import ./users { invited }
 
 with scenarios

@@ -2,12 +2,12 @@ import calls
 import test_tabs { BrowserTab, css }
 import server/scenarios { wait }
 import ../share/sizes { ChangeSize }
+import ./account
 import ./main { play }
 import ./people
 import ./reviews
 import ./team { Team, away, enter, hand_back, move_to, new_team, pause, resume, works }
 import ./users { signed_in }
-import ./account
 
 with scenarios, test_tabs
 

@@ -226,28 +226,6 @@ pub spec fn must_be_delayed(db: State, change_id: Int) -> Bool {
   db.changes.row(change_id) is some(it) and it.status is :waiting and not it.is_delayed
 }
 
-// Whether no review was handed back or withdrawn, and the changes that have become delayed are just
-// those that left their reviewers, or that nobody could take even with room.
-pub spec fn has_delayed_fairly(was: State, db: State, day: Date) -> Bool {
-  every change_id: Int {
-    is_delayed_fairly(db, was.changes.row(change_id), db.changes.row(change_id), day)
-  }
-}
-
-spec fn is_delayed_fairly(db: State, was: Change?, now: Change?, day: Date) -> Bool {
-  change = now else return true
-  earlier = was else return false
-  if earlier.turn is some(turn) and change.turn != turn {
-    return change.is_delayed
-      and change.is_open()
-      and change.handed_back_by == earlier.handed_back_by
-  }
-
-  if earlier.is_delayed { return change.is_delayed }
-  if change.status is not :waiting { return not change.is_delayed }
-  change.is_delayed and every id: Text { not could_take_with_room(db, id, change, day) }
-}
-
 // ## Who may pause
 
 pub spec fn may_pause(db: State, id: Str, day: Date) -> Bool {

@@ -1,11 +1,11 @@
 import calls { Seen }
 import server/scenarios { Checkpoint, checkpoint, kill, set_peer, start, wait }
+import ./absences
 import ./inbox { mail_to, takings_mailed_to }
 import ./main { play }
 import ./people
 import ./reviews
 import ./team { away, enter, figures, hand_back, new_team, reviewing, team_after_cy_went }
-import ./absences
 
 with scenarios
 

@@ -6,7 +6,9 @@ import ./access
 import ./calendar
 import ./change { Asking, Change, HandBack, Link, Reason, Title }
 import ./dealing
+import ./dealing_promises
 import ./ledger
+import ./moves
 import ./pauses
 import ./promises
 import ./state { State }
@@ -81,11 +83,11 @@ export mutation hand_back(
 
   reviewer_id = change.reviewer_id() else panic("a change with no reviewer is refused")
   change.handed_back_by.push(reviewer_id)
-  is_excused = dealing.excuses_hand_back(db, change, today)
+  is_excused = moves.excuses_hand_back(db, change, today)
   spec was_delayed = change.is_delayed
   spec person = reviewer_id
   if is_excused { change.is_delayed = true }
-  dealing.move_on(edit db, id, change, is_excused)
+  moves.move_on(edit db, id, change, is_excused)
   db.record(id, tx.now, :handed_back(HandBack { reviewer_id, by_id: user.id, reason }))
 
   // Unless this has made room for a change that waits, what's dealt next can't affect the reviewer.
@@ -137,7 +139,7 @@ export mutation ask_again(
 
   claim if succeeds {
     today = calendar.day_at(db.zone, tx.now)
-    promises.is_all_settled(db, today) and promises.has_delayed_fairly(old db, db, today)
+    promises.is_all_settled(db, today) and dealing_promises.has_delayed_fairly(old db, db, today)
   }
 
   change = access.change_for(db, user, id, :ask_again)

@@ -4,9 +4,10 @@ import server/saved_state { Tx }
 import ../share/week { all_seven }
 import ./calendar
 import ./change { Change, Division, DivisionKey, Excusal, Share }
-import ./dealing
+import ./eligibility
 import ./fair
 import ./ledger
+import ./moves
 import ./pauses
 import ./promises
 import ./roles
@@ -124,7 +125,7 @@ pub fn reviews_move_for_a_cause(before: State, after: State, tx: Tx) -> Bool {
     change.turn == turn
       or change.status is :withdrawn
       or change.handed_back_by != earlier.handed_back_by
-      or dealing.has_lapsed(after, turn, calendar.day_at(after.zone, tx.now))
+      or moves.has_lapsed(after, turn, calendar.day_at(after.zone, tx.now))
   })
 }
 
@@ -182,7 +183,7 @@ fn brings_another_deal(db: State, held: Change, id: Str, today: Date) -> Bool {
     not is_settled(db, change, today)
       or (held.is_delayed
         and change.status is :waiting
-        and dealing.could_take_with_room(db, id, change, today))
+        and eligibility.could_take_with_room(db, id, change, today))
   })
 }
 
@@ -231,8 +232,8 @@ fn is_settled(db: State, change: Change, today: Date) -> Bool {
   }
 
   if not change.is_open() { return true }
-  if change.turn is some(turn) { return not dealing.has_lapsed(db, turn, today) }
-  not db.teammates.all().keys().any(id => dealing.can_take(db, id, change, today))
+  if change.turn is some(turn) { return not moves.has_lapsed(db, turn, today) }
+  not db.teammates.all().keys().any(id => eligibility.can_take(db, id, change, today))
 }
 
 pub fn alarm_is_set(before: State, after: State, tx: Tx) -> Bool {
@@ -256,7 +257,7 @@ pub fn delays_have_a_cause(before: State, after: State, tx: Tx) -> Bool {
     change.is_delayed
       and not after.teammates.all()
         .keys()
-        .any(id => dealing.could_take_with_room(after, id, change, today))
+        .any(id => eligibility.could_take_with_room(after, id, change, today))
   })
 }
 
@@ -289,7 +290,7 @@ pub fn reviewers_are_eligible(before: State, after: State, tx: Tx) -> Bool {
     change = now else return true
     turn = change.turn else return true
     was?.turn == turn
-      or dealing.could_take_with_room(
+      or eligibility.could_take_with_room(
         after,
         turn.reviewer_id,
         change,
@@ -304,7 +305,7 @@ pub fn sharers_are_eligible(before: State, after: State, tx: Tx) -> Bool {
     change = after.changes.get(change_id) else return false
     division.day == calendar.day_at(after.zone, tx.now)
       and division.sharer_ids.all(
-        id => dealing.could_take_with_room(after, id, change, division.day)
+        id => eligibility.could_take_with_room(after, id, change, division.day)
       )
   })
 }
@@ -323,8 +324,8 @@ fn leaves_nobody_out(db: State, change: Change, division: Division) -> Bool {
 
   db.teammates.all().keys().all(id => {
     division.sharer_ids.has(id)
-      or not dealing.can_take(db, id, change, division.day)
-      or (dealing.is_winding_down_for(db, id, change, division.day)
+      or not eligibility.can_take(db, id, change, division.day)
+      or (eligibility.is_winding_down_for(db, id, change, division.day)
         and has_sharer_not_winding_down(db, division))
   })
 }
@@ -354,9 +355,9 @@ pub fn winding_down_comes_last(before: State, after: State, tx: Tx) -> Bool {
 fn is_passed_over(db: State, id: Str, change: Change, day: Date) -> Bool {
   claim result == promises.is_passed_over(db, id, change, day)
 
-  dealing.is_winding_down_for(db, id, change, day) and db.teammates.all().keys().any(other => {
-    dealing.can_take(db, other, change, day)
-      and not dealing.is_winding_down_for(db, other, change, day)
+  eligibility.is_winding_down_for(db, id, change, day) and db.teammates.all().keys().any(other => {
+    eligibility.can_take(db, other, change, day)
+      and not eligibility.is_winding_down_for(db, other, change, day)
   })
 }
 

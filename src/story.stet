@@ -3,8 +3,9 @@ import server/backend { Now, User }
 import ./access
 import ./calendar
 import ./change { Change, Division, DivisionKey, Event, HandBack, Happening }
-import ./dealing
+import ./eligibility
 import ./fair { Candidate }
+import ./moves
 import ./pauses
 import ./state { State }
 import ./summary { DayOff, Summary, reviewers_day_off }
@@ -37,7 +38,7 @@ export query of_change(user: User, db: State, now: Now, id: Int) -> Story {
   change = access.change_to_read(db, user, id)
   summary = Summary(db, user, id, change)
   today = calendar.day_at(db.zone, now)
-  waits_for_room = dealing.waits_for_room(db, change, today)
+  waits_for_room = eligibility.waits_for_room(db, change, today)
   offers_pause = access.may_pause_with(user, change)
     and pauses.refusal(db, user.id, today) is none
     and not calendar.is_paused(db, user.id, today)
@@ -52,7 +53,7 @@ export query of_change(user: User, db: State, now: Now, id: Int) -> Story {
     waits_for_room,
     day_off: reviewers_day_off(db, change, today),
     offers_pause,
-    excuses_hand_back: dealing.excuses_hand_back(db, change, today),
+    excuses_hand_back: moves.excuses_hand_back(db, change, today),
     ruled_out: ruled_out(db, change),
     who_can_ask: access.who_can_ask_again(user, change),
     steps,

@@ -1,9 +1,9 @@
 import test_tabs { BrowserTab, css }
 import server/scenarios { TestClient, wait }
 import ./main { play }
-import ./team { ask_again, away, enter, hand_back, new_team, pause, team_that_handed_back }
 import ./people
 import ./reviews
+import ./team { ask_again, away, enter, hand_back, new_team, pause, team_that_handed_back }
 import ./users { invited, signed_in }
 
 with scenarios, test_tabs

@@ -5,7 +5,7 @@
 import server/saved_state { Tx }
 import ./calendar
 import ./change { Change, Turn }
-import ./dealing
+import ./eligibility
 import ./fair
 import ./state { State }
 import ./teammate { Teammate }
@@ -31,11 +31,11 @@ pub fn was_followed(before: State, after: State, tx: Tx) -> Bool {
     if deal.change.is_delayed { delayed_counts.get_or_insert(deal.turn.reviewer_id, 0) -= 1 }
     takers = after.teammates.all().to_list().filter(((id, _)) => {
       is_full = deal.change.is_delayed and delayed_counts[id] >= 3
-      not is_full and dealing.could_take_with_room(after, id, deal.change, today)
+      not is_full and eligibility.could_take_with_room(after, id, deal.change, today)
     })
 
     preferred =
-      takers.filter(((id, _)) => not dealing.is_winding_down_for(after, id, deal.change, today))
+      takers.filter(((id, _)) => not eligibility.is_winding_down_for(after, id, deal.change, today))
     eligible = if preferred.is_empty() { takers } else { preferred }
     number = before.turns_dealt + i + 1
     reviewer_id = who_was_due(after, eligible, standings, deal) else return false

@@ -5,8 +5,8 @@ import server/scenarios
 import ./absences
 import ./main { play }
 import ./reviews
-import ./team { away, enter, figures, new_team, reviewing }
 import ./story
+import ./team { away, enter, figures, new_team, reviewing }
 
 with scenarios
 
