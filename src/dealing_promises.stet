@@ -3,6 +3,7 @@
 import time { Date }
 import ./change { Change, Division, DivisionKey }
 import ./fair
+import ./moves { Cause }
 import ./promises {
   delayed_count, excused_error, has_no_deal_coming, is_excusable, is_on_leave, is_passed_over,
   is_shared_fairly, leaves_nobody_out, share_error, standing, work_error,
@@ -118,6 +119,36 @@ spec fn was_divided_when_dealt(was: State, db: State, key: DivisionKey) -> Bool 
   }
 }
 
+pub spec fn is_excusal_due(db: State, change: Change, cause: Cause, today: Date) -> Bool {
+  turn = change.turn else return false
+  if cause is :handed_back(_, _) {
+    promises.is_winding_down(db.teammates, db.absences, turn.reviewer_id, today)
+  } else {
+    cause is :away and not promises.is_away(db.absences, turn.reviewer_id, turn.day)
+  }
+}
+
+// Whether a review now waits, and is ruled out, delayed and in a new round just as its move calls
+// for.
+pub spec fn has_moved_on(was: Change, now: Change, cause: Cause, is_excused: Bool) -> Bool {
+  turn = was.turn else return false
+  is_handed_back = cause is :handed_back(_, _)
+  identical(now, Change {
+    ..was,
+    status: :waiting,
+    turn: none,
+    handed_back_by: now.handed_back_by,
+    round: now.round,
+    is_delayed: was.is_delayed or is_excused or not is_handed_back,
+  })
+    and now.round == was.round + (if is_excused { 1 } else { 0 })
+    and if is_handed_back {
+      now.handed_back_by == was.handed_back_by + [turn.reviewer_id]
+    } else {
+      identical(now.handed_back_by, was.handed_back_by)
+    }
+}
+
 pub spec fn is_kept_or_moved_on(was: State, db: State, id: Int) -> Bool {
   identical(db.changes.row(id), was.changes.row(id)) or db.changes.row(id)?.turn is none
 }
@@ -220,5 +251,32 @@ pub proof fn eligibility_lasts(
 
   prove every id: Text {
     if promises.can_take(db, id, dealt, day) { promises.can_take(was, id, change, day) }
+  }
+}
+
+// Unless a hand-back has made room for a change that waits, or a deal was already due, what's dealt
+// next can't affect its reviewer. They may have paused as well.
+pub proof fn hand_back_brings_no_deal(was: State, db: State, id: Int, held: Change, day: Date) {
+  spec person = held.turn?.reviewer_id else ""
+
+  require identical(db.teammates, was.teammates), identical(db.absences, was.absences)
+  require if promises.is_paused(was.pauses, person, day) {
+    promises.is_paused(db.pauses, person, day)
+  }
+
+  require identical(was.changes.row(id), some(held)), held.status is :in_review
+  require db.changes.differs_only_at(was.changes, id)
+  require db.changes.row(id) is some(it) and it.status is :waiting and it.handed_back_by.has(person)
+
+  claim if promises.is_all_settled(was, day)
+      and not (held.is_delayed and promises.could_take_a_waiting_change(was, person, day)) {
+    promises.has_no_deal_coming(db, person, day)
+  }
+
+  prove if not held.is_delayed { delayed_count(db, person) == delayed_count(was, person) }
+  prove every other: Change {
+    if promises.could_take_with_room(db, person, other, day) {
+      promises.could_take_with_room(was, person, other, day)
+    }
   }
 }

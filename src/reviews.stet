@@ -4,7 +4,7 @@ import server/backend { Tx, User }
 import ../share/sizes { ChangeSize }
 import ./access
 import ./calendar
-import ./change { Asking, Change, HandBack, Link, Reason, Title }
+import ./change { Asking, Change, Link, Reason, Title }
 import ./dealing
 import ./dealing_promises
 import ./ledger
@@ -52,12 +52,6 @@ export mutation finish(user: User, edit db: State, edit tx: Tx, id: Int) {
   ledger.save(edit db, id, Change { ..change, status: :finished })
   db.record(id, tx.now, :finished)
   fill_place_of(edit db, change, tx.now)
-
-  // Either no other change was touched, or they've all been settled.
-  prove if change.delayed_with() is none { db.changes.differs_only_at(old db.changes, id) }
-  prove if change.delayed_with() is not none {
-    promises.is_all_settled(db, calendar.day_at(db.zone, tx.now))
-  }
 }
 
 // `seen` keeps a lead from taking the review away from someone other than whom they meant.
@@ -70,7 +64,7 @@ export mutation hand_back(
   should_pause: Bool = false,
 ) -> Dealt {
   id = seen.value.id
-  var change = access.change_for(db, user, id, :hand_back)
+  change = access.change_for(db, user, id, :hand_back)
   seen.check_unchanged(Ticket(id, change), message: "This review has just been dealt again.")
   today = calendar.day_at(db.zone, tx.now)
   if should_pause {
@@ -81,31 +75,8 @@ export mutation hand_back(
     pauses.begin(edit db, tx.user_id, today)
   }
 
-  reviewer_id = change.reviewer_id() else panic("a change with no reviewer is refused")
-  change.handed_back_by.push(reviewer_id)
-  is_excused = moves.excuses_hand_back(db, change, today)
-  spec was_delayed = change.is_delayed
-  spec person = reviewer_id
-  if is_excused { change.is_delayed = true }
-  moves.move_on(edit db, id, change, is_excused)
-  db.record(id, tx.now, :handed_back(HandBack { reviewer_id, by_id: user.id, reason }))
-
-  // Unless this has made room for a change that waits, what's dealt next can't affect the reviewer.
-  prove if not was_delayed {
-    promises.delayed_count(db, person) == promises.delayed_count(old db, person)
-  }
-
-  prove every other: Change {
-    if promises.could_take_with_room(db, person, other, today) {
-      promises.could_take_with_room(old db, person, other, today)
-    }
-  }
-
-  prove if promises.is_all_settled(old db, today)
-      and not (was_delayed and promises.could_take_a_waiting_change(old db, person, today)) {
-    promises.has_no_deal_coming(db, person, today)
-  }
-
+  moves.move_on(edit db, id, change, :handed_back(user.id, reason), tx.now, today)
+  proof dealing_promises.hand_back_brings_no_deal(old db, db, id, change, today)
   dealing.settle(edit db, tx.now)
   Dealt(db, id)
 }
@@ -137,6 +108,8 @@ export mutation ask_again(
     }
   }
 
+  // `State.rules` requires this of every save. It's only claimed here too to steady that proof,
+  // which is otherwise near the prover's limit for this mutation.
   claim if succeeds {
     today = calendar.day_at(db.zone, tx.now)
     promises.is_all_settled(db, today) and dealing_promises.has_delayed_fairly(old db, db, today)
@@ -163,18 +136,16 @@ export mutation withdraw(user: User, edit db: State, edit tx: Tx, id: Int) {
   ledger.save(edit db, id, Change { ..change, status: :withdrawn, turn: none })
   db.record(id, tx.now, :withdrawn(user.id))
   fill_place_of(edit db, change, tx.now)
-
-  // Either no other change was touched, or they've all been settled.
-  spec today = calendar.day_at(db.zone, tx.now)
-  prove if change.delayed_with() is none { db.changes.differs_only_at(old db.changes, id) }
-  prove if change.delayed_with() is not none {
-    every other: Int {
-      not promises.must_move_on(db, other, today) and not promises.must_be_dealt(db, other, today)
-    }
-  }
 }
 
 // Closing a delayed change leaves its reviewer room for another.
 fn fill_place_of(edit db: State, change: Change, now: Moment) {
+  // This is only here to steady the proof that no change is left unsettled, in `State.rules`.
+  claim if change.delayed_with() is none {
+    identical(db, old db)
+  } else {
+    promises.is_all_settled(db, calendar.day_at(db.zone, now))
+  }
+
   if change.delayed_with() is not none { dealing.settle(edit db, now) }
 }

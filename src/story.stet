@@ -53,7 +53,7 @@ export query of_change(user: User, db: State, now: Now, id: Int) -> Story {
     waits_for_room,
     day_off: reviewers_day_off(db, change, today),
     offers_pause,
-    excuses_hand_back: moves.excuses_hand_back(db, change, today),
+    excuses_hand_back: change.turn is some(turn) and moves.excuses_hand_back(db, turn, today),
     ruled_out: ruled_out(db, change),
     who_can_ask: access.who_can_ask_again(user, change),
     steps,
