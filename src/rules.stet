@@ -3,7 +3,7 @@ import time { Date }
 import server/saved_state { Tx }
 import ../share/week { all_seven }
 import ./calendar
-import ./change { Change, Division, DivisionKey, Excusal, Share }
+import ./change { Change, Division, DivisionKey, Excusal, Share, Turn }
 import ./eligibility
 import ./fair
 import ./ledger
@@ -88,11 +88,9 @@ pub fn authors_keep_their_reviewers(before: State, after: State, tx: Tx) -> Bool
 // Only its reviewer is ruled out by that, since ruling out others would choose the next one.
 pub fn handing_back_is_allowed(before: State, after: State, tx: Tx) -> Bool {
   after.changes.all_changes(before.changes, (_, was, now) => {
-    change = now else return false
+    change = now else return true
     earlier = was else return change.handed_back_by.is_empty()
-    if change.handed_back_by == earlier.handed_back_by { return true }
-    if earlier.status is :waiting { return true }  // The next rule judges that.
-    turn = earlier.turn else return false
+    turn = turn_handed_back(earlier, change) else return true
     earlier.author_id != tx.user_id
       and (turn.reviewer_id == tx.user_id or roles.is_lead(tx.role))
       and change.handed_back_by == earlier.handed_back_by + [turn.reviewer_id]
@@ -100,41 +98,69 @@ pub fn handing_back_is_allowed(before: State, after: State, tx: Tx) -> Bool {
   })
 }
 
+// Any edit to who is ruled out is judged as a hand-back if the change had a reviewer, and as asking
+// someone again if it had none.
+fn turn_handed_back(earlier: Change, change: Change) -> Turn? {
+  if change.handed_back_by == earlier.handed_back_by { none } else { earlier.turn }
+}
+
 // A waiting change loses one person's hand-back at a time, and its history says who asked whom.
 pub fn asking_again_is_allowed(before: State, after: State, tx: Tx) -> Bool {
   after.changes.all_changes(before.changes, (id, was, now) => {
     (some(earlier), some(change)) = (was, now) else return true
-    if earlier.status is not :waiting or change.handed_back_by == earlier.handed_back_by {
-      return true
-    }
-
+    if earlier.turn is not none or change.handed_back_by == earlier.handed_back_by { return true }
     event = after.history.get((id, before.history.count_under(id))) else return false
     :asked_again(asking) = event.what else return false
-    roles.is_lead(tx.role)
+    earlier.status is :waiting
+      and roles.is_lead(tx.role)
       and earlier.author_id != tx.user_id
       and asking.by_id == tx.user_id
       and change.handed_back_by == earlier.handed_back_by.filter(it => it != asking.person_id)
   })
 }
 
-// A review stays where it is, unless it's withdrawn or handed back, or its turn has lapsed.
+// Each way in which a review can move on, and what has to follow from it.
+table Move | is_excused: Bool | is_delayed: Bool {
+  handed_back | false | false
+  handed_back_while_winding_down | true | true
+  reviewer_left | false | true
+  away_when_dealt | false | true
+  away_today | true | true
+}
+
+// Why a review has moved on, or none if it hasn't. A move that has no other cause is put down to the
+// last. This doesn't go through moves.stet, whose work it checks.
+fn move_of(db: State, earlier: Change, change: Change, now: Moment) -> Move? {
+  turn = try earlier.turn
+  if change.turn == turn or change.status is :withdrawn { return none }
+  id = turn.reviewer_id
+  if turn_handed_back(earlier, change) is not none {
+    is_winding_down = calendar.is_winding_down(db, id, calendar.day_at(db.zone, now))
+    return if is_winding_down { :handed_back_while_winding_down } else { :handed_back }
+  }
+
+  if db.teammates.get(id)?.has_left == true { return :reviewer_left }
+  if calendar.is_away(db, id, turn.day) { :away_when_dealt } else { :away_today }
+}
+
+// So a review that moves for no other cause has to have a reviewer who really is away today.
 pub fn reviews_move_for_a_cause(before: State, after: State, tx: Tx) -> Bool {
   after.changes.all_changes(before.changes, (_, was, now) => {
     (some(earlier), some(change)) = (was, now) else return true
     turn = earlier.turn else return true
-    change.turn == turn
-      or change.status is :withdrawn
-      or change.handed_back_by != earlier.handed_back_by
-      or moves.has_lapsed(after, turn, calendar.day_at(after.zone, tx.now))
+    move_of(after, earlier, change, tx.now) != :away_today
+      or calendar.is_away(after, turn.reviewer_id, calendar.day_at(after.zone, tx.now))
   })
 }
 
 // Each excusal ends a round, so that the weight is divided once more. Nothing else does.
-pub fn leave_is_excused(before: State, after: State, tx: Tx) -> Bool {
+pub fn excusals_have_a_cause(before: State, after: State, tx: Tx) -> Bool {
   none_is_missed = after.changes.all_changes(before.changes, (id, was, now) => {
     change = now else return true
     earlier = was else return change.round == 0
-    due = excusal_due(after, earlier, change, tx.now) else return change.round == earlier.round
+    is_excused = move_of(after, earlier, change, tx.now)?.is_excused == true
+    (true, some(turn)) = (is_excused, earlier.turn) else return change.round == earlier.round
+    due = Excusal { person_id: turn.reviewer_id, units: fair.weight(earlier.size), day: turn.day }
     change.round == earlier.round + 1 and after.excusals.get((id, earlier.round)) == due
   })
 
@@ -144,28 +170,11 @@ pub fn leave_is_excused(before: State, after: State, tx: Tx) -> Bool {
   })
 }
 
-// This leaves out all the causes of a move but two: that its reviewer is away today, and that it
-// was handed back while they're winding down.
-fn excusal_due(db: State, earlier: Change, change: Change, now: Moment) -> Excusal? {
-  turn = try earlier.turn
-  if change.turn == turn or change.status is :withdrawn { return none }
-  is_for_leave = if change.handed_back_by != earlier.handed_back_by {
-    calendar.is_winding_down(db, turn.reviewer_id, calendar.day_at(db.zone, now))
-  } else {
-    db.teammates.get(turn.reviewer_id)?.has_left != true
-      and not calendar.is_away(db, turn.reviewer_id, turn.day)
-  }
-
-  if not is_for_leave { return none }
-  Excusal { person_id: turn.reviewer_id, units: fair.weight(earlier.size), day: turn.day }
-}
-
 // A hand-back while winding down puts its reviewer no further from their share, and no nearer.
-pub fn tidying_up_costs_nothing(before: State, after: State, tx: Tx) -> Bool {
+pub fn excused_hand_backs_keep_standings(before: State, after: State, tx: Tx) -> Bool {
   after.changes.all_changes(before.changes, (_, was, now) => {
     (some(earlier), some(change)) = (was, now) else return true
-    id = earlier.reviewer_id() else return true
-    if change.handed_back_by == earlier.handed_back_by { return true }
+    id = turn_handed_back(earlier, change)?.reviewer_id else return true
     today = calendar.day_at(after.zone, tx.now)
     not calendar.is_winding_down(after, id, today)
       or ledger.standing(after, id) == ledger.standing(before, id)
@@ -248,7 +257,7 @@ pub fn delays_have_a_cause(before: State, after: State, tx: Tx) -> Bool {
   after.changes.all_changes(before.changes, (_, was, now) => {
     change = now else return true
     if was is some(earlier)
-        and (earlier.is_delayed or is_displaced(after, earlier, change, tx.now)) {
+        and (earlier.is_delayed or move_of(after, earlier, change, tx.now)?.is_delayed == true) {
       return change.is_delayed
     }
 
@@ -259,16 +268,6 @@ pub fn delays_have_a_cause(before: State, after: State, tx: Tx) -> Bool {
         .keys()
         .any(id => eligibility.could_take_with_room(after, id, change, today))
   })
-}
-
-// Whether a review has left its reviewer, other than by a withdrawal or an unexcused hand-back.
-fn is_displaced(db: State, earlier: Change, change: Change, now: Moment) -> Bool {
-  if earlier.turn is none or change.turn == earlier.turn or change.status is :withdrawn {
-    return false
-  }
-
-  change.handed_back_by == earlier.handed_back_by
-    or excusal_due(db, earlier, change, now) is not none
 }
 
 // This doesn't go through `can_take` or its limit, so that one mistake there couldn't hide it.

@@ -204,15 +204,15 @@ pub State is saved_state.Stored {
 
     excused = tx.keeps_rule(
       "a review is excused just when leave moves it on, or it's handed back while winding down",
-      rules.leave_is_excused(before, after, tx),
+      rules.excusals_have_a_cause(before, after, tx),
     )
     proved require excused
 
-    tidying_up = tx.keeps_rule(
+    standings_kept = tx.keeps_rule(
       "a hand-back while winding down leaves its reviewer as far from their share as they were",
-      rules.tidying_up_costs_nothing(before, after, tx),
+      rules.excused_hand_backs_keep_standings(before, after, tx),
     )
-    proved require tidying_up
+    proved require standings_kept
 
     excusals_last = tx.keeps_rule(
       "what's excused stays until its change is withdrawn",
