@@ -1,4 +1,5 @@
-// What every transaction has to obey, whichever mutation or job made it. state.stet applies these.
+// What every transaction has to obey, whichever mutation or job made it. `State.rules` and
+// `State.invariants` apply these, and state.tests breaks them, in the same groups and the same order.
 import time { Date }
 import server/saved_state { Tx }
 import ../share/week { all_seven }
@@ -12,6 +13,8 @@ import ./pauses
 import ./promises
 import ./roles
 import ./state { State }
+
+// ## Who may do what
 
 // Anyone else can only rename themselves, or accept their own invitation.
 pub fn leads_run_the_rota(before: State, after: State, tx: Tx) -> Bool {
@@ -33,7 +36,7 @@ pub fn leads_keep_the_calendar(before: State, after: State, tx: Tx) -> Bool {
   is_unchanged or roles.is_lead(tx.role)
 }
 
-// The same goes for resuming, which they may do wherever they are. A paused day is never removed.
+// People only pause themselves, on a day when they're at work, and may resume wherever they are. A paused day is never removed.
 pub fn pauses_are_own(before: State, after: State, tx: Tx) -> Bool {
   after.pauses.all_changes(before.pauses, ((id, day), was, now) => {
     pause = now else return false
@@ -42,12 +45,6 @@ pub fn pauses_are_own(before: State, after: State, tx: Tx) -> Bool {
     after.teammates.get(id)?.is_on_rota == true
       and not calendar.is_away(after, id, day)
       and not calendar.is_day_off(after, id, day)
-  })
-}
-
-pub fn pauses_are_few(before: State, after: State) -> Bool {
-  after.pauses.all_changes(before.pauses, ((id, day), was, now) => {
-    was is not none or now is none or not pauses.is_third_pause(after, id, day)
   })
 }
 
@@ -118,6 +115,116 @@ pub fn asking_again_is_allowed(before: State, after: State, tx: Tx) -> Bool {
       and change.handed_back_by == earlier.handed_back_by.filter(it => it != asking.person_id)
   })
 }
+
+pub fn history_is_fixed(before: State, after: State) -> Bool {
+  after.history.all_old_rows(before.history, _ => false)
+}
+
+// ## Who is dealt a change, and who shares it
+
+// Someone who had room for a delayed change may have none by the end of the transaction. So this
+// rule and the next don't ask about that, and turn_order.stet checks it for each deal.
+pub fn reviewers_are_eligible(before: State, after: State, tx: Tx) -> Bool {
+  after.changes.all_changes(before.changes, (_, was, now) => {
+    change = now else return true
+    turn = change.turn else return true
+    was?.turn == turn
+      or eligibility.could_take_with_room(
+        after,
+        turn.reviewer_id,
+        change,
+        calendar.day_at(after.zone, tx.now),
+      )
+  })
+}
+
+pub fn sharers_are_eligible(before: State, after: State, tx: Tx) -> Bool {
+  after.divisions.all_changes(before.divisions, ((change_id, _), _, now) => {
+    division = now else return true
+    change = after.changes.get(change_id) else return false
+    division.day == calendar.day_at(after.zone, tx.now)
+      and division.sharer_ids.all(
+        id => eligibility.could_take_with_room(after, id, change, division.day)
+      )
+  })
+}
+
+// This goes by who can still take the change at the end of the transaction.
+pub fn winding_down_comes_last(before: State, after: State, tx: Tx) -> Bool {
+  reviewers_fit = after.changes.all_changes(before.changes, (_, was, now) => {
+    change = now else return true
+    turn = change.turn else return true
+    was?.turn == turn
+      or not is_passed_over(after, turn.reviewer_id, change, calendar.day_at(after.zone, tx.now))
+  })
+
+  reviewers_fit and after.divisions.all_changes(before.divisions, ((change_id, _), _, now) => {
+    division = now else return true
+    change = after.changes.get(change_id) else return false
+    division.sharer_ids.all(id => not is_passed_over(after, id, change, division.day))
+  })
+}
+
+fn is_passed_over(db: State, id: Str, change: Change, day: Date) -> Bool {
+  claim result == promises.is_passed_over(db, id, change, day)
+
+  eligibility.is_winding_down_for(db, id, change, day) and db.teammates.all().keys().any(other => {
+    eligibility.can_take(db, other, change, day)
+      and not eligibility.is_winding_down_for(db, other, change, day)
+  })
+}
+
+pub fn nobody_is_left_out(before: State, after: State) -> Bool {
+  after.divisions.all_changes(before.divisions, ((change_id, _), _, now) => {
+    division = now else return true
+    change = after.changes.get(change_id) else return false
+    leaves_nobody_out(after, change, division)
+  })
+}
+
+// Someone who is winding down may be left out, if the weight went to someone who isn't.
+fn leaves_nobody_out(db: State, change: Change, division: Division) -> Bool {
+  claim result == promises.leaves_nobody_out(db, change, division)
+
+  db.teammates.all().keys().all(id => {
+    division.sharer_ids.has(id)
+      or not eligibility.can_take(db, id, change, division.day)
+      or (eligibility.is_winding_down_for(db, id, change, division.day)
+        and has_sharer_not_winding_down(db, division))
+  })
+}
+
+fn has_sharer_not_winding_down(db: State, division: Division) -> Bool {
+  claim result == promises.has_sharer_not_winding_down(db.teammates, db.absences, division)
+
+  division.sharer_ids.any(id => not calendar.is_winding_down(db, id, division.day))
+}
+
+// A change has shares for its round once it's dealt. They only go when it's withdrawn. Only that
+// round is ever divided afresh, and only if it's dealt again after absences have taken them all.
+pub fn weights_are_divided_when_dealt(before: State, after: State) -> Bool {
+  dealt_have_shares = after.changes.all_changes(before.changes, (id, was, now) => {
+    change = now else return true
+    change.turn is none
+      or change.turn == was?.turn
+      or has_sharers(after, after.divisions.get((id, change.round)))
+  })
+
+  dealt_have_shares and after.divisions.all_changes(before.divisions, ((id, round), was, now) => {
+    change = after.changes.get(id) else return false
+    if now is none { return change.status is :withdrawn }
+    is_dealt = change.turn is not none and change.turn != before.changes.get(id)?.turn
+    is_dealt and round == change.round and not has_sharers(after, was)
+  })
+}
+
+fn has_sharers(db: State, division: Division?) -> Bool {
+  claim result == promises.has_sharers(db.absences, division)
+
+  division is some(it) and it.sharer_ids.any(id => not calendar.is_away(db, id, it.day))
+}
+
+// ## Moving on and being excused
 
 // Each way in which a review can move on, and what has to follow from it.
 table Move | is_excused: Bool | is_delayed: Bool {
@@ -206,6 +313,10 @@ pub fn excusals_last_until_withdrawal(before: State, after: State) -> Bool {
   })
 }
 
+// ## Keeping every change settled
+
+// turn_order.stet has the first rule of this group, that each review goes to whoever is due.
+
 // This catches a mutation that forgets `dealing.settle`. Between midnight and the alarm's job, a
 // change may be unsettled through nobody's fault, and other transactions may leave it so.
 pub fn open_changes_are_settled(before: State, after: State, tx: Tx) -> Bool {
@@ -245,14 +356,6 @@ fn is_settled(db: State, change: Change, today: Date) -> Bool {
   not db.teammates.all().keys().any(id => eligibility.can_take(db, id, change, today))
 }
 
-pub fn alarm_is_set(before: State, after: State, tx: Tx) -> Bool {
-  alarm = after.alarms.get("midnight")
-  is_undisturbed = alarm == before.alarms.get("midnight")
-    and after.zone == before.zone
-    and after.changes.all_changes(before.changes, (_, was, _) => was is not none)
-  is_undisturbed or alarm == calendar.end_of(after.zone, calendar.day_at(after.zone, tx.now))
-}
-
 pub fn delays_have_a_cause(before: State, after: State, tx: Tx) -> Bool {
   after.changes.all_changes(before.changes, (_, was, now) => {
     change = now else return true
@@ -270,6 +373,25 @@ pub fn delays_have_a_cause(before: State, after: State, tx: Tx) -> Bool {
   })
 }
 
+pub fn alarm_is_set(before: State, after: State, tx: Tx) -> Bool {
+  alarm = after.alarms.get("midnight")
+  is_undisturbed = alarm == before.alarms.get("midnight")
+    and after.zone == before.zone
+    and after.changes.all_changes(before.changes, (_, was, _) => was is not none)
+  is_undisturbed or alarm == calendar.end_of(after.zone, calendar.day_at(after.zone, tx.now))
+}
+
+// ## Limits on each person
+
+// This doesn't go through `can_take`, so that one mistake there couldn't hide it.
+pub fn nobody_reviews_their_own(before: State, after: State) -> Bool {
+  after.changes.all_new_values(
+    before.changes,
+    it => it.reviewer_id() == it.author_id,
+    is_own => not is_own,
+  )
+}
+
 // This doesn't go through `can_take` or its limit, so that one mistake there couldn't hide it.
 pub fn nobody_holds_a_backlog(before: State, after: State) -> Bool {
   after.changes.all_new_values(
@@ -282,106 +404,36 @@ pub fn nobody_holds_a_backlog(before: State, after: State) -> Bool {
   )
 }
 
-// Someone who had room for a delayed change may have none by the end of the transaction. So this
-// rule and the next don't ask about that, and turn_order.stet checks it for each deal.
-pub fn reviewers_are_eligible(before: State, after: State, tx: Tx) -> Bool {
-  after.changes.all_changes(before.changes, (_, was, now) => {
-    change = now else return true
-    turn = change.turn else return true
-    was?.turn == turn
-      or eligibility.could_take_with_room(
-        after,
-        turn.reviewer_id,
-        change,
-        calendar.day_at(after.zone, tx.now),
-      )
+pub fn pauses_are_few(before: State, after: State) -> Bool {
+  after.pauses.all_changes(before.pauses, ((id, day), was, now) => {
+    was is not none or now is none or not pauses.is_third_pause(after, id, day)
   })
 }
 
-pub fn sharers_are_eligible(before: State, after: State, tx: Tx) -> Bool {
-  after.divisions.all_changes(before.divisions, ((change_id, _), _, now) => {
-    division = now else return true
+// ## The books
+
+// A division has no shares, or else they make up the weight, and none of them is the author's.
+pub fn weights_are_whole(before: State, after: State) -> Bool {
+  after.shares.all_changes(before.shares, ((change_id, round, _), _, _) => {
     change = after.changes.get(change_id) else return false
-    division.day == calendar.day_at(after.zone, tx.now)
-      and division.sharer_ids.all(
-        id => eligibility.could_take_with_room(after, id, change, division.day)
-      )
+    shares = after.shares.all().under((change_id, round)).values()
+    (shares.is_empty() or shares.sum(it => it.units) == fair.weight(change.size))
+      and not after.shares.has((change_id, round, change.author_id))
   })
 }
 
-pub fn nobody_is_left_out(before: State, after: State) -> Bool {
-  after.divisions.all_changes(before.divisions, ((change_id, _), _, now) => {
-    division = now else return true
-    change = after.changes.get(change_id) else return false
-    leaves_nobody_out(after, change, division)
-  })
-}
-
-// Someone who is winding down may be left out, if the weight went to someone who isn't.
-fn leaves_nobody_out(db: State, change: Change, division: Division) -> Bool {
-  claim result == promises.leaves_nobody_out(db, change, division)
-
-  db.teammates.all().keys().all(id => {
-    division.sharer_ids.has(id)
-      or not eligibility.can_take(db, id, change, division.day)
-      or (eligibility.is_winding_down_for(db, id, change, division.day)
-        and has_sharer_not_winding_down(db, division))
-  })
-}
-
-fn has_sharer_not_winding_down(db: State, division: Division) -> Bool {
-  claim result == promises.has_sharer_not_winding_down(db.teammates, db.absences, division)
-
-  division.sharer_ids.any(id => not calendar.is_winding_down(db, id, division.day))
-}
-
-// This goes by who can still take the change at the end of the transaction.
-pub fn winding_down_comes_last(before: State, after: State, tx: Tx) -> Bool {
-  reviewers_fit = after.changes.all_changes(before.changes, (_, was, now) => {
-    change = now else return true
-    turn = change.turn else return true
-    was?.turn == turn
-      or not is_passed_over(after, turn.reviewer_id, change, calendar.day_at(after.zone, tx.now))
+// This could be broken by a new share, or by an absence that's recorded late.
+pub fn no_share_while_away(before: State, after: State) -> Bool {
+  shares_fit = after.shares.all_changes(before.shares, (_, _, now) => {
+    share = now else return true
+    not calendar.is_away(after, share.person_id, share.day)
   })
 
-  reviewers_fit and after.divisions.all_changes(before.divisions, ((change_id, _), _, now) => {
-    division = now else return true
-    change = after.changes.get(change_id) else return false
-    division.sharer_ids.all(id => not is_passed_over(after, id, change, division.day))
+  shares_fit and after.absences.all_changes(before.absences, ((person_id, _), _, now) => {
+    period = now else return true
+    ledger.divided_during(after, period)
+      .all(((id, round)) => not after.shares.has((id, round, person_id)))
   })
-}
-
-fn is_passed_over(db: State, id: Str, change: Change, day: Date) -> Bool {
-  claim result == promises.is_passed_over(db, id, change, day)
-
-  eligibility.is_winding_down_for(db, id, change, day) and db.teammates.all().keys().any(other => {
-    eligibility.can_take(db, other, change, day)
-      and not eligibility.is_winding_down_for(db, other, change, day)
-  })
-}
-
-// A change has shares for its round once it's dealt. They only go when it's withdrawn. Only that
-// round is ever divided afresh, and only if it's dealt again after absences have taken them all.
-pub fn weights_are_divided_when_dealt(before: State, after: State) -> Bool {
-  dealt_have_shares = after.changes.all_changes(before.changes, (id, was, now) => {
-    change = now else return true
-    change.turn is none
-      or change.turn == was?.turn
-      or has_sharers(after, after.divisions.get((id, change.round)))
-  })
-
-  dealt_have_shares and after.divisions.all_changes(before.divisions, ((id, round), was, now) => {
-    change = after.changes.get(id) else return false
-    if now is none { return change.status is :withdrawn }
-    is_dealt = change.turn is not none and change.turn != before.changes.get(id)?.turn
-    is_dealt and round == change.round and not has_sharers(after, was)
-  })
-}
-
-fn has_sharers(db: State, division: Division?) -> Bool {
-  claim result == promises.has_sharers(db.absences, division)
-
-  division is some(it) and it.sharer_ids.any(id => not calendar.is_away(db, id, it.day))
 }
 
 // This could be broken by an edit to a change, its division, its shares, or an absence on its day.
@@ -446,39 +498,6 @@ fn is_divided_equally(db: State, key: DivisionKey) -> Bool {
   present.all(id => {
     units = weight / present.size + if id == present[0] { weight % present.size } else { 0 }
     db.shares.get((key.0, key.1, id)) == Share { person_id: id, units, day: division.day }
-  })
-}
-
-// This could be broken by a new share, or by an absence that's recorded late.
-pub fn no_share_while_away(before: State, after: State) -> Bool {
-  shares_fit = after.shares.all_changes(before.shares, (_, _, now) => {
-    share = now else return true
-    not calendar.is_away(after, share.person_id, share.day)
-  })
-
-  shares_fit and after.absences.all_changes(before.absences, ((person_id, _), _, now) => {
-    period = now else return true
-    ledger.divided_during(after, period)
-      .all(((id, round)) => not after.shares.has((id, round, person_id)))
-  })
-}
-
-// This doesn't go through `can_take`, so that one mistake there couldn't hide it.
-pub fn nobody_reviews_their_own(before: State, after: State) -> Bool {
-  after.changes.all_new_values(
-    before.changes,
-    it => it.reviewer_id() == it.author_id,
-    is_own => not is_own,
-  )
-}
-
-// A division has no shares, or else they make up the weight, and none of them is the author's.
-pub fn weights_are_whole(before: State, after: State) -> Bool {
-  after.shares.all_changes(before.shares, ((change_id, round, _), _, _) => {
-    change = after.changes.get(change_id) else return false
-    shares = after.shares.all().under((change_id, round)).values()
-    (shares.is_empty() or shares.sum(it => it.units) == fair.weight(change.size))
-      and not after.shares.has((change_id, round, change.author_id))
   })
 }
 

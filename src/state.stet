@@ -123,6 +123,8 @@ pub State is saved_state.Stored {
       alarms: _,
     } = after
 
+    // ## Who may do what
+
     rota =
       tx.keeps_rule("only a lead changes the rota", rules.leads_run_the_rota(before, after, tx))
     proved require rota
@@ -144,6 +146,35 @@ pub State is saved_state.Stored {
       rules.entries_are_fixed(before, after, tx),
     )
     proved require entries
+
+    endings = tx.keeps_rule(
+      "a change is only closed once, by someone who may",
+      rules.closing_is_allowed(before, after, tx),
+    )
+    proved require endings
+
+    own_withdrawals = tx.keeps_rule(
+      "nobody withdraws their own change while it has a reviewer",
+      rules.authors_keep_their_reviewers(before, after, tx),
+    )
+    proved require own_withdrawals
+
+    hand_backs = tx.keeps_rule(
+      "only its reviewer or a lead hands a review back, and never its author",
+      rules.handing_back_is_allowed(before, after, tx),
+    )
+    proved require hand_backs
+
+    askings = tx.keeps_rule(
+      "only a lead lifts a hand-back, for the person that they ask, and never its author",
+      rules.asking_again_is_allowed(before, after, tx),
+    )
+    proved require askings
+
+    history = tx.keeps_rule("history is never rewritten", rules.history_is_fixed(before, after))
+    proved require history
+
+    // ## Who is dealt a change, and who shares it
 
     eligible_reviewers = tx.keeps_rule(
       "a review goes to someone who is present and eligible",
@@ -172,29 +203,7 @@ pub State is saved_state.Stored {
     divided_when_dealt = rules.weights_are_divided_when_dealt(before, after)
     tx.guard_rule("a weight is divided when its change is dealt", divided_when_dealt)
 
-    endings = tx.keeps_rule(
-      "a change is only closed once, by someone who may",
-      rules.closing_is_allowed(before, after, tx),
-    )
-    proved require endings
-
-    own_withdrawals = tx.keeps_rule(
-      "nobody withdraws their own change while it has a reviewer",
-      rules.authors_keep_their_reviewers(before, after, tx),
-    )
-    proved require own_withdrawals
-
-    hand_backs = tx.keeps_rule(
-      "only its reviewer or a lead hands a review back, and never its author",
-      rules.handing_back_is_allowed(before, after, tx),
-    )
-    proved require hand_backs
-
-    askings = tx.keeps_rule(
-      "only a lead lifts a hand-back, for the person that they ask, and never its author",
-      rules.asking_again_is_allowed(before, after, tx),
-    )
-    proved require askings
+    // ## Moving on and being excused
 
     moves = tx.keeps_rule(
       "a review only moves if it's handed back, or its reviewer is gone",
@@ -220,6 +229,8 @@ pub State is saved_state.Stored {
     )
     proved require excusals_last
 
+    // ## Keeping every change settled
+
     tx.guard_rule("a review goes to whoever is due", turn_order.was_followed(before, after, tx))
 
     settled = tx.keeps_rule(
@@ -240,11 +251,7 @@ pub State is saved_state.Stored {
     )
     proved require alarm
 
-    history = tx.keeps_rule(
-      "history is never rewritten",
-      after.history.all_old_rows(before.history, _ => false),
-    )
-    proved require history
+    // ## The books
 
     // These rest on the rows that a transaction starts from, which `invariants` has tested.
     if not tx.skips_proof {
@@ -256,6 +263,8 @@ pub State is saved_state.Stored {
 
   // These are tested on all the saved rows too, when a new release starts.
   fn invariants(before: State, after: State, edit checks: saved_state.Checks) {
+    // ## Limits on each person
+
     not_own = checks.keeps_rule(
       "nobody reviews their own change",
       rules.nobody_reviews_their_own(before, after),
@@ -273,6 +282,8 @@ pub State is saved_state.Stored {
       rules.pauses_are_few(before, after),
     )
     proved require few_pauses
+
+    // ## The books
 
     checks.guard_rule(
       "a change's shares add up to its weight",
