@@ -1,66 +1,28 @@
 // These tests break each rule on purpose. The mutations never do, so nothing else would notice if a
-// rule were weakened or removed.
-import ../share/week { Week }
-import ./change { Asking, Turn }
+// rule were weakened or removed. They're in the order of rules.stet, and sample.tests has their
+// helpers.
 import ./dealing
-import ./fair
 import ./ledger
-
-// Change 1 is Ann's, and is with Bo. Change 2 is hers too, and is waiting. Di is away, and
-// Lea is off the rota.
-fn sample_state() -> State {
-  var db = State {}
-  for id in ["ann", "bo", "cy", "di", "lea"] {
-    db.teammates.insert(id, Teammate {
-      name: id,
-      invited_at: Moment.epoch(),
-      is_on_rota: id != "lea",
-    })
-  }
-
-  db.absences.insert(("di", "leave"), just_today())
-  db.changes.insert(1, change_by("ann"))
-  dealing.settle(edit db, Moment.epoch())
-  db.changes.insert(2, change_by("ann"))
-  db
+import ./sample {
+  Upheaval, add_share, broken_by, broken_from, broken_once_settled, cause, change_by,
+  delayed_change, drop_shares, finish, force_deal, force_reviewer, force_shares, give_day_off,
+  hand_back, hand_back_as, just_today, lift, pause, rename, rewrite, sample_state, set_on_rota,
+  start_winding_down, state_as_leave_begins, state_with_backlog, state_with_hand_backs, withdraw,
+  withdraw_in_review,
 }
 
-fn just_today() -> Period {
-  Period { first: time.date(Moment.epoch()), last: time.date(Moment.epoch()) }
-}
+const wrongly_lifted =
+  "only a lead lifts a hand-back, for the person that they ask, and never its author"
 
-fn change_by(author_id: Str) -> Change {
-  Change { author_id, title: "Fix", link: none, size: :small, entered_at: Moment.epoch() }
-}
+const wrongly_excused =
+  "a review is excused just when leave moves it on, or it's handed back while winding down"
 
-// Returns the name of the rule that this edit breaks, if any. Lea is the lead.
-fn broken_by(user_id: Str, make_edit: fn(edit State)) -> Text? {
-  broken_from(sample_state(), user_id, make_edit)
-}
+const unsettled = "no review is left with someone who is gone, or waits while someone can take it"
 
-fn broken_from(before: State, user_id: Str, make_edit: fn(edit State)) -> Text? {
-  role: Role = if user_id == "lea" { :lead } else { :member }
-  var after = copy before, tx = saved_state.fake_tx(user_id, Moment.epoch(), role.rank())
-  make_edit(edit after)
-  saved_state.run_rules(before, after, edit tx)
-  tx.broken_rule.map(rule => "{rule.text()}")
-}
+const wrongly_delayed =
+  "a change is delayed once nobody can take it or its reviewer goes, and stays so"
 
-// The same, for an edit that ends as the mutations do.
-fn broken_once_settled(user_id: Str, make_edit: fn(edit State)) -> Text? {
-  broken_by(user_id, db => {
-    make_edit(edit db)
-    dealing.settle(edit db, Moment.epoch())
-  })
-}
-
-fn set_on_rota(edit db: State, id: Str, is_on_rota: Bool) {
-  _ = db.teammates.update(id, it => { it.is_on_rota = is_on_rota })
-}
-
-fn rename(edit db: State, id: Str) {
-  _ = db.teammates.update(id, it => { it.name = "New" })
-}
+// ## Who may do what
 
 test "only a lead changes the rota" {
   rule = "only a lead changes the rota"
@@ -76,97 +38,18 @@ test "only a lead changes the rota" {
   }) == rule
 }
 
-// The sample's day is a Thursday.
-fn give_day_off(edit db: State, id: Str) {
-  _ = db.teammates.update(id, it => { it.week = Week { days: [:wednesday, :friday] } })
-}
-
 test "only a lead changes a working week" {
   expect broken_by("lea", db => give_day_off(edit db, "bo")) is none
   expect broken_by(each("ann", "bo"), db => give_day_off(edit db, "bo"))
     == "only a lead changes the rota"
 }
 
-fn rewrite(edit db: State, id: Int, make_edit: fn(Change) -> Change) {
-  ledger.save(edit db, id, make_edit(db.changes.get(id) else panic("it's in the sample")))
-}
-
-test "a change stays as its author entered it" {
-  rule = "a change stays as its author entered it"
-  expect broken_once_settled("cy", db => db.changes.insert(3, change_by("cy"))) is none
-  expect broken_by("lea", db => db.changes.insert(3, change_by("cy"))) == rule
-  expect broken_by("ann", db => db.changes.remove(2)) == rule
-  expect broken_by("ann", db => rewrite(edit db, 2, it => Change { ..it, size: :large })) == rule
-  expect broken_by("ann", db => rewrite(edit db, 1, it => Change { ..it, title: "Other" })) == rule
-}
-
-fn force_reviewer(edit db: State, reviewer_id: Str, change_id: Int = 2) {
-  db.turns_dealt += 1
-  turn = Turn {
-    number: db.turns_dealt,
-    reviewer_id,
-    dealt_at: Moment.epoch(),
-    day: time.date(Moment.epoch()),
-  }
-
-  rewrite(edit db, change_id, it => Change { ..it, status: :in_review, turn })
-}
-
-test "a review goes to someone who is present and eligible" {
-  expect broken_by("lea", db => force_deal(edit db, ["bo", "cy"], "cy")) is none
-  expect broken_by("lea", db => force_reviewer(edit db, each("ann", "di", "lea", "stranger")))
-    == "a review goes to someone who is present and eligible"
-}
-
-test "nobody reviews their own change" {
-  var after = sample_state()
-  force_reviewer(edit after, "ann")
-  expect not rules.nobody_reviews_their_own(State {}, after)
-}
-
-fn force_shares(edit db: State, change_id: Int, sharers: [Text]) {
-  db.divisions.put((change_id, 0), Division { day: time.date(Moment.epoch()), sharer_ids: sharers })
-  ledger.reshare(edit db, (change_id, 0))
-}
-
-test "share goes to those who are present and eligible" {
-  expect broken_by("lea", db => force_deal(edit db, ["cy", "bo"], "cy")) is none
-  expect broken_by("lea", db => force_shares(edit db, 2, ["bo", each("ann", "di", "lea")]))
-    == "share goes to those who are present and eligible"
-}
-
-fn force_deal(edit db: State, sharers: [Text], reviewer_id: Str) {
-  force_shares(edit db, 2, sharers)
-  force_reviewer(edit db, reviewer_id)
-}
-
-test "everyone who is present and eligible gets a share" {
-  expect broken_by("lea", db => force_deal(edit db, [each("bo", "cy")], "cy"))
-    == "everyone who is present and eligible gets a share"
-}
-
-test "nobody is dealt a review, or put in a division, on their day off" {
-  var before = sample_state()
-  give_day_off(edit before, "cy")
-  expect broken_from(before, "lea", db => force_deal(edit db, ["bo"], "bo")) is none
-  expect broken_from(before, "lea", db => force_deal(edit db, ["bo"], "cy"))
-    == "a review goes to someone who is present and eligible"
-  expect broken_from(before, "lea", db => force_deal(edit db, ["bo", "cy"], "bo"))
-    == "share goes to those who are present and eligible"
-}
-
-fn pause(edit db: State, id: Str, days_ago: Int = 0, is_resumed: Bool = false) {
-  db.pauses.put((id, time.date(Moment.epoch() - 24h * days_ago)), Pause { is_resumed })
-}
-
-test "nobody is dealt a review, or put in a division, while they're paused" {
-  var before = sample_state()
-  pause(edit before, "cy")
-  expect broken_from(before, "lea", db => force_deal(edit db, ["bo"], "bo")) is none
-  expect broken_from(before, "lea", db => force_deal(edit db, ["bo"], "cy"))
-    == "a review goes to someone who is present and eligible"
-  expect broken_from(before, "lea", db => force_deal(edit db, ["bo", "cy"], "bo"))
-    == "share goes to those who are present and eligible"
+test "only a lead changes the calendar" {
+  rule = "only a lead changes the calendar"
+  expect broken_by("lea", db => db.absences.put(("ann", "leave"), just_today())) is none
+  expect broken_by("ann", db => db.absences.put(("ann", "leave"), just_today())) == rule
+  expect broken_by("di", db => db.absences.remove(("di", "leave"))) == rule
+  expect broken_by("ann", db => { db.zone = "Asia/Tokyo" }) == rule
 }
 
 test "people only pause and resume themselves, for today, and a paused day stays" {
@@ -186,27 +69,120 @@ test "people only pause and resume themselves, for today, and a paused day stays
   expect broken_from(before, "bo", db => db.pauses.remove(("bo", just_today().first))) == rule
 }
 
-test "nobody pauses on more than two of any seven days in a row" {
-  (earliest, latest, is_allowed) =
-    each((6, 1, false), (7, 1, true), (5, -1, false), (6, -1, true), (-1, -6, false))
-  var before = sample_state()
-  for days_ago in [earliest, latest] {
-    pause(edit before, "bo", days_ago: days_ago, is_resumed: true)
-  }
-
-  expect broken_from(before, "bo", db => pause(edit db, "bo"))
-    == if is_allowed { none } else { "nobody pauses on more than two of any seven days in a row" }
+test "a change stays as its author entered it" {
+  rule = "a change stays as its author entered it"
+  expect broken_once_settled("cy", db => db.changes.insert(3, change_by("cy"))) is none
+  expect broken_by("lea", db => db.changes.insert(3, change_by("cy"))) == rule
+  expect broken_by("ann", db => db.changes.remove(2)) == rule
+  expect broken_by("ann", db => rewrite(edit db, 2, it => Change { ..it, size: :large })) == rule
+  expect broken_by("ann", db => rewrite(edit db, 1, it => Change { ..it, title: "Other" })) == rule
 }
 
-test "a change can't be left waiting when someone resumes" {
-  var before = sample_state()
-  for id in ["bo", "cy"] { pause(edit before, id) }
-  expect broken_from(before, "cy", db => pause(edit db, "cy", is_resumed: true)) == unsettled
+test "a change is only closed once, by someone who may" {
+  rule = "a change is only closed once, by someone who may"
+  expect broken_by("bo", finish) is none
+  expect broken_by(each("ann", "cy", "lea"), finish) == rule
+  expect broken_by("ann", withdraw) is none and broken_by("lea", withdraw) is none
+  expect broken_by("bo", withdraw) == rule
+
+  var closed = sample_state()
+  finish(edit closed)
+  var reopened = copy closed
+  rewrite(edit reopened, 1, it => Change { ..it, status: :in_review })
+  expect not rules.closing_is_allowed(closed, reopened, saved_state.fake_tx("bo", Moment.epoch()))
 }
 
-fn start_winding_down(edit db: State, id: Str) {
-  tomorrow = time.date(Moment.epoch() + 24h)
-  db.absences.put((id, "leave"), Period { first: tomorrow, last: tomorrow })
+test "nobody withdraws their own change while it has a reviewer" {
+  expect broken_by("bo", withdraw_in_review) is none
+  expect broken_by("lea", withdraw_in_review) is none
+  expect broken_by(each("ann", "cy"), withdraw_in_review)
+    == "a change is only closed once, by someone who may"
+
+  var before = sample_state()
+  rewrite(edit before, 1, it => Change { ..it, author_id: "lea" })
+  expect broken_from(before, "lea", withdraw_in_review)
+    == "nobody withdraws their own change while it has a reviewer"
+}
+
+test "only its reviewer or a lead hands a review back" {
+  expect broken_once_settled(each("bo", "lea"), hand_back) is none
+  expect broken_by(each("ann", "cy"), hand_back)
+    == "only its reviewer or a lead hands a review back, and never its author"
+}
+
+test "handing back rules out its reviewer, and nobody else" {
+  rule = "only its reviewer or a lead hands a review back, and never its author"
+  expect broken_by("bo", db => {
+    hand_back(edit db)
+    rewrite(edit db, 1, it => Change { ..it, handed_back_by: ["bo", "cy"] })
+  }) == rule
+
+  expect broken_by("bo", db => rewrite(edit db, 1, it => Change { ..it, handed_back_by: ["bo"] }))
+    == rule
+}
+
+test "no hand-back is lifted from a change that has a reviewer" {
+  var before = state_with_hand_backs()
+  set_on_rota(edit before, "lea", true)
+  dealing.settle(edit before, Moment.epoch())
+  expect broken_from(before, "lea", db => lift(edit db, "lea"))
+    == "only its reviewer or a lead hands a review back, and never its author"
+}
+
+test "only a lead lifts a hand-back, and not from their own change" {
+  before = state_with_hand_backs()
+  expect broken_from(before, "lea", db => lift(edit db, "lea")) is none
+  caller = each("ann", "bo", "cy", "")
+  expect broken_from(before, caller, db => lift(edit db, caller)) == wrongly_lifted
+  expect broken_from(state_with_hand_backs(author_id: "lea"), "lea", db => lift(edit db, "lea"))
+    == wrongly_lifted
+}
+
+test "a hand-back is only lifted for the person and the change that the history names" {
+  before = state_with_hand_backs()
+  others: List<List<Text>> = [[], ["bo"], ["cy", "di"], ["bo", "cy", "di"]]
+  expect broken_from(before, "lea", db => lift(edit db, "lea", still_out: each(others)))
+    == wrongly_lifted
+  expect broken_from(before, "lea", db => lift(edit db, "lea", recorded_for: 1)) == wrongly_lifted
+  expect broken_from(before, "lea", db => lift(edit db, "ann")) == wrongly_lifted
+}
+
+test "history is never rewritten" {
+  expect broken_by("lea", db => db.history.remove((1, 0))) == "history is never rewritten"
+}
+
+// ## Who is dealt a change, and who shares it
+
+test "a review goes to someone who is present and eligible" {
+  expect broken_by("lea", db => force_deal(edit db, ["bo", "cy"], "cy")) is none
+  expect broken_by("lea", db => force_reviewer(edit db, each("ann", "di", "lea", "stranger")))
+    == "a review goes to someone who is present and eligible"
+}
+
+test "share goes to those who are present and eligible" {
+  expect broken_by("lea", db => force_deal(edit db, ["cy", "bo"], "cy")) is none
+  expect broken_by("lea", db => force_shares(edit db, 2, ["bo", each("ann", "di", "lea")]))
+    == "share goes to those who are present and eligible"
+}
+
+test "nobody is dealt a review, or put in a division, on their day off" {
+  var before = sample_state()
+  give_day_off(edit before, "cy")
+  expect broken_from(before, "lea", db => force_deal(edit db, ["bo"], "bo")) is none
+  expect broken_from(before, "lea", db => force_deal(edit db, ["bo"], "cy"))
+    == "a review goes to someone who is present and eligible"
+  expect broken_from(before, "lea", db => force_deal(edit db, ["bo", "cy"], "bo"))
+    == "share goes to those who are present and eligible"
+}
+
+test "nobody is dealt a review, or put in a division, while they're paused" {
+  var before = sample_state()
+  pause(edit before, "cy")
+  expect broken_from(before, "lea", db => force_deal(edit db, ["bo"], "bo")) is none
+  expect broken_from(before, "lea", db => force_deal(edit db, ["bo"], "cy"))
+    == "a review goes to someone who is present and eligible"
+  expect broken_from(before, "lea", db => force_deal(edit db, ["bo", "cy"], "bo"))
+    == "share goes to those who are present and eligible"
 }
 
 test "a medium or large change only goes to someone winding down if nobody else can take it" {
@@ -228,9 +204,9 @@ test "a medium or large change only goes to someone winding down if nobody else 
     == "everyone who is present and eligible gets a share"
 }
 
-fn drop_shares(edit db: State, change_id: Int) {
-  db.divisions.remove((change_id, 0))
-  ledger.reshare(edit db, (change_id, 0))
+test "everyone who is present and eligible gets a share" {
+  expect broken_by("lea", db => force_deal(edit db, [each("bo", "cy")], "cy"))
+    == "everyone who is present and eligible gets a share"
 }
 
 test "a weight is divided when its change is dealt, and not before or after" {
@@ -246,166 +222,7 @@ test "a weight is divided when its change is dealt, and not before or after" {
   }) == rule
 }
 
-fn add_share(edit db: State, id: Str, units: Int) {
-  _ = db.shares.update((1, 0, id), it => { it.units += units })
-  db.share_totals.put(id, ledger.share_of(db, id) + units)
-}
-
-test "a weight is divided equally, even if the sums would be right otherwise" {
-  rule = "a weight is divided equally"
-  expect broken_by("lea", db => {
-    add_share(edit db, "bo", 1)
-    add_share(edit db, "cy", -1)
-  }) == rule
-
-  expect broken_by("lea", db => {
-    division = db.divisions.get((1, 0)) else panic("it's in the sample")
-    force_shares(edit db, 1, if each(true, false) { ["bo"] } else { [] })
-    db.divisions.put((1, 0), division)
-  }) == rule
-}
-
-test "a withdrawn change can't keep its shares" {
-  expect broken_by("bo", db => {
-    rewrite(edit db, 1, it => Change { ..it, status: :withdrawn, turn: none })
-  }) == "a weight is divided equally"
-}
-
-test "an absence can't be removed without putting back the share that it took" {
-  var before = sample_state()
-  before.absences.put(("cy", "ill"), just_today())
-  ledger.reshare(edit before, (1, 0))
-  expect broken_from(before, "lea", db => db.absences.remove(("cy", "ill")))
-    == "a weight is divided equally"
-}
-
-test "the rules accept a weight that doesn't divide exactly" {
-  expect broken_by("lea", db => {
-    newcomer = Teammate { name: "New", invited_at: Moment.epoch(), is_on_rota: true }
-    for i in 0..21 { db.teammates.insert("new {i}", newcomer) }
-    dealing.settle(edit db, Moment.epoch())
-    expect db.shares.all().under(2).map(it => it.value().units).sorted()
-      == List.filled(22, 10_121_415) + [10_121_430]
-  }) is none
-}
-
-test "the books have to balance" {
-  expect broken_by("lea", db => db.shares.remove((1, 0, "cy")))
-    == "a change's shares add up to its weight"
-  expect broken_by("lea", db => db.share_totals.put("cy", 0)) == "each total of shares is right"
-  expect broken_by("lea", db => db.taken_totals.put("cy", 1)) == "each total of work taken is right"
-  expect broken_by("lea", db => db.excused_totals.put("cy", 1))
-    == "each total of work excused is right"
-}
-
-test "history is never rewritten" {
-  expect broken_by("lea", db => db.history.remove((1, 0))) == "history is never rewritten"
-}
-
-fn finish(edit db: State) {
-  rewrite(edit db, 1, it => Change { ..it, status: :finished })
-}
-
-fn withdraw(edit db: State) {
-  rewrite(edit db, 2, it => Change { ..it, status: :withdrawn })
-}
-
-test "a change is only closed once, by someone who may" {
-  rule = "a change is only closed once, by someone who may"
-  expect broken_by("bo", finish) is none
-  expect broken_by(each("ann", "cy", "lea"), finish) == rule
-  expect broken_by("ann", withdraw) is none and broken_by("lea", withdraw) is none
-  expect broken_by("bo", withdraw) == rule
-
-  var closed = sample_state()
-  finish(edit closed)
-  var reopened = copy closed
-  rewrite(edit reopened, 1, it => Change { ..it, status: :in_review })
-  expect not rules.closing_is_allowed(closed, reopened, saved_state.fake_tx("bo", Moment.epoch()))
-}
-
-fn withdraw_in_review(edit db: State) {
-  drop_shares(edit db, 1)
-  rewrite(edit db, 1, it => Change { ..it, status: :withdrawn, turn: none })
-}
-
-test "nobody withdraws their own change while it has a reviewer" {
-  expect broken_by("bo", withdraw_in_review) is none
-  expect broken_by("lea", withdraw_in_review) is none
-  expect broken_by(each("ann", "cy"), withdraw_in_review)
-    == "a change is only closed once, by someone who may"
-
-  var before = sample_state()
-  rewrite(edit before, 1, it => Change { ..it, author_id: "lea" })
-  expect broken_from(before, "lea", withdraw_in_review)
-    == "nobody withdraws their own change while it has a reviewer"
-}
-
-fn hand_back(edit db: State) {
-  rewrite(edit db, 1, it => Change { ..it, status: :waiting, turn: none, handed_back_by: ["bo"] })
-}
-
-test "only its reviewer or a lead hands a review back" {
-  expect broken_once_settled(each("bo", "lea"), hand_back) is none
-  expect broken_by(each("ann", "cy"), hand_back)
-    == "only its reviewer or a lead hands a review back, and never its author"
-}
-
-test "handing back rules out its reviewer, and nobody else" {
-  rule = "only its reviewer or a lead hands a review back, and never its author"
-  expect broken_by("bo", db => {
-    hand_back(edit db)
-    rewrite(edit db, 1, it => Change { ..it, handed_back_by: ["bo", "cy"] })
-  }) == rule
-
-  expect broken_by("bo", db => rewrite(edit db, 1, it => Change { ..it, handed_back_by: ["bo"] }))
-    == rule
-}
-
-// Bo and Cy have both handed back change 2.
-fn state_with_hand_backs(author_id: Str = "ann") -> State {
-  var db = sample_state()
-  db.changes.put(2, Change { ..change_by(author_id), handed_back_by: ["bo", "cy"] })
-  if author_id != "ann" { set_on_rota(edit db, "ann", false) }
-  dealing.settle(edit db, Moment.epoch())
-  db
-}
-
-// Leaves just these people ruled out, and records that `by_id` asked Bo.
-fn lift(edit db: State, by_id: Str, still_out: [Text] = ["cy"], recorded_for: Int = 2) {
-  rewrite(edit db, 2, it => Change { ..it, handed_back_by: still_out })
-  db.record(recorded_for, Moment.epoch(), :asked_again(Asking { person_id: "bo", by_id }))
-  dealing.settle(edit db, Moment.epoch())
-}
-
-const wrongly_lifted =
-  "only a lead lifts a hand-back, for the person that they ask, and never its author"
-
-test "only a lead lifts a hand-back, and not from their own change" {
-  before = state_with_hand_backs()
-  expect broken_from(before, "lea", db => lift(edit db, "lea")) is none
-  caller = each("ann", "bo", "cy", "")
-  expect broken_from(before, caller, db => lift(edit db, caller)) == wrongly_lifted
-  expect broken_from(state_with_hand_backs(author_id: "lea"), "lea", db => lift(edit db, "lea"))
-    == wrongly_lifted
-}
-
-test "a hand-back is only lifted for the person and the change that the history names" {
-  before = state_with_hand_backs()
-  others: List<List<Text>> = [[], ["bo"], ["cy", "di"], ["bo", "cy", "di"]]
-  expect broken_from(before, "lea", db => lift(edit db, "lea", still_out: each(others)))
-    == wrongly_lifted
-  expect broken_from(before, "lea", db => lift(edit db, "lea", recorded_for: 1)) == wrongly_lifted
-  expect broken_from(before, "lea", db => lift(edit db, "ann")) == wrongly_lifted
-}
-
-test "no hand-back is lifted from a change that has a reviewer" {
-  var before = state_with_hand_backs()
-  set_on_rota(edit before, "lea", true)
-  dealing.settle(edit before, Moment.epoch())
-  expect broken_from(before, "lea", db => lift(edit db, "lea"))
-    == "only its reviewer or a lead hands a review back, and never its author"
-}
+// ## Moving on and being excused
 
 test "nobody can take a review from a reviewer who is here, and hasn't handed it back" {
   rule = "a review only moves if it's handed back, or its reviewer is gone"
@@ -415,123 +232,6 @@ test "nobody can take a review from a reviewer who is here, and hasn't handed it
     rewrite(edit db, 1, it => Change { ..it, status: :waiting, turn: none })
   }) == rule
 }
-
-test "each review goes to whoever is due, even when several are dealt at once" {
-  // Cy is behind. Then they're tied and Bo has waited longer, and then Cy is behind again.
-  reviewers = [each("bo", "cy"), each("bo", "cy"), each("bo", "cy")]
-  broken = broken_by("ann", db => {
-    for i, reviewer_id in reviewers {
-      db.changes.put(i + 2, change_by("ann"))
-      force_shares(edit db, i + 2, ["bo", "cy"])
-      force_reviewer(edit db, reviewer_id, change_id: i + 2)
-    }
-  })
-
-  expect broken
-    == if reviewers == ["cy", "bo", "cy"] { none } else { "a review goes to whoever is due" }
-}
-
-test "a tie that goes to whoever has waited less is refused, even if they were invited first" {
-  var before = sample_state()
-  force_deal(edit before, ["bo", "cy"], "cy")
-  force_reviewer(edit before, "bo", change_id: 1)
-  reviewer_id = each("bo", "cy")
-  broken = broken_from(before, "ann", db => {
-    db.changes.insert(3, change_by("ann"))
-    force_shares(edit db, 3, ["bo", "cy"])
-    force_reviewer(edit db, reviewer_id, change_id: 3)
-  })
-
-  expect broken == if reviewer_id == "cy" { none } else { "a review goes to whoever is due" }
-}
-
-test "turns are numbered one after another, since ties go by those numbers" {
-  expect broken_by("lea", db => {
-    db.turns_dealt += each(-1, 1)
-    if each(true, false) { force_deal(edit db, ["bo", "cy"], "cy") }
-  }) == "a review goes to whoever is due"
-}
-
-test "only a lead changes the calendar" {
-  rule = "only a lead changes the calendar"
-  expect broken_by("lea", db => db.absences.put(("ann", "leave"), just_today())) is none
-  expect broken_by("ann", db => db.absences.put(("ann", "leave"), just_today())) == rule
-  expect broken_by("di", db => db.absences.remove(("di", "leave"))) == rule
-  expect broken_by("ann", db => { db.zone = "Asia/Tokyo" }) == rule
-}
-
-test "nobody has share for a day when they were away" {
-  expect broken_by("lea", db => db.absences.put(("cy", "ill"), just_today()))
-    == "nobody has share for a day when they were away"
-}
-
-type Upheaval = entry | hand_back | absence | departure
-
-test "nothing that calls for a new deal can be saved without one" {
-  upheaval = each(Upheaval.all)
-  expect broken_once_settled("lea", db => cause(edit db, upheaval)) is none
-  expect broken_by("lea", db => cause(edit db, upheaval)) == unsettled
-}
-
-const unsettled = "no review is left with someone who is gone, or waits while someone can take it"
-
-fn cause(edit db: State, upheaval: Upheaval) {
-  match upheaval {
-    :entry => db.changes.insert(3, change_by("lea"))
-    :hand_back => hand_back(edit db)
-    :absence => {
-      db.absences.put(("bo", "ill"), just_today())
-      ledger.reshare(edit db, (1, 0))
-    }
-    :departure => _ = db.teammates.update("bo", it => { it.has_left = true })
-  }
-}
-
-test "a change can't be left waiting when someone joins the rota or comes back" {
-  var before = sample_state()
-  for id in ["bo", "cy"] { set_on_rota(edit before, id, false) }
-  expect broken_from(before, "lea", db => set_on_rota(edit db, "lea", true)) == unsettled
-  expect broken_from(before, "lea", db => db.absences.remove(("di", "leave"))) == unsettled
-  expect broken_from(before, "lea", db => { db.zone = "Pacific/Honolulu" }) == unsettled
-}
-
-test "a review can't be left with someone who was away when it was dealt" {
-  var before = sample_state()
-  dealing.settle(edit before, Moment.epoch() - 24h)
-  yesterday = time.date(Moment.epoch() - 24h)
-  is_settled = each(true, false)
-  broken = broken_from(before, "lea", db => {
-    db.absences.put(("cy", "ill"), Period { first: yesterday, last: yesterday })
-    ledger.reshare(edit db, (2, 0))
-    if is_settled { dealing.settle(edit db, Moment.epoch()) }
-  })
-
-  expect broken == if is_settled { none } else { unsettled }
-}
-
-test "work goes on just after midnight, but the alarm's job has to move the reviews on" {
-  var before = sample_state()
-  before.absences.put(("bo", "leave"), just_today())
-  ledger.reshare(edit before, (1, 0))
-  before.alarms.put("midnight", Moment.epoch())
-  expect broken_from(before, "ann", db => rename(edit db, "ann")) is none
-  expect broken_from(before, "ann", withdraw) is none
-  expect broken_from(before, "bo", finish) is none
-  expect broken_from(before, "", db => dealing.settle(edit db, Moment.epoch())) is none
-  expect broken_from(before, "", db => db.alarms.put("midnight", Moment.epoch() + 24h)) == unsettled
-}
-
-// Change 2 was dealt to Cy yesterday, and his leave has just begun.
-fn state_as_leave_begins() -> State {
-  var db = sample_state()
-  db.teammates.remove("di")
-  dealing.settle(edit db, Moment.epoch() - 24h)
-  db.absences.put(("cy", "leave"), just_today())
-  db
-}
-
-const wrongly_excused =
-  "a review is excused just when leave moves it on, or it's handed back while winding down"
 
 test "a review that isn't handed back is excused just when leave moves it on" {
   before = state_as_leave_begins()
@@ -550,14 +250,6 @@ test "a review that isn't handed back is excused just when leave moves it on" {
 
   unearned = Excusal { person_id: "bo", units: 1, day: just_today().first }
   expect broken_by("lea", db => ledger.excuse(edit db, (1, 0), unearned)) == wrongly_excused
-}
-
-fn hand_back_as(edit db: State, is_excused: Bool) {
-  hand_back(edit db)
-  if not is_excused { return }
-  excusal = Excusal { person_id: "bo", units: fair.weight(:small), day: just_today().first }
-  ledger.excuse(edit db, (1, 0), excusal)
-  rewrite(edit db, 1, it => Change { ..it, round: 1, is_delayed: true })
 }
 
 test "a hand-back is excused just if its reviewer is winding down, whoever makes it" {
@@ -607,19 +299,130 @@ test "what's excused stays until its change is withdrawn" {
   expect broken == if is_withdrawn == is_taken_back { none } else { rule }
 }
 
-fn delayed_change() -> Change { Change { ..change_by("ann"), is_delayed: true } }
+// ## Keeping every change settled
 
-// Cy is off the rota. Bo holds changes 1 to 5, of which the last three are delayed, and 6 waits.
-fn state_with_backlog() -> State {
-  var db = sample_state()
-  set_on_rota(edit db, "cy", false)
-  for id in 3..=6 { db.changes.insert(id, delayed_change()) }
-  dealing.settle(edit db, Moment.epoch())
-  db
+test "each review goes to whoever is due, even when several are dealt at once" {
+  // Cy is behind. Then they're tied and Bo has waited longer, and then Cy is behind again.
+  reviewers = [each("bo", "cy"), each("bo", "cy"), each("bo", "cy")]
+  broken = broken_by("ann", db => {
+    for i, reviewer_id in reviewers {
+      db.changes.put(i + 2, change_by("ann"))
+      force_shares(edit db, i + 2, ["bo", "cy"])
+      force_reviewer(edit db, reviewer_id, change_id: i + 2)
+    }
+  })
+
+  expect broken
+    == if reviewers == ["cy", "bo", "cy"] { none } else { "a review goes to whoever is due" }
 }
 
-const wrongly_delayed =
-  "a change is delayed once nobody can take it or its reviewer goes, and stays so"
+test "a tie that goes to whoever has waited less is refused, even if they were invited first" {
+  var before = sample_state()
+  force_deal(edit before, ["bo", "cy"], "cy")
+  force_reviewer(edit before, "bo", change_id: 1)
+  reviewer_id = each("bo", "cy")
+  broken = broken_from(before, "ann", db => {
+    db.changes.insert(3, change_by("ann"))
+    force_shares(edit db, 3, ["bo", "cy"])
+    force_reviewer(edit db, reviewer_id, change_id: 3)
+  })
+
+  expect broken == if reviewer_id == "cy" { none } else { "a review goes to whoever is due" }
+}
+
+test "turns are numbered one after another, since ties go by those numbers" {
+  expect broken_by("lea", db => {
+    db.turns_dealt += each(-1, 1)
+    if each(true, false) { force_deal(edit db, ["bo", "cy"], "cy") }
+  }) == "a review goes to whoever is due"
+}
+
+test "someone who has no room for a delayed change gathers no share from it" {
+  is_bo_included = each(true, false)
+  broken = broken_from(state_with_backlog(), "lea", db => {
+    set_on_rota(edit db, "cy", true)
+    force_shares(edit db, 6, if is_bo_included { ["bo", "cy"] } else { ["cy"] })
+    force_reviewer(edit db, "cy", change_id: 6)
+  })
+
+  expect broken == if is_bo_included { "a review goes to whoever is due" } else { none }
+}
+
+test "someone winding down is passed over until the others are full, even if they are by the end" {
+  var before = state_with_backlog()
+  rewrite(edit before, 3, it => Change { ..it, status: :finished })
+  for id in [6, 7] {
+    before.changes.put(id, Change { ..delayed_change(), size: :large })
+  }
+
+  set_on_rota(edit before, "cy", true)
+  start_winding_down(edit before, "cy")
+  reviewers = each(["bo", "cy"], ["cy", "bo"])
+  broken = broken_from(before, "lea", db => {
+    for i, reviewer_id in reviewers {
+      force_shares(edit db, 6 + i, [reviewer_id])
+      force_reviewer(edit db, reviewer_id, change_id: 6 + i)
+    }
+  })
+
+  expect broken == if reviewers[0] == "bo" { none } else { "a review goes to whoever is due" }
+}
+
+test "nothing that calls for a new deal can be saved without one" {
+  upheaval = each(Upheaval.all)
+  expect broken_once_settled("lea", db => cause(edit db, upheaval)) is none
+  expect broken_by("lea", db => cause(edit db, upheaval)) == unsettled
+}
+
+test "a change can't be left waiting when someone joins the rota or comes back" {
+  var before = sample_state()
+  for id in ["bo", "cy"] { set_on_rota(edit before, id, false) }
+  expect broken_from(before, "lea", db => set_on_rota(edit db, "lea", true)) == unsettled
+  expect broken_from(before, "lea", db => db.absences.remove(("di", "leave"))) == unsettled
+  expect broken_from(before, "lea", db => { db.zone = "Pacific/Honolulu" }) == unsettled
+}
+
+test "a change can't be left waiting when someone resumes" {
+  var before = sample_state()
+  for id in ["bo", "cy"] { pause(edit before, id) }
+  expect broken_from(before, "cy", db => pause(edit db, "cy", is_resumed: true)) == unsettled
+}
+
+test "a change can't be left waiting when someone has made room for it" {
+  is_settled = each(true, false)
+  broken = broken_from(state_with_backlog(), "bo", db => {
+    rewrite(edit db, 3, it => Change { ..it, status: :finished })
+    if is_settled { dealing.settle(edit db, Moment.epoch()) }
+  })
+
+  expect broken == if is_settled { none } else { unsettled }
+}
+
+test "a review can't be left with someone who was away when it was dealt" {
+  var before = sample_state()
+  dealing.settle(edit before, Moment.epoch() - 24h)
+  yesterday = time.date(Moment.epoch() - 24h)
+  is_settled = each(true, false)
+  broken = broken_from(before, "lea", db => {
+    db.absences.put(("cy", "ill"), Period { first: yesterday, last: yesterday })
+    ledger.reshare(edit db, (2, 0))
+    if is_settled { dealing.settle(edit db, Moment.epoch()) }
+  })
+
+  expect broken == if is_settled { none } else { unsettled }
+}
+
+test "work goes on just after midnight, but the alarm's job has to move the reviews on" {
+  var before = sample_state()
+  before.absences.put(("bo", "leave"), just_today())
+  ledger.reshare(edit before, (1, 0))
+  before.alarms.put("midnight", Moment.epoch())
+  expect broken_from(before, "ann", db => rename(edit db, "ann")) is none
+  expect broken_from(before, "ann", withdraw) is none
+  expect broken_from(before, "bo", finish) is none
+  expect broken_from(before, "", db => dealing.settle(edit db, Moment.epoch())) is none
+  expect broken_from(before, "", db => db.alarms.put("midnight", Moment.epoch() + 24h)) == unsettled
+}
 
 test "a change is delayed once nobody can take it, and stays so" {
   before = state_with_backlog()
@@ -655,54 +458,6 @@ test "a review that's dealt again at once is delayed, unless that's for an unexc
   expect broken == if is_delayed == is_due { none } else { wrongly_delayed }
 }
 
-test "nobody holds more than three open delayed changes" {
-  var rows = state_with_backlog()
-  expect rules.nobody_holds_a_backlog(State {}, rows)
-  force_reviewer(edit rows, "bo", change_id: 6)
-  expect not rules.nobody_holds_a_backlog(each(State {}, state_with_backlog()), rows)
-}
-
-test "a change can't be left waiting when someone has made room for it" {
-  is_settled = each(true, false)
-  broken = broken_from(state_with_backlog(), "bo", db => {
-    rewrite(edit db, 3, it => Change { ..it, status: :finished })
-    if is_settled { dealing.settle(edit db, Moment.epoch()) }
-  })
-
-  expect broken == if is_settled { none } else { unsettled }
-}
-
-test "someone who has no room for a delayed change gathers no share from it" {
-  is_bo_included = each(true, false)
-  broken = broken_from(state_with_backlog(), "lea", db => {
-    set_on_rota(edit db, "cy", true)
-    force_shares(edit db, 6, if is_bo_included { ["bo", "cy"] } else { ["cy"] })
-    force_reviewer(edit db, "cy", change_id: 6)
-  })
-
-  expect broken == if is_bo_included { "a review goes to whoever is due" } else { none }
-}
-
-test "someone winding down is passed over until the others are full, even if they are by the end" {
-  var before = state_with_backlog()
-  rewrite(edit before, 3, it => Change { ..it, status: :finished })
-  for id in [6, 7] {
-    before.changes.put(id, Change { ..delayed_change(), size: :large })
-  }
-
-  set_on_rota(edit before, "cy", true)
-  start_winding_down(edit before, "cy")
-  reviewers = each(["bo", "cy"], ["cy", "bo"])
-  broken = broken_from(before, "lea", db => {
-    for i, reviewer_id in reviewers {
-      force_shares(edit db, 6 + i, [reviewer_id])
-      force_reviewer(edit db, reviewer_id, change_id: 6 + i)
-    }
-  })
-
-  expect broken == if reviewers[0] == "bo" { none } else { "a review goes to whoever is due" }
-}
-
 test "the alarm is set for the team's midnight" {
   rule = "the alarm is set for the team's midnight"
   var before = sample_state()
@@ -711,6 +466,78 @@ test "the alarm is set for the team's midnight" {
   expect broken_from(before, "", db => db.alarms.put("midnight", Moment.epoch() + 25h)) == rule
   expect broken_from(before, "lea", db => { db.zone = "Asia/Tokyo" }) == rule
   expect broken_from(State {}, "ann", db => db.changes.insert(1, delayed_change())) == rule
+}
+
+// ## Limits on each person
+
+test "nobody reviews their own change" {
+  var after = sample_state()
+  force_reviewer(edit after, "ann")
+  expect not rules.nobody_reviews_their_own(State {}, after)
+}
+
+test "nobody holds more than three open delayed changes" {
+  var rows = state_with_backlog()
+  expect rules.nobody_holds_a_backlog(State {}, rows)
+  force_reviewer(edit rows, "bo", change_id: 6)
+  expect not rules.nobody_holds_a_backlog(each(State {}, state_with_backlog()), rows)
+}
+
+test "nobody pauses on more than two of any seven days in a row" {
+  (earliest, latest, is_allowed) =
+    each((6, 1, false), (7, 1, true), (5, -1, false), (6, -1, true), (-1, -6, false))
+  var before = sample_state()
+  for days_ago in [earliest, latest] {
+    pause(edit before, "bo", days_ago: days_ago, is_resumed: true)
+  }
+
+  expect broken_from(before, "bo", db => pause(edit db, "bo"))
+    == if is_allowed { none } else { "nobody pauses on more than two of any seven days in a row" }
+}
+
+// ## The books
+
+test "nobody has share for a day when they were away" {
+  expect broken_by("lea", db => db.absences.put(("cy", "ill"), just_today()))
+    == "nobody has share for a day when they were away"
+}
+
+test "a weight is divided equally, even if the sums would be right otherwise" {
+  rule = "a weight is divided equally"
+  expect broken_by("lea", db => {
+    add_share(edit db, "bo", 1)
+    add_share(edit db, "cy", -1)
+  }) == rule
+
+  expect broken_by("lea", db => {
+    division = db.divisions.get((1, 0)) else panic("it's in the sample")
+    force_shares(edit db, 1, if each(true, false) { ["bo"] } else { [] })
+    db.divisions.put((1, 0), division)
+  }) == rule
+}
+
+test "a withdrawn change can't keep its shares" {
+  expect broken_by("bo", db => {
+    rewrite(edit db, 1, it => Change { ..it, status: :withdrawn, turn: none })
+  }) == "a weight is divided equally"
+}
+
+test "an absence can't be removed without putting back the share that it took" {
+  var before = sample_state()
+  before.absences.put(("cy", "ill"), just_today())
+  ledger.reshare(edit before, (1, 0))
+  expect broken_from(before, "lea", db => db.absences.remove(("cy", "ill")))
+    == "a weight is divided equally"
+}
+
+test "the rules accept a weight that doesn't divide exactly" {
+  expect broken_by("lea", db => {
+    newcomer = Teammate { name: "New", invited_at: Moment.epoch(), is_on_rota: true }
+    for i in 0..21 { db.teammates.insert("new {i}", newcomer) }
+    dealing.settle(edit db, Moment.epoch())
+    expect db.shares.all().under(2).map(it => it.value().units).sorted()
+      == List.filled(22, 10_121_415) + [10_121_430]
+  }) is none
 }
 
 test "a release doesn't start on shares that are unequal, or that belong to no change" {
@@ -724,6 +551,15 @@ test "a release doesn't start on shares that are unequal, or that belong to no c
   }
 
   expect not rules.shares_are_equal(State {}, rows)
+}
+
+test "the books have to balance" {
+  expect broken_by("lea", db => db.shares.remove((1, 0, "cy")))
+    == "a change's shares add up to its weight"
+  expect broken_by("lea", db => db.share_totals.put("cy", 0)) == "each total of shares is right"
+  expect broken_by("lea", db => db.taken_totals.put("cy", 1)) == "each total of work taken is right"
+  expect broken_by("lea", db => db.excused_totals.put("cy", 1))
+    == "each total of work excused is right"
 }
 
 test "a release doesn't start on a total that's wrong, missing or nobody's" {
@@ -740,6 +576,8 @@ test "a release doesn't start on a total that's wrong, missing or nobody's" {
 
   expect not rules.shares_add_up(State {}, rows) and not rules.work_adds_up(State {}, rows)
 }
+
+// ## Older data
 
 test "a division and its shares from an earlier release are those of the change's first round" {
   round = change_by("ann").round
