@@ -157,7 +157,7 @@ test "someone who was asked again is excused for leave, and the weight is divide
     expect ask_again(team.lead, 1, team.bo_id) == "bo"
     _ = away(team, team.bo_id, 2, 5)
     wait(24h)
-    expect team.ann.send(Server.story.of_change(1)).summary.status is :waiting
+    expect team.ann.send(Server.story.of_change(1)).card.summary.status is :waiting
     expect figures(team.bo) == "4 / 0 / 8"
     expect ask_again(team.lead, 1, team.cy_id) == "cy" and figures(team.cy) == "12 / 8 / 0"
   })

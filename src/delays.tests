@@ -1,7 +1,7 @@
 // Changes that have had to wait or to move on, and how many of them one person is dealt.
 import tasks
 import test_tabs { css }
-import server/scenarios { wait }
+import server/scenarios { TestClient, wait }
 import ./desk
 import ./fairness
 import ./main { play }
@@ -19,6 +19,11 @@ fn team_with_backlog() -> Team {
   for _ in 0..10 { expect enter(team.ann, :large) == "nobody" }
   wait(96h)
   team
+}
+
+// The numbers of this author's changes that the limit on delayed changes holds back.
+fn waiting_for_room(author: TestClient) -> List<Int> {
+  author.send(Server.desk.mine()).authored.filter(it => it.waits_for_room).map(it => it.summary.id)
 }
 
 test "the first person back gets three of the changes that waited, and more as they finish" {
@@ -65,7 +70,7 @@ test "someone who returns as a colleague's leave begins gets three of their revi
   play(() => {
     team = team_after_cy_went()
     expect reviewing(team.bo) == [1, 2, 3]
-    expect team.ann.send(Server.desk.mine()).waiting_for_room == Set.of([4, 5, 6, 7, 8, 9, 10])
+    expect waiting_for_room(team.ann) == [4, 5, 6, 7, 8, 9, 10]
     expect figures(team.bo) == "24 / 24 / 0" and figures(team.cy) == "80 / 0 / 80"
     team.bo.send(Server.reviews.finish(1))
     expect reviewing(team.bo) == [2, 3, 4]
@@ -83,7 +88,7 @@ test "so does someone whose colleague's account is disabled, and nothing is excu
     wait(24h)
     team.lead.send(Server.people.set_disabled(team.cy_id, true))
     expect reviewing(team.bo) == [1, 2, 3] and figures(team.bo) == "0 / 9 / 0"
-    expect team.ann.send(Server.desk.mine()).waiting_for_room == Set.of([4, 5])
+    expect waiting_for_room(team.ann) == [4, 5]
     expect team.lead.send(Server.fairness.report(:all_time)).reviewers.all(it => it.excused == 0.0)
   })
 }

@@ -3,13 +3,12 @@ import time { Date }
 import server/backend { Now, User }
 import ./access
 import ./calendar
-import ./eligibility
+import ./card { Card, CardMaker }
 import ./fair
 import ./ledger
 import ./pauses
 import ./promises
 import ./state { State }
-import ./summary { DayOff, Summary, reviewers_day_off }
 
 // The figures are in points.
 pub data Desk {
@@ -23,10 +22,8 @@ pub data Desk {
   leave_ahead: Date?,  // The first day of the leave that they're winding down for.
   is_paused: Bool,
   pause_refusal: Text?,
-  to_review: List<Summary>,
-  authored: List<Summary>,
-  waiting_for_room: Set<Int>,  // Those of `authored` that the limit on delayed changes holds back.
-  days_off: Map<Int, DayOff>,  // For those of `authored` whose reviewer has today off.
+  to_review: List<Card>,
+  authored: List<Card>,
 }
 
 export query mine(user: User, db: State, now: Now) -> Desk {
@@ -48,16 +45,12 @@ export query mine(user: User, db: State, now: Now) -> Desk {
     pause_refusal: pauses.refusal(db, user.id, today),
     to_review: [],
     authored: [],
-    waiting_for_room: Set(),
-    days_off: Map(),
   }
 
+  var cards = CardMaker(today)
   for (id, change) in db.changes.all_by(it => it.open).to_list() {
-    if change.reviewer_id() == user.id { desk.to_review.push(Summary(db, user, id, change)) }
-    if change.author_id != user.id { continue }
-    desk.authored.push(Summary(db, user, id, change))
-    if eligibility.waits_for_room(db, change, today) { desk.waiting_for_room.add(id) }
-    if reviewers_day_off(db, change, today) is some(day_off) { desk.days_off[id] = day_off }
+    if change.reviewer_id() == user.id { desk.to_review.push(cards.card(db, user, id, change)) }
+    if change.author_id == user.id { desk.authored.push(cards.card(db, user, id, change)) }
   }
 
   desk

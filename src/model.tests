@@ -556,7 +556,7 @@ fn Trial.expect_agreement(edit self) {
     expect (row?.excused else 0.0) == excused and (row?.excused_trend.last() else 0.0) == excused
     if @model.people[person].account is :active {
       own = @clients[person].send(Server.desk.mine())
-      expect (own.share, own.taken) == points and own.to_review.map(it => it.id) == held
+      expect (own.share, own.taken) == points and own.to_review.map(it => it.summary.id) == held
       expect own.excused == excused
       expect own.away_through == @model.away_through(person).map(day => details(day, day).last)
       expect own.standing == F64(@model.below(person)) / 60.0

@@ -1,5 +1,6 @@
 // What every transaction has to obey, whichever mutation or job made it. `State.rules` and
-// `State.invariants` apply these, and state.tests breaks them, in the same groups and the same order.
+// `State.invariants` apply these, and state.tests breaks them, in the same groups and the same
+// order.
 import time { Date }
 import server/saved_state { Tx }
 import ../share/week { all_seven }
@@ -36,7 +37,8 @@ pub fn leads_keep_the_calendar(before: State, after: State, tx: Tx) -> Bool {
   is_unchanged or roles.is_lead(tx.role)
 }
 
-// People only pause themselves, on a day when they're at work, and may resume wherever they are. A paused day is never removed.
+// People only pause themselves, on a day when they're at work, and may resume wherever they are. A
+// paused day is never removed.
 pub fn pauses_are_own(before: State, after: State, tx: Tx) -> Bool {
   after.pauses.all_changes(before.pauses, ((id, day), was, now) => {
     pause = now else return false
@@ -227,16 +229,16 @@ fn has_sharers(db: State, division: Division?) -> Bool {
 // ## Moving on and being excused
 
 // Each way in which a review can move on, and what has to follow from it.
-table Move | is_excused: Bool | is_delayed: Bool {
-  handed_back | false | false
-  handed_back_while_winding_down | true | true
-  reviewer_left | false | true
-  away_when_dealt | false | true
-  away_today | true | true
+table Move                       | is_excused: Bool | is_delayed: Bool {
+  handed_back                    | false            | false
+  handed_back_while_winding_down | true             | true
+  reviewer_left                  | false            | true
+  away_when_dealt                | false            | true
+  away_today                     | true             | true
 }
 
-// Why a review has moved on, or none if it hasn't. A move that has no other cause is put down to the
-// last. This doesn't go through moves.stet, whose work it checks.
+// Why a review has moved on, or none if it hasn't. A move that has no other cause is put down to
+// the last. This doesn't go through moves.stet, whose work it checks.
 fn move_of(db: State, earlier: Change, change: Change, now: Moment) -> Move? {
   turn = try earlier.turn
   if change.turn == turn or change.status is :withdrawn { return none }

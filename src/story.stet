@@ -2,13 +2,10 @@
 import server/backend { Now, User }
 import ./access
 import ./calendar
+import ./card { Card, CardMaker }
 import ./change { Change, Division, DivisionKey, Event, HandBack, Happening }
-import ./eligibility
 import ./fair { Candidate }
-import ./moves
-import ./pauses
 import ./state { State }
-import ./summary { DayOff, Summary, reviewers_day_off }
 
 pub data Figure { name: Text, points: F64 }
 
@@ -23,11 +20,7 @@ pub data Sharing { covering_for: Text?, shares: List<Figure>, later_away: List<T
 pub data RuledOut { key id: Text, name: Text }
 
 pub data Story {
-  summary: Summary,
-  waits_for_room: Bool,
-  day_off: DayOff?,
-  offers_pause: Bool,  // with a hand-back
-  excuses_hand_back: Bool,
+  card: Card,
   ruled_out: List<RuledOut>,  // This is empty unless the change is waiting.
   who_can_ask: Text?,         // for someone who can't ask them again themselves
   steps: List<Step>,
@@ -36,24 +29,16 @@ pub data Story {
 
 export query of_change(user: User, db: State, now: Now, id: Int) -> Story {
   change = access.change_to_read(db, user, id)
-  summary = Summary(db, user, id, change)
-  today = calendar.day_at(db.zone, now)
-  waits_for_room = eligibility.waits_for_room(db, change, today)
-  offers_pause = access.may_pause_with(user, change)
-    and pauses.refusal(db, user.id, today) is none
-    and not calendar.is_paused(db, user.id, today)
+  var cards = CardMaker(calendar.day_at(db.zone, now))
+  card = cards.card(db, user, id, change)
   var steps: List<Step> = [
-    Step { at: summary.entered_at, headline: "{summary.author} asked for a review" },
+    Step { at: change.entered_at, headline: "{card.summary.author} asked for a review" },
   ]
   for event in db.history.all().under(id).values() { steps.push(step(db, user, event)) }
 
   divisions = db.divisions.all().under(id).to_list()
   Story {
-    summary,
-    waits_for_room,
-    day_off: reviewers_day_off(db, change, today),
-    offers_pause,
-    excuses_hand_back: change.turn is some(turn) and moves.excuses_hand_back(db, turn, today),
+    card,
     ruled_out: ruled_out(db, change),
     who_can_ask: access.who_can_ask_again(user, change),
     steps,

@@ -1,10 +1,8 @@
 // A change as the page shows it, with names in place of account ids.
 import fields
-import time { Date }
 import server/backend { User }
 import ../share/sizes { ChangeSize }
 import ./access { Action }
-import ./calendar
 import ./change { Change, Status }
 import ./state { State }
 
@@ -44,18 +42,5 @@ pub fn Summary.new(db: State, user: User, id: Int, change: Change) -> Summary {
     entered_at: change.entered_at,
     allowed: Action.all.filter(action => access.refusal(user, change, action) is none),
     whom_to_ask: access.whom_to_ask(db, user, change),
-  }
-}
-
-// `moves_on` is the first day of any leave that comes before the next working day.
-pub data DayOff { next_working_day: Date?, moves_on: Date? }
-
-// This is none unless the change is with a reviewer who has today off.
-pub fn reviewers_day_off(db: State, change: Change, today: Date) -> DayOff? {
-  id = try change.reviewer_id()
-  if not change.is_open() or not calendar.is_day_off(db, id, today) { return none }
-  DayOff {
-    next_working_day: calendar.next_working_day(db, id, today),
-    moves_on: calendar.leave_ahead(db, id, today),
   }
 }

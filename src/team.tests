@@ -54,7 +54,7 @@ pub fn hand_back(
 
 // What a change's screen would send to say which review is meant.
 pub fn ticket_of(reader: TestClient, id: Int) -> Ticket {
-  reader.send(Server.story.of_change(id)).summary.ticket
+  reader.send(Server.story.of_change(id)).card.summary.ticket
 }
 
 // Asks someone again for a change, and returns who gets it, or "nobody".
@@ -79,7 +79,7 @@ pub fn figures(person: TestClient) -> Text {
 
 // The numbers of the changes that this person has to review.
 pub fn reviewing(person: TestClient) -> List<Int> {
-  person.send(Server.desk.mine()).to_review.map(it => it.id)
+  person.send(Server.desk.mine()).to_review.map(it => it.summary.id)
 }
 
 // A scene starts on Monday, March 1, 2027, just after 09:00 UTC.

@@ -3,22 +3,23 @@ import calls
 import icons { Icon }
 import widgets/dialog
 import widgets/toasts
+import ../../src/card { Card }
 import ../../src/reviews
 import ../../src/story { RuledOut }
 import ../../src/summary { Summary }
 import ./change_parts { CodeLink }
 import ./layout { DialogButtons }
 
-pub view ChangeActions(change: Summary, offers_pause: Bool, excuses_hand_back: Bool) {
+pub view ChangeActions(card: Card) {
+  change = card.summary
+
   <div class="row actions">
     <CodeLink change={change}/>
     if change.allowed.has(:withdraw) { <WithdrawButton change={change}/> }
     if change.whom_to_ask is some(people) {
       <small class="muted withdrawal-hint">"To withdraw it, ask {people}."</small>
     }
-    if change.allowed.has(:hand_back) {
-      <HandBackButton change={change} offers_pause={offers_pause} is_excused={excuses_hand_back}/>
-    }
+    if change.allowed.has(:hand_back) { <HandBackButton card={card}/> }
     if change.allowed.has(:finish) {
       <button aria-label="Finish {change.title}" on.click={await finish(change.id)}>
         <Icon name={icons.check}/>"Finish"
@@ -74,8 +75,9 @@ view WithdrawButton(change: Summary) {
   </button>
 }
 
-view HandBackButton(change: Summary, offers_pause: Bool, is_excused: Bool) {
-  live decision = calls.deciding_on(change.ticket)
+view HandBackButton(card: Card) {
+  live change = card.summary
+  live decision = calls.deciding_on(card.summary.ticket)
   var is_asking = false
 
   // The box stays while the dialog is open, so a pause that's asked for is refused and not dropped.
@@ -83,10 +85,10 @@ view HandBackButton(change: Summary, offers_pause: Bool, is_excused: Bool) {
 
   <button
     class="ghost"
-    aria-label="Hand back {change.title}"
+    aria-label="Hand back {@change.title}"
     on.click={
       @is_asking = true
-      @has_pause_box = offers_pause
+      @has_pause_box = card.offers_pause
     }
   >
     <Icon name={icons.undo_2}/>"Hand back"
@@ -99,13 +101,13 @@ view HandBackButton(change: Summary, offers_pause: Bool, is_excused: Bool) {
           @is_asking = false
         }
       >
-        <h2>"Hand back “{change.title}”"</h2>
+        <h2>"Hand back “{@change.title}”"</h2>
         <p class="muted">
-          "It goes to the next in line, and stops counting as {change.reviewer else ""}'s work."
+          "It goes to the next in line, and stops counting as {@change.reviewer else ""}'s work."
         </p>
-        if is_excused {
+        if card.excuses_hand_back {
           <p class="alert">
-            "{change.reviewer else ""} is winding down before leave, so this review will be excused. Handing it back leaves nothing to make up."
+            "{@change.reviewer else ""} is winding down before leave, so this review will be excused. Handing it back leaves nothing to make up."
           </p>
         }
         <label>

@@ -2,8 +2,9 @@
 import icons { Icon }
 import locale
 import ../../share/sizes { ChangeSize }
+import ../../src/card { DayOff }
 import ../../src/change { Status }
-import ../../src/summary { DayOff, Summary }
+import ../../src/summary { Summary }
 
 pub view SizeBadge(size: ChangeSize) {
   <span class="badge size size-{size.name}">{size.label}</span>

@@ -1,8 +1,8 @@
 // The first screen has what this person has to review, and the form to ask for a review.
 import widgets/relative_time { RelativeTime }
 import ../../share/delays { max_delayed }
+import ../../src/card { Card }
 import ../../src/desk { Desk }
-import ../../src/summary { DayOff, Summary }
 import ./change_actions { ChangeActions }
 import ./change_parts { DayOffNote, SizeBadge }
 import ./desk_notices { DeskNotices, PauseButton }
@@ -28,19 +28,13 @@ view DeskScreen() at "/" in Shell {
       <Figures mine={@mine}/>
       <div id="to-review" class="stack">
         <h2>"Yours to review"</h2>
-        <ChangeList
-          changes={@mine.to_review}
-          is_own={false}
-          mine={@mine}
-          empty="You have nothing to review."
-        />
+        <ChangeList cards={@mine.to_review} is_own={false} empty="You have nothing to review."/>
       </div>
       <div id="authored" class="stack">
         <h2>"Your open changes"</h2>
         <ChangeList
-          changes={@mine.authored}
+          cards={@mine.authored}
           is_own={true}
-          mine={@mine}
           empty="You aren't waiting for any reviews."
         />
       </div>
@@ -68,33 +62,19 @@ view Figures(mine: Desk) {
   </dl>
 }
 
-view ChangeList(changes: [Summary], is_own: Bool, mine: Desk, empty: Str) {
-  if changes.is_empty() {
+view ChangeList(cards: [Card], is_own: Bool, empty: Str) {
+  if cards.is_empty() {
     <p class="empty">{empty}</p>
   } else {
     <ul class="list">
-      for change in changes {
-        <ChangeRow
-          change={change}
-          is_own={is_own}
-          waits_for_room={mine.waiting_for_room.has(change.id)}
-          day_off={mine.days_off.get(change.id)}
-          offers_pause={not is_own and mine.pause_refusal is none and not mine.is_paused}
-          excuses_hand_back={not is_own and mine.leave_ahead is not none}
-        />
-      }
+      for card in cards key card.summary.id { <ChangeRow card={card} is_own={is_own}/> }
     </ul>
   }
 }
 
-view ChangeRow(
-  change: Summary,
-  is_own: Bool,
-  waits_for_room: Bool,
-  day_off: DayOff?,
-  offers_pause: Bool,
-  excuses_hand_back: Bool,
-) {
+view ChangeRow(card: Card, is_own: Bool) {
+  change = card.summary
+
   <li class="change" tabindex="-1">
     <SizeBadge size={change.size}/>
     <div class="about">
@@ -105,7 +85,7 @@ view ChangeRow(
           "by {change.author}"
         } else if change.reviewer is some(reviewer) {
           "with {reviewer}"
-        } else if waits_for_room {
+        } else if card.waits_for_room {
           <span class="warning">
             "waiting, since everyone who could take it holds {max_delayed} delayed changes"
           </span>
@@ -115,14 +95,11 @@ view ChangeRow(
         " · "
         <RelativeTime at={change.entered_at} is_past={true}/>
       </small>
-      if day_off is some(it) {
+      // A reviewer is told of their own day off at the top of their desk.
+      if is_own and card.day_off is some(it) {
         <small class="day-off"><DayOffNote change={change} day_off={it}/></small>
       }
     </div>
-    <ChangeActions
-      change={change}
-      offers_pause={offers_pause}
-      excuses_hand_back={excuses_hand_back}
-    />
+    <ChangeActions card={card}/>
   </li>
 }

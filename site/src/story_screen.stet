@@ -10,7 +10,7 @@ import ./wording
 
 view StoryScreen(id: Int) at "/changes/{id}" in Shell {
   live told = await Server.story.of_change(id)
-  live change = @told.summary
+  live change = @told.card.summary
 
   <title>"#{id} {@change.title}"</title>
   <header>
@@ -22,15 +22,11 @@ view StoryScreen(id: Int) at "/changes/{id}" in Shell {
         if @change.reviewer is some(reviewer) { <span>"Reviewer: {reviewer}"</span> }
       </p>
     </hgroup>
-    <ChangeActions
-      change={@change}
-      offers_pause={@told.offers_pause}
-      excuses_hand_back={@told.excuses_hand_back}
-    />
+    <ChangeActions card={@told.card}/>
   </header>
   <div class="with-aside">
     <div class="stack">
-      if @told.waits_for_room {
+      if @told.card.waits_for_room {
         <p class="alert warning">
           "Everyone who could take this already holds {max_delayed} delayed changes, which is the limit. Those that are waiting are dealt oldest first, as soon as someone has room."
         </p>
@@ -38,7 +34,7 @@ view StoryScreen(id: Int) at "/changes/{id}" in Shell {
         <p class="alert warning">
           "Everyone else is away, on a day off, paused or off the rota, or has handed this back. It will be dealt as soon as someone can take it."
         </p>
-      } else if @told.day_off is some(day_off) {
+      } else if @told.card.day_off is some(day_off) {
         <p class="alert"><DayOffNote change={@change} day_off={day_off}/></p>
       }
       if not @told.ruled_out.is_empty() { <RuledOutList told={@told}/> }
@@ -58,8 +54,8 @@ view RuledOutList(told: Story) {
         <li>
           <Avatar name={person.name}/>
           <div>{person.name}</div>
-          if told.summary.allowed.has(:ask_again) {
-            <AskAgainButton change_id={told.summary.id} person={person}/>
+          if told.card.summary.allowed.has(:ask_again) {
+            <AskAgainButton change_id={told.card.summary.id} person={person}/>
           }
         </li>
       }
@@ -89,7 +85,7 @@ view Line(line: [Figure]) {
 
 view Shares(told: Story) {
   <div class="card stack">
-    <h2>"Who shares its {told.summary.size.points.with_noun("point", "points")}"</h2>
+    <h2>"Who shares its {told.card.summary.size.points.with_noun("point", "points")}"</h2>
     if told.sharings.all(it => it.shares.is_empty()) {
       <p class="muted">"Nobody has any share from this change."</p>
     }
