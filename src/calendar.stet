@@ -24,7 +24,7 @@ pub fn absences_of(db: State, person_id: Str) -> List<Period> {
 pub fn is_away(db: State, person_id: Str, day: Date) -> Bool {
   claim result == promises.is_away(db.absences, person_id, day)
 
-  db.absences.all().under(person_id).to_list().any(((_, period)) => period.covers(day))
+  absences_of(db, person_id).any(it => it.covers(day))
 }
 
 // The last of the unbroken run of days away that includes today, which may span several absences.

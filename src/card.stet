@@ -1,5 +1,6 @@
 // What's shown about one change today. The desk and the change's own screen both draw from this, so
 // they can't disagree.
+import json { Json }
 import time { Date }
 import server/backend { User }
 import ./access
@@ -13,11 +14,14 @@ import ./summary { Summary }
 
 pub data Card {
   summary: Summary,
-  waits_for_room: Bool,
-  day_off: DayOff?,    // if its reviewer has today off
-  offers_pause: Bool,  // with a hand-back
-  excuses_hand_back: Bool,
+  waits_for_room: Bool = false,
+  day_off: DayOff? = none,     // if its reviewer has today off
+  offers_pause: Bool = false,  // with a hand-back
+  excuses_hand_back: Bool = false,
 }
+
+// A desk may have thousands, so what's false isn't sent.
+pub Card is Json { omits_defaults = true }
 
 // `moves_on` is the first day of any leave that comes before the next working day.
 pub data DayOff { next_working_day: Date?, moves_on: Date? }
@@ -29,7 +33,7 @@ data ReviewersDay {
   excuses_hand_back: Bool = false,
 }
 
-// Makes the cards for one reply. A desk may have thousands, so it looks each reviewer up just once.
+// Makes the cards for one reply. It looks each reviewer up just once.
 pub type CardMaker { today: Date, days: Map<Text, ReviewersDay> = Map() }
 
 pub fn CardMaker.new(today: Date) -> CardMaker { CardMaker { today } }
