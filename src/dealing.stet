@@ -7,6 +7,7 @@ import ./change { Change, Division, DivisionKey, Turn }
 import ./dealing_promises {
   eligibility_lasts, has_kept_history, has_minded_the_limit, has_minded_winding_down,
   has_only_dealt, is_kept_or_moved_on, leave_keeps_standings, standings_need_a_deal,
+  winding_down_stays_minded,
 }
 import ./eligibility { eligible_for, is_winding_down_for }
 import ./fair { Candidate }
@@ -75,7 +76,11 @@ pub fn settle(edit db: State, now: Moment) {
     invariant standings_need_a_deal(old db, db, today)
 
     prove every later in open[done..] { id <= later }
+    spec undealt = db
     deal(edit db, id, now, today)
+
+    // This is only here to steady the proof, which otherwise needs the longest search.
+    proof winding_down_stays_minded(old db, undealt, db, today)
   }
 
   db.alarms.put("midnight", calendar.end_of(db.zone, today))

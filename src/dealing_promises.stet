@@ -254,6 +254,33 @@ pub proof fn eligibility_lasts(
   }
 }
 
+// For the same reason, a later deal leaves nobody passed over who wasn't already.
+pub proof fn winding_down_stays_minded(first: State, was: State, db: State, day: Date) {
+  require has_only_dealt(was, db, day)
+  require every id: Text { delayed_count(was, id) <= delayed_count(db, id) }
+  require has_minded_winding_down(first, was, day), has_minded_winding_down(was, db, day)
+
+  claim has_minded_winding_down(first, db, day)
+
+  prove every change_id: Int {
+    if db.changes.row(change_id) is some(change) {
+      was.changes.row(change_id) is some(earlier)
+        and earlier.size == change.size
+        and every id: Text {
+          if promises.can_take(db, id, change, day) { promises.can_take(was, id, earlier, day) }
+        }
+    }
+  }
+
+  prove every change_id: Int {
+    if db.changes.row(change_id) is some(change) and was.changes.row(change_id) is some(earlier) {
+      every id: Text {
+        if is_passed_over(db, id, change, day) { is_passed_over(was, id, earlier, day) }
+      }
+    }
+  }
+}
+
 // Unless a hand-back has made room for a change that waits, or a deal was already due, what's dealt
 // next can't affect its reviewer. They may have paused as well.
 pub proof fn hand_back_brings_no_deal(was: State, db: State, id: Int, held: Change, day: Date) {

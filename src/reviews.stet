@@ -4,7 +4,7 @@ import server/backend { Tx, User }
 import ../share/sizes { ChangeSize }
 import ./access
 import ./calendar
-import ./change { Asking, Change, Link, Reason, Title }
+import ./change { Asking, Change, Happening, Link, Reason, Title }
 import ./dealing
 import ./dealing_promises
 import ./ledger
@@ -49,9 +49,7 @@ fn refuse_duplicate(db: State, link: Str) {
 // A change can't be edited, so there's nothing about it that the reviewer could have missed.
 export mutation finish(user: User, edit db: State, edit tx: Tx, id: Int) {
   change = access.change_for(db, user, id, :finish)
-  ledger.save(edit db, id, Change { ..change, status: :finished })
-  db.record(id, tx.now, :finished)
-  fill_place_of(edit db, change, tx.now)
+  close(edit db, id, change, Change { ..change, status: :finished }, :finished, tx.now)
 }
 
 // `seen` keeps a lead from taking the review away from someone other than whom they meant.
@@ -133,19 +131,22 @@ export mutation withdraw(user: User, edit db: State, edit tx: Tx, id: Int) {
   change = access.change_for(db, user, id, :withdraw)
   ledger.take_back_divisions(edit db, id)
   ledger.take_back_excusals(edit db, id)
-  ledger.save(edit db, id, Change { ..change, status: :withdrawn, turn: none })
-  db.record(id, tx.now, :withdrawn(user.id))
-  fill_place_of(edit db, change, tx.now)
+  withdrawn = Change { ..change, status: :withdrawn, turn: none }
+  close(edit db, id, change, withdrawn, :withdrawn(user.id), tx.now)
 }
 
 // Closing a delayed change leaves its reviewer room for another.
-fn fill_place_of(edit db: State, change: Change, now: Moment) {
-  // This is only here to steady the proof that no change is left unsettled, in `State.rules`.
-  claim if change.delayed_with() is none {
-    identical(db, old db)
-  } else {
+fn close(edit db: State, id: Int, was: Change, closed: Change, what: Happening, now: Moment) {
+  proved require closed.turn is none or closed.turn == db.changes.row(id)?.turn
+
+  ledger.save(edit db, id, closed)
+  db.record(id, now, what)
+  if was.delayed_with() is not none { dealing.settle(edit db, now) }
+
+  // These are only here to steady the proofs of `State.rules`. Either no other change was touched,
+  // or they've all been settled.
+  prove if was.delayed_with() is none { db.changes.differs_only_at(old db.changes, id) }
+  prove if was.delayed_with() is not none {
     promises.is_all_settled(db, calendar.day_at(db.zone, now))
   }
-
-  if change.delayed_with() is not none { dealing.settle(edit db, now) }
 }
