@@ -15,7 +15,7 @@
 
 ### Dealing
 - A change's weight is divided equally among all the teammates who are present and eligible. None of it is lost, unless every one of them is later recorded as away that day.
-- A change goes to whichever of them is furthest below their share. That's their *standing*: their share, less work taken, less work excused. A tie goes to whoever has waited longest for a review.
+- A change goes to whichever of them is furthest below their share. That goes by their *standing*, which is their share, less work taken, less work excused. A tie goes to whoever has waited longest for a review.
 - Nobody gathers share from their own change, or for a day when they're away. Nobody is dealt a review, or put in a new division, while they're away, on a day off or paused.
 - Someone who is winding down is *passed over* for a medium or large change, both as its reviewer and in its division, if someone who isn't can take it.
 - Nobody holds more than three open delayed changes. Someone who holds three has no *room* for another.
@@ -24,7 +24,7 @@
 ### Moving on
 - A review stays with its reviewer until it's withdrawn, or *moves on* to be dealt again. It only moves on when it's handed back or has *lapsed*, which means that its reviewer is away, was away when it was dealt, or has left. A day off, winding down or a pause never by itself moves a review, excuses anything or alters an earlier share.
 - Nobody holds an open review that has lapsed, and no change waits while someone can take it. When a new day begins, that's put right at once, or as soon as the server is running again.
-- A review is *excused* when it moves on because of leave that began after it was dealt, or is handed back while its reviewer is winding down. That leaves them exactly as far from their share as they were. The room that an excused hand-back makes is filled at once, as a deal of its own, which may move that person's standing.
+- A review is *excused* when it moves on because its reviewer is away, if they were here when it was dealt and haven't left, or when it's handed back while they're winding down. That leaves them exactly as far from their share as they were. The room that an excused hand-back makes is filled at once, as a deal of its own, which may move that person's standing.
 
 ### The records
 - Each person's totals are the sums of their shares, of the reviews that they hold or have finished, and of those that they've been excused.
@@ -33,7 +33,6 @@
 ## Other rules that you'd notice
 
 ### Who gets a change
-- Small is 1 point, medium 3 and large 8.
 - Anyone on the rota *can take* a change, unless they wrote it, are ruled out for having handed it back, are away, on a day off or paused, or have no room for it. They're *eligible* if they can take it and aren't passed over. If a medium or large one goes to someone who is winding down, its history says so.
 - Someone is *winding down* when an absence of theirs begins after today, and no later than the next day of their working week.
 - If nobody can take a change, it waits, and those that wait are dealt oldest first.
@@ -41,15 +40,14 @@
 - A change's weight is divided when it's first dealt, and once more when it's next dealt after being excused, among those who are eligible that day. Each such sharing out is a *division*, and the earlier ones stay. Any other deal only moves the credit for the work, unless absences have taken all the shares of the latest division, which is then made afresh.
 - A review counts as taken from the moment that it's dealt. One that moves on or is withdrawn stops counting, both as work taken and as the end of a wait, even if it's excused.
 - Someone who has no open or finished review has waited longest. Among several, it's whoever was invited first, going by their latest invitation.
-- A newcomer is on the rota once they accept their invitation, and starts even. The first admin starts off the rota. Someone who is taken off the rota keeps their reviews, and someone whose account is disabled has *left*.
-- Shares are exact for up to 22 people. With more, the few billionths of a point that don't divide go to one of them.
+- A newcomer is on the rota once they accept their invitation, and starts even. Someone who is taken off the rota keeps their reviews, and someone whose account is disabled has *left*.
 
 ### Changes
 - A change can't be edited, since swapping two titles would swap their reviewers. It has to be withdrawn and entered again. Withdrawing takes back all its shares, and all that was excused for it, so it goes to the same person if nothing else has happened.
 - A link can't be entered again while a change with exactly that link is open. A link that isn't safe to open, such as one with a user name in it, is shown as plain text.
-- Whether a review is excused is judged as it moves on, and later edits to absences don't reopen that. A hand-back while winding down is excused whoever makes it, even if its reviewer is off the rota, and its dialog says so. Nothing is excused for any other hand-back, for someone who has left, or for a review that lapses because they were away when it was dealt.
+- Whether a review is excused is judged as it moves on, and later edits to absences don't reopen that. A hand-back while winding down is excused whoever makes it, even if its reviewer is off the rota, and its dialog says so. Nothing is excused for any other move.
 - Every hand-back *rules out* its reviewer for that change, and counts in the lead's report. A change that everyone has handed back waits for someone new, or for a lead to ask one of them again, and nobody is mailed.
-- While a change waits, its screen lists those who are ruled out. A lead may ask any of them again, including themselves or someone who is away, off the rota or has left, and teammates are told that a lead can. It's refused if the change isn't waiting, or that person isn't ruled out. The history says who asked whom.
+- While a change waits, its screen lists those who are ruled out. A lead may ask any of them again, including themselves or someone who is away or off the rota, and teammates are told that a lead can. It's refused if the change isn't waiting, or that person isn't ruled out. The history says who asked whom.
 - Someone who is asked again gets the change at once if they can take it. Otherwise the lead is told that it's still waiting, nobody is mailed, and it isn't kept for them. Their hand-back stays lifted even if the change goes to someone else first, and they may hand it back and be asked again any number of times.
 
 ### Weeks, pauses and absences
@@ -59,7 +57,7 @@
 - A reviewer may pause as they hand back their own review. If either is refused, neither happens.
 - An absence is whole days in the team's time zone, including its first and last. One person's absences can't overlap.
 - An absence may be recorded late. The share that its person gathered on those days goes to the others who shared each change, or is dropped if there were none. The reviews that lapse return to them only in their turn, and they keep the credit for what they finished.
-- Shortening or removing an absence puts back any share that recording it took away, unless that division has been made afresh since. It gives none for changes that were dealt while it stood, and brings back no review that someone else now has.
+- Shortening or removing an absence puts back any share that recording it took away, unless that division has been made afresh since. It gives none for changes that were dealt while it stood.
 
 ### Screens and mail
 - The desk of someone who is away gives the last of the unbroken run of days away that includes today. Any day between two absences breaks the run, even a day off.

@@ -1,93 +1,99 @@
 # Fair Review Turns
 
-A code review rota for one team. An author enters a change as small, medium or large. Its weight is divided among the teammates who are present and eligible, and it goes to whoever is furthest below their share. Nobody gathers share while away, so nobody has to make up for the changes that were dealt without them. They're excused the reviews that move on when their leave begins, or are handed back just before it, and nobody holds more than three changes that have had to wait or have come from a colleague who went. Nobody is dealt anything on their day off, or while they've paused for the day, and someone who is winding down before leave only gets a medium or large change if nobody else can take it. Reviewers finish a review or hand it back, and a lead records absences, sets working weeks and sees how evenly the work has fallen. If a change is left waiting, a lead can ask someone who handed it back again. NOTES.md has the rules.
+Fair Review Turns is a web app that decides whose turn it is to review code. It's for one team that wants its reviews spread evenly, and doesn't want anyone to come back from leave to a backlog.
 
-An author can't name their reviewer, even by asking someone again as a lead, or withdraw a change while it has one. That has two limits:
-- Leads are trusted with the rota, the working weeks, the absences and people's accounts, so a lead can still steer their own change by editing those. The history doesn't say who made such an edit.
-- An author can still pick their moment, and enter a change when the person they want is next.
+An author enters a change and says whether it's small, medium or large, which counts as 1, 3 or 8 points. The app shares those points equally among the teammates who could review it that day, and deals the change to whichever of them is furthest below their share. That person finishes the review, or hands it back with a reason. Nobody gathers share while they're away, so they have nothing to make up when they return. A lead records absences and working weeks, and has a chart of how evenly the work has fallen.
 
-Correcting an absence, or recording one late, can still leave someone ahead or behind after leave. Say that four large changes go to Bo and Cy on Monday, so both are even, and Bo's leave is from Tuesday to Friday.
+NOTES.md has the rules in full, and explains terms such as *winding down*, *excused* and *delayed*.
+
+## Dealing your first changes
+
+You need Stet, and Node 22.15 or later. Start the server from this folder:
+
+    ADMIN_EMAIL=admin@example.com ADMIN_PASSWORD=a-password stet run
+
+1. When it prints "ready 8080", open http://127.0.0.1:8080, and sign in with that address and password. You're the team's first lead, and you start off the rota, so you won't be dealt any reviews.
+2. Under **People**, press **Invite someone**, and invite Ann at ann@example.com. Then invite Bo at bo@example.com, and Cy at cy@example.com, in that order.
+3. The server prints each invitation in your terminal instead of mailing it. Open each of the three links, and set a password for that person. After the last, press **Sign in with it**, and sign in as Ann.
+4. On her desk, under **Ask for a review**, type "Rewrite billing", choose **Large** and press **Find a reviewer**. The page says "#1 goes to Bo."
+5. Enter "Fix a typo" in the same way, as **Small**. The page says "#2 goes to Cy."
+6. Press a change's title to see who shares its points, and why it went where it did. For the first, it says "Tied with others who had no open or finished review, and was invited first." For the second, it says "Furthest below their share, of the 2 who could take it."
+
+Ann can't review her own changes, so Bo and Cy have shared all 9 points. If you sign in as the lead again and open **Fairness**, you'll see these figures.
+
+| Name | Fair share | Work taken | All-time standing |
+|-|-|-|-|
+| Cy | 4.5 | 1 | 3.5 below |
+| Ann | 0.0 | 0 | Even |
+| Bo | 4.5 | 8 | 3.5 above |
+
+So Ann's changes will go to Cy until he has caught up with Bo. For a real team, also set each person's working week under **People**, and the team's time zone under **Absences**.
+
+## Limits
+
+**People can still influence who reviews a change.**
+- An author can't name their reviewer, but can pick their moment, and enter a change when the person they want is next.
+- Leads are trusted with the rota, the working weeks, the absences and people's accounts, so a lead can steer their own change by editing those. The history doesn't say who made such an edit. Any admin can demote or disable any other.
+- A reviewer may withdraw a change with no reason, and the lead's report doesn't count that.
+
+**Mistakes in absences can't always be undone.** Removing a mistaken absence brings back no review that someone else now has. Correcting an absence, or recording one late, can leave someone ahead or behind after leave. Say that four large changes go to Bo and Cy on Monday, so both are even, and Bo's leave is from Tuesday to Friday.
 - If the lead enters it from Monday by mistake, his two reviews move on unexcused, and correcting it gives him back only his share. He returns 16 points behind, and is dealt 32 small changes in a row.
 - If the lead records on Tuesday that Cy was ill on Monday, Cy's share from that day goes to Bo, who falls 16 points behind while he's away.
 - If the lead moves its start back to Monday once it has begun, Bo loses that day's share but stays excused. He returns 16 points ahead.
 
-## Starting it
+**A change can wait for a long time.**
+- Nobody holds more than three delayed changes, so a delayed change can be overtaken by newer ones while everyone holds three.
+- Someone who has left can be asked again for a change that they handed back, but won't be dealt it.
 
-    ADMIN_EMAIL=you@example.com ADMIN_PASSWORD=… stet run --watch
+**Very large teams and histories have some trouble.**
+- Shares are exact for up to 22 reviewers. With more, the few billionths of a point that don't divide go to one of them, and can decide what should have been a tie.
+- Editing an absence that covers very many changes is slow, and can be refused. With 20 reviewers, it has taken 9 seconds for 10,000 changes, and been refused for 20,000. Nobody else can save meanwhile, and nothing limits how many changes a teammate may enter.
 
-Open http://127.0.0.1:8081, sign in, invite your team and set their working weeks under People, and set its time zone under Absences. `stet run` prints the mail that it would send, with each invitation's link, and so does a built server with `SMTP=log`. It needs Node 22.15 or later. Any admin can demote or disable any other.
+**The screens have a few flaws.**
+- Absences can lose its pager, which hides some rows. That happens if you've chosen fewer rows per page, and the list then shrinks to 25.
+- Names that begin with an accented letter sort after Z, except under People.
+- If someone renames themselves, the history shows their new name throughout.
 
-To check it, run `stet prove --thorough` and `stet test --thorough --scripts`. After changing a saved type, run `stet accept`.
+## What's proved, and what's only tested
 
-## What's proved, and what isn't
-
-A *division* is one sharing out of a change's weight. Someone is *winding down* if their leave begins after today, and by the next day of their working week. A person's *standing* is their share, less the work that they've taken or been excused.
+To check it all, run `stet prove --thorough` and `stet test --thorough --scripts`.
 
 ### Proved of every save
-These hold for every request and background job, including any that's added later (src/state.stet, src/rules.stet and src/promises.stet). They're checked on every save too.
-
-**Shares**
-- Nobody has share from their own change, or for a day when they're recorded as away, however late that was recorded.
-- A weight is divided when its change is first dealt, and once more when it's next dealt after being excused. Earlier divisions stay. The latest is only made afresh if absences have taken all of its shares.
-- A division includes everyone who can take the change. For a medium or large one, it may leave out those who are winding down, if it has someone who isn't.
-- A division's shares are equal, apart from a tiny remainder that goes to one person. They leave out only those who have since been recorded as away that day. A withdrawn change has none.
-- Each person's totals are the sums of their shares, of the reviews that they hold or have finished, and of those that they've been excused.
-
-**Reviews**
-- Nobody is dealt a change, or put in its division, if they wrote it or are ruled out for having handed it back. Nor is anyone who is away, off the rota, on a day off or paused.
-- Nobody who is winding down is dealt a medium or large change, or put in its division, if someone who isn't can take it.
-- Nobody holds more than three open delayed changes. A change becomes *delayed* just when it's left waiting because nobody can take it, or leaves its reviewer because of an absence, their having left or an excused hand-back. It stays so.
-- A review stays with its reviewer unless it's handed back or withdrawn, or they're away, were away when it was dealt, or have left.
-- No save puts an open review with such a person, or makes a change wait that someone could take. A new day can bring either about, so an alarm is set for midnight, and isn't moved on until every change has been put right.
-- A review that moves on because its reviewer is away is excused in full, unless they were away on the day that it was dealt, or have left. So is one that's handed back while they're winding down. Nothing else is excused, and only withdrawing the change takes it back.
-- A hand-back while winding down leaves its reviewer's standing as it was. That leaves out a save that may deal something else too: when a delayed review is handed back while another change waits that they could take with the room (see NOTES.md), or just after midnight, before the new day's deals.
-- A change is entered in its author's name, and keeps its author, title, link and size. Once it's finished or withdrawn, it stays so.
-- No event in a change's history is edited or removed, so asking again takes no hand-back out of it. The names in it do change if people rename themselves.
-
-**Who may do what**
-- Only its reviewer finishes a review.
-- Only its reviewer, or a lead who isn't its author, withdraws a review or hands it back. Handing back rules out nobody but that reviewer.
-- Only its author or a lead withdraws a waiting change.
-- Only a lead who isn't the author lifts a hand-back, and only from a waiting change. Its history then says that they asked that person, and the others stay ruled out.
-- Only a lead says who is on the rota, changes a working week, marks someone as having left, or changes an absence or the time zone.
-- People only pause and resume themselves, and only for today. Nobody pauses while they're away, off the rota or on a day off.
-- Nobody pauses on more than two of any seven days in a row, even if a new time zone has moved the date back. A paused day is never removed.
+These hold for every request and background job, including any that's added later. They're checked on every save too.
+- **Shares are equal, and add up.** A change's points are divided when it's first dealt, and again after it's excused, equally but for a tiny remainder. Nobody has share from their own change, from a withdrawn one, or for a day when they're recorded as away. Each person's totals are the sums of their shares, their reviews and what they've been excused.
+- **Only those who can take a change get it, or share in it.** That rules out its author, anyone whose hand-back stands, and anyone who is away, off the rota, on a day off or paused. Someone who is winding down is passed over for a medium or large change if someone who isn't can take it. Nobody else who can take it is left out of its division.
+- **A review stays with its reviewer** unless it's handed back or withdrawn, or they're away, were away when it was dealt, or have left. No save puts a review with such a person, or makes a change wait that someone could take. A new day can bring either about, so an alarm is set for midnight.
+- **Leave is excused.** A review is excused just when leave moves it on, or it's handed back while its reviewer is winding down. That doesn't include one that was dealt on a day when they were away, or the reviews of someone who has left. Such a hand-back leaves its reviewer's standing as it was, unless the save may deal something else too. That's when it makes room for a change that's waiting, or just after midnight.
+- **Nobody holds more than three open delayed changes,** and a change is delayed just when NOTES.md says. Nobody pauses on more than two of any seven days in a row.
+- **Only the right people act.** That covers who may finish, hand back, withdraw, ask again, pause and resume, and that only a lead changes the rota, a working week, an absence, the time zone or who has left.
+- **The record stays.** A change keeps its author, title, link and size, and stays finished or withdrawn. No event in its history is edited or removed.
 
 ### Proved of today's code
-These are about particular functions, so new code could go around them (src/dealing.stet, src/ledger.stet, src/access.stet, src/reviews.stet, src/pauses.stet, src/desk.stet, src/fairness.stet and src/privacy.stet).
-- A review goes to someone who is present and eligible at that moment, and furthest below their share. An exact tie goes to whoever has waited longest since the latest review that they hold or have finished. With more than 22 reviewers, a division's tiny remainder can decide what should have been a tie.
-- No change is dealt while an older one waits that someone could take.
-- A deal changes nobody's standing unless they're eligible for it. That spares someone who has no room for a delayed change, or is passed over for winding down.
-- When someone's reviews move on at their leave, their standing stays the same, so long as none of those was dealt on a day when they were away.
-- Finishing, handing back, withdrawing and pausing are allowed to just those whom NOTES.md allows. The date that's worked out for a refused pause is the first that the limit allows.
-- Asking again is refused just when the change isn't waiting, that person isn't ruled out by a hand-back, or the caller isn't a lead or wrote the change. It lifts the hand-back that was chosen, and no other.
-- The end of leave that's sent to someone's desk is the last of the unbroken run of days away that includes today. There's none if they aren't away today.
-- The lead's report starts early enough to cover every share, review, excused review and paused day in the chosen span, counting back from the report's last day. It's only tested that it ends today, leaves out what's older, and adds up its figures, including each hand-back.
-- An absence's note is only opened for a lead or the person whom it's saved for. Its text makes no difference to what anyone else gets from the five queries that a teammate may call. It's only tested that it's saved for the person who is away, and a new query has to be added to the proof by hand.
-
-### Checked on every save, and not proved
-Every review went to whoever was due, and every division was among just those who were eligible, at the moment of that deal (src/turn_order.stet). This also covers the last tie-break, by invitation, and that deals are numbered in order and dated today.
+These are about particular functions, so new code could go around them.
+- A review goes to someone who is eligible and furthest below their share. An exact tie goes to whoever has waited longest, and no change is dealt while an older one waits that someone could take.
+- A deal changes nobody's standing unless they're eligible for it. Someone's standing stays the same when their reviews move on at their leave, if none was dealt on a day when they were away.
+- Finishing, handing back, withdrawing, asking again and pausing are allowed to just those whom NOTES.md allows. Asking again lifts the chosen hand-back and no other.
+- The date that's worked out for a refused pause is the first that the limit allows, and the end of leave that's sent to a desk is the end of the unbroken run of days away. The lead's report starts early enough to cover its span.
+- An absence's note is only opened for a lead or the person whom it's saved for, and makes no difference to what anyone else gets from the five queries that a teammate may call.
 
 ### Where the proofs stop
-- They judge one save at a time. So they don't say that an author can't steer a review in several steps, or that someone's standing stays the same throughout their leave. A withdrawal, or anyone's absence that's recorded late, can still change it, as in the examples at the top.
-- One save may deal several changes, and so fill someone's room for delayed ones. The rules on every save go by who can still take a change when that save ends.
-- They take today's date on trust, along with Stet's store, accounts and jobs. The dates, the alarm going off, and a disabled account being marked as having left are only tested. So is who may invite people or make someone a lead.
-- They say that shares and totals which are right stay right. A new server's are proved right. A new release checks those that it starts on, and for the shares that check is proved to be enough. The upgrade of older data is only tested.
-- They don't say that a valid request is saved in the end, or that an absence or a week is saved as the lead entered it. Those are tested.
-- They let a lead remove anyone from the team's records. It's only tested that this is refused for someone who has joined.
+- They judge one save at a time, and the rules on every save go by who can still take a change when that save ends. So they don't rule out the limits above, or say that someone's standing stays the same throughout their leave.
+- They take today's date on trust, along with Stet's store, accounts and jobs.
+- They say that shares and totals which are right stay right. A new release checks those that it starts on.
+- It's checked on every save, and not proved, that each deal went to whoever was due and was divided among just those who were eligible at that moment. That includes the last tie-break, by invitation.
 
 ### Only tested
-Everything else is only tested, including:
-- simultaneous requests, crashes and lost replies
-- that each event gets into the history, with a hand-back's reason or the note on winding down
-- that someone who is asked again is the one who gets the change, and that a hand-back and its pause are one step
-- who may see the chart or an email address, and that no reply to a save gives away a note
-- a reviewer's next working day, the wording of refusals, the mail, and all that the page shows.
+Everything else is only tested. That includes:
+- simultaneous requests, crashes, lost replies and the upgrade of older data
+- the dates, the alarm going off, and a disabled account being marked as having left
+- that a valid request is saved as it was entered, that a note is saved for the person who is away, and that each event gets into the history
+- who may invite or remove people, make someone a lead, or see the chart or an email address
+- the report's figures, the mail, the wording of refusals and all that the page shows, including the example above.
 
-src/model.tests compares the server with a plain model over random histories, in which up to six people join, leave, go away, pause, are asked again, and change their weeks and the time zone. Some begin with a backlog, with changes that everyone has handed back, or on the eve of someone's leave. The model also says who is mailed that a review was taken from them. src/people_screen.tests checks in Chromium that nothing on People is cut off, at every 17th width from 390 to 1920 pixels. src/state.tests breaks each rule on purpose, to see that it's refused.
+src/model.tests compares the server with a plain model over random histories, and src/state.tests breaks each rule on purpose, to see that it's refused.
 
 ## Finding your way
-Start with src/fair.stet and src/dealing.stet. src/calendar.stet says who is at work, src/ledger.stet keeps the books, src/access.stet says who may do what, src/rules.stet has what every save must obey, and src/routes.stet lists the files that the page calls. The page starts in site/src/app.stet.
+Start with src/fair.stet, which has the arithmetic, and src/dealing.stet, which deals changes. src/eligibility.stet says who can take one, src/moves.stet moves a review on, src/calendar.stet says who is at work, and src/ledger.stet keeps the books. src/access.stet says who may do what, and src/rules.stet has what every save must obey. The proofs' definitions are in src/promises.stet and src/dealing_promises.stet. src/routes.stet lists the files that the page calls, and the page starts in site/src/app.stet. While you edit the code, `stet run --watch` serves the page on port 8081, so use that port in any link that it prints. After changing a saved type, run `stet accept`.
 
 The page uses Stet's look, data table, dialogs, menus, tabs, toasts, tooltips and combobox. The charts and the absence timeline are drawn by hand, since the kit has no part for charts. It leaves out widgets/shortcuts, since a visit is usually one click or one short form.
 
@@ -97,12 +103,6 @@ For a hosting service, run `stet release --verify --target x86_64-linux-gnu` and
 - STET_BEHIND_PROXY=https says that a proxy in front of it handles TLS. With no proxy, as on a local network, set it to `none`. Passwords and cookies then travel unencrypted.
 - DATA is the folder that it saves in, which has to be on a disk that lasts. After the first start, set DATA_THERE=1, so that it won't start empty if that disk is missing. Back it up with `out/backup --from FOLDER --to NEW_FOLDER`, and never with cp.
 - ADMIN_EMAIL and ADMIN_PASSWORD add an admin. Use an address that's yours, since its mail can reset the password. If no admin can sign in, a new address adds another.
-- SMTP is the mail relay's HOST:PORT, and SMTP_LOGIN is user:password@HOST if it needs a login. MAIL_FROM is the sender's address, and SITE_URL is where a mail's links lead.
+- SMTP is the mail relay's HOST:PORT, and SMTP_LOGIN is user:password@HOST if it needs a login. MAIL_FROM is the sender's address, and SITE_URL is where a mail's links lead. With `SMTP=log`, it prints each mail instead.
 
-Data from a release that excused no hand-backs opens as it is, with the same figures. Nothing is excused, delayed or mailed for earlier moves. If you go back to that release, it can't send any waiting mail about a review that was taken.
-
-Data from a release in which nobody could be asked again opens as it is, and a lead can ask again for the changes that are already waiting. Back it up first, since that release may not open it afterward.
-
-Data from a release that had no working weeks opens as it is, with everyone on all seven days and no pauses. Back it up first, since that release can't open it afterward.
-
-Data from a release that had no excused work is upgraded at the first start, with the same figures. Nothing is excused for earlier moves, and only the changes that are waiting start as delayed. Back it up first, since that release can't open it afterward.
+Data from any earlier release opens with the same figures, but back it up first, since an older release may not open it afterward, or send the mail that's waiting. Nothing is excused, delayed or mailed for earlier moves, except that the changes that are waiting start as delayed if the data is from before excused work. If it's from before working weeks, everyone starts on all seven days, with no pauses. A lead can ask people again for changes that were already waiting.

@@ -1,16 +1,17 @@
 // Longer scenes, in which several rules meet. Each reads back the figures, the screens and the
 // mail.
-import test_tabs { css }
+import test_tabs { css, open_tab }
 import server/scenarios { TestClient, checkpoint, wait }
 import ../share/spans { Span }
 import ./fairness
-import ./inbox { mail_to }
+import ./inbox { mail_to, mailed_code }
 import ./main { play }
 import ./people
 import ./reviews
 import ./team {
   ask_again, away, enter, figures, hand_back, march, new_team, pause, reviewing, works,
 }
+import ./users { sign_in_by_form, signed_in }
 
 with scenarios, test_tabs
 
@@ -118,5 +119,49 @@ test "a pause before the team's first change starts the report, unless it's olde
     expect report.period.first == march(first) and report.period.last == march(8)
     bo = report.reviewers[1]
     expect bo.paused_days == paused_days and (bo.share, bo.taken, bo.excused) == (0.5, 1.0, 0.0)
+  })
+}
+
+test "the example in README.md runs as it's shown" {
+  set_time_limit(2m)
+  play(() => {
+    (tab, since) = (open_tab("/"), checkpoint())
+    sign_in_by_form(tab, "admin", "a-password")
+    tab.click("People")
+    for name in ["Ann", "Bo", "Cy"] {
+      tab.click("Invite someone")
+      tab.type("Their name", name)
+      tab.type("Their email", "{name.lower_ascii()}@example.com")
+      tab.click("Invite")
+    }
+
+    for name in ["Ann", "Bo", "Cy"] {
+      tab.visit("/reset#{mailed_code(name, since)}")
+      tab.type("Password", "a-password")
+      tab.click("Set password")
+    }
+
+    tab.click("Sign in with it")
+    sign_in_by_form(tab, "ann", "a-password")
+    for (title, size, told) in [
+      ("Rewrite billing", "large", "#1 goes to Bo."),
+      ("Fix a typo", "small", "#2 goes to Cy."),
+    ] {
+      tab.type("What's the change?", title)
+      tab.click(css("input[value={size}]"))
+      tab.click("Find a reviewer")
+      expect tab.is_visible(told)
+    }
+
+    tab.click("Rewrite billing")
+    expect tab.texts(css(".step p"))
+      == ["Tied with others who had no open or finished review, and was invited first."]
+    tab.back()
+    tab.click("Fix a typo")
+    expect tab.texts(css(".step p")) == ["Furthest below their share, of the 2 who could take it."]
+
+    cells = signed_in("admin").open_tab("/fairness").texts(css("tbody :is(th, td)"))
+    expect cells.chunks(9).map(row => "{row[..3].join("|")}|{row[8]}")
+      == ["Cy|4.5|1|3.5 below", "Ann|0.0|0|Even", "Bo|4.5|8|3.5 above"]
   })
 }
