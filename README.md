@@ -61,11 +61,11 @@ To check it all, run `stet prove --thorough` and `stet test --thorough --scripts
 ### Proved of every save
 These hold for every request and background job, including any that's added later. They're checked on every save too.
 - **Shares are equal, and add up.** A change's points are divided when it's first dealt, and again after it's excused, equally but for a tiny remainder. Nobody has share from their own change, from a withdrawn one, or for a day when they're recorded as away. Each person's totals are the sums of their shares, their reviews and what they've been excused.
-- **Only those who can take a change get it, or share in it.** That rules out its author, anyone whose hand-back stands, and anyone who is away, off the rota, on a day off or paused. Someone who is winding down is passed over for a medium or large change if someone who isn't can take it. Nobody else who can take it is left out of its division.
+- **Nobody is dealt a change, or put in its division,** if they wrote it, are ruled out for having handed it back, or are away, off the rota, on a day off or paused. Someone who is winding down is passed over for a medium or large change if someone who isn't can take it. Nobody else who can take it is left out of its division.
 - **A review stays with its reviewer** unless it's handed back or withdrawn, or they're away, were away when it was dealt, or have left. No save puts a review with such a person, or makes a change wait that someone could take. A new day can bring either about, so an alarm is set for midnight.
 - **Leave is excused.** A review is excused just when leave moves it on, or it's handed back while its reviewer is winding down. That doesn't include one that was dealt on a day when they were away, or the reviews of someone who has left. Such a hand-back leaves its reviewer's standing as it was, unless the save may deal something else too. That's when it makes room for a change that's waiting, or just after midnight.
 - **Nobody holds more than three open delayed changes,** and a change is delayed just when NOTES.md says. Nobody pauses on more than two of any seven days in a row.
-- **Only the right people act.** That covers who may finish, hand back, withdraw, ask again, pause and resume, and that only a lead changes the rota, a working week, an absence, the time zone or who has left.
+- **Only those whom NOTES.md allows** finish, hand back, withdraw, ask again, pause or resume. Only a lead changes the rota, a working week, an absence, the time zone or who has left.
 - **The record stays.** A change keeps its author, title, link and size, and stays finished or withdrawn. No event in its history is edited or removed.
 
 ### Proved of today's code

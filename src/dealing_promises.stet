@@ -249,6 +249,7 @@ pub proof fn eligibility_lasts(
   claim every id in division.sharer_ids { not is_passed_over(db, id, dealt, day) }
   claim leaves_nobody_out(db, dealt, division)
 
+  // This step is only here to steady the proof.
   prove every id: Text {
     if promises.can_take(db, id, dealt, day) { promises.can_take(was, id, change, day) }
   }
@@ -262,6 +263,7 @@ pub proof fn winding_down_stays_minded(first: State, was: State, db: State, day:
 
   claim has_minded_winding_down(first, db, day)
 
+  // This step is only here to steady the proof.
   prove every change_id: Int {
     if db.changes.row(change_id) is some(change) {
       was.changes.row(change_id) is some(earlier)
@@ -301,6 +303,8 @@ pub proof fn hand_back_brings_no_deal(was: State, db: State, id: Int, held: Chan
   }
 
   prove if not held.is_delayed { delayed_count(db, person) == delayed_count(was, person) }
+
+  // This step is only here to steady the proof.
   prove every other: Change {
     if promises.could_take_with_room(db, person, other, day) {
       promises.could_take_with_room(was, person, other, day)
