@@ -24,7 +24,7 @@
 ### Moving on
 - A review stays with its reviewer until it's withdrawn, or *moves on* to be dealt again. It only moves on when it's handed back or has *lapsed*, which means that its reviewer is away, was away when it was dealt, or has left. A day off, winding down or a pause never by itself moves a review, excuses anything or alters an earlier share.
 - Nobody holds an open review that has lapsed, and no change waits while someone can take it. When a new day begins, that's put right at once, or as soon as the server is running again.
-- A review is *excused* when it moves on because its reviewer is away, if they were here when it was dealt and haven't left, or when it's handed back while they're winding down. That leaves them exactly as far from their share as they were. The room that an excused hand-back makes is filled at once, as a deal of its own, which may move that person's standing.
+- A review is *excused* when it's handed back while its reviewer is winding down. So is one that lapses because they're away, if they were here when it was dealt and haven't left. Being excused leaves them exactly as far from their share as they were. The room that an excused hand-back makes is filled at once, as a deal of its own, which may move that person's standing.
 
 ### The records
 - Each person's totals are the sums of their shares, of the reviews that they hold or have finished, and of those that they've been excused.
